@@ -14,6 +14,32 @@
 .account-link { color: inherit; text-decoration: none; --gap: .5rem }
 .settings { max-width: 28rem }
 
+.form-dialog { width: 30rem }
+.form-dialog > h2 { margin-block-end: 1rem; overflow-wrap: anywhere }
+
+/* Each child has a color, which marks everything of theirs. */
+.child-0 { --child: light-dark(#1d6fb8, #7db8f0) }
+.child-1 { --child: light-dark(#8a44b5, #cfa0ee) }
+.child-2 { --child: light-dark(#1a7a55, #6fd0a6) }
+.child-3 { --child: light-dark(#b8306f, #f394be) }
+.child-4 { --child: light-dark(#8f6200, #e5b94e) }
+.child-5 { --child: light-dark(#0e7484, #67cddd) }
+.child-6 { --child: light-dark(#4b53c4, #a7acf7) }
+.child-7 { --child: light-dark(#5e6f14, #b7cb5d) }
+
+.initial {
+  display: grid;
+  flex: none;
+  place-items: center;
+  width: 2.25rem;
+  height: 2.25rem;
+  border-radius: 50%;
+  background: var(--child);
+  color: var(--background);
+  font-weight: 600;
+  text-transform: uppercase;
+}
+
 /* Signing in */
 .sign-in { width: 100%; max-width: 24rem; margin-inline: auto }
 .signed-out { visibility: hidden }

@@ -7,9 +7,12 @@ import ./state { database, State }
 
 pub type Name = person.Name
 
-pub data Me { name: Text }
+pub data Me { name: Text, is_parent: Bool }
 
-export query me(user: User, db: State) -> Me { Me { name: access.own_person(db, user).name } }
+export query me(user: User, db: State) -> Me {
+  viewer = access.viewer(db, user)
+  Me { name: viewer.name, is_parent: viewer.is_parent() }
+}
 
 // Starts a family, with the caller as its parent. The page calls this twice: the first call mails a
 // code, and the second brings it, which shows that the address is theirs.
@@ -30,10 +33,10 @@ export mutation join(
   })
 }
 
-export mutation sign_in(edit session: Session, email: Text, password: Password) by anyone {
+export mutation sign_in(edit session: Session, login: Text, password: Password) by anyone {
   safe to repeat
 
-  backend.sign_in(edit session, email, password, database)
+  backend.sign_in(edit session, login.trim(), password, database)
 }
 
 export mutation change_password(

@@ -1,4 +1,5 @@
 // Choosing a password by a mailed link, for someone who has forgotten theirs.
+import calls
 import server/backend { Password, Session }
 import server/backend_password_reset
 import ./account_mail
@@ -6,6 +7,10 @@ import ./state { database }
 
 // This succeeds whether or not the address has an account, so it can't be used to look for members.
 export mutation send_link(edit session: Session, email: Text) by anyone {
+  if not email.has('@') {
+    fail calls.invalid("If you sign in with a username, ask your parent for a new password.")
+  }
+
   account_mail.check_can_send()
   backend_password_reset.request(session, email, database)
 }

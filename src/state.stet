@@ -2,19 +2,21 @@
 import server/members
 import server/saved_state
 import server/store
-import ./person { Person }
+import ./person { Person, PersonIndexes }
 
 pub type State {
-  pub people: store.Table<Text, Person> = store.Table(),  // by account id
+  // by account id
+  pub people: store.Table<Text, Person, store.InMemory, PersonIndexes> = store.Table(),
 }
 
 pub State is store.Tables
 
 pub const database = saved_state.Database<State>.new()
 
-// A session is kept in a cookie.
+// A parent signs in with an email address that they've shown is theirs, and a child with a
+// username.
 pub const store_options: saved_state.Options = saved_state.Options {
-  members: members.Options { token_transport: :cookie, names: :confirmed_emails },
+  members: members.Options { token_transport: :cookie, names: :custom },
 }
 
 pub State is saved_state.Stored {

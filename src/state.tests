@@ -1,11 +1,18 @@
 // These tests break each rule in `State.rules` on purpose. The mutations never do, so nothing else
 // would notice if a rule were weakened or removed.
+import ./person { Child }
 
 fn a_parent() -> Person { Person { name: "Parent", role: :parent("UTC") } }
 
+fn child_of(parent_id: Str) -> Person {
+  Person { name: "Child", role: :child(Child { parent_id, username: "child", color: 0 }) }
+}
+
+// Mom has two children, Maya and Leo.
 fn sample_state() -> State {
   var sample = State {}
   sample.people.insert("mom", a_parent())
+  for id in ["maya", "leo"] { sample.people.insert(id, child_of("mom")) }
   sample
 }
 
@@ -22,4 +29,8 @@ test "only the parent changes who is in a family" {
   expect is_allowed("dad", db => db.people.put("dad", a_parent()))
   expect not is_allowed("mom", db => db.people.put("dad", a_parent()))
   expect not is_allowed("dad", db => db.people.remove("mom"))
+  expect is_allowed("mom", db => db.people.put("sam", child_of("mom")))
+  expect not is_allowed(each("dad", "maya"), db => db.people.put("sam", child_of("mom")))
+  expect not is_allowed("dad", db => db.people.put("maya", child_of("dad")))
+  expect not is_allowed("maya", db => db.people.put("maya", a_parent()))
 }

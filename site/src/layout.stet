@@ -1,6 +1,9 @@
 // What the screens share.
 import avatar { Avatar }
 import icons { Icon }
+import router
+import widgets/dialog
+import widgets/toasts
 import ../../src/account
 import ./sign_in { SignInAgain }
 
@@ -29,6 +32,7 @@ pub view Shell(children: view()) in Layout {
   <div class="shell">
     <header>
       <a class="brand" href="/"><Icon name={icons.calendar_heart}/>"I Need It by Friday"</a>
+      if @me.is_parent { <ParentLinks/> }
       <a class="row end account-link" href="/account" aria-label="Your account">
         <Avatar name={@me.name}/>
         <span class="wide-only">{@me.name}</span>
@@ -36,6 +40,22 @@ pub view Shell(children: view()) in Layout {
     </header>
     <main class="flow">children()</main>
   </div>
+  <dialog.ConfirmDialog/>
+  <toasts.ToastList/>
+}
+
+view ParentLinks() {
+  live screen = router.segments().first() else ""
+
+  <nav>
+    <a href="/" aria-current={if @screen == "" { "page" }}>
+      <Icon name={icons.inbox}/> "Desk"
+    </a>
+    <a href="/family" aria-current={if @screen == "family" { "page" }}>
+      <Icon name={icons.users}/>
+      "Family"
+    </a>
+  </nav>
 }
 
 // An input and its label. If what's typed is refused, Stet puts the reason after the label, inside

@@ -16,6 +16,7 @@ view ForgotPassword() at "/forgot-password" in NarrowLayout {
       @is_sent = true
     }
   >
+    <p class="muted">"If you sign in with a username, ask your parent for a new password."</p>
     <Field label="Email" name="email" type="email" required autocomplete="email" autofocus/>
     <button class="primary">"Send a link"</button>
     <p role="status">

@@ -15,7 +15,13 @@ pub view SignInForm() {
       <JoinForm/>
     } else {
       <form on.submit={await Server.account.sign_in(form)}>
-        <Field label="Email" name="email" type="email" required autocomplete="username"/>
+        <Field
+          label="Email or username"
+          name="login"
+          required
+          autocomplete="username"
+          autocapitalize="none"
+        />
         <Field
           label="Password"
           name="password"
@@ -53,6 +59,7 @@ view JoinForm() {
   }
 
   <form on.submit={join(form)}>
+    <p class="muted">"This is for the parent. You'll add your children next."</p>
     <Field
       label="Email"
       name="email"

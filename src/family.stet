@@ -1,0 +1,83 @@
+// The children's accounts, which their parent sets up and looks after.
+import calls
+import unicode
+import server/backend { After, Password, Tx, User }
+import server/members { PasswordHash }
+import ./access
+import ./person { Child, Color, Name, Person }
+import ./state { database, State }
+
+pub type Username = person.Username
+pub data ListedChild { key id: Text, name: Text, username: Text, color: Int }
+
+export query children(user: User, db: State) -> List<ListedChild> {
+  listed = access.parent(db, user).children(db).map(child => ListedChild {
+    id: child.id,
+    name: child.name,
+    username: child.account.username,
+    color: child.account.color,
+  })
+
+  listed.sorted_by(child => child.color)
+}
+
+// Hashing a password is too slow for a transaction, so the change is made afterward, by `save`.
+export mutation add_child(
+  _user: User,
+  name: Name,
+  username: Username,
+  password: Password,
+) -> After<NewChild, Text> {
+  After(NewChild { name, username, password: backend.hash_password(password, database) })
+}
+
+data NewChild { name: Name, username: Username, password: PasswordHash }
+
+NewChild is backend.Change {
+  fn save(self, user: User, edit db: State, edit tx: Tx) -> Text {
+    parent = access.parent(db, user)
+    siblings = parent.children(db)
+    if siblings.any(other => unicode.name_key(other.name) == unicode.name_key(@name)) {
+      fail calls.invalid("You already have a child with that name.", field: "name")
+    }
+
+    color = free_color(siblings.map(other => other.account.color))
+      else fail calls.invalid("A family can have up to 8 children.")
+    if tx.members.by_name(@username) is not none {
+      fail calls.invalid("Someone has that username. Try adding your surname.", field: "username")
+    }
+
+    id = members.add_account(edit tx, @username, @password, database).id
+    account = Child { parent_id: parent.id, username: @username, color }
+    db.people.insert(id, Person { name: @name, role: :child(account) })
+    id
+  }
+}
+
+fn free_color(taken: [Color]) -> Color? {
+  for color in 0..8 {
+    if not taken.has(color) { return color }
+  }
+
+  none
+}
+
+// For a child who has forgotten theirs. It signs them out everywhere.
+export mutation set_password(_user: User, id: Text, password: Password) -> After<NewPassword, ()> {
+  After(NewPassword { id, password: backend.hash_password(password, database) })
+}
+
+data NewPassword { id: Text, password: PasswordHash }
+
+NewPassword is backend.Change {
+  fn save(self, user: User, edit db: State, edit tx: Tx) {
+    child = access.parent(db, user).child(db, @id)
+    members.set_password(edit tx, child.id, @password, members.allowed_by_app(), database)
+  }
+}
+
+export mutation remove_child(user: User, edit db: State, edit tx: Tx, id: Text) {
+  child = access.parent(db, user).child(db, id)
+  members.remove_account(edit tx, child.id, members.allowed_by_app(), database)
+  db.people.remove(child.id)
+}

@@ -1,0 +1,103 @@
+import test_tabs { css, open_tab }
+import server/scenarios { TestClient, anonymous, as_user }
+import ./account { joined }
+import ./main { play }
+import ./reset
+
+// Adds a child, whose username is their name, and signs them in.
+pub fn child_of(parent: TestClient, name: Str) -> TestClient {
+  _ = parent.send(Server.family.add_child(name, name, "a-password"))
+  as_user(name).with_login(anonymous().post_call(Server.account.sign_in(name, "a-password")))
+}
+
+pub fn id_of(parent: TestClient, name: Str) -> Text {
+  listed = parent.send(Server.family.children())
+  copy (listed.first_where(child => child.name == name) else panic("no such child")).id
+}
+
+test "a parent adds a child, who signs in with no email address" with scenarios, test_tabs {
+  play(() => {
+    tab = joined("Mom").open_tab("/family")
+    tab.click("Add a child")
+    tab.type("Their name", "Maya")
+    tab.type("Their username", "maya@example.com")
+    tab.type(css("[name=password]"), "a-password")
+    tab.click("Add child")
+    expect tab.is_visible("Use 3 to 30 letters, digits, dots or dashes, with no spaces.")
+    tab.type("Their username", "maya.r")
+    tab.click("Add child")
+    expect tab.texts(css(".list li > div")) == ["Maya Signs in as maya.r"]
+
+    tablet = open_tab("/", browser: "tablet")
+    tablet.type("Email or username", "Maya.R ")
+    tablet.type("Password", "a-password")
+    tablet.click("Sign in")
+    expect tablet.is_visible("Hello, Maya") and not tablet.is_visible("Family")
+    tablet.visit("/family")
+    expect tablet.is_visible("That's only for your parent.")
+  })
+}
+
+test "a new password signs a child out, and removing them ends their account"
+    with scenarios, test_tabs {
+  play(() => {
+    mom = joined("Mom")
+    (maya, tab) = (child_of(mom, "Maya"), mom.open_tab("/family"))
+    tab.click("New password for Maya")
+    tab.type(css("[name=password]"), "another-password")
+    tab.click("Set password")
+    expect maya.send(Server.account.me()) fails e and e.kind is :signed_out
+    anonymous().send(Server.account.sign_in("maya", "another-password"))
+
+    tab.click("Remove Maya")
+    tab.click("Remove")
+    expect tab.is_visible("Add your first child. They don't need an email address.")
+    expect anonymous().send(Server.account.sign_in("maya", "another-password")) fails _
+  })
+}
+
+test "a name is used once in a family, a username once in all, and there's room for 8"
+    with scenarios {
+  play(() => {
+    (mom, dad) = (joined("Mom"), joined("Dad"))
+    _ = child_of(mom, "Maya")
+    expect mom.send(Server.family.add_child("maya", "maya2", "a-password")) fails e
+      and e.message == "You already have a child with that name."
+    expect dad.send(Server.family.add_child("Maya", "MAYA", "a-password")) fails e
+      and e.message.starts_with("Someone has that username")
+
+    for n in 1..=8 {
+      _ = dad.send(Server.family.add_child("Kid {n}", "kid{n}", "a-password"))
+    }
+
+    expect dad.send(Server.family.children()).map(child => child.color) == [0, 1, 2, 3, 4, 5, 6, 7]
+    expect dad.send(Server.family.add_child("Kid 9", "kid9", "a-password")) fails e
+      and e.message == "A family can have up to 8 children."
+  })
+}
+
+test "only a child's own parent looks after their account" with scenarios {
+  play(() => {
+    (mom, stranger) = (joined("Mom"), joined("Dad"))
+    (_, leo) = (child_of(mom, "Maya"), child_of(mom, "Leo"))
+    maya_id = id_of(mom, "Maya")
+    for call in [
+      Server.family.set_password(maya_id, "a-new-one!"),
+      Server.family.remove_child(maya_id),
+    ] {
+      expect leo.send(call) fails e and e.kind is :forbidden
+      expect stranger.send(call) fails e and e.kind is :not_found
+    }
+
+    expect leo.send(Server.family.add_child("Pet", "pet", "a-password")) fails e
+      and e.kind is :forbidden
+    expect anonymous().send(Server.reset.send_link("maya")) fails e
+      and e.message.contains("ask your parent")
+  })
+}
+
+test "a parent can't join under something that isn't an email address" with scenarios {
+  play(() => {
+    expect anonymous().send(Server.account.join("Mom", "mom", "a-password", "UTC", none)) fails _
+  })
+}
