@@ -2,7 +2,10 @@
 // test the user themselves.
 import calls
 import server/backend { User }
+import server/private_rows { Private }
+import ./family_clock { FamilyClock }
 import ./person { Child, Name }
+import ./request { Request }
 import ./state { State }
 
 // Whoever is calling. Only this module can make one, so an export can't ask as someone else.
@@ -29,7 +32,25 @@ pub fn parent(db: State, user: User) -> Parent {
   Parent { id: user.id }
 }
 
+// A caller who is a child.
+pub check Asker { pub readonly id: Text, pub readonly family_id: Text }
+
+pub fn asker(db: State, user: User) -> Asker {
+  caller = viewer(db, user)
+  if caller.is_parent() { fail calls.forbidden("Only a child can do that.") }
+  Asker { id: caller.id, family_id: caller.family_id }
+}
+
 // ## People
+
+pub fn clock(db: State, family_id: Str, now: Moment) -> FamilyClock {
+  some(:parent(time_zone)) = db.people.get(family_id)?.role else panic("a family has its parent")
+  FamilyClock(time_zone, now)
+}
+
+pub fn Asker.parent_name(self, db: State) -> Text {
+  db.people.get(@family_id)?.name else panic("a family has its parent")
+}
 
 pub data FamilyChild { id: Text, name: Name, account: Child }
 
@@ -46,3 +67,32 @@ pub fn Parent.child(self, db: State, id: Str) -> FamilyChild {
 pub fn Parent.children(self, db: State) -> List<FamilyChild> {
   db.people.all_with_key(it => it.parent, @id).keys().map(id => @child(db, id))
 }
+
+// ## Requests
+
+pub data Filed { id: Text, child_id: Text, request: Request }
+
+// A sibling's request gets the same answer as one that doesn't exist.
+pub fn Asker.request(self, db: State, id: Str) -> Request {
+  claim if succeeds {
+    db.requests.row((@family_id, id)) is some(stored) and stored.owner == @id
+  }
+
+  stored = db.requests.get((@family_id, id)) else fail no_such_request()
+  copy (stored.read(private_rows.read_as(@id)) else fail no_such_request())
+}
+
+pub fn Asker.requests(self, db: State) -> List<Filed> {
+  keys = db.requests.all_with_key(it => it.child, @id).keys()
+  keys.map(key => Filed { id: key.1, child_id: @id, request: @request(db, key.1) })
+}
+
+pub fn Asker.add(self, edit db: State, id: Str, take request: Request) {
+  db.requests.insert((@family_id, id), Private(@id, request))
+}
+
+pub fn Asker.save(self, edit db: State, id: Str, take request: Request) {
+  db.requests.put((@family_id, id), Private(@id, request))
+}
+
+fn no_such_request() -> calls.CallError { calls.not_found("That request isn't there any more.") }

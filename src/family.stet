@@ -80,4 +80,7 @@ export mutation remove_child(user: User, edit db: State, edit tx: Tx, id: Text) 
   child = access.parent(db, user).child(db, id)
   members.remove_account(edit tx, child.id, members.allowed_by_app(), database)
   db.people.remove(child.id)
+  for key in db.requests.all_with_key(it => it.child, child.id).keys() {
+    db.requests.remove((user.id, key.1))
+  }
 }

@@ -1,12 +1,16 @@
 // What the server saves, and the rules that every change has to follow.
 import server/members
+import server/private_rows { Private, read_as }
 import server/saved_state
 import server/store
 import ./person { Person, PersonIndexes }
+import ./request { Request, RequestIndexes }
 
 pub type State {
   // by account id
   pub people: store.Table<Text, Person, store.InMemory, PersonIndexes> = store.Table(),
+  pub requests: store.Table<request.Key, Private<Request>, store.InMemory, RequestIndexes> =
+    store.Table(),
 }
 
 pub State is store.Tables
@@ -26,7 +30,7 @@ pub State is saved_state.Stored {
   // This runs after every change, whichever mutation, job or sign-up made it.
   fn rules(before: State, after: State, edit tx: saved_state.Tx) {
     // A new table won't compile until it's listed here.
-    State { people } = after
+    State { people, requests } = after
 
     only_own_family = people.all_changes(before.people, (id, was, now) => {
       (was?.family_id(id) else tx.user_id) == tx.user_id
@@ -35,5 +39,34 @@ pub State is saved_state.Stored {
 
     kept_family = tx.keeps_rule("only the parent changes who is in a family", only_own_family)
     proved require kept_family
+
+    in_own_role = requests.all_changes(before.requests, ((family_id, _), was, now) => {
+      stored = now else return tx.user_id == family_id
+      request = stored.read(read_as(stored.owner)) else return false
+      if tx.user_id == family_id {
+        was is some(earlier)
+          and earlier.owner == stored.owner
+          and earlier.read(read_as(earlier.owner))?.need == request.need
+      } else {
+        stored.owner == tx.user_id
+          and (was?.owner else tx.user_id) == tx.user_id
+          and people.get(tx.user_id)?.family_id(tx.user_id) == family_id
+          and request.status is :waiting | :withdrawn
+      }
+    })
+
+    kept_roles =
+      tx.keeps_rule("a child writes their own requests, and their parent decides them", in_own_role)
+    proved require kept_roles
+
+    is_sent_back = requests.all_changes(before.requests, (_, was, now) => {
+      (some(earlier), some(stored)) = (was, now) else return true
+      request = stored.read(read_as(stored.owner)) else return false
+      earlier.read(read_as(earlier.owner))?.need == request.need or request.status is :waiting
+    })
+
+    kept_sending_back =
+      tx.keeps_rule("a request whose deadline or words change is sent back", is_sent_back)
+    proved require kept_sending_back
   }
 }

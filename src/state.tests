@@ -1,6 +1,8 @@
 // These tests break each rule in `State.rules` on purpose. The mutations never do, so nothing else
 // would notice if a rule were weakened or removed.
+import ../share/effort { Effort }
 import ./person { Child }
+import ./request { Need, Status }
 
 fn a_parent() -> Person { Person { name: "Parent", role: :parent("UTC") } }
 
@@ -8,11 +10,22 @@ fn child_of(parent_id: Str) -> Person {
   Person { name: "Child", role: :child(Child { parent_id, username: "child", color: 0 }) }
 }
 
-// Mom has two children, Maya and Leo.
+fn hour(n: Int) -> Moment { Moment.epoch() + 1h * n }
+
+const errand: Status = :accepted(Effort { place: :shops, minutes: 20 })
+
+fn put_request(edit db: State, id: Str, owner: Str, status: Status, due: Int = 48) {
+  need = Need { title: "Glue", details: "", deadline: hour(due) }
+  request = Request { need, asked_at: hour(0), changed_at: hour(0), status }
+  db.requests.put(("mom", id), Private(owner, request))
+}
+
+// Mom has two children, Maya and Leo, and has accepted Maya's request for glue.
 fn sample_state() -> State {
   var sample = State {}
   sample.people.insert("mom", a_parent())
   for id in ["maya", "leo"] { sample.people.insert(id, child_of("mom")) }
+  put_request(edit sample, "glue", "maya", errand)
   sample
 }
 
@@ -33,4 +46,31 @@ test "only the parent changes who is in a family" {
   expect not is_allowed(each("dad", "maya"), db => db.people.put("sam", child_of("mom")))
   expect not is_allowed("dad", db => db.people.put("maya", child_of("dad")))
   expect not is_allowed("maya", db => db.people.put("maya", a_parent()))
+}
+
+test "a child writes only their own requests, in their own family" {
+  expect is_allowed("leo", db => put_request(edit db, "tape", "leo", :waiting))
+  expect not is_allowed(each("maya", "mom"), db => put_request(edit db, "tape", "leo", :waiting))
+  expect not is_allowed("dad", db => put_request(edit db, "tape", "dad", :waiting))
+  expect is_allowed("maya", db => put_request(edit db, "glue", "maya", :withdrawn))
+  expect not is_allowed("leo", db => put_request(edit db, "glue", each("maya", "leo"), :withdrawn))
+  expect not is_allowed("leo", db => db.requests.remove(("mom", "glue")))
+}
+
+test "only the parent decides a request, and they don't rewrite it" {
+  decision: Status =
+    each(:declined("No."), :done(none), :accepted(Effort { place: :home, minutes: 5 }))
+  expect is_allowed("mom", db => put_request(edit db, "glue", "maya", decision))
+  expect not is_allowed(each("maya", "dad"), db => put_request(edit db, "glue", "maya", decision))
+  expect not is_allowed("mom", db => put_request(edit db, "glue", "leo", decision))
+  expect not is_allowed("mom", db => put_request(edit db, "glue", "maya", :waiting, due: 72))
+}
+
+test "moving a deadline sends the request back" {
+  due = each(24, 72)
+  expect is_allowed("maya", db => put_request(edit db, "glue", "maya", :waiting, due))
+  expect not is_allowed(
+    "maya",
+    db => put_request(edit db, "glue", "maya", each(errand, :withdrawn), due),
+  )
 }

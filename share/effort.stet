@@ -1,0 +1,10 @@
+// What a request takes from the parent, and what a slot has to offer.
+
+pub table Place | label: Str {
+  home          | "at home"
+  shops         | "near shops"
+}
+
+pub type Minutes = Int where 1 <= it <= 720, "Enter from 1 to 720 minutes."
+
+pub data Effort { place: Place, minutes: Minutes }

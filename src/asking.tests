@@ -1,0 +1,76 @@
+import time
+import server/scenarios { TestClient, wait }
+import ./account { joined }
+import ./family { child_of }
+import ./main { play }
+import ./my_requests
+
+// Scenes start on Monday, March 1, 2027, just after 09:00 UTC. So Friday is `march(5)`.
+pub fn march(day: Int) -> Date { Date.of(2027, 3, day) else panic("no such day") }
+
+pub fn clock_time(text: Str) -> TimeOfDay { TimeOfDay.parse(text) else panic("no such time") }
+
+pub fn wish(title: Str, day: Int, at: Str = "08:00") -> Wish {
+  Wish { title, day: march(day), time: clock_time(at) }
+}
+
+pub fn ask(child: TestClient, title: Str, day: Int, at: Str = "08:00") -> Text {
+  child.send(Server.asking.post(wish(title, day, at)))
+}
+
+test "a deadline has to be ahead in the family's time zone, and within a year" with scenarios {
+  play(() => {
+    // It's just after 04:00 in New York, and 18:00 in Tokyo.
+    maya = child_of(joined("Mom", "America/New_York"), "Maya")
+    ken = child_of(joined("Dad", "Asia/Tokyo"), "Ken")
+    _ = ask(maya, "Lunch money", 1, "05:00")
+    expect ask(maya, "Lunch money", 1, "04:00") fails e and e.message.contains("already passed")
+    expect ask(ken, "Lunch money", 1, "17:00") fails e and e.message.contains("already passed")
+
+    for year in [2029, 9999] {
+      far_off = Wish { ..wish("Car", 5), day: Date.of(year, 12, 31) else never }
+      expect maya.send(Server.asking.post(far_off)) fails e and e.message.contains("next year")
+    }
+  })
+}
+
+test "a time that the clocks skip moves forward" with scenarios {
+  play(() => {
+    maya = child_of(joined("Mom", "America/New_York"), "Maya")
+    change = Edit.of(wish("Ride", 5), wish("Ride", 14, "02:30"))
+    expect maya.send(Server.asking.revise(ask(maya, "Ride", 5), change))
+      == wish("Ride", 14, "03:30")
+  })
+}
+
+test "only the child who asked can change or withdraw a request" with scenarios {
+  play(() => {
+    mom = joined("Mom")
+    (maya, leo) = (child_of(mom, "Maya"), child_of(mom, "Leo"))
+    id = ask(maya, "Glue", 5)
+    revise = Server.asking.revise(id, Edit.of(wish("Glue", 5), wish("Glue", 4)))
+    withdraw = Server.asking.withdraw(Seen.of(OwnWish { id, wish: wish("Glue", 5) }))
+    for other in [leo, child_of(joined("Dad"), "Ken")] {
+      expect other.send(revise) fails e and e.kind is :not_found
+      expect other.send(withdraw) fails e and e.kind is :not_found
+    }
+
+    expect mom.send(revise) fails e and e.kind is :forbidden
+    expect ask(mom, "Coffee", 5) fails e and e.kind is :forbidden
+    expect maya.send(Server.my_requests.list()).current.map(mine => mine.wish) == [wish("Glue", 5)]
+    maya.send(withdraw)
+    expect maya.send(revise) fails e and e.message == "“Glue” isn't needed any more."
+  })
+}
+
+test "each child may have 25 requests open" with scenarios {
+  play(() => {
+    mom = joined("Mom")
+    (maya, leo) = (child_of(mom, "Maya"), child_of(mom, "Leo"))
+    ids = List.filled_by(25, _ => ask(maya, "Glue", 5))
+    expect ask(maya, "Tape", 5) fails e and e.message.starts_with("You have 25 requests open.")
+    _ = ask(leo, "Tape", 5)
+    maya.send(Server.asking.withdraw(Seen.of(OwnWish { id: ids[0], wish: wish("Glue", 5) })))
+    _ = ask(maya, "Tape", 5)
+  })
+}

@@ -1,0 +1,29 @@
+// Converts between saved Moments and the times that a family reads and types.
+import time { Date, TimeOfDay }
+import tzdata
+import zone { LocalTime, Zone }
+import ../share/when { When }
+
+pub type FamilyClock { zone: Zone, pub readonly now: Moment }
+
+pub fn FamilyClock.new(time_zone: Str, now: Moment) -> FamilyClock {
+  FamilyClock { zone: tzdata.load(time_zone) else panic("a zone is checked when it's saved"), now }
+}
+
+pub fn FamilyClock.local(self, moment: Moment) -> When {
+  wall = @zone.to_local(moment)
+  When { day: wall.date, time: wall.time }
+}
+
+pub fn FamilyClock.today(self) -> Date { @local(@now).day }
+
+// Seconds are dropped. When the clocks change, a time that they repeat is taken the first time, and
+// one that they skip moves forward.
+pub fn FamilyClock.moment(self, day: Date, of_day: TimeOfDay) -> Moment {
+  match @zone.to_moment(LocalTime { date: day, time: TimeOfDay { ..of_day, second: 0, ms: 0 } }) {
+    :unique(moment) | :ambiguous(moment, _) | :skipped(_, moment) => moment
+  }
+}
+
+// A date that's further off than this is most likely a slip in the year.
+pub fn FamilyClock.is_within_a_year(self, moment: Moment) -> Bool { moment - @now <= 24h * 366 }

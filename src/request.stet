@@ -1,0 +1,90 @@
+// A child's request, and the ways in which it can change.
+import calls
+import server/private_rows { Private }
+import server/store
+import ../share/effort { Effort }
+
+pub type Title = Text
+  where not it.is_blank() and it.char_count() <= 80, "Say what you need, in up to 80 characters."
+
+pub type Details = Text where it.char_count() <= 500, "Keep this to 500 characters."
+
+pub type Reply = Text
+  where not it.is_blank() and it.char_count() <= 500, "Write a reply of up to 500 characters."
+
+// The part of a request that the child writes.
+pub data Need { title: Title, details: Details, deadline: Moment }
+
+// A request can be done on the spot, with no Effort ever given.
+pub type Status = waiting | accepted(Effort) | declined(Reply) | done(Effort?) | withdrawn
+
+// What the parent had answered before the child changed the request. With no Effort, it was a no.
+pub data EarlierAnswer { deadline: Moment, effort: Effort? }
+
+pub data Request {
+  need: Need,
+  asked_at: Moment,
+  changed_at: Moment,
+  status: Status = :waiting,
+  earlier: EarlierAnswer? = none,
+}
+
+// A request is saved under its family's id and its own. Its owner is the child who asked.
+pub type Key = (Text, Text)
+
+// `open` goes by family, and `child` by owner.
+pub data RequestIndexes { open: store.Index<Text>, child: store.Index<Text> }
+
+pub RequestIndexes is store.Indexes<Key, Private<Request>> {
+  fn add_keys(edit self, key: Key, stored: Private<Request>) {
+    @child.add(stored.owner)
+    if stored.read_for_index(@open).is_open() { @open.add(key.0) }
+  }
+}
+
+pub fn Request.is_open(self) -> Bool { @status is :waiting | :accepted(_) }
+
+pub fn Request.effort(self) -> Effort? {
+  if @status is :accepted(effort) { effort } else { none }
+}
+
+// ## What the child does
+
+// The parent agreed to a particular thing by a particular time, so any change is sent back to them.
+pub fn Request.revise(edit self, need: Need, now: Moment) {
+  claim succeeds == (old @status is not :done(_) and old @status is not :withdrawn)
+  claim if succeeds { @need == need }
+  claim if @need != old @need { @status is :waiting }
+  claim if need == old @need { identical(self, old self) }
+
+  if @status is :done(_) | :withdrawn { fail @refusal() }
+  if need == @need { return }
+  if @status is not :waiting {
+    @earlier = EarlierAnswer { deadline: @need.deadline, effort: @effort() }
+  }
+
+  @need = need
+  @set_status(:waiting, now)
+}
+
+pub fn Request.withdraw(edit self, now: Moment) {
+  if not @is_open() { fail @refusal() }
+  @set_status(:withdrawn, now)
+}
+
+// ## Helpers
+
+fn Request.set_status(edit self, take status: Status, now: Moment) {
+  @status = status
+  @changed_at = now
+}
+
+// Tells someone whose screen was behind what has become of the request.
+fn Request.refusal(self) -> calls.CallError {
+  calls.invalid(match @status {
+    :waiting | :accepted(_) => "“{@need.title}” is still open."
+    :declined(_) => "“{@need.title}” has been declined."
+    :done(_) => "“{@need.title}” has already been done."
+    :withdrawn => "“{@need.title}” isn't needed any more."
+  })
+}
