@@ -9,6 +9,9 @@
   --font-heading: "Iowan Old Style", Charter, Georgia, serif;
   --background: light-dark(#fcf9f3, #191614);
   --sticky: light-dark(#fdf0b8, #3b3317);
+  --good: light-dark(#1a7a45, #6fd098);
+  --unsure: light-dark(#a36200, #eab552);
+  --bad: light-dark(#c0302b, #f5908a);
 }
 
 .account-link { color: inherit; text-decoration: none; --gap: .5rem }
@@ -16,6 +19,18 @@
 
 .form-dialog { width: 30rem }
 .form-dialog > h2 { margin-block-end: 1rem; overflow-wrap: anywhere }
+
+/* What people write may be one long word. */
+.cards { display: grid; gap: .75rem; margin: 0; padding: 0; list-style: none; overflow-wrap: anywhere }
+.cards:empty { display: none }
+.cards > li { margin: 0 }
+.details { white-space: pre-line }
+
+.sticky-note { padding: 1.25rem; border-radius: 4px 4px 22px; background: var(--sticky); box-shadow: 0 6px 14px -8px #0005 }
+.with-picks { display: grid; gap: .5rem }
+.quick-picks { display: flex; flex-wrap: wrap; gap: .35rem }
+.quick-pick { min-height: 2rem; height: auto; padding: 0 .7rem; border-radius: 1rem; font-size: .87rem; box-shadow: none }
+.quick-pick[aria-pressed=true] { border-color: var(--foreground); background: var(--foreground); color: var(--background) }
 
 /* Each child has a color, which marks everything of theirs. */
 .child-0 { --child: light-dark(#1d6fb8, #7db8f0) }

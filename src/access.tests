@@ -1,9 +1,10 @@
 import server/access_test { Customer }
-import server/scenarios
+import server/scenarios { TestClient }
 import ./account { joined }
-import ./asking { ask }
+import ./asking { OwnWish, ask, wish }
 import ./family { child_of, id_of }
 import ./main { play }
+import ./my_requests
 
 // This fails if someone can see or change what's another family's. It finds each export by itself.
 test "each route keeps families apart" with scenarios {
@@ -24,7 +25,8 @@ fn set_up_family(name: Str) -> Customer {
   (parent, signed_out) = (joined(name), joined("old-{name}"))
   expect signed_out.post("/_calls/sign_out", "").status() == 204
   (child, leaver) = (child_of(parent, "kid-{name}"), child_of(parent, "left-{name}"))
-  _ = (ask(child, "Glue for {name}", 5), ask(leaver, "Tape for {name}", 5))
+  ask_for_things(child, name)
+  _ = ask(leaver, "Tape for {name}", 5)
   parent.send(Server.family.remove_child(id_of(parent, "left-{name}")))
   Customer {
     people: [parent, copy child],
@@ -37,4 +39,18 @@ fn set_up_family(name: Str) -> Customer {
       ),
     ],
   }
+}
+
+// The test copies these calls, since it can't make up a time of day.
+fn ask_for_things(child: TestClient, name: Str) {
+  (glue, pen) = ("Glue for {name}", "A pen for {name}")
+  _ = child.send(
+    Server.asking.revise(ask(child, glue, 5), calls.Edit.of(wish(glue, 5), wish(glue, 4)))
+  )
+  child.send(Server.asking.withdraw(calls.Seen.of(OwnWish {
+    id: ask(child, pen, 5),
+    wish: wish(pen, 5),
+  })))
+
+  _ = child.send(Server.my_requests.list())
 }

@@ -5,8 +5,10 @@ import uuid
 import server/backend { Now, User }
 import ./access { Asker }
 import ./family_clock { FamilyClock }
-import ./request { Details, Need, Request, Title }
+import ./request { Details, Need, Request }
 import ./state { State }
+
+pub type Title = request.Title
 
 // A request as its child writes it, in the family's time.
 pub data Wish { title: Title, details: Details = "", day: Date, time: TimeOfDay }

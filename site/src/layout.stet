@@ -29,6 +29,14 @@ pub view Shell(children: view()) in Layout {
   // Shows what the rest of the family has done meanwhile.
   task live { await Server.follow_changes() }
 
+  // Deadlines pass and days turn over with nobody saving anything.
+  task keep_time {
+    loop {
+      await sleep(1m)
+      Server.refresh()
+    }
+  }
+
   <div class="shell">
     <header>
       <a class="brand" href="/"><Icon name={icons.calendar_heart}/>"I Need It by Friday"</a>

@@ -1,0 +1,89 @@
+// A child's screen.
+import test_tabs { BrowserTab, css }
+import server/scenarios { kill, start, wait }
+import ./account { joined }
+import ./asking { ask }
+import ./family { child_of }
+import ./main { play }
+
+// Each of a child's current requests, as its title, its deadline and how it's getting on.
+pub fn cards(tab: BrowserTab) -> List<Text> {
+  tab.texts(css(".current :is(h3, .deadline, .progress)")).chunks(3).map(parts => parts.join(" | "))
+}
+
+test "a child asks with three taps, and their requests are listed by deadline"
+    with scenarios, test_tabs {
+  play(() => {
+    maya = child_of(joined("Mom"), "Maya")
+    tab = maya.open_tab("/")
+    expect tab.is_visible("Nothing yet. The sooner you ask, the easier it is to fit in.")
+    tab.click("Poster board")
+    tab.click("Friday")
+    tab.click("Ask Mom")
+    expect tab.value("I need") == "" and tab.value("At") == "07:30"
+
+    _ = (ask(maya, "Cleats", 8, "16:00"), ask(maya, "Lunch money", 2))
+    tab.reload()
+    expect cards(tab) == [
+      "Lunch money | Needed by tomorrow at 8:00 AM | Waiting for Mom to answer.",
+      "Poster board | Needed by Friday at 7:30 AM | Waiting for Mom to answer.",
+      "Cleats | Needed by Mon, Mar 8 at 4:00 PM | Waiting for Mom to answer.",
+    ]
+  })
+}
+
+test "a time that has passed is explained, and what was typed stays" with scenarios, test_tabs {
+  play(() => {
+    tab = child_of(joined("Mom"), "Maya").open_tab("/")
+    tab.type("I need", "Glue")
+    tab.click("Today")
+    tab.click("Ask Mom")
+    expect tab.is_visible("That time has already passed. Pick a later one.")
+    tab.click("Bedtime")
+    tab.click("Ask Mom")
+    expect cards(tab) == ["Glue | Needed by today at 8:30 PM | Waiting for Mom to answer."]
+  })
+}
+
+test "a child changes a request, and then withdraws it" with scenarios, test_tabs {
+  play(() => {
+    maya = child_of(joined("Mom"), "Maya")
+    _ = ask(maya, "Glue", 5)
+    tab = maya.open_tab("/")
+    tab.click("Change Glue")
+    tab.click(css("dialog button", text: "Thursday"))
+    tab.click("Save")
+    expect cards(tab) == ["Glue | Needed by Thursday at 8:00 AM | Waiting for Mom to answer."]
+    tab.click("Withdraw Glue")
+    tab.click("Withdraw it")
+    expect cards(tab).is_empty() and tab.texts(css(".earlier .progress")) == ["You withdrew this."]
+  })
+}
+
+test "a screen that's left open notices when a deadline passes" with scenarios, test_tabs {
+  play(() => {
+    maya = child_of(joined("Mom"), "Maya")
+    _ = ask(maya, "Glue", 1, "09:05")
+    tab = maya.open_tab("/")
+    wait(6m)
+    expect cards(tab) == [
+      "Glue | Was needed by today at 9:05 AM | The time has passed. If you still need it, pick a new day.",
+    ]
+  })
+}
+
+test "a request is posted once, whatever the network does, and outlasts a restart"
+    with scenarios, test_tabs {
+  play(() => {
+    maya = child_of(joined("Mom"), "Maya")
+    tab = maya.open_tab("/")
+    tab.click("Poster board")
+    tab.click("Friday")
+    tab.set_network(each(:lost_request(1), :lost_reply(1), :repeat(5s)))
+    tab.click("Ask Mom")
+    wait(45s)
+    kill()
+    start([])
+    expect maya.send(Server.my_requests.list()).current.size == 1
+  })
+}
