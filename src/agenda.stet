@@ -1,0 +1,58 @@
+// One free slot, and the work that's been put in it. The planner can only reach a slot through this
+// type, so however it chooses, it can't break these claims.
+import ../share/effort { Minutes, Place }
+
+// All that the planner knows of an accepted request, and of a slot. Neither has anyone's words.
+pub data Job { id: Text, place: Place, minutes: Minutes, deadline: Moment, asked_at: Moment }
+pub data Opening { id: Text, place: Place, minutes: Minutes, starts: Moment, ends: Moment }
+
+pub type Agenda { pub readonly opening: Opening, pub readonly jobs: List<Job> = [] }
+  // A request is placed only in a slot of the right kind that ends before its deadline.
+  claim every job in @jobs { job.place == @opening.place and @opening.ends < job.deadline }
+  // No slot is overfilled.
+  claim @jobs.sum(job => job.minutes) <= @opening.minutes
+
+pub fn Agenda.new(take opening: Opening) -> Agenda { Agenda { opening } }
+
+pub fn Opening.suits(self, job: Job) -> Bool { job.place == @place and @ends < job.deadline }
+
+pub fn Opening.has_begun(self, now: Moment) -> Bool { @starts <= now }
+
+// Once a slot has begun, it only has the time that's still to come. The minute that the clock shows
+// counts in full.
+pub fn Opening.minutes_left(self, now: Moment) -> Int {
+  claim 0 <= result <= @minutes
+  claim if @ends <= now { result == 0 }
+
+  if @ends <= now { 0 } else { (@ends - now).ms().ceil_div(60_000).clamp(0, @minutes) }
+}
+
+pub fn Agenda.minutes_used(self) -> Int { @jobs.sum(job => job.minutes) }
+
+pub fn Agenda.minutes_spare(self, now: Moment) -> Int {
+  max(0, @opening.minutes_left(now) - @minutes_used())
+}
+
+pub fn Agenda.has_room_for(self, job: Job, now: Moment) -> Bool {
+  // Nobody is promised a time that has already gone.
+  claim if result { now < @opening.ends }
+
+  @opening.suits(job) and job.minutes <= @minutes_spare(now)
+}
+
+// Like `has_room_for`, but as if none of the slot had gone by.
+pub fn Agenda.can_hold(self, job: Job) -> Bool {
+  @opening.suits(job) and @minutes_used() + job.minutes <= @opening.minutes
+}
+
+pub fn Agenda.add(edit self, take job: Job) {
+  proved require @can_hold(job)
+
+  @jobs.push(job)
+}
+
+pub fn Agenda.remove(edit self, at: Int) -> Job {
+  require 0 <= at < @jobs.size
+
+  @jobs.remove(at)
+}

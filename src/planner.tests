@@ -1,0 +1,98 @@
+import ../share/effort { Minutes, Place }
+
+fn hour(n: Int) -> Moment { Moment.epoch() + 1h * n }
+
+fn opening(id: Str, starts: Int, minutes: Minutes, place: Place = :home) -> Opening {
+  Opening { id, place, minutes, starts: hour(starts), ends: hour(starts) + 1m * minutes }
+}
+
+fn job(id: Str, due: Int, minutes: Minutes, place: Place = :home, asked: Int = 0) -> Job {
+  Job { id, place, minutes, deadline: hour(due), asked_at: hour(asked) }
+}
+
+// Gives a plan as "mon: a b | tue: | out: c".
+fn outline(
+  jobs: [Job],
+  openings: [Opening],
+  booked: Map<Text, Text> = Map(),
+  now: Moment = Moment.epoch(),
+) -> Text {
+  schedule = plan(jobs, openings, booked, now)
+  lines = schedule.agendas.map(agenda => "{agenda.opening.id}:{ids(agenda.jobs)}")
+  (lines + ["out:{ids(schedule.left_out)}"]).join(" | ")
+}
+
+fn ids(jobs: [Job]) -> Text { jobs.map(each_job => " {each_job.id}").join("") }
+
+test "a request goes in the last slot of its kind before its deadline" {
+  week = [
+    opening("mon", 1, 30), opening("tue", 25, 30), opening("wed", 49, 30, :shops),
+    opening("fri", 97, 30),
+  ]
+  expect outline([job("a", 72, 10), job("b", 72, 10, :shops)], week)
+    == "mon: | tue: a | wed: b | fri: | out:"
+}
+
+test "a slot that ends at the deadline is too late" {
+  expect outline([job("a", 2, 10)], [opening("mon", 1, 60)]) == "mon: | out: a"
+  expect outline([job("a", 2, 10)], [opening("mon", 1, 59)]) == "mon: a | out:"
+}
+
+test "a slot can be filled to the minute, and then the one before it is used" {
+  jobs = [job("a", 72, 20), job("b", 73, 10), job("c", 74, 1)]
+  expect outline(jobs, [opening("mon", 1, 30), opening("tue", 25, 30)])
+    == "mon: c | tue: a b | out:"
+}
+
+test "the earliest deadline goes first, and in a tie, whoever asked first" {
+  expect outline([job("a", 73, 20), job("b", 72, 20)], [opening("mon", 1, 30)]) == "mon: b | out: a"
+  expect outline([job("a", 72, 20, asked: 1), job("b", 72, 20)], [opening("mon", 1, 30)])
+    == "mon: b | out: a"
+}
+
+test "there may be no slots, or no requests" {
+  expect outline([job("a", 72, 20)], []) == "out: a"
+  expect outline([], [opening("mon", 1, 30)]) == "mon: | out:"
+}
+
+test "a slot that has begun keeps its work, and only offers the time that's left" {
+  (slots, now) = ([opening("mon", 1, 60), opening("tue", 25, 60)], hour(1) + 30m)
+  booked: Map<Text, Text> = Map.of(["a"], id => (Text(id), "mon"))
+  expect outline([job("a", 72, 45), job("b", 5, 10)], slots, booked, now)
+    == "mon: a | tue: | out: b"
+  expect outline([job("a", 72, 20), job("b", 5, 10)], slots, booked, now)
+    == "mon: a b | tue: | out:"
+  expect outline([job("a", 72, 20), job("b", 5, 11)], slots, booked, now)
+    == "mon: a | tue: | out: b"
+  expect outline([job("a", 72, 20)], slots, booked, hour(2)) == "mon: | tue: a | out:"
+  expect outline([job("a", 72, 20, :shops)], slots, booked, now) == "mon: | tue: | out: a"
+}
+
+// Generated weeks have small numbers, so that requests compete and tie.
+type Small = Int where 1 <= it <= 6
+data Drawn { place: Place, size: Small, day: Small }
+
+fn drawn_jobs(drawn: [Drawn]) -> List<Job> {
+  List.filled_by(
+    drawn.size,
+    i => job("{i}", drawn[i].day * 24, drawn[i].size * 10, drawn[i].place, i),
+  )
+}
+
+fn drawn_openings(drawn: [Drawn]) -> List<Opening> {
+  List.filled_by(
+    drawn.size,
+    i => opening("{i}", i * 12 + drawn[i].day, drawn[i].size * 15, drawn[i].place),
+  )
+}
+
+test "whether a request fits never depends on those that are due later" (
+  requests: List<Drawn>,
+  slots: List<Drawn>,
+  day: Small,
+) {
+  (jobs, openings) = (drawn_jobs(requests), drawn_openings(slots))
+  is_early = jobs.filter(it => it.deadline <= hour(day * 24))
+  with_all = plan(jobs, openings, Map(), hour(0)).left_out.filter(it => is_early.has(it))
+  expect with_all == plan(is_early, openings, Map(), hour(0)).left_out
+}
