@@ -2,7 +2,7 @@
 // its deadline to the last slot that has room.
 import ./agenda { Agenda, Job, Opening }
 
-// There's an agenda for each opening, in the same order.
+// There's an agenda for each opening, in the same order, which should be that of time.
 pub data Schedule { agendas: List<Agenda>, left_out: List<Job> }
 
 // `booked` gives the slot that each request had in the last plan, by their ids.
@@ -14,10 +14,14 @@ pub fn plan(jobs: [Job], openings: [Opening], booked: Map<Text, Text>, now: Mome
     times_placed(result.agendas, job) + times_in(result.left_out, job) == times_in(jobs, job)
   }
 
+  // A request is only left out if no slot has room for it.
+  claim every job in result.left_out { fits_nowhere(result.agendas, job, now) }
+
   var agendas = openings.map(opening => Agenda(opening))
   in_turn = jobs.sorted_by(job => (job.deadline, job.asked_at))
   to_place = keep_work_under_way(edit agendas, in_turn, booked, now)
-  left_out = place_in_turn(edit agendas, to_place, now)
+  turned_away = place_in_turn(edit agendas, to_place, now)
+  left_out = fill_gaps(edit agendas, turned_away, now)
   Schedule { agendas, left_out }
 }
 
@@ -68,6 +72,29 @@ fn place_in_turn(edit agendas: List<Agenda>, jobs: [Job], now: Moment) -> List<J
   left_out
 }
 
+// Making room for one job can leave a gap that suits another, which was turned away before that.
+// Returns the jobs that still don't fit.
+fn fill_gaps(edit agendas: List<Agenda>, jobs: [Job], now: Moment) -> List<Job> {
+  claim is_for(agendas, (old agendas).map(agenda => agenda.opening))
+  claim every job: Job {
+    times_placed(agendas, job) + times_in(result, job)
+      == times_placed(old agendas, job) + times_in(jobs, job)
+  }
+
+  claim every job in result { fits_nowhere(agendas, job, now) }
+
+  var left_out = List<Job>()
+  for job in jobs {
+    if last_with_room(agendas, job, now) is some(at) {
+      agendas[at].add(job)
+    } else {
+      left_out.push(job)
+    }
+  }
+
+  left_out
+}
+
 // Returns whether the job was placed.
 fn place(edit agendas: List<Agenda>, job: Job, now: Moment) -> Bool {
   claim is_for(agendas, (old agendas).map(agenda => agenda.opening))
@@ -78,17 +105,69 @@ fn place(edit agendas: List<Agenda>, job: Job, now: Moment) -> Bool {
       == times_placed(old agendas, other) + if result and other == job { 1 } else { 0 }
   }
 
-  // Nor is it turned away while a slot has room for it.
-  claim if (old agendas).any(agenda => agenda.has_room_for(job, now)) { result }
-
-  at = last_with_room(agendas, job, now) else return false
+  at = last_with_room(agendas, job, now) else (make_room(edit agendas, job, now) else return false)
   agendas[at].add(job)
   true
 }
 
-// Openings come in order of time.
-fn last_with_room(agendas: [Agenda], job: Job, now: Moment) -> Int? {
-  agendas.find_last_where(agenda => agenda.has_room_for(job, now))
+// This passes over the slot at `except`.
+fn last_with_room(agendas: [Agenda], job: Job, now: Moment, except: Int? = none) -> Int? {
+  claim if result is some(at) {
+    0 <= at < agendas.size and at != except and agendas[at].has_room_for(job, now)
+  }
+
+  claim every i in 0..agendas.size {
+    if i != except and agendas[i].has_room_for(job, now) {
+      result is some(at) and agendas[i].opening.ends <= agendas[at].opening.ends
+    }
+  }
+
+  var last: Int? = none
+  for i, agenda in agendas {
+    if i == except or not agenda.has_room_for(job, now) { continue }
+    if last is some(at) and agenda.opening.ends < agendas[at].opening.ends { continue }
+    last = i
+  }
+
+  last
+}
+
+// A short job may have taken the only slot that a long one fits in. So before giving up, this tries
+// to clear a slot by moving its jobs to others. It returns that slot, or else changes nothing.
+fn make_room(edit agendas: List<Agenda>, job: Job, now: Moment) -> Int? {
+  claim is_rearranged(agendas, old agendas)
+  claim if result is some(at) {
+    0 <= at < agendas.size and agendas[at].has_room_for(job, now)
+  }
+
+  for at in reverse 0..agendas.size {
+    opening = agendas[at].opening
+    if not opening.suits(job) or opening.has_begun(now) or opening.minutes < job.minutes {
+      continue
+    }
+
+    var trial = copy agendas
+    move_jobs_out(edit trial, at, job, now)
+    if trial[at].has_room_for(job, now) {
+      agendas = trial
+      return at
+    }
+  }
+
+  none
+}
+
+// Moves what it can out of one slot, and stops as soon as there's room in it for `newcomer`.
+fn move_jobs_out(edit agendas: List<Agenda>, from: Int, newcomer: Job, now: Moment) {
+  require 0 <= from < agendas.size
+  claim is_rearranged(agendas, old agendas)
+
+  for i in reverse 0..agendas[from].jobs.size {
+    if agendas[from].has_room_for(newcomer, now) { return }
+    to = last_with_room(agendas, agendas[from].jobs[i], now, except: from) else continue
+    moved = agendas[from].remove(i)
+    agendas[to].add(moved)
+  }
 }
 
 // ## For the claims
@@ -101,4 +180,14 @@ spec fn times_in(jobs: [Job], job: Job) -> Int { jobs.count(other => other == jo
 
 spec fn times_placed(agendas: [Agenda], job: Job) -> Int {
   agendas.sum(agenda => times_in(agenda.jobs, job))
+}
+
+// The same slots hold the same jobs between them.
+spec fn is_rearranged(after: [Agenda], before: [Agenda]) -> Bool {
+  is_for(after, before.map(agenda => agenda.opening))
+    and every job: Job { times_placed(after, job) == times_placed(before, job) }
+}
+
+spec fn fits_nowhere(agendas: [Agenda], job: Job, now: Moment) -> Bool {
+  every agenda in agendas { not agenda.has_room_for(job, now) }
 }

@@ -50,6 +50,24 @@ test "the earliest deadline goes first, and in a tie, whoever asked first" {
     == "mon: b | out: a"
 }
 
+test "a short request moves to an earlier slot if a long one needs its place" {
+  week = [opening("mon", 1, 30), opening("tue", 25, 60)]
+  expect outline([job("a", 72, 30), job("b", 96, 60)], week) == "mon: a | tue: b | out:"
+
+  // The moving stops once there's room, and nothing moves if there wouldn't be.
+  expect outline([job("a", 72, 10), job("b", 73, 10), job("c", 96, 50)], week)
+    == "mon: b | tue: a c | out:"
+  expect outline([job("a", 72, 40), job("b", 73, 10), job("c", 96, 60)], week)
+    == "mon: | tue: a b | out: c"
+}
+
+test "work that's under way isn't moved to make room" {
+  slots = [opening("mon", 1, 60), opening("tue", 25, 30)]
+  booked: Map<Text, Text> = Map.of(["a"], id => (Text(id), "mon"))
+  expect outline([job("a", 72, 30), job("b", 96, 60)], slots, booked, hour(1))
+    == "mon: a | tue: | out: b"
+}
+
 test "there may be no slots, or no requests" {
   expect outline([job("a", 72, 20)], []) == "out: a"
   expect outline([], [opening("mon", 1, 30)]) == "mon: | out:"
@@ -86,13 +104,32 @@ fn drawn_openings(drawn: [Drawn]) -> List<Opening> {
   )
 }
 
-test "whether a request fits never depends on those that are due later" (
+test "a request never loses its place to those that are due later" (
   requests: List<Drawn>,
   slots: List<Drawn>,
   day: Small,
 ) {
   (jobs, openings) = (drawn_jobs(requests), drawn_openings(slots))
-  is_early = jobs.filter(it => it.deadline <= hour(day * 24))
-  with_all = plan(jobs, openings, Map(), hour(0)).left_out.filter(it => is_early.has(it))
-  expect with_all == plan(is_early, openings, Map(), hour(0)).left_out
+  early = jobs.filter(it => it.deadline <= hour(day * 24))
+  with_all = plan(jobs, openings, Map(), hour(0)).left_out.filter(it => early.has(it))
+  alone = plan(early, openings, Map(), hour(0)).left_out
+  expect with_all.all(it => alone.has(it))
+}
+
+test "no request is in a slot that's over, or left out while a slot has the time for it" (
+  requests: List<Drawn>,
+  slots: List<Drawn>,
+  day: Small,
+) {
+  now = hour(day * 12)
+  schedule = plan(drawn_jobs(requests), drawn_openings(slots), Map(), now)
+  for agenda in schedule.agendas {
+    slot = agenda.opening
+    if slot.ends <= now { expect agenda.jobs.is_empty() }
+    if slot.starts <= now { continue }
+    free = slot.minutes - agenda.jobs.sum(it => it.minutes)
+    for left in schedule.left_out {
+      expect left.place != slot.place or left.deadline <= slot.ends or left.minutes > free
+    }
+  }
 }
