@@ -1,11 +1,13 @@
 // Who may see and do what. Queries and mutations get their rows from these functions, and don't
 // test the user themselves.
 import calls
+import time { Date }
 import server/backend { User }
 import server/private_rows { Private }
 import ./family_clock { FamilyClock }
 import ./person { Child, Name }
 import ./request { Request }
+import ./slot { Slot }
 import ./state { State }
 
 // Whoever is calling. Only this module can make one, so an export can't ask as someone else.
@@ -96,3 +98,35 @@ pub fn Asker.save(self, edit db: State, id: Str, take request: Request) {
 }
 
 fn no_such_request() -> calls.CallError { calls.not_found("That request isn't there any more.") }
+
+// ## Slots
+
+pub data SavedSlot { id: Text, slot: Slot }
+
+pub fn Parent.slot(self, db: State, id: Str) -> Slot {
+  claim if succeeds {
+    db.slots.row((@id, id)) is some(stored) and stored.owner == @id
+  }
+
+  stored = db.slots.get((@id, id)) else fail no_such_slot()
+  copy (stored.read(private_rows.read_as(@id)) else fail no_such_slot())
+}
+
+// The slots that end after `moment`, in order.
+pub fn Parent.slots_after(self, db: State, moment: Moment) -> List<SavedSlot> {
+  keys = db.slots.all_by(it => it.ends).under(@id).after((@id, moment)).keys()
+  keys.map(key => SavedSlot { id: key.1, slot: @slot(db, key.1) })
+}
+
+// The slots that start in the week that `day` is in, from Monday to Sunday.
+pub fn Parent.slots_in_week(self, db: State, clock: FamilyClock, day: Date) -> List<SavedSlot> {
+  monday = day.monday()
+  @slots_after(db, clock.start_of(monday))
+    .filter(saved => clock.local(saved.slot.starts).day.monday() == monday)
+}
+
+pub fn Parent.save_slot(self, edit db: State, id: Str, take slot: Slot) {
+  db.slots.put((@id, id), Private(@id, slot))
+}
+
+fn no_such_slot() -> calls.CallError { calls.not_found("That slot has been removed.") }

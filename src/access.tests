@@ -4,6 +4,7 @@ import ./account { joined }
 import ./asking { OwnWish, ask, wish }
 import ./family { child_of, id_of }
 import ./main { play }
+import ./slots { FreeTime, OwnSlot, free_time }
 import ./my_requests
 
 // This fails if someone can see or change what's another family's. It finds each export by itself.
@@ -28,6 +29,7 @@ fn set_up_family(name: Str) -> Customer {
   ask_for_things(child, name)
   _ = ask(leaver, "Tape for {name}", 5)
   parent.send(Server.family.remove_child(id_of(parent, "left-{name}")))
+  enter_slots(parent, name)
   Customer {
     people: [parent, copy child],
     refused: [
@@ -53,4 +55,12 @@ fn ask_for_things(child: TestClient, name: Str) {
   })))
 
   _ = child.send(Server.my_requests.list())
+}
+
+fn enter_slots(parent: TestClient, name: Str) {
+  (evening, spare) = (free_time(2, "19:00", 30), free_time(3, "19:00", 30))
+  labeled = calls.Edit.of(evening, FreeTime { ..evening, label: "Evening of {name}" })
+  _ = parent.send(Server.slots.change(parent.send(Server.slots.add(evening)), labeled))
+  seen = OwnSlot { id: parent.send(Server.slots.add(spare)), free_time: spare }
+  parent.send(Server.slots.remove(calls.Seen.of(seen)))
 }

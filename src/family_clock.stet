@@ -17,6 +17,8 @@ pub fn FamilyClock.local(self, moment: Moment) -> When {
 
 pub fn FamilyClock.today(self) -> Date { @local(@now).day }
 
+pub fn FamilyClock.start_of(self, day: Date) -> Moment { @zone.start_of_day(day) }
+
 // Seconds are dropped. When the clocks change, a time that they repeat is taken the first time, and
 // one that they skip moves forward.
 pub fn FamilyClock.moment(self, day: Date, of_day: TimeOfDay) -> Moment {

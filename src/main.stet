@@ -16,8 +16,12 @@ import ./access
 import ./routes
 import ./state { database }
 
-// Only these functions can look inside a saved request. This doesn't cover a copy of one.
-claim never uses private_rows.read_as except [access.Asker.request, state.State.rules]
+// Only these functions can look inside a private row. This doesn't cover a copy of one.
+claim never uses private_rows.read_as except [
+  access.Asker.request,
+  access.Parent.slot,
+  state.State.rules,
+]
 
 fn main() {
   system.private_file_modes()  // so that this machine's other users can't read what it saves

@@ -7,7 +7,9 @@ import ./asking
 import ./family
 import ./my_requests
 import ./reset
+import ./slots
 import ./state { database }
+import ./week
 
 // To keep one user from filling the server, add `calls_per_tenant` (`stet doc OVERLOAD`).
 pub fn config() -> http.Config {
@@ -23,6 +25,8 @@ pub fn add(edit router: backend.Router) {
   family.add_routes(edit router)
   my_requests.add_routes(edit router)
   reset.add_routes(edit router)
+  slots.add_routes(edit router)
+  week.add_routes(edit router)
   backend.add_sign_out(edit router, database)
   router.background(() => account_mail.send_codes(database))
   router.background(() => account_mail.send_links(database))

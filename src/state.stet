@@ -5,12 +5,14 @@ import server/saved_state
 import server/store
 import ./person { Person, PersonIndexes }
 import ./request { Request, RequestIndexes }
+import ./slot { Slot, SlotIndexes }
 
 pub type State {
   // by account id
   pub people: store.Table<Text, Person, store.InMemory, PersonIndexes> = store.Table(),
   pub requests: store.Table<request.Key, Private<Request>, store.InMemory, RequestIndexes> =
     store.Table(),
+  pub slots: store.Table<(Text, Text), Private<Slot>, store.InMemory, SlotIndexes> = store.Table(),
 }
 
 pub State is store.Tables
@@ -30,7 +32,7 @@ pub State is saved_state.Stored {
   // This runs after every change, whichever mutation, job or sign-up made it.
   fn rules(before: State, after: State, edit tx: saved_state.Tx) {
     // A new table won't compile until it's listed here.
-    State { people, requests } = after
+    State { people, requests, slots } = after
 
     only_own_family = people.all_changes(before.people, (id, was, now) => {
       (was?.family_id(id) else tx.user_id) == tx.user_id
@@ -68,5 +70,12 @@ pub State is saved_state.Stored {
     kept_sending_back =
       tx.keeps_rule("a request whose deadline or words change is sent back", is_sent_back)
     proved require kept_sending_back
+
+    only_own_slots = slots.all_changes(before.slots, ((family_id, _), _, now) => {
+      family_id == tx.user_id and (now?.owner else family_id) == family_id
+    })
+
+    kept_slots = tx.keeps_rule("only the parent changes their slots", only_own_slots)
+    proved require kept_slots
   }
 }

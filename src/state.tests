@@ -1,6 +1,6 @@
 // These tests break each rule in `State.rules` on purpose. The mutations never do, so nothing else
 // would notice if a rule were weakened or removed.
-import ../share/effort { Effort }
+import ../share/effort { Effort, Minutes, Place }
 import ./person { Child }
 import ./request { Need, Status }
 
@@ -20,12 +20,22 @@ fn put_request(edit db: State, id: Str, owner: Str, status: Status, due: Int = 4
   db.requests.put(("mom", id), Private(owner, request))
 }
 
+fn put_slot(edit db: State, id: Str, starts: Int, minutes: Minutes, place: Place = :shops) {
+  db.slots.put(("mom", id), Private("mom", Slot {
+    place,
+    starts: hour(starts),
+    minutes,
+    label: "",
+  }))
+}
+
 // Mom has two children, Maya and Leo, and has accepted Maya's request for glue.
 fn sample_state() -> State {
   var sample = State {}
   sample.people.insert("mom", a_parent())
   for id in ["maya", "leo"] { sample.people.insert(id, child_of("mom")) }
   put_request(edit sample, "glue", "maya", errand)
+  put_slot(edit sample, "lunch", 12, 30)
   sample
 }
 
@@ -72,5 +82,13 @@ test "moving a deadline sends the request back" {
   expect not is_allowed(
     "maya",
     db => put_request(edit db, "glue", "maya", each(errand, :withdrawn), due),
+  )
+}
+
+test "only the parent changes their slots" {
+  expect is_allowed("mom", db => put_slot(edit db, "evening", 19, 60))
+  expect not is_allowed(
+    each("maya", "dad"),
+    db => put_slot(edit db, each("evening", "lunch"), 19, 60),
   )
 }

@@ -1,0 +1,91 @@
+import server/scenarios { TestClient, wait }
+import ./account { joined }
+import ./asking { clock_time, march }
+import ./family { child_of }
+import ./main { play }
+import ./week
+
+pub fn free_time(day: Int, at: Str, minutes: Minutes, place: Place = :home) -> FreeTime {
+  FreeTime { day: march(day), time: clock_time(at), minutes, place }
+}
+
+pub fn add_slot(
+  parent: TestClient,
+  day: Int,
+  at: Str,
+  minutes: Minutes,
+  place: Place = :home,
+) -> Text {
+  parent.send(Server.slots.add(free_time(day, at, minutes, place)))
+}
+
+fn week_of(parent: TestClient, day: Int) -> List<FreeTime> {
+  parent.send(Server.week.get(march(day))).slots.map(slot => slot.free_time)
+}
+
+test "slots may touch, but not overlap, even across midnight" with scenarios {
+  play(() => {
+    mom = joined("Mom")
+    late = add_slot(mom, 2, "23:30", 60)
+    expect add_slot(mom, 3, "00:29", 10, :shops) fails e and e.message.contains("overlaps")
+    expect add_slot(mom, 2, "23:00", 120) fails e and e.message.contains("overlaps")
+    _ = (add_slot(mom, 3, "00:30", 10), add_slot(mom, 2, "23:00", 30))
+
+    was = free_time(2, "23:30", 60)
+    expect mom.send(Server.slots.change(late, Edit.of(was, free_time(2, "23:30", 61)))) fails e
+      and e.message.contains("overlaps")
+    _ = mom.send(Server.slots.change(late, Edit.of(was, free_time(2, "23:40", 50))))
+    expect week_of(mom, 1)
+      == [free_time(2, "23:00", 30), free_time(2, "23:40", 50), free_time(3, "00:30", 10)]
+  })
+}
+
+test "a slot may have begun, but one that's over can't be added or changed" with scenarios {
+  play(() => {
+    mom = joined("Mom")
+    expect add_slot(mom, 1, "08:00", 60) fails e and e.message.contains("over already")
+    id = add_slot(mom, 1, "08:30", 60)
+    wait(30m)
+    later = Edit.of(free_time(1, "08:30", 60), free_time(2, "08:30", 60))
+    expect mom.send(Server.slots.change(id, later)) fails e and e.message.contains("is over")
+  })
+}
+
+test "a copied week keeps its clock times when the clocks change, and skips what clashes"
+    with scenarios {
+  play(() => {
+    // New York's clocks go forward on Sunday, March 14.
+    mom = joined("Mom", "America/New_York")
+    _ = (add_slot(mom, 9, "19:00", 30), add_slot(mom, 10, "12:15", 45, :shops))
+    _ = (add_slot(mom, 14, "23:45", 30), add_slot(mom, 17, "12:00", 20))
+    expect mom.send(Server.slots.copy_week_before(march(18))) == 2
+    expect week_of(mom, 15)
+      == [free_time(16, "19:00", 30), free_time(17, "12:00", 20), free_time(21, "23:45", 30)]
+    expect mom.send(Server.slots.copy_week_before(march(18))) == 0
+  })
+}
+
+test "a parent may have 60 slots coming up" with scenarios {
+  play(() => {
+    mom = joined("Mom")
+    for day in 2..=31 {
+      _ = (add_slot(mom, day, "12:00", 30), add_slot(mom, day, "19:00", 30))
+    }
+
+    expect add_slot(mom, 1, "19:00", 30) fails e and e.message.contains("up to 60 slots")
+  })
+}
+
+test "only the parent sees or changes their slots" with scenarios {
+  play(() => {
+    (mom, stranger) = (joined("Mom"), joined("Dad"))
+    maya = child_of(mom, "Maya")
+    slot = OwnSlot { id: add_slot(mom, 2, "19:00", 30), free_time: free_time(2, "19:00", 30) }
+    expect add_slot(maya, 3, "19:00", 30) fails e and e.kind is :forbidden
+    expect week_of(maya, 1) fails e and e.kind is :forbidden
+    expect maya.send(Server.slots.remove(Seen.of(slot))) fails e and e.kind is :forbidden
+    expect stranger.send(Server.slots.remove(Seen.of(slot))) fails e and e.kind is :not_found
+    mom.send(Server.slots.remove(Seen.of(slot)))
+    expect week_of(mom, 1).is_empty()
+  })
+}
