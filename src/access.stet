@@ -97,6 +97,21 @@ pub fn Asker.save(self, edit db: State, id: Str, take request: Request) {
   db.requests.put((@family_id, id), Private(@id, request))
 }
 
+// A parent may read whatever is filed under their own family.
+pub fn Parent.request(self, db: State, id: Str) -> Filed {
+  claim if succeeds {
+    db.requests.row((@id, id)) is some(stored) and stored.owner == result.child_id
+  }
+
+  stored = db.requests.get((@id, id)) else fail no_such_request()
+  request = stored.read(private_rows.read_as(stored.owner)) else never
+  Filed { id, child_id: stored.owner, request }
+}
+
+pub fn Parent.save(self, edit db: State, take filed: Filed) {
+  db.requests.put((@id, filed.id), Private(filed.child_id, filed.request))
+}
+
 fn no_such_request() -> calls.CallError { calls.not_found("That request isn't there any more.") }
 
 // ## Slots

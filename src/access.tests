@@ -2,6 +2,7 @@ import server/access_test { Customer }
 import server/scenarios { TestClient }
 import ./account { joined }
 import ./asking { OwnWish, ask, wish }
+import ./deciding { agree, as_waiting }
 import ./family { child_of, id_of }
 import ./main { play }
 import ./slots { FreeTime, OwnSlot, free_time }
@@ -29,6 +30,7 @@ fn set_up_family(name: Str) -> Customer {
   ask_for_things(child, name)
   _ = ask(leaver, "Tape for {name}", 5)
   parent.send(Server.family.remove_child(id_of(parent, "left-{name}")))
+  decide_things(parent, child, name)
   enter_slots(parent, name)
   Customer {
     people: [parent, copy child],
@@ -63,4 +65,15 @@ fn enter_slots(parent: TestClient, name: Str) {
   _ = parent.send(Server.slots.change(parent.send(Server.slots.add(evening)), labeled))
   seen = OwnSlot { id: parent.send(Server.slots.add(spare)), free_time: spare }
   parent.send(Server.slots.remove(calls.Seen.of(seen)))
+}
+
+fn decide_things(parent: TestClient, child: TestClient, name: Str) {
+  (form, pony) = ("A form for {name}", "A pony for {name}")
+  _ = agree(parent, child, "Socks for {name}", 5, 20)
+  form_id = ask(child, form, 5)
+  parent.send(Server.deciding.finish(as_waiting(form_id, wish(form, 5))))
+  parent.send(Server.deciding.reopen(form_id))
+  parent.send(
+    Server.deciding.decline(as_waiting(ask(child, pony, 5), wish(pony, 5)), "No, {name}.")
+  )
 }

@@ -3,7 +3,7 @@ import calls { Edit, Seen }
 import time { Date, TimeOfDay }
 import uuid
 import server/backend { Now, User }
-import ./access { Asker }
+import ./access
 import ./family_clock { FamilyClock }
 import ./request { Details, Need, Request }
 import ./state { State }
@@ -25,7 +25,6 @@ pub fn wish_of(need: Need, clock: FamilyClock) -> Wish {
 export mutation post(user: User, edit db: State, now: Now, wish: Wish) -> Text {
   asker = access.asker(db, user)
   need = need_of(wish, access.clock(db, asker.family_id, now))
-  check_has_room(db, asker)
   id: Text = "{uuid.v4(Random.bytes(16))}"
   asker.add(edit db, id, Request { need, asked_at: now, changed_at: now })
   id
@@ -39,7 +38,6 @@ export mutation revise(user: User, edit db: State, now: Now, id: Text, change: E
   wish = change.over(before)
   if wish == before { return before }
 
-  if saved.status is :declined(_) { check_has_room(db, asker) }
   saved.revise(need_of(wish, clock), now)
   asker.save(edit db, id, saved)
   wish_of(saved.need, clock)
@@ -68,15 +66,4 @@ fn need_of(wish: Wish, clock: FamilyClock) -> Need {
   }
 
   Need { title: wish.title, details: wish.details, deadline }
-}
-
-const max_open_requests = 25
-
-// The limit is for each child, so that reaching it says nothing about a sibling.
-fn check_has_room(db: State, asker: Asker) {
-  if asker.requests(db).count(filed => filed.request.is_open()) >= max_open_requests {
-    fail calls.invalid(
-      "You have {max_open_requests} requests open. Withdraw one, or wait until one is done."
-    )
-  }
 }

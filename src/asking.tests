@@ -68,7 +68,8 @@ test "each child may have 25 requests open" with scenarios {
     mom = joined("Mom")
     (maya, leo) = (child_of(mom, "Maya"), child_of(mom, "Leo"))
     ids = List.filled_by(25, _ => ask(maya, "Glue", 5))
-    expect ask(maya, "Tape", 5) fails e and e.message.starts_with("You have 25 requests open.")
+    expect ask(maya, "Tape", 5) fails e
+      and e.message.starts_with("A child can have 25 requests open")
     _ = ask(leo, "Tape", 5)
     maya.send(Server.asking.withdraw(Seen.of(OwnWish { id: ids[0], wish: wish("Glue", 5) })))
     _ = ask(maya, "Tape", 5)

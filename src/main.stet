@@ -19,6 +19,7 @@ import ./state { database }
 // Only these functions can look inside a private row. This doesn't cover a copy of one.
 claim never uses private_rows.read_as except [
   access.Asker.request,
+  access.Parent.request,
   access.Parent.slot,
   state.State.rules,
 ]

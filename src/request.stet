@@ -32,13 +32,13 @@ pub data Request {
 // A request is saved under its family's id and its own. Its owner is the child who asked.
 pub type Key = (Text, Text)
 
-// `open` goes by family, and `child` by owner.
-pub data RequestIndexes { open: store.Index<Text>, child: store.Index<Text> }
+// `open` goes by family and then by child.
+pub data RequestIndexes { open: store.Index<(Text, Text)>, child: store.Index<Text> }
 
 pub RequestIndexes is store.Indexes<Key, Private<Request>> {
   fn add_keys(edit self, key: Key, stored: Private<Request>) {
     @child.add(stored.owner)
-    if stored.read_for_index(@open).is_open() { @open.add(key.0) }
+    if stored.read_for_index(@open).is_open() { @open.add((key.0, stored.owner)) }
   }
 }
 
@@ -72,7 +72,47 @@ pub fn Request.withdraw(edit self, now: Moment) {
   @set_status(:withdrawn, now)
 }
 
+// ## What the parent does
+
+pub fn Request.accept(edit self, effort: Effort, now: Moment) {
+  claim succeeds == (old @is_open() and now < old @need.deadline)
+  claim if succeeds { @status == :accepted(effort) and @need == old @need }
+
+  if not @is_open() { fail @refusal() }
+  if @need.deadline <= now {
+    fail calls.invalid("Its deadline has passed, so it can only be marked as done or declined.")
+  }
+
+  @answer(:accepted(effort), now)
+}
+
+pub fn Request.decline(edit self, reply: Reply, now: Moment) {
+  if not @is_open() { fail @refusal() }
+  @answer(:declined(reply), now)
+}
+
+pub fn Request.finish(edit self, now: Moment) {
+  if not @is_open() { fail @refusal() }
+  @answer(:done(@effort()), now)
+}
+
+// A child can't change a request that's done, so its old acceptance still stands.
+pub fn Request.reopen(edit self, now: Moment) {
+  status: Status = match @status {
+    :done(some(effort)) => :accepted(effort)
+    :done(none) | :declined(_) => :waiting
+    :waiting | :accepted(_) | :withdrawn => fail @refusal()
+  }
+
+  @set_status(status, now)
+}
+
 // ## Helpers
+
+fn Request.answer(edit self, take status: Status, now: Moment) {
+  @earlier = none
+  @set_status(status, now)
+}
 
 fn Request.set_status(edit self, take status: Status, now: Moment) {
   @status = status

@@ -4,6 +4,7 @@ import server/http
 import ./account
 import ./account_mail
 import ./asking
+import ./deciding
 import ./family
 import ./my_requests
 import ./reset
@@ -22,6 +23,7 @@ pub fn config() -> http.Config {
 pub fn add(edit router: backend.Router) {
   account.add_routes(edit router)
   asking.add_routes(edit router)
+  deciding.add_routes(edit router)
   family.add_routes(edit router)
   my_requests.add_routes(edit router)
   reset.add_routes(edit router)

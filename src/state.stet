@@ -71,6 +71,18 @@ pub State is saved_state.Stored {
       tx.keeps_rule("a request whose deadline or words change is sent back", is_sent_back)
     proved require kept_sending_back
 
+    // The limit is for each child, so that reaching it says nothing about a sibling.
+    within_limit = requests.all_changes(before.requests, ((family_id, _), _, now) => {
+      stored = now else return true
+      requests.count_by(it => it.open, (family_id, stored.owner)) <= 25
+    })
+
+    tx.guard_rule(
+      "a child has at most 25 open requests",
+      within_limit,
+      message: "A child can have 25 requests open. One has to be done, declined or withdrawn first.",
+    )
+
     only_own_slots = slots.all_changes(before.slots, ((family_id, _), _, now) => {
       family_id == tx.user_id and (now?.owner else family_id) == family_id
     })
