@@ -4,6 +4,7 @@ import calls
 import time { Date }
 import server/backend { User }
 import server/private_rows { Private }
+import ./agenda { Job, Opening }
 import ./family_clock { FamilyClock }
 import ./person { Child, Name }
 import ./request { Request }
@@ -145,3 +146,22 @@ pub fn Parent.save_slot(self, edit db: State, id: Str, take slot: Slot) {
 }
 
 fn no_such_slot() -> calls.CallError { calls.not_found("That slot has been removed.") }
+
+// ## For the planner
+// A child's change can move a sibling's request, so these read a whole family's rows whoever is
+// asking. They return only places, lengths and times.
+
+pub fn jobs(db: State, family_id: Str) -> List<Job> {
+  db.requests.all_by(it => it.open).under(family_id).keys().filter_map(key => {
+    stored = db.requests.get(key) else never
+    (stored.read(private_rows.read_as(stored.owner)) else never).as_job(key.1)
+  })
+}
+
+// The slots that aren't over, in order.
+pub fn openings(db: State, family_id: Str, now: Moment) -> List<Opening> {
+  db.slots.all_by(it => it.ends).under(family_id).after((family_id, now)).keys().map(key => {
+    stored = db.slots.get(key) else never
+    (stored.read(private_rows.read_as(family_id)) else never).as_opening(key.1)
+  })
+}

@@ -6,6 +6,7 @@ import server/backend { Now, User }
 import ./access
 import ./family_clock { FamilyClock }
 import ./request { Details, Need, Request }
+import ./planning
 import ./state { State }
 
 pub type Title = request.Title
@@ -40,6 +41,7 @@ export mutation revise(user: User, edit db: State, now: Now, id: Text, change: E
 
   saved.revise(need_of(wish, clock), now)
   asker.save(edit db, id, saved)
+  planning.replan(edit db, asker.family_id, now)
   wish_of(saved.need, clock)
 }
 
@@ -53,6 +55,7 @@ export mutation withdraw(user: User, edit db: State, now: Now, seen: Seen<OwnWis
 
   saved.withdraw(now)
   asker.save(edit db, id, saved)
+  planning.replan(edit db, asker.family_id, now)
 }
 
 fn need_of(wish: Wish, clock: FamilyClock) -> Need {

@@ -6,6 +6,7 @@ import ./access { Filed }
 import ./asking { Wish }
 import ./family_clock { FamilyClock }
 import ./request { Request, Status }
+import ./planning
 import ./state { State }
 
 pub type Reply = request.Reply
@@ -41,6 +42,7 @@ export mutation reopen(user: User, edit db: State, now: Now, id: Text) {
   var filed = parent.request(db, id)
   filed.request.reopen(now)
   parent.save(edit db, filed)
+  planning.replan(edit db, parent.id, now)
 }
 
 fn decide(
@@ -58,4 +60,5 @@ fn decide(
 
   change(edit filed.request)
   parent.save(edit db, filed)
+  planning.replan(edit db, parent.id, now)
 }

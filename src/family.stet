@@ -5,6 +5,7 @@ import server/backend { After, Password, Tx, User }
 import server/members { PasswordHash }
 import ./access
 import ./person { Child, Color, Name, Person }
+import ./planning
 import ./state { database, State }
 
 pub type Username = person.Username
@@ -83,4 +84,6 @@ export mutation remove_child(user: User, edit db: State, edit tx: Tx, id: Text) 
   for key in db.requests.all_with_key(it => it.child, child.id).keys() {
     db.requests.remove((user.id, key.1))
   }
+
+  planning.replan(edit db, user.id, tx.now)
 }

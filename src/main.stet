@@ -21,7 +21,10 @@ claim never uses private_rows.read_as except [
   access.Asker.request,
   access.Parent.request,
   access.Parent.slot,
+  access.jobs,
+  access.openings,
   state.State.rules,
+  state.State.has_sound_plan,
 ]
 
 fn main() {

@@ -1,12 +1,24 @@
 // What a child is shown: their own requests, and how each is getting on.
 import time { Date }
 import server/backend { Now, User }
+import ../share/when { When }
 import ./access { Filed }
 import ./asking { Wish }
 import ./family_clock { FamilyClock }
+import ./plan { Plan }
+import ./planning
 import ./state { State }
 
-pub type Progress = waiting | sent_back | no_time_yet | declined(Text) | done | withdrawn
+// A request is `expected` by the end of its slot. That's all that a child is told about the slot.
+pub type Progress =
+  | waiting
+  | sent_back
+  | expected(When)
+  | no_time_yet
+  | missed
+  | declined(Text)
+  | done
+  | withdrawn
 
 pub data MyRequest { key id: Text, wish: Wish, progress: Progress, is_past_due: Bool }
 
@@ -23,6 +35,7 @@ const earlier_shown = 10
 export query list(user: User, db: State, now: Now) -> MyRequests {
   asker = access.asker(db, user)
   clock = access.clock(db, asker.family_id, now)
+  plan = planning.saved_plan(db, asker.family_id)
   all = asker.requests(db).sorted_by(filed => (filed.request.need.deadline, filed.request.asked_at))
   var earlier = all.filter(filed => not is_current(filed, now))
   earlier.sort_by(filed => now - filed.request.changed_at)
@@ -30,8 +43,8 @@ export query list(user: User, db: State, now: Now) -> MyRequests {
   MyRequests {
     parent_name: asker.parent_name(db),
     today: clock.today(),
-    current: all.filter(filed => is_current(filed, now)).map(filed => shown(filed, clock)),
-    earlier: earlier.map(filed => shown(filed, clock)),
+    current: all.filter(filed => is_current(filed, now)).map(filed => shown(filed, plan, clock)),
+    earlier: earlier.map(filed => shown(filed, plan, clock)),
   }
 }
 
@@ -41,7 +54,7 @@ fn is_current(filed: Filed, now: Moment) -> Bool {
   request.is_open() or (request.status is not :withdrawn and now < request.need.deadline)
 }
 
-fn shown(filed: Filed, clock: FamilyClock) -> MyRequest {
+fn shown(filed: Filed, plan: Plan, clock: FamilyClock) -> MyRequest {
   request = filed.request
   MyRequest {
     id: filed.id,
@@ -49,7 +62,11 @@ fn shown(filed: Filed, clock: FamilyClock) -> MyRequest {
     is_past_due: request.need.deadline <= clock.now,
     progress: match request.status {
       :waiting => if request.earlier is none { :waiting } else { :sent_back }
-      :accepted(_) => :no_time_yet
+      :accepted(_) => match plan.standing(filed.id, clock.now) {
+        :booked(booking) => :expected(clock.local(booking.ends))
+        :missed => :missed
+        :left_out => :no_time_yet
+      }
       :declined(reply) => :declined(reply)
       :done(_) => :done
       :withdrawn => :withdrawn

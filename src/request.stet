@@ -3,6 +3,7 @@ import calls
 import server/private_rows { Private }
 import server/store
 import ../share/effort { Effort }
+import ./agenda { Job }
 
 pub type Title = Text
   where not it.is_blank() and it.char_count() <= 80, "Say what you need, in up to 80 characters."
@@ -46,6 +47,12 @@ pub fn Request.is_open(self) -> Bool { @status is :waiting | :accepted(_) }
 
 pub fn Request.effort(self) -> Effort? {
   if @status is :accepted(effort) { effort } else { none }
+}
+
+// Only an accepted request is planned.
+pub fn Request.as_job(self, id: Str) -> Job? {
+  Effort { place, minutes } = try @effort()
+  Job { id, place, minutes, deadline: @need.deadline, asked_at: @asked_at }
 }
 
 // ## What the child does

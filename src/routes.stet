@@ -7,6 +7,7 @@ import ./asking
 import ./deciding
 import ./family
 import ./my_requests
+import ./planning
 import ./reset
 import ./slots
 import ./state { database }
@@ -30,6 +31,7 @@ pub fn add(edit router: backend.Router) {
   slots.add_routes(edit router)
   week.add_routes(edit router)
   backend.add_sign_out(edit router, database)
+  router.background(() => planning.replan_as_slots_end())
   router.background(() => account_mail.send_codes(database))
   router.background(() => account_mail.send_links(database))
 }

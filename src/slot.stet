@@ -2,6 +2,7 @@
 import server/private_rows { Private }
 import server/store
 import ../share/effort { Minutes, Place }
+import ./agenda { Opening }
 
 // The parent's own reminder of what the time is, such as "Lunch break".
 pub type Label = Text where it.char_count() <= 40, "Keep this to 40 characters."
@@ -12,6 +13,10 @@ pub fn Slot.ends(self) -> Moment { @starts + 1m * @minutes }
 
 pub fn Slot.overlaps(self, other: Slot) -> Bool {
   @starts < other.ends() and other.starts < @ends()
+}
+
+pub fn Slot.as_opening(self, id: Str) -> Opening {
+  Opening { id, place: @place, minutes: @minutes, starts: @starts, ends: @ends() }
 }
 
 // A slot is saved under its family's id and its own, and its owner is the parent.

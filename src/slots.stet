@@ -6,6 +6,7 @@ import ../share/effort { Minutes, Place }
 import ./access { Parent }
 import ./family_clock { FamilyClock }
 import ./slot { Label, Slot }
+import ./planning
 import ./state { State }
 
 // A slot as the parent writes it, in the family's time.
@@ -36,6 +37,7 @@ export mutation add(user: User, edit db: State, edit tx: Tx, free_time: FreeTime
   (id, slot) = (tx.new_id(), slot_of(free_time, clock))
   check_allowed(db, parent, id, slot, clock)
   parent.save_slot(edit db, id, slot)
+  planning.replan(edit db, parent.id, tx.now)
   id
 }
 
@@ -56,6 +58,7 @@ export mutation change(
   slot = slot_of(typed.over(free_time_of(saved, clock)), clock)
   check_allowed(db, parent, id, slot, clock)
   parent.save_slot(edit db, id, slot)
+  planning.replan(edit db, parent.id, now)
   free_time_of(slot, clock)
 }
 
@@ -64,6 +67,7 @@ export mutation remove(user: User, edit db: State, now: Now, seen: Seen<OwnSlot>
   free_time = free_time_of(parent.slot(db, id), access.clock(db, parent.id, now))
   seen.check_unchanged(OwnSlot { id, free_time })
   db.slots.remove((parent.id, id))
+  planning.replan(edit db, parent.id, now)
 }
 
 // Gives the week that `day` is in the slots of the week before, at the same times by the clock. It
@@ -83,6 +87,7 @@ export mutation copy_week_before(user: User, edit db: State, edit tx: Tx, day: D
     added += 1
   }
 
+  planning.replan(edit db, parent.id, tx.now)
   added
 }
 

@@ -4,6 +4,7 @@ import server/private_rows { Private, read_as }
 import server/saved_state
 import server/store
 import ./person { Person, PersonIndexes }
+import ./plan { Plan, PlanIndexes }
 import ./request { Request, RequestIndexes }
 import ./slot { Slot, SlotIndexes }
 
@@ -13,6 +14,8 @@ pub type State {
   pub requests: store.Table<request.Key, Private<Request>, store.InMemory, RequestIndexes> =
     store.Table(),
   pub slots: store.Table<(Text, Text), Private<Slot>, store.InMemory, SlotIndexes> = store.Table(),
+  // By family.
+  pub plans: store.Table<Text, Plan, store.InMemory, PlanIndexes> = store.Table(),
 }
 
 pub State is store.Tables
@@ -32,7 +35,7 @@ pub State is saved_state.Stored {
   // This runs after every change, whichever mutation, job or sign-up made it.
   fn rules(before: State, after: State, edit tx: saved_state.Tx) {
     // A new table won't compile until it's listed here.
-    State { people, requests, slots } = after
+    State { people, requests, slots, plans: _ } = after
 
     only_own_family = people.all_changes(before.people, (id, was, now) => {
       (was?.family_id(id) else tx.user_id) == tx.user_id
@@ -90,4 +93,34 @@ pub State is saved_state.Stored {
     kept_slots = tx.keeps_rule("only the parent changes their slots", only_own_slots)
     proved require kept_slots
   }
+
+  // These also run on all the rows when a new release starts.
+  fn invariants(before: State, after: State, edit checks: saved_state.Checks) {
+    State { requests, slots, plans, .. } = after
+    is_sound = plans.all_changes(before.plans, (family_id, _, _) => after.has_sound_plan(family_id))
+      and slots.all_changes(before.slots, ((family_id, _), _, _) => after.has_sound_plan(family_id))
+      and requests.all_changes(before.requests, ((family_id, id), _, _) => {
+        plans.get(family_id)?.bookings.has(id) != true or after.has_sound_plan(family_id)
+      })
+
+    checks.guard_rule(
+      "each request's slot is of its kind, ends in time, and isn't overfilled",
+      is_sound,
+    )
+  }
+}
+
+// This looks inside private rows, but says only yes or no.
+pub fn State.has_sound_plan(self, family_id: Str) -> Bool {
+  plan = @plans.get(family_id) else return true
+  plan.is_sound(
+    id => {
+      stored = try @requests.get((family_id, id))
+      stored.read(read_as(stored.owner))
+    },
+    id => {
+      stored = try @slots.get((family_id, id))
+      stored.read(read_as(stored.owner))
+    },
+  )
 }

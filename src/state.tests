@@ -2,6 +2,7 @@
 // would notice if a rule were weakened or removed.
 import ../share/effort { Effort, Minutes, Place }
 import ./person { Child }
+import ./plan { Booking }
 import ./request { Need, Status }
 
 fn a_parent() -> Person { Person { name: "Parent", role: :parent("UTC") } }
@@ -91,4 +92,55 @@ test "only the parent changes their slots" {
     each("maya", "dad"),
     db => put_slot(edit db, each("evening", "lunch"), 19, 60),
   )
+}
+
+// Returns whether the rules let these requests be booked into lunch, once the sample has been
+// edited.
+fn may_book(ids: [Str], ends: Moment = hour(12) + 30m, prepare: fn(edit State)) -> Bool {
+  var before = sample_state()
+  prepare(edit before)
+  var after = copy before, tx = saved_state.fake_tx("mom", hour(0))
+  bookings = Map.of(ids, id => (Text(id), Booking { slot_id: "lunch", ends }))
+  after.plans.put("mom", Plan { bookings })
+  saved_state.run_rules(before, after, edit tx)
+  tx.broken_rule is none
+}
+
+test "a request is placed only if it's accepted, and in a slot of its kind" {
+  expect may_book(["glue"], _ => {})
+  expect not may_book(["glue"], db => put_slot(edit db, "lunch", 12, 30, :home))
+  expect not may_book(["glue"], db => db.slots.remove(("mom", "lunch")))
+  expect not may_book(
+    ["glue"],
+    db => put_request(edit db, "glue", "maya", each(:waiting, :done(none))),
+  )
+  expect not may_book(["glue"], ends: hour(12), _ => {})
+}
+
+test "a request's slot ends before its deadline" {
+  minutes = each(59, 60)
+  ends = hour(47) + 1m * minutes
+  expect may_book(["glue"], ends, db => put_slot(edit db, "lunch", 47, minutes)) == (minutes == 59)
+}
+
+test "no slot is overfilled" {
+  minutes = each(10, 11)
+  status: Status = :accepted(Effort { place: :shops, minutes })
+  expect may_book(["glue", "tape"], db => put_request(edit db, "tape", "leo", status))
+    == (minutes == 10)
+}
+
+test "a change that should have made the plan again is refused" {
+  var before = sample_state()
+  booking = Booking { slot_id: "lunch", ends: hour(12) + 30m }
+  before.plans.put("mom", Plan { bookings: Map.of(["glue"], id => (Text(id), booking)) })
+  var after = copy before, tx = saved_state.fake_tx("mom", hour(0))
+  if each(true, false) {
+    put_slot(edit after, "lunch", 12, 30, :home)
+  } else {
+    put_request(edit after, "glue", "maya", :accepted(Effort { place: :shops, minutes: 31 }))
+  }
+
+  saved_state.run_rules(before, after, edit tx)
+  expect tx.broken_rule is not none
 }

@@ -86,7 +86,7 @@ view RequestCard(request: MyRequest, parent_name: Str, today: Date) {
       }
     </div>
     if not @wish.details.is_blank() { <p class="details">{@wish.details}</p> }
-    <ProgressLine request={request} parent_name={parent_name}/>
+    <ProgressLine request={request} parent_name={parent_name} today={today}/>
     if @is_changing {
       <WishDialog
         request={request}
@@ -100,7 +100,7 @@ view RequestCard(request: MyRequest, parent_name: Str, today: Date) {
 
 fn is_open(progress: Progress) -> Bool { progress is not :done | :withdrawn | :declined(_) }
 
-view ProgressLine(request: MyRequest, parent_name: Str) {
+view ProgressLine(request: MyRequest, parent_name: Str, today: Date) {
   match request.progress {
     :declined(reply) => <p class="progress no">
       <Icon name={icons.message_circle}/>"{parent_name} said no: “{reply}”"
@@ -115,6 +115,13 @@ view ProgressLine(request: MyRequest, parent_name: Str) {
     </p>
     :sent_back => <p class="progress">
       <Icon name={icons.hourglass}/>"You changed this, so it's back with {parent_name}."
+    </p>
+    :expected(ready) => <p class="progress yes">
+      <Icon name={icons.calendar_check}/>"Expect it by {words.when(ready, today)}."
+    </p>
+    :missed => <p class="progress maybe">
+      <Icon name={icons.calendar_search}/>
+      "Its time has gone by. Check with {parent_name} whether it's done."
     </p>
     :no_time_yet => <p class="progress maybe">
       <Icon name={icons.calendar_search}/>

@@ -1,0 +1,107 @@
+// The plan, as the children see it.
+import calls { Edit, Seen }
+import tasks
+import server/scenarios { TestClient, kill, start, wait }
+import ../share/effort { Effort }
+import ../share/when { When }
+import ./account { joined }
+import ./asking { ask, clock_time, march, wish }
+import ./deciding { agree, as_waiting, progress }
+import ./family { child_of, id_of }
+import ./main { play }
+import ./my_requests { Progress }
+import ./slots { OwnSlot, add_slot, free_time }
+
+fn expected(day: Int, at: Str) -> Progress {
+  :expected(When { day: march(day), time: clock_time(at) })
+}
+
+test "the plan follows the slots as they're added, changed and removed" with scenarios {
+  play(() => {
+    mom = joined("Mom", "America/Chicago")
+    maya = child_of(mom, "Maya")
+    _ = (agree(mom, maya, "Poster board", 5, 20, :shops), add_slot(mom, 4, "19:00", 60))
+    expect progress(maya) == :no_time_yet
+    _ = add_slot(mom, 2, "12:00", 30, :shops)
+    expect progress(maya) == expected(2, "12:30")
+
+    (long, short) = (free_time(4, "12:00", 45, :shops), free_time(4, "12:00", 19, :shops))
+    id = mom.send(Server.slots.add(long))
+    expect progress(maya) == expected(4, "12:45")
+    _ = mom.send(Server.slots.change(id, Edit.of(long, short)))
+    expect progress(maya) == expected(2, "12:30")
+    _ = mom.send(Server.slots.change(id, Edit.of(short, long)))
+    mom.send(Server.slots.remove(Seen.of(OwnSlot { id, free_time: long })))
+    expect progress(maya) == expected(2, "12:30")
+  })
+}
+
+test "a request that's sent back, or whose child is removed, gives its place up" with scenarios {
+  play(() => {
+    mom = joined("Mom")
+    (maya, leo) = (child_of(mom, "Maya"), child_of(mom, "Leo"))
+    _ = (add_slot(mom, 2, "19:00", 30), agree(mom, leo, "Uniform", 5, 30))
+    id = agree(mom, maya, "Costume", 4, 30)
+    expect progress(maya) == expected(2, "19:30") and progress(leo) == :no_time_yet
+    if each(true, false) {
+      _ = maya.send(Server.asking.revise(id, Edit.of(wish("Costume", 4), wish("Costume", 3))))
+    } else {
+      mom.send(Server.family.remove_child(id_of(mom, "Maya")))
+    }
+
+    expect progress(leo) == expected(2, "19:30")
+  })
+}
+
+test "work stays in a slot that has begun, and is missed if the slot ends first" with scenarios {
+  play(() => {
+    mom = joined("Mom")
+    (maya, leo) = (child_of(mom, "Maya"), child_of(mom, "Leo"))
+    _ = (add_slot(mom, 1, "09:30", 30), agree(mom, maya, "Costume", 5, 30))
+    wait(40m)
+    _ = agree(mom, leo, "Form", 2, 5)
+    expect progress(maya) == expected(1, "10:00") and progress(leo) == :no_time_yet
+
+    if each(true, false) {
+      kill()
+      wait(30m)
+      start([])
+    } else {
+      wait(30m)
+    }
+
+    expect progress(maya) == :missed and progress(leo) == :no_time_yet
+    _ = add_slot(mom, 6, "09:30", 30)
+    expect progress(maya) == :missed
+    _ = add_slot(mom, 3, "09:30", 30)
+    expect progress(maya) == expected(3, "10:00")
+  })
+}
+
+test "a request whose slot goes by moves to a later one, with nobody there to ask" with scenarios {
+  play(() => {
+    mom = joined("Mom")
+    maya = child_of(mom, "Maya")
+    _ = (add_slot(mom, 1, "09:00", 30), agree(mom, maya, "Costume", 5, 20))
+    _ = add_slot(mom, 3, "19:00", 30)
+    expect progress(maya) == expected(1, "09:30")
+    wait(31m)
+    expect progress(maya) == expected(3, "19:30")
+  })
+}
+
+test "five requests that are accepted at once don't overfill a slot" with scenarios {
+  play(() => {
+    simulate(only: [], () => {
+      mom = joined("Mom")
+      maya = child_of(mom, "Maya")
+      _ = add_slot(mom, 2, "19:00", 60)
+      seen = List.filled_by(5, i => as_waiting(ask(maya, "Job", 3 + i), wish("Job", 3 + i)))
+      effort = Effort { place: :home, minutes: 20 }
+      _ = tasks.map_index(5, i => mom.post_call(Server.deciding.accept(seen[i], effort)))
+      fits = expected(2, "20:00")
+      expect maya.send(Server.my_requests.list()).current.map(mine => mine.progress)
+        == [fits, fits, fits, :no_time_yet, :no_time_yet]
+    })
+  })
+}
