@@ -109,6 +109,10 @@ pub fn Parent.request(self, db: State, id: Str) -> Filed {
   Filed { id, child_id: stored.owner, request }
 }
 
+pub fn Parent.open_requests(self, db: State) -> List<Filed> {
+  db.requests.all_by(it => it.open).under(@id).keys().map(key => @request(db, key.1))
+}
+
 pub fn Parent.save(self, edit db: State, take filed: Filed) {
   db.requests.put((@id, filed.id), Private(filed.child_id, filed.request))
 }

@@ -1,11 +1,13 @@
 import server/access_test { Customer }
 import server/scenarios { TestClient }
+import ../share/effort { Effort }
 import ./account { joined }
 import ./asking { OwnWish, ask, wish }
 import ./deciding { agree, as_waiting }
+import ./desk
 import ./family { child_of, id_of }
 import ./main { play }
-import ./slots { FreeTime, OwnSlot, free_time }
+import ./slots { FreeTime, OwnSlot, add_slot, free_time }
 import ./my_requests
 
 // This fails if someone can see or change what's another family's. It finds each export by itself.
@@ -69,7 +71,9 @@ fn enter_slots(parent: TestClient, name: Str) {
 
 fn decide_things(parent: TestClient, child: TestClient, name: Str) {
   (form, pony) = ("A form for {name}", "A pony for {name}")
-  _ = agree(parent, child, "Socks for {name}", 5, 20)
+  _ = (add_slot(parent, 1, "19:00", 20), agree(parent, child, "Socks for {name}", 5, 20))
+  urgent = ask(child, "A hat for {name}", 2)
+  _ = parent.send(Server.desk.outlook(urgent, Effort { place: :home, minutes: 20 }))
   form_id = ask(child, form, 5)
   parent.send(Server.deciding.finish(as_waiting(form_id, wish(form, 5))))
   parent.send(Server.deciding.reopen(form_id))

@@ -18,7 +18,7 @@ pub fn plan(jobs: [Job], openings: [Opening], booked: Map<Text, Text>, now: Mome
   claim every job in result.left_out { fits_nowhere(result.agendas, job, now) }
 
   var agendas = openings.map(opening => Agenda(opening))
-  in_turn = jobs.sorted_by(job => (job.deadline, job.asked_at))
+  in_turn = jobs.sorted_by(job => (job.deadline, job.asked_at, job.id[..]))
   to_place = keep_work_under_way(edit agendas, in_turn, booked, now)
   turned_away = place_in_turn(edit agendas, to_place, now)
   left_out = fill_gaps(edit agendas, turned_away, now)

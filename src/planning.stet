@@ -2,12 +2,29 @@
 import server/backend { Tx }
 import server/jobs
 import ./access
-import ./agenda { Job }
+import ./agenda { Agenda, Job }
 import ./plan { Booking, Plan }
 import ./planner { Schedule }
 import ./state { database, State }
 
 pub fn saved_plan(db: State, family_id: Str) -> Plan { db.plans.get(family_id) else Plan {} }
+
+// The saved plan, in the slots that aren't over. Any other accepted request is left out.
+pub fn saved_schedule(db: State, family_id: Str, now: Moment) -> Schedule {
+  plan = saved_plan(db, family_id)
+  var agendas = access.openings(db, family_id, now).map(opening => Agenda(opening))
+  var left_out = List<Job>()
+  for job in access.jobs(db, family_id) {
+    found = agendas.find_where(agenda => plan.bookings.get(job.id)?.slot_id == agenda.opening.id)
+    if found is some(at) and agendas[at].can_hold(job) {
+      agendas[at].add(job)
+    } else {
+      left_out.push(job)
+    }
+  }
+
+  Schedule { agendas, left_out }
+}
 
 // What the planner makes of these jobs, in the family's slots.
 pub fn schedule(db: State, family_id: Str, to_plan: [Job], now: Moment) -> Schedule {

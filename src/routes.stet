@@ -5,6 +5,7 @@ import ./account
 import ./account_mail
 import ./asking
 import ./deciding
+import ./desk
 import ./family
 import ./my_requests
 import ./planning
@@ -25,6 +26,7 @@ pub fn add(edit router: backend.Router) {
   account.add_routes(edit router)
   asking.add_routes(edit router)
   deciding.add_routes(edit router)
+  desk.add_routes(edit router)
   family.add_routes(edit router)
   my_requests.add_routes(edit router)
   reset.add_routes(edit router)

@@ -1,0 +1,69 @@
+// The parent's desk: what's waiting for an answer, what won't fit, and what's coming up.
+import time { Date }
+import server/backend { Now, User }
+import ../share/effort { Effort }
+import ../share/when { When }
+import ./access
+import ./obstacle { Obstacle }
+import ./overview { Card, Overview, PlannedSlot }
+import ./planning
+import ./state { State }
+
+pub data Misfit { card: Card, obstacle: Obstacle }
+
+// `coming` has only the slots that have work in them.
+pub data Desk {
+  today: Date,
+  has_children: Bool,
+  has_slots: Bool,
+  waiting: List<Card>,
+  misfits: List<Misfit>,
+  coming: List<PlannedSlot>,
+}
+
+export query get(user: User, db: State, now: Now) -> Desk {
+  parent = access.parent(db, user)
+  overview = Overview(db, parent, now)
+  plan = planning.saved_plan(db, parent.id)
+  misfits = overview.cards.filter_map(card => {
+    job = try overview.schedule.left_out.first_where(it => it.id == card.asked.id)
+    is_missed = plan.standing(job.id, now) is :missed
+    some(Misfit { card, obstacle: obstacle.find(job, overview.schedule.agendas, is_missed, now) })
+  })
+
+  slots = parent.slots_after(db, now).map(saved => overview.planned(saved))
+  Desk {
+    today: overview.clock.today(),
+    has_children: not parent.children(db).is_empty(),
+    has_slots: not slots.is_empty(),
+    waiting: overview.cards.filter(card => card.asked.status is :waiting),
+    misfits,
+    coming: slots.filter(slot => not slot.cards.is_empty()),
+  }
+}
+
+pub type Verdict = fits(starts: When) | left_out(Obstacle)
+
+// `pushed_out` has the titles of the requests that would no longer fit.
+pub data Outlook { verdict: Verdict, pushed_out: List<Text> }
+
+// What would happen if a request were accepted with this place and length. It saves nothing.
+export query outlook(user: User, db: State, now: Now, id: Text, effort: Effort) -> Outlook {
+  parent = access.parent(db, user)
+  var request = parent.request(db, id).request
+  request.status = :accepted(effort)
+  job = request.as_job(id) else never
+
+  jobs = access.jobs(db, parent.id).filter(other => other.id != id) + [job]
+  trial = planning.schedule(db, parent.id, jobs, now)
+  plan = planning.saved_plan(db, parent.id)
+  pushed_out =
+    trial.left_out.filter(other => other.id != id and plan.standing(other.id, now) is :booked(_))
+  Outlook {
+    verdict: match trial.agendas.first_where(agenda => agenda.jobs.has(job)) {
+      some(agenda) => :fits(access.clock(db, parent.id, now).local(agenda.opening.starts))
+      none => :left_out(obstacle.find(job, trial.agendas, false, now))
+    },
+    pushed_out: pushed_out.map(other => Text(parent.request(db, other.id).request.need.title)),
+  }
+}

@@ -1,0 +1,76 @@
+// A family's open requests and its plan, as the parent's screens show them.
+import time { TimeOfDay }
+import ../share/effort { Effort }
+import ../share/when { When }
+import ./access { Filed, Parent, SavedSlot }
+import ./deciding { Asked }
+import ./family_clock { FamilyClock }
+import ./planner { Schedule }
+import ./planning
+import ./slots { OwnSlot }
+import ./state { State }
+
+// The parent's answer before the child changed the request. With no Effort, it was a no.
+pub data SentBack { deadline: When, effort: Effort? }
+
+pub data Card { asked: Asked, child: Text, color: Int, is_past_due: Bool, sent_back: SentBack? }
+
+pub type Phase = coming | under_way | over
+
+pub data PlannedSlot {
+  own: OwnSlot,
+  ends: TimeOfDay,
+  phase: Phase,
+  cards: List<Card>,
+  minutes_spare: Int,
+}
+
+pub type Overview {
+  pub readonly clock: FamilyClock,
+  pub readonly cards: List<Card>,  // in order of deadline
+  pub readonly schedule: Schedule,
+}
+
+pub fn Overview.new(db: State, parent: Parent, now: Moment) -> Overview {
+  clock = access.clock(db, parent.id, now)
+  open = parent.open_requests(db)
+    .sorted_by(filed => (filed.request.need.deadline, filed.request.asked_at))
+  Overview {
+    clock,
+    cards: open.map(filed => card_of(db, parent, filed, clock)),
+    schedule: planning.saved_schedule(db, parent.id, now),
+  }
+}
+
+fn card_of(db: State, parent: Parent, filed: Filed, clock: FamilyClock) -> Card {
+  child = parent.child(db, filed.child_id)
+  Card {
+    asked: deciding.asked(filed, clock),
+    child: child.name,
+    color: child.account.color,
+    is_past_due: filed.request.need.deadline <= clock.now,
+    sent_back: filed.request.earlier.map(earlier => SentBack {
+      deadline: clock.local(earlier.deadline),
+      effort: earlier.effort,
+    }),
+  }
+}
+
+pub fn Overview.planned(self, saved: SavedSlot) -> PlannedSlot {
+  now = @clock.now
+  var planned = PlannedSlot {
+    own: OwnSlot { id: saved.id, free_time: slots.free_time_of(saved.slot, @clock) },
+    ends: @clock.local(saved.slot.ends()).time,
+    phase: :over,
+    cards: [],
+    minutes_spare: 0,
+  }
+
+  if @schedule.agendas.first_where(it => it.opening.id == saved.id) is some(agenda) {
+    planned.phase = if agenda.opening.has_begun(now) { :under_way } else { :coming }
+    planned.cards = @cards.filter(card => agenda.jobs.any(job => job.id == card.asked.id))
+    planned.minutes_spare = agenda.minutes_spare(now)
+  }
+
+  planned
+}
