@@ -19,6 +19,8 @@
 
 .form-dialog { width: 30rem }
 .form-dialog > h2 { margin-block-end: 1rem; overflow-wrap: anywhere }
+.form-dialog > h2:has(+ form > .byline) { margin-block-end: .15rem }
+.outlook { min-height: 2.9rem }
 
 /* What people write may be one long word. */
 .cards { display: grid; gap: .75rem; margin: 0; padding: 0; list-style: none; overflow-wrap: anywhere }
@@ -41,6 +43,11 @@
 .child-5 { --child: light-dark(#0e7484, #67cddd) }
 .child-6 { --child: light-dark(#4b53c4, #a7acf7) }
 .child-7 { --child: light-dark(#5e6f14, #b7cb5d) }
+
+.child-name { color: var(--child); font-weight: 600 }
+
+.place-home { --place: light-dark(#e3efe0, #1f2e22) }
+.place-shops { --place: light-dark(#fde5d6, #3a251b) }
 
 .initial {
   display: grid;

@@ -62,7 +62,7 @@ fn ask_for_things(child: TestClient, name: Str) {
 }
 
 fn enter_slots(parent: TestClient, name: Str) {
-  (evening, spare) = (free_time(2, "19:00", 30), free_time(3, "19:00", 30))
+  (evening, spare) = (free_time(2, "19:00", 30, :shops), free_time(3, "19:00", 30))
   labeled = calls.Edit.of(evening, FreeTime { ..evening, label: "Evening of {name}" })
   _ = parent.send(Server.slots.change(parent.send(Server.slots.add(evening)), labeled))
   seen = OwnSlot { id: parent.send(Server.slots.add(spare)), free_time: spare }

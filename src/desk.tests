@@ -1,10 +1,13 @@
-import server/scenarios { TestClient, wait }
+import calls { Edit }
+import test_tabs { BrowserTab, css }
+import server/scenarios { TestClient, becomes_true, wait }
 import ../share/effort { Minutes, Place }
 import ./account { joined }
-import ./asking { ask, clock_time, march }
+import ./asking { ask, clock_time, march, wish }
 import ./deciding { agree }
 import ./family { child_of }
 import ./main { play }
+import ./my_requests { cards }
 import ./slots { add_slot }
 
 fn obstacles(parent: TestClient) -> List<(Text, Obstacle)> {
@@ -55,4 +58,139 @@ test "the outlook says where a request would go and what it would push out, and 
 
 fn outlook_for(client: TestClient, id: Str, minutes: Minutes, place: Place = :home) -> Outlook {
   client.send(Server.desk.outlook(id, Effort { place, minutes }))
+}
+
+// ## Through the page
+
+// The slots that are coming up, each followed by its requests.
+pub fn coming(tab: BrowserTab) -> List<Text> { tab.texts(css(".coming :is(.slot-heading, h3)")) }
+
+test "the parent accepts a request, and its child is told when to expect it"
+    with scenarios, test_tabs {
+  play(() => {
+    mom = joined("Mom")
+    maya = child_of(mom, "Maya")
+    _ = (
+      add_slot(mom, 2, "12:00", 45, :shops),
+      add_slot(mom, 4, "12:00", 90, :shops),
+      add_slot(mom, 4, "19:00", 60),
+    )
+    (desk, tablet) = (mom.open_tab("/"), maya.open_tab("/"))
+    _ = ask(maya, "Poster board", 5)
+    expect becomes_true(10s, () => desk.is_visible("Maya needs it by Friday at 8:00 AM"))
+    expect desk.title() == "(1) Desk"
+
+    desk.click("Accept Poster board")
+    desk.click("Near shops")
+    desk.click("15 min")
+    expect desk.is_visible("It goes in your slot on Thursday at 12:00 PM.")
+    desk.click("Accept")
+    expect coming(desk)
+      == ["Thursday, 12:00 PM – 1:30 PM Near shops · 1 h 15 min spare", "Poster board 15 min"]
+    wait(5s)
+    expect cards(tablet)
+      == ["Poster board | Needed by Friday at 8:00 AM | Expect it by Thursday at 1:30 PM."]
+
+    desk.click("Mark Poster board as done")
+    wait(2s)
+    expect coming(desk).is_empty() and tablet.is_visible("It's done!")
+    desk.click("Undo")
+    expect coming(desk).size == 2
+  })
+}
+
+test "the desk lists each request once, with the right figures" with scenarios, test_tabs {
+  play(() => {
+    mom = joined("Mom")
+    (maya, leo) = (child_of(mom, "Maya"), child_of(mom, "Leo"))
+    _ = (
+      add_slot(mom, 1, "08:45", 30),
+      add_slot(mom, 2, "19:00", 40),
+      add_slot(mom, 9, "19:00", 40),
+    )
+    _ = (
+      agree(mom, maya, "Hem", 6, 15),
+      agree(mom, leo, "Form", 3, 5),
+      agree(mom, leo, "Uniform", 4, 35),
+    )
+    _ = (agree(mom, maya, "Cake", 7, 30), agree(mom, leo, "Glue", 5, 10, :shops))
+    _ = (ask(leo, "Cleats", 9), ask(maya, "Money", 2))
+
+    tab = mom.open_tab("/")
+    expect tab.is_visible("Monday, March 1, 2027 · 2 waiting, 3 planned, 2 won't fit")
+    expect tab.texts(css(".waiting .card-text")) == [
+      "Money Maya needs it by tomorrow at 8:00 AM",
+      "Cleats Leo needs it by Tue, Mar 9 at 8:00 AM",
+    ]
+    expect coming(tab) == [
+      "Today, 8:45 AM – 9:15 AM At home · Full Now",
+      "Hem 15 min",
+      "Tomorrow, 7:00 PM – 7:40 PM At home · Full",
+      "Form 5 min",
+      "Uniform 35 min",
+    ]
+
+    expect tab.texts(css(".misfits :is(h3, .remark)")) == [
+      "Glue 10 min",
+      "You have no slot near shops that ends before it's due.",
+      "Cake 30 min",
+      "Your slots at home before it's due are full.",
+    ]
+  })
+}
+
+test "the parent is warned of what would be pushed out, and declines instead"
+    with scenarios, test_tabs {
+  play(() => {
+    mom = joined("Mom")
+    (maya, leo) = (child_of(mom, "Maya"), child_of(mom, "Leo"))
+    _ = (add_slot(mom, 2, "19:00", 40), agree(mom, leo, "Uniform", 5, 30), ask(maya, "Cake", 3))
+    tab = mom.open_tab("/")
+    tab.click("Accept Cake")
+    tab.click("At home")
+    tab.click("30 min")
+    expect tab.is_visible("It goes in your slot tomorrow at 7:00 PM, but then “Uniform” won't fit.")
+    tab.click("1 h")
+    expect tab.is_visible(
+      "It won't fit yet. Your longest slot at home before it's due has only 40 min."
+    )
+    tab.type("Minutes", "0")
+    tab.click("Accept")
+    expect tab.is_visible("Enter from 1 to 720 minutes.")
+    tab.click("Cancel")
+
+    tab.click("Decline Cake")
+    tab.type("Your reply to Maya", "Take cookies instead.")
+    tab.click("Decline")
+    expect tab.is_visible("Nobody is waiting for an answer.")
+    expect maya.open_tab("/").is_visible("Mom said no: “Take cookies instead.”")
+  })
+}
+
+test "a moved deadline comes back to the desk, and isn't accepted unread"
+    with scenarios, test_tabs {
+  play(() => {
+    mom = joined("Mom")
+    maya = child_of(mom, "Maya")
+    (_, id) = (add_slot(mom, 2, "19:00", 40), agree(mom, maya, "Cake", 5, 25))
+    _ = maya.send(Server.asking.revise(id, Edit.of(wish("Cake", 5), wish("Cake", 4))))
+    tab = mom.open_tab("/")
+    expect tab.is_visible("Moved since you accepted it. It was due on Friday at 8:00 AM.")
+    expect coming(tab).is_empty()
+
+    tab.click("Accept Cake")
+    expect tab.value("Minutes") == "25" and tab.is_checked("At home")
+    _ = maya.send(Server.asking.revise(id, Edit.of(wish("Cake", 4), wish("Cake", 3))))
+    wait(5s)
+    tab.click("Accept")
+    expect tab.has_text(css("dialog"), "has changed since") and coming(tab).is_empty()
+    tab.click("Accept")
+    expect coming(tab) == ["Tomorrow, 7:00 PM – 7:40 PM At home · 15 min spare", "Cake 25 min"]
+
+    tab.click("More for Cake")
+    tab.click("Change the place or length")
+    tab.click("Near shops")
+    tab.click("Save")
+    expect coming(tab).is_empty() and tab.texts(css(".misfits h3")) == ["Cake 25 min"]
+  })
 }

@@ -7,8 +7,6 @@ view HomeScreen() at "/" in Shell {
   live me = await Server.account.me()
 
   task lead_on {
-    if not @me.is_parent { router.replace("/requests") }
+    router.replace(if @me.is_parent { "/desk" } else { "/requests" })
   }
-
-  <h1>"Hello, {@me.name}"</h1>
 }

@@ -56,7 +56,7 @@ view ParentLinks() {
   live screen = router.segments().first() else ""
 
   <nav>
-    <a href="/" aria-current={if @screen == "" { "page" }}>
+    <a href="/desk" aria-current={if @screen == "desk" { "page" }}>
       <Icon name={icons.inbox}/> "Desk"
     </a>
     <a href="/family" aria-current={if @screen == "family" { "page" }}>

@@ -3,7 +3,6 @@ import calls
 import icons { Icon }
 import time { Date }
 import widgets/dialog
-import ../../share/when { When }
 import ../../src/asking { OwnWish }
 import ../../src/my_requests { MyRequest, Progress }
 import ./layout { Shell }
@@ -58,7 +57,7 @@ view RequestCard(request: MyRequest, parent_name: Str, today: Date) {
         <h3>{@wish.title}</h3>
         <p class="deadline" class.danger={request.is_past_due and is_open(request.progress)}>
           if request.is_past_due { "Was needed by " } else { "Needed by " }
-          {words.when(When { day: @wish.day, time: @wish.time }, today)}
+          {words.when(words.deadline(@wish), today)}
         </p>
       </hgroup>
       if not @is_closed {

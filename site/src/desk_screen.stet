@@ -1,0 +1,132 @@
+// The parent's first screen: what needs an answer, what won't fit, and what to do next.
+import icons { Icon }
+import locale
+import time { Date }
+import ../../src/account
+import ../../src/desk { Desk, Misfit }
+import ../../src/overview { Card, PlannedSlot }
+import ./effort_fields { PlaceIcon }
+import ./layout { Shell }
+import ./request_card { Answers, CardText, DoneButton }
+import ./words
+
+view DeskScreen() at "/desk" in Shell {
+  live me = await Server.account.me()
+  live desk = await Server.desk.get()
+  live today = @desk.today
+
+  <title>
+    if @desk.waiting.is_empty() { "Desk" } else { "({@desk.waiting.size}) Desk" }
+  </title>
+  <hgroup>
+    <h1>"Hello, {@me.name}"</h1>
+    <p>{summary(@desk)}</p>
+  </hgroup>
+  if not @desk.has_children {
+    <p class="alert">
+      <span>
+        "Start by "
+        <a href="/family">"adding your children"</a>
+        ", so that they can sign in and ask."
+      </span>
+    </p>
+  }
+  <div class="desk">
+    <div class="stack">
+      if not @desk.misfits.is_empty() {
+        <h2>"Won't fit"</h2>
+        <ul class="cards misfits">
+          for misfit in @desk.misfits key misfit.card.asked.id {
+            <MisfitCard misfit={misfit} today={@today}/>
+          }
+        </ul>
+      }
+      <h2>"Waiting for you"</h2>
+      if @desk.waiting.is_empty() { <p class="empty">"Nobody is waiting for an answer."</p> }
+      <ul class="cards waiting">
+        for card in @desk.waiting key card.asked.id { <WaitingCard card={card} today={@today}/> }
+      </ul>
+    </div>
+    <div class="stack">
+      <h2>"Coming up"</h2>
+      if @desk.coming.is_empty() {
+        <p class="empty">"What you accept shows up here, in the last slot before it's due."</p>
+      }
+      <ul class="cards coming">
+        for slot in @desk.coming key slot.own.id { <SlotChecklist slot={slot} today={@today}/> }
+      </ul>
+    </div>
+  </div>
+}
+
+fn summary(desk: Desk) -> Text {
+  planned = desk.coming.sum(slot => slot.cards.size)
+  "{locale.date(desk.today, :full)} · {desk.waiting.size} waiting, {planned} planned, {desk.misfits.size} won't fit"
+}
+
+view WaitingCard(card: Card, today: Date) {
+  <li class="sticky-note stack">
+    <CardText card={card} today={today}/>
+    if card.sent_back is some(earlier) {
+      <p class="remark">
+        <Icon name={icons.history}/>
+        answer = if earlier.effort is none { "declined" } else { "accepted" }
+        if earlier.deadline == words.deadline(card.asked.wish) {
+          "Changed since you {answer} it."
+        } else {
+          "Moved since you {answer} it. It was due {words.on_when(earlier.deadline, today)}."
+        }
+      </p>
+    }
+    <div class="row"><Answers card={card} today={today}/></div>
+  </li>
+}
+
+view MisfitCard(misfit: Misfit, today: Date) {
+  live card = misfit.card
+
+  <li class="card stack misfit">
+    <CardText card={@card} today={today}/>
+    if @card.asked.status is :accepted(effort) {
+      <p class="remark">
+        <Icon name={icons.triangle_alert}/>{words.obstacle(misfit.obstacle, effort.place)}
+      </p>
+    }
+    <div class="row">
+      <DoneButton asked={@card.asked}>"It's done"</DoneButton>
+      <Answers card={@card} today={today}/>
+    </div>
+  </li>
+}
+
+view SlotChecklist(slot: PlannedSlot, today: Date) {
+  live free_time = slot.own.free_time
+
+  <li class="card checklist place-{@free_time.place.name}">
+    <div class="slot-heading">
+      <PlaceIcon place={@free_time.place}/>
+      <p>
+        <strong>
+          "{words.capitalized(words.day(@free_time.day, today))}, {words.span(@free_time.time, slot.ends)}"
+        </strong>
+        " "
+        <small>
+          if not @free_time.label.is_blank() { "{@free_time.label} · " }
+          "{words.capitalized(@free_time.place.label)} · {words.spare(slot.minutes_spare)}"
+        </small>
+      </p>
+      if slot.phase is :under_way { <span class="badge primary">"Now"</span> }
+    </div>
+    <ul>
+      for card in slot.cards key card.asked.id {
+        <li>
+          <DoneButton asked={card.asked} class="icon tick" title="Mark as done">
+            <Icon name={icons.check}/>
+          </DoneButton>
+          <CardText card={card} today={today}/>
+          <Answers card={card} today={today}/>
+        </li>
+      }
+    </ul>
+  </li>
+}

@@ -1,0 +1,5 @@
+.card-text { display: grid; flex: 1; gap: .15rem; min-width: 0 }
+h3 { font-size: 1.08rem }
+h3 small { margin-inline-start: .25rem; color: var(--muted-foreground); font-size: .87rem; font-weight: 400; white-space: nowrap }
+.byline { color: var(--muted-foreground) }
+.details { margin-block-start: .2rem }

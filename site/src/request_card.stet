@@ -1,0 +1,86 @@
+// A request as the parent sees it, with what they can do about it.
+import calls { Seen }
+import icons { Icon }
+import time { Date }
+import widgets/menus
+import widgets/toasts
+import ../../src/deciding { Asked }
+import ../../src/overview { Card }
+import ./decision_dialogs { AcceptDialog, DeclineDialog }
+import ./words
+
+pub view Byline(card: Card, today: Date) {
+  <p class="byline">
+    <span class="child-name child-{card.color}">{card.child}</span>
+    <span class.danger={card.is_past_due}>
+      if card.is_past_due { " needed it by " } else { " needs it by " }
+      {words.when(words.deadline(card.asked.wish), today)}
+    </span>
+  </p>
+}
+
+pub view CardText(card: Card, today: Date) {
+  live wish = card.asked.wish
+
+  <div class="card-text">
+    <h3>
+      {@wish.title}
+      if card.asked.status is :accepted(effort) {
+        " " <small>{words.length(effort.minutes)}</small>
+      }
+    </h3>
+    <Byline card={card} today={today}/>
+    if not @wish.details.is_blank() { <p class="details">{@wish.details}</p> }
+  </div>
+}
+
+// This is at the top of the file so that Undo outlasts the card, which goes as soon as it's done.
+action finish(seen: Seen<Asked>) {
+  overlap if running
+
+  await Server.deciding.finish(seen)
+  if await toasts.show_with_button("“{seen.value.wish.title}” is done.", "Undo", kind: :success) {
+    await Server.deciding.reopen(seen.value.id)
+  }
+}
+
+pub view DoneButton(asked: Asked, children: view(), ...button) {
+  live decision = calls.deciding_on(asked)
+
+  <button aria-label="Mark {asked.wish.title} as done" on.click={finish(@decision.seen)} ...>
+    children()
+  </button>
+}
+
+type Opened = nothing | accepting | declining
+
+// A waiting request has its answers as buttons. Once it's accepted, they move into a menu.
+pub view Answers(card: Card, today: Date) {
+  live title = card.asked.wish.title
+  var opened = Opened.nothing
+
+  if card.asked.status is :waiting {
+    if not card.is_past_due {
+      <button class="primary" aria-label="Accept {@title}" on.click={@opened = :accepting}>
+        "Accept…"
+      </button>
+    }
+    <button aria-label="Decline {@title}" on.click={@opened = :declining}>"Decline…"</button>
+    <DoneButton asked={card.asked} class="ghost">"Already done"</DoneButton>
+  } else {
+    <menus.Menu class="ghost icon end" aria-label="More for {@title}">
+      view label() { <Icon name={icons.ellipsis}/> }
+      if not card.is_past_due {
+        <menus.MenuItem on.click={@opened = :accepting}>
+          "Change the place or length"
+        </menus.MenuItem>
+      }
+      <menus.MenuItem on.click={@opened = :declining}>"Decline after all"</menus.MenuItem>
+    </menus.Menu>
+  }
+  match @opened {
+    :nothing => {}
+    :accepting => <AcceptDialog card={card} today={today} on.close={@opened = :nothing}/>
+    :declining => <DeclineDialog card={card} today={today} on.close={@opened = :nothing}/>
+  }
+}
