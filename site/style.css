@@ -20,6 +20,7 @@
 .form-dialog { width: 30rem }
 .form-dialog > h2 { margin-block-end: 1rem; overflow-wrap: anywhere }
 .form-dialog > h2:has(+ form > .byline) { margin-block-end: .15rem }
+.pair { --column-width: 9rem; --gap: .75rem }
 .outlook { min-height: 2.9rem }
 
 /* What people write may be one long word. */

@@ -20,7 +20,7 @@ pub fn add_slot(
 }
 
 fn week_of(parent: TestClient, day: Int) -> List<FreeTime> {
-  parent.send(Server.week.get(march(day))).slots.map(slot => slot.free_time)
+  parent.send(Server.week.get(march(day))).slots.map(slot => slot.own.free_time)
 }
 
 test "slots may touch, but not overlap, even across midnight" with scenarios {

@@ -8,6 +8,7 @@ import ./family_screen
 import ./home_screen
 import ./my_requests_screen
 import ./reset_screens
+import ./week_screen
 import ./welcome { Welcome }
 
 const config = site.Config {}

@@ -7,7 +7,8 @@ import ../../src/desk { Desk, Misfit }
 import ../../src/overview { Card, PlannedSlot }
 import ./effort_fields { PlaceIcon }
 import ./layout { Shell }
-import ./request_card { Answers, CardText, DoneButton }
+import ./request_card { Answers, Byline, CardText, DoneButton }
+import ./slot_dialogs { NewSlotDialog }
 import ./words
 
 view DeskScreen() at "/desk" in Shell {
@@ -28,6 +29,15 @@ view DeskScreen() at "/desk" in Shell {
         "Start by "
         <a href="/family">"adding your children"</a>
         ", so that they can sign in and ask."
+      </span>
+    </p>
+  }
+  if not @desk.has_slots {
+    <p class="alert">
+      <span>
+        "You have no free time coming up. "
+        <a href="/week">"Enter this week's slots"</a>
+        ", even if they're short."
       </span>
     </p>
   }
@@ -84,18 +94,37 @@ view WaitingCard(card: Card, today: Date) {
 
 view MisfitCard(misfit: Misfit, today: Date) {
   live card = misfit.card
+  var is_adding_slot = false
+
+  :accepted(effort) = @card.asked.status else return
 
   <li class="card stack misfit">
     <CardText card={@card} today={today}/>
-    if @card.asked.status is :accepted(effort) {
-      <p class="remark">
-        <Icon name={icons.triangle_alert}/>{words.obstacle(misfit.obstacle, effort.place)}
-      </p>
-    }
+    <p class="remark">
+      <Icon name={icons.triangle_alert}/>{words.obstacle(misfit.obstacle, effort.place)}
+    </p>
     <div class="row">
-      <DoneButton asked={@card.asked}>"It's done"</DoneButton>
+      if not @card.is_past_due {
+        <button
+          aria-label="Add a slot for {@card.asked.wish.title}"
+          on.click={@is_adding_slot = true}
+        >
+          "Add a slot…"
+        </button>
+      }
+      <DoneButton asked={@card.asked} class="ghost">"Already done"</DoneButton>
       <Answers card={@card} today={today}/>
     </div>
+    if @is_adding_slot {
+      due = @card.asked.wish.day
+      <NewSlotDialog
+        day={if today < due { due.plus_days(-1) else today } else { today }}
+        to_fit={effort}
+        on.close={@is_adding_slot = false}
+      >
+        <Byline card={@card} today={today}/>
+      </NewSlotDialog>
+    }
   </li>
 }
 

@@ -8,9 +8,10 @@ pub view FormDialog(title: Str, children: view(), on.close) {
   </dialog.Dialog>
 }
 
-pub view FormButtons(label: Str, on.cancel) {
+pub view FormButtons(label: Str, children: view(), on.cancel) {
   <footer>
     <button class="primary">{label}</button>
     <button type="button" class="ghost" on.click={on.cancel()}>"Cancel"</button>
+    children()
   </footer>
 }

@@ -57,11 +57,13 @@ view ParentLinks() {
 
   <nav>
     <a href="/desk" aria-current={if @screen == "desk" { "page" }}>
-      <Icon name={icons.inbox}/> "Desk"
+      <Icon name={icons.inbox}/>"Desk"
+    </a>
+    <a href="/week" aria-current={if @screen == "week" { "page" }}>
+      <Icon name={icons.calendar_days}/>"Week"
     </a>
     <a href="/family" aria-current={if @screen == "family" { "page" }}>
-      <Icon name={icons.users}/>
-      "Family"
+      <Icon name={icons.users}/>"Family"
     </a>
   </nav>
 }

@@ -1,0 +1,93 @@
+// The parent's week, through the page.
+import test_tabs { BrowserTab, css }
+import server/scenarios { wait }
+import ./account { joined }
+import ./deciding { agree }
+import ./desk { coming }
+import ./family { child_of }
+import ./main { play }
+import ./slots { add_slot }
+
+fn days(tab: BrowserTab) -> List<Text> { tab.texts(css(".day")) }
+
+test "the week shows each slot under its day, with what's in it" with scenarios, test_tabs {
+  play(() => {
+    // It's still Monday morning in Los Angeles, and an evening there is the next day in UTC.
+    mom = joined("Mom", "America/Los_Angeles")
+    (maya, leo) = (child_of(mom, "Maya"), child_of(mom, "Leo"))
+    _ = (
+      add_slot(mom, 1, "06:00", 20),
+      add_slot(mom, 3, "19:00", 80),
+      add_slot(mom, 3, "12:00", 30, :shops),
+    )
+    _ = (add_slot(mom, 7, "23:00", 15), add_slot(mom, 8, "00:00", 25))
+    _ = (
+      agree(mom, maya, "Hem", 6, 20),
+      agree(mom, leo, "Uniform", 5, 40),
+      agree(mom, leo, "Glue", 5, 30, :shops),
+    )
+    wait(6h)
+
+    tab = mom.open_tab("/week")
+    expect days(tab) == [
+      "Mon 1 6:00 AM 20 min at home",
+      "Tue 2",
+      "Wed 3 12:00 PM 30 min near shops Glue Leo · 30 min Full 7:00 PM 1 h 20 min at home Uniform Leo · 40 min Hem Maya · 20 min 20 min spare",
+      "Thu 4",
+      "Fri 5",
+      "Sat 6",
+      "Sun 7 11:00 PM 15 min at home 15 min spare",
+    ]
+
+    expect tab.texts(css(".totals li"))
+      == ["At home: 1 h planned, 35 min spare", "Near shops: 30 min planned, 0 min spare"]
+    expect tab.attribute(css(".place-home .fill .child-1"), "style") == "width: 50%;"
+    expect tab.attribute(css(".place-home .fill .child-0"), "style") == "width: 25%;"
+    expect tab.is_disabled("Change the slot on Monday at 6:00 AM")
+  })
+}
+
+test "the parent adds a slot, changes it, copies the week, and removes the copy"
+    with scenarios, test_tabs {
+  play(() => {
+    tab = joined("Mom").open_tab("/week")
+    expect tab.texts(css(".totals li")) == ["At home: no slots ahead", "Near shops: no slots ahead"]
+    tab.click("Add a slot on Tuesday")
+    tab.type("From", "12:15")
+    tab.click("30 min")
+    tab.click("Near shops")
+    tab.type("A name for it, which only you see", "Lunch")
+    tab.click("Add slot")
+    tab.click("Change the slot on Tuesday at 12:15 PM")
+    tab.click("45 min")
+    tab.click("Save")
+    expect days(tab)[1] == "Tue 2 12:15 PM 45 min near shops Lunch 45 min spare"
+
+    tab.click("The week after")
+    tab.click("Copy the week before")
+    expect tab.is_visible("Next week") and tab.is_visible("Added 1 slot.")
+    expect days(tab)[1] == "Tue 9 12:15 PM 45 min near shops Lunch 45 min spare"
+    tab.click("Change the slot on Tuesday at 12:15 PM")
+    tab.click("Remove slot")
+    expect days(tab)[1] == "Tue 9"
+  })
+}
+
+test "the first and last weeks of the calendar can be opened" with scenarios, test_tabs {
+  play(() => {
+    tab = joined("Mom", "Pacific/Auckland").open_tab("/week?day={each("0000-01-01", "9999-12-31")}")
+    expect tab.is_visible("At home: no slots ahead")
+  })
+}
+
+test "a request that won't fit offers a slot that would suit it" with scenarios, test_tabs {
+  play(() => {
+    mom = joined("Mom")
+    _ = agree(mom, child_of(mom, "Maya"), "Glue", 5, 25, :shops)
+    tab = mom.open_tab("/")
+    tab.click("Add a slot for Glue")
+    tab.type("From", "17:00")
+    tab.click("Add slot")
+    expect coming(tab) == ["Thursday, 5:00 PM – 5:25 PM Near shops · Full", "Glue 25 min"]
+  })
+}
