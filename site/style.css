@@ -26,13 +26,14 @@
 /* What people write may be one long word. */
 .cards { display: grid; gap: .75rem; margin: 0; padding: 0; list-style: none; overflow-wrap: anywhere }
 .cards:empty { display: none }
-.cards > li { margin: 0 }
+.cards > li, .cards :is(h3, p), .form-dialog form > p { margin: 0 }
 .details { white-space: pre-line }
 
 .sticky-note { padding: 1.25rem; border-radius: 4px 4px 22px; background: var(--sticky); box-shadow: 0 6px 14px -8px #0005 }
 .with-picks { display: grid; gap: .5rem }
 .quick-picks { display: flex; flex-wrap: wrap; gap: .35rem }
 .quick-pick { min-height: 2rem; height: auto; padding: 0 .7rem; border-radius: 1rem; font-size: .87rem; box-shadow: none }
+.sticky-note button:not(.primary, .ghost, [aria-pressed=true]) { background: var(--card) }
 .quick-pick[aria-pressed=true] { border-color: var(--foreground); background: var(--foreground); color: var(--background) }
 
 /* Each child has a color, which marks everything of theirs. */

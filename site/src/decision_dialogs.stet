@@ -27,6 +27,7 @@ pub view AcceptDialog(card: Card, today: Date, on.close) {
       }
     >
       <Byline card={card} today={today}/>
+      if not card.asked.wish.details.is_blank() { <p class="details">{card.asked.wish.details}</p> }
       <PlaceField legend="Where will you do it?" place={edit @draft.place}/>
       <MinutesField minutes={edit @draft.minutes} usual={[5, 10, 15, 30, 45, 60]}/>
       <div class="outlook" role="status">

@@ -19,10 +19,10 @@ view DeskScreen() at "/desk" in Shell {
   <title>
     if @desk.waiting.is_empty() { "Desk" } else { "({@desk.waiting.size}) Desk" }
   </title>
-  <hgroup>
+  <header><hgroup>
     <h1>"Hello, {@me.name}"</h1>
     <p>{summary(@desk)}</p>
-  </hgroup>
+  </hgroup></header>
   if not @desk.has_children {
     <p class="alert">
       <span>

@@ -71,7 +71,7 @@ view SlotFields(edit slot: Draft<FreeTime>) {
     <Field label="Day" type="date" value={edit @slot.day} required/>
     <Field label="From" type="time" value={edit @slot.time} required autofocus/>
   </div>
-  <MinutesField minutes={edit @slot.minutes} usual={[15, 20, 30, 45, 60, 90, 120]}/>
+  <MinutesField minutes={edit @slot.minutes} usual={[15, 30, 45, 60, 90, 120]}/>
   <PlaceField legend="Where will you be?" place={edit @slot.place}/>
   <Field
     label="A name for it, which only you see"

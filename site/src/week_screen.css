@@ -1,4 +1,5 @@
-ul, ol { margin: 0; padding: 0; list-style: none }
+ul, ol { padding: 0; list-style: none }
+.slot ul { margin: 0 }
 li { margin: 0 }
 header .row { --gap: .4rem }
 
