@@ -7,7 +7,7 @@ import server/private_rows { Private }
 import ./agenda { Job, Opening }
 import ./family_clock { FamilyClock }
 import ./person { Child, Name }
-import ./request { Request }
+import ./request { Note, Request }
 import ./slot { Slot }
 import ./state { State }
 
@@ -118,6 +118,26 @@ pub fn Parent.save(self, edit db: State, take filed: Filed) {
 }
 
 fn no_such_request() -> calls.CallError { calls.not_found("That request isn't there any more.") }
+
+// ## Notes
+
+// A request that has no note gives "".
+pub fn Parent.note(self, db: State, request_id: Str) -> Note {
+  claim if result != "" {
+    db.notes.row((@id, request_id)) is some(stored) and stored.owner == @id
+  }
+
+  stored = db.notes.get((@id, request_id)) else return ""
+  copy (stored.read(private_rows.read_as(@id)) else return "")
+}
+
+pub fn Parent.save_note(self, edit db: State, request_id: Str, take note: Note) {
+  if note.is_blank() {
+    db.notes.remove((@id, request_id))
+  } else {
+    db.notes.put((@id, request_id), Private(@id, note))
+  }
+}
 
 // ## Slots
 

@@ -1,12 +1,15 @@
+import calls { Edit, Seen }
 import server/access_test { Customer }
-import server/scenarios { TestClient }
-import ../share/effort { Effort }
+import server/scenarios { Reply, TestClient, anonymous }
+import server/two_worlds
+import ../share/effort { Effort, Minutes }
 import ./account { joined }
-import ./asking { OwnWish, ask, wish }
+import ./asking { OwnWish, Wish, ask, wish }
 import ./deciding { agree, as_waiting }
 import ./desk
 import ./family { child_of, id_of }
 import ./main { play }
+import ./notes
 import ./slots { FreeTime, OwnSlot, add_slot, free_time }
 import ./my_requests
 
@@ -16,6 +19,56 @@ test "each route keeps families apart" with scenarios {
   access_test.run(play, set_up_family, [
     :shared("/_calls/account/join"), :shared("/_calls/reset/*"),
   ])
+}
+
+// Each of the next tests plays a scene twice, changing only a secret, and fails if any route then
+// sends an outsider something different.
+test "a child can't tell that a sibling has asked for something" with scenarios {
+  set_time_limit(5m)
+  two_worlds.run(play, worlds => {
+    mom = joined("Mom")
+    (maya, leo) = (child_of(mom, "Maya"), child_of(mom, "Leo"))
+    _ = (add_slot(mom, 2, "19:00", 30), agree(mom, leo, "Uniform", 5, 30))
+    _ = worlds.secretly(
+      owner: maya,
+      outsiders: [leo, anonymous()],
+      () => maya.post_call(Server.asking.post(wish("A present for Leo", 4))),
+    )
+  })
+}
+
+test "a child can't tell what it is that has taken their place" with scenarios {
+  set_time_limit(5m)
+  two_worlds.run(play, worlds => {
+    mom = joined("Mom")
+    (maya, leo) = (child_of(mom, "Maya"), child_of(mom, "Leo"))
+    _ = (add_slot(mom, 2, "19:00", 30), agree(mom, leo, "Uniform", 5, 30))
+    _ = worlds.secretly_either(
+      owner: maya,
+      outsiders: [leo],
+      () => post_agreed(mom, maya, wish("A present for Leo", 4), 20),
+      () => post_agreed(mom, maya, wish("A talk", 3), 10),
+    )
+  })
+}
+
+fn post_agreed(parent: TestClient, child: TestClient, secret: Wish, minutes: Minutes) -> Reply {
+  seen = as_waiting(child.send(Server.asking.post(secret)), secret)
+  parent.post_call(Server.deciding.accept(seen, Effort { place: :home, minutes }))
+}
+
+test "a child can't tell that their parent has written a note, or named a slot" with scenarios {
+  set_time_limit(5m)
+  two_worlds.run(play, worlds => {
+    mom = joined("Mom")
+    (maya, evening) = (child_of(mom, "Maya"), free_time(2, "19:00", 30))
+    (slot_id, id) = (mom.send(Server.slots.add(evening)), agree(mom, maya, "Cake", 5, 30))
+    _ = worlds.secretly(owner: mom, outsiders: [maya, anonymous()], () => {
+      named = FreeTime { ..evening, label: "After therapy" }
+      _ = mom.send(Server.slots.change(slot_id, Edit.of(evening, named)))
+      mom.post_call(Server.notes.write(id, Edit.of("", "Hide the candles.")))
+    })
+  })
 }
 
 // A child is refused every route that isn't listed here, including one that's added later.
@@ -50,10 +103,8 @@ fn set_up_family(name: Str) -> Customer {
 // The test copies these calls, since it can't make up a time of day.
 fn ask_for_things(child: TestClient, name: Str) {
   (glue, pen) = ("Glue for {name}", "A pen for {name}")
-  _ = child.send(
-    Server.asking.revise(ask(child, glue, 5), calls.Edit.of(wish(glue, 5), wish(glue, 4)))
-  )
-  child.send(Server.asking.withdraw(calls.Seen.of(OwnWish {
+  _ = child.send(Server.asking.revise(ask(child, glue, 5), Edit.of(wish(glue, 5), wish(glue, 4))))
+  child.send(Server.asking.withdraw(Seen.of(OwnWish {
     id: ask(child, pen, 5),
     wish: wish(pen, 5),
   })))
@@ -63,10 +114,10 @@ fn ask_for_things(child: TestClient, name: Str) {
 
 fn enter_slots(parent: TestClient, name: Str) {
   (evening, spare) = (free_time(2, "19:00", 30, :shops), free_time(3, "19:00", 30))
-  labeled = calls.Edit.of(evening, FreeTime { ..evening, label: "Evening of {name}" })
+  labeled = Edit.of(evening, FreeTime { ..evening, label: "Evening of {name}" })
   _ = parent.send(Server.slots.change(parent.send(Server.slots.add(evening)), labeled))
   seen = OwnSlot { id: parent.send(Server.slots.add(spare)), free_time: spare }
-  parent.send(Server.slots.remove(calls.Seen.of(seen)))
+  parent.send(Server.slots.remove(Seen.of(seen)))
 }
 
 fn decide_things(parent: TestClient, child: TestClient, name: Str) {
@@ -74,6 +125,7 @@ fn decide_things(parent: TestClient, child: TestClient, name: Str) {
   _ = (add_slot(parent, 1, "19:00", 20), agree(parent, child, "Socks for {name}", 5, 20))
   urgent = ask(child, "A hat for {name}", 2)
   _ = parent.send(Server.desk.outlook(urgent, Effort { place: :home, minutes: 20 }))
+  _ = parent.send(Server.notes.write(urgent, Edit.of("", "A note of {name}")))
   form_id = ask(child, form, 5)
   parent.send(Server.deciding.finish(as_waiting(form_id, wish(form, 5))))
   parent.send(Server.deciding.reopen(form_id))

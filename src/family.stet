@@ -83,6 +83,7 @@ export mutation remove_child(user: User, edit db: State, edit tx: Tx, id: Text) 
   db.people.remove(child.id)
   for key in db.requests.all_with_key(it => it.child, child.id).keys() {
     db.requests.remove((user.id, key.1))
+    db.notes.remove((user.id, key.1))
   }
 
   planning.replan(edit db, user.id, tx.now)

@@ -20,6 +20,7 @@ import ./state { database }
 claim never uses private_rows.read_as except [
   access.Asker.request,
   access.Parent.request,
+  access.Parent.note,
   access.Parent.slot,
   access.jobs,
   access.openings,

@@ -7,13 +7,21 @@ import ./deciding { Asked }
 import ./family_clock { FamilyClock }
 import ./planner { Schedule }
 import ./planning
+import ./request { Note }
 import ./slots { OwnSlot }
 import ./state { State }
 
 // The parent's answer before the child changed the request. With no Effort, it was a no.
 pub data SentBack { deadline: When, effort: Effort? }
 
-pub data Card { asked: Asked, child: Text, color: Int, is_past_due: Bool, sent_back: SentBack? }
+pub data Card {
+  asked: Asked,
+  child: Text,
+  color: Int,
+  is_past_due: Bool,
+  sent_back: SentBack?,
+  note: Note,
+}
 
 pub type Phase = coming | under_way | over
 
@@ -46,6 +54,7 @@ fn card_of(db: State, parent: Parent, filed: Filed, clock: FamilyClock) -> Card 
   child = parent.child(db, filed.child_id)
   Card {
     asked: deciding.asked(filed, clock),
+    note: parent.note(db, filed.id),
     child: child.name,
     color: child.account.color,
     is_past_due: filed.request.need.deadline <= clock.now,

@@ -13,6 +13,9 @@ pub type Details = Text where it.char_count() <= 500, "Keep this to 500 characte
 pub type Reply = Text
   where not it.is_blank() and it.char_count() <= 500, "Write a reply of up to 500 characters."
 
+// The parent's own, which is saved apart from its request.
+pub type Note = Text where it.char_count() <= 500, "Keep the note to 500 characters."
+
 // The part of a request that the child writes.
 pub data Need { title: Title, details: Details, deadline: Moment }
 

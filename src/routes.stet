@@ -8,6 +8,7 @@ import ./deciding
 import ./desk
 import ./family
 import ./my_requests
+import ./notes
 import ./planning
 import ./reset
 import ./slots
@@ -29,6 +30,7 @@ pub fn add(edit router: backend.Router) {
   desk.add_routes(edit router)
   family.add_routes(edit router)
   my_requests.add_routes(edit router)
+  notes.add_routes(edit router)
   reset.add_routes(edit router)
   slots.add_routes(edit router)
   week.add_routes(edit router)

@@ -5,7 +5,7 @@ import server/saved_state
 import server/store
 import ./person { Person, PersonIndexes }
 import ./plan { Plan, PlanIndexes }
-import ./request { Request, RequestIndexes }
+import ./request { Note, Request, RequestIndexes }
 import ./slot { Slot, SlotIndexes }
 
 pub type State {
@@ -13,6 +13,8 @@ pub type State {
   pub people: store.Table<Text, Person, store.InMemory, PersonIndexes> = store.Table(),
   pub requests: store.Table<request.Key, Private<Request>, store.InMemory, RequestIndexes> =
     store.Table(),
+  // Under the same key as its request.
+  pub notes: store.Table<request.Key, Private<Note>> = store.Table(),
   pub slots: store.Table<(Text, Text), Private<Slot>, store.InMemory, SlotIndexes> = store.Table(),
   // By family.
   pub plans: store.Table<Text, Plan, store.InMemory, PlanIndexes> = store.Table(),
@@ -35,7 +37,7 @@ pub State is saved_state.Stored {
   // This runs after every change, whichever mutation, job or sign-up made it.
   fn rules(before: State, after: State, edit tx: saved_state.Tx) {
     // A new table won't compile until it's listed here.
-    State { people, requests, slots, plans: _ } = after
+    State { people, requests, notes, slots, plans: _ } = after
 
     only_own_family = people.all_changes(before.people, (id, was, now) => {
       (was?.family_id(id) else tx.user_id) == tx.user_id
@@ -85,6 +87,13 @@ pub State is saved_state.Stored {
       within_limit,
       message: "A child can have 25 requests open. One has to be done, declined or withdrawn first.",
     )
+
+    only_own_notes = notes.all_changes(before.notes, ((family_id, _), _, now) => {
+      family_id == tx.user_id and (now?.owner else family_id) == family_id
+    })
+
+    kept_notes = tx.keeps_rule("only the parent changes their notes", only_own_notes)
+    proved require kept_notes
 
     only_own_slots = slots.all_changes(before.slots, ((family_id, _), _, now) => {
       family_id == tx.user_id and (now?.owner else family_id) == family_id

@@ -86,6 +86,18 @@ test "moving a deadline sends the request back" {
   )
 }
 
+test "only the parent changes their notes" {
+  expect is_allowed("mom", db => db.notes.put(("mom", "glue"), Private("mom", "Try the attic.")))
+  expect not is_allowed(
+    "mom",
+    db => db.notes.put(("mom", "glue"), Private("maya", "Try the attic.")),
+  )
+  expect not is_allowed(
+    "maya",
+    db => db.notes.put(("mom", "glue"), Private(each("mom", "maya"), "Hurry!")),
+  )
+}
+
 test "only the parent changes their slots" {
   expect is_allowed("mom", db => put_slot(edit db, "evening", 19, 60))
   expect not is_allowed(

@@ -19,10 +19,12 @@ view DeskScreen() at "/desk" in Shell {
   <title>
     if @desk.waiting.is_empty() { "Desk" } else { "({@desk.waiting.size}) Desk" }
   </title>
-  <header><hgroup>
-    <h1>"Hello, {@me.name}"</h1>
-    <p>{summary(@desk)}</p>
-  </hgroup></header>
+  <header>
+    <hgroup>
+      <h1>"Hello, {@me.name}"</h1>
+      <p>{summary(@desk)}</p>
+    </hgroup>
+  </header>
   if not @desk.has_children {
     <p class="alert">
       <span>

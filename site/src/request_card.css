@@ -2,4 +2,5 @@
 h3 { font-size: 1.08rem }
 h3 small { margin-inline-start: .25rem; color: var(--muted-foreground); font-size: .87rem; font-weight: 400; white-space: nowrap }
 .byline { color: var(--muted-foreground) }
-.details { margin-block-start: .2rem }
+.note { display: flex; gap: .4rem; color: var(--muted-foreground); font-style: italic }
+.note :global(svg) { flex: none; width: .9em; margin-block-start: .2em }

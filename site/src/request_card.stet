@@ -7,6 +7,7 @@ import widgets/toasts
 import ../../src/deciding { Asked }
 import ../../src/overview { Card }
 import ./decision_dialogs { AcceptDialog, DeclineDialog }
+import ./note_dialog { NoteDialog }
 import ./words
 
 pub view Byline(card: Card, today: Date) {
@@ -31,6 +32,11 @@ pub view CardText(card: Card, today: Date) {
     </h3>
     <Byline card={card} today={today}/>
     if not @wish.details.is_blank() { <p class="details">{@wish.details}</p> }
+    if not card.note.is_empty() {
+      <p class="note details">
+        <Icon name={icons.lock}/><span class="sr-only">"Private note: "</span>{card.note}
+      </p>
+    }
   </div>
 }
 
@@ -52,7 +58,7 @@ pub view DoneButton(asked: Asked, children: view(), ...button) {
   </button>
 }
 
-type Opened = nothing | accepting | declining
+type Opened = nothing | accepting | declining | noting
 
 // A waiting request has its answers as buttons. Once it's accepted, they move into a menu.
 pub view Answers(card: Card, today: Date) {
@@ -67,19 +73,22 @@ pub view Answers(card: Card, today: Date) {
     }
     <button aria-label="Decline {@title}" on.click={@opened = :declining}>"Decline…"</button>
     <DoneButton asked={card.asked} class="ghost">"Already done"</DoneButton>
-  } else {
-    <menus.Menu class="ghost icon end" aria-label="More for {@title}">
-      view label() { <Icon name={icons.ellipsis}/> }
+  }
+  <menus.Menu class="ghost icon end" aria-label="More for {@title}">
+    view label() { <Icon name={icons.ellipsis}/> }
+    <menus.MenuItem on.click={@opened = :noting}>"Private note"</menus.MenuItem>
+    if card.asked.status is not :waiting {
       if not card.is_past_due {
         <menus.MenuItem on.click={@opened = :accepting}>
           "Change the place or length"
         </menus.MenuItem>
       }
       <menus.MenuItem on.click={@opened = :declining}>"Decline after all"</menus.MenuItem>
-    </menus.Menu>
-  }
+    }
+  </menus.Menu>
   match @opened {
     :nothing => {}
+    :noting => <NoteDialog card={card} on.close={@opened = :nothing}/>
     :accepting => <AcceptDialog card={card} today={today} on.close={@opened = :nothing}/>
     :declining => <DeclineDialog card={card} today={today} on.close={@opened = :nothing}/>
   }

@@ -1,0 +1,48 @@
+import test_tabs { css }
+import server/scenarios { wait }
+import ./account { joined }
+import ./asking { ask, wish }
+import ./deciding { agree }
+import ./family { child_of }
+import ./main { play }
+import ./slots { add_slot }
+import ./desk
+
+test "a note stays with its request, and never reaches the child's browser"
+    with scenarios, test_tabs {
+  play(() => {
+    mom = joined("Mom")
+    maya = child_of(mom, "Maya")
+    (_, id) = (add_slot(mom, 2, "19:00", 30), agree(mom, maya, "Cake", 5, 30))
+    (desk, tablet) = (mom.open_tab("/"), maya.open_tab("/"))
+    desk.click("More for Cake")
+    desk.click("Private note")
+    desk.type("A note that only you can see", "Hide the candles.")
+    desk.click("Save note")
+    _ = maya.send(Server.asking.revise(id, Edit.of(wish("Cake", 5), wish("Cake", 4))))
+    wait(5s)
+    expect desk.texts(css(".waiting .note")) == ["Private note: Hide the candles."]
+    expect tablet.received_text().contains("Cake")
+      and not tablet.received_text().contains("candles")
+
+    desk.click("More for Cake")
+    desk.click("Private note")
+    desk.type("A note that only you can see", " ")
+    desk.click("Save note")
+    expect desk.count(css(".note")) == 0
+  })
+}
+
+test "only the parent writes a note, and not over one that they haven't seen" with scenarios {
+  play(() => {
+    mom = joined("Mom")
+    maya = child_of(mom, "Maya")
+    writing = Server.notes.write(ask(maya, "Cake", 5), Edit.of("", "Buy eggs."))
+    expect maya.send(writing) fails e and e.kind is :forbidden
+    expect joined("Dad").send(writing) fails e and e.kind is :not_found
+    _ = mom.send(writing)
+    stale =
+      Server.notes.write(mom.send(Server.desk.get()).waiting[0].asked.id, Edit.of("", "Buy milk."))
+    expect mom.send(stale) fails e and e.code == "changed_elsewhere"
+  })
+}
