@@ -113,6 +113,11 @@ pub fn Parent.open_requests(self, db: State) -> List<Filed> {
   db.requests.all_by(it => it.open).under(@id).keys().map(key => @request(db, key.1))
 }
 
+pub fn Parent.closed_requests(self, db: State) -> List<Filed> {
+  all = db.requests.keys_in(:under(@id)).map(key => @request(db, key.1))
+  all.filter(filed => not filed.request.is_open())
+}
+
 pub fn Parent.save(self, edit db: State, take filed: Filed) {
   db.requests.put((@id, filed.id), Private(filed.child_id, filed.request))
 }

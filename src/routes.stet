@@ -7,6 +7,7 @@ import ./asking
 import ./deciding
 import ./desk
 import ./family
+import ./history
 import ./my_requests
 import ./notes
 import ./planning
@@ -29,6 +30,7 @@ pub fn add(edit router: backend.Router) {
   deciding.add_routes(edit router)
   desk.add_routes(edit router)
   family.add_routes(edit router)
+  history.add_routes(edit router)
   my_requests.add_routes(edit router)
   notes.add_routes(edit router)
   reset.add_routes(edit router)

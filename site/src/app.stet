@@ -5,6 +5,7 @@ import ./layout { Layout }
 import ./account_screen
 import ./desk_screen
 import ./family_screen
+import ./history_screen
 import ./home_screen
 import ./my_requests_screen
 import ./reset_screens

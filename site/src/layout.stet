@@ -62,6 +62,9 @@ view ParentLinks() {
     <a href="/week" aria-current={if @screen == "week" { "page" }}>
       <Icon name={icons.calendar_days}/>"Week"
     </a>
+    <a href="/history" aria-current={if @screen == "history" { "page" }}>
+      <Icon name={icons.archive}/>"History"
+    </a>
     <a href="/family" aria-current={if @screen == "family" { "page" }}>
       <Icon name={icons.users}/>"Family"
     </a>

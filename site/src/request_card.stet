@@ -32,12 +32,15 @@ pub view CardText(card: Card, today: Date) {
     </h3>
     <Byline card={card} today={today}/>
     if not @wish.details.is_blank() { <p class="details">{@wish.details}</p> }
-    if not card.note.is_empty() {
-      <p class="note details">
-        <Icon name={icons.lock}/><span class="sr-only">"Private note: "</span>{card.note}
-      </p>
-    }
+    <PrivateNote note={card.note}/>
   </div>
+}
+
+pub view PrivateNote(note: Str) {
+  if note.is_empty() { return }
+  <p class="note details">
+    <Icon name={icons.lock}/><span class="sr-only">"Private note: "</span>{note}
+  </p>
 }
 
 // This is at the top of the file so that Undo outlasts the card, which goes as soon as it's done.
