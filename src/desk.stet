@@ -60,7 +60,7 @@ export query outlook(user: User, db: State, now: Now, id: Text, effort: Effort) 
   pushed_out =
     trial.left_out.filter(other => other.id != id and plan.standing(other.id, now) is :booked(_))
   Outlook {
-    verdict: match trial.agendas.first_where(agenda => agenda.jobs.has(job)) {
+    verdict: match trial.agendas.first_where(agenda => agenda.has(id)) {
       some(agenda) => :fits(access.clock(db, parent.id, now).local(agenda.opening.starts))
       none => :left_out(obstacle.find(job, trial.agendas, false, now))
     },

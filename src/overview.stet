@@ -77,7 +77,7 @@ pub fn Overview.planned(self, saved: SavedSlot) -> PlannedSlot {
 
   if @schedule.agendas.first_where(it => it.opening.id == saved.id) is some(agenda) {
     planned.phase = if agenda.opening.has_begun(now) { :under_way } else { :coming }
-    planned.cards = @cards.filter(card => agenda.jobs.any(job => job.id == card.asked.id))
+    planned.cards = @cards.filter(card => agenda.has(card.asked.id))
     planned.minutes_spare = agenda.minutes_spare(now)
   }
 

@@ -2,6 +2,7 @@
 import test_tabs { BrowserTab, css }
 import server/scenarios { wait }
 import ./account { joined }
+import ./asking { ask }
 import ./deciding { agree }
 import ./desk { coming }
 import ./family { child_of }
@@ -90,4 +91,43 @@ test "a request that won't fit offers a slot that would suit it" with scenarios,
     tab.click("Add slot")
     expect coming(tab) == ["Thursday, 5:00 PM – 5:25 PM Near shops · Full", "Glue 25 min"]
   })
+}
+
+test "each line of the chart runs from a request's slot to its deadline" with scenarios, test_tabs {
+  play(() => {
+    mom = joined("Mom")
+    maya = child_of(mom, "Maya")
+    _ = (
+      add_slot(mom, 2, "18:00", 30),
+      add_slot(mom, 4, "12:00", 30, :shops),
+      ask(maya, "Ride", 6, "06:00"),
+    )
+    _ = (
+      agree(mom, maya, "Hem", 5, 20),
+      agree(mom, maya, "Cake", 3, 45),
+      agree(mom, maya, "Shoes", 9, 30, :shops),
+    )
+
+    tab = mom.open_tab("/week")
+    expect tab.texts(css(".chart li")) == [
+      "Cake Maya · Won't fit, due Wednesday at 8:00 AM",
+      "Hem Maya · Tomorrow at 6:00 PM, due Friday at 8:00 AM",
+      "Ride Maya · Waiting for you, due Saturday at 6:00 AM",
+      "Shoes Maya · Thursday at 12:00 PM, due Tue, Mar 9 at 8:00 AM",
+    ]
+
+    // A week has 168 hours. The hem's slot is 42 hours into it, and its deadline 104.
+    expect style_in_row(tab, 2, ".dot") == "left: 25%;"
+      and style_in_row(tab, 2, ".flag") == "left: 61.9%;"
+    expect style_in_row(tab, 3, ".flag") == "left: 75%;" and tab.count(css(".chart .dot")) == 2
+    expect style_in_row(tab, 4, ".line") == "left: 50%; right: 0%;" and tab.count(css(".flag")) == 3
+
+    tab.click("The week after")
+    expect tab.count(css(".chart li")) == 1 and tab.count(css(".chart .dot")) == 0
+    expect style_in_row(tab, 1, ".line") == "left: 0%; right: 81%;"
+  })
+}
+
+fn style_in_row(tab: BrowserTab, row: Int, part: Str) -> Text? {
+  tab.attribute(css(".chart li:nth-child({row}) {part}"), "style")
 }

@@ -7,6 +7,7 @@ import ../../share/effort { Place }
 import ../../src/overview { Card, PlannedSlot }
 import ../../src/slots
 import ../../src/week { Week }
+import ./deadline_chart { DeadlineChart }
 import ./effort_fields { PlaceIcon }
 import ./layout { Shell }
 import ./slot_dialogs { NewSlotDialog, SlotDialog }
@@ -55,6 +56,13 @@ view WeekScreen(day: Date? = none) at "/week" in Shell {
       <Day date={date} week={@week} on.add={@adding_on = date}/>
     }
   </ol>
+  if not @week.deadlines.is_empty() {
+    <hgroup>
+      <h2>"Working back from each deadline"</h2>
+      <p>"The dot is when you'll do it, and the flag is when it's needed."</p>
+    </hgroup>
+    <DeadlineChart week={@week} days={@week.monday.through(@sunday)}/>
+  }
   if @adding_on is some(date) { <NewSlotDialog day={date} on.close={@adding_on = none}/> }
 }
 
