@@ -14,7 +14,6 @@
   --bad: light-dark(#c0302b, #f5908a);
 }
 
-.account-link { color: inherit; text-decoration: none; --gap: .5rem }
 .settings { max-width: 28rem }
 
 .form-dialog { width: 30rem }

@@ -76,7 +76,9 @@ test "a parent starts a family, and a sign-out clears every tab" with scenarios,
     tab = open_tab("/")
     join_by_form(tab, "Mom")
     expect tab.is_visible("Hello, Mom")
-    open_tab("/account").click("Sign out")
+    other = open_tab("/")
+    other.click("Your account")
+    other.click("Sign out")
     expect tab.is_visible("Sign in") and not tab.is_visible("Hello, Mom")
   })
 }

@@ -117,7 +117,7 @@ test "the desk lists each request once, with the right figures" with scenarios, 
     _ = (ask(leo, "Cleats", 9), ask(maya, "Money", 2))
 
     tab = mom.open_tab("/")
-    expect tab.is_visible("Monday, March 1, 2027 · 2 waiting, 3 planned, 2 won't fit")
+    expect tab.is_visible("Monday, March 1, 2027. 2 waiting, 3 planned, 2 won't fit.")
     expect tab.texts(css(".waiting .card-text")) == [
       "Money Maya needs it by tomorrow at 8:00 AM",
       "Cleats Leo needs it by Tue, Mar 9 at 8:00 AM",

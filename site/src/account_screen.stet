@@ -8,8 +8,7 @@ view AccountScreen() at "/account" in Shell {
   <title>"Your account"</title>
   <header>
     <h1>"Your account"</h1>
-    // This waits for unfinished saves itself, and holds even if the tab is closed meanwhile.
-    <button on.click={Server.sign_out("/")}>"Sign out"</button>
+    <a class="button" href="/">"Back"</a>
   </header>
   <form
     class="card settings"

@@ -22,7 +22,7 @@ view DeskScreen() at "/desk" in Shell {
   <header>
     <hgroup>
       <h1>"Hello, {@me.name}"</h1>
-      <p>{summary(@desk)}</p>
+      <p>"{locale.date(@today, :full)}. " <span class="tally">{tally(@desk)}</span></p>
     </hgroup>
   </header>
   if not @desk.has_children {
@@ -71,9 +71,9 @@ view DeskScreen() at "/desk" in Shell {
   </div>
 }
 
-fn summary(desk: Desk) -> Text {
+fn tally(desk: Desk) -> Text {
   planned = desk.coming.sum(slot => slot.cards.size)
-  "{locale.date(desk.today, :full)} · {desk.waiting.size} waiting, {planned} planned, {desk.misfits.size} won't fit"
+  "{desk.waiting.size} waiting, {planned} planned, {desk.misfits.size} won't fit."
 }
 
 view WaitingCard(card: Card, today: Date) {
@@ -114,7 +114,7 @@ view MisfitCard(misfit: Misfit, today: Date) {
           "Add a slot…"
         </button>
       }
-      <DoneButton asked={@card.asked} class="ghost">"Already done"</DoneButton>
+      <DoneButton asked={@card.asked} class="ghost">"Done"</DoneButton>
       <Answers card={@card} today={today}/>
     </div>
     if @is_adding_slot {

@@ -3,6 +3,7 @@ import avatar { Avatar }
 import icons { Icon }
 import router
 import widgets/dialog
+import widgets/menus
 import widgets/toasts
 import ../../src/account
 import ./sign_in { SignInAgain }
@@ -41,15 +42,24 @@ pub view Shell(children: view()) in Layout {
     <header>
       <a class="brand" href="/"><Icon name={icons.calendar_heart}/>"I Need It by Friday"</a>
       if @me.is_parent { <ParentLinks/> }
-      <a class="row end account-link" href="/account" aria-label="Your account">
-        <Avatar name={@me.name}/>
-        <span class="wide-only">{@me.name}</span>
-      </a>
+      <div class="row end"><AccountMenu name={@me.name}/></div>
     </header>
     <main class="flow">children()</main>
   </div>
   <dialog.ConfirmDialog/>
   <toasts.ToastList/>
+}
+
+view AccountMenu(name: Str) {
+  <menus.Menu class="ghost" aria-label="Your account">
+    view label() {
+      <Avatar name={name}/>
+      <span class="wide-only">{name}</span>
+    }
+    <menus.MenuLink href="/account">"Change password"</menus.MenuLink>
+    // This waits for unfinished saves itself, and holds even if the tab is closed meanwhile.
+    <menus.MenuItem on.click={Server.sign_out("/")}>"Sign out"</menus.MenuItem>
+  </menus.Menu>
 }
 
 view ParentLinks() {

@@ -1,13 +1,18 @@
 .child-desk { display: grid; gap: 2rem 2.5rem; align-items: start; grid-template-columns: minmax(0, 1fr) }
 
+.request { display: grid; grid-template-columns: minmax(0, 1fr) auto; gap: .6rem 0 }
+.request > * { grid-column: 1 / -1 }
+.actions { --gap: .25rem; justify-content: end; align-self: start }
+
+/* A wide screen has the form beside the list, and each card's buttons beside its title. */
 @media (width >= 56rem) {
   .child-desk { grid-template-columns: minmax(0, 1fr) 24rem; grid-template-rows: auto 1fr }
   .asking { grid-area: 1 / 2 / 3 }
+  .to-form { display: none }
+  .request > hgroup { grid-column: 1 }
+  .request > .actions { grid-area: 1 / 2 }
 }
 
-.request { display: grid; gap: .6rem }
-.request > .row { --gap: .25rem; align-items: start }
-hgroup { flex: 1 1 12rem; min-width: 0 }
 h3 { font-size: 1.2rem }
 .earlier h3 { font-size: 1.05rem }
 .earlier .request { background: none; box-shadow: none }
@@ -24,6 +29,6 @@ h3 { font-size: 1.2rem }
 }
 
 .progress :global(svg) { flex: none; color: var(--tone) }
-.progress.yes { --tone: var(--good) }
-.progress.maybe { --tone: var(--unsure) }
-.progress.no { --tone: var(--bad) }
+.tone-yes { --tone: var(--good) }
+.tone-maybe { --tone: var(--unsure) }
+.tone-no { --tone: var(--bad) }

@@ -15,7 +15,12 @@ view MyRequestsScreen() at "/requests" in Shell {
   live mine = await Server.my_requests.list()
 
   <title>"My requests"</title>
-  <h1>"Hello, {@me.name}"</h1>
+  <header>
+    <h1>"Hello, {@me.name}"</h1>
+    <button class="primary to-form" on.click={Window.focus("new-wish")}>
+      <Icon name={icons.plus}/>"Ask"
+    </button>
+  </header>
   <div class="child-desk">
     <div class="stack">
       <h2>"Your requests"</h2>
@@ -47,45 +52,33 @@ view MyRequestsScreen() at "/requests" in Shell {
 
 view RequestCard(request: MyRequest, parent_name: Str, today: Date) {
   live wish = request.wish
-  live decision = calls.deciding_on(OwnWish { id: request.id, wish: @wish })
-  live is_closed = request.progress is :done | :withdrawn
   var is_changing = false
 
   <li class="card request">
-    <div class="row">
-      <hgroup>
-        <h3>{@wish.title}</h3>
-        <p class="deadline" class.danger={request.is_past_due and is_open(request.progress)}>
-          if request.is_past_due { "Was needed by " } else { "Needed by " }
-          {words.when(words.deadline(@wish), today)}
-        </p>
-      </hgroup>
-      if not @is_closed {
+    <hgroup>
+      <h3>{@wish.title}</h3>
+      <p class="deadline" class.danger={request.is_past_due and is_open(request.progress)}>
+        if request.is_past_due { "Was needed by " } else { "Needed by " }
+        {words.when(words.deadline(@wish), today)}
+      </p>
+    </hgroup>
+    if not @wish.details.is_blank() { <p class="details">{@wish.details}</p> }
+    <ProgressLine request={request} parent_name={parent_name} today={today}/>
+    if request.progress is not :done | :withdrawn {
+      <div class="row actions">
         <button
-          class="ghost small end"
+          class="ghost small"
           aria-label="Change {@wish.title}"
           on.click={@is_changing = true}
         >
+          <Icon name={icons.pencil}/>
           if request.progress is :declined(_) { "Change and ask again" } else { "Change" }
         </button>
-      }
-      if is_open(request.progress) {
-        <button
-          class="ghost small"
-          aria-label="Withdraw {@wish.title}"
-          on.click={
-            question = "Don't need “{@wish.title}” any more?"
-            if await dialog.confirm(question, accept: "Withdraw it", decline: "Keep it") {
-              await Server.asking.withdraw(@decision.seen)
-            }
-          }
-        >
-          "Withdraw"
-        </button>
-      }
-    </div>
-    if not @wish.details.is_blank() { <p class="details">{@wish.details}</p> }
-    <ProgressLine request={request} parent_name={parent_name} today={today}/>
+        if is_open(request.progress) {
+          <WithdrawButton own={OwnWish { id: request.id, wish: @wish }}/>
+        }
+      </div>
+    }
     if @is_changing {
       <WishDialog
         request={request}
@@ -97,34 +90,54 @@ view RequestCard(request: MyRequest, parent_name: Str, today: Date) {
   </li>
 }
 
+view WithdrawButton(own: OwnWish) {
+  live decision = calls.deciding_on(own)
+
+  <button
+    class="ghost small"
+    aria-label="Withdraw {own.wish.title}"
+    on.click={
+      question = "Don't need “{own.wish.title}” any more?"
+      if await dialog.confirm(question, accept: "Withdraw it", decline: "Keep it") {
+        await Server.asking.withdraw(@decision.seen)
+      }
+    }
+  >
+    <Icon name={icons.x}/>
+    "Withdraw"
+  </button>
+}
+
 fn is_open(progress: Progress) -> Bool { progress is not :done | :withdrawn | :declined(_) }
 
 view ProgressLine(request: MyRequest, parent_name: Str, today: Date) {
   match request.progress {
-    :declined(reply) => <p class="progress no">
-      <Icon name={icons.message_circle}/>"{parent_name} said no: “{reply}”"
-    </p>
-    :done => <p class="progress yes"><Icon name={icons.party_popper}/>"It's done!"</p>
-    :withdrawn => <p class="progress"><Icon name={icons.undo_2}/>"You withdrew this."</p>
-    _ if request.is_past_due => <p class="progress no">
-      <Icon name={icons.alarm_clock}/>"The time has passed. If you still need it, pick a new day."
-    </p>
-    :waiting => <p class="progress">
-      <Icon name={icons.hourglass}/>"Waiting for {parent_name} to answer."
-    </p>
-    :sent_back => <p class="progress">
-      <Icon name={icons.hourglass}/>"You changed this, so it's back with {parent_name}."
-    </p>
-    :expected(ready) => <p class="progress yes">
-      <Icon name={icons.calendar_check}/>"Expect it by {words.when(ready, today)}."
-    </p>
-    :missed => <p class="progress maybe">
-      <Icon name={icons.calendar_search}/>
+    :declined(reply) => <Said tone={:no} icon={icons.message_circle}>
+      "{parent_name} said no: “{reply}”"
+    </Said>
+    :done => <Said tone={:yes} icon={icons.party_popper}>"It's done!"</Said>
+    :withdrawn => <Said icon={icons.undo_2}>"You withdrew this."</Said>
+    :missed => <Said tone={:maybe} icon={icons.calendar_search}>
       "Its time has gone by. Check with {parent_name} whether it's done."
-    </p>
-    :no_time_yet => <p class="progress maybe">
-      <Icon name={icons.calendar_search}/>
+    </Said>
+    _ if request.is_past_due => <Said tone={:no} icon={icons.alarm_clock}>
+      "The time has passed. If you still need it, pick a new day."
+    </Said>
+    :waiting => <Said icon={icons.hourglass}>"Waiting for {parent_name} to answer."</Said>
+    :sent_back => <Said icon={icons.hourglass}>
+      "You changed this, so it's back with {parent_name}."
+    </Said>
+    :expected(ready) => <Said tone={:yes} icon={icons.calendar_check}>
+      "Expect it by {words.when(ready, today)}."
+    </Said>
+    :no_time_yet => <Said tone={:maybe} icon={icons.calendar_search}>
       "{parent_name} said yes, but hasn't found a time for it yet."
-    </p>
+    </Said>
   }
+}
+
+type Tone = calm | yes | maybe | no
+
+view Said(tone: Tone = :calm, icon: icons.Drawing, children: view()) {
+  <p class="progress tone-{tone.name}"><Icon name={icon}/>children()</p>
 }

@@ -75,7 +75,7 @@ pub view Answers(card: Card, today: Date) {
       </button>
     }
     <button aria-label="Decline {@title}" on.click={@opened = :declining}>"Decline…"</button>
-    <DoneButton asked={card.asked} class="ghost">"Already done"</DoneButton>
+    <DoneButton asked={card.asked} class="ghost">"Done"</DoneButton>
   }
   <menus.Menu class="ghost icon end" aria-label="More for {@title}">
     view label() { <Icon name={icons.ellipsis}/> }

@@ -1,10 +1,11 @@
 ul, ol { padding: 0; list-style: none }
 .slot ul { margin: 0 }
 li { margin: 0 }
+.days + hgroup { margin-block-start: 2.25rem }
 header .row { --gap: .4rem }
 
 .totals { display: flex; flex-wrap: wrap; gap: .5rem }
-.totals li { display: flex; gap: .5rem; align-items: center; padding: .4rem .9rem; border-radius: 2rem; background: var(--place) }
+.totals li { display: flex; gap: .5rem; align-items: center; padding: .4rem .9rem; border-radius: var(--radius); font-size: .93rem; background: var(--place) }
 
 /* A phone lists the days down the screen, and a wider one has them side by side. */
 .days { display: grid; border: 1px solid var(--border); border-radius: var(--radius); background: var(--card) }

@@ -37,7 +37,7 @@ pub view NewWishForm(parent_name: Str, today: Date) {
     }
   >
     <div class="with-picks">
-      <Field label="I need" value={edit @draft.title} required autocomplete="off"/>
+      <Field label="I need" id="new-wish" value={edit @draft.title} required autocomplete="off"/>
       <div class="quick-picks">
         for idea in ideas {
           <Chip is_chosen={@draft.title.text() == idea} on.click={@draft.title.set(idea)}>
