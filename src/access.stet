@@ -46,9 +46,13 @@ pub fn asker(db: State, user: User) -> Asker {
 
 // ## People
 
+pub fn time_zone(db: State, family_id: Str) -> Text {
+  some(:parent(name)) = db.people.get(family_id)?.role else panic("a family has its parent")
+  name
+}
+
 pub fn clock(db: State, family_id: Str, now: Moment) -> FamilyClock {
-  some(:parent(time_zone)) = db.people.get(family_id)?.role else panic("a family has its parent")
-  FamilyClock(time_zone, now)
+  FamilyClock(time_zone(db, family_id), now)
 }
 
 pub fn Asker.parent_name(self, db: State) -> Text {

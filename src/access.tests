@@ -86,6 +86,7 @@ fn set_up_family(name: Str) -> Customer {
   _ = ask(leaver, "Tape for {name}", 5)
   parent.send(Server.family.remove_child(id_of(parent, "left-{name}")))
   decide_things(parent, child, name)
+  parent.send(Server.family.set_time_zone("Europe/London"))
   enter_slots(parent, name)
   Customer {
     people: [parent, copy child],

@@ -1,4 +1,4 @@
-// The children's accounts, which their parent sets up and looks after.
+// What the parent sets up and looks after: the children's accounts, and the family's time zone.
 import calls
 import unicode
 import server/backend { After, Password, Tx, User }
@@ -87,4 +87,15 @@ export mutation remove_child(user: User, edit db: State, edit tx: Tx, id: Text) 
   }
 
   planning.replan(edit db, user.id, tx.now)
+}
+
+export query time_zone(user: User, db: State) -> Text {
+  access.time_zone(db, access.parent(db, user).id)
+}
+
+// Deadlines and slots are saved as instants, so this changes how they read, and moves none of them.
+export mutation set_time_zone(user: User, edit db: State, name: Text) {
+  parent = access.parent(db, user)
+  if not person.is_time_zone(name) { fail calls.invalid("We don't know that time zone.") }
+  _ = db.people.update(parent.id, me => { me.role = :parent(name) })
 }

@@ -1,6 +1,8 @@
-import test_tabs { css, open_tab }
+import test_tabs { css, open_blank_tab, open_tab }
 import server/scenarios { TestClient, anonymous, as_user }
-import ./account { joined }
+import ./account { join_by_form, joined }
+import ./asking { ask, wish }
+import ./my_requests
 import ./main { play }
 import ./reset
 
@@ -99,5 +101,32 @@ test "only a child's own parent looks after their account" with scenarios {
 test "a parent can't join under something that isn't an email address" with scenarios {
   play(() => {
     expect anonymous().send(Server.account.join("Mom", "mom", "a-password", "UTC", none)) fails _
+  })
+}
+
+test "a family starts in the time zone of its parent's device" with scenarios, test_tabs {
+  play(() => {
+    tab = open_blank_tab()
+    tab.set_time_zone("America/New_York")
+    tab.visit("/")
+    join_by_form(tab, "Mom")
+    tab.click("Family")
+    expect tab.is_visible("Your family's times are in America/New York.")
+    expect joined("Dad", "Nowhere").send(Server.family.time_zone()) == "UTC"
+  })
+}
+
+test "a new time zone changes how a deadline reads" with scenarios, test_tabs {
+  play(() => {
+    mom = joined("Mom", "America/New_York")
+    maya = child_of(mom, "Maya")
+    _ = ask(maya, "Glue", 5)
+    expect mom.send(Server.family.set_time_zone("Nowhere")) fails e and e.kind is :invalid
+    expect maya.send(Server.family.set_time_zone("UTC")) fails e and e.kind is :forbidden
+
+    tab = mom.open_tab("/family")
+    tab.click("Use this device's, UTC")
+    tab.click("Change it")
+    expect maya.send(Server.my_requests.list()).current[0].wish == wish("Glue", 5, "13:00")
   })
 }

@@ -1,5 +1,6 @@
 // Where the parent gives each child an account.
 import icons { Icon }
+import locale
 import widgets/dialog
 import widgets/toasts
 import ../../src/family { ListedChild }
@@ -8,6 +9,7 @@ import ./layout { Field, Shell }
 
 view FamilyScreen() at "/family" in Shell {
   live children = await Server.family.children()
+  live time_zone = await Server.family.time_zone()
   var is_adding = false
 
   <title>"Family"</title>
@@ -28,6 +30,7 @@ view FamilyScreen() at "/family" in Shell {
       for child in @children { <ChildRow child={child}/> }
     </ul>
   }
+  <TimeZone name={@time_zone}/>
   if @is_adding { <NewChildDialog on.close={@is_adding = false}/> }
 }
 
@@ -65,6 +68,27 @@ view ChildRow(child: ListedChild) {
       <PasswordDialog child={child} on.close={@is_setting_password = false}/>
     }
   </li>
+}
+
+view TimeZone(name: Str) {
+  <section>
+    <h2>"Time zone"</h2>
+    <p>"Your family's times are in {name.replace("_", " ")}."</p>
+    if locale.zone_name() is some(here) and here != name {
+      <p>
+        <button
+          on.click={
+            detail = "Deadlines and slots stay at the same moments, so their clock times may read differently."
+            if await dialog.confirm("Change your time zone?", detail, accept: "Change it") {
+              await Server.family.set_time_zone(here)
+            }
+          }
+        >
+          "Use this device's, {here.replace("_", " ")}"
+        </button>
+      </p>
+    }
+  </section>
 }
 
 fn initial(name: Str) -> Text {
