@@ -1,5 +1,6 @@
 import calls { Edit, Seen }
 import server/access_test { Customer }
+import server/request_search
 import server/scenarios { Reply, TestClient, anonymous }
 import server/two_worlds
 import ../share/effort { Effort, Minutes }
@@ -19,6 +20,13 @@ test "each route keeps families apart" with scenarios {
   access_test.run(play, set_up_family, [
     :shared("/_calls/account/join"), :shared("/_calls/reset/*"),
   ])
+}
+
+// This sends generated calls, moves the clock and restarts the server. It fails if one gets a 500,
+// as it would for breaking a rule.
+test "no call breaks a rule" (seed: request_search.Seed) with scenarios {
+  set_time_limit(10m)
+  request_search.run(play, seed, set_up_family)
 }
 
 // Each of the next tests plays a scene twice, changing only a secret, and fails if any route then

@@ -105,3 +105,18 @@ test "five requests that are accepted at once don't overfill a slot" with scenar
     })
   })
 }
+
+test "an acceptance and its place are saved together, even if the server crashes" with scenarios {
+  play(() => {
+    mom = joined("Mom")
+    maya = child_of(mom, "Maya")
+    _ = add_slot(mom, 4, "19:00", 30)
+    seen = as_waiting(ask(maya, "Cake", 5), wish("Cake", 5))
+    accepting = Server.deciding.accept(seen, Effort { place: :home, minutes: 30 })
+    same_call = mom.with_header("idempotency-key", "first-try")
+    _ = simulate(() => same_call.post_call(accepting))
+    expect [:waiting, expected(4, "19:30")].has(progress(maya))
+    same_call.send(accepting)
+    expect progress(maya) == expected(4, "19:30")
+  })
+}
