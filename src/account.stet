@@ -1,4 +1,6 @@
 // Joining, signing in, and a user's own account.
+import calls
+import server/account as logins
 import server/backend { Password, Session, User }
 import ./access
 import ./account_mail
@@ -15,7 +17,8 @@ export query me(user: User, db: State) -> Me {
 }
 
 // Starts a family, with the caller as its parent. The page calls this twice: the first call mails a
-// code, and the second brings it, which shows that the address is theirs.
+// code, and the second brings it, which shows that the address is theirs. A server that has no
+// mail settings takes their word for it, so that a family can run one at home.
 export mutation join(
   edit session: Session,
   name: Name,
@@ -26,10 +29,21 @@ export mutation join(
 ) by anyone {
   safe to repeat
 
-  account_mail.check_can_send()
+  if not logins.is_email(email) {
+    fail calls.invalid("Enter an email address.", field: "email")
+  }
+
   time_zone: Text = if person.is_time_zone(device_zone) { device_zone } else { "UTC" }
+  parent = Person { name, role: :parent(time_zone) }
+  if account_mail.is_off() {
+    return backend.sign_up(edit session, email, password, database, (draft, user) => {
+      draft.state.people.insert(user.id, parent)
+    })
+  }
+
+  account_mail.check_can_send()
   backend.sign_up_with_code(edit session, email, password, code, database, (draft, user) => {
-    draft.state.people.insert(user.id, Person { name, role: :parent(time_zone) })
+    draft.state.people.insert(user.id, parent)
   })
 }
 

@@ -3,7 +3,7 @@ import test_tabs { BrowserTab, open_tab }
 import server/scenarios {
   Checkpoint, Reply, TestClient, anonymous, as_user, becomes_true, checkpoint, last_as_reply,
 }
-import ./main { play }
+import ./main { play, play_with }
 
 // `Server.FILE.NAME(…)` makes the call that the page would. A client's `send` sends it and returns
 // the result, or fails as it would on the page. `post_call` returns the whole reply.
@@ -80,5 +80,27 @@ test "a parent starts a family, and a sign-out clears every tab" with scenarios,
     other.click("Your account")
     other.click("Sign out")
     expect tab.is_visible("Sign in") and not tab.is_visible("Hello, Mom")
+  })
+}
+
+// A test's server would print its mail if only this machine could reach it.
+test "on a home network with no mail settings, a parent joins without a code"
+    with scenarios, test_tabs {
+  play_with(["HOST=0.0.0.0", "HOSTS=nas.lan", "STET_BEHIND_PROXY=none"], () => {
+    tab = open_tab("/")
+    tab.click("Start a family desk")
+    tab.type("Email", "mom@example.com")
+    tab.type("What your children call you", "Mom")
+    tab.type("Password", "a-password")
+    tab.click("Join")
+    expect tab.is_visible("Hello, Mom")
+    expect anonymous().send(Server.account.join("Dad", "dad", "a-password", "UTC", none)) fails e
+      and e.message == "Enter an email address."
+  })
+}
+
+test "with mail settings that are wrong, nobody joins" with scenarios {
+  play_with(["MAIL_FROM=app@example.com"], () => {
+    expect post_join("ann", none).contains("can't send email")
   })
 }

@@ -15,6 +15,12 @@ pub fn check_can_send() {
   _ = read_settings() catch _ { fail calls.forbidden("This site can't send email yet.") }
 }
 
+// Settings that are there but wrong don't count, or a slip in one would let people skip the code.
+pub fn is_off() -> Bool {
+  _ = read_settings() catch _ { return mail_settings.has_no_settings() }
+  false
+}
+
 fn read_settings() -> (Mailer, Href) { (mail_settings.mailer(), mail_settings.site_url()) }
 
 // Sends the codes to join until the server stops. `send_links` logs what's wrong with the settings.
@@ -38,7 +44,8 @@ fn send_code(mailer: Mailer, address: smtp.Address, code: Str) {
 // Sends the links to choose a password until the server stops.
 pub fn send_links<D: members.Database>(database: D) {
   (mailer, site_url) = read_settings() catch e {
-    logging.warn("nobody can join or reset a password, since mail can't be sent: {e}")
+    effect = if is_off() { "parents join without a code, and can't" } else { "nobody can join or" }
+    logging.warn("{effect} reset a password, since mail can't be sent: {e}")
     return
   }
 
