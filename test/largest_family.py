@@ -1,0 +1,97 @@
+#!/usr/bin/env python3
+"""Runs the built server, and fills one family to every limit.
+
+The plan is made again inside each change, and other families wait for that. So this checks that the
+largest plan is both right and quick, with half of its requests left out, which is the slow case.
+"""
+import datetime
+import http.cookiejar
+import json
+import os
+import re
+import subprocess
+import tempfile
+import time
+import urllib.request
+import uuid
+
+URL = os.environ["URL"]
+PASSWORD = "a long enough password"
+
+
+class Browser:
+    def __init__(self):
+        cookies = urllib.request.HTTPCookieProcessor(http.cookiejar.CookieJar())
+        self.opener = urllib.request.build_opener(urllib.request.ProxyHandler({}), cookies)
+
+    def call(self, export, **arguments):
+        headers = {"content-type": "application/json", "origin": URL, "idempotency-key": str(uuid.uuid4())}
+        request = urllib.request.Request(f"{URL}/_calls/{export}", json.dumps(arguments).encode(), headers)
+        with self.opener.open(request, timeout=30) as reply:
+            return json.load(reply)
+
+
+def day(days_ahead):
+    return str(datetime.date.today() + datetime.timedelta(days=days_ahead))
+
+
+def fill_family(parent):
+    """Offers 60 slots of 50 minutes, and asks for 200 things of 20. Two fit in each slot."""
+    for n in range(60):
+        parent.call("slots/add", free_time={"day": day(2 + n), "time": "12:00", "minutes": 50, "place": "home"})
+
+    for n in range(8):
+        parent.call("family/add_child", name=f"Kid {n}", username=f"kid{n}", password=PASSWORD)
+        child = Browser()
+        child.call("account/sign_in", login=f"kid{n}", password=PASSWORD)
+        for _ in range(25):
+            child.call("asking/post", wish={"title": "Glue", "day": day(70), "time": "08:00"})
+
+
+def join(log_path):
+    parent = Browser()
+    details = {"name": "Mom", "email": "mom@example.com", "password": PASSWORD, "device_zone": "UTC"}
+    parent.call("account/join", **details)
+    for _ in range(200):
+        with open(log_path) as log:
+            if mailed := re.search(r"mail: +(\w{4}-\w{4}-\w{4})", log.read()):
+                parent.call("account/join", code=mailed[1], **details)
+                return parent
+        time.sleep(0.1)
+    raise TimeoutError("No code was printed.")
+
+
+def check_largest_family(parent):
+    fill_family(parent)
+
+    slowest = 0
+    for card in parent.call("desk/get")["waiting"]:
+        began = time.monotonic()
+        parent.call("deciding/accept", seen=card["asked"], effort={"place": "home", "minutes": 20})
+        slowest = max(slowest, time.monotonic() - began)
+
+    desk = parent.call("desk/get")
+    assert [len(slot["cards"]) for slot in desk["coming"]] == [2] * 60
+    assert len(desk["misfits"]) == 80
+    print(f"The slowest acceptance took {slowest * 1000:.0f} ms.")
+    assert slowest < 3
+
+
+def wait_for_server():
+    for _ in range(200):
+        try:
+            return Browser().opener.open(f"{URL}/healthz", timeout=5).close()
+        except OSError:
+            time.sleep(0.1)
+    raise TimeoutError("The server didn't start.")
+
+
+with tempfile.TemporaryDirectory() as folder, open(f"{folder}/log", "w") as server_log:
+    settings = {**os.environ, "SMTP": "log", "DATA": f"{folder}/data"}
+    server = subprocess.Popen([os.environ["PROGRAM"]], env=settings, stdout=server_log, stderr=server_log)
+    try:
+        wait_for_server()
+        check_largest_family(join(server_log.name))
+    finally:
+        server.terminate()
+        server.wait()
