@@ -31,6 +31,12 @@ pub fn viewer(db: State, user: User) -> Viewer {
 pub check Parent { pub readonly id: Text }
 
 pub fn parent(db: State, user: User) -> Parent {
+  claim if succeeds {
+    result.id == user.id
+      and db.people.row(user.id) is some(person)
+      and person.family_id(user.id) == user.id
+  }
+
   if not viewer(db, user).is_parent() { fail calls.forbidden("That's only for your parent.") }
   Parent { id: user.id }
 }
@@ -39,6 +45,8 @@ pub fn parent(db: State, user: User) -> Parent {
 pub check Asker { pub readonly id: Text, pub readonly family_id: Text }
 
 pub fn asker(db: State, user: User) -> Asker {
+  claim if succeeds { result.id == user.id }
+
   caller = viewer(db, user)
   if caller.is_parent() { fail calls.forbidden("Only a child can do that.") }
   Asker { id: caller.id, family_id: caller.family_id }

@@ -77,6 +77,11 @@ test "a declined request shows its reply, and can be changed and asked again" wi
     expect progress(maya) == :declined("Not by tomorrow.")
     _ = maya.send(Server.asking.revise(id, Edit.of(wish("Glue", 2), wish("Glue", 5))))
     expect progress(maya) == :sent_back
+
+    // Once it's been answered again, it no longer counts as changed.
+    mom.send(Server.deciding.finish(as_waiting(id, wish("Glue", 5))))
+    mom.send(Server.deciding.reopen(id))
+    expect progress(maya) == :waiting
   })
 }
 

@@ -194,3 +194,30 @@ test "a moved deadline comes back to the desk, and isn't accepted unread"
     expect coming(tab).is_empty() and tab.texts(css(".misfits h3")) == ["Cake 25 min"]
   })
 }
+
+test "a new parent is told how to begin, until they have" with scenarios, test_tabs {
+  play(() => {
+    mom = joined("Mom")
+    tab = mom.open_tab("/")
+    expect tab.texts(css(".alert a")) == ["adding your children", "Enter this week's slots"]
+    _ = (child_of(mom, "Maya"), add_slot(mom, 2, "19:00", 30))
+    tab.reload()
+    expect tab.count(css(".alert")) == 0
+  })
+}
+
+test "a request that's past due can be closed, but not accepted or given a slot"
+    with scenarios, test_tabs {
+  play(() => {
+    mom = joined("Mom")
+    maya = child_of(mom, "Maya")
+    _ = (ask(maya, "Money", 2), add_slot(mom, 1, "19:00", 30), agree(mom, maya, "Form", 2, 5))
+    wait(48h)
+    tab = mom.open_tab("/")
+    expect tab.texts(css(".waiting li"))
+      == ["Money Maya needed it by yesterday at 8:00 AM Decline… Done"]
+    expect tab.texts(css(".misfits li")) == [
+      "Form 5 min Maya needed it by yesterday at 8:00 AM Its slot has gone by. Did you get to it? Done",
+    ]
+  })
+}

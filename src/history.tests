@@ -1,4 +1,4 @@
-import calls { Seen }
+import calls { Edit, Seen }
 import test_tabs { css }
 import server/scenarios { wait }
 import ./account { joined }
@@ -6,6 +6,7 @@ import ./asking { OwnWish, ask, wish }
 import ./deciding { as_waiting, progress }
 import ./family { child_of }
 import ./main { play }
+import ./notes
 
 test "the history has what's closed, latest first, and the parent can reopen a request"
     with scenarios, test_tabs {
@@ -14,7 +15,7 @@ test "the history has what's closed, latest first, and the parent can reopen a r
     (maya, leo) = (child_of(mom, "Maya"), child_of(mom, "Leo"))
     expect mom.open_tab("/history").is_visible("Nothing has been closed yet.")
     (form, pony, glue) = (ask(maya, "Form", 9), ask(leo, "Pony", 5), ask(maya, "Glue", 6))
-    _ = ask(maya, "Still open", 8)
+    _ = (ask(maya, "Still open", 8), mom.send(Server.notes.write(form, Edit.of("", "In her bag."))))
     mom.send(Server.deciding.finish(as_waiting(form, wish("Form", 9))))
     wait(24h)
     maya.send(Server.asking.withdraw(Seen.of(OwnWish { id: glue, wish: wish("Glue", 6) })))
@@ -25,7 +26,7 @@ test "the history has what's closed, latest first, and the parent can reopen a r
     expect tab.texts(css("tbody tr")) == [
       "Pony You said: “No room.” Leo Mar 5, 2027 Declined Mar 3, 2027 Reopen",
       "Glue Maya Mar 6, 2027 Withdrawn Mar 2, 2027",
-      "Form Maya Mar 9, 2027 Done Mar 1, 2027 Reopen",
+      "Form Private note: In her bag. Maya Mar 9, 2027 Done Mar 1, 2027 Reopen",
     ]
 
     expect mom.send(Server.deciding.reopen(glue)) fails e

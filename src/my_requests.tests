@@ -2,7 +2,8 @@
 import test_tabs { BrowserTab, css }
 import server/scenarios { kill, start, wait }
 import ./account { joined }
-import ./asking { ask }
+import ./asking { ask, wish }
+import ./deciding { as_waiting }
 import ./family { child_of }
 import ./main { play }
 
@@ -85,5 +86,23 @@ test "a request is posted once, whatever the network does, and outlasts a restar
     kill()
     start([])
     expect maya.send(Server.my_requests.list()).current.size == 1
+  })
+}
+
+test "what's done stays in view until its deadline, and then the latest ten are kept"
+    with scenarios, test_tabs {
+  play(() => {
+    mom = joined("Mom")
+    maya = child_of(mom, "Maya")
+    for n in 1..=12 {
+      (title, day) = ("Form {n}", if n == 6 { 5 } else { 2 })
+      mom.send(Server.deciding.finish(as_waiting(ask(maya, title, day), wish(title, day))))
+      wait(1m)
+    }
+
+    wait(24h)
+    tab = maya.open_tab("/")
+    expect cards(tab) == ["Form 6 | Needed by Friday at 8:00 AM | It's done!"]
+    expect tab.texts(css(".earlier h3")) == [12, 11, 10, 9, 8, 7, 5, 4, 3, 2].map(n => "Form {n}")
   })
 }

@@ -3,7 +3,7 @@ import server/scenarios { wait }
 import ./account { joined }
 import ./asking { ask, wish }
 import ./deciding { agree }
-import ./family { child_of }
+import ./family { child_of, id_of }
 import ./main { play }
 import ./slots { add_slot }
 import ./desk
@@ -44,5 +44,8 @@ test "only the parent writes a note, and not over one that they haven't seen" wi
     stale =
       Server.notes.write(mom.send(Server.desk.get()).waiting[0].asked.id, Edit.of("", "Buy milk."))
     expect mom.send(stale) fails e and e.code == "changed_elsewhere"
+
+    // A rule of the store would refuse this if it left the note behind.
+    mom.send(Server.family.remove_child(id_of(mom, "Maya")))
   })
 }

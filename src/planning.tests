@@ -5,8 +5,8 @@ import server/scenarios { TestClient, kill, start, wait }
 import ../share/effort { Effort }
 import ../share/when { When }
 import ./account { joined }
-import ./asking { ask, clock_time, march, wish }
-import ./deciding { agree, as_waiting, progress }
+import ./asking { OwnWish, ask, clock_time, march, wish }
+import ./deciding { Asked, agree, as_waiting, progress }
 import ./family { child_of, id_of }
 import ./main { play }
 import ./my_requests { Progress }
@@ -36,20 +36,38 @@ test "the plan follows the slots as they're added, changed and removed" with sce
   })
 }
 
-test "a request that's sent back, or whose child is removed, gives its place up" with scenarios {
+type Ending = moved | withdrawn | declined | done | child_removed
+
+test "a request gives its place up, however it stops being accepted" with scenarios {
   play(() => {
     mom = joined("Mom")
     (maya, leo) = (child_of(mom, "Maya"), child_of(mom, "Leo"))
     _ = (add_slot(mom, 2, "19:00", 30), agree(mom, leo, "Uniform", 5, 30))
-    id = agree(mom, maya, "Costume", 4, 30)
+    (id, costume) = (agree(mom, maya, "Costume", 4, 30), wish("Costume", 4))
     expect progress(maya) == expected(2, "19:30") and progress(leo) == :no_time_yet
-    if each(true, false) {
-      _ = maya.send(Server.asking.revise(id, Edit.of(wish("Costume", 4), wish("Costume", 3))))
-    } else {
-      mom.send(Server.family.remove_child(id_of(mom, "Maya")))
+
+    seen =
+      Seen.of(Asked { id, wish: costume, status: :accepted(Effort { place: :home, minutes: 30 }) })
+    ending: Ending = each(:moved, :withdrawn, :declined, :done, :child_removed)
+    match ending {
+      :moved => _ = maya.send(Server.asking.revise(id, Edit.of(costume, wish("Costume", 3))))
+      :withdrawn => maya.send(Server.asking.withdraw(Seen.of(OwnWish { id, wish: costume })))
+      :declined => mom.send(Server.deciding.decline(seen, "Sorry!"))
+      :done => mom.send(Server.deciding.finish(seen))
+      :child_removed => mom.send(Server.family.remove_child(id_of(mom, "Maya")))
     }
 
     expect progress(leo) == expected(2, "19:30")
+  })
+}
+
+test "a copied week's slots are filled at once" with scenarios {
+  play(() => {
+    mom = joined("Mom")
+    maya = child_of(mom, "Maya")
+    _ = (add_slot(mom, 2, "19:00", 30), agree(mom, maya, "Costume", 12, 30))
+    _ = mom.send(Server.slots.copy_week_before(march(8)))
+    expect progress(maya) == expected(9, "19:30")
   })
 }
 

@@ -89,3 +89,14 @@ test "only the parent sees or changes their slots" with scenarios {
     expect week_of(mom, 1).is_empty()
   })
 }
+
+test "a slot that has changed isn't removed from a screen that's behind" with scenarios {
+  play(() => {
+    mom = joined("Mom")
+    was = free_time(2, "19:00", 30)
+    id = mom.send(Server.slots.add(was))
+    _ = mom.send(Server.slots.change(id, Edit.of(was, free_time(3, "19:00", 30))))
+    expect mom.send(Server.slots.remove(Seen.of(OwnSlot { id, free_time: was }))) fails e
+      and e.code == "changed_elsewhere"
+  })
+}

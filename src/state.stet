@@ -105,7 +105,18 @@ pub State is saved_state.Stored {
 
   // These also run on all the rows when a new release starts.
   fn invariants(before: State, after: State, edit checks: saved_state.Checks) {
-    State { requests, slots, plans, .. } = after
+    State { requests, notes, slots, plans, .. } = after
+    no_stray_notes = notes.all_changes(
+      before.notes,
+      (key, _, _) => requests.has(key) or not notes.has(key),
+    )
+      and requests.all_changes(
+        before.requests,
+        (key, _, _) => requests.has(key) or not notes.has(key),
+      )
+
+    checks.guard_rule("a note goes when its request does", no_stray_notes)
+
     is_sound = plans.all_changes(before.plans, (family_id, _, _) => after.has_sound_plan(family_id))
       and slots.all_changes(before.slots, ((family_id, _), _, _) => after.has_sound_plan(family_id))
       and requests.all_changes(before.requests, ((family_id, id), _, _) => {

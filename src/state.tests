@@ -98,6 +98,13 @@ test "only the parent changes their notes" {
   )
 }
 
+test "a note needs its request" {
+  expect not is_allowed(
+    "mom",
+    db => db.notes.put(("mom", "tape"), Private("mom", "Try the attic.")),
+  )
+}
+
 test "only the parent changes their slots" {
   expect is_allowed("mom", db => put_slot(edit db, "evening", 19, 60))
   expect not is_allowed(
