@@ -39,6 +39,14 @@ pub fn Agenda.has_room_for(self, job: Job, now: Moment) -> Bool {
   // Nobody is promised a time that has already gone.
   claim if result { now < @opening.ends }
 
+  // While a slot is still whole, nothing is turned away unless one of the two rules requires it.
+  claim if (@opening.ends - now).ms() >= @opening.minutes * 60_000 {
+    result
+      == (job.place == @opening.place
+        and @opening.ends < job.deadline
+        and @jobs.sum(other => other.minutes) + job.minutes <= @opening.minutes)
+  }
+
   @opening.suits(job) and job.minutes <= @minutes_spare(now)
 }
 

@@ -20,8 +20,7 @@ pub fn plan(jobs: [Job], openings: [Opening], booked: Map<Text, Text>, now: Mome
   var agendas = openings.map(opening => Agenda(opening))
   in_turn = jobs.sorted_by(job => (job.deadline, job.asked_at, job.id[..]))
   to_place = keep_work_under_way(edit agendas, in_turn, booked, now)
-  turned_away = place_in_turn(edit agendas, to_place, now)
-  left_out = fill_gaps(edit agendas, turned_away, now)
+  left_out = place_in_turn(edit agendas, to_place, now)
   Schedule { agendas, left_out }
 }
 
@@ -64,16 +63,22 @@ fn place_in_turn(edit agendas: List<Agenda>, jobs: [Job], now: Moment) -> List<J
       == times_placed(old agendas, job) + times_in(jobs, job)
   }
 
+  claim every job in result { fits_nowhere(agendas, job, now) }
+
   var left_out = List<Job>()
   for job in jobs {
-    if not place(edit agendas, job, now) { left_out.push(job) }
+    if place(edit agendas, job, now) {
+      left_out = fill_gaps(edit agendas, left_out, now)
+    } else {
+      left_out.push(job)
+    }
   }
 
   left_out
 }
 
 // Making room for one job can leave a gap that suits another, which was turned away before that.
-// Returns the jobs that still don't fit.
+// Those get the gap before any job that's due later. Returns the ones that still don't fit.
 fn fill_gaps(edit agendas: List<Agenda>, jobs: [Job], now: Moment) -> List<Job> {
   claim is_for(agendas, (old agendas).map(agenda => agenda.opening))
   claim every job: Job {
@@ -104,6 +109,8 @@ fn place(edit agendas: List<Agenda>, job: Job, now: Moment) -> Bool {
     times_placed(agendas, other)
       == times_placed(old agendas, other) + if result and other == job { 1 } else { 0 }
   }
+
+  claim result or (identical(agendas, old agendas) and fits_nowhere(agendas, job, now))
 
   at = last_with_room(agendas, job, now) else (make_room(edit agendas, job, now) else return false)
   agendas[at].add(job)
@@ -136,6 +143,7 @@ fn last_with_room(agendas: [Agenda], job: Job, now: Moment, except: Int? = none)
 // to clear a slot by moving its jobs to others. It returns that slot, or else changes nothing.
 fn make_room(edit agendas: List<Agenda>, job: Job, now: Moment) -> Int? {
   claim is_rearranged(agendas, old agendas)
+  claim if result is none { identical(agendas, old agendas) }
   claim if result is some(at) {
     0 <= at < agendas.size and agendas[at].has_room_for(job, now)
   }
