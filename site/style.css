@@ -14,6 +14,7 @@
   --bad: light-dark(#c0302b, #f5908a);
 }
 
+.empty { max-width: none; border: 1px dashed var(--input); border-radius: var(--radius) }
 .settings { max-width: 28rem }
 
 .form-dialog { width: 30rem }

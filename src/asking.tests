@@ -1,5 +1,5 @@
 import time
-import server/scenarios { TestClient, wait }
+import server/scenarios { TestClient }
 import ./account { joined }
 import ./family { child_of }
 import ./main { play }

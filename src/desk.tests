@@ -199,6 +199,7 @@ test "a new parent is told how to begin, until they have" with scenarios, test_t
   play(() => {
     mom = joined("Mom")
     tab = mom.open_tab("/")
+    expect tab.is_visible("Your desk is clear.")
     expect tab.texts(css(".alert a")) == ["adding your children", "Enter this week's slots"]
     _ = (child_of(mom, "Maya"), add_slot(mom, 2, "19:00", 30))
     tab.reload()

@@ -5,18 +5,16 @@ import server/saved_state
 import server/store
 import ./person { Person, PersonIndexes }
 import ./plan { Plan, PlanIndexes }
-import ./request { Note, Request, RequestIndexes }
+import ./request { Key, Note, Request, RequestIndexes }
 import ./slot { Slot, SlotIndexes }
 
+// `people` goes by account id, and `plans` by family. The private tables go by family and then by a
+// row's own id, which for a note is its request's.
 pub type State {
-  // by account id
   pub people: store.Table<Text, Person, store.InMemory, PersonIndexes> = store.Table(),
-  pub requests: store.Table<request.Key, Private<Request>, store.InMemory, RequestIndexes> =
-    store.Table(),
-  // Under the same key as its request.
-  pub notes: store.Table<request.Key, Private<Note>> = store.Table(),
-  pub slots: store.Table<(Text, Text), Private<Slot>, store.InMemory, SlotIndexes> = store.Table(),
-  // By family.
+  pub requests: store.Table<Key, Private<Request>, store.InMemory, RequestIndexes> = store.Table(),
+  pub notes: store.Table<Key, Private<Note>> = store.Table(),
+  pub slots: store.Table<Key, Private<Slot>, store.InMemory, SlotIndexes> = store.Table(),
   pub plans: store.Table<Text, Plan, store.InMemory, PlanIndexes> = store.Table(),
 }
 
@@ -24,8 +22,7 @@ pub State is store.Tables
 
 pub const database = saved_state.Database<State>.new()
 
-// A parent signs in with an email address that they've shown is theirs, and a child with a
-// username.
+// A parent signs in with an email address, and a child with a username.
 pub const store_options: saved_state.Options = saved_state.Options {
   members: members.Options { token_transport: :cookie, names: :custom },
 }

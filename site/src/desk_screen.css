@@ -1,4 +1,6 @@
 .desk { display: grid; grid-template-columns: repeat(auto-fit, minmax(min(22rem, 100%), 1fr)); gap: 2rem 2.5rem; align-items: start }
+.alert { max-width: none; background: var(--sticky) }
+.alert + .desk { margin-block-start: 2rem }
 .tally { display: inline-block }
 .misfits + h2 { margin-block-start: 1rem }
 .cards > li { --gap: .7rem }

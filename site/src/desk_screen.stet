@@ -73,6 +73,7 @@ view DeskScreen() at "/desk" in Shell {
 
 fn tally(desk: Desk) -> Text {
   planned = desk.coming.sum(slot => slot.cards.size)
+  if desk.waiting.size + planned + desk.misfits.size == 0 { return "Your desk is clear." }
   "{desk.waiting.size} waiting, {planned} planned, {desk.misfits.size} won't fit."
 }
 
@@ -151,7 +152,7 @@ view SlotChecklist(slot: PlannedSlot, today: Date) {
     <ul>
       for card in slot.cards key card.asked.id {
         <li>
-          <DoneButton asked={card.asked} class="icon tick" title="Mark as done">
+          <DoneButton asked={card.asked} class="icon tick">
             <Icon name={icons.check}/>
           </DoneButton>
           <CardText card={card} today={today}/>

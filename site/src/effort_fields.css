@@ -3,9 +3,9 @@ legend { margin-block-end: .4rem; padding: 0; font-weight: inherit; font-size: i
 
 .places label {
   display: flex;
-  gap: .5rem;
+  gap: .35rem;
   align-items: center;
-  padding: .7rem .8rem;
+  padding: .7rem .55rem;
   border: 1px solid var(--input);
   border-radius: var(--radius);
   cursor: pointer;

@@ -74,7 +74,9 @@ view TimeZone(name: Str) {
   <section>
     <h2>"Time zone"</h2>
     <p>"Your family's times are in {name.replace("_", " ")}."</p>
-    if locale.zone_name() is some(here) and here != name {
+    if locale.zone_name() == name {
+      <p class="muted">"If you move, come back here on a device that has the new zone."</p>
+    } else if locale.zone_name() is some(here) {
       <p>
         <button
           on.click={
