@@ -5,8 +5,8 @@ import uuid
 import server/backend { Now, User }
 import ./access
 import ./family_clock { FamilyClock }
-import ./request { Details, Need, Request }
 import ./planning
+import ./request { Details, Need, Request }
 import ./state { State }
 
 pub type Title = request.Title

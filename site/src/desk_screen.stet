@@ -152,7 +152,7 @@ view SlotChecklist(slot: PlannedSlot, today: Date) {
     <ul>
       for card in slot.cards key card.asked.id {
         <li>
-          <DoneButton asked={card.asked} class="icon tick">
+          <DoneButton asked={card.asked} class="icon tick" data-tip="Mark as done">
             <Icon name={icons.check}/>
           </DoneButton>
           <CardText card={card} today={today}/>

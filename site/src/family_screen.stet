@@ -50,6 +50,7 @@ view ChildRow(child: ListedChild) {
     <button
       class="ghost icon"
       aria-label="Remove {child.name}"
+      data-tip="Remove"
       on.click={
         detail = "Their account and all their requests will be deleted for good."
         if await dialog.confirm(

@@ -88,7 +88,9 @@ action copy_week_before(monday: Date) {
 
 view WeekLink(monday: Date?, label: Str, children: view()) {
   if monday is some(day) {
-    <a class="button ghost icon" href="/week?day={day}" aria-label={label}>children()</a>
+    <a class="button ghost icon" href="/week?day={day}" aria-label={label} data-tip={label}>
+      children()
+    </a>
   }
 }
 
