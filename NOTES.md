@@ -23,3 +23,21 @@ The plan:
 - No slot is overfilled.
 - A request never loses its place to one that's due later, except that what's in a slot stays there once the slot has begun.
 - Every accepted request is either in one slot or shown to the parent as not fitting.
+
+## Other rules
+- A slot that has begun only offers the minutes that are left of it.
+- When two deadlines tie, whoever asked first goes first.
+- A request may be moved to another slot that suits it, to make room for a longer one. None is split between slots.
+- The plan is made again after every change, so a child's time can move either way, but never past their deadline.
+- A child is told when their slot ends, and nothing else about it.
+- If a slot ends before its request is ticked off, the request moves to another. If none has room, both people are told that its time has gone by.
+- The parent may accept a request that won't fit yet, but not one whose deadline has passed.
+- The parent may tick off a request without accepting it, and may reopen one that's done or declined.
+- Only a child posts a request or moves its deadline. They can change a declined one to ask again. One that's done or withdrawn can't be changed.
+- A deadline has to be in the future. A new slot can't be over already, or overlap another. Both have to be within a year.
+- A length is 1 to 720 minutes. A family has at most 8 children and 60 slots coming up, and a child at most 25 open requests.
+- Weeks run from Monday to Sunday. Copying the week before keeps its clock times, and skips any slot that would clash or be over.
+- Everyone reads and types times in the family's time zone, which starts as that of the parent's device. Changing it moves no deadline or slot, so their clock times may read differently.
+- A child sees a done or declined request until its deadline, and after that the latest 10 that are closed. The parent's history lists the latest 500.
+- Usernames are shared by all the families on a server. A child who forgets their password gets a new one from their parent.
+- Removing a child deletes their account, their requests and the notes on them.
