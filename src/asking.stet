@@ -37,9 +37,10 @@ export mutation revise(user: User, edit db: State, now: Now, id: Text, change: E
   var saved = asker.request(db, id)
   before = wish_of(saved.need, clock)
   wish = change.over(before)
-  if wish == before { return before }
+  need = if wish == before { copy saved.need } else { need_of(wish, clock) }
+  if need == saved.need { return before }
 
-  saved.revise(need_of(wish, clock), now)
+  saved.revise(need, now)
   asker.save(edit db, id, saved)
   planning.replan(edit db, asker.family_id, now)
   wish_of(saved.need, clock)
