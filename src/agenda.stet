@@ -24,6 +24,10 @@ pub fn Opening.minutes_left(self, now: Moment) -> Int {
   claim 0 <= result <= @minutes
   claim if @ends <= now { result == 0 }
 
+  // Each minute that's offered has some of it still to come, and no such minute is held back.
+  claim result == 0 or (result - 1) * 60_000 < (@ends - now).ms()
+  claim result == @minutes or (@ends - now).ms() <= result * 60_000
+
   if @ends <= now { 0 } else { (@ends - now).ms().ceil_div(60_000).clamp(0, @minutes) }
 }
 
@@ -39,13 +43,14 @@ pub fn Agenda.has_room_for(self, job: Job, now: Moment) -> Bool {
   // Nobody is promised a time that has already gone.
   claim if result { now < @opening.ends }
 
-  // While a slot is still whole, nothing is turned away unless one of the two rules requires it.
-  claim if (@opening.ends - now).ms() >= @opening.minutes * 60_000 {
-    result
-      == (job.place == @opening.place
-        and @opening.ends < job.deadline
-        and @jobs.sum(other => other.minutes) + job.minutes <= @opening.minutes)
-  }
+  // Nothing is turned away unless the slot is of the wrong kind, ends too late or is too short, or
+  // the last minute of its work would only start once it had ended.
+  spec minutes = @jobs.sum(other => other.minutes) + job.minutes
+  claim result
+    == (job.place == @opening.place
+      and @opening.ends < job.deadline
+      and minutes <= @opening.minutes
+      and (minutes - 1) * 60_000 < (@opening.ends - now).ms())
 
   @opening.suits(job) and job.minutes <= @minutes_spare(now)
 }
