@@ -17,6 +17,14 @@ pub fn plan(jobs: [Job], openings: [Opening], booked: Map<Text, Text>, now: Mome
   // A request is only left out if no slot has room for it.
   claim every job in result.left_out { fits_nowhere(result.agendas, job, now) }
 
+  // Work stays in a slot that has begun, unless a change has left the slot unable to hold it.
+  claim if have_own_ids(openings) {
+    every agenda in result.agendas { has_its_work(agenda, jobs, booked, now) }
+  }
+
+  // Apart from that work, a slot is only given what there's still time for.
+  claim every agenda in result.agendas { keeps_to_time_left(agenda, booked, now) }
+
   var agendas = openings.map(opening => Agenda(opening))
   in_turn = jobs.sorted_by(job => (job.deadline, job.asked_at, job.id[..]))
   to_place = keep_work_under_way(edit agendas, in_turn, booked, now)
@@ -32,14 +40,37 @@ fn keep_work_under_way(
   booked: Map<Text, Text>,
   now: Moment,
 ) -> List<Job> {
-  claim is_for(agendas, (old agendas).map(agenda => agenda.opening))
+  proved require every agenda in agendas { agenda.jobs.is_empty() }
+  spec openings = (old agendas).map(agenda => agenda.opening)
+  claim is_for(agendas, openings)
   claim every job: Job {
     times_placed(agendas, job) + times_in(result, job)
       == times_placed(old agendas, job) + times_in(jobs, job)
   }
 
+  claim if have_own_ids(openings) {
+    every agenda in agendas { has_its_work(agenda, jobs, booked, now) }
+  }
+
+  claim every agenda in agendas {
+    every job in agenda.jobs { is_under_way(job, agenda.opening, booked, now) }
+  }
+
   var others = List<Job>()
-  for job in jobs {
+  for done, job in jobs {
+    invariant every one: Job {
+      times_placed(agendas, one) + times_in(others, one)
+        == times_placed(old agendas, one) + times_in(jobs[..done], one)
+    }
+
+    invariant every agenda in agendas {
+      agenda.minutes_used() <= minutes_under_way(jobs[..done], agenda.opening, booked, now)
+    }
+
+    invariant if have_own_ids(openings) {
+      every agenda in agendas { has_its_work(agenda, jobs[..done], booked, now) }
+    }
+
     found = agendas.find_where(agenda => {
       opening = agenda.opening
       booked.get(job.id) == opening.id and opening.starts <= now < opening.ends
@@ -57,7 +88,7 @@ fn keep_work_under_way(
 
 // Returns the jobs that don't fit.
 fn place_in_turn(edit agendas: List<Agenda>, jobs: [Job], now: Moment) -> List<Job> {
-  claim is_for(agendas, (old agendas).map(agenda => agenda.opening))
+  claim builds_on(agendas, old agendas, now)
   claim every job: Job {
     times_placed(agendas, job) + times_in(result, job)
       == times_placed(old agendas, job) + times_in(jobs, job)
@@ -80,7 +111,7 @@ fn place_in_turn(edit agendas: List<Agenda>, jobs: [Job], now: Moment) -> List<J
 // Making room for one job can leave a gap that suits another, which was turned away before that.
 // Those get the gap before any job that's due later. Returns the ones that still don't fit.
 fn fill_gaps(edit agendas: List<Agenda>, jobs: [Job], now: Moment) -> List<Job> {
-  claim is_for(agendas, (old agendas).map(agenda => agenda.opening))
+  claim builds_on(agendas, old agendas, now)
   claim every job: Job {
     times_placed(agendas, job) + times_in(result, job)
       == times_placed(old agendas, job) + times_in(jobs, job)
@@ -102,7 +133,7 @@ fn fill_gaps(edit agendas: List<Agenda>, jobs: [Job], now: Moment) -> List<Job> 
 
 // Returns whether the job was placed.
 fn place(edit agendas: List<Agenda>, job: Job, now: Moment) -> Bool {
-  claim is_for(agendas, (old agendas).map(agenda => agenda.opening))
+  claim builds_on(agendas, old agendas, now)
 
   // A job never takes the place of one that had its turn earlier.
   claim every other: Job {
@@ -142,7 +173,7 @@ fn last_with_room(agendas: [Agenda], job: Job, now: Moment, except: Int? = none)
 // A short job may have taken the only slot that a long one fits in. So before giving up, this tries
 // to clear a slot by moving its jobs to others. It returns that slot, or else changes nothing.
 fn make_room(edit agendas: List<Agenda>, job: Job, now: Moment) -> Int? {
-  claim is_rearranged(agendas, old agendas)
+  claim is_rearranged(agendas, old agendas, now)
   claim if result is none { identical(agendas, old agendas) }
   claim if result is some(at) {
     0 <= at < agendas.size and agendas[at].has_room_for(job, now)
@@ -168,7 +199,8 @@ fn make_room(edit agendas: List<Agenda>, job: Job, now: Moment) -> Int? {
 // Moves what it can out of one slot, and stops as soon as there's room in it for `newcomer`.
 fn move_jobs_out(edit agendas: List<Agenda>, from: Int, newcomer: Job, now: Moment) {
   require 0 <= from < agendas.size
-  claim is_rearranged(agendas, old agendas)
+  proved require not agendas[from].opening.has_begun(now)
+  claim is_rearranged(agendas, old agendas, now)
 
   for i in reverse 0..agendas[from].jobs.size {
     if agendas[from].has_room_for(newcomer, now) { return }
@@ -191,11 +223,62 @@ spec fn times_placed(agendas: [Agenda], job: Job) -> Int {
 }
 
 // The same slots hold the same jobs between them.
-spec fn is_rearranged(after: [Agenda], before: [Agenda]) -> Bool {
-  is_for(after, before.map(agenda => agenda.opening))
+spec fn is_rearranged(after: [Agenda], before: [Agenda], now: Moment) -> Bool {
+  builds_on(after, before, now)
     and every job: Job { times_placed(after, job) == times_placed(before, job) }
 }
 
 spec fn fits_nowhere(agendas: [Agenda], job: Job, now: Moment) -> Bool {
   every agenda in agendas { not agenda.has_room_for(job, now) }
+}
+
+spec fn have_own_ids(openings: [Opening]) -> Bool {
+  every j in 0..openings.size {
+    every i in 0..j { openings[i].id != openings[j].id }
+  }
+}
+
+// The last plan had the job in this slot, which has begun and isn't over.
+spec fn is_under_way(job: Job, opening: Opening, booked: Map<Text, Text>, now: Moment) -> Bool {
+  booked.get(job.id) == opening.id and opening.starts <= now < opening.ends
+}
+
+spec fn minutes_under_way(
+  jobs: [Job],
+  opening: Opening,
+  booked: Map<Text, Text>,
+  now: Moment,
+) -> Int {
+  jobs.sum(job => if is_under_way(job, opening, booked, now) { job.minutes } else { 0 })
+}
+
+// If the slot is long enough for the work that's under way in it, it has all of that which suits
+// it.
+spec fn has_its_work(agenda: Agenda, jobs: [Job], booked: Map<Text, Text>, now: Moment) -> Bool {
+  opening = agenda.opening
+  minutes_under_way(jobs, opening, booked, now) > opening.minutes or every job in jobs {
+    if is_under_way(job, opening, booked, now)
+        and job.place == opening.place
+        and opening.ends < job.deadline {
+      agenda.jobs.has(job)
+    }
+  }
+}
+
+spec fn keeps_to_time_left(agenda: Agenda, booked: Map<Text, Text>, now: Moment) -> Bool {
+  agenda.minutes_used() <= agenda.opening.minutes_left(now)
+    or every job in agenda.jobs { is_under_way(job, agenda.opening, booked, now) }
+}
+
+// These are the same slots. Any that has begun has lost no work, and none has been given more than
+// there's time for.
+spec fn builds_on(after: [Agenda], before: [Agenda], now: Moment) -> Bool {
+  after.size == before.size and every i in 0..after.size {
+    (was, agenda) = (before[i], after[i])
+    agenda.opening == was.opening
+      and (not agenda.opening.has_begun(now) or every job in was.jobs { agenda.jobs.has(job) })
+      and (agenda.minutes_used() <= agenda.opening.minutes_left(now)
+        or every job in agenda.jobs { was.jobs.has(job) }
+          and agenda.minutes_used() <= was.minutes_used())
+  }
 }

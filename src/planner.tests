@@ -104,6 +104,26 @@ fn drawn_openings(drawn: [Drawn]) -> List<Opening> {
   )
 }
 
+// A week that was planned once already, and is now planned again part of the way through a slot.
+// Only some of the requests had been accepted the first time.
+type Week { jobs: List<Job>, openings: List<Opening>, booked: Map<Text, Text>, now: Moment }
+
+fn week_under_way(requests: [Drawn], slots: [Drawn], which_slot: u8, minutes_in: Small) -> Week {
+  (jobs, openings) = (drawn_jobs(requests), drawn_openings(slots))
+  first = plan(jobs[..jobs.size * 2 / 3], openings, Map(), hour(0))
+  var booked = Map<Text, Text>()
+  for agenda in first.agendas {
+    for placed in agenda.jobs { booked[placed.id] = agenda.opening.id }
+  }
+
+  starts = openings.get(which_slot % max(openings.size, 1))?.starts else hour(0)
+  Week { jobs, openings, booked, now: starts + 14m * (minutes_in - 1) }
+}
+
+fn Week.was_begun(self, one: Job, slot: Opening) -> Bool {
+  @booked.get(one.id) == slot.id and slot.starts <= @now < slot.ends
+}
+
 test "a request never loses its place to those that are due later" (
   requests: List<Drawn>,
   slots: List<Drawn>,
@@ -132,4 +152,44 @@ test "no request is in a slot that's over, or left out while a slot has the time
       expect left.place != slot.place or left.deadline <= slot.ends or left.minutes > free
     }
   }
+}
+
+test "planning again moves no work that's under way, and fills only the time that's left" (
+  requests: List<Drawn>,
+  slots: List<Drawn>,
+  which_slot: u8,
+  minutes_in: Small,
+) {
+  week = week_under_way(requests, slots, which_slot, minutes_in)
+  schedule = plan(week.jobs, week.openings, week.booked, week.now)
+  for agenda in schedule.agendas {
+    slot = agenda.opening
+    begun = week.jobs.filter(it => week.was_begun(it, slot))
+    expect begun.all(it => agenda.jobs.has(it))
+
+    finished = max(week.now, slot.starts) + 1m * agenda.jobs.sum(it => it.minutes)
+    if agenda.jobs.size > begun.size { expect finished <= slot.ends }
+    for left in schedule.left_out {
+      expect left.place != slot.place
+        or left.deadline <= slot.ends
+        or finished + 1m * left.minutes > slot.ends
+    }
+  }
+}
+
+test "when a week is planned again, only work under way can take an earlier request's place" (
+  requests: List<Drawn>,
+  slots: List<Drawn>,
+  which_slot: u8,
+  minutes_in: Small,
+  day: Small,
+) {
+  week = week_under_way(requests, slots, which_slot, minutes_in)
+  early = week.jobs.filter(it => {
+    it.deadline <= hour(day * 24) or week.openings.any(slot => week.was_begun(it, slot))
+  })
+
+  with_all = plan(week.jobs, week.openings, week.booked, week.now).left_out
+  alone = plan(early, week.openings, week.booked, week.now).left_out
+  expect with_all.all(it => not early.has(it) or alone.has(it))
 }
