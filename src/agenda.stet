@@ -6,11 +6,18 @@ import ../share/effort { Minutes, Place }
 pub data Job { id: Text, place: Place, minutes: Minutes, deadline: Moment, asked_at: Moment }
 pub data Opening { id: Text, place: Place, minutes: Minutes, starts: Moment, ends: Moment }
 
-pub type Agenda { pub readonly opening: Opening, pub readonly jobs: List<Job> = [] }
+// `under_way` has those of the jobs that were already here when the slot began.
+pub type Agenda {
+  pub readonly opening: Opening,
+  pub readonly jobs: List<Job> = [],
+  pub readonly under_way: List<Job> = [],
+}
   // A request is placed only in a slot of the right kind that ends before its deadline.
   claim every job in @jobs { job.place == @opening.place and @opening.ends < job.deadline }
   // No slot is overfilled.
   claim @jobs.sum(job => job.minutes) <= @opening.minutes
+  // Work that's under way is never taken out.
+  claim every job in @under_way { @jobs.has(job) }
 
 pub fn Agenda.new(take opening: Opening) -> Agenda { Agenda { opening } }
 
@@ -66,8 +73,16 @@ pub fn Agenda.add(edit self, take job: Job) {
   @jobs.push(job)
 }
 
+pub fn Agenda.add_under_way(edit self, job: Job) {
+  proved require @can_hold(job)
+
+  @jobs.push(job)
+  @under_way.push(job)
+}
+
 pub fn Agenda.remove(edit self, at: Int) -> Job {
   require 0 <= at < @jobs.size
+  proved require not @under_way.has(@jobs[at])
 
   @jobs.remove(at)
 }

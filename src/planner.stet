@@ -17,6 +17,14 @@ pub fn plan(jobs: [Job], openings: [Opening], booked: Map<Text, Text>, now: Mome
   // A request is only left out if no slot has room for it.
   claim every job in result.left_out { fits_nowhere(result.agendas, job, now) }
 
+  // No later slot has room for a request that's been placed, unless it's under way.
+  claim every agenda in result.agendas {
+    every job in agenda.jobs {
+      is_under_way(job, agenda.opening, booked, now)
+        or fits_no_later(result.agendas, job, agenda.opening, now)
+    }
+  }
+
   // Work stays in a slot that has begun, unless a change has left the slot unable to hold it.
   claim if have_own_ids(openings) {
     every agenda in result.agendas { has_its_work(agenda, jobs, booked, now) }
@@ -40,7 +48,7 @@ fn keep_work_under_way(
   booked: Map<Text, Text>,
   now: Moment,
 ) -> List<Job> {
-  proved require every agenda in agendas { agenda.jobs.is_empty() }
+  proved require every agenda in agendas { agenda.jobs.is_empty() and agenda.under_way.is_empty() }
   spec openings = (old agendas).map(agenda => agenda.opening)
   claim is_for(agendas, openings)
   claim every job: Job {
@@ -53,7 +61,8 @@ fn keep_work_under_way(
   }
 
   claim every agenda in agendas {
-    every job in agenda.jobs { is_under_way(job, agenda.opening, booked, now) }
+    agenda.under_way == agenda.jobs
+      and every job in agenda.jobs { is_under_way(job, agenda.opening, booked, now) }
   }
 
   var others = List<Job>()
@@ -77,7 +86,7 @@ fn keep_work_under_way(
     })
 
     if found is some(at) and agendas[at].can_hold(job) {
-      agendas[at].add(job)
+      agendas[at].add_under_way(job)
     } else {
       others.push(job)
     }
@@ -88,6 +97,7 @@ fn keep_work_under_way(
 
 // Returns the jobs that don't fit.
 fn place_in_turn(edit agendas: List<Agenda>, jobs: [Job], now: Moment) -> List<Job> {
+  proved require is_as_late_as_can_be(agendas, now)
   claim builds_on(agendas, old agendas, now)
   claim every job: Job {
     times_placed(agendas, job) + times_in(result, job)
@@ -95,11 +105,20 @@ fn place_in_turn(edit agendas: List<Agenda>, jobs: [Job], now: Moment) -> List<J
   }
 
   claim every job in result { fits_nowhere(agendas, job, now) }
+  claim is_as_late_as_can_be(agendas, now)
 
   var left_out = List<Job>()
-  for job in jobs {
-    if place(edit agendas, job, now) {
-      left_out = fill_gaps(edit agendas, left_out, now)
+  for done, job in jobs {
+    invariant every one: Job {
+      times_placed(agendas, one) + times_in(left_out, one)
+        == times_placed(old agendas, one) + times_in(jobs[..done], one)
+    }
+
+    if last_with_room(agendas, job, now) is some(at) {
+      agendas[at].add(job)
+    } else if make_room(edit agendas, job, now) is some(at) {
+      agendas[at].add(job)
+      left_out = use_gaps(edit agendas, left_out, now)
     } else {
       left_out.push(job)
     }
@@ -108,8 +127,25 @@ fn place_in_turn(edit agendas: List<Agenda>, jobs: [Job], now: Moment) -> List<J
   left_out
 }
 
-// Making room for one job can leave a gap that suits another, which was turned away before that.
-// Those get the gap before any job that's due later. Returns the ones that still don't fit.
+// Making room for one job can leave gaps. They go first to the jobs that were turned away before
+// that, and then to any job that could be done later than it is. Returns those that still don't
+// fit.
+fn use_gaps(edit agendas: List<Agenda>, turned_away: [Job], now: Moment) -> List<Job> {
+  claim builds_on(agendas, old agendas, now)
+  claim every job: Job {
+    times_placed(agendas, job) + times_in(result, job)
+      == times_placed(old agendas, job) + times_in(turned_away, job)
+  }
+
+  claim every job in result { fits_nowhere(agendas, job, now) }
+  claim is_as_late_as_can_be(agendas, now)
+
+  var left_out = fill_gaps(edit agendas, turned_away, now)
+  while move_one_later(edit agendas, now) { left_out = fill_gaps(edit agendas, left_out, now) }
+  left_out
+}
+
+// Returns the jobs that still don't fit.
 fn fill_gaps(edit agendas: List<Agenda>, jobs: [Job], now: Moment) -> List<Job> {
   claim builds_on(agendas, old agendas, now)
   claim every job: Job {
@@ -131,21 +167,23 @@ fn fill_gaps(edit agendas: List<Agenda>, jobs: [Job], now: Moment) -> List<Job> 
   left_out
 }
 
-// Returns whether the job was placed.
-fn place(edit agendas: List<Agenda>, job: Job, now: Moment) -> Bool {
-  claim builds_on(agendas, old agendas, now)
+// Returns false if there's no job to move.
+fn move_one_later(edit agendas: List<Agenda>, now: Moment) -> Bool {
+  claim is_rearranged(agendas, old agendas, now)
+  claim result or (identical(agendas, old agendas) and is_as_late_as_can_be(agendas, now))
 
-  // A job never takes the place of one that had its turn earlier.
-  claim every other: Job {
-    times_placed(agendas, other)
-      == times_placed(old agendas, other) + if result and other == job { 1 } else { 0 }
+  for from in reverse 0..agendas.size {
+    for i in 0..agendas[from].jobs.size {
+      job = agendas[from].jobs[i]
+      if agendas[from].under_way.has(job) { continue }
+      to = last_with_room(agendas, job, now) else continue
+      if agendas[to].opening.ends <= agendas[from].opening.ends { continue }
+      move(edit agendas, from, i, to, now)
+      return true
+    }
   }
 
-  claim result or (identical(agendas, old agendas) and fits_nowhere(agendas, job, now))
-
-  at = last_with_room(agendas, job, now) else (make_room(edit agendas, job, now) else return false)
-  agendas[at].add(job)
-  true
+  false
 }
 
 // This passes over the slot at `except`.
@@ -199,15 +237,24 @@ fn make_room(edit agendas: List<Agenda>, job: Job, now: Moment) -> Int? {
 // Moves what it can out of one slot, and stops as soon as there's room in it for `newcomer`.
 fn move_jobs_out(edit agendas: List<Agenda>, from: Int, newcomer: Job, now: Moment) {
   require 0 <= from < agendas.size
-  proved require not agendas[from].opening.has_begun(now)
   claim is_rearranged(agendas, old agendas, now)
 
   for i in reverse 0..agendas[from].jobs.size {
     if agendas[from].has_room_for(newcomer, now) { return }
+    if agendas[from].under_way.has(agendas[from].jobs[i]) { continue }
     to = last_with_room(agendas, agendas[from].jobs[i], now, except: from) else continue
-    moved = agendas[from].remove(i)
-    agendas[to].add(moved)
+    move(edit agendas, from, i, to, now)
   }
+}
+
+fn move(edit agendas: List<Agenda>, from: Int, i: Int, to: Int, now: Moment) {
+  require 0 <= from < agendas.size and 0 <= to < agendas.size and 0 <= i < agendas[from].jobs.size
+  proved require from != to and agendas[to].has_room_for(agendas[from].jobs[i], now)
+  proved require not agendas[from].under_way.has(agendas[from].jobs[i])
+  claim is_rearranged(agendas, old agendas, now)
+
+  moved = agendas[from].remove(i)
+  agendas[to].add(moved)
 }
 
 // ## For the claims
@@ -230,6 +277,20 @@ spec fn is_rearranged(after: [Agenda], before: [Agenda], now: Moment) -> Bool {
 
 spec fn fits_nowhere(agendas: [Agenda], job: Job, now: Moment) -> Bool {
   every agenda in agendas { not agenda.has_room_for(job, now) }
+}
+
+spec fn fits_no_later(agendas: [Agenda], job: Job, opening: Opening, now: Moment) -> Bool {
+  every other in agendas {
+    other.opening.ends <= opening.ends or not other.has_room_for(job, now)
+  }
+}
+
+spec fn is_as_late_as_can_be(agendas: [Agenda], now: Moment) -> Bool {
+  every agenda in agendas {
+    every job in agenda.jobs {
+      agenda.under_way.has(job) or fits_no_later(agendas, job, agenda.opening, now)
+    }
+  }
 }
 
 spec fn have_own_ids(openings: [Opening]) -> Bool {
@@ -270,15 +331,17 @@ spec fn keeps_to_time_left(agenda: Agenda, booked: Map<Text, Text>, now: Moment)
     or every job in agenda.jobs { is_under_way(job, agenda.opening, booked, now) }
 }
 
-// These are the same slots. Any that has begun has lost no work, and none has been given more than
-// there's time for.
+spec fn is_overbooked(agenda: Agenda, now: Moment) -> Bool {
+  agenda.minutes_used() > agenda.opening.minutes_left(now)
+    and any job in agenda.jobs { not agenda.under_way.has(job) }
+}
+
+// These are the same slots, with the same work under way, and none has been given more than there's
+// time for.
 spec fn builds_on(after: [Agenda], before: [Agenda], now: Moment) -> Bool {
   after.size == before.size and every i in 0..after.size {
-    (was, agenda) = (before[i], after[i])
-    agenda.opening == was.opening
-      and (not agenda.opening.has_begun(now) or every job in was.jobs { agenda.jobs.has(job) })
-      and (agenda.minutes_used() <= agenda.opening.minutes_left(now)
-        or every job in agenda.jobs { was.jobs.has(job) }
-          and agenda.minutes_used() <= was.minutes_used())
+    after[i].opening == before[i].opening
+      and after[i].under_way == before[i].under_way
+      and (is_overbooked(before[i], now) or not is_overbooked(after[i], now))
   }
 }

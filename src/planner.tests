@@ -61,6 +61,12 @@ test "a short request moves to an earlier slot if a long one needs its place" {
     == "mon: | tue: a b | out: c"
 }
 
+test "a request that was moved to make room goes back, if it turns out to fit" {
+  jobs = [job("a", 72, 35), job("b", 73, 5), job("c", 96, 55)]
+  expect outline(jobs, [opening("mon", 1, 50), opening("tue", 25, 60)])
+    == "mon: a | tue: c b | out:"
+}
+
 test "work that's under way isn't moved to make room" {
   slots = [opening("mon", 1, 60), opening("tue", 25, 30)]
   booked: Map<Text, Text> = Map.of(["a"], id => (Text(id), "mon"))
