@@ -17,6 +17,12 @@ pub fn plan(jobs: [Job], openings: [Opening], booked: Map<Text, Text>, now: Mome
   // A request is only left out if no slot has room for it.
   claim every job in result.left_out { fits_nowhere(result.agendas, job, now) }
 
+  // Nor would one have room for it if every request that's due later were taken out, apart from
+  // work that's under way. In a tie, that's every request that was asked for later.
+  claim every job in result.left_out {
+    every agenda in result.agendas { not is_passed_over(job, agenda, booked, now) }
+  }
+
   // No later slot has room for a request that's been placed, unless it's under way.
   claim every agenda in result.agendas {
     every job in agenda.jobs {
@@ -60,6 +66,7 @@ fn keep_work_under_way(
     every agenda in agendas { has_its_work(agenda, jobs, booked, now) }
   }
 
+  claim if is_in_turn(jobs) { is_in_turn(result) }
   claim every agenda in agendas {
     agenda.under_way == agenda.jobs
       and every job in agenda.jobs { is_under_way(job, agenda.opening, booked, now) }
@@ -97,14 +104,15 @@ fn keep_work_under_way(
 
 // Returns the jobs that don't fit.
 fn place_in_turn(edit agendas: List<Agenda>, jobs: [Job], now: Moment) -> List<Job> {
-  proved require is_as_late_as_can_be(agendas, now)
+  proved require is_in_turn(jobs)
+  proved require every agenda in agendas { agenda.under_way == agenda.jobs }
   claim builds_on(agendas, old agendas, now)
   claim every job: Job {
     times_placed(agendas, job) + times_in(result, job)
       == times_placed(old agendas, job) + times_in(jobs, job)
   }
 
-  claim every job in result { fits_nowhere(agendas, job, now) }
+  claim every job in result { has_had_its_chance(agendas, job, now) }
   claim is_as_late_as_can_be(agendas, now)
 
   var left_out = List<Job>()
@@ -114,12 +122,13 @@ fn place_in_turn(edit agendas: List<Agenda>, jobs: [Job], now: Moment) -> List<J
         == times_placed(old agendas, one) + times_in(jobs[..done], one)
     }
 
+    invariant every i in done..jobs.size {
+      are_all_ahead_of(agendas, jobs[i]) and every one in left_out { is_ahead_of(one, jobs[i]) }
+    }
+
     if last_with_room(agendas, job, now) is some(at) {
       agendas[at].add(job)
-    } else if make_room(edit agendas, job, now) is some(at) {
-      agendas[at].add(job)
-      left_out = use_gaps(edit agendas, left_out, now)
-    } else {
+    } else if not squeeze_in(edit agendas, edit left_out, job, now) {
       left_out.push(job)
     }
   }
@@ -127,9 +136,50 @@ fn place_in_turn(edit agendas: List<Agenda>, jobs: [Job], now: Moment) -> List<J
   left_out
 }
 
-// Making room for one job can leave gaps. They go first to the jobs that were turned away before
-// that, and then to any job that could be done later than it is. Returns those that still don't
-// fit.
+// Places a job by moving others, and returns whether it did. Very rarely, the moves would hand
+// later jobs a slot that an earlier one was turned away from. Then none of them is made.
+fn squeeze_in(edit agendas: List<Agenda>, edit left_out: List<Job>, job: Job, now: Moment) -> Bool {
+  proved require are_all_ahead_of(agendas, job)
+    and every other in left_out { is_ahead_of(other, job) }
+  claim builds_on(agendas, old agendas, now)
+  claim every one: Job {
+    times_placed(agendas, one) + times_in(left_out, one)
+      == times_placed(old agendas, one)
+        + times_in(old left_out, one)
+        + if result and one == job { 1 } else { 0 }
+  }
+
+  claim result or (identical(agendas, old agendas) and identical(left_out, old left_out))
+  claim are_all_ahead_of(agendas, job) and every other in left_out { is_ahead_of(other, job) }
+  claim if result {
+    is_as_late_as_can_be(agendas, now)
+      and every other in left_out { has_had_its_chance(agendas, other, now) }
+  }
+
+  (cleared, at) = make_room(agendas, job, now) else return false
+  var trial = cleared
+  trial[at].add(job)
+  still_out = use_gaps(edit trial, left_out, now)
+  if still_out.any(other => trial.any(agenda => passes_over(agenda, other, now))) { return false }
+  agendas = trial
+  left_out = still_out
+  true
+}
+
+// Whether the slot would have room for this job, were it not for those whose turns come later.
+fn passes_over(agenda: Agenda, job: Job, now: Moment) -> Bool {
+  claim result == has_time_for(agenda.opening, job, minutes_ahead_of(job, agenda), now)
+
+  minutes_ahead = agenda.jobs.sum(other => {
+    is_later = (other.deadline, other.asked_at) > (job.deadline, job.asked_at)
+    if is_later and not agenda.under_way.has(other) { 0 } else { other.minutes }
+  })
+
+  agenda.opening.suits(job) and minutes_ahead + job.minutes <= agenda.opening.minutes_left(now)
+}
+
+// Making room for one job can leave gaps. They go first to the jobs that were turned away, and then
+// to any job that's earlier than it need be. Returns those that still don't fit.
 fn use_gaps(edit agendas: List<Agenda>, turned_away: [Job], now: Moment) -> List<Job> {
   claim builds_on(agendas, old agendas, now)
   claim every job: Job {
@@ -138,6 +188,12 @@ fn use_gaps(edit agendas: List<Agenda>, turned_away: [Job], now: Moment) -> List
   }
 
   claim every job in result { fits_nowhere(agendas, job, now) }
+  claim every last: Job {
+    if are_all_ahead_of(old agendas, last) and every job in turned_away { is_ahead_of(job, last) } {
+      are_all_ahead_of(agendas, last) and every job in result { is_ahead_of(job, last) }
+    }
+  }
+
   claim is_as_late_as_can_be(agendas, now)
 
   var left_out = fill_gaps(edit agendas, turned_away, now)
@@ -154,6 +210,11 @@ fn fill_gaps(edit agendas: List<Agenda>, jobs: [Job], now: Moment) -> List<Job> 
   }
 
   claim every job in result { fits_nowhere(agendas, job, now) }
+  claim every last: Job {
+    if are_all_ahead_of(old agendas, last) and every job in jobs { is_ahead_of(job, last) } {
+      are_all_ahead_of(agendas, last) and every job in result { is_ahead_of(job, last) }
+    }
+  }
 
   var left_out = List<Job>()
   for job in jobs {
@@ -209,12 +270,12 @@ fn last_with_room(agendas: [Agenda], job: Job, now: Moment, except: Int? = none)
 }
 
 // A short job may have taken the only slot that a long one fits in. So before giving up, this tries
-// to clear a slot by moving its jobs to others. It returns that slot, or else changes nothing.
-fn make_room(edit agendas: List<Agenda>, job: Job, now: Moment) -> Int? {
-  claim is_rearranged(agendas, old agendas, now)
-  claim if result is none { identical(agendas, old agendas) }
-  claim if result is some(at) {
-    0 <= at < agendas.size and agendas[at].has_room_for(job, now)
+// to clear a slot by moving its jobs to others. It returns them all, and which it cleared.
+fn make_room(agendas: List<Agenda>, job: Job, now: Moment) -> (List<Agenda>, Int)? {
+  claim if result is some((cleared, at)) {
+    is_rearranged(cleared, agendas, now)
+      and 0 <= at < cleared.size
+      and cleared[at].has_room_for(job, now)
   }
 
   for at in reverse 0..agendas.size {
@@ -225,10 +286,7 @@ fn make_room(edit agendas: List<Agenda>, job: Job, now: Moment) -> Int? {
 
     var trial = copy agendas
     move_jobs_out(edit trial, at, job, now)
-    if trial[at].has_room_for(job, now) {
-      agendas = trial
-      return at
-    }
+    if trial[at].has_room_for(job, now) { return (trial, at) }
   }
 
   none
@@ -273,10 +331,59 @@ spec fn times_placed(agendas: [Agenda], job: Job) -> Int {
 spec fn is_rearranged(after: [Agenda], before: [Agenda], now: Moment) -> Bool {
   builds_on(after, before, now)
     and every job: Job { times_placed(after, job) == times_placed(before, job) }
+    and every last: Job {
+      if are_all_ahead_of(before, last) { are_all_ahead_of(after, last) }
+    }
 }
 
 spec fn fits_nowhere(agendas: [Agenda], job: Job, now: Moment) -> Bool {
   every agenda in agendas { not agenda.has_room_for(job, now) }
+}
+
+spec fn is_ahead_of(job: Job, other: Job) -> Bool {
+  job.deadline < other.deadline
+    or (job.deadline == other.deadline and job.asked_at <= other.asked_at)
+}
+
+spec fn is_in_turn(jobs: [Job]) -> Bool {
+  every j in 0..jobs.size {
+    every i in 0..j { is_ahead_of(jobs[i], jobs[j]) }
+  }
+}
+
+spec fn are_all_ahead_of(agendas: [Agenda], last: Job) -> Bool {
+  every agenda in agendas {
+    every job in agenda.jobs { agenda.under_way.has(job) or is_ahead_of(job, last) }
+  }
+}
+
+spec fn has_time_for(opening: Opening, job: Job, minutes_taken: Int, now: Moment) -> Bool {
+  job.place == opening.place
+    and opening.ends < job.deadline
+    and minutes_taken + job.minutes <= opening.minutes_left(now)
+}
+
+spec fn is_passed_over(job: Job, agenda: Agenda, booked: Map<Text, Text>, now: Moment) -> Bool {
+  minutes_ahead = agenda.jobs.sum(other => {
+    comes_first = is_ahead_of(other, job) or is_under_way(other, agenda.opening, booked, now)
+    if comes_first { other.minutes } else { 0 }
+  })
+
+  has_time_for(agenda.opening, job, minutes_ahead, now)
+}
+
+spec fn has_had_its_chance(agendas: [Agenda], job: Job, now: Moment) -> Bool {
+  every agenda in agendas {
+    not has_time_for(agenda.opening, job, minutes_ahead_of(job, agenda), now)
+  }
+}
+
+spec fn minutes_ahead_of(job: Job, agenda: Agenda) -> Int {
+  agenda.jobs.sum(other => if is_ahead_of(other, job) or agenda.under_way.has(other) {
+    other.minutes
+  } else {
+    0
+  })
 }
 
 spec fn fits_no_later(agendas: [Agenda], job: Job, opening: Opening, now: Moment) -> Bool {

@@ -67,6 +67,20 @@ test "a request that was moved to make room goes back, if it turns out to fit" {
     == "mon: a | tue: c b | out:"
 }
 
+test "room isn't made for a request in a slot that an earlier one was turned away from" {
+  slots = [
+    opening("mon", 1, 20), opening("tue", 25, 15), opening("wed", 49, 50), opening("thu", 73, 70),
+    opening("fri", 97, 20), opening("sat", 121, 20),
+  ]
+  jobs = [
+    job("a", 96, 20), job("b", 96, 20), job("c", 96, 5), job("d", 118, 30), job("e", 118, 15),
+    job("f", 119, 60), job("g", 120, 45), job("h", 144, 10), job("i", 144, 25),
+  ]
+
+  // Moving more would give all of Thursday to g and i, which are due after f.
+  expect outline(jobs, slots) == "mon: | tue: | wed: d b | thu: a g c | fri: e | sat: h | out: f i"
+}
+
 test "work that's under way isn't moved to make room" {
   slots = [opening("mon", 1, 60), opening("tue", 25, 30)]
   booked: Map<Text, Text> = Map.of(["a"], id => (Text(id), "mon"))
