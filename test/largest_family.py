@@ -3,11 +3,13 @@
 
 The plan is made again inside each change, and other families wait for that. So this checks that the
 largest plan is both right and quick, with half of its requests left out, which is the slow case.
+It then gives them uneven lengths, so that the planner has to move many of them about.
 """
 import datetime
 import http.cookiejar
 import json
 import os
+import random
 import re
 import subprocess
 import tempfile
@@ -61,20 +63,44 @@ def join(log_path):
     raise TimeoutError("No code was printed.")
 
 
+def accept_all(parent, cards, lengths):
+    slowest = 0
+    for card, minutes in zip(cards, lengths):
+        began = time.monotonic()
+        parent.call("deciding/accept", seen=card["asked"], effort={"place": "home", "minutes": minutes})
+        slowest = max(slowest, time.monotonic() - began)
+
+    print(f"The slowest acceptance took {slowest * 1000:.0f} ms.")
+    assert slowest < 3
+    return parent.call("desk/get")
+
+
 def check_largest_family(parent):
     fill_family(parent)
 
-    slowest = 0
-    for card in parent.call("desk/get")["waiting"]:
-        began = time.monotonic()
-        parent.call("deciding/accept", seen=card["asked"], effort={"place": "home", "minutes": 20})
-        slowest = max(slowest, time.monotonic() - began)
-
-    desk = parent.call("desk/get")
+    desk = accept_all(parent, parent.call("desk/get")["waiting"], [20] * 200)
     assert [len(slot["cards"]) for slot in desk["coming"]] == [2] * 60
     assert len(desk["misfits"]) == 80
-    print(f"The slowest acceptance took {slowest * 1000:.0f} ms.")
-    assert slowest < 3
+    check_uneven_lengths(parent, cards_on(desk))
+
+
+def cards_on(desk):
+    return [card for slot in desk["coming"] for card in slot["cards"]] + [it["card"] for it in desk["misfits"]]
+
+
+def check_uneven_lengths(parent, cards):
+    lengths = random.Random(1).choices([3, 5, 8, 13, 21, 34, 47], k=200)
+    length_of = {card["asked"]["id"]: minutes for card, minutes in zip(cards, lengths)}
+    desk = accept_all(parent, cards, lengths)
+    assert sorted(card["asked"]["id"] for card in cards_on(desk)) == sorted(length_of)
+
+    # Every slot suits every request, so none may have time for one that's earlier or left out.
+    shortest = min(length_of[misfit["card"]["asked"]["id"]] for misfit in desk["misfits"])
+    assert len(desk["coming"]) == 60
+    for slot in desk["coming"]:
+        held = [length_of[card["asked"]["id"]] for card in slot["cards"]]
+        assert 0 <= 50 - sum(held) == slot["minutes_spare"] < shortest
+        shortest = min(shortest, *held)
 
 
 def wait_for_server():
