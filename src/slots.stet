@@ -80,7 +80,7 @@ export mutation copy_week_before(user: User, edit db: State, edit tx: Tx, day: D
     free_time = free_time_of(earlier.slot, clock)
     slot = slot_of(FreeTime { ..free_time, day: free_time.day.plus_days(7) else continue }, clock)
     if slot.ends() <= tx.now { continue }
-    if parent.slots_after(db, tx.now).any(other => other.slot.overlaps(slot)) { continue }
+    if parent.slots_after(db, slot.starts).any(other => other.slot.overlaps(slot)) { continue }
     id = tx.new_id()
     check_allowed(db, parent, id, slot, clock)
     parent.save_slot(edit db, id, slot)
@@ -102,13 +102,13 @@ fn check_allowed(db: State, parent: Parent, id: Str, slot: Slot, clock: FamilyCl
     fail calls.invalid("Pick a day within the next year.", field: "day")
   }
 
-  // Slots that overlapped would let the same minutes be filled twice.
-  others = parent.slots_after(db, clock.now).filter(other => other.id != id)
-  if others.any(other => other.slot.overlaps(slot)) {
+  // A slot that has begun could overlap one that's over, so this looks back to its start.
+  if parent.slots_after(db, slot.starts)
+      .any(other => other.id != id and other.slot.overlaps(slot)) {
     fail calls.invalid("That overlaps another of your slots.", field: "time")
   }
 
-  if others.size >= max_coming_slots {
+  if parent.slots_after(db, clock.now).count(other => other.id != id) >= max_coming_slots {
     fail calls.invalid("You can have up to {max_coming_slots} slots coming up.")
   }
 }

@@ -51,6 +51,27 @@ test "a slot may have begun, but one that's over can't be added or changed" with
   })
 }
 
+test "a slot that has begun can't reach back into one that's over" with scenarios {
+  play(() => {
+    mom = joined("Mom")
+    _ = (add_slot(mom, 1, "08:30", 60), add_slot(mom, 8, "09:00", 20))
+    next = free_time(1, "09:30", 60)
+    id = mom.send(Server.slots.add(next))
+    wait(40m)
+    expect mom.send(Server.slots.change(id, Edit.of(next, free_time(1, "09:29", 60)))) fails e
+      and e.message.contains("overlaps")
+    _ = mom.send(Server.slots.change(id, Edit.of(next, free_time(1, "10:00", 30))))
+    expect add_slot(mom, 1, "09:29", 30) fails e and e.message.contains("overlaps")
+    _ = add_slot(mom, 1, "09:30", 30)
+
+    // A week on, copying skips the slot at 08:30, since it would overlap the one that's over.
+    wait(24h * 7 - 15m)
+    expect mom.send(Server.slots.copy_week_before(march(8))) == 2
+    expect week_of(mom, 8)
+      == [free_time(8, "09:00", 20), free_time(8, "09:30", 30), free_time(8, "10:00", 30)]
+  })
+}
+
 test "a copied week keeps its clock times when the clocks change, and skips what clashes"
     with scenarios {
   play(() => {
