@@ -20,7 +20,7 @@ Requests:
 
 The plan:
 - A request is placed only in a slot of the right kind that ends before its deadline.
-- No slot is overfilled.
+- No slot is overfilled, and none overlaps another of its family's, even one that's over.
 - A request is never in one slot while a later one has room for it, unless its own has begun.
 - A request never loses its place to one that's due later, except that what's in a slot stays there once the slot has begun.
 - Every accepted request is either in one slot or shown to the parent as not fitting.

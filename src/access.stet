@@ -7,8 +7,9 @@ import server/private_rows { Private }
 import ./agenda { Job, Opening }
 import ./family_clock { FamilyClock }
 import ./person { Child, Name }
-import ./request { Note, Request }
-import ./slot { Slot }
+import ./private { inside }
+import ./request { Key, Note, Request }
+import ./slot { Slot, is_apart, is_free_for }
 import ./state { State }
 
 // Whoever is calling. Only this module can make one, so an export can't ask as someone else.
@@ -162,7 +163,7 @@ pub data SavedSlot { id: Text, slot: Slot }
 
 pub fn Parent.slot(self, db: State, id: Str) -> Slot {
   claim if succeeds {
-    db.slots.row((@id, id)) is some(stored) and stored.owner == @id
+    db.slots.row((@id, id)) is some(stored) and stored.owner == @id and result == inside(stored)
   }
 
   stored = db.slots.get((@id, id)) else fail no_such_slot()
@@ -171,8 +172,14 @@ pub fn Parent.slot(self, db: State, id: Str) -> Slot {
 
 // The slots that end after `moment`, in order.
 pub fn Parent.slots_after(self, db: State, moment: Moment) -> List<SavedSlot> {
-  keys = db.slots.all_by(it => it.ends).under(@id).after((@id, moment)).keys()
-  keys.map(key => SavedSlot { id: key.1, slot: @slot(db, key.1) })
+  claim every id: Text {
+    if succeeds and db.slots.row((@id, id)) is some(stored) and inside(stored).ends() > moment {
+      any saved in result { saved.id == id and saved.slot == inside(stored) }
+    }
+  }
+
+  slot.ending_after(db.slots, @id, moment)
+    .map(key => SavedSlot { id: key.1, slot: @slot(db, key.1) })
 }
 
 // The slots that start in the week that `day` is in, from Monday to Sunday.
@@ -183,6 +190,12 @@ pub fn Parent.slots_in_week(self, db: State, clock: FamilyClock, day: Date) -> L
 }
 
 pub fn Parent.save_slot(self, edit db: State, id: Str, take slot: Slot) {
+  proved require is_free_for(db.slots, (@id, id), slot)
+  claim is_apart(db.slots, (@id, id))
+  claim every key: Key {
+    if is_apart((old db).slots, key) { is_apart(db.slots, key) }
+  }
+
   db.slots.put((@id, id), Private(@id, slot))
 }
 
@@ -201,7 +214,7 @@ pub fn jobs(db: State, family_id: Str) -> List<Job> {
 
 // The slots that aren't over, in order.
 pub fn openings(db: State, family_id: Str, now: Moment) -> List<Opening> {
-  db.slots.all_by(it => it.ends).under(family_id).after((family_id, now)).keys().map(key => {
+  slot.ending_after(db.slots, family_id, now).map(key => {
     stored = db.slots.get(key) else never
     (stored.read(private_rows.read_as(family_id)) else never).as_opening(key.1)
   })

@@ -14,6 +14,7 @@ import server/private_rows
 import server/saved_state
 import ./access
 import ./routes
+import ./slot
 import ./state { database }
 
 // Only these functions can look inside a private row. This doesn't cover a copy of one.
@@ -26,6 +27,7 @@ claim never uses private_rows.read_as except [
   access.openings,
   state.State.rules,
   state.State.has_sound_plan,
+  slot.has_own_time,
 ]
 
 fn main() {

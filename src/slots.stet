@@ -5,7 +5,8 @@ import server/backend { Now, Tx, User }
 import ../share/effort { Minutes, Place }
 import ./access { Parent }
 import ./family_clock { FamilyClock }
-import ./slot { Label, Slot }
+import ./request { Key }
+import ./slot { Label, Slot, is_apart, is_free_for }
 import ./planning
 import ./state { State }
 
@@ -77,6 +78,10 @@ export mutation copy_week_before(user: User, edit db: State, edit tx: Tx, day: D
   clock = access.clock(db, parent.id, tx.now)
   var added = 0
   for earlier in parent.slots_in_week(db, clock, day.plus_days(-7) else day) {
+    invariant every key: Key {
+      db.slots.row(key) == (old db).slots.row(key) or is_apart(db.slots, key)
+    }
+
     free_time = free_time_of(earlier.slot, clock)
     slot = slot_of(FreeTime { ..free_time, day: free_time.day.plus_days(7) else continue }, clock)
     if slot.ends() <= tx.now { continue }
@@ -94,6 +99,8 @@ export mutation copy_week_before(user: User, edit db: State, edit tx: Tx, day: D
 const max_coming_slots = 60
 
 fn check_allowed(db: State, parent: Parent, id: Str, slot: Slot, clock: FamilyClock) {
+  claim if succeeds { is_free_for(db.slots, (parent.id, id), slot) }
+
   if slot.ends() <= clock.now {
     fail calls.invalid("That slot would be over already. Pick a later time.", field: "time")
   }

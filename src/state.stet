@@ -98,6 +98,11 @@ pub State is saved_state.Stored {
 
     kept_slots = tx.keeps_rule("only the parent changes their slots", only_own_slots)
     proved require kept_slots
+
+    // This isn't an invariant, since an earlier release let a slot overlap one that was over.
+    no_overlap = slots.all_changes(before.slots, (key, _, _) => slot.has_own_time(slots, key))
+    kept_apart = tx.keeps_rule("a slot doesn't overlap another", no_overlap)
+    proved require kept_apart
   }
 
   // These also run on all the rows when a new release starts.

@@ -113,6 +113,20 @@ test "only the parent changes their slots" {
   )
 }
 
+test "a slot may touch another of its family's, but not overlap it" {
+  expect is_allowed("mom", db => put_slot(edit db, "before", 11, 60))
+  expect not is_allowed("mom", db => put_slot(edit db, "before", 11, each(61, 200), :home))
+  expect not is_allowed("mom", db => put_slot(edit db, "within", 12, each(1, 30)))
+  expect is_allowed("mom", db => put_slot(edit db, "lunch", 12, 60))
+  expect not is_allowed("mom", db => {
+    put_slot(edit db, "evening", 19, 61)
+    put_slot(edit db, "night", 20, 60)
+  })
+
+  same_time = Slot { place: :shops, starts: hour(12), minutes: 30, label: "" }
+  expect is_allowed("dad", db => db.slots.put(("dad", "lunch"), Private("dad", same_time)))
+}
+
 // Returns whether the rules let these requests be booked into lunch, once the sample has been
 // edited.
 fn may_book(ids: [Str], ends: Moment = hour(12) + 30m, prepare: fn(edit State)) -> Bool {
