@@ -1,5 +1,6 @@
 // A family's saved plan: which slot each accepted request is in. It has no words of anyone's.
 import server/store
+import ./agenda { Job, Opening }
 import ./request { Request }
 import ./slot { Slot }
 
@@ -40,6 +41,42 @@ pub fn Plan.is_sound(self, request_of: fn(Str) -> Request?, slot_of: fn(Str) -> 
     minutes_used[booking.slot_id] = used
     if effort.place != slot.place or ends >= request.need.deadline { return false }
     if used > slot.minutes or booking.ends != ends { return false }
+  }
+
+  true
+}
+
+// An empty plan is sound too, so this tests that the plan makes the use that it should of the slots
+// that aren't over. It doesn't call the planner either.
+pub fn Plan.is_up_to_date(self, accepted: [Job], coming: [Opening], now: Moment) -> Bool {
+  var slot_of = Map<Text, Opening>()
+  for slot in coming { slot_of[slot.id] = slot }
+  var work_in = Map<Text, List<Job>>()
+  for job in accepted {
+    if @bookings.get(job.id) is some(booking) {
+      work_in.get_or_insert(booking.slot_id, []).push(job)
+    }
+  }
+
+  own_slots = accepted.map(job => slot_of.get(try @bookings.get(job.id)?.slot_id))
+  for slot in coming {
+    work = work_in.get(slot.id) else []
+    minutes_left = slot.minutes_left(now)
+    minutes_used = work.sum(other => other.minutes)
+    for i, job in accepted {
+      if not slot.suits(job) { continue }
+      if own_slots[i] is some(own) {
+        could_wait = not own.has_begun(now) and own.ends < slot.ends
+        if could_wait and minutes_used + job.minutes <= minutes_left { return false }
+      } else {
+        minutes_ahead = work.sum(other => {
+          is_later = (other.deadline, other.asked_at) > (job.deadline, job.asked_at)
+          if is_later and not slot.has_begun(now) { 0 } else { other.minutes }
+        })
+
+        if minutes_ahead + job.minutes <= minutes_left { return false }
+      }
+    }
   }
 
   true

@@ -3,6 +3,7 @@ import server/members
 import server/private_rows { Private, read_as }
 import server/saved_state
 import server/store
+import ./agenda { Job }
 import ./person { Person, PersonIndexes }
 import ./plan { Plan, PlanIndexes }
 import ./request { Key, Note, Request, RequestIndexes }
@@ -34,7 +35,7 @@ pub State is saved_state.Stored {
   // This runs after every change, whichever mutation, job or sign-up made it.
   fn rules(before: State, after: State, edit tx: saved_state.Tx) {
     // A new table won't compile until it's listed here.
-    State { people, requests, notes, slots, plans: _ } = after
+    State { people, requests, notes, slots, plans } = after
 
     only_own_family = people.all_changes(before.people, (id, was, now) => {
       (was?.family_id(id) else tx.user_id) == tx.user_id
@@ -103,6 +104,24 @@ pub State is saved_state.Stored {
     no_overlap = slots.all_changes(before.slots, (key, _, _) => slot.has_own_time(slots, key))
     kept_apart = tx.keeps_rule("a slot doesn't overlap another", no_overlap)
     proved require kept_apart
+
+    // This isn't one either, since what a slot has left depends on the time.
+    is_up_to_date = plans.all_changes(
+      before.plans,
+      (family_id, _, _) => after.has_fresh_plan(family_id, tx.now),
+    )
+      and slots.all_changes(
+        before.slots,
+        ((family_id, _), _, _) => after.has_fresh_plan(family_id, tx.now),
+      )
+      and requests.all_changes(before.requests, ((family_id, id), was, now) => {
+        job_in(was, id) == job_in(now, id) or after.has_fresh_plan(family_id, tx.now)
+      })
+
+    tx.guard_rule(
+      "no request is left out or done early while a slot has room for it",
+      is_up_to_date,
+    )
   }
 
   // These also run on all the rows when a new release starts.
@@ -145,4 +164,24 @@ pub fn State.has_sound_plan(self, family_id: Str) -> Bool {
       stored.read(read_as(stored.owner))
     },
   )
+}
+
+// This reads the rows for itself, so it would notice if the planner weren't given one of them.
+fn State.has_fresh_plan(self, family_id: Str, now: Moment) -> Bool {
+  accepted = @requests
+    .all_by(it => it.open)
+    .under(family_id)
+    .keys()
+    .filter_map(key => job_in(@requests.get(key), key.1))
+  coming = slot.ending_after(@slots, family_id, now).map(key => {
+    stored = @slots.get(key) else never
+    (stored.read(read_as(stored.owner)) else never).as_opening(key.1)
+  })
+
+  (@plans.get(family_id) else Plan {}).is_up_to_date(accepted, coming, now)
+}
+
+fn job_in(row: Private<Request>?, id: Str) -> Job? {
+  stored = try row
+  (try stored.read(read_as(stored.owner))).as_job(id)
 }

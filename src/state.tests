@@ -3,6 +3,7 @@
 import ../share/effort { Effort, Minutes, Place }
 import ./person { Child }
 import ./plan { Booking }
+import ./planning
 import ./request { Need, Status }
 
 fn a_parent() -> Person { Person { name: "Parent", role: :parent("UTC") } }
@@ -40,11 +41,12 @@ fn sample_state() -> State {
   sample
 }
 
-// Returns whether the rules let `user_id` make this edit to the sample.
+// Returns whether the rules let `user_id` make this edit to the sample, and then plan again.
 fn is_allowed(user_id: Str, make_edit: fn(edit State)) -> Bool {
   before = sample_state()
   var after = copy before, tx = saved_state.fake_tx(user_id, Moment.epoch())
   make_edit(edit after)
+  planning.replan(edit after, "mom", tx.now)
   saved_state.run_rules(before, after, edit tx)
   tx.broken_rule is none
 }
@@ -176,4 +178,81 @@ test "a change that should have made the plan again is refused" {
 
   saved_state.run_rules(before, after, edit tx)
   expect tx.broken_rule is not none
+}
+
+// Plans the sample, which puts the glue in lunch with 10 minutes to spare. Leo is waiting for tape,
+// which is due before the glue, and string, which is due after it. Returns whether the rules
+// find the plan out of date, if this edit is made at `now` without planning again.
+fn is_stale_after(now: Moment = hour(0), make_edit: fn(edit State)) -> Bool {
+  var before = sample_state()
+  planning.replan(edit before, "mom", hour(0))
+  put_request(edit before, "tape", "leo", :waiting, due: 47)
+  put_request(edit before, "string", "leo", :waiting, due: 49)
+  var after = copy before, tx = saved_state.fake_tx("mom", now)
+  make_edit(edit after)
+  saved_state.run_rules(before, after, edit tx)
+  broken = tx.broken_rule else return false
+  expect broken.text() == "no request is left out or done early while a slot has room for it"
+  true
+}
+
+fn accept(edit db: State, id: Str, minutes: Minutes, place: Place = :shops) {
+  due = if id == "tape" { 47 } else { 49 }
+  put_request(edit db, id, "leo", :accepted(Effort { place, minutes }), due)
+}
+
+test "a request isn't left out beside a slot that has room for it" {
+  expect is_stale_after(db => db.plans.put("mom", Plan {}))
+  expect is_stale_after(db => db.plans.remove("mom"))
+  expect is_stale_after(db => accept(edit db, "string", 10))
+  expect not is_stale_after(db => accept(edit db, "string", 11))
+  expect not is_stale_after(db => accept(edit db, "string", 10, :home))
+
+  minutes = each(10, 11)
+  expect is_stale_after(db => {
+    accept(edit db, "string", 11)
+    put_slot(edit db, "morning", 8, minutes)
+  }) == (minutes == 11)
+}
+
+test "a request isn't left out for one that's due later, unless that one's slot has begun" {
+  expect is_stale_after(db => accept(edit db, "tape", 30))
+  expect not is_stale_after(db => accept(edit db, "tape", 31))
+  expect not is_stale_after(hour(12), db => accept(edit db, "tape", 30))
+}
+
+test "a request isn't kept in one slot when a later one has room, unless its own has begun" {
+  expect is_stale_after(db => put_slot(edit db, "evening", 19, 20))
+  expect not is_stale_after(db => put_slot(edit db, "evening", 19, 19))
+  expect not is_stale_after(db => put_slot(edit db, "too late", 48, 20))
+  expect not is_stale_after(db => put_slot(edit db, "morning", 8, 20))
+  expect not is_stale_after(hour(12), db => put_slot(edit db, "evening", 19, 20))
+}
+
+test "only the time that's left of a slot counts as room" {
+  expect is_stale_after(hour(12) + 5m, db => accept(edit db, "string", 5))
+  expect not is_stale_after(hour(12) + 5m, db => accept(edit db, "string", 6))
+}
+
+type Few = Int where 0 <= it < 6
+type Step = accept(Few, Few, Few) | finish(Few) | set_slot(Few, Few) | remove_slot(Few) | wait(Few)
+
+// A rule that asked for more than the planner gives would refuse a family's honest changes.
+test "the rules accept whatever the planner makes of a week, as it changes" (steps: List<Step>) {
+  var db = State {}, now = hour(0)
+  for step in steps {
+    match step {
+      :accept(id, size, due) => {
+        effort = Effort { place: :shops, minutes: 5 + size * 10 }
+        put_request(edit db, "{id}", "maya", :accepted(effort), due: 3 + due)
+      }
+      :finish(id) => put_request(edit db, "{id}", "maya", :done(none))
+      :set_slot(starts, size) => put_slot(edit db, "{starts}", starts, 10 + size * 10)
+      :remove_slot(starts) => db.slots.remove(("mom", "{starts}"))
+      :wait(size) => now += 457s * size
+    }
+
+    planning.replan(edit db, "mom", now)
+    expect db.has_sound_plan("mom") and db.has_fresh_plan("mom", now)
+  }
 }
