@@ -6,6 +6,7 @@ import server/members { PasswordHash }
 import ./access
 import ./person { Child, Color, Name, Person }
 import ./planning
+import ./request { Key }
 import ./state { database, State }
 
 pub type Username = person.Username
@@ -82,6 +83,10 @@ export mutation remove_child(user: User, edit db: State, edit tx: Tx, id: Text) 
   members.remove_account(edit tx, child.id, members.allowed_by_app(), database)
   db.people.remove(child.id)
   for key in db.requests.all_with_key(it => it.child, child.id).keys() {
+    invariant every other: Key {
+      other.0 == user.id or db.requests.row(other) == (old db).requests.row(other)
+    }
+
     db.requests.remove((user.id, key.1))
     db.notes.remove((user.id, key.1))
   }

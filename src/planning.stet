@@ -38,7 +38,7 @@ pub fn replan(edit db: State, family_id: Str, now: Moment) {
   db.plans.put(family_id, new_plan(db, family_id, now))
 }
 
-fn new_plan(db: State, family_id: Str, now: Moment) -> Plan {
+pub fn new_plan(db: State, family_id: Str, now: Moment) -> Plan {
   Schedule { agendas, left_out } = schedule(db, family_id, access.jobs(db, family_id), now)
   var bookings = Map<Text, Booking>()
   for agenda in agendas {

@@ -6,6 +6,7 @@ import server/store
 import ./agenda { Job }
 import ./person { Person, PersonIndexes }
 import ./plan { Plan, PlanIndexes }
+import ./planning
 import ./request { Key, Note, Request, RequestIndexes }
 import ./slot { Slot, SlotIndexes }
 
@@ -122,6 +123,14 @@ pub State is saved_state.Stored {
       "no request is left out or done early while a slot has room for it",
       is_up_to_date,
     )
+
+    // No mutation or job forgets to plan again, or saves a plan that isn't the planner's.
+    if not tx.skips_proof {
+      proved require every family_id: Text {
+        has_same_work(before, after, family_id)
+          or is_planned_again(before, after, family_id, tx.now)
+      }
+    }
   }
 
   // These also run on all the rows when a new release starts.
@@ -184,4 +193,20 @@ fn State.has_fresh_plan(self, family_id: Str, now: Moment) -> Bool {
 fn job_in(row: Private<Request>?, id: Str) -> Job? {
   stored = try row
   (try stored.read(read_as(stored.owner))).as_job(id)
+}
+
+// ## For the claims
+
+spec fn has_same_work(before: State, after: State, family_id: Text) -> Bool {
+  identical(after.plans.row(family_id), before.plans.row(family_id)) and every id: Text {
+    key = (family_id, id)
+    after.slots.row(key) == before.slots.row(key)
+      and job_in(after.requests.row(key), id) == job_in(before.requests.row(key), id)
+  }
+}
+
+// The saved plan is what the planner makes of the rows as they are now, given the last plan.
+spec fn is_planned_again(before: State, after: State, family_id: Text, now: Moment) -> Bool {
+  after.plans.row(family_id) is some(plan)
+    and identical(plan, planning.new_plan(State { ..after, plans: before.plans }, family_id, now))
 }

@@ -3,7 +3,6 @@
 import ../share/effort { Effort, Minutes, Place }
 import ./person { Child }
 import ./plan { Booking }
-import ./planning
 import ./request { Need, Status }
 
 fn a_parent() -> Person { Person { name: "Parent", role: :parent("UTC") } }
