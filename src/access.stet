@@ -99,6 +99,10 @@ pub fn Asker.request(self, db: State, id: Str) -> Request {
 }
 
 pub fn Asker.requests(self, db: State) -> List<Filed> {
+  claim if succeeds {
+    every filed in result { db.requests.row((@family_id, filed.id))?.owner == @id }
+  }
+
   keys = db.requests.all_with_key(it => it.child, @id).keys()
   keys.map(key => Filed { id: key.1, child_id: @id, request: @request(db, key.1) })
 }

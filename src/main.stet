@@ -13,6 +13,7 @@ import server/http
 import server/private_rows
 import server/saved_state
 import ./access
+import ./privacy  // so that its proofs are part of every release
 import ./routes
 import ./slot
 import ./state { database }

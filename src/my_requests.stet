@@ -7,6 +7,7 @@ import ./asking { Wish }
 import ./family_clock { FamilyClock }
 import ./plan { Plan }
 import ./planning
+import ./request { Request }
 import ./state { State }
 
 // A request is `expected` by the end of its slot. That's all that a child is told about the slot.
@@ -34,36 +35,60 @@ const earlier_shown = 10
 
 export query list(user: User, db: State, now: Now) -> MyRequests {
   asker = access.asker(db, user)
-  clock = access.clock(db, asker.family_id, now)
-  plan = planning.saved_plan(db, asker.family_id)
-  all = asker.requests(db).sorted_by(filed => (filed.request.need.deadline, filed.request.asked_at))
-  var earlier = all.filter(filed => not is_current(filed, now))
-  earlier.sort_by(filed => now - filed.request.changed_at)
+  own = with_timings(asker.requests(db), planning.saved_plan(db, asker.family_id), now)
+  listed(own, asker.parent_name(db), access.clock(db, asker.family_id, now))
+}
+
+// One of the child's requests, with all that they may know of the plan.
+pub data Own { id: Text, request: Request, timing: Timing }
+pub type Timing = by(Moment) | missed | left_out
+
+pub fn with_timings(own: [Filed], plan: Plan, now: Moment) -> List<Own> {
+  own.map(filed => Own {
+    id: filed.id,
+    request: filed.request,
+    timing: timing(plan, filed.id, now),
+  })
+}
+
+pub fn timing(plan: Plan, id: Str, now: Moment) -> Timing {
+  match plan.standing(id, now) {
+    :booked(booking) => :by(booking.ends)
+    :missed => :missed
+    :left_out => :left_out
+  }
+}
+
+// This isn't given the saved data, so it has nothing else to sort, count or show.
+fn listed(own: [Own], parent_name: Str, clock: FamilyClock) -> MyRequests {
+  now = clock.now
+  all = own.sorted_by(it => (it.request.need.deadline, it.request.asked_at))
+  var earlier = all.filter(it => not is_current(it.request, now))
+  earlier.sort_by(it => now - it.request.changed_at)
   earlier.truncate(earlier_shown)
   MyRequests {
-    parent_name: asker.parent_name(db),
+    parent_name,
     today: clock.today(),
-    current: all.filter(filed => is_current(filed, now)).map(filed => shown(filed, plan, clock)),
-    earlier: earlier.map(filed => shown(filed, plan, clock)),
+    current: all.filter(it => is_current(it.request, now)).map(it => shown(it, clock)),
+    earlier: earlier.map(it => shown(it, clock)),
   }
 }
 
 // A request that's done or declined stays in view until its deadline, so that the child notices.
-fn is_current(filed: Filed, now: Moment) -> Bool {
-  request = filed.request
+fn is_current(request: Request, now: Moment) -> Bool {
   request.is_open() or (request.status is not :withdrawn and now < request.need.deadline)
 }
 
-fn shown(filed: Filed, plan: Plan, clock: FamilyClock) -> MyRequest {
-  request = filed.request
+fn shown(own: Own, clock: FamilyClock) -> MyRequest {
+  request = own.request
   MyRequest {
-    id: filed.id,
+    id: own.id,
     wish: asking.wish_of(request.need, clock),
     is_past_due: request.need.deadline <= clock.now,
     progress: match request.status {
       :waiting => if request.earlier is none { :waiting } else { :sent_back }
-      :accepted(_) => match plan.standing(filed.id, clock.now) {
-        :booked(booking) => :expected(clock.local(booking.ends))
+      :accepted(_) => match own.timing {
+        :by(moment) => :expected(clock.local(moment))
         :missed => :missed
         :left_out => :no_time_yet
       }

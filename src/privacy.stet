@@ -1,0 +1,155 @@
+// Proves that what a child is sent doesn't depend on anything that's hidden from them. Each proof
+// makes the same call on two sets of saved data, and compares the replies or the refusals. Nothing
+// calls this code, so add each new query to it, and each new mutation that a child may use.
+import calls { CallError, Edit, Seen }
+import time { Date }
+import server/backend { Now, User }
+import ../share/effort { Effort }
+import ./access { Filed }
+import ./account
+import ./asking { OwnWish, Wish }
+import ./desk
+import ./family
+import ./history
+import ./my_requests
+import ./planning
+import ./request { Key }
+import ./state { State }
+import ./week
+
+// The user is a child, and the two agree on that child and their parent, on the child's own
+// requests, and on when to expect each of those. They may differ in any other way: in siblings'
+// requests, the notes, the slots, the rest of the plan, and other families.
+spec fn look_alike(user: User, db: State, other: State) -> Bool {
+  some(:child(child)) = db.people.row(user.id)?.role else return false
+  child.parent_id != user.id
+    and identical(db.people.row(user.id), other.people.row(user.id))
+    and identical(db.people.row(child.parent_id), other.people.row(child.parent_id))
+    and have_same_own_requests(user, db, other)
+    and every id: Text {
+      if db.requests.row((child.parent_id, id))?.owner == user.id {
+        (plan, other_plan) = (db.plans.row(child.parent_id), other.plans.row(child.parent_id))
+        plan?.bookings.get(id)?.ends == other_plan?.bookings.get(id)?.ends
+          and (plan?.missed.has(id) == true) == (other_plan?.missed.has(id) == true)
+      }
+    }
+}
+
+spec fn have_same_own_requests(user: User, db: State, other: State) -> Bool {
+  every key: Key {
+    (row, other_row) = (db.requests.row(key), other.requests.row(key))
+    identical(row, other_row) or (row?.owner != user.id and other_row?.owner != user.id)
+  }
+}
+
+type Outcome<T, E> = replied(T) | refused(E)
+
+fn outcome<T, E>(call: fn() -> T fails E) -> Outcome<T, E> {
+  :replied(call() catch refusal { return :refused(refusal) })
+}
+
+fn agree<T, E>(db: State, other: State, call: fn(State) -> T fails E) -> ProofOnly<Bool> {
+  (first, second) = (outcome(() => call(db)), outcome(() => call(other)))
+  proof_only(identical(first, second))
+}
+
+pub fn own_list_hides_the_rest(user: User, db: State, other: State, now: Now) -> ProofOnly<Bool>
+    fails nothing {
+  proved require look_alike(user, db, other)
+  claim result
+
+  // The child has the same requests in both, in the same order, with the same timings.
+  keys = db.requests.all_with_key(it => it.child, user.id).keys()
+  other_keys = other.requests.all_with_key(it => it.child, user.id).keys()
+  proof same_members_sorted(keys, other_keys, (a, b) => a < b)
+  if outcome(() => access.asker(db, user)) is :replied(asker) {
+    own = outcome<List<Filed>, CallError>(() => asker.requests(db))
+    other_own = outcome<List<Filed>, CallError>(() => asker.requests(other))
+    prove identical(own, other_own)
+    if own is :replied(filed) {
+      (plan, other_plan) =
+        (planning.saved_plan(db, asker.family_id), planning.saved_plan(other, asker.family_id))
+      prove every one in filed {
+        my_requests.timing(plan, one.id, now) == my_requests.timing(other_plan, one.id, now)
+      }
+
+      (a, b) = (
+        my_requests.with_timings(filed, plan, now),
+        my_requests.with_timings(filed, other_plan, now),
+      )
+      prove identical(a, b)
+    }
+  }
+
+  agree(db, other, state => my_requests.list(user, state, now))
+}
+
+pub type Query = me | desk | outlook(Text, Effort) | week(Date?) | history | children | time_zone
+
+pub fn other_queries_hide_the_rest(
+  user: User,
+  db: State,
+  other: State,
+  now: Now,
+  query: Query,
+) -> ProofOnly<Bool> fails nothing {
+  proved require look_alike(user, db, other)
+  claim result
+
+  match query {
+    :me => agree(db, other, state => account.me(user, state))
+    :desk => agree(db, other, state => desk.get(user, state, now))
+    :outlook(id, effort) => agree(db, other, state => desk.outlook(user, state, now, id, effort))
+    :week(day) => agree(db, other, state => week.get(user, state, now, day))
+    :history => agree(db, other, state => history.get(user, state, now))
+    :children => agree(db, other, state => family.children(user, state))
+    :time_zone => agree(db, other, state => family.time_zone(user, state))
+  }
+}
+
+pub fn revising_hides_the_rest(
+  user: User,
+  edit db: State,
+  edit other: State,
+  now: Now,
+  id: Text,
+  change: Edit<Wish>,
+) -> ProofOnly<Bool> fails nothing {
+  proved require look_alike(user, db, other)
+  claim result
+
+  first = outcome(() => asking.revise(user, edit db, now, id, change))
+  second = outcome(() => asking.revise(user, edit other, now, id, change))
+  proof_only(identical(first, second) and have_same_own_requests(user, db, other))
+}
+
+pub fn withdrawing_hides_the_rest(
+  user: User,
+  edit db: State,
+  edit other: State,
+  now: Now,
+  seen: Seen<OwnWish>,
+) -> ProofOnly<Bool> fails nothing {
+  proved require look_alike(user, db, other)
+  claim result
+
+  first = outcome(() => asking.withdraw(user, edit db, now, seen))
+  second = outcome(() => asking.withdraw(user, edit other, now, seen))
+  proof_only(identical(first, second) and have_same_own_requests(user, db, other))
+}
+
+// A new request's id is random, so this only compares the refusals.
+pub fn posting_hides_the_rest(
+  user: User,
+  edit db: State,
+  edit other: State,
+  now: Now,
+  wish: Wish,
+) -> ProofOnly<Bool> fails nothing {
+  proved require look_alike(user, db, other)
+  claim result
+
+  first = outcome(() => { _ = asking.post(user, edit db, now, wish) })
+  second = outcome(() => { _ = asking.post(user, edit other, now, wish) })
+  proof_only(identical(first, second))
+}
