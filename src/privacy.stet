@@ -48,7 +48,7 @@ fn outcome<T, E>(call: fn() -> T fails E) -> Outcome<T, E> {
   :replied(call() catch refusal { return :refused(refusal) })
 }
 
-fn agree<T, E>(db: State, other: State, call: fn(State) -> T fails E) -> ProofOnly<Bool> {
+fn is_same_in<T, E>(db: State, other: State, call: fn(State) -> T fails E) -> ProofOnly<Bool> {
   (first, second) = (outcome(() => call(db)), outcome(() => call(other)))
   proof_only(identical(first, second))
 }
@@ -81,7 +81,7 @@ pub fn own_list_hides_the_rest(user: User, db: State, other: State, now: Now) ->
     }
   }
 
-  agree(db, other, state => my_requests.list(user, state, now))
+  is_same_in(db, other, state => my_requests.list(user, state, now))
 }
 
 pub type Query = me | desk | outlook(Text, Effort) | week(Date?) | history | children | time_zone
@@ -97,13 +97,14 @@ pub fn other_queries_hide_the_rest(
   claim result
 
   match query {
-    :me => agree(db, other, state => account.me(user, state))
-    :desk => agree(db, other, state => desk.get(user, state, now))
-    :outlook(id, effort) => agree(db, other, state => desk.outlook(user, state, now, id, effort))
-    :week(day) => agree(db, other, state => week.get(user, state, now, day))
-    :history => agree(db, other, state => history.get(user, state, now))
-    :children => agree(db, other, state => family.children(user, state))
-    :time_zone => agree(db, other, state => family.time_zone(user, state))
+    :me => is_same_in(db, other, state => account.me(user, state))
+    :desk => is_same_in(db, other, state => desk.get(user, state, now))
+    :outlook(id, effort) =>
+      is_same_in(db, other, state => desk.outlook(user, state, now, id, effort))
+    :week(day) => is_same_in(db, other, state => week.get(user, state, now, day))
+    :history => is_same_in(db, other, state => history.get(user, state, now))
+    :children => is_same_in(db, other, state => family.children(user, state))
+    :time_zone => is_same_in(db, other, state => family.time_zone(user, state))
   }
 }
 
