@@ -17,6 +17,7 @@ Who may do what:
 Requests:
 - An accepted request has a place and a length, and a declined one has a reply.
 - Moving a deadline sends the request back for acceptance.
+- Only its child withdraws a request, and that's final. Only the parent reopens one that's done.
 
 The plan:
 - A request is placed only in a slot of the right kind that ends before its deadline.

@@ -75,6 +75,31 @@ pub State is saved_state.Stored {
       tx.keeps_rule("a request whose deadline or words change is sent back", is_sent_back)
     proved require kept_sending_back
 
+    stays_closed = requests.all_changes(before.requests, ((family_id, _), was, now) => {
+      (some(earlier), some(request)) = (request_in(was), request_in(now)) else return true
+      is_parent = tx.user_id == family_id
+      match earlier.status {
+        :withdrawn => false
+        :done(_) => is_parent and request.status is not :withdrawn
+        else => not is_parent or request.status is not :withdrawn
+      }
+    })
+
+    kept_closed = tx.keeps_rule(
+      "only its child withdraws a request, and only the parent reopens one that's done",
+      stays_closed,
+    )
+    proved require kept_closed
+
+    // Ties go to whoever asked first.
+    keeps_its_turn = requests.all_changes(before.requests, (_, was, now) => {
+      request = request_in(now) else return true
+      request.asked_at == (request_in(was)?.asked_at else tx.now)
+    })
+
+    kept_turn = tx.keeps_rule("a request keeps the time at which it was asked for", keeps_its_turn)
+    proved require kept_turn
+
     // The limit is for each child, so that reaching it says nothing about a sibling.
     within_limit = requests.all_changes(before.requests, ((family_id, _), _, now) => {
       stored = now else return true
@@ -190,10 +215,12 @@ fn State.has_fresh_plan(self, family_id: Str, now: Moment) -> Bool {
   (@plans.get(family_id) else Plan {}).is_up_to_date(accepted, coming, now)
 }
 
-fn job_in(row: Private<Request>?, id: Str) -> Job? {
+fn request_in(row: Private<Request>?) -> Request? {
   stored = try row
-  (try stored.read(read_as(stored.owner))).as_job(id)
+  stored.read(read_as(stored.owner))
 }
+
+fn job_in(row: Private<Request>?, id: Str) -> Job? { (try request_in(row)).as_job(id) }
 
 // ## For the claims
 

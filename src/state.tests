@@ -87,6 +87,35 @@ test "moving a deadline sends the request back" {
   )
 }
 
+// Returns whether the rules let `user_id` take Maya's request from one status to another.
+fn may_change(user_id: Str, from: Status, to: Status) -> Bool {
+  var before = sample_state()
+  put_request(edit before, "glue", "maya", from)
+  var after = copy before, tx = saved_state.fake_tx(user_id, hour(0))
+  put_request(edit after, "glue", "maya", to)
+  planning.replan(edit after, "mom", tx.now)
+  saved_state.run_rules(before, after, edit tx)
+  tx.broken_rule is none
+}
+
+test "only a child withdraws, which is final, and only the parent reopens what's done" {
+  expect may_change("maya", each(:waiting, errand), :withdrawn)
+  expect not may_change("mom", each(:waiting, errand, :done(none)), :withdrawn)
+  expect not may_change(each("maya", "mom"), :withdrawn, :waiting)
+  expect not may_change("maya", :done(none), each(:waiting, :withdrawn))
+  expect may_change("mom", :done(none), :waiting)
+  expect may_change(each("maya", "mom"), :declined("No."), :waiting)
+}
+
+test "a request can't jump the line by saying that it was asked for sooner" {
+  need = Need { title: "Glue", details: "", deadline: hour(48) }
+  asked_at = each(hour(0), hour(-1))
+  request = Request { need, asked_at, changed_at: hour(0) }
+  id = each("glue", "tape")
+  expect is_allowed("maya", db => db.requests.put(("mom", id), Private("maya", request)))
+    == (asked_at == hour(0))
+}
+
 test "only the parent changes their notes" {
   expect is_allowed("mom", db => db.notes.put(("mom", "glue"), Private("mom", "Try the attic.")))
   expect not is_allowed(
