@@ -73,12 +73,16 @@ data NewPassword { id: Text, password: PasswordHash }
 
 NewPassword is backend.Change {
   fn save(self, user: User, edit db: State, edit tx: Tx) {
+    claim before members.set_password(_, id) { is_child_of(old db, id, user.id) }
+
     child = access.parent(db, user).child(db, @id)
     members.set_password(edit tx, child.id, @password, members.allowed_by_app(), database)
   }
 }
 
 export mutation remove_child(user: User, edit db: State, edit tx: Tx, id: Text) {
+  claim before members.remove_account(_, removed) { is_child_of(old db, removed, user.id) }
+
   child = access.parent(db, user).child(db, id)
   members.remove_account(edit tx, child.id, members.allowed_by_app(), database)
   db.people.remove(child.id)
@@ -103,4 +107,10 @@ export mutation set_time_zone(user: User, edit db: State, name: Text) {
   parent = access.parent(db, user)
   if not person.is_time_zone(name) { fail calls.invalid("We don't know that time zone.") }
   _ = db.people.update(parent.id, me => { me.role = :parent(name) })
+}
+
+// ## For the claims
+
+spec fn is_child_of(db: State, id: Str, parent_id: Str) -> Bool {
+  db.people.row(id)?.role is some(:child(child)) and child.parent_id == parent_id
 }

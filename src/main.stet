@@ -5,14 +5,17 @@ import cores
 import settings
 import system
 import server/backend
+import server/backend_password_reset
 import server/built_page
 import server/compression
 import server/config
 import server/earlier_pages
 import server/http
+import server/members
 import server/private_rows
 import server/saved_state
 import ./access
+import ./family
 import ./privacy  // so that its proofs are part of every release
 import ./routes
 import ./slot
@@ -29,6 +32,13 @@ claim never uses private_rows.read_as except [
   state.State.rules,
   state.State.has_sound_plan,
   slot.has_own_time,
+]
+
+// A parent sets their own child's password, and anyone else's takes the old one or a mailed link.
+claim never uses members.set_password except [
+  family.NewPassword.save,
+  backend.change_password,
+  backend_password_reset.finish,
 ]
 
 fn main() {
