@@ -43,8 +43,11 @@ test "a child can't tell what has become of a sibling's request" with scenarios 
     _ = worlds.secretly(owner: owner, outsiders: [leo], () => match fate {
       :declined => mom.post_call(Server.deciding.decline(seen, "Not after last time."))
       :moved => maya.post_call(Server.asking.revise(id, Edit.of(cake, wish("Cake", 3))))
-      :reworded =>
-        maya.post_call(Server.asking.revise(id, Edit.of(cake, Wish { ..cake, details: "For Leo" })))
+      :reworded => maya.post_call(Server.asking.revise(id, Edit.of(cake, Wish {
+        ..cake,
+        title: "Pie",
+        details: "For Leo",
+      })))
       :withdrawn => maya.post_call(Server.asking.withdraw(Seen.of(OwnWish { id, wish: cake })))
       :done => mom.post_call(Server.deciding.finish(seen))
       :reopened => mom.post_call(Server.deciding.reopen(id))
