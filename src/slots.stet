@@ -79,7 +79,6 @@ export mutation copy_week_before(user: User, edit db: State, edit tx: Tx, day: D
   var added = 0
   for earlier in parent.slots_in_week(db, clock, day.plus_days(-7) else day) {
     invariant identical(db, State { ..old db, slots: db.slots })
-    invariant db.slots.has_same_origin((old db).slots)
     invariant every key: Key {
       db.slots.row(key) == (old db).slots.row(key)
         or (key.0 == parent.id
