@@ -27,7 +27,7 @@ The plan:
 - Every accepted request is either in one slot or shown to the parent as not fitting.
 
 ## Other rules
-- A slot that has begun only offers the minutes that are left of it.
+- A slot that has begun only offers the minutes that are left of it, counting the one that the clock shows. It keeps its work, unless a change to the slot or a request means that the work no longer fits there.
 - When two deadlines tie, whoever asked first goes first.
 - A request may be moved to another slot that suits it, to make room for a longer one, but not if later requests would then hold a slot that an earlier one was turned away from. None is split between slots.
 - The plan is made again after every change, so a child's time can move either way, but never past their deadline.
