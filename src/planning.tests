@@ -7,6 +7,7 @@ import ../share/when { When }
 import ./account { joined }
 import ./asking { OwnWish, ask, clock_time, march, wish }
 import ./deciding { Asked, agree, as_waiting, progress }
+import ./desk
 import ./family { child_of, id_of }
 import ./main { play }
 import ./my_requests { Progress }
@@ -93,6 +94,51 @@ test "work stays in a slot that has begun, and is missed if the slot ends first"
     expect progress(maya) == :missed
     _ = add_slot(mom, 3, "09:30", 30)
     expect progress(maya) == expected(3, "10:00")
+  })
+}
+
+test "a slot that's moved to a time that has begun only offers what's left of it" with scenarios {
+  play(() => {
+    mom = joined("Mom")
+    (maya, thursday) = (child_of(mom, "Maya"), free_time(4, "19:00", 60))
+    id = mom.send(Server.slots.add(thursday))
+    _ = (add_slot(mom, 3, "19:00", 60), agree(mom, maya, "Costume", 5, 60))
+    _ = mom.send(Server.slots.change(id, Edit.of(thursday, free_time(1, "08:05", 60))))
+    expect progress(maya) == expected(3, "20:00")
+  })
+}
+
+test "a slot that's moved to start now goes to the earliest deadline" with scenarios {
+  play(() => {
+    mom = joined("Mom")
+    (maya, leo, thursday) = (child_of(mom, "Maya"), child_of(mom, "Leo"), free_time(4, "19:00", 30))
+    id = mom.send(Server.slots.add(thursday))
+    _ = (agree(mom, leo, "Form", 2, 20), agree(mom, maya, "Costume", 5, 20))
+    _ = mom.send(Server.slots.change(id, Edit.of(thursday, free_time(1, "09:00", 30))))
+    expect progress(leo) == expected(1, "09:30") and progress(maya) == :no_time_yet
+  })
+}
+
+test "work that's under way is only made longer where it is if there's time left" with scenarios {
+  play(() => {
+    mom = joined("Mom")
+    maya = child_of(mom, "Maya")
+    (_, id) = (add_slot(mom, 1, "08:10", 60), agree(mom, maya, "Costume", 5, 5))
+    _ = add_slot(mom, 3, "19:00", 60)
+    (effort, was) =
+      (Effort { place: :home, minutes: each(10, 11, 60) }, Effort { place: :home, minutes: 5 })
+    outlook = mom.send(Server.desk.outlook(id, effort))
+    seen = Seen.of(Asked { id, wish: wish("Costume", 5), status: :accepted(was) })
+    mom.send(Server.deciding.accept(seen, effort))
+
+    (day, starts, ends) = if effort.minutes == 10 {
+      (1, "08:10", "09:10")
+    } else {
+      (3, "19:00", "20:00")
+    }
+
+    expect progress(maya) == expected(day, ends)
+    expect outlook.verdict == :fits(When { day: march(day), time: clock_time(starts) })
   })
 }
 
