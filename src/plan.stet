@@ -46,19 +46,51 @@ pub fn Plan.is_sound(self, request_of: fn(Str) -> Request?, slot_of: fn(Str) -> 
   true
 }
 
-// An empty plan is sound too, so this tests that the plan makes the use that it should of the slots
-// that aren't over. It doesn't call the planner either.
-pub fn Plan.is_up_to_date(self, accepted: [Job], coming: [Opening], now: Moment) -> Bool {
-  var slot_of = Map<Text, Opening>()
-  for slot in coming { slot_of[slot.id] = slot }
-  var work_in = Map<Text, List<Job>>()
-  for job in accepted {
-    if @bookings.get(job.id) is some(booking) {
-      work_in.get_or_insert(booking.slot_id, []).push(job)
+// The requests that are booked into a slot that has begun, each with that slot's id.
+pub fn Plan.work_begun(self, coming: [Opening], now: Moment) -> Set<(Text, Text)> {
+  var begun = Set<(Text, Text)>()
+  for slot in coming {
+    if not slot.has_begun(now) { continue }
+    for id, booking in @bookings {
+      if booking.slot_id == slot.id { begun.add((id, slot.id)) }
     }
   }
 
+  begun
+}
+
+// The most by which a slot's work exceeds the time that's left of it.
+pub fn Plan.minutes_behind(self, accepted: [Job], coming: [Opening], now: Moment) -> Int {
+  work_in = @work_by_slot(accepted)
+  var most = 0
+  for slot in coming {
+    work = work_in.get(slot.id) else continue
+    most = max(most, work.sum(job => job.minutes) - slot.minutes_left(now))
+  }
+
+  most
+}
+
+// An empty plan is sound too, so this tests that the plan makes the use that it should of the slots
+// that aren't over. It doesn't call the planner either. `begun` is the last plan's `work_begun`.
+pub fn Plan.is_up_to_date(
+  self,
+  accepted: [Job],
+  coming: [Opening],
+  begun: Set<(Text, Text)>,
+  now: Moment,
+) -> Bool {
+  var slot_of = Map<Text, Opening>()
+  for slot in coming { slot_of[slot.id] = slot }
+  work_in = @work_by_slot(accepted)
   own_slots = accepted.map(job => slot_of.get(try @bookings.get(job.id)?.slot_id))
+  var staying = Set<Text>()
+  for i, job in accepted {
+    if own_slots[i] is some(own) and own.has_begun(now) and begun.has((job.id, own.id)) {
+      staying.add(job.id)
+    }
+  }
+
   for slot in coming {
     work = work_in.get(slot.id) else []
     minutes_left = slot.minutes_left(now)
@@ -66,12 +98,12 @@ pub fn Plan.is_up_to_date(self, accepted: [Job], coming: [Opening], now: Moment)
     for i, job in accepted {
       if not slot.suits(job) { continue }
       if own_slots[i] is some(own) {
-        could_wait = not own.has_begun(now) and own.ends < slot.ends
+        could_wait = own.ends < slot.ends and not staying.has(job.id)
         if could_wait and minutes_used + job.minutes <= minutes_left { return false }
       } else {
         minutes_ahead = work.sum(other => {
           is_later = (other.deadline, other.asked_at) > (job.deadline, job.asked_at)
-          if is_later and not slot.has_begun(now) { 0 } else { other.minutes }
+          if is_later and not staying.has(other.id) { 0 } else { other.minutes }
         })
 
         if minutes_ahead + job.minutes <= minutes_left { return false }
@@ -80,4 +112,15 @@ pub fn Plan.is_up_to_date(self, accepted: [Job], coming: [Opening], now: Moment)
   }
 
   true
+}
+
+fn Plan.work_by_slot(self, accepted: [Job]) -> Map<Text, List<Job>> {
+  var work_in = Map<Text, List<Job>>()
+  for job in accepted {
+    if @bookings.get(job.id) is some(booking) {
+      work_in.get_or_insert(booking.slot_id, []).push(job)
+    }
+  }
+
+  work_in
 }

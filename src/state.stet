@@ -3,7 +3,7 @@ import server/members
 import server/private_rows { Private, read_as }
 import server/saved_state
 import server/store
-import ./agenda { Job }
+import ./agenda { Job, Opening }
 import ./person { Person, PersonIndexes }
 import ./plan { Plan, PlanIndexes }
 import ./planning
@@ -36,7 +36,7 @@ pub State is saved_state.Stored {
   // This runs after every change, whichever mutation, job or sign-up made it.
   fn rules(before: State, after: State, edit tx: saved_state.Tx) {
     // A new table won't compile until it's listed here.
-    State { people, requests, notes, slots, plans } = after
+    State { people, requests, notes, slots, plans: _ } = after
 
     only_own_family = people.all_changes(before.people, (id, was, now) => {
       (was?.family_id(id) else tx.user_id) == tx.user_id
@@ -132,22 +132,23 @@ pub State is saved_state.Stored {
     proved require kept_apart
 
     // This isn't one either, since what a slot has left depends on the time.
-    is_up_to_date = plans.all_changes(
-      before.plans,
-      (family_id, _, _) => after.has_fresh_plan(family_id, tx.now),
+    is_up_to_date = in_replanned_families(
+      before,
+      after,
+      family_id => after.has_fresh_plan(before, family_id, tx.now),
     )
-      and slots.all_changes(
-        before.slots,
-        ((family_id, _), _, _) => after.has_fresh_plan(family_id, tx.now),
-      )
-      and requests.all_changes(before.requests, ((family_id, id), was, now) => {
-        job_in(was, id) == job_in(now, id) or after.has_fresh_plan(family_id, tx.now)
-      })
 
     tx.guard_rule(
       "no request is left out or done early while a slot has room for it",
       is_up_to_date,
     )
+
+    // Only the clock can leave a slot with more work than it has time for.
+    is_no_further_behind = in_replanned_families(before, after, family_id => {
+      after.minutes_behind(family_id, tx.now) <= before.minutes_behind(family_id, tx.now)
+    })
+
+    tx.guard_rule("no change promises time that has already gone", is_no_further_behind)
 
     // No mutation or job forgets to plan again, or saves a plan that isn't the planner's.
     if not tx.skips_proof {
@@ -200,19 +201,37 @@ pub fn State.has_sound_plan(self, family_id: Str) -> Bool {
   )
 }
 
-// This reads the rows for itself, so it would notice if the planner weren't given one of them.
-fn State.has_fresh_plan(self, family_id: Str, now: Moment) -> Bool {
-  accepted = @requests
-    .all_by(it => it.open)
-    .under(family_id)
-    .keys()
-    .filter_map(key => job_in(@requests.get(key), key.1))
-  coming = slot.ending_after(@slots, family_id, now).map(key => {
+// Tests each family whose plan, slots or accepted requests have changed.
+fn in_replanned_families(before: State, after: State, holds: fn(Str) -> Bool) -> Bool {
+  after.plans.all_changes(before.plans, (family_id, _, _) => holds(family_id))
+    and after.slots.all_changes(before.slots, ((family_id, _), _, _) => holds(family_id))
+    and after.requests.all_changes(before.requests, ((family_id, id), was, now) => {
+      job_in(was, id) == job_in(now, id) or holds(family_id)
+    })
+}
+
+fn State.has_fresh_plan(self, before: State, family_id: Str, now: Moment) -> Bool {
+  begun = before.plan_of(family_id).work_begun(before.coming_slots(family_id, now), now)
+  @plan_of(family_id).is_up_to_date(@accepted(family_id), @coming_slots(family_id, now), begun, now)
+}
+
+fn State.minutes_behind(self, family_id: Str, now: Moment) -> Int {
+  @plan_of(family_id).minutes_behind(@accepted(family_id), @coming_slots(family_id, now), now)
+}
+
+// The rules read the rows for themselves, so they'd notice if the planner weren't given one.
+fn State.plan_of(self, family_id: Str) -> Plan { @plans.get(family_id) else Plan {} }
+
+fn State.accepted(self, family_id: Str) -> List<Job> {
+  open = @requests.all_by(it => it.open).under(family_id).keys()
+  open.filter_map(key => job_in(@requests.get(key), key.1))
+}
+
+fn State.coming_slots(self, family_id: Str, now: Moment) -> List<Opening> {
+  slot.ending_after(@slots, family_id, now).map(key => {
     stored = @slots.get(key) else never
     (stored.read(read_as(stored.owner)) else never).as_opening(key.1)
   })
-
-  (@plans.get(family_id) else Plan {}).is_up_to_date(accepted, coming, now)
 }
 
 fn request_in(row: Private<Request>?) -> Request? {

@@ -209,9 +209,9 @@ test "a change that should have made the plan again is refused" {
 }
 
 // Plans the sample, which puts the glue in lunch with 10 minutes to spare. Leo is waiting for tape,
-// which is due before the glue, and string, which is due after it. Returns whether the rules
-// find the plan out of date, if this edit is made at `now` without planning again.
-fn is_stale_after(now: Moment = hour(0), make_edit: fn(edit State)) -> Bool {
+// which is due before the glue, and string, which is due after it. Returns the rule that's broken
+// if this edit is made at `now` without planning again.
+fn rule_broken_by(now: Moment, make_edit: fn(edit State)) -> Text? {
   var before = sample_state()
   planning.replan(edit before, "mom", hour(0))
   put_request(edit before, "tape", "leo", :waiting, due: 47)
@@ -219,8 +219,12 @@ fn is_stale_after(now: Moment = hour(0), make_edit: fn(edit State)) -> Bool {
   var after = copy before, tx = saved_state.fake_tx("mom", now)
   make_edit(edit after)
   saved_state.run_rules(before, after, edit tx)
-  broken = tx.broken_rule else return false
-  expect broken.text() == "no request is left out or done early while a slot has room for it"
+  tx.broken_rule.map(broken => Text(broken.text()))
+}
+
+fn is_stale_after(now: Moment = hour(0), make_edit: fn(edit State)) -> Bool {
+  broken = rule_broken_by(now, make_edit) else return false
+  expect broken == "no request is left out or done early while a slot has room for it"
   true
 }
 
@@ -262,25 +266,58 @@ test "only the time that's left of a slot counts as room" {
   expect not is_stale_after(hour(12) + 5m, db => accept(edit db, "string", 6))
 }
 
-type Few = Int where 0 <= it < 6
-type Step = accept(Few, Few, Few) | finish(Few) | set_slot(Few, Few) | remove_slot(Few) | wait(Few)
+test "work isn't under way just because its slot has been moved to the present" {
+  is_beside_tape = each(true, false)
+  expect is_stale_after(hour(8), db => {
+    put_slot(edit db, "lunch", 8, 30)
+    booking = Booking { slot_id: "lunch", ends: hour(8) + 30m }
+    db.plans.put("mom", Plan { bookings: Map.of(["glue"], id => (Text(id), booking)) })
+    if is_beside_tape { accept(edit db, "tape", 30) } else { put_slot(edit db, "evening", 19, 20) }
+  })
+}
 
-// A rule that asked for more than the planner gives would refuse a family's honest changes.
+test "no change leaves a slot further behind than the clock has" {
+  // The glue takes 20 minutes, and lunch has 25 left or only 5.
+  (minutes_in, most) = each((5m, 25), (25m, 20))
+  minutes = most + each(0, 1)
+  longer: Status = :accepted(Effort { place: :shops, minutes })
+  broken = rule_broken_by(hour(12) + minutes_in, db => put_request(edit db, "glue", "maya", longer))
+  expect (broken == "no change promises time that has already gone") == (minutes > most)
+  expect (broken is none) == (minutes == most)
+}
+
+type Few = Int where 0 <= it < 6
+
+type Step =
+  | accept(id: Few, size: Few, due: Few)
+  | finish(id: Few)
+  | set_slot(id: Few, starts: Few, size: Few)
+  | remove_slot(id: Few)
+  | wait(size: Few)
+
+// The rules don't call the planner, so this finds a mistake in either. A rule that asked for more
+// than the planner gives would refuse a family's honest changes.
 test "the rules accept whatever the planner makes of a week, as it changes" (steps: List<Step>) {
   var db = State {}, now = hour(0)
   for step in steps {
+    if step is :wait(size) { now += 457s * size }
+    before = copy db
     match step {
       :accept(id, size, due) => {
         effort = Effort { place: :shops, minutes: 5 + size * 10 }
         put_request(edit db, "{id}", "maya", :accepted(effort), due: 3 + due)
       }
       :finish(id) => put_request(edit db, "{id}", "maya", :done(none))
-      :set_slot(starts, size) => put_slot(edit db, "{starts}", starts, 10 + size * 10)
-      :remove_slot(starts) => db.slots.remove(("mom", "{starts}"))
-      :wait(size) => now += 457s * size
+      :set_slot(id, starts, size) => {
+        taken = db.coming_slots("mom", now).any(it => it.id != "{id}" and it.starts == hour(starts))
+        if not taken { put_slot(edit db, "{id}", starts, 10 + size * 10) }
+      }
+      :remove_slot(id) => db.slots.remove(("mom", "{id}"))
+      :wait(_) => {}
     }
 
     planning.replan(edit db, "mom", now)
-    expect db.has_sound_plan("mom") and db.has_fresh_plan("mom", now)
+    expect db.has_sound_plan("mom") and db.has_fresh_plan(before, "mom", now)
+    expect db.minutes_behind("mom", now) <= before.minutes_behind("mom", now)
   }
 }
