@@ -23,11 +23,12 @@ The plan:
 - A request is placed only in a slot of the right kind that ends before its deadline.
 - No slot is overfilled, and none overlaps another of its family's, even one that's over.
 - A request is never in one slot while a later one has room for it, unless its own has begun.
+- No change promises time that has already gone. Only the clock can leave a slot with more work than it has minutes left.
 - A request never loses its place to one that's due later, except that what's in a slot stays there once the slot has begun.
 - Every accepted request is either in one slot or shown to the parent as not fitting.
 
 ## Other rules
-- A slot that has begun only offers the minutes that are left of it, counting the one that the clock shows. It keeps its work, unless a change to the slot or a request means that the work no longer fits there.
+- A slot that has begun only offers the minutes that are left of it, counting the one that the clock shows. It keeps its work, unless a change to the slot or a request means that the work no longer fits there, or would run further past its end. A slot that's moved to the present is filled afresh.
 - When two deadlines tie, whoever asked first goes first.
 - A request may be moved to another slot that suits it, to make room for a longer one, but not if later requests would then hold a slot that an earlier one was turned away from. None is split between slots.
 - The plan is made again after every change, so a child's time can move either way, but never past their deadline.

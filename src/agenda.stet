@@ -46,6 +46,11 @@ pub fn Agenda.minutes_spare(self, now: Moment) -> Int {
   max(0, @opening.minutes_left(now) - @minutes_used())
 }
 
+// By how much its work would run past its end, if none of that had been started.
+pub fn Agenda.minutes_behind(self, now: Moment, with_more: Int = 0) -> Int {
+  max(0, @minutes_used() + with_more - @opening.minutes_left(now))
+}
+
 pub fn Agenda.has_room_for(self, job: Job, now: Moment) -> Bool {
   // Nobody is promised a time that has already gone.
   claim if result { now < @opening.ends }

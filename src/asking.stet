@@ -41,8 +41,9 @@ export mutation revise(user: User, edit db: State, now: Now, id: Text, change: E
   if need == saved.need { return before }
 
   saved.revise(need, now)
+  under_way = planning.work_under_way(db, asker.family_id, now)
   asker.save(edit db, id, saved)
-  planning.replan(edit db, asker.family_id, now)
+  planning.replan(edit db, asker.family_id, under_way, now)
   wish_of(saved.need, clock)
 }
 
@@ -55,8 +56,9 @@ export mutation withdraw(user: User, edit db: State, now: Now, seen: Seen<OwnWis
   })
 
   saved.withdraw(now)
+  under_way = planning.work_under_way(db, asker.family_id, now)
   asker.save(edit db, id, saved)
-  planning.replan(edit db, asker.family_id, now)
+  planning.replan(edit db, asker.family_id, under_way, now)
 }
 
 fn need_of(wish: Wish, clock: FamilyClock) -> Need {

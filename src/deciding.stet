@@ -41,8 +41,9 @@ export mutation reopen(user: User, edit db: State, now: Now, id: Text) {
   parent = access.parent(db, user)
   var filed = parent.request(db, id)
   filed.request.reopen(now)
+  under_way = planning.work_under_way(db, parent.id, now)
   parent.save(edit db, filed)
-  planning.replan(edit db, parent.id, now)
+  planning.replan(edit db, parent.id, under_way, now)
 }
 
 fn decide(
@@ -59,6 +60,7 @@ fn decide(
   }
 
   change(edit filed.request)
+  under_way = planning.work_under_way(db, parent.id, now)
   parent.save(edit db, filed)
-  planning.replan(edit db, parent.id, now)
+  planning.replan(edit db, parent.id, under_way, now)
 }

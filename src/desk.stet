@@ -55,7 +55,8 @@ export query outlook(user: User, db: State, now: Now, id: Text, effort: Effort) 
   job = request.as_job(id) else never
 
   jobs = access.jobs(db, parent.id).filter(other => other.id != id) + [job]
-  trial = planning.schedule(db, parent.id, jobs, now)
+  under_way = planning.work_under_way(db, parent.id, now)
+  trial = planning.schedule(db, parent.id, jobs, under_way, now)
   plan = planning.saved_plan(db, parent.id)
   pushed_out =
     trial.left_out.filter(other => other.id != id and plan.standing(other.id, now) is :booked(_))

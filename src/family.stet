@@ -84,6 +84,7 @@ export mutation remove_child(user: User, edit db: State, edit tx: Tx, id: Text) 
   claim before members.remove_account(_, removed) { is_child_of(old db, removed, user.id) }
 
   child = access.parent(db, user).child(db, id)
+  under_way = planning.work_under_way(db, user.id, tx.now)
   members.remove_account(edit tx, child.id, members.allowed_by_app(), database)
   db.people.remove(child.id)
   for key in db.requests.all_with_key(it => it.child, child.id).keys() {
@@ -95,7 +96,7 @@ export mutation remove_child(user: User, edit db: State, edit tx: Tx, id: Text) 
     db.notes.remove((user.id, key.1))
   }
 
-  planning.replan(edit db, user.id, tx.now)
+  planning.replan(edit db, user.id, under_way, tx.now)
 }
 
 export query time_zone(user: User, db: State) -> Text {

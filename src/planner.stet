@@ -7,8 +7,13 @@ import ./agenda { Agenda, Job, Opening }
 // There's an agenda for each opening, in the same order, which should be that of time.
 pub data Schedule { agendas: List<Agenda>, left_out: List<Job> }
 
-// `booked` gives the slot that each request had in the last plan, by their ids.
-pub fn plan(jobs: [Job], openings: [Opening], booked: Map<Text, Text>, now: Moment) -> Schedule {
+// The work that was in a slot that had begun, just before the change that's being planned for.
+// `booked` gives each request's slot, by their ids. Some of that work may be half done, so there
+// can be more of it than there's time left, by `minutes_behind`.
+pub data UnderWay { booked: Map<Text, Text> = Map(), minutes_behind: Size = 0 }
+
+pub fn plan(jobs: [Job], openings: [Opening], under_way: UnderWay, now: Moment) -> Schedule {
+  spec booked = under_way.booked
   claim is_for(result.agendas, openings)
 
   // No request is lost, made up or placed twice.
@@ -35,15 +40,18 @@ pub fn plan(jobs: [Job], openings: [Opening], booked: Map<Text, Text>, now: Mome
 
   // Work stays in a slot that has begun, unless a change has left the slot unable to hold it.
   claim if have_own_ids(openings) {
-    every agenda in result.agendas { has_its_work(agenda, jobs, booked, now) }
+    every agenda in result.agendas { has_its_work(agenda, jobs, under_way, now) }
   }
 
   // Apart from that work, a slot is only given what there's still time for.
   claim every agenda in result.agendas { keeps_to_time_left(agenda, booked, now) }
 
+  // No change leaves a slot further behind than it was.
+  claim every agenda in result.agendas { is_no_further_behind(agenda, under_way, now) }
+
   var agendas = openings.map(opening => Agenda(opening))
   in_turn = jobs.sorted_by(job => (job.deadline, job.asked_at, job.id[..]))
-  to_place = keep_work_under_way(edit agendas, in_turn, booked, now)
+  to_place = keep_work_under_way(edit agendas, in_turn, under_way, now)
   left_out = place_in_turn(edit agendas, to_place, now)
   Schedule { agendas, left_out }
 }
@@ -53,7 +61,7 @@ pub fn plan(jobs: [Job], openings: [Opening], booked: Map<Text, Text>, now: Mome
 fn keep_work_under_way(
   edit agendas: List<Agenda>,
   jobs: [Job],
-  booked: Map<Text, Text>,
+  under_way: UnderWay,
   now: Moment,
 ) -> List<Job> {
   proved require every agenda in agendas { agenda.jobs.is_empty() and agenda.under_way.is_empty() }
@@ -65,13 +73,14 @@ fn keep_work_under_way(
   }
 
   claim if have_own_ids(openings) {
-    every agenda in agendas { has_its_work(agenda, jobs, booked, now) }
+    every agenda in agendas { has_its_work(agenda, jobs, under_way, now) }
   }
 
   claim if is_in_turn(jobs) { is_in_turn(result) }
+  claim every agenda in agendas { is_no_further_behind(agenda, under_way, now) }
   claim every agenda in agendas {
     agenda.under_way == agenda.jobs
-      and every job in agenda.jobs { is_under_way(job, agenda.opening, booked, now) }
+      and every job in agenda.jobs { is_under_way(job, agenda.opening, under_way.booked, now) }
   }
 
   var others = List<Job>()
@@ -82,19 +91,22 @@ fn keep_work_under_way(
     }
 
     invariant every agenda in agendas {
-      agenda.minutes_used() <= minutes_under_way(jobs[..done], agenda.opening, booked, now)
+      agenda.minutes_used()
+        <= minutes_under_way(jobs[..done], agenda.opening, under_way.booked, now)
     }
 
     invariant if have_own_ids(openings) {
-      every agenda in agendas { has_its_work(agenda, jobs[..done], booked, now) }
+      every agenda in agendas { has_its_work(agenda, jobs[..done], under_way, now) }
     }
 
     found = agendas.find_where(agenda => {
       opening = agenda.opening
-      booked.get(job.id) == opening.id and opening.starts <= now < opening.ends
+      under_way.booked.get(job.id) == opening.id and opening.starts <= now < opening.ends
     })
 
-    if found is some(at) and agendas[at].can_hold(job) {
+    if found is some(at)
+        and agendas[at].can_hold(job)
+        and agendas[at].minutes_behind(now, with_more: job.minutes) <= under_way.minutes_behind {
       agendas[at].add_under_way(job)
     } else {
       others.push(job)

@@ -14,12 +14,16 @@ fn job(id: Str, due: Int, minutes: Minutes, place: Place = :home, asked: Int = 0
 fn outline(
   jobs: [Job],
   openings: [Opening],
-  booked: Map<Text, Text> = Map(),
+  under_way: UnderWay = UnderWay {},
   now: Moment = Moment.epoch(),
 ) -> Text {
-  schedule = plan(jobs, openings, booked, now)
+  schedule = plan(jobs, openings, under_way, now)
   lines = schedule.agendas.map(agenda => "{agenda.opening.id}:{ids(agenda.jobs)}")
   (lines + ["out:{ids(schedule.left_out)}"]).join(" | ")
+}
+
+fn a_on_monday(minutes_behind: Size = 0) -> UnderWay {
+  UnderWay { booked: Map.of(["a"], id => (Text(id), "mon")), minutes_behind }
 }
 
 fn ids(jobs: [Job]) -> Text { jobs.map(each_job => " {each_job.id}").join("") }
@@ -83,8 +87,7 @@ test "room isn't made for a request in a slot that an earlier one was turned awa
 
 test "work that's under way isn't moved to make room" {
   slots = [opening("mon", 1, 60), opening("tue", 25, 30)]
-  booked: Map<Text, Text> = Map.of(["a"], id => (Text(id), "mon"))
-  expect outline([job("a", 72, 30), job("b", 96, 60)], slots, booked, hour(1))
+  expect outline([job("a", 72, 30), job("b", 96, 60)], slots, a_on_monday(), hour(1))
     == "mon: a | tue: | out: b"
 }
 
@@ -95,15 +98,21 @@ test "there may be no slots, or no requests" {
 
 test "a slot that has begun keeps its work, and only offers the time that's left" {
   (slots, now) = ([opening("mon", 1, 60), opening("tue", 25, 60)], hour(1) + 30m)
-  booked: Map<Text, Text> = Map.of(["a"], id => (Text(id), "mon"))
-  expect outline([job("a", 72, 45), job("b", 5, 10)], slots, booked, now)
+  expect outline([job("a", 72, 45), job("b", 5, 10)], slots, a_on_monday(minutes_behind: 15), now)
     == "mon: a | tue: | out: b"
-  expect outline([job("a", 72, 20), job("b", 5, 10)], slots, booked, now)
+  expect outline([job("a", 72, 20), job("b", 5, 10)], slots, a_on_monday(), now)
     == "mon: a b | tue: | out:"
-  expect outline([job("a", 72, 20), job("b", 5, 11)], slots, booked, now)
+  expect outline([job("a", 72, 20), job("b", 5, 11)], slots, a_on_monday(), now)
     == "mon: a | tue: | out: b"
-  expect outline([job("a", 72, 20)], slots, booked, hour(2)) == "mon: | tue: a | out:"
-  expect outline([job("a", 72, 20, :shops)], slots, booked, now) == "mon: | tue: | out: a"
+  expect outline([job("a", 72, 20)], slots, a_on_monday(), hour(2)) == "mon: | tue: a | out:"
+  expect outline([job("a", 72, 20, :shops)], slots, a_on_monday(), now) == "mon: | tue: | out: a"
+}
+
+test "work that's under way is planned again if it would leave its slot further behind" {
+  (slots, now) = ([opening("mon", 1, 60), opening("tue", 25, 60)], hour(1) + 30m)
+  under_way = a_on_monday(minutes_behind: 15)
+  expect outline([job("a", 72, 45)], slots, under_way, now) == "mon: a | tue: | out:"
+  expect outline([job("a", 72, 46)], slots, under_way, now) == "mon: | tue: a | out:"
 }
 
 // Generated weeks have small numbers, so that requests compete and tie.
@@ -126,22 +135,25 @@ fn drawn_openings(drawn: [Drawn]) -> List<Opening> {
 
 // A week that was planned once already, and is now planned again part of the way through a slot.
 // Only some of the requests had been accepted the first time.
-type Week { jobs: List<Job>, openings: List<Opening>, booked: Map<Text, Text>, now: Moment }
+type Week { jobs: List<Job>, openings: List<Opening>, under_way: UnderWay, now: Moment }
 
 fn week_under_way(requests: [Drawn], slots: [Drawn], which_slot: u8, minutes_in: Small) -> Week {
   (jobs, openings) = (drawn_jobs(requests), drawn_openings(slots))
-  first = plan(jobs[..jobs.size * 2 / 3], openings, Map(), hour(0))
-  var booked = Map<Text, Text>()
+  first = plan(jobs[..jobs.size * 2 / 3], openings, UnderWay {}, hour(0))
+  starts = openings.get(which_slot % max(openings.size, 1))?.starts else hour(0)
+  now = starts + 14m * (minutes_in - 1)
+  var under_way = UnderWay {}
   for agenda in first.agendas {
-    for placed in agenda.jobs { booked[placed.id] = agenda.opening.id }
+    if now < agenda.opening.starts or agenda.opening.ends <= now { continue }
+    for placed in agenda.jobs { under_way.booked[placed.id] = agenda.opening.id }
+    under_way.minutes_behind = agenda.minutes_behind(now)
   }
 
-  starts = openings.get(which_slot % max(openings.size, 1))?.starts else hour(0)
-  Week { jobs, openings, booked, now: starts + 14m * (minutes_in - 1) }
+  Week { jobs, openings, under_way, now }
 }
 
 fn Week.was_begun(self, one: Job, slot: Opening) -> Bool {
-  @booked.get(one.id) == slot.id and slot.starts <= @now < slot.ends
+  @under_way.booked.get(one.id) == slot.id and slot.starts <= @now < slot.ends
 }
 
 test "a request never loses its place to those that are due later" (
@@ -151,8 +163,8 @@ test "a request never loses its place to those that are due later" (
 ) {
   (jobs, openings) = (drawn_jobs(requests), drawn_openings(slots))
   early = jobs.filter(it => it.deadline <= hour(day * 24))
-  with_all = plan(jobs, openings, Map(), hour(0)).left_out.filter(it => early.has(it))
-  alone = plan(early, openings, Map(), hour(0)).left_out
+  with_all = plan(jobs, openings, UnderWay {}, hour(0)).left_out.filter(it => early.has(it))
+  alone = plan(early, openings, UnderWay {}, hour(0)).left_out
   expect with_all.all(it => alone.has(it))
 }
 
@@ -162,7 +174,7 @@ test "no request is in a slot that's over, or left out while a slot has the time
   day: Small,
 ) {
   now = hour(day * 12)
-  schedule = plan(drawn_jobs(requests), drawn_openings(slots), Map(), now)
+  schedule = plan(drawn_jobs(requests), drawn_openings(slots), UnderWay {}, now)
   for agenda in schedule.agendas {
     slot = agenda.opening
     if slot.ends <= now { expect agenda.jobs.is_empty() }
@@ -181,7 +193,7 @@ test "planning again moves no work that's under way, and fills only the time tha
   minutes_in: Small,
 ) {
   week = week_under_way(requests, slots, which_slot, minutes_in)
-  schedule = plan(week.jobs, week.openings, week.booked, week.now)
+  schedule = plan(week.jobs, week.openings, week.under_way, week.now)
   for agenda in schedule.agendas {
     slot = agenda.opening
     begun = week.jobs.filter(it => week.was_begun(it, slot))
@@ -209,7 +221,7 @@ test "when a week is planned again, only work under way can take an earlier requ
     it.deadline <= hour(day * 24) or week.openings.any(slot => week.was_begun(it, slot))
   })
 
-  with_all = plan(week.jobs, week.openings, week.booked, week.now).left_out
-  alone = plan(early, week.openings, week.booked, week.now).left_out
+  with_all = plan(week.jobs, week.openings, week.under_way, week.now).left_out
+  alone = plan(early, week.openings, week.under_way, week.now).left_out
   expect with_all.all(it => not early.has(it) or alone.has(it))
 }

@@ -26,7 +26,7 @@ spec fn is_ahead_of(job: Job, other: Job) -> Bool {
     or (job.deadline == other.deadline and job.asked_at <= other.asked_at)
 }
 
-// The last plan had the job in this slot, which has begun and isn't over.
+// The job was under way in this slot before the change, and the slot is still going on.
 spec fn is_under_way(job: Job, opening: Opening, booked: Map<Text, Text>, now: Moment) -> Bool {
   booked.get(job.id) == opening.id and opening.starts <= now < opening.ends
 }
@@ -67,11 +67,12 @@ spec fn minutes_under_way(
   jobs.sum(job => if is_under_way(job, opening, booked, now) { job.minutes } else { 0 })
 }
 
-// If the slot is long enough for the work that's under way in it, it has all of that which suits
-// it.
-spec fn has_its_work(agenda: Agenda, jobs: [Job], booked: Map<Text, Text>, now: Moment) -> Bool {
-  opening = agenda.opening
-  minutes_under_way(jobs, opening, booked, now) > opening.minutes or every job in jobs {
+// If the slot is long enough for the work that's under way in it, and that leaves it no further
+// behind, it has all of that which suits it.
+spec fn has_its_work(agenda: Agenda, jobs: [Job], under_way: UnderWay, now: Moment) -> Bool {
+  (opening, booked) = (agenda.opening, under_way.booked)
+  most = min(opening.minutes, opening.minutes_left(now) + under_way.minutes_behind)
+  minutes_under_way(jobs, opening, booked, now) > most or every job in jobs {
     if is_under_way(job, opening, booked, now)
         and job.place == opening.place
         and opening.ends < job.deadline {
@@ -83,6 +84,10 @@ spec fn has_its_work(agenda: Agenda, jobs: [Job], booked: Map<Text, Text>, now: 
 spec fn keeps_to_time_left(agenda: Agenda, booked: Map<Text, Text>, now: Moment) -> Bool {
   agenda.minutes_used() <= agenda.opening.minutes_left(now)
     or every job in agenda.jobs { is_under_way(job, agenda.opening, booked, now) }
+}
+
+spec fn is_no_further_behind(agenda: Agenda, under_way: UnderWay, now: Moment) -> Bool {
+  agenda.minutes_used() <= agenda.opening.minutes_left(now) + under_way.minutes_behind
 }
 
 // ## For the claims of its helpers
@@ -134,6 +139,8 @@ spec fn builds_on(after: [Agenda], before: [Agenda], now: Moment) -> Bool {
     after[i].opening == before[i].opening
       and after[i].under_way == before[i].under_way
       and (is_overbooked(before[i], now) or not is_overbooked(after[i], now))
+      and after[i].minutes_used()
+        <= max(before[i].minutes_used(), after[i].opening.minutes_left(now))
   }
 }
 

@@ -4,7 +4,7 @@ import server/jobs
 import ./access
 import ./agenda { Agenda, Job }
 import ./plan { Booking, Plan }
-import ./planner { Schedule }
+import ./planner { Schedule, UnderWay }
 import ./state { database, State }
 
 pub fn saved_plan(db: State, family_id: Str) -> Plan { db.plans.get(family_id) else Plan {} }
@@ -26,20 +26,38 @@ pub fn saved_schedule(db: State, family_id: Str, now: Moment) -> Schedule {
   Schedule { agendas, left_out }
 }
 
+// Call this before a change. Afterward, a slot that was moved to the present would seem to have
+// begun with its work in it, and a request that was made longer would seem always to have been.
+pub fn work_under_way(db: State, family_id: Str, now: Moment) -> UnderWay {
+  var under_way = UnderWay {}
+  for agenda in saved_schedule(db, family_id, now).agendas {
+    if not agenda.opening.has_begun(now) { continue }
+    for job in agenda.jobs { under_way.booked[job.id] = agenda.opening.id }
+    under_way.minutes_behind = max(under_way.minutes_behind, agenda.minutes_behind(now))
+  }
+
+  under_way
+}
+
 // What the planner makes of these jobs, in the family's slots.
-pub fn schedule(db: State, family_id: Str, to_plan: [Job], now: Moment) -> Schedule {
-  var booked = Map<Text, Text>()
-  for id, booking in saved_plan(db, family_id).bookings { booked[id] = booking.slot_id }
-  planner.plan(to_plan, access.openings(db, family_id, now), booked, now)
+pub fn schedule(
+  db: State,
+  family_id: Str,
+  to_plan: [Job],
+  under_way: UnderWay,
+  now: Moment,
+) -> Schedule {
+  planner.plan(to_plan, access.openings(db, family_id, now), under_way, now)
 }
 
 // Call this after any change to a family's slots or accepted requests.
-pub fn replan(edit db: State, family_id: Str, now: Moment) {
-  db.plans.put(family_id, new_plan(db, family_id, now))
+pub fn replan(edit db: State, family_id: Str, under_way: UnderWay, now: Moment) {
+  db.plans.put(family_id, new_plan(db, family_id, under_way, now))
 }
 
-pub fn new_plan(db: State, family_id: Str, now: Moment) -> Plan {
-  Schedule { agendas, left_out } = schedule(db, family_id, access.jobs(db, family_id), now)
+pub fn new_plan(db: State, family_id: Str, under_way: UnderWay, now: Moment) -> Plan {
+  accepted = access.jobs(db, family_id)
+  Schedule { agendas, left_out } = schedule(db, family_id, accepted, under_way, now)
   var bookings = Map<Text, Booking>()
   for agenda in agendas {
     for job in agenda.jobs {
@@ -57,4 +75,7 @@ pub fn replan_as_slots_end() {
   jobs.when_due(database, db => db.plans.times(it => it.expires), replan_family)
 }
 
-fn replan_family(edit db: State, edit tx: Tx, family_id: Str) { replan(edit db, family_id, tx.now) }
+fn replan_family(edit db: State, edit tx: Tx, family_id: Str) {
+  under_way = work_under_way(db, family_id, tx.now)
+  replan(edit db, family_id, under_way, tx.now)
+}

@@ -37,8 +37,9 @@ export mutation add(user: User, edit db: State, edit tx: Tx, free_time: FreeTime
   clock = access.clock(db, parent.id, tx.now)
   (id, slot) = (tx.new_id(), slot_of(free_time, clock))
   check_allowed(db, parent, id, slot, clock)
+  under_way = planning.work_under_way(db, parent.id, tx.now)
   parent.save_slot(edit db, id, slot)
-  planning.replan(edit db, parent.id, tx.now)
+  planning.replan(edit db, parent.id, under_way, tx.now)
   id
 }
 
@@ -58,8 +59,9 @@ export mutation change(
 
   slot = slot_of(typed.over(free_time_of(saved, clock)), clock)
   check_allowed(db, parent, id, slot, clock)
+  under_way = planning.work_under_way(db, parent.id, now)
   parent.save_slot(edit db, id, slot)
-  planning.replan(edit db, parent.id, now)
+  planning.replan(edit db, parent.id, under_way, now)
   free_time_of(slot, clock)
 }
 
@@ -67,8 +69,9 @@ export mutation remove(user: User, edit db: State, now: Now, seen: Seen<OwnSlot>
   (parent, id) = (access.parent(db, user), seen.value.id)
   free_time = free_time_of(parent.slot(db, id), access.clock(db, parent.id, now))
   seen.check_unchanged(OwnSlot { id, free_time })
+  under_way = planning.work_under_way(db, parent.id, now)
   db.slots.remove((parent.id, id))
-  planning.replan(edit db, parent.id, now)
+  planning.replan(edit db, parent.id, under_way, now)
 }
 
 // Gives the week that `day` is in the slots of the week before, at the same times by the clock. It
@@ -76,6 +79,7 @@ export mutation remove(user: User, edit db: State, now: Now, seen: Seen<OwnSlot>
 export mutation copy_week_before(user: User, edit db: State, edit tx: Tx, day: Date) -> Int {
   parent = access.parent(db, user)
   clock = access.clock(db, parent.id, tx.now)
+  under_way = planning.work_under_way(db, parent.id, tx.now)
   var added = 0
   for earlier in parent.slots_in_week(db, clock, day.plus_days(-7) else day) {
     invariant identical(db, State { ..old db, slots: db.slots })
@@ -96,7 +100,7 @@ export mutation copy_week_before(user: User, edit db: State, edit tx: Tx, day: D
     added += 1
   }
 
-  planning.replan(edit db, parent.id, tx.now)
+  planning.replan(edit db, parent.id, under_way, tx.now)
   added
 }
 

@@ -251,8 +251,13 @@ spec fn has_same_work(before: State, after: State, family_id: Text) -> Bool {
   }
 }
 
-// The saved plan is what the planner makes of the rows as they are now, given the last plan.
+// The saved plan is what the planner makes of the rows as they are now, given the work that was
+// under way before.
 spec fn is_planned_again(before: State, after: State, family_id: Text, now: Moment) -> Bool {
+  under_way = planning.work_under_way(before, family_id, now)
   after.plans.row(family_id) is some(plan)
-    and identical(plan, planning.new_plan(State { ..after, plans: before.plans }, family_id, now))
+    and identical(
+      plan,
+      planning.new_plan(State { ..after, plans: before.plans }, family_id, under_way, now),
+    )
 }

@@ -40,12 +40,16 @@ fn sample_state() -> State {
   sample
 }
 
+fn replan(before: State, edit after: State, now: Moment) {
+  planning.replan(edit after, "mom", planning.work_under_way(before, "mom", now), now)
+}
+
 // Returns whether the rules let `user_id` make this edit to the sample, and then plan again.
 fn is_allowed(user_id: Str, make_edit: fn(edit State)) -> Bool {
   before = sample_state()
   var after = copy before, tx = saved_state.fake_tx(user_id, Moment.epoch())
   make_edit(edit after)
-  planning.replan(edit after, "mom", tx.now)
+  replan(before, edit after, tx.now)
   saved_state.run_rules(before, after, edit tx)
   tx.broken_rule is none
 }
@@ -93,7 +97,7 @@ fn may_change(user_id: Str, from: Status, to: Status) -> Bool {
   put_request(edit before, "glue", "maya", from)
   var after = copy before, tx = saved_state.fake_tx(user_id, hour(0))
   put_request(edit after, "glue", "maya", to)
-  planning.replan(edit after, "mom", tx.now)
+  replan(before, edit after, tx.now)
   saved_state.run_rules(before, after, edit tx)
   tx.broken_rule is none
 }
@@ -213,7 +217,7 @@ test "a change that should have made the plan again is refused" {
 // if this edit is made at `now` without planning again.
 fn rule_broken_by(now: Moment, make_edit: fn(edit State)) -> Text? {
   var before = sample_state()
-  planning.replan(edit before, "mom", hour(0))
+  replan(State {}, edit before, hour(0))
   put_request(edit before, "tape", "leo", :waiting, due: 47)
   put_request(edit before, "string", "leo", :waiting, due: 49)
   var after = copy before, tx = saved_state.fake_tx("mom", now)
@@ -316,7 +320,7 @@ test "the rules accept whatever the planner makes of a week, as it changes" (ste
       :wait(_) => {}
     }
 
-    planning.replan(edit db, "mom", now)
+    replan(before, edit db, now)
     expect db.has_sound_plan("mom") and db.has_fresh_plan(before, "mom", now)
     expect db.minutes_behind("mom", now) <= before.minutes_behind("mom", now)
   }
