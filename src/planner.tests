@@ -65,6 +65,30 @@ test "a short request moves to an earlier slot if a long one needs its place" {
     == "mon: | tue: a b | out: c"
 }
 
+test "a request isn't left out when moving the right one would make room" {
+  jobs = [job("a", 72, 45), job("b", 73, 15), job("c", 96, 60)]
+  expect outline(jobs, [opening("mon", 1, 45), opening("tue", 25, 90)])
+    == "mon: a | tue: b c | out:"
+}
+
+test "a request isn't left out when two others could change places" {
+  jobs = [job("a", 72, 15), job("b", 73, 10), job("c", 74, 15), job("d", 96, 20)]
+  expect outline(jobs, [opening("mon", 1, 30), opening("tue", 25, 30)]).ends_with("out:")
+}
+
+test "ticking one request off doesn't leave another out" {
+  slots = [
+    opening("mon", 18, 15), opening("tue", 42, 30), opening("wed", 66, 60), opening("thu", 90, 60),
+    opening("fri", 114, 15),
+  ]
+  jobs = [
+    job("a", 80, 10), job("b", 104, 30), job("c", 104, 5), job("d", 152, 60), job("e", 152, 45),
+    job("f", 152, 15),
+  ]
+  expect outline(jobs, slots).ends_with("out:")
+  expect outline(jobs[1..], slots).ends_with("out:")
+}
+
 test "a request that was moved to make room goes back, if it turns out to fit" {
   jobs = [job("a", 72, 35), job("b", 73, 5), job("c", 96, 55)]
   expect outline(jobs, [opening("mon", 1, 50), opening("tue", 25, 60)])
