@@ -249,3 +249,44 @@ test "when a week is planned again, only work under way can take an earlier requ
   alone = plan(early, week.openings, week.under_way, week.now).left_out
   expect with_all.all(it => not early.has(it) or alone.has(it))
 }
+
+// A request for which one of four slots has been made long enough, unless it's one too many.
+type Few = Int where 0 <= it < 4
+data Planted { slot: Few, size: Small, days_later: Few, is_extra: Bool }
+type PlantedWeek = List<Planted> where it.size <= 7
+
+test "a request is left out only if no arrangement holds it with those that are ahead of it" (
+  planted: PlantedWeek,
+  minutes_in: Few,
+) {
+  slots = List.filled_by(4, day => {
+    sizes = planted.sum(it => if it.slot == day and not it.is_extra { it.size } else { 0 })
+    opening("{day}", day * 24, 5 + sizes * 10)
+  })
+
+  jobs = List.filled_by(planted.size, i => {
+    job("{i}", (planted[i].slot + planted[i].days_later + 1) * 24, planted[i].size * 10, asked: i)
+  })
+
+  now = hour(0) + 4m * minutes_in
+  var kept = List<Job>(), left_out = List<Job>()
+  for next in jobs.sorted_by(it => it.deadline) {
+    if can_all_be_placed(kept + [next], slots, now) { kept.push(next) } else { left_out.push(next) }
+  }
+
+  expect ids(plan(jobs, slots, UnderWay {}, now).left_out) == ids(left_out)
+}
+
+// A slow model, which tries the first job in every slot. The slot is then that much shorter.
+fn can_all_be_placed(jobs: [Job], slots: [Opening], now: Moment) -> Bool {
+  first = jobs.first() else return true
+  for i, slot in slots {
+    starts = max(slot.starts, now) + 1m * first.minutes
+    if slot.place != first.place or slot.ends >= first.deadline or starts > slot.ends { continue }
+    var rest = slots.map(it => copy it)
+    rest[i].starts = starts
+    if can_all_be_placed(jobs[1..], rest, now) { return true }
+  }
+
+  false
+}
