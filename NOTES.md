@@ -30,7 +30,7 @@ The plan:
 ## Other rules
 - A slot that has begun only offers the minutes that are left of it, counting the one that the clock shows. It keeps its work, unless a change to the slot or a request means that the work no longer fits there, or would run further past its end. A slot that's moved to the present is filled afresh.
 - When two deadlines tie, whoever asked first goes first.
-- A request may be moved to another slot that suits it, to make room for a longer one, but not if later requests would then hold a slot that an earlier one was turned away from. None is split between slots.
+- Requests are moved between the slots that suit them to make room for another, but not if later requests would then hold a slot that an earlier one was turned away from. None is split between slots.
 - The plan is made again after every change, so a child's time can move either way, but never past their deadline.
 - A child is told when their slot ends, and nothing else about it.
 - If a slot ends before its request is ticked off, the request moves to another. If none has room, both people are told that its time has gone by.

@@ -2,7 +2,9 @@
 // its deadline to the last slot that has room.
 part planner_terms
 
+import ../share/effort { Place }
 import ./agenda { Agenda, Job, Opening }
+import ./packing
 
 // There's an agenda for each opening, in the same order, which should be that of time.
 pub data Schedule { agendas: List<Agenda>, left_out: List<Job> }
@@ -12,7 +14,14 @@ pub data Schedule { agendas: List<Agenda>, left_out: List<Job> }
 // can be more of it than there's time left, by `minutes_behind`.
 pub data UnderWay { booked: Map<Text, Text> = Map(), minutes_behind: Size = 0 }
 
-pub fn plan(jobs: [Job], openings: [Opening], under_way: UnderWay, now: Moment) -> Schedule {
+// `tries` limits each search for a better arrangement.
+pub fn plan(
+  jobs: [Job],
+  openings: [Opening],
+  under_way: UnderWay,
+  now: Moment,
+  tries: Int = packing.max_tries,
+) -> Schedule {
   spec booked = under_way.booked
   claim is_for(result.agendas, openings)
 
@@ -52,7 +61,7 @@ pub fn plan(jobs: [Job], openings: [Opening], under_way: UnderWay, now: Moment) 
   var agendas = openings.map(opening => Agenda(opening))
   in_turn = jobs.sorted_by(job => (job.deadline, job.asked_at, job.id[..]))
   to_place = keep_work_under_way(edit agendas, in_turn, under_way, now)
-  left_out = place_in_turn(edit agendas, to_place, now)
+  left_out = place_in_turn(edit agendas, to_place, tries, now)
   Schedule { agendas, left_out }
 }
 
@@ -117,7 +126,7 @@ fn keep_work_under_way(
 }
 
 // Returns the jobs that don't fit.
-fn place_in_turn(edit agendas: List<Agenda>, jobs: [Job], now: Moment) -> List<Job> {
+fn place_in_turn(edit agendas: List<Agenda>, jobs: [Job], tries: Int, now: Moment) -> List<Job> {
   proved require is_in_turn(jobs)
   proved require every agenda in agendas { agenda.under_way == agenda.jobs }
   claim builds_on(agendas, old agendas, now)
@@ -142,7 +151,7 @@ fn place_in_turn(edit agendas: List<Agenda>, jobs: [Job], now: Moment) -> List<J
 
     if last_with_room(agendas, job, now) is some(at) {
       agendas[at].add(job)
-    } else if not squeeze_in(edit agendas, edit left_out, job, now) {
+    } else if not squeeze_in(edit agendas, edit left_out, job, tries, now) {
       left_out.push(job)
     }
   }
@@ -150,9 +159,15 @@ fn place_in_turn(edit agendas: List<Agenda>, jobs: [Job], now: Moment) -> List<J
   left_out
 }
 
-// Places a job by moving others, and returns whether it did. Very rarely, the moves would hand
-// later jobs a slot that an earlier one was turned away from. Then none of them is made.
-fn squeeze_in(edit agendas: List<Agenda>, edit left_out: List<Job>, job: Job, now: Moment) -> Bool {
+// Places a job by moving others, and returns whether it did. If the search gave up on an earlier
+// job, the moves could hand later ones a slot that would have held it. Then none of them is made.
+fn squeeze_in(
+  edit agendas: List<Agenda>,
+  edit left_out: List<Job>,
+  job: Job,
+  tries: Int,
+  now: Moment,
+) -> Bool {
   proved require are_all_ahead_of(agendas, job)
     and every other in left_out { is_ahead_of(other, job) }
   claim builds_on(agendas, old agendas, now)
@@ -170,7 +185,8 @@ fn squeeze_in(edit agendas: List<Agenda>, edit left_out: List<Job>, job: Job, no
       and every other in left_out { has_had_its_chance(agendas, other, now) }
   }
 
-  (cleared, at) = make_room(agendas, job, now) else return false
+  (cleared, at) =
+    make_room(agendas, job, now) else repack(agendas, job, tries, now) else return false
   var trial = cleared
   trial[at].add(job)
   still_out = use_gaps(edit trial, left_out, now)
@@ -304,6 +320,68 @@ fn make_room(agendas: List<Agenda>, job: Job, now: Moment) -> (List<Agenda>, Int
   }
 
   none
+}
+
+// Like `make_room`, but it takes out every job of that kind that may move, and searches for a way
+// to put them back that leaves room for this one.
+fn repack(agendas: List<Agenda>, job: Job, tries: Int, now: Moment) -> (List<Agenda>, Int)? {
+  claim if result is some((cleared, at)) {
+    is_rearranged(cleared, agendas, now)
+      and 0 <= at < cleared.size
+      and cleared[at].has_room_for(job, now)
+  }
+
+  // No job that could move is due later than this one, so none could go in any other slot.
+  spare =
+    agendas.sum(agenda => if agenda.opening.suits(job) { agenda.minutes_spare(now) } else { 0 })
+  if spare < job.minutes { return none }
+
+  var trial = copy agendas
+  loose = take_out(edit trial, job.place)
+  places = packing.find(loose + [job], trial, tries, now) else return none
+  for i, other in loose {
+    invariant builds_on(trial, agendas, now)
+    invariant every one: Job {
+      times_placed(trial, one) + times_in(loose, one)
+        == times_placed(agendas, one) + times_in(loose[..i], one)
+    }
+
+    invariant every last: Job {
+      if are_all_ahead_of(agendas, last) { are_all_ahead_of(trial, last) }
+    }
+
+    if not trial[places[i]].has_room_for(other, now) { panic("the search leaves room for each") }
+    trial[places[i]].add(other)
+  }
+
+  at = places[loose.size]
+  if not trial[at].has_room_for(job, now) { panic("the search leaves room for each") }
+  (trial, at)
+}
+
+// Empties the slots of one kind, apart from work that's under way, and returns what was in them.
+fn take_out(edit agendas: List<Agenda>, place: Place) -> List<Job> {
+  claim every now: Moment { builds_on(agendas, old agendas, now) }
+  claim every job: Job {
+    times_placed(agendas, job) + times_in(result, job) == times_placed(old agendas, job)
+  }
+
+  claim every last: Job {
+    if are_all_ahead_of(old agendas, last) {
+      are_all_ahead_of(agendas, last) and every job in result { is_ahead_of(job, last) }
+    }
+  }
+
+  var loose = List<Job>()
+  for from in 0..agendas.size {
+    if agendas[from].opening.place != place { continue }
+    for i in reverse 0..agendas[from].jobs.size {
+      if agendas[from].under_way.has(agendas[from].jobs[i]) { continue }
+      loose.push(agendas[from].remove(i))
+    }
+  }
+
+  loose
 }
 
 // Moves what it can out of one slot, and stops as soon as there's room in it for `newcomer`.

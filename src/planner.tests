@@ -16,8 +16,9 @@ fn outline(
   openings: [Opening],
   under_way: UnderWay = UnderWay {},
   now: Moment = Moment.epoch(),
+  tries: Int = packing.max_tries,
 ) -> Text {
-  schedule = plan(jobs, openings, under_way, now)
+  schedule = plan(jobs, openings, under_way, now, tries)
   lines = schedule.agendas.map(agenda => "{agenda.opening.id}:{ids(agenda.jobs)}")
   (lines + ["out:{ids(schedule.left_out)}"]).join(" | ")
 }
@@ -105,8 +106,12 @@ test "room isn't made for a request in a slot that an earlier one was turned awa
     job("f", 119, 60), job("g", 120, 45), job("h", 144, 10), job("i", 144, 25),
   ]
 
-  // Moving more would give all of Thursday to g and i, which are due after f.
-  expect outline(jobs, slots) == "mon: | tue: | wed: d b | thu: a g c | fri: e | sat: h | out: f i"
+  expect outline(jobs, slots) == "mon: a | tue: | wed: d b | thu: c f | fri: e | sat: h | out: g i"
+
+  // If the search gives up on f, moving more would give all of Thursday to g and i, which are due
+  // after it.
+  expect outline(jobs, slots, tries: 0)
+    == "mon: | tue: | wed: d b | thu: a g c | fri: e | sat: h | out: f i"
 }
 
 test "work that's under way isn't moved to make room" {
