@@ -1,10 +1,14 @@
+import calls { Edit }
 import test_tabs { css, open_blank_tab, open_tab }
+import time { Date }
 import server/scenarios { TestClient, anonymous, as_user }
 import ./account { join_by_form, joined }
-import ./asking { ask, wish }
+import ./asking { Wish, ask, clock_time, wish }
 import ./my_requests
 import ./main { play }
 import ./reset
+import ./slots { FreeTime, free_time }
+import ./week
 
 // Adds a child, whose username is their name, and signs them in.
 pub fn child_of(parent: TestClient, name: Str) -> TestClient {
@@ -128,5 +132,37 @@ test "a new time zone changes how a deadline reads" with scenarios, test_tabs {
     tab.click("Use this device's, UTC")
     tab.click("Change it")
     expect maya.send(Server.my_requests.list()).current[0].wish == wish("Glue", 5, "13:00")
+  })
+}
+
+// New York's clocks go back at 06:00 UTC on November 7, so they show 01:00 to 02:00 twice.
+const clocks_go_back = Date.of(2027, 11, 7) else never
+
+test "renaming a slot or rewording a request doesn't move it, in the hour that the clocks repeat"
+    with scenarios {
+  play(() => {
+    mom = joined("Mom")
+    maya = child_of(mom, "Maya")
+    slot = FreeTime { ..free_time(1, "06:10", 20), day: clocks_go_back }
+    glue = Wish { ..wish("Glue", 1, "06:45"), day: clocks_go_back }
+    (slot_id, id) = (mom.send(Server.slots.add(slot)), maya.send(Server.asking.post(glue)))
+
+    mom.send(Server.family.set_time_zone("America/New_York"))
+    shown_slot = FreeTime { ..slot, time: clock_time("01:10") }
+    shown_glue = Wish { ..glue, time: clock_time("01:45") }
+    _ = mom.send(Server.slots.change(slot_id, Edit.of(shown_slot, FreeTime {
+      ..shown_slot,
+      label: "Late",
+    })))
+
+    _ = maya.send(Server.asking.revise(id, Edit.of(shown_glue, Wish {
+      ..shown_glue,
+      title: "Tape",
+    })))
+
+    mom.send(Server.family.set_time_zone("UTC"))
+    starts = mom.send(Server.week.get(clocks_go_back)).slots[0].own.free_time.time
+    due = maya.send(Server.my_requests.list()).current[0].wish.time
+    expect ("{starts}", "{due}") == ("{slot.time}", "{glue.time}")
   })
 }
