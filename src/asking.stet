@@ -25,7 +25,7 @@ pub fn wish_of(need: Need, clock: FamilyClock) -> Wish {
 // siblings had asked for.
 export mutation post(user: User, edit db: State, now: Now, wish: Wish) -> Text {
   asker = access.asker(db, user)
-  need = need_of(wish, access.clock(db, asker.family_id, now))
+  need = need_of(wish, access.clock(db, asker.family_id, now), was_due: none)
   id: Text = "{uuid.v4(Random.bytes(16))}"
   asker.add(edit db, id, Request { need, asked_at: now, changed_at: now })
   id
@@ -37,7 +37,12 @@ export mutation revise(user: User, edit db: State, now: Now, id: Text, change: E
   var saved = asker.request(db, id)
   before = wish_of(saved.need, clock)
   wish = change.over(before)
-  need = if wish == before { copy saved.need } else { need_of(wish, clock) }
+  need = if wish == before {
+    copy saved.need
+  } else {
+    need_of(wish, clock, was_due: saved.need.deadline)
+  }
+
   if need == saved.need { return before }
 
   saved.revise(need, now)
@@ -61,8 +66,8 @@ export mutation withdraw(user: User, edit db: State, now: Now, seen: Seen<OwnWis
   planning.replan(edit db, asker.family_id, under_way, now)
 }
 
-fn need_of(wish: Wish, clock: FamilyClock) -> Need {
-  deadline = clock.moment(wish.day, wish.time)
+fn need_of(wish: Wish, clock: FamilyClock, was_due: Moment?) -> Need {
+  deadline = clock.moment(wish.day, wish.time, was: was_due)
   if deadline <= clock.now {
     fail calls.invalid("That time has already passed. Pick a later one.", field: "day")
   }

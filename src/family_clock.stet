@@ -20,8 +20,14 @@ pub fn FamilyClock.today(self) -> Date { @local(@now).day }
 pub fn FamilyClock.start_of(self, day: Date) -> Moment { @zone.start_of_day(day) }
 
 // Seconds are dropped. When the clocks change, a time that they repeat is taken the first time, and
-// one that they skip moves forward.
-pub fn FamilyClock.moment(self, day: Date, of_day: TimeOfDay) -> Moment {
+// one that they skip moves forward. `was` is the saved time that this one replaces, if there is
+// one.
+pub fn FamilyClock.moment(self, day: Date, of_day: TimeOfDay, was: Moment?) -> Moment {
+  // A time that's saved again just as it was shown doesn't move.
+  claim if was is some(saved) and @local(saved).day == day and @local(saved).time == of_day {
+    result == saved
+  }
+
   match @zone.to_moment(LocalTime { date: day, time: TimeOfDay { ..of_day, second: 0, ms: 0 } }) {
     :unique(moment) | :ambiguous(moment, _) | :skipped(_, moment) => moment
   }

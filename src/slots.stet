@@ -26,16 +26,16 @@ pub fn free_time_of(slot: Slot, clock: FamilyClock) -> FreeTime {
   }
 }
 
-fn slot_of(free_time: FreeTime, clock: FamilyClock) -> Slot {
+fn slot_of(free_time: FreeTime, clock: FamilyClock, old_start: Moment?) -> Slot {
   FreeTime { day, time, minutes, place, label } = free_time
-  Slot { place, starts: clock.moment(day, time), minutes, label }
+  Slot { place, starts: clock.moment(day, time, was: old_start), minutes, label }
 }
 
 // Returns the new slot's id.
 export mutation add(user: User, edit db: State, edit tx: Tx, free_time: FreeTime) -> Text {
   parent = access.parent(db, user)
   clock = access.clock(db, parent.id, tx.now)
-  (id, slot) = (tx.new_id(), slot_of(free_time, clock))
+  (id, slot) = (tx.new_id(), slot_of(free_time, clock, old_start: none))
   check_allowed(db, parent, id, slot, clock)
   under_way = planning.work_under_way(db, parent.id, tx.now)
   parent.save_slot(edit db, id, slot)
@@ -57,7 +57,7 @@ export mutation change(
     fail calls.invalid("That slot is over, so it can't be changed.")
   }
 
-  slot = slot_of(typed.over(free_time_of(saved, clock)), clock)
+  slot = slot_of(typed.over(free_time_of(saved, clock)), clock, old_start: saved.starts)
   check_allowed(db, parent, id, slot, clock)
   under_way = planning.work_under_way(db, parent.id, now)
   parent.save_slot(edit db, id, slot)
@@ -91,7 +91,8 @@ export mutation copy_week_before(user: User, edit db: State, edit tx: Tx, day: D
     }
 
     free_time = free_time_of(earlier.slot, clock)
-    slot = slot_of(FreeTime { ..free_time, day: free_time.day.plus_days(7) else continue }, clock)
+    week_later = FreeTime { ..free_time, day: free_time.day.plus_days(7) else continue }
+    slot = slot_of(week_later, clock, old_start: none)
     if slot.ends() <= tx.now { continue }
     if parent.slots_after(db, slot.starts).any(other => other.slot.overlaps(slot)) { continue }
     id = tx.new_id()
