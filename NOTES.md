@@ -41,6 +41,7 @@ The plan:
 - A length is 1 to 720 minutes. A family has at most 8 children and 60 slots coming up, and a child at most 25 open requests.
 - Weeks run from Monday to Sunday. Copying the week before keeps its clock times, and skips any slot that would clash or be over.
 - Everyone reads and types times in the family's time zone, which starts as that of the parent's device. Changing it moves no deadline or slot, so their clock times may read differently.
+- When the clocks change, a newly typed time that they repeat means the first of the two, and one that they skip moves forward.
 - A child sees a done or declined request until its deadline, and after that the latest 10 that are closed. The parent's history lists the latest 500.
 - Usernames are shared by all the families on a server. A child who forgets their password gets a new one from their parent.
 - Removing a child deletes their account, their requests and the notes on them.

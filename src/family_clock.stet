@@ -28,6 +28,7 @@ pub fn FamilyClock.moment(self, day: Date, of_day: TimeOfDay, was: Moment?) -> M
     result == saved
   }
 
+  if was is some(saved) and @local(saved) == (When { day, time: of_day }) { return saved }
   match @zone.to_moment(LocalTime { date: day, time: TimeOfDay { ..of_day, second: 0, ms: 0 } }) {
     :unique(moment) | :ambiguous(moment, _) | :skipped(_, moment) => moment
   }
