@@ -4,6 +4,9 @@
 - **Is a request done as late as possible, or as early?** The brief works back "to the last moment", and also fills slots "earliest deadline first". We do both: requests take turns by deadline, and each takes the *last* slot that has room. The parent can always tick one off sooner.
 - **Does a slot that ends exactly at the deadline count?** The brief says "before", so it doesn't.
 - **Does changing the words of a request send it back too?** The brief only names the deadline. We send it back for any change, or "poster board" could become "a puppy" after it was accepted.
+- **Should Undo give a request back its place in a slot that has begun?** Today it's planned as if it were new, so after a mistaken tick it may move to another slot, or not fit. Giving the place back would mean taking it from whatever had been put there meanwhile.
+- **Should a changed request keep its turn in a tie?** Today it does, so an old declined request that's reworded goes ahead of a sibling's with the same deadline. The alternative is to count from the change.
+- **Should closed requests be kept for ever, and may anyone start a family?** Today both are so, and one account can fill the server's memory by asking and withdrawing. The alternatives are to delete a child's oldest closed requests, or to let families join only by invitation.
 
 ## Rules that must always hold
 Who may do what:
