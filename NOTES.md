@@ -1,9 +1,6 @@
 # Notes
 
 ## Open questions
-- **Is a request done as late as possible, or as early?** The brief works back "to the last moment", and also fills slots "earliest deadline first". We do both: requests take turns by deadline, and each takes the *last* slot that has room. The parent can always tick one off sooner.
-- **Does a slot that ends exactly at the deadline count?** The brief says "before", so it doesn't.
-- **Does changing the words of a request send it back too?** The brief only names the deadline. We send it back for any change, or "poster board" could become "a puppy" after it was accepted.
 - **Should Undo give a request back its place in a slot that has begun?** Today it's planned as if it were new, so after a mistaken tick it may move to another slot, or not fit. Giving the place back would mean taking it from whatever had been put there meanwhile.
 - **Should a changed request keep its turn in a tie?** Today it does, so an old declined request that's reworded goes ahead of a sibling's with the same deadline. The alternative is to count from the change.
 - **Should closed requests be kept for ever, and may anyone start a family?** Today both are so, and one account can fill the server's memory by asking and withdrawing. The alternatives are to delete a child's oldest closed requests, or to let families join only by invitation.
@@ -19,11 +16,11 @@ Who may do what:
 
 Requests:
 - An accepted request has a place and a length, and a declined one has a reply.
-- Moving a deadline sends the request back for acceptance.
+- Moving a deadline sends the request back for acceptance, and so does changing its words.
 - Only its child withdraws a request, and that's final. Only the parent reopens one that's done.
 
 The plan:
-- A request is placed only in a slot of the right kind that ends before its deadline.
+- A request is placed only in a slot of the right kind that ends before its deadline. One that ends exactly then is too late.
 - No slot is overfilled, and none overlaps another of its family's, even one that's over.
 - A request is never in one slot while a later one has room for it, unless its own has begun.
 - No change promises time that has already gone. Only the clock can leave a slot with more work than it has minutes left.
@@ -31,6 +28,7 @@ The plan:
 - Every accepted request is either in one slot or shown to the parent as not fitting.
 
 ## Other rules
+- Requests take turns by deadline, and each takes the *last* slot that has room. The parent can always tick one off sooner.
 - A slot that has begun only offers the minutes that are left of it, counting the one that the clock shows. It keeps its work, unless a change to the slot or a request means that the work no longer fits there, or would run further past its end. A slot that's moved to the present is filled afresh.
 - When two deadlines tie, whoever asked first goes first.
 - Requests are moved between the slots that suit them to make room for another, but not if later requests would then hold a slot that an earlier one was turned away from. None is split between slots.
