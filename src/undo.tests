@@ -1,16 +1,18 @@
 // Reopening a request that was ticked off in a slot that had begun.
-import calls { Seen }
+import calls { Edit, Seen }
 import test_tabs { css }
-import server/scenarios { TestClient, wait }
+import server/scenarios { TestClient, kill, start, wait }
+import ../share/effort { Effort }
+import ../share/when { When }
 import ./account { joined }
-import ./asking { clock_time, march }
+import ./asking { OwnWish, ask, clock_time, march, wish }
 import ./deciding { Asked, agree, progress }
 import ./desk { coming }
-import ./family { child_of }
+import ./family { child_of, id_of }
 import ./main { play }
 import ./my_requests { cards }
-import ./slots { add_slot }
-import ../share/when { When }
+import ./notes
+import ./slots { FreeTime, OwnSlot, add_slot, free_time }
 
 // An open request, as the parent's desk has it now.
 fn on_desk(parent: TestClient, id: Str) -> Seen<Asked> {
@@ -82,4 +84,179 @@ test "Undo takes out what the tick let into the slot" with scenarios, test_tabs 
     expect coming(tab) == ["Today, 10:00 AM – 11:00 AM At home · Full Now", "Cake 50 min"]
     expect tab.texts(css(".misfits h3")) == ["Form 15 min"] and progress(leo) == :no_time_yet
   })
+}
+
+// ## Generated mornings
+
+type Few = Int where 0 <= it < 4
+type Sizes = List<Few> where it.size <= 4
+
+// These leave the family's slots and accepted requests as they are.
+type Aside =
+  | wait(size: Few)
+  | restart
+  | decline_and_reopen
+  | tick_a_waiting_request
+  | change_and_withdraw
+  | write_a_note
+  | save_the_slot_unchanged
+  | accept_again_unchanged
+  | copy_an_empty_week
+  | remove_a_child
+  | change_the_time_zone
+  | change_another_family
+
+type Asides = List<Aside> where it.size <= 4
+
+// These change them, even if they then put them back.
+type Change =
+  | rename_the_slot
+  | add_and_remove_a_slot
+  | accept_another
+  | lengthen_another
+  | withdraw_another
+  | tick_and_reopen_another
+
+// Maya's glue is accepted, but there's no slot for it.
+data Morning { mom: TestClient, maya: TestClient, slot_id: Text, glue: Text }
+
+fn the_slot() -> FreeTime { free_time(1, "09:00", 60) }
+
+// Half an hour's work and then these `sizes` are accepted for the slot at 09:00. One of those that
+// fit is ticked off after so many `quarters` of an hour.
+data Setting { sizes: Sizes = [], has_tomorrow: Bool = false, quarters: Few = 3, which: Few = 0 }
+
+test "a reopened request gets its place back if nothing has changed, and is otherwise new" (
+  setting: Setting,
+  asides: Asides,
+  change: Change?,
+) with scenarios {
+  set_time_limit(3m)
+  tick_and_reopen(setting, asides, change)
+}
+
+// In the next two there's no longer time for the work, so only its old place would hold it.
+test "nothing else that happens meanwhile costs it the place" with scenarios {
+  set_time_limit(3m)
+  aside = each(
+    Aside.wait(2),
+    :restart,
+    :decline_and_reopen,
+    :tick_a_waiting_request,
+    :change_and_withdraw,
+    :write_a_note,
+    :save_the_slot_unchanged,
+    :accept_again_unchanged,
+    :copy_an_empty_week,
+    :remove_a_child,
+    :change_the_time_zone,
+    :change_another_family,
+  )
+
+  tick_and_reopen(Setting { sizes: [1, 1, 0] }, [aside], none)
+}
+
+test "any change to the slots or the accepted requests ends the exception" with scenarios {
+  set_time_limit(3m)
+  tick_and_reopen(Setting {}, [], Change.all[each(0..Change.all.size)])
+}
+
+fn tick_and_reopen(setting: Setting, asides: [Aside], change: Change?) {
+  Setting { sizes, has_tomorrow, quarters, which } = setting
+  play(() => {
+    mom = joined("Mom")
+    maya = child_of(mom, "Maya")
+    slot_id = mom.send(Server.slots.add(the_slot()))
+    morning = Morning { mom, maya, slot_id, glue: agree(mom, maya, "Glue", 5, 10, :shops) }
+    var minutes_of = Map<Text, Int>()
+    for minutes in [30] + sizes.map(size => 5 + size * 10) {
+      minutes_of[agree(mom, maya, "Job", 5, minutes)] = minutes
+    }
+
+    if has_tomorrow { _ = add_slot(mom, 2, "19:00", 30) }
+    var minutes_left = 60 - 15 * quarters
+    wait(15m * quarters)
+    held = work_under_way(mom)
+    ticked = held[which % held.size]
+    tick(mom, ticked)
+    for step, aside in asides {
+      do_aside(morning, aside, step)
+      if aside is :wait(size) { minutes_left -= 5 * size }
+    }
+
+    if change is some(it) and minutes_left > 0 { make_change(morning, it) }
+    mom.send(Server.deciding.reopen(ticked))
+    holds = work_under_way(mom)
+    has_time_for_all = holds.sum(id => minutes_of.get(id) else never) <= minutes_left
+    if change is none and minutes_left > 0 {
+      expect held.all(id => holds.has(id))
+      expect holds == held or has_time_for_all
+    } else {
+      expect not holds.has(ticked) or has_time_for_all
+    }
+  })
+}
+
+fn work_under_way(parent: TestClient) -> List<Text> {
+  begun = parent.send(Server.desk.get()).coming.filter(slot => slot.phase is :under_way)
+  begun.flat_map(slot => slot.cards.map(card => card.asked.id))
+}
+
+fn do_aside(morning: Morning, aside: Aside, step: Int) {
+  Morning { mom, maya, slot_id, glue } = morning
+  match aside {
+    :wait(size) => wait(5m * size)
+    :restart => {
+      kill()
+      start([])
+    }
+    :decline_and_reopen => {
+      id = ask(maya, "Pony", 5)
+      mom.send(Server.deciding.decline(on_desk(mom, id), "No."))
+      mom.send(Server.deciding.reopen(id))
+    }
+    :tick_a_waiting_request => tick(mom, ask(maya, "Pen", 5))
+    :change_and_withdraw => {
+      (id, tape) = (ask(maya, "Pen", 5), wish("Tape", 5))
+      _ = maya.send(Server.asking.revise(id, Edit.of(wish("Pen", 5), tape)))
+      maya.send(Server.asking.withdraw(Seen.of(OwnWish { id, wish: tape })))
+    }
+    :write_a_note => _ = mom.send(Server.notes.write(ask(maya, "Pen", 5), Edit.of("", "Blue.")))
+    :save_the_slot_unchanged => {
+      reply = mom.post_call(Server.slots.change(slot_id, Edit.of(the_slot(), the_slot())))
+      expect reply.status() == 200 or reply.contains("is over")
+    }
+    :accept_again_unchanged =>
+      mom.send(Server.deciding.accept(on_desk(mom, glue), Effort { place: :shops, minutes: 10 }))
+    :copy_an_empty_week => expect mom.send(Server.slots.copy_week_before(march(1))) == 0
+    :remove_a_child => {
+      _ = ask(child_of(mom, "Leo"), "Pen", 5)
+      mom.send(Server.family.remove_child(id_of(mom, "Leo")))
+    }
+    :change_the_time_zone => mom.send(Server.family.set_time_zone("Europe/London"))
+    :change_another_family => _ = add_slot(joined("Dad{step}"), 2, "19:00", 30)
+  }
+}
+
+fn make_change(morning: Morning, change: Change) {
+  Morning { mom, maya, slot_id, glue } = morning
+  match change {
+    :rename_the_slot => {
+      renamed = FreeTime { ..the_slot(), label: "Chores" }
+      _ = mom.send(Server.slots.change(slot_id, Edit.of(the_slot(), renamed)))
+    }
+    :add_and_remove_a_slot => {
+      own = OwnSlot { id: add_slot(mom, 9, "19:00", 30), free_time: free_time(9, "19:00", 30) }
+      mom.send(Server.slots.remove(Seen.of(own)))
+    }
+    :accept_another => _ = agree(mom, maya, "Tape", 5, 10, :shops)
+    :lengthen_another =>
+      mom.send(Server.deciding.accept(on_desk(mom, glue), Effort { place: :shops, minutes: 11 }))
+    :withdraw_another =>
+      maya.send(Server.asking.withdraw(Seen.of(OwnWish { id: glue, wish: wish("Glue", 5) })))
+    :tick_and_reopen_another => {
+      tick(mom, glue)
+      mom.send(Server.deciding.reopen(glue))
+    }
+  }
 }
