@@ -1,7 +1,8 @@
 # Notes
 
 ## Open questions
-- **Should Undo give a request back its place in a slot that has begun?** Today it's planned as if it were new, so after a mistaken tick it may move to another slot, or not fit. Giving the place back would mean taking it from whatever had been put there meanwhile.
+- **Should Undo reach back past a second tick?** Ticking off another accepted request changes the accepted requests, so only the latest tick gets its place back, even if the later one is undone first. Reaching further would mean saving a plan for each tick.
+- **Should Undo cover a tick that's made before its slot begins, and undone after?** We take "a slot that's still going" to mean one that had begun at the tick, so such a request is planned as new, in the minutes that are left.
 - **Should a changed request keep its turn in a tie?** Today it does, so an old declined request that's reworded goes ahead of a sibling's with the same deadline. The alternative is to count from the change.
 - **Should closed requests be kept for ever, and may anyone start a family?** Today both are so, and one account can fill the server's memory by asking and withdrawing. The alternatives are to delete a child's oldest closed requests, or to let families join only by invitation.
 
@@ -23,7 +24,8 @@ The plan:
 - A request is placed only in a slot of the right kind that ends before its deadline. One that ends exactly then is too late.
 - No slot is overfilled, and none overlaps another of its family's, even one that's over.
 - A request is never in one slot while a later one has room for it, unless its own has begun.
-- No change promises time that has already gone. Only the clock can leave a slot with more work than it has minutes left.
+- No change promises time that has already gone. Only the clock can leave a slot with more work than it has minutes left. The one exception is undoing a tick, which may leave its slot as far behind as it would have been without the tick, and no further.
+- Undoing a tick, with nothing changed in between, never costs a request its place in a slot that's still going, and never overfills the slot.
 - A request never loses its place to one that's due later, except that what's in a slot stays there once the slot has begun.
 - Every accepted request is either in one slot or shown to the parent as not fitting.
 
@@ -35,6 +37,7 @@ The plan:
 - The plan is made again after every change, so a child's time can move either way, but never past their deadline.
 - A child is told when their slot ends, and nothing else about it.
 - If a slot ends before its request is ticked off, the request moves to another. If none has room, both people are told that its time has gone by.
+- For Undo, renaming a slot counts as a change, and so does a change that's taken back. Saving something unchanged doesn't, and nor do notes, the time zone or requests that aren't accepted.
 - The parent may accept a request that won't fit yet, but not one whose deadline has passed.
 - The parent may tick off a request without accepting it, and may reopen one that's done or declined.
 - Only a child posts a request or moves its deadline. They can change a declined one to ask again. One that's done or withdrawn can't be changed.

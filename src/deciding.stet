@@ -33,7 +33,10 @@ export mutation decline(user: User, edit db: State, now: Now, seen: Seen<Asked>,
 }
 
 export mutation finish(user: User, edit db: State, now: Now, seen: Seen<Asked>) {
+  parent = access.parent(db, user)
+  to_undo = planning.tick_for(db, parent.id, seen.value.id, now)
   decide(edit db, user, now, seen, saved => saved.finish(now))
+  if to_undo is some(tick) { db.ticks.put(parent.id, tick) }
 }
 
 // Undoes `decline` or `finish`.
@@ -41,8 +44,17 @@ export mutation reopen(user: User, edit db: State, now: Now, id: Text) {
   parent = access.parent(db, user)
   var filed = parent.request(db, id)
   filed.request.reopen(now)
-  under_way = planning.work_under_way(db, parent.id, now)
+  var under_way = planning.work_under_way(db, parent.id, now)
   parent.save(edit db, filed)
+
+  // The slot goes on as if there had been no tick, so whatever that let in is planned as new.
+  if db.ticks.get(parent.id) is some(tick)
+      and tick.request_id == id
+      and filed.request.status is :accepted(_)
+      and not tick.is_slot_over(now) {
+    under_way = planning.under_way_in(tick.plan, db, parent.id, now)
+  }
+
   planning.replan(edit db, parent.id, under_way, now)
 }
 

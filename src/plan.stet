@@ -29,6 +29,14 @@ pub fn Plan.standing(self, request_id: Str, now: Moment) -> Standing {
   }
 }
 
+// A request that was ticked off in a slot that had begun, and the plan as it was just before.
+// Reopening the request goes back to that slot's work in that plan.
+pub data Tick { request_id: Text, plan: Plan }
+
+pub fn Tick.is_slot_over(self, now: Moment) -> Bool {
+  @plan.standing(@request_id, now) is not :booked(_)
+}
+
 // Tests the plan against the saved rows themselves, and shares no code with the planner.
 pub fn Plan.is_sound(self, request_of: fn(Str) -> Request?, slot_of: fn(Str) -> Slot?) -> Bool {
   var minutes_used = Map<Text, Int>()

@@ -3,7 +3,7 @@ import server/backend { Tx }
 import server/jobs
 import ./access
 import ./agenda { Agenda, Job }
-import ./plan { Booking, Plan }
+import ./plan { Booking, Plan, Tick }
 import ./planner { Schedule, UnderWay }
 import ./state { database, State }
 
@@ -11,7 +11,10 @@ pub fn saved_plan(db: State, family_id: Str) -> Plan { db.plans.get(family_id) e
 
 // The saved plan, in the slots that aren't over. Any other accepted request is left out.
 pub fn saved_schedule(db: State, family_id: Str, now: Moment) -> Schedule {
-  plan = saved_plan(db, family_id)
+  schedule_of(saved_plan(db, family_id), db, family_id, now)
+}
+
+fn schedule_of(plan: Plan, db: State, family_id: Str, now: Moment) -> Schedule {
   var agendas = access.openings(db, family_id, now).map(opening => Agenda(opening))
   var left_out = List<Job>()
   for job in access.jobs(db, family_id) {
@@ -29,14 +32,25 @@ pub fn saved_schedule(db: State, family_id: Str, now: Moment) -> Schedule {
 // Call this before a change. Afterward, a slot that was moved to the present would seem to have
 // begun with its work in it, and a request that was made longer would seem always to have been.
 pub fn work_under_way(db: State, family_id: Str, now: Moment) -> UnderWay {
+  under_way_in(saved_plan(db, family_id), db, family_id, now)
+}
+
+// What would be under way if this were the family's plan.
+pub fn under_way_in(plan: Plan, db: State, family_id: Str, now: Moment) -> UnderWay {
   var under_way = UnderWay {}
-  for agenda in saved_schedule(db, family_id, now).agendas {
+  for agenda in schedule_of(plan, db, family_id, now).agendas {
     if not agenda.opening.has_begun(now) { continue }
     for job in agenda.jobs { under_way.booked[job.id] = agenda.opening.id }
     under_way.minutes_behind = max(under_way.minutes_behind, agenda.minutes_behind(now))
   }
 
   under_way
+}
+
+// Call this before a request is ticked off. It's none unless the request is under way.
+pub fn tick_for(db: State, family_id: Str, request_id: Str, now: Moment) -> Tick? {
+  if not work_under_way(db, family_id, now).booked.has(request_id) { return none }
+  Tick { request_id, plan: saved_plan(db, family_id) }
 }
 
 // What the planner makes of these jobs, in the family's slots.

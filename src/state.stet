@@ -3,21 +3,23 @@ import server/members
 import server/private_rows { Private, read_as }
 import server/saved_state
 import server/store
+import ./access
 import ./agenda { Job, Opening }
 import ./person { Person, PersonIndexes }
-import ./plan { Plan, PlanIndexes }
+import ./plan { Plan, PlanIndexes, Tick }
 import ./planning
 import ./request { Key, Note, Request, RequestIndexes }
 import ./slot { Slot, SlotIndexes }
 
-// `people` goes by account id, and `plans` by family. The private tables go by family and then by a
-// row's own id, which for a note is its request's.
+// `people` goes by account id, and `plans` and `ticks` by family. The private tables go by family
+// and then by a row's own id, which for a note is its request's.
 pub type State {
   pub people: store.Table<Text, Person, store.InMemory, PersonIndexes> = store.Table(),
   pub requests: store.Table<Key, Private<Request>, store.InMemory, RequestIndexes> = store.Table(),
   pub notes: store.Table<Key, Private<Note>> = store.Table(),
   pub slots: store.Table<Key, Private<Slot>, store.InMemory, SlotIndexes> = store.Table(),
   pub plans: store.Table<Text, Plan, store.InMemory, PlanIndexes> = store.Table(),
+  pub ticks: store.Table<Text, Tick> = store.Table(),
 }
 
 pub State is store.Tables
@@ -33,10 +35,25 @@ pub State is saved_state.Stored {
   keeps_members = true
   keeps_jobs = true
 
+  // A tick is forgotten when its own request changes, or any slot or accepted request of its
+  // family's. The rules only let a family's own members change those.
+  fn add_to_change(before: State, edit after: State, edit tx: saved_state.Tx) {
+    family_id = before.people.get(tx.user_id)?.family_id(tx.user_id) else return
+    tick = before.ticks.get(family_id) else return
+    if after.ticks.get(family_id) != tick { return }  // A newer one has taken its place.
+
+    key = (family_id, tick.request_id)
+    still_stands = after.requests.get(key) == before.requests.get(key)
+      and after.slots.all_changes(before.slots, (_, _, _) => false)
+      and access.jobs(after, family_id) == access.jobs(before, family_id)
+
+    if not still_stands { after.ticks.remove(family_id) }
+  }
+
   // This runs after every change, whichever mutation, job or sign-up made it.
   fn rules(before: State, after: State, edit tx: saved_state.Tx) {
     // A new table won't compile until it's listed here.
-    State { people, requests, notes, slots, plans: _ } = after
+    State { people, requests, notes, slots, plans: _, ticks } = after
 
     only_own_family = people.all_changes(before.people, (id, was, now) => {
       (was?.family_id(id) else tx.user_id) == tx.user_id
@@ -143,12 +160,38 @@ pub State is saved_state.Stored {
       is_up_to_date,
     )
 
-    // Only the clock can leave a slot with more work than it has time for.
+    // Only the clock can leave a slot with more work than it has time for. Undoing a tick may leave
+    // it as far behind as the clock would have.
     is_no_further_behind = in_replanned_families(before, after, family_id => {
-      after.minutes_behind(family_id, tx.now) <= before.minutes_behind(family_id, tx.now)
+      after.minutes_behind(family_id, tx.now)
+        <= match undone_tick(before, after, family_id, tx.now) {
+          some(tick) => tick.plan.minutes_behind(
+            after.accepted(family_id),
+            before.coming_slots(family_id, tx.now),
+            tx.now,
+          )
+          none => before.minutes_behind(family_id, tx.now)
+        }
     })
 
     tx.guard_rule("no change promises time that has already gone", is_no_further_behind)
+
+    // So that exception can't be made to cover any other work.
+    is_true_record = ticks.all_changes(before.ticks, (family_id, _, now) => {
+      tick = now else return true
+      tick.plan == before.plan_of(family_id)
+        and before.work_begun(tick.plan, family_id, tx.now).any(((id, _)) => id == tick.request_id)
+    })
+
+    tx.guard_rule("a tick is saved for work under way, with the plan as it was", is_true_record)
+
+    has_work_back = in_replanned_families(before, after, family_id => {
+      tick = undone_tick(before, after, family_id, tx.now) else return true
+      begun = after.work_begun(after.plan_of(family_id), family_id, tx.now)
+      before.work_begun(tick.plan, family_id, tx.now).all(work => begun.has(work))
+    })
+
+    tx.guard_rule("undoing a tick gives its slot back all its work", has_work_back)
 
     // No mutation or job forgets to plan again, or saves a plan that isn't the planner's.
     if not tx.skips_proof {
@@ -211,8 +254,22 @@ fn in_replanned_families(before: State, after: State, holds: fn(Str) -> Bool) ->
 }
 
 fn State.has_fresh_plan(self, before: State, family_id: Str, now: Moment) -> Bool {
-  begun = before.plan_of(family_id).work_begun(before.coming_slots(family_id, now), now)
+  last_plan = undone_tick(before, self, family_id, now)?.plan else before.plan_of(family_id)
+  begun = before.work_begun(last_plan, family_id, now)
   @plan_of(family_id).is_up_to_date(@accepted(family_id), @coming_slots(family_id, now), begun, now)
+}
+
+// The tick that a change takes back, if its slot isn't over.
+fn undone_tick(before: State, after: State, family_id: Str, now: Moment) -> Tick? {
+  tick = try before.ticks.get(family_id)
+  key = (family_id, tick.request_id)
+  is_reopened = request_in(before.requests.get(key))?.status is some(:done(_))
+    and request_in(after.requests.get(key))?.status is some(:accepted(_))
+  if is_reopened and not tick.is_slot_over(now) { tick } else { none }
+}
+
+fn State.work_begun(self, plan: Plan, family_id: Str, now: Moment) -> Set<(Text, Text)> {
+  plan.work_begun(@coming_slots(family_id, now), now)
 }
 
 fn State.minutes_behind(self, family_id: Str, now: Moment) -> Int {
@@ -252,12 +309,14 @@ spec fn has_same_work(before: State, after: State, family_id: Text) -> Bool {
 }
 
 // The saved plan is what the planner makes of the rows as they are now, given the work that was
-// under way before.
+// under way before, or before the tick that it undoes.
 spec fn is_planned_again(before: State, after: State, family_id: Text, now: Moment) -> Bool {
-  under_way = planning.work_under_way(before, family_id, now)
+  rows = State { ..after, plans: before.plans, ticks: before.ticks }
+  under_way = match undone_tick(before, after, family_id, now) {
+    some(tick) => planning.under_way_in(tick.plan, rows, family_id, now)
+    none => planning.work_under_way(before, family_id, now)
+  }
+
   after.plans.row(family_id) is some(plan)
-    and identical(
-      plan,
-      planning.new_plan(State { ..after, plans: before.plans }, family_id, under_way, now),
-    )
+    and identical(plan, planning.new_plan(rows, family_id, under_way, now))
 }

@@ -44,6 +44,12 @@ fn replan(before: State, edit after: State, now: Moment) {
   planning.replan(edit after, "mom", planning.work_under_way(before, "mom", now), now)
 }
 
+fn broken_rule(before: State, after: State, user_id: Str, now: Moment) -> Text? {
+  var tx = saved_state.fake_tx(user_id, now)
+  saved_state.run_rules(before, after, edit tx)
+  tx.broken_rule.map(broken => Text(broken.text()))
+}
+
 // Returns whether the rules let `user_id` make this edit to the sample, and then plan again.
 fn is_allowed(user_id: Str, make_edit: fn(edit State)) -> Bool {
   before = sample_state()
@@ -220,10 +226,9 @@ fn rule_broken_by(now: Moment, make_edit: fn(edit State)) -> Text? {
   replan(State {}, edit before, hour(0))
   put_request(edit before, "tape", "leo", :waiting, due: 47)
   put_request(edit before, "string", "leo", :waiting, due: 49)
-  var after = copy before, tx = saved_state.fake_tx("mom", now)
+  var after = copy before
   make_edit(edit after)
-  saved_state.run_rules(before, after, edit tx)
-  tx.broken_rule.map(broken => Text(broken.text()))
+  broken_rule(before, after, "mom", now)
 }
 
 fn is_stale_after(now: Moment = hour(0), make_edit: fn(edit State)) -> Bool {
@@ -288,6 +293,54 @@ test "no change leaves a slot further behind than the clock has" {
   broken = rule_broken_by(hour(12) + minutes_in, db => put_request(edit db, "glue", "maya", longer))
   expect (broken == "no change promises time that has already gone") == (minutes > most)
   expect (broken is none) == (minutes == most)
+}
+
+// Ticks the glue off with 5 minutes of lunch left, and saves this record of it.
+fn with_tick(before: State, tick: Tick) -> State {
+  var after = copy before
+  put_request(edit after, "glue", "maya", :done(Effort { place: :shops, minutes: 20 }))
+  replan(before, edit after, hour(12) + 25m)
+  after.ticks.put("mom", tick)
+  after
+}
+
+test "a tick can't be saved with another plan, or for work that isn't under way" {
+  var before = sample_state()
+  replan(State {}, edit before, hour(0))
+  tick = Tick { request_id: "glue", plan: before.plan_of("mom") }
+  expect broken_rule(before, with_tick(before, tick), "mom", hour(12)) is none
+
+  var padded = copy tick
+  padded.plan.bookings["tape"] = Booking { slot_id: "lunch", ends: hour(12) + 30m }
+  (saved, now) =
+    each((padded, hour(12)), (Tick { ..tick, request_id: "tape" }, hour(12)), (tick, hour(11)))
+  expect broken_rule(before, with_tick(before, saved), "mom", now)
+    == "a tick is saved for work under way, with the plan as it was"
+}
+
+test "undoing a tick gives back the slot's work, and no more time than that" {
+  var planned = sample_state()
+  replan(State {}, edit planned, hour(0))
+  put_request(edit planned, "tape", "leo", :waiting, due: 47)
+  (plan, now) = (planned.plan_of("mom"), hour(12) + 26m)
+  var before = with_tick(planned, Tick { request_id: "glue", plan })
+  var after = copy before
+  put_request(edit after, "glue", "maya", errand)
+  expect broken_rule(before, after, "mom", now) == "undoing a tick gives its slot back all its work"
+  after.plans.put("mom", plan)
+  expect broken_rule(before, after, "mom", now) is none
+
+  if each(true, false) {
+    before.ticks.remove("mom")
+    after.ticks.remove("mom")
+  } else {
+    accept(edit after, "tape", 1)
+    _ = after.plans.update("mom", it => {
+      it.bookings["tape"] = Booking { slot_id: "lunch", ends: hour(12) + 30m }
+    })
+  }
+
+  expect broken_rule(before, after, "mom", now) == "no change promises time that has already gone"
 }
 
 type Few = Int where 0 <= it < 6
