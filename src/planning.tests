@@ -62,6 +62,25 @@ test "a request gives its place up, however it stops being accepted" with scenar
   })
 }
 
+test "a request that its child changes takes its turn in a tie from the change" with scenarios {
+  play(() => {
+    mom = joined("Mom")
+    (maya, leo) = (child_of(mom, "Maya"), child_of(mom, "Leo"))
+    (_, id) = (add_slot(mom, 3, "19:00", 30), ask(maya, "A puppy", 5))
+    mom.send(Server.deciding.decline(as_waiting(id, wish("A puppy", 5)), "No."))
+    wait(1h)
+    _ = agree(mom, leo, "Uniform", 5, 30)
+    wait(1h)
+    is_tie = each(true, false)
+    cupcakes = wish("Cupcakes", 5, if is_tie { "08:00" } else { "07:30" })
+    _ = maya.send(Server.asking.revise(id, Edit.of(wish("A puppy", 5), cupcakes)))
+    mom.send(Server.deciding.accept(as_waiting(id, cupcakes), Effort { place: :home, minutes: 30 }))
+
+    (first, second) = if is_tie { (leo, maya) } else { (maya, leo) }
+    expect progress(first) == expected(3, "19:30") and progress(second) == :no_time_yet
+  })
+}
+
 test "a copied week's slots are filled at once" with scenarios {
   play(() => {
     mom = joined("Mom")
