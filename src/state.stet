@@ -109,12 +109,18 @@ pub State is saved_state.Stored {
     proved require kept_closed
 
     // Ties go to whoever asked first.
-    keeps_its_turn = requests.all_changes(before.requests, (_, was, now) => {
+    has_its_turn = requests.all_changes(before.requests, (_, was, now) => {
       request = request_in(now) else return true
-      request.asked_at == (request_in(was)?.asked_at else tx.now)
+      request.asked_at == match request_in(was) {
+        some(earlier) if earlier.need == request.need => earlier.asked_at
+        else => tx.now
+      }
     })
 
-    kept_turn = tx.keeps_rule("a request keeps the time at which it was asked for", keeps_its_turn)
+    kept_turn = tx.keeps_rule(
+      "a request's turn dates from when its child posted or last changed it",
+      has_its_turn,
+    )
     proved require kept_turn
 
     // The limit is for each child, so that reaching it says nothing about a sibling.
