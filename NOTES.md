@@ -3,7 +3,6 @@
 ## Open questions
 - **Should Undo reach back past a second tick?** Ticking off another accepted request changes the accepted requests, so only the latest tick gets its place back, even if the later one is undone first. Reaching further would mean saving a plan for each tick.
 - **Should Undo cover a tick that's made before its slot begins, and undone after?** We take "a slot that's still going" to mean one that had begun at the tick, so such a request is planned as new, in the minutes that are left.
-- **Should a changed request keep its turn in a tie?** Today it does, so an old declined request that's reworded goes ahead of a sibling's with the same deadline. The alternative is to count from the change.
 - **Should closed requests be kept for ever, and may anyone start a family?** Today both are so, and one account can fill the server's memory by asking and withdrawing. The alternatives are to delete a child's oldest closed requests, or to let families join only by invitation.
 
 ## Rules that must always hold
@@ -27,12 +26,13 @@ The plan:
 - No change promises time that has already gone. Only the clock can leave a slot with more work than it has minutes left. The one exception is undoing a tick, which may leave its slot as far behind as it would have been without the tick, and no further.
 - Undoing a tick, with nothing changed in between, never costs a request its place in a slot that's still going, and never overfills the slot.
 - A request never loses its place to one that's due later, except that what's in a slot stays there once the slot has begun.
+- In a tie, whoever asked first goes first. A request's turn dates from when its child posted it or last changed it, in its words or its deadline. Nothing else alters its turn.
 - Every accepted request is either in one slot or shown to the parent as not fitting.
 
 ## Other rules
 - Requests take turns by deadline, and each takes the *last* slot that has room. The parent can always tick one off sooner.
 - A slot that has begun only offers the minutes that are left of it, counting the one that the clock shows. It keeps its work, unless a change to the slot or a request means that the work no longer fits there, or would run further past its end. A slot that's moved to the present is filled afresh.
-- When two deadlines tie, whoever asked first goes first.
+- Releases before this rule on ties didn't record when a child changed a request. One that was last changed under them takes its turn from when it was posted.
 - Requests are moved between the slots that suit them to make room for another, but not if later requests would then hold a slot that an earlier one was turned away from. None is split between slots.
 - The plan is made again after every change, so a child's time can move either way, but never past their deadline.
 - A child is told when their slot ends, and nothing else about it.

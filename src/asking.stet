@@ -27,7 +27,7 @@ export mutation post(user: User, edit db: State, now: Now, wish: Wish) -> Text {
   asker = access.asker(db, user)
   need = need_of(wish, access.clock(db, asker.family_id, now), was_due: none)
   id: Text = "{uuid.v4(Random.bytes(16))}"
-  asker.add(edit db, id, Request { need, asked_at: now, changed_at: now })
+  asker.add(edit db, id, Request { need, posted_at: now, changed_at: now })
   id
 }
 

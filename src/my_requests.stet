@@ -62,7 +62,7 @@ pub fn timing(plan: Plan, id: Str, now: Moment) -> Timing {
 // This isn't given the saved data, so it has nothing else to sort, count or show.
 fn listed(own: [Own], parent_name: Str, clock: FamilyClock) -> MyRequests {
   now = clock.now
-  all = own.sorted_by(it => (it.request.need.deadline, it.request.asked_at))
+  all = own.sorted_by(it => (it.request.need.deadline, it.request.asked_at()))
   var earlier = all.filter(it => not is_current(it.request, now))
   earlier.sort_by(it => now - it.request.changed_at)
   earlier.truncate(earlier_shown)

@@ -42,7 +42,7 @@ pub type Overview {
 pub fn Overview.new(db: State, parent: Parent, now: Moment) -> Overview {
   clock = access.clock(db, parent.id, now)
   open = parent.open_requests(db)
-    .sorted_by(filed => (filed.request.need.deadline, filed.request.asked_at))
+    .sorted_by(filed => (filed.request.need.deadline, filed.request.asked_at()))
   Overview {
     clock,
     cards: open.map(filed => card_of(db, parent, filed, clock)),

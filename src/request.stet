@@ -25,13 +25,17 @@ pub type Status = waiting | accepted(Effort) | declined(Reply) | done(Effort?) |
 // What the parent had answered before the child changed the request. With no Effort, it was a no.
 pub data EarlierAnswer { deadline: Moment, effort: Effort? }
 
+// `revised_at` is when its child last changed the Need, and `changed_at` when anyone changed anything.
 pub data Request {
   need: Need,
-  asked_at: Moment,
+  posted_at: Moment,
   changed_at: Moment,
   status: Status = :waiting,
   earlier: EarlierAnswer? = none,
+  revised_at: Moment? = none,
 }
+
+pub Request is store.Row { posted_at as "asked_at" }
 
 // A request is saved under its family's id and its own. Its owner is the child who asked.
 pub type Key = (Text, Text)
@@ -52,10 +56,13 @@ pub fn Request.effort(self) -> Effort? {
   if @status is :accepted(effort) { effort } else { none }
 }
 
+// When its child asked for it as it now reads, which is its turn in a tie.
+pub fn Request.asked_at(self) -> Moment { @revised_at else @posted_at }
+
 // Only an accepted request is planned.
 pub fn Request.as_job(self, id: Str) -> Job? {
   Effort { place, minutes } = try @effort()
-  Job { id, place, minutes, deadline: @need.deadline, asked_at: @asked_at }
+  Job { id, place, minutes, deadline: @need.deadline, asked_at: @asked_at() }
 }
 
 // ## What the child does
@@ -74,6 +81,7 @@ pub fn Request.revise(edit self, need: Need, now: Moment) {
   }
 
   @need = need
+  @revised_at = now
   @set_status(:waiting, now)
 }
 

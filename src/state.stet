@@ -111,8 +111,8 @@ pub State is saved_state.Stored {
     // Ties go to whoever asked first.
     has_its_turn = requests.all_changes(before.requests, (_, was, now) => {
       request = request_in(now) else return true
-      request.asked_at == match request_in(was) {
-        some(earlier) if earlier.need == request.need => earlier.asked_at
+      request.asked_at() == match request_in(was) {
+        some(earlier) if earlier.need == request.need => earlier.asked_at()
         else => tx.now
       }
     })

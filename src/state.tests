@@ -17,7 +17,7 @@ const errand: Status = :accepted(Effort { place: :shops, minutes: 20 })
 
 fn put_request(edit db: State, id: Str, owner: Str, status: Status, due: Int = 48) {
   need = Need { title: "Glue", details: "", deadline: hour(due) }
-  request = Request { need, asked_at: hour(0), changed_at: hour(0), status }
+  request = Request { need, posted_at: hour(0), changed_at: hour(0), status }
   db.requests.put(("mom", id), Private(owner, request))
 }
 
@@ -119,11 +119,22 @@ test "only a child withdraws, which is final, and only the parent reopens what's
 
 test "a request can't jump the line by saying that it was asked for sooner" {
   need = Need { title: "Glue", details: "", deadline: hour(48) }
-  asked_at = each(hour(0), hour(-1))
-  request = Request { need, asked_at, changed_at: hour(0) }
+  posted_at = each(hour(0), hour(-1))
+  request = Request { need, posted_at, changed_at: hour(0) }
   id = each("glue", "tape")
   expect is_allowed("maya", db => db.requests.put(("mom", id), Private("maya", request)))
-    == (asked_at == hour(0))
+    == (posted_at == hour(0))
+}
+
+test "a request takes a new turn when its child changes it, and at no other time" {
+  (user_id, due) = each(("maya", 47), ("maya", 48), ("mom", 48))
+  revised_at: Moment? = each(none, hour(1), hour(2))
+  need = Need { title: "Glue", details: "", deadline: hour(due) }
+  request = Request { need, posted_at: hour(0), changed_at: hour(2), revised_at }
+  var after = sample_state()
+  after.requests.put(("mom", "glue"), Private("maya", request))
+  is_right = if due == 48 { revised_at is none } else { revised_at == hour(2) }
+  expect (broken_rule(sample_state(), after, user_id, hour(2)) is none) == is_right
 }
 
 test "only the parent changes their notes" {
