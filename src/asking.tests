@@ -1,7 +1,10 @@
+import tasks
+import test_tabs
 import time
-import server/scenarios { TestClient }
+import server/scenarios { TestClient, kill, start, wait }
 import ./account { joined }
 import ./family { child_of }
+import ./history
 import ./main { play }
 import ./my_requests
 
@@ -73,5 +76,56 @@ test "each child may have 25 requests open" with scenarios {
     _ = ask(leo, "Tape", 5)
     maya.send(Server.asking.withdraw(Seen.of(OwnWish { id: ids[0], wish: wish("Glue", 5) })))
     _ = ask(maya, "Tape", 5)
+  })
+}
+
+fn ask_and_withdraw(child: TestClient) {
+  own = OwnWish { id: ask(child, "Glue", 5), wish: wish("Glue", 5) }
+  child.send(Server.asking.withdraw(Seen.of(own)))
+}
+
+const at_daily_limit = "You can post 100 requests in any 24 hours. Try again later."
+
+test "each child may post 100 requests in any 24 hours" with scenarios, test_tabs {
+  set_time_limit(2m)
+  play(() => {
+    mom = joined("Mom")
+    (maya, leo) = (child_of(mom, "Maya"), child_of(mom, "Leo"))
+    for _ in 0..99 {
+      ask_and_withdraw(maya)
+      wait(18s)
+    }
+
+    last = ask(maya, "Glue", 5)
+    wait(80s)
+    tab = maya.open_tab("/")
+    tab.click("Poster board")
+    tab.click("Friday")
+    tab.click("Ask Mom")
+    expect tab.is_visible(at_daily_limit) and tab.value("I need") == "Poster board"
+    tab.close()
+
+    kill()
+    start([])
+    wait(23h + 24m)
+    expect ask(maya, "Tape", 5) fails e and e.message == at_daily_limit
+    _ = maya.send(Server.asking.revise(last, Edit.of(wish("Glue", 5), wish("Tape", 5))))
+    _ = ask(leo, "Tape", 5)
+    expect mom.send(Server.history.get()).latest.map(it => it.child)
+      == List.filled(99, Text("Maya"))
+
+    wait(40m)
+    _ = ask(maya, "Tape", 5)
+  })
+}
+
+test "of three requests that are posted at once, only one is the hundredth" with scenarios {
+  set_time_limit(2m)
+  play(() => {
+    maya = child_of(joined("Mom"), "Maya")
+    for _ in 0..99 { ask_and_withdraw(maya) }
+    replies = tasks.map_index(3, _ => maya.post_call(Server.asking.post(wish("Tape", 5))))
+    expect replies.count(reply => reply.contains(at_daily_limit)) == 2
+    expect maya.send(Server.my_requests.list()).current.size == 1
   })
 }
