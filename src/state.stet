@@ -123,6 +123,15 @@ pub State is saved_state.Stored {
     )
     proved require kept_turn
 
+    // The limit on posting counts by this.
+    keeps_its_date = requests.all_changes(before.requests, (_, was, now) => {
+      request = request_in(now) else return true
+      request.posted_at == (request_in(was)?.posted_at else tx.now)
+    })
+
+    kept_date = tx.keeps_rule("a request keeps the time at which it was posted", keeps_its_date)
+    proved require kept_date
+
     // The limit is for each child, so that reaching it says nothing about a sibling.
     within_limit = requests.all_changes(before.requests, ((family_id, _), _, now) => {
       stored = now else return true

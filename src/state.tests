@@ -356,6 +356,50 @@ test "undoing a tick gives back the slot's work, and no more time than that" {
 
 type Few = Int where 0 <= it < 6
 
+// A run of closed requests, which were posted together and last changed just now.
+data Run { is_siblings: Bool, size: Few, age: Few, fate: Few }
+type Runs = List<Run> where it.size <= 5
+
+const run_sizes: List<Int> = [1, 49, 50, 99, 100, 101]
+const run_ages: List<Duration> = [0s, 10h, 23h, 24h - 1ms, 24h, 25h]
+const fates: List<Status> = [:withdrawn, :declined("No."), :done(none)]
+
+test "a new request is refused just if its child has posted 100 in the last 24 hours" (runs: Runs) {
+  (now, need) = (hour(30), Need { title: "Glue", details: "", deadline: hour(48) })
+  var before = sample_state(), posted = 0
+  for i, run in runs {
+    (owner, age) = (if run.is_siblings { "leo" } else { "maya" }, run_ages[run.age])
+    status = fates[run.fate % fates.size]
+    request = Request { need, posted_at: now - age, changed_at: now, status, revised_at: now }
+    for n in 0..run_sizes[run.size] {
+      before.requests.put(("mom", "{i} {n}"), Private(owner, request))
+    }
+
+    if owner == "maya" and age < 24h { posted += run_sizes[run.size] }
+  }
+
+  var after = copy before
+  after.requests.put(("mom", "new"), Private("maya", Request {
+    need,
+    posted_at: now,
+    changed_at: now,
+  }))
+
+  expect (broken_rule(before, after, "maya", now) is none) == (posted < 100)
+
+  var withdrawn = copy after
+  closed = Request { need, posted_at: now, changed_at: now, status: :withdrawn }
+  withdrawn.requests.put(("mom", "new"), Private("maya", closed))
+  expect broken_rule(after, withdrawn, "maya", now) is none
+}
+
+test "a request can't get round that limit by saying that it was posted sooner" {
+  need = Need { title: "Tape", details: "", deadline: hour(48) }
+  request = Request { need, posted_at: hour(-24), changed_at: hour(0), revised_at: hour(0) }
+  id = each("glue", "tape")
+  expect not is_allowed("maya", db => db.requests.put(("mom", id), Private("maya", request)))
+}
+
 type Step =
   | accept(id: Few, size: Few, due: Few)
   | finish(id: Few)
