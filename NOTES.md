@@ -3,7 +3,6 @@
 ## Open questions
 - **Should Undo reach back past a second tick?** Ticking off another accepted request changes the accepted requests, so only the latest tick gets its place back, even if the later one is undone first. Reaching further would mean saving a plan for each tick.
 - **Should Undo cover a tick that's made before its slot begins, and undone after?** We take "a slot that's still going" to mean one that had begun at the tick, so such a request is planned as new, in the minutes that are left.
-- **Should closed requests be kept for ever, and may anyone start a family?** Today both are so, and one account can fill the server's memory by asking and withdrawing. The alternatives are to delete a child's oldest closed requests, or to let families join only by invitation.
 
 ## Rules that must always hold
 Who may do what:
@@ -43,6 +42,7 @@ The plan:
 - Only a child posts a request or moves its deadline. They can change a declined one to ask again. One that's done or withdrawn can't be changed.
 - A deadline has to be in the future. A new slot can't be over already, or overlap another. Both have to be within a year.
 - A length is 1 to 720 minutes. A family has at most 8 children and 60 slots coming up, and a child at most 25 open requests.
+- A child can post 100 requests in any 24 hours. Only their own new requests count, whatever became of them, and each stops counting once it's 24 hours old. Changing and withdrawing aren't limited.
 - Weeks run from Monday to Sunday. Copying the week before keeps its clock times, and skips any slot that would clash or be over.
 - Everyone reads and types times in the family's time zone, which starts as that of the parent's device. Changing it moves no deadline or slot, so their clock times may read differently.
 - When the clocks change, a newly typed time that they repeat means the first of the two, and one that they skip moves forward.

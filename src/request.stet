@@ -40,12 +40,13 @@ pub Request is store.Row { posted_at as "asked_at" }
 // A request is saved under its family's id and its own. Its owner is the child who asked.
 pub type Key = (Text, Text)
 
-// `open` goes by family and then by child.
-pub data RequestIndexes { open: store.Index<(Text, Text)>, child: store.Index<Text> }
+// `open` goes by family and then by child, and `posted` by child and then by time.
+pub data RequestIndexes { open: store.Index<(Text, Text)>, child: store.Index<Text>, posted: store.Index<(Text, Moment)> }
 
 pub RequestIndexes is store.Indexes<Key, Private<Request>> {
   fn add_keys(edit self, key: Key, stored: Private<Request>) {
     @child.add(stored.owner)
+    @posted.add((stored.owner, stored.read_for_index(@posted).posted_at))
     if stored.read_for_index(@open).is_open() { @open.add((key.0, stored.owner)) }
   }
 }

@@ -132,7 +132,19 @@ pub State is saved_state.Stored {
     kept_date = tx.keeps_rule("a request keeps the time at which it was posted", keeps_its_date)
     proved require kept_date
 
-    // The limit is for each child, so that reaching it says nothing about a sibling.
+    // The limits are for each child, so that reaching one says nothing about a sibling.
+    within_daily_limit = requests.all_changes(before.requests, (_, was, now) => {
+      (none, some(stored)) = (was, now) else return true
+      own = requests.all_by(it => it.posted).under(stored.owner)
+      own.after((stored.owner, tx.now - 24h)).limit(101).count() <= 100
+    })
+
+    tx.guard_rule(
+      "a child posts at most 100 requests in any 24 hours",
+      within_daily_limit,
+      message: "You can post 100 requests in any 24 hours. Try again later.",
+    )
+
     within_limit = requests.all_changes(before.requests, ((family_id, _), _, now) => {
       stored = now else return true
       requests.count_by(it => it.open, (family_id, stored.owner)) <= 25
