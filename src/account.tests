@@ -2,6 +2,7 @@
 import test_tabs { BrowserTab, open_tab }
 import server/scenarios {
   Checkpoint, Reply, TestClient, anonymous, as_user, becomes_true, checkpoint, last_as_reply,
+  server_log, wait,
 }
 import ./main { play, play_with }
 
@@ -102,5 +103,21 @@ test "on a home network with no mail settings, a parent joins without a code"
 test "with mail settings that are wrong, nobody joins" with scenarios {
   play_with(["MAIL_FROM=app@example.com"], () => {
     expect post_join("ann", none).contains("can't send email")
+  })
+}
+
+test "the warning that mail can't be sent is a plain sentence" with scenarios {
+  var settings: List<Str> = ["HOST=0.0.0.0", "HOSTS=nas.lan", "STET_BEHIND_PROXY=none"]
+  var effect = "parents join without a code, and can't reset a password"
+  if each(false, true) {
+    settings.push("MAIL_FROM=app@example.com")
+    effect = "nobody can join or reset a password"
+  }
+
+  play_with(settings, () => {
+    wait(1s)
+    warnings = server_log().filter(line => line.contains("mail can't be sent"))
+    expect warnings.size == 1 and not warnings[0].has('"')
+    expect warnings[0].contains("warn: {effect}, since mail can't be sent: ")
   })
 }
