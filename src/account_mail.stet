@@ -44,7 +44,8 @@ fn send_code(mailer: Mailer, address: smtp.Address, code: Str) {
 // Sends the links to choose a password until the server stops.
 pub fn send_links<D: members.Database>(database: D) {
   (mailer, site_url) = read_settings() catch e {
-    effect = if is_off() { "parents join without a code, and can't" } else { "nobody can join or" }
+    // As Text, this would be put in quotation marks.
+    effect: LogLine = if is_off() { "parents join without a code, and can't" } else { "nobody can join or" }
     logging.warn("{effect} reset a password, since mail can't be sent: {e}")
     return
   }
