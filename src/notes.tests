@@ -6,7 +6,7 @@ import ./deciding { agree }
 import ./family { child_of, id_of }
 import ./main { play }
 import ./slots { add_slot }
-import ./desk
+import ./desk { coming }
 
 test "a note stays with its request, and never reaches the child's browser"
     with scenarios, test_tabs {
@@ -30,6 +30,27 @@ test "a note stays with its request, and never reaches the child's browser"
     desk.type("A note that only you can see", " ")
     desk.click("Save note")
     expect desk.count(css(".note")) == 0
+  })
+}
+
+test "a note that's being written stays open when its request moves" with scenarios, test_tabs {
+  play(() => {
+    mom = joined("Mom")
+    (maya, leo) = (child_of(mom, "Maya"), child_of(mom, "Leo"))
+    _ = (add_slot(mom, 2, "19:00", 30), add_slot(mom, 3, "19:00", 30))
+    (form, _) = (agree(mom, leo, "Form", 4, 30), agree(mom, maya, "Cake", 5, 30))
+    tab = mom.open_tab("/")
+    expect coming(tab)[..2] == ["Tomorrow, 7:00 PM – 7:30 PM At home · Full", "Cake 30 min"]
+    tab.click("More for Cake")
+    tab.click("Private note")
+    tab.type("A note that only you can see", "Buy eggs first")
+
+    _ = leo.send(Server.asking.revise(form, Edit.of(wish("Form", 4), wish("Form", 6))))
+    wait(5s)
+    expect tab.value("A note that only you can see") == "Buy eggs first"
+    tab.click("Save note")
+    expect coming(tab) == ["Wednesday, 7:00 PM – 7:30 PM At home · Full", "Cake 30 min"]
+    expect tab.texts(css(".coming .note")) == ["Private note: Buy eggs first"]
   })
 }
 
