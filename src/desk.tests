@@ -4,8 +4,9 @@ import server/scenarios { TestClient, becomes_true, wait }
 import ../share/effort { Minutes, Place }
 import ./account { joined }
 import ./asking { ask, clock_time, march, wish }
-import ./deciding { agree }
+import ./deciding { agree, as_waiting }
 import ./family { child_of }
+import ./history
 import ./main { play }
 import ./my_requests { cards }
 import ./slots { add_slot }
@@ -192,6 +193,79 @@ test "a moved deadline comes back to the desk, and isn't accepted unread"
     tab.click("Near shops")
     tab.click("Save")
     expect coming(tab).is_empty() and tab.texts(css(".misfits h3")) == ["Cake 25 min"]
+  })
+}
+
+type Move = to_another_slot | out_of_its_slot | into_a_slot | sent_back
+type Form = note | reply | effort | new_slot
+
+test "each dialog keeps what's been entered wherever its request goes, and then saves it"
+    with scenarios, test_tabs {
+  set_time_limit(2m)
+  (form, move) = (Form.all[each(0..Form.all.size)], Move.all[each(0..Move.all.size)])
+  if form is :new_slot and move is not :into_a_slot { return }  // Only a misfit offers one.
+  play(() => {
+    mom = joined("Mom")
+    maya = child_of(mom, "Maya")
+    if move is not :into_a_slot { _ = add_slot(mom, 2, "19:00", 30) }
+    (id, tab) = (agree(mom, maya, "Cake", 5, 30), mom.open_tab("/"))
+    (opener, field, typed, button) = match form {
+      :note => ("Private note", "A note that only you can see", "Buy eggs", "Save note")
+      :reply => ("Decline after all", "Your reply to Maya", "No eggs", "Decline")
+      :effort => ("Change the place or length", "Minutes", "25", "Save")
+      :new_slot => ("Add a slot for Cake", "From", "17:00", "Add slot")
+    }
+
+    if form is not :new_slot { tab.click("More for Cake") }
+    tab.click(opener)
+    tab.type(field, typed)
+    match move {
+      :to_another_slot | :into_a_slot => _ = add_slot(mom, 3, "19:00", 30)
+      :out_of_its_slot => _ = agree(mom, maya, "Form", 3, 30)
+      :sent_back =>
+        _ = maya.send(Server.asking.revise(id, Edit.of(wish("Cake", 5), wish("Cake", 4))))
+    }
+
+    wait(5s)
+    expect tab.value(field) == typed
+
+    // A change by its child isn't answered unread.
+    submit = if move is :sent_back and form is :effort { "Accept" } else { button }
+    if move is :sent_back and form is not :note {
+      tab.click(submit)
+      expect tab.has_text(css("dialog"), "has changed since")
+    }
+
+    tab.click(submit)
+    expect tab.count(css("dialog")) == 0
+    match form {
+      :note => expect tab.texts(css(".note")) == ["Private note: Buy eggs"]
+      :reply => expect mom.send(Server.history.get()).latest.map(it => it.reply) == ["No eggs"]
+      :effort => expect tab.texts(css("h3")).has("Cake 25 min")
+      :new_slot =>
+        expect coming(tab) == ["Thursday, 5:00 PM – 5:30 PM At home · Full", "Cake 30 min"]
+    }
+  })
+}
+
+test "a dialog goes when its request is closed, and doesn't come back with it"
+    with scenarios, test_tabs {
+  play(() => {
+    mom = joined("Mom")
+    (id, tab) = (ask(child_of(mom, "Maya"), "Cake", 5), mom.open_tab("/"))
+    tab.click("Decline Cake")
+    tab.type("Your reply to Maya", "No eggs")
+    if each(true, false) {
+      tab.click("Decline")
+    } else {
+      mom.send(Server.deciding.finish(as_waiting(id, wish("Cake", 5))))
+    }
+
+    wait(5s)
+    expect tab.count(css("dialog")) == 0
+    mom.send(Server.deciding.reopen(id))
+    wait(5s)
+    expect tab.texts(css(".waiting h3")) == ["Cake"] and tab.count(css("dialog")) == 0
   })
 }
 

@@ -61,6 +61,25 @@ test "a child changes a request, and then withdraws it" with scenarios, test_tab
   })
 }
 
+test "a change that's being typed stays open when its request moves to Earlier"
+    with scenarios, test_tabs {
+  play(() => {
+    mom = joined("Mom")
+    maya = child_of(mom, "Maya")
+    id = ask(maya, "Glue", 1, "09:05")
+    wait(6m)
+    tab = maya.open_tab("/")
+    tab.click("Change Glue")
+    tab.click(css("dialog button", text: "Thursday"))
+    mom.send(Server.deciding.decline(as_waiting(id, wish("Glue", 1, "09:05")), "Too late."))
+    wait(5s)
+    expect tab.texts(css(".earlier h3")) == ["Glue"] and tab.count(css("dialog")) == 1
+    tab.click("Save")
+    expect cards(tab)
+      == ["Glue | Needed by Thursday at 9:05 AM | You changed this, so it's back with Mom."]
+  })
+}
+
 test "a screen that's left open notices when a deadline passes" with scenarios, test_tabs {
   play(() => {
     maya = child_of(joined("Mom"), "Maya")

@@ -1,4 +1,5 @@
 // The parent's week, through the page.
+import calls { Edit }
 import test_tabs { BrowserTab, css }
 import server/scenarios { wait }
 import ./account { joined }
@@ -7,7 +8,7 @@ import ./deciding { agree }
 import ./desk { coming }
 import ./family { child_of }
 import ./main { play }
-import ./slots { add_slot }
+import ./slots { add_slot, free_time }
 
 fn days(tab: BrowserTab) -> List<Text> { tab.texts(css(".day")) }
 
@@ -71,6 +72,20 @@ test "the parent adds a slot, changes it, copies the week, and removes the copy"
     tab.click("Change the slot on Tuesday at 12:15 PM")
     tab.click("Remove slot")
     expect days(tab)[1] == "Tue 9"
+  })
+}
+
+test "a slot's dialog stays open when another device moves it to another day"
+    with scenarios, test_tabs {
+  play(() => {
+    mom = joined("Mom")
+    (id, tab) = (add_slot(mom, 2, "19:00", 30), mom.open_tab("/week"))
+    tab.click("Change the slot on Tuesday at 7:00 PM")
+    tab.type("A name for it, which only you see", "Chores")
+    moved = Edit.of(free_time(2, "19:00", 30), free_time(3, "19:00", 30))
+    _ = mom.send(Server.slots.change(id, moved))
+    wait(5s)
+    expect days(tab)[1] == "Tue 2" and tab.value("A name for it, which only you see") == "Chores"
   })
 }
 
