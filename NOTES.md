@@ -47,5 +47,6 @@ The plan:
 - Everyone reads and types times in the family's time zone, which starts as that of the parent's device. Changing it moves no deadline or slot, so their clock times may read differently.
 - When the clocks change, a newly typed time that they repeat means the first of the two, and one that they skip moves forward.
 - A child sees a done or declined request until its deadline, and after that the latest 10 that are closed. The parent's history lists the latest 500.
+- A dialog stays open, with what's been entered, wherever its request or slot moves on the screen. It closes if that leaves the screen, as when a request on the desk is withdrawn.
 - Usernames are shared by all the families on a server. A child who forgets their password gets a new one from their parent.
 - Removing a child deletes their account, their requests and the notes on them.

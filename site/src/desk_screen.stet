@@ -5,9 +5,11 @@ import time { Date }
 import ../../src/account
 import ../../src/desk { Desk, Misfit }
 import ../../src/overview { Card, PlannedSlot }
+import ./decision_dialogs { AcceptDialog, DeclineDialog }
 import ./effort_fields { PlaceIcon }
 import ./layout { Shell }
-import ./request_card { Answers, Byline, CardText, DoneButton }
+import ./note_dialog { NoteDialog }
+import ./request_card { Answers, Byline, CardText, DoneButton, Opened, Purpose }
 import ./slot_dialogs { NewSlotDialog }
 import ./words
 
@@ -15,6 +17,17 @@ view DeskScreen() at "/desk" in Shell {
   live me = await Server.account.me()
   live desk = await Server.desk.get()
   live today = @desk.today
+
+  // A card starts over when it moves to another list, so the screen holds its dialog.
+  var opened: Opened? = none
+  live opened_card = find_card(@desk, @opened?.id)
+
+  // Otherwise the dialog would come back if its request were reopened.
+  task forget_closed_request {
+    run while @opened is not none and @opened_card is none
+
+    @opened = none
+  }
 
   <title>
     if @desk.waiting.is_empty() { "Desk" } else { "({@desk.waiting.size}) Desk" }
@@ -49,14 +62,14 @@ view DeskScreen() at "/desk" in Shell {
         <h2>"Won't fit"</h2>
         <ul class="cards misfits">
           for misfit in @desk.misfits key misfit.card.asked.id {
-            <MisfitCard misfit={misfit} today={@today}/>
+            <MisfitCard misfit={misfit} today={@today} opened={edit @opened}/>
           }
         </ul>
       }
       <h2>"Waiting for you"</h2>
       if @desk.waiting.is_empty() { <p class="empty">"Nobody is waiting for an answer."</p> }
       <ul class="cards waiting">
-        for card in @desk.waiting key card.asked.id { <WaitingCard card={card} today={@today}/> }
+        for card in @desk.waiting key card.asked.id { <WaitingCard card={card} today={@today} opened={edit @opened}/> }
       </ul>
     </div>
     <div class="stack">
@@ -65,10 +78,37 @@ view DeskScreen() at "/desk" in Shell {
         <p class="empty">"What you accept shows up here, in the last slot before it's due."</p>
       }
       <ul class="cards coming">
-        for slot in @desk.coming key slot.own.id { <SlotChecklist slot={slot} today={@today}/> }
+        for slot in @desk.coming key slot.own.id { <SlotChecklist slot={slot} today={@today} opened={edit @opened}/> }
       </ul>
     </div>
   </div>
+  if @opened is some(opened) and @opened_card is some(card) {
+    <CardDialog purpose={opened.purpose} card={card} today={@today} on.close={@opened = none}/>
+  }
+}
+
+fn find_card(desk: Desk, id: Str?) -> Card? {
+  wanted = try id
+  accepted = desk.misfits.map(misfit => misfit.card) + desk.coming.flat_map(slot => slot.cards)
+  (desk.waiting + accepted).first_where(card => card.asked.id == wanted)
+}
+
+view CardDialog(purpose: Purpose, card: Card, today: Date, on.close) {
+  match purpose {
+    :noting => <NoteDialog card={card} on.close={on.close()}/>
+    :accepting => <AcceptDialog card={card} today={today} on.close={on.close()}/>
+    :declining => <DeclineDialog card={card} today={today} on.close={on.close()}/>
+    :adding_slot => {
+      due = card.asked.wish.day
+      <NewSlotDialog
+        day={if today < due { due.plus_days(-1) else today } else { today }}
+        to_fit={if card.asked.status is :accepted(effort) { effort } else { none }}
+        on.close={on.close()}
+      >
+        <Byline card={card} today={today}/>
+      </NewSlotDialog>
+    }
+  }
 }
 
 fn tally(desk: Desk) -> Text {
@@ -77,7 +117,7 @@ fn tally(desk: Desk) -> Text {
   "{desk.waiting.size} waiting, {planned} planned, {desk.misfits.size} won't fit."
 }
 
-view WaitingCard(card: Card, today: Date) {
+view WaitingCard(card: Card, today: Date, edit opened: Opened?) {
   <li class="sticky-note stack">
     <CardText card={card} today={today}/>
     if card.sent_back is some(earlier) {
@@ -91,13 +131,12 @@ view WaitingCard(card: Card, today: Date) {
         }
       </p>
     }
-    <div class="row"><Answers card={card} today={today}/></div>
+    <div class="row"><Answers card={card} opened={edit @opened}/></div>
   </li>
 }
 
-view MisfitCard(misfit: Misfit, today: Date) {
+view MisfitCard(misfit: Misfit, today: Date, edit opened: Opened?) {
   live card = misfit.card
-  var is_adding_slot = false
 
   :accepted(effort) = @card.asked.status else return
 
@@ -110,28 +149,18 @@ view MisfitCard(misfit: Misfit, today: Date) {
       if not @card.is_past_due {
         <button
           aria-label="Add a slot for {@card.asked.wish.title}"
-          on.click={@is_adding_slot = true}
+          on.click={@opened = Opened { id: @card.asked.id, purpose: :adding_slot }}
         >
           "Add a slot…"
         </button>
       }
       <DoneButton asked={@card.asked} class="ghost">"Done"</DoneButton>
-      <Answers card={@card} today={today}/>
+      <Answers card={@card} opened={edit @opened}/>
     </div>
-    if @is_adding_slot {
-      due = @card.asked.wish.day
-      <NewSlotDialog
-        day={if today < due { due.plus_days(-1) else today } else { today }}
-        to_fit={effort}
-        on.close={@is_adding_slot = false}
-      >
-        <Byline card={@card} today={today}/>
-      </NewSlotDialog>
-    }
   </li>
 }
 
-view SlotChecklist(slot: PlannedSlot, today: Date) {
+view SlotChecklist(slot: PlannedSlot, today: Date, edit opened: Opened?) {
   live free_time = slot.own.free_time
 
   <li class="card checklist place-{@free_time.place.name}">
@@ -156,7 +185,7 @@ view SlotChecklist(slot: PlannedSlot, today: Date) {
             <Icon name={icons.check}/>
           </DoneButton>
           <CardText card={card} today={today}/>
-          <Answers card={card} today={today}/>
+          <Answers card={card} opened={edit @opened}/>
         </li>
       }
     </ul>

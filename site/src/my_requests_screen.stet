@@ -14,6 +14,16 @@ view MyRequestsScreen() at "/requests" in Shell {
   live me = await Server.account.me()
   live mine = await Server.my_requests.list()
 
+  // A card starts over when it moves to the other list, so the screen holds its dialog.
+  var changing_id: Text? = none
+  live changing = (@mine.current + @mine.earlier).first_where(it => it.id == @changing_id)
+
+  task forget_unlisted_request {
+    run while @changing_id is not none and @changing is none
+
+    @changing_id = none
+  }
+
   <title>"My requests"</title>
   <header>
     <h1>"Hello, {@me.name}"</h1>
@@ -29,7 +39,7 @@ view MyRequestsScreen() at "/requests" in Shell {
       }
       <ul class="cards current">
         for request in @mine.current {
-          <RequestCard request={request} parent_name={@mine.parent_name} today={@mine.today}/>
+          <RequestCard request={request} parent_name={@mine.parent_name} today={@mine.today} on.revise={@changing_id = request.id}/>
         }
       </ul>
     </div>
@@ -42,17 +52,24 @@ view MyRequestsScreen() at "/requests" in Shell {
         <h2>"Earlier"</h2>
         <ul class="cards earlier">
           for request in @mine.earlier {
-            <RequestCard request={request} parent_name={@mine.parent_name} today={@mine.today}/>
+            <RequestCard request={request} parent_name={@mine.parent_name} today={@mine.today} on.revise={@changing_id = request.id}/>
           }
         </ul>
       </div>
     }
   </div>
+  if @changing is some(request) {
+    <WishDialog
+      request={request}
+      parent_name={@mine.parent_name}
+      today={@mine.today}
+      on.close={@changing_id = none}
+    />
+  }
 }
 
-view RequestCard(request: MyRequest, parent_name: Str, today: Date) {
+view RequestCard(request: MyRequest, parent_name: Str, today: Date, on.revise) {
   live wish = request.wish
-  var is_changing = false
 
   <li class="card request">
     <hgroup>
@@ -69,7 +86,7 @@ view RequestCard(request: MyRequest, parent_name: Str, today: Date) {
         <button
           class="ghost small"
           aria-label="Change {@wish.title}"
-          on.click={@is_changing = true}
+          on.click={on.revise()}
         >
           <Icon name={icons.pencil}/>
           if request.progress is :declined(_) { "Change and ask again" } else { "Change" }
@@ -78,14 +95,6 @@ view RequestCard(request: MyRequest, parent_name: Str, today: Date) {
           <WithdrawButton own={OwnWish { id: request.id, wish: @wish }}/>
         }
       </div>
-    }
-    if @is_changing {
-      <WishDialog
-        request={request}
-        parent_name={parent_name}
-        today={today}
-        on.close={@is_changing = false}
-      />
     }
   </li>
 }

@@ -6,8 +6,6 @@ import widgets/menus
 import widgets/toasts
 import ../../src/deciding { Asked }
 import ../../src/overview { Card }
-import ./decision_dialogs { AcceptDialog, DeclineDialog }
-import ./note_dialog { NoteDialog }
 import ./words
 
 pub view Byline(card: Card, today: Date) {
@@ -61,38 +59,36 @@ pub view DoneButton(asked: Asked, children: view(), ...button) {
   </button>
 }
 
-type Opened = nothing | accepting | declining | noting
+pub type Purpose = accepting | declining | noting | adding_slot
+
+// Which dialog is open, and for which request.
+pub data Opened { id: Text, purpose: Purpose }
 
 // A waiting request has its answers as buttons. Once it's accepted, they move into a menu.
-pub view Answers(card: Card, today: Date) {
+pub view Answers(card: Card, edit opened: Opened?) {
   live title = card.asked.wish.title
-  var opened = Opened.nothing
+
+  fn open(purpose: Purpose) { @opened = Opened { id: card.asked.id, purpose } }
 
   if card.asked.status is :waiting {
     if not card.is_past_due {
-      <button class="primary" aria-label="Accept {@title}" on.click={@opened = :accepting}>
+      <button class="primary" aria-label="Accept {@title}" on.click={open(:accepting)}>
         "Accept…"
       </button>
     }
-    <button aria-label="Decline {@title}" on.click={@opened = :declining}>"Decline…"</button>
+    <button aria-label="Decline {@title}" on.click={open(:declining)}>"Decline…"</button>
     <DoneButton asked={card.asked} class="ghost">"Done"</DoneButton>
   }
   <menus.Menu class="ghost icon end" aria-label="More for {@title}">
     view label() { <Icon name={icons.ellipsis}/> }
-    <menus.MenuItem on.click={@opened = :noting}>"Private note"</menus.MenuItem>
+    <menus.MenuItem on.click={open(:noting)}>"Private note"</menus.MenuItem>
     if card.asked.status is not :waiting {
       if not card.is_past_due {
-        <menus.MenuItem on.click={@opened = :accepting}>
+        <menus.MenuItem on.click={open(:accepting)}>
           "Change the place or length"
         </menus.MenuItem>
       }
-      <menus.MenuItem on.click={@opened = :declining}>"Decline after all"</menus.MenuItem>
+      <menus.MenuItem on.click={open(:declining)}>"Decline after all"</menus.MenuItem>
     }
   </menus.Menu>
-  match @opened {
-    :nothing => {}
-    :noting => <NoteDialog card={card} on.close={@opened = :nothing}/>
-    :accepting => <AcceptDialog card={card} today={today} on.close={@opened = :nothing}/>
-    :declining => <DeclineDialog card={card} today={today} on.close={@opened = :nothing}/>
-  }
 }

@@ -18,6 +18,16 @@ view WeekScreen(day: Date? = none) at "/week" in Shell {
   live sunday = @week.monday.plus_days(6) else @week.monday
   var adding_on: Date? = none
 
+  // A tile starts over when it moves to another day, so the screen holds its dialog.
+  var changing_id: Text? = none
+  live changing = @week.slots.first_where(slot => slot.own.id == @changing_id)
+
+  task forget_unlisted_slot {
+    run while @changing_id is not none and @changing is none
+
+    @changing_id = none
+  }
+
   <title>"Your week"</title>
   <header>
     <hgroup>
@@ -53,7 +63,7 @@ view WeekScreen(day: Date? = none) at "/week" in Shell {
   </ul>
   <ol class="days">
     for date in @week.monday.through(@sunday) key date {
-      <Day date={date} week={@week} on.add={@adding_on = date}/>
+      <Day date={date} week={@week} on.add={@adding_on = date} on.open={@changing_id = value}/>
     }
   </ol>
   if not @week.deadlines.is_empty() {
@@ -64,6 +74,9 @@ view WeekScreen(day: Date? = none) at "/week" in Shell {
     <DeadlineChart week={@week} days={@week.monday.through(@sunday)}/>
   }
   if @adding_on is some(date) { <NewSlotDialog day={date} on.close={@adding_on = none}/> }
+  if @changing is some(slot) {
+    <SlotDialog own={slot.own} request_count={slot.cards.size} on.close={@changing_id = none}/>
+  }
 }
 
 fn week_name(week: Week) -> Text {
@@ -115,13 +128,13 @@ fn minutes_of(card: Card) -> Int {
   if card.asked.status is :accepted(effort) { effort.minutes } else { 0 }
 }
 
-view Day(date: Date, week: Week, on.add) {
+view Day(date: Date, week: Week, on.add, on.open: Text) {
   live slots = week.slots.filter(slot => slot.own.free_time.day == date)
 
   <li class="day" class.past={date < week.today} aria-current={if date == week.today { "date" }}>
     <h2>{locale.date(date, :short_weekday)} " " <span>{date.day}</span></h2>
     <div class="day-slots">
-      for slot in @slots key slot.own.id { <SlotTile slot={slot}/> }
+      for slot in @slots key slot.own.id { <SlotTile slot={slot} on.open={on.open(slot.own.id)}/> }
       if week.today <= date {
         <button
           class="ghost add"
@@ -135,17 +148,16 @@ view Day(date: Date, week: Week, on.add) {
   </li>
 }
 
-view SlotTile(slot: PlannedSlot) {
+view SlotTile(slot: PlannedSlot, on.open) {
   live free_time = slot.own.free_time
   live starts = locale.time(@free_time.time)
-  var is_changing = false
 
   <div class="slot place-{@free_time.place.name}" class.over={slot.phase is :over}>
     <button
       class="plain"
       aria-label="Change the slot on {locale.date(@free_time.day, :weekday)} at {@starts}"
       disabled={slot.phase is :over}
-      on.click={@is_changing = true}
+      on.click={on.open()}
     >
       <strong>{@starts}</strong>
       <PlaceIcon place={@free_time.place}/>
@@ -175,7 +187,4 @@ view SlotTile(slot: PlannedSlot) {
       <small>{words.spare(slot.minutes_spare)}</small>
     }
   </div>
-  if @is_changing {
-    <SlotDialog own={slot.own} request_count={slot.cards.size} on.close={@is_changing = false}/>
-  }
 }
