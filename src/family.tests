@@ -1,13 +1,18 @@
-import calls { Edit }
+import calls { Edit, Seen }
 import test_tabs { css, open_blank_tab, open_tab }
 import time { Date }
-import server/scenarios { TestClient, anonymous, as_user }
+import server/scenarios { TestClient, anonymous, as_user, stored_rows }
+import ../share/effort { Effort }
 import ./account { join_by_form, joined }
-import ./asking { Wish, ask, clock_time, wish }
+import ./asking { OwnWish, Wish, ask, clock_time, wish }
+import ./deciding { Asked, as_waiting }
+import ./desk
+import ./history
 import ./my_requests
 import ./main { play }
+import ./notes
 import ./reset
-import ./slots { FreeTime, free_time }
+import ./slots { FreeTime, add_slot, free_time }
 import ./week
 
 // Adds a child, whose username is their name, and signs them in.
@@ -59,6 +64,46 @@ test "a new password signs a child out, and removing them ends their account"
     tab.click("Remove")
     expect tab.is_visible("Add your first child. They don't need an email address.")
     expect anonymous().send(Server.account.sign_in("maya", "another-password")) fails _
+  })
+}
+
+// Gives the child a waiting request, a declined one, a withdrawn one, and one that's done.
+fn give_history(parent: TestClient, child: TestClient, name: Str) {
+  (pony, pen, form) = (wish("{name}'s pony", 5), wish("{name}'s pen", 5), wish("{name}'s form", 5))
+  ids = [pony, pen, form].map(it => child.send(Server.asking.post(it)))
+  _ = ask(child, "{name}'s glue", 5)
+  parent.send(Server.deciding.decline(as_waiting(ids[0], pony), "No, {name}."))
+  child.send(Server.asking.withdraw(Seen.of(OwnWish { id: ids[1], wish: pen })))
+  _ = parent.send(Server.notes.write(ids[2], Edit.of("", "In {name}'s bag.")))
+
+  // It's ticked off while it's under way, so the tick is saved too.
+  effort = Effort { place: :home, minutes: 5 }
+  parent.send(Server.deciding.accept(as_waiting(ids[2], form), effort))
+  parent.send(Server.deciding.finish(Seen.of(Asked {
+    id: ids[2],
+    wish: form,
+    status: :accepted(effort),
+  })))
+}
+
+test "removing a child deletes all that's theirs, and nothing of a sibling's" with scenarios {
+  play(() => {
+    mom = joined("Mom")
+    _ = add_slot(mom, 1, "09:00", 60)
+    for name in ["Maya", "Leo"] { give_history(mom, child_of(mom, name), name) }
+    expect stored_rows("ticks").size == 1
+    mom.send(Server.family.remove_child(id_of(mom, "Leo")))
+
+    expect mom.send(Server.desk.get()).waiting.map(card => card.asked.wish.title) == ["Maya's glue"]
+    closed = mom.send(Server.history.get()).latest
+    expect closed.map(it => "{it.title}|{it.outcome.name}|{it.reply}|{it.note}") == [
+      "Maya's form|done||In Maya's bag.",
+      "Maya's pen|withdrawn||",
+      "Maya's pony|declined|No, Maya.|",
+    ]
+
+    expect ["people", "requests", "notes", "ticks"].map(name => stored_rows(name).size)
+      == [2, 4, 1, 0]
   })
 }
 
