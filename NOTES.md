@@ -17,6 +17,7 @@ Requests:
 - An accepted request has a place and a length, and a declined one has a reply.
 - Moving a deadline sends the request back for acceptance, and so does changing its words.
 - Only its child withdraws a request, and that's final. Only the parent reopens one that's done.
+- A request is deleted only when its own child is removed. Until then, closed ones are kept for ever.
 
 The plan:
 - A request is placed only in a slot of the right kind that ends before its deadline. One that ends exactly then is too late.

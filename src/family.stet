@@ -92,8 +92,9 @@ export mutation remove_child(user: User, edit db: State, edit tx: Tx, id: Text) 
       other.0 == user.id or db.requests.row(other) == (old db).requests.row(other)
     }
 
-    db.requests.remove((user.id, key.1))
-    db.notes.remove((user.id, key.1))
+    if key.0 != user.id { panic("a child's requests are filed under their own family") }
+    db.requests.remove(key)
+    db.notes.remove(key)
   }
 
   planning.replan(edit db, user.id, under_way, tx.now)

@@ -82,6 +82,15 @@ pub State is saved_state.Stored {
       tx.keeps_rule("a child writes their own requests, and their parent decides them", in_own_role)
     proved require kept_roles
 
+    goes_with_its_child = requests.all_changes(before.requests, (_, was, now) => {
+      (some(deleted), none) = (was, now) else return true
+      before.people.has(deleted.owner) and not people.has(deleted.owner)
+    })
+
+    kept_requests =
+      tx.keeps_rule("a request is deleted only when its own child is removed", goes_with_its_child)
+    proved require kept_requests
+
     is_sent_back = requests.all_changes(before.requests, (_, was, now) => {
       (some(earlier), some(stored)) = (was, now) else return true
       request = stored.read(read_as(stored.owner)) else return false

@@ -79,6 +79,27 @@ test "a child writes only their own requests, in their own family" {
   expect not is_allowed("leo", db => db.requests.remove(("mom", "glue")))
 }
 
+test "a request is deleted only when its own child is removed, whatever has become of it" {
+  var before = sample_state()
+  put_request(
+    edit before,
+    "glue",
+    "maya",
+    each(:waiting, errand, :declined("No."), :done(none), :withdrawn),
+  )
+  var after = copy before
+  after.requests.remove(("mom", "glue"))
+  removed = each("nobody", "leo", "maya")
+  after.people.remove(removed)
+  replan(before, edit after, hour(0))
+  broken = broken_rule(before, after, "mom", hour(0))
+  if removed == "maya" {
+    expect broken is none
+  } else {
+    expect broken == "a request is deleted only when its own child is removed"
+  }
+}
+
 test "only the parent decides a request, and they don't rewrite it" {
   decision: Status =
     each(:declined("No."), :done(none), :accepted(Effort { place: :home, minutes: 5 }))
