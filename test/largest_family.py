@@ -3,7 +3,8 @@
 
 The plan is made again inside each change, and other families wait for that. So this checks that the
 largest plan is both right and quick, with half of its requests left out, which is the slow case.
-It then gives them uneven lengths, so that the planner has to move many of them about.
+It then gives them uneven lengths, so that the planner has to move many of them about, and last it
+times a tick and its Undo in the longest slot.
 """
 import datetime
 import http.cookiejar
@@ -82,6 +83,7 @@ def check_largest_family(parent):
     assert [len(slot["cards"]) for slot in desk["coming"]] == [2] * 60
     assert len(desk["misfits"]) == 80
     check_uneven_lengths(parent, cards_on(desk))
+    check_undo(parent)
 
 
 def cards_on(desk):
@@ -101,6 +103,22 @@ def check_uneven_lengths(parent, cards):
         held = [length_of[card["asked"]["id"]] for card in slot["cards"]]
         assert 0 <= 50 - sum(held) == slot["minutes_spare"] < shortest
         shortest = min(shortest, *held)
+
+
+def check_undo(parent):
+    own = parent.call("desk/get")["coming"][0]["own"]
+    now = datetime.datetime.now(datetime.timezone.utc)
+    begun = {**own["free_time"], "day": str(now.date()), "time": now.strftime("%H:%M"), "minutes": 720}
+    parent.call("slots/change", id=own["id"], typed={"was": own["free_time"], "now": begun})
+    held = parent.call("desk/get")["coming"][0]["cards"]
+
+    began = time.monotonic()
+    parent.call("deciding/finish", seen=held[0]["asked"])
+    parent.call("deciding/reopen", id=held[0]["asked"]["id"])
+    took = time.monotonic() - began
+    print(f"A tick and its Undo took {took * 1000:.0f} ms, in a slot of {len(held)}.")
+    assert took < 6
+    assert parent.call("desk/get")["coming"][0]["cards"] == held
 
 
 def wait_for_server():
