@@ -25,21 +25,21 @@ The plan:
 - A request is never in one slot while a later one has room for it, unless its own has begun.
 - No change promises time that has already gone. Only the clock can leave a slot with more work than it has minutes left. The one exception is undoing a tick, which may leave its slot as far behind as it would have been without the tick, and no further.
 - Undoing a tick, with nothing changed in between, never costs a request its place in a slot that's still going, and never overfills the slot.
-- A request never loses its place to one that's due later, except that what's in a slot stays there once the slot has begun.
+- A request never loses its place to one that's due later, except that what's in a slot stays there once the slot has begun, and comes back if its tick is undone.
 - In a tie, whoever asked first goes first. A request's turn dates from when its child posted it or last changed it, in its words or its deadline. Nothing else alters its turn.
 - Every accepted request is either in one slot or shown to the parent as not fitting.
 
 ## Other rules
 - Requests take turns by deadline, and each takes the *last* slot that has room. The parent can always tick one off sooner.
 - A slot that has begun only offers the minutes that are left of it, counting the one that the clock shows. It keeps its work, unless a change to the slot or a request means that the work no longer fits there, or would run further past its end. A slot that's moved to the present is filled afresh.
-- Releases before this rule on ties didn't record when a child changed a request. One that was last changed under them takes its turn from when it was posted.
+- A request that an earlier release saved, with no record of when its child changed it, takes its turn from when it was posted, until they next change it.
 - Requests are moved between the slots that suit them to make room for another, but not if later requests would then hold a slot that an earlier one was turned away from. None is split between slots.
 - The plan is made again after every change, so a child's time can move either way, but never past their deadline.
 - A child is told when their slot ends, and nothing else about it.
 - If a slot ends before its request is ticked off, the request moves to another. If none has room, both people are told that its time has gone by.
 - For Undo, renaming a slot counts as a change, and so does a change that's taken back. Saving something unchanged doesn't, and nor do notes, the time zone or requests that aren't accepted.
 - The parent may accept a request that won't fit yet, but not one whose deadline has passed.
-- The parent may tick off a request without accepting it, and may reopen one that's done or declined.
+- The parent may tick off a request without accepting it, and may reopen one that's done or declined, unless its child has 25 open by then.
 - Only a child posts a request or moves its deadline. They can change a declined one to ask again. One that's done or withdrawn can't be changed.
 - A deadline has to be in the future. A new slot can't be over already, or overlap another. Both have to be within a year.
 - A length is 1 to 720 minutes. A family has at most 8 children and 60 slots coming up, and a child at most 25 open requests.
