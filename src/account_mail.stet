@@ -45,7 +45,12 @@ fn send_code(mailer: Mailer, address: smtp.Address, code: Str) {
 pub fn send_links<D: members.Database>(database: D) {
   (mailer, site_url) = read_settings() catch e {
     // As Text, this would be put in quotation marks.
-    effect: LogLine = if is_off() { "parents join without a code, and can't" } else { "nobody can join or" }
+    effect: LogLine = if is_off() {
+      "parents join without a code, and can't"
+    } else {
+      "nobody can join or"
+    }
+
     logging.warn("{effect} reset a password, since mail can't be sent: {e}")
     return
   }

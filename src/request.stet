@@ -25,7 +25,7 @@ pub type Status = waiting | accepted(Effort) | declined(Reply) | done(Effort?) |
 // What the parent had answered before the child changed the request. With no Effort, it was a no.
 pub data EarlierAnswer { deadline: Moment, effort: Effort? }
 
-// `revised_at` is when its child last changed the Need, and `changed_at` when anyone changed anything.
+// `revised_at` is when its child last changed the Need, and `changed_at` is any change's time.
 pub data Request {
   need: Need,
   posted_at: Moment,
@@ -41,7 +41,11 @@ pub Request is store.Row { posted_at as "asked_at" }
 pub type Key = (Text, Text)
 
 // `open` goes by family and then by child, and `posted` by child and then by time.
-pub data RequestIndexes { open: store.Index<(Text, Text)>, child: store.Index<Text>, posted: store.Index<(Text, Moment)> }
+pub data RequestIndexes {
+  open: store.Index<(Text, Text)>,
+  child: store.Index<Text>,
+  posted: store.Index<(Text, Moment)>,
+}
 
 pub RequestIndexes is store.Indexes<Key, Private<Request>> {
   fn add_keys(edit self, key: Key, stored: Private<Request>) {

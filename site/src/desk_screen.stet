@@ -69,7 +69,9 @@ view DeskScreen() at "/desk" in Shell {
       <h2>"Waiting for you"</h2>
       if @desk.waiting.is_empty() { <p class="empty">"Nobody is waiting for an answer."</p> }
       <ul class="cards waiting">
-        for card in @desk.waiting key card.asked.id { <WaitingCard card={card} today={@today} opened={edit @opened}/> }
+        for card in @desk.waiting key card.asked.id {
+          <WaitingCard card={card} today={@today} opened={edit @opened}/>
+        }
       </ul>
     </div>
     <div class="stack">
@@ -78,7 +80,9 @@ view DeskScreen() at "/desk" in Shell {
         <p class="empty">"What you accept shows up here, in the last slot before it's due."</p>
       }
       <ul class="cards coming">
-        for slot in @desk.coming key slot.own.id { <SlotChecklist slot={slot} today={@today} opened={edit @opened}/> }
+        for slot in @desk.coming key slot.own.id {
+          <SlotChecklist slot={slot} today={@today} opened={edit @opened}/>
+        }
       </ul>
     </div>
   </div>

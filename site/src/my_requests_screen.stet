@@ -39,7 +39,12 @@ view MyRequestsScreen() at "/requests" in Shell {
       }
       <ul class="cards current">
         for request in @mine.current {
-          <RequestCard request={request} parent_name={@mine.parent_name} today={@mine.today} on.revise={@changing_id = request.id}/>
+          <RequestCard
+            request={request}
+            parent_name={@mine.parent_name}
+            today={@mine.today}
+            on.revise={@changing_id = request.id}
+          />
         }
       </ul>
     </div>
@@ -52,7 +57,12 @@ view MyRequestsScreen() at "/requests" in Shell {
         <h2>"Earlier"</h2>
         <ul class="cards earlier">
           for request in @mine.earlier {
-            <RequestCard request={request} parent_name={@mine.parent_name} today={@mine.today} on.revise={@changing_id = request.id}/>
+            <RequestCard
+              request={request}
+              parent_name={@mine.parent_name}
+              today={@mine.today}
+              on.revise={@changing_id = request.id}
+            />
           }
         </ul>
       </div>
@@ -83,11 +93,7 @@ view RequestCard(request: MyRequest, parent_name: Str, today: Date, on.revise) {
     <ProgressLine request={request} parent_name={parent_name} today={today}/>
     if request.progress is not :done | :withdrawn {
       <div class="row actions">
-        <button
-          class="ghost small"
-          aria-label="Change {@wish.title}"
-          on.click={on.revise()}
-        >
+        <button class="ghost small" aria-label="Change {@wish.title}" on.click={on.revise()}>
           <Icon name={icons.pencil}/>
           if request.progress is :declined(_) { "Change and ask again" } else { "Change" }
         </button>

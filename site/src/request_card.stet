@@ -84,9 +84,7 @@ pub view Answers(card: Card, edit opened: Opened?) {
     <menus.MenuItem on.click={open(:noting)}>"Private note"</menus.MenuItem>
     if card.asked.status is not :waiting {
       if not card.is_past_due {
-        <menus.MenuItem on.click={open(:accepting)}>
-          "Change the place or length"
-        </menus.MenuItem>
+        <menus.MenuItem on.click={open(:accepting)}>"Change the place or length"</menus.MenuItem>
       }
       <menus.MenuItem on.click={open(:declining)}>"Decline after all"</menus.MenuItem>
     }
