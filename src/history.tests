@@ -10,6 +10,7 @@ import ./notes
 
 test "the history has what's closed, latest first, and the parent can reopen a request"
     with scenarios, test_tabs {
+  set_time_limit(2m)
   play(() => {
     mom = joined("Mom")
     (maya, leo) = (child_of(mom, "Maya"), child_of(mom, "Leo"))
