@@ -1,8 +1,8 @@
 # Notes
 
 ## Open questions
-- **Should Undo reach back past a second tick?** Ticking off another accepted request changes the accepted requests, so only the latest tick gets its place back, even if the later one is undone first. Reaching further would mean saving a plan for each tick.
-- **Should Undo cover a tick that's made before its slot begins, and undone after?** We take "a slot that's still going" to mean one that had begun at the tick, so such a request is planned as new, in the minutes that are left.
+- **Should a step that's under way keep its slot when another is put ahead of it,** by unticking that one or by changing the steps? No step may stay ahead of an earlier one, so we plan both as new, even if the slot has room for both. Undo is the exception, under its usual rules.
+- **Do the desk's totals count steps too?** We take it that they do, so a request in two steps is "2 planned". "Waiting" and "won't fit" count requests.
 
 ## Rules that must always hold
 Who may do what:
@@ -10,39 +10,48 @@ Who may do what:
 - A child asks for things, and sees, changes and withdraws only their own requests.
 - Children can't see each other's requests.
 - Children can't see the parent's notes, or the parent's slots.
+- Children can't see steps, waits or ticks, even of their own requests, and can't change them.
 - Nobody sees or changes anything in another family.
 - Only the parent accepts, declines or finishes a request, and the parent never rewrites what a child asked for.
 
 Requests:
-- An accepted request has a place and a length, and a declined one has a reply.
+- An accepted request has one to four steps, of which at least one is unticked. A declined one has a reply, and no steps.
+- Steps are ticked in order, and only the latest is unticked. A ticked step can't be changed.
 - Moving a deadline sends the request back for acceptance, and so does changing its words.
 - Only its child withdraws a request, and that's final. Only the parent reopens one that's done.
 - A request is deleted only when its own child is removed. Until then, closed ones are kept for ever.
 
 The plan:
-- A request is placed only in a slot of the right kind that ends before its deadline. One that ends exactly then is too late.
+- A step is placed whole, and only in a slot of the right kind that ends before its request's deadline. One that ends exactly then is too late.
+- No step is planned ahead of an earlier one, or before that one's wait is over. With no wait, it's in the same slot or a later one. A wait runs from the end of its step's slot, or from its tick, and the next step's slot can't start until it's over.
+- A request is ready when its last step's slot ends, plus that step's wait. A child is given a time only when every unticked step has a slot, and that time is before their deadline.
+- Either all of a request's unticked steps are placed, or none is, apart from those that are under way.
 - No slot is overfilled, and none overlaps another of its family's, even one that's over.
-- A request is never in one slot while a later one has room for it, unless its own has begun.
+- A step is never in one slot while it could move, alone, to a later one with room, unless its own has begun.
 - No change promises time that has already gone. Only the clock can leave a slot with more work than it has minutes left. The one exception is undoing a tick, which may leave its slot as far behind as it would have been without the tick, and no further.
-- Undoing a tick, with nothing changed in between, never costs a request its place in a slot that's still going, and never overfills the slot.
+- Undoing a tick, with nothing changed in between, never costs a step its place in a slot that's still going, and never overfills the slot. Only the latest tick gets its place back, and only if its slot had begun.
 - A request never loses its place to one that's due later, except that what's in a slot stays there once the slot has begun, and comes back if its tick is undone.
 - In a tie, whoever asked first goes first. A request's turn dates from when its child posted it or last changed it, in its words or its deadline. Nothing else alters its turn.
-- Every accepted request is either in one slot or shown to the parent as not fitting.
+- Every accepted request either has each unticked step in one slot, or is shown to the parent as not fitting.
 
 ## Other rules
-- Requests take turns by deadline, and each takes the *last* slot that has room. The parent can always tick one off sooner.
+- Requests take turns by deadline, each as a whole. Working back from its last step, each step takes the *last* slot that has room. The parent can always tick one off sooner, even during a wait.
+- "Won't fit" names the first step that finds no slot, working back from the last. Requests that are due later don't count against it, so it's the step that another slot would help.
+- A step that's under way stays even if those after it no longer fit, and its request is then under "Won't fit" too. It's still the same step when it's changed, or when others are added or removed.
 - A slot that has begun only offers the minutes that are left of it, counting the one that the clock shows. It keeps its work, unless a change to the slot or a request means that the work no longer fits there, or would run further past its end. A slot that's moved to the present is filled afresh.
 - A request that an earlier release saved, with no record of when its child changed it, takes its turn from when it was posted, until they next change it.
-- Requests are moved between the slots that suit them to make room for another, but not if later requests would then hold a slot that an earlier one was turned away from. None is split between slots.
+- Steps are moved between the slots that suit them to make room for another request, but not if later requests would then hold slots that an earlier one was turned away from.
 - The plan is made again after every change, so a child's time can move either way, but never past their deadline.
-- A child is told when their slot ends, and nothing else about it.
-- If a slot ends before its request is ticked off, the request moves to another. If none has room, both people are told that its time has gone by.
-- For Undo, renaming a slot counts as a change, and so does a change that's taken back. Saving something unchanged doesn't, and nor do notes, the time zone or requests that aren't accepted.
+- A child is told when their request will be ready, and nothing else about its slots.
+- If a slot ends before its step is ticked, that step and those after it are planned as new. If they don't fit, both people are told that its time has gone by, until they do fit, or each step that was in that slot is ticked or removed.
+- For Undo, renaming a slot or a step counts as a change, and so does a change that's taken back. Saving something unchanged doesn't, and nor do notes, the time zone or requests that aren't accepted.
 - The parent may accept a request that won't fit yet, but not one whose deadline has passed.
 - The parent may tick off a request without accepting it, and may reopen one that's done or declined, unless its child has 25 open by then.
+- Ticking the last step makes a request done at once, whatever its wait. Reopening brings back just the steps that were unticked when it was marked as done.
+- A request that's sent back keeps its steps and their ticks, even if it's then marked as done and reopened. The parent may untick a step meanwhile, but has to accept it again to tick one.
 - Only a child posts a request or moves its deadline. They can change a declined one to ask again. One that's done or withdrawn can't be changed.
 - A deadline has to be in the future. A new slot can't be over already, or overlap another. Both have to be within a year.
-- A length is 1 to 720 minutes. A family has at most 8 children and 60 slots coming up, and a child at most 25 open requests.
+- A length is 1 to 720 minutes, a wait 0 to 72 whole hours of elapsed time, and a step's name up to 40 characters. Ticked steps count toward the limit of four. A family has at most 8 children and 60 slots coming up, and a child at most 25 open requests.
 - A child can post 100 requests in any 24 hours. Only their own new requests count, whatever became of them, and each stops counting once it's 24 hours old. Changing and withdrawing aren't limited.
 - Weeks run from Monday to Sunday. Copying the week before keeps its clock times, and skips any slot that would clash or be over.
 - Everyone reads and types times in the family's time zone, which starts as that of the parent's device. Changing it moves no deadline or slot, so their clock times may read differently.
