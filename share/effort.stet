@@ -7,4 +7,6 @@ pub table Place | label: Str {
 
 pub type Minutes = Int where 1 <= it <= 720, "Enter from 1 to 720 minutes."
 
+pub type Hours = Int where 0 <= it <= 72, "Enter from 0 to 72 whole hours."
+
 pub data Effort { place: Place, minutes: Minutes }

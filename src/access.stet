@@ -4,8 +4,9 @@ import calls
 import time { Date }
 import server/backend { User }
 import server/private_rows { Private }
-import ./agenda { Job, Opening }
+import ./agenda { Opening }
 import ./family_clock { FamilyClock }
+import ./job { Job }
 import ./person { Child, Name }
 import ./private { inside }
 import ./request { Key, Note, Request }

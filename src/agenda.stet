@@ -1,9 +1,9 @@
 // One free slot, and the work that's been put in it. The planner can only reach a slot through this
 // type, so however it chooses, it can't break these claims.
 import ../share/effort { Minutes, Place }
+import ./job { Job }
 
-// All that the planner knows of an accepted request, and of a slot. Neither has anyone's words.
-pub data Job { id: Text, place: Place, minutes: Minutes, deadline: Moment, asked_at: Moment }
+// All that the planner knows of a slot. It has nobody's words.
 pub data Opening { id: Text, place: Place, minutes: Minutes, starts: Moment, ends: Moment }
 
 // `under_way` has those of the jobs that were already here when the slot began.
@@ -12,8 +12,16 @@ pub type Agenda {
   pub readonly jobs: List<Job> = [],
   pub readonly under_way: List<Job> = [],
 }
-  // A request is placed only in a slot of the right kind that ends before its deadline.
+  // A step is placed only in a slot of the right kind that ends before its deadline.
   claim every job in @jobs { job.place == @opening.place and @opening.ends < job.deadline }
+  // The wait after the last step is over before the deadline too.
+  claim every job in @jobs {
+    not job.is_last or job.deadline - @opening.ends > 1h * job.wait_hours
+  }
+  // The slot doesn't start until the waits after the ticked steps are over.
+  claim every job in @jobs {
+    if job.not_before is some(moment) { moment <= @opening.starts }
+  }
   // No slot is overfilled.
   claim @jobs.sum(job => job.minutes) <= @opening.minutes
   // Work that's under way is never taken out.
@@ -21,7 +29,18 @@ pub type Agenda {
 
 pub fn Agenda.new(take opening: Opening) -> Agenda { Agenda { opening } }
 
-pub fn Opening.suits(self, job: Job) -> Bool { job.place == @place and @ends < job.deadline }
+pub fn Opening.suits(self, job: Job) -> Bool {
+  claim result == is_suitable(self, job)
+
+  job.place == @place
+    and job.deadline - @ends > (if job.is_last { job.wait() } else { 0s })
+    and (job.not_before else @starts) <= @starts
+}
+
+// Whether a later step may be in this slot, if `step` is in `its_slot`.
+pub fn Opening.may_follow(self, step: Job, its_slot: Opening) -> Bool {
+  if step.wait_hours == 0 { its_slot.ends <= @ends } else { @starts - its_slot.ends >= step.wait() }
+}
 
 pub fn Opening.has_begun(self, now: Moment) -> Bool { @starts <= now }
 
@@ -38,7 +57,7 @@ pub fn Opening.minutes_left(self, now: Moment) -> Int {
   if @ends <= now { 0 } else { (@ends - now).ms().ceil_div(60_000).clamp(0, @minutes) }
 }
 
-pub fn Agenda.has(self, job_id: Str) -> Bool { @jobs.any(job => job.id == job_id) }
+pub fn Agenda.has(self, request_id: Str) -> Bool { @jobs.any(job => job.request_id == request_id) }
 
 pub fn Agenda.minutes_used(self) -> Int { @jobs.sum(job => job.minutes) }
 
@@ -55,12 +74,11 @@ pub fn Agenda.has_room_for(self, job: Job, now: Moment) -> Bool {
   // Nobody is promised a time that has already gone.
   claim if result { now < @opening.ends }
 
-  // Nothing is turned away unless the slot is of the wrong kind, ends too late or is too short, or
+  // Nothing is turned away unless the slot is of the wrong kind, at the wrong time or too short, or
   // the last minute of its work would only start once it had ended.
   spec minutes = @jobs.sum(other => other.minutes) + job.minutes
   claim result
-    == (job.place == @opening.place
-      and @opening.ends < job.deadline
+    == (is_suitable(@opening, job)
       and minutes <= @opening.minutes
       and (minutes - 1) * 60_000 < (@opening.ends - now).ms())
 
@@ -90,4 +108,13 @@ pub fn Agenda.remove(edit self, at: Int) -> Job {
   proved require not @under_way.has(@jobs[at])
 
   @jobs.remove(at)
+}
+
+// ## For the claims
+
+pub spec fn is_suitable(opening: Opening, job: Job) -> Bool {
+  job.place == opening.place
+    and opening.ends < job.deadline
+    and (not job.is_last or job.deadline - opening.ends > 1h * job.wait_hours)
+    and if job.not_before is some(moment) { moment <= opening.starts }
 }

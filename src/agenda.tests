@@ -6,7 +6,7 @@ const starts = Moment.epoch() + 1h
 fn longest_taken(since_start: Duration) -> Minutes? {
   agenda = Agenda(Opening { id: "slot", place: :home, minutes: 30, starts, ends: starts + 30m })
   for minutes in reverse 1..=31 {
-    job = Job { id: "job", place: :home, minutes, deadline: starts + 24h, asked_at: Moment.epoch() }
+    job = Job { request_id: "job", place: :home, minutes, deadline: starts + 24h, asked_at: starts }
     if agenda.has_room_for(job, starts + since_start) { return minutes }
   }
 

@@ -26,8 +26,8 @@ export query get(user: User, db: State, now: Now) -> Desk {
   overview = Overview(db, parent, now)
   plan = planning.saved_plan(db, parent.id)
   misfits = overview.cards.filter_map(card => {
-    job = try overview.schedule.left_out.first_where(it => it.id == card.asked.id)
-    is_missed = plan.standing(job.id, now) is :missed
+    job = (try overview.schedule.left_out.first_where(it => it.id() == card.asked.id)).first()
+    is_missed = plan.standing(job.request_id, now) is :missed
     some(Misfit { card, obstacle: obstacle.find(job, overview.schedule.agendas, is_missed, now) })
   })
 
@@ -54,17 +54,18 @@ export query outlook(user: User, db: State, now: Now, id: Text, effort: Effort) 
   request.status = :accepted(effort)
   job = request.as_job(id) else never
 
-  jobs = access.jobs(db, parent.id).filter(other => other.id != id) + [job]
+  jobs = access.jobs(db, parent.id).filter(other => other.request_id != id) + [job]
   under_way = planning.work_under_way(db, parent.id, now)
   trial = planning.schedule(db, parent.id, jobs, under_way, now)
   plan = planning.saved_plan(db, parent.id)
-  pushed_out =
-    trial.left_out.filter(other => other.id != id and plan.standing(other.id, now) is :booked(_))
+  pushed_out = trial.left_out.filter(
+    other => other.id() != id and plan.standing(other.id(), now) is :booked(_)
+  )
   Outlook {
     verdict: match trial.agendas.first_where(agenda => agenda.has(id)) {
       some(agenda) => :fits(access.clock(db, parent.id, now).local(agenda.opening.starts))
       none => :left_out(obstacle.find(job, trial.agendas, false, now))
     },
-    pushed_out: pushed_out.map(other => Text(parent.request(db, other.id).request.need.title)),
+    pushed_out: pushed_out.map(other => Text(parent.request(db, other.id()).request.need.title)),
   }
 }

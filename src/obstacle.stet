@@ -1,5 +1,6 @@
 // Why a request doesn't fit, so that the parent knows what would help.
-import ./agenda { Agenda, Job }
+import ./agenda { Agenda }
+import ./job { Job }
 
 pub type Obstacle =
   | past_due

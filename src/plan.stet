@@ -1,6 +1,7 @@
 // A family's saved plan: which slot each accepted request is in. It has no words of anyone's.
 import server/store
-import ./agenda { Job, Opening }
+import ./agenda { Opening }
+import ./job { Job }
 import ./request { Request }
 import ./slot { Slot }
 
@@ -91,11 +92,11 @@ pub fn Plan.is_up_to_date(
   var slot_of = Map<Text, Opening>()
   for slot in coming { slot_of[slot.id] = slot }
   work_in = @work_by_slot(accepted)
-  own_slots = accepted.map(job => slot_of.get(try @bookings.get(job.id)?.slot_id))
+  own_slots = accepted.map(job => slot_of.get(try @bookings.get(job.request_id)?.slot_id))
   var staying = Set<Text>()
   for i, job in accepted {
-    if own_slots[i] is some(own) and own.has_begun(now) and begun.has((job.id, own.id)) {
-      staying.add(job.id)
+    if own_slots[i] is some(own) and own.has_begun(now) and begun.has((job.request_id, own.id)) {
+      staying.add(job.request_id)
     }
   }
 
@@ -106,12 +107,12 @@ pub fn Plan.is_up_to_date(
     for i, job in accepted {
       if not slot.suits(job) { continue }
       if own_slots[i] is some(own) {
-        could_wait = own.ends < slot.ends and not staying.has(job.id)
+        could_wait = own.ends < slot.ends and not staying.has(job.request_id)
         if could_wait and minutes_used + job.minutes <= minutes_left { return false }
       } else {
         minutes_ahead = work.sum(other => {
           is_later = (other.deadline, other.asked_at) > (job.deadline, job.asked_at)
-          if is_later and not staying.has(other.id) { 0 } else { other.minutes }
+          if is_later and not staying.has(other.request_id) { 0 } else { other.minutes }
         })
 
         if minutes_ahead + job.minutes <= minutes_left { return false }
@@ -125,7 +126,7 @@ pub fn Plan.is_up_to_date(
 fn Plan.work_by_slot(self, accepted: [Job]) -> Map<Text, List<Job>> {
   var work_in = Map<Text, List<Job>>()
   for job in accepted {
-    if @bookings.get(job.id) is some(booking) {
+    if @bookings.get(job.request_id) is some(booking) {
       work_in.get_or_insert(booking.slot_id, []).push(job)
     }
   }

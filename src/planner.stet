@@ -1,22 +1,26 @@
 // Fills the parent's slots. Requests take turns, earliest deadline first, and each works back from
-// its deadline to the last slot that has room.
+// its deadline, putting each step in the last slot that has room.
 part planner_terms
 
 import ../share/effort { Place }
-import ./agenda { Agenda, Job, Opening }
+import ./agenda { Agenda, Opening, is_suitable }
+import ./job { Chain, Job, StepKey }
 import ./packing
+import ./window { Window, keeps_order }
+import ./working_back { has_no_way }
 
-// There's an agenda for each opening, in the same order, which should be that of time.
-pub data Schedule { agendas: List<Agenda>, left_out: List<Job> }
+// There's an agenda for each opening, in the same order, which should be that of time. `left_out`
+// has the steps of each request that won't fit, apart from any that are under way.
+pub data Schedule { agendas: List<Agenda>, left_out: List<Chain> }
 
 // The work that was in a slot that had begun, just before the change that's being planned for.
-// `booked` gives each request's slot, by their ids. Some of that work may be half done, so there
+// `booked` gives each step's slot, by their ids. Some of that work may be half done, so there
 // can be more of it than there's time left, by `minutes_behind`.
-pub data UnderWay { booked: Map<Text, Text> = Map(), minutes_behind: Size = 0 }
+pub data UnderWay { booked: Map<StepKey, Text> = Map(), minutes_behind: Size = 0 }
 
 // `tries` limits each search for a better arrangement.
 pub fn plan(
-  jobs: [Job],
+  chains: [Chain],
   openings: [Opening],
   under_way: UnderWay,
   now: Moment,
@@ -25,21 +29,28 @@ pub fn plan(
   spec booked = under_way.booked
   claim is_for(result.agendas, openings)
 
-  // No request is lost, made up or placed twice.
+  // No step is lost, made up or placed twice.
   claim every job: Job {
-    times_placed(result.agendas, job) + times_in(result.left_out, job) == times_in(jobs, job)
+    times_placed(result.agendas, job) + times_among(result.left_out, job)
+      == times_among(chains, job)
   }
 
-  // A request is only left out if no slot has room for it.
-  claim every job in result.left_out { fits_nowhere(result.agendas, job, now) }
+  // No step is planned ahead of an earlier one, or before that one's wait is over.
+  claim is_in_order(result.agendas)
 
-  // Nor would one have room for it if every request that's due later were taken out, apart from
-  // work that's under way. In a tie, that's every request that was asked for later.
-  claim every job in result.left_out {
-    every agenda in result.agendas { not is_passed_over(job, agenda, booked, now) }
+  // What's left out of a request is all of it, or all that comes after its steps under way.
+  claim every rest in result.left_out {
+    any chain in chains { is_rest_of(rest, chain, openings, booked, now) }
   }
 
-  // No later slot has room for a request that's been placed, unless it's under way.
+  // A request is only left out if there's no way to give each of its steps a slot with room.
+  claim every rest in result.left_out { fits_nowhere(result.agendas, rest, now) }
+
+  // Nor would there be one if every request that's due later were taken out, apart from work
+  // that's under way. In a tie, that's every request that was asked for later.
+  claim every rest in result.left_out { not is_passed_over(rest, result.agendas, booked, now) }
+
+  // No step could move, alone, to a later slot with room, unless it's under way.
   claim every agenda in result.agendas {
     every job in agenda.jobs {
       is_under_way(job, agenda.opening, booked, now)
@@ -49,7 +60,7 @@ pub fn plan(
 
   // Work stays in a slot that has begun, unless a change has left the slot unable to hold it.
   claim if have_own_ids(openings) {
-    every agenda in result.agendas { has_its_work(agenda, jobs, under_way, now) }
+    every agenda in result.agendas { has_its_work(agenda, chains, under_way, now) }
   }
 
   // Apart from that work, a slot is only given what there's still time for.
@@ -59,168 +70,202 @@ pub fn plan(
   claim every agenda in result.agendas { is_no_further_behind(agenda, under_way, now) }
 
   var agendas = openings.map(opening => Agenda(opening))
-  in_turn = jobs.sorted_by(job => (job.deadline, job.asked_at, job.id[..]))
+  in_turn = chains.sorted_by(chain => (chain.first().deadline, chain.first().asked_at, chain.id()))
   to_place = keep_work_under_way(edit agendas, in_turn, under_way, now)
   left_out = place_in_turn(edit agendas, to_place, tries, now)
   Schedule { agendas, left_out }
 }
 
 // The parent may be at the shops already, so what's in a slot stays there once it has begun.
-// Returns the other jobs.
+// Returns the other steps.
 fn keep_work_under_way(
   edit agendas: List<Agenda>,
-  jobs: [Job],
+  chains: [Chain],
   under_way: UnderWay,
   now: Moment,
-) -> List<Job> {
+) -> List<Chain> {
   proved require every agenda in agendas { agenda.jobs.is_empty() and agenda.under_way.is_empty() }
   spec openings = (old agendas).map(agenda => agenda.opening)
   claim is_for(agendas, openings)
   claim every job: Job {
-    times_placed(agendas, job) + times_in(result, job)
-      == times_placed(old agendas, job) + times_in(jobs, job)
+    times_placed(agendas, job) + times_among(result, job)
+      == times_placed(old agendas, job) + times_among(chains, job)
   }
 
   claim if have_own_ids(openings) {
-    every agenda in agendas { has_its_work(agenda, jobs, under_way, now) }
+    every agenda in agendas { has_its_work(agenda, chains, under_way, now) }
   }
 
-  claim if is_in_turn(jobs) { is_in_turn(result) }
+  claim every rest in result {
+    any chain in chains { is_rest_of(rest, chain, openings, under_way.booked, now) }
+  }
+
+  claim if is_in_turn(chains) { is_in_turn(result) }
+  claim is_in_order(agendas)
   claim every agenda in agendas { is_no_further_behind(agenda, under_way, now) }
   claim every agenda in agendas {
     agenda.under_way == agenda.jobs
       and every job in agenda.jobs { is_under_way(job, agenda.opening, under_way.booked, now) }
   }
 
-  var others = List<Job>()
-  for done, job in jobs {
-    invariant every one: Job {
-      times_placed(agendas, one) + times_in(others, one)
-        == times_placed(old agendas, one) + times_in(jobs[..done], one)
-    }
-
-    invariant every agenda in agendas {
-      agenda.minutes_used()
-        <= minutes_under_way(jobs[..done], agenda.opening, under_way.booked, now)
-    }
-
-    invariant if have_own_ids(openings) {
-      every agenda in agendas { has_its_work(agenda, jobs[..done], under_way, now) }
-    }
-
-    found = agendas.find_where(agenda => {
-      opening = agenda.opening
-      under_way.booked.get(job.id) == opening.id and opening.starts <= now < opening.ends
-    })
-
-    if found is some(at)
-        and agendas[at].can_hold(job)
-        and agendas[at].minutes_behind(now, with_more: job.minutes) <= under_way.minutes_behind {
-      agendas[at].add_under_way(job)
-    } else {
-      others.push(job)
-    }
+  var others = List<Chain>()
+  for chain in chains {
+    kept = keep_first_steps(edit agendas, chain, under_way, now)
+    if kept < chain.steps.size { others.push(Chain { steps: chain.steps[kept..] }) }
   }
 
   others
 }
 
-// Returns the jobs that don't fit.
-fn place_in_turn(edit agendas: List<Agenda>, jobs: [Job], tries: Int, now: Moment) -> List<Job> {
-  proved require is_in_turn(jobs)
+// Returns how many it kept. No step stays ahead of an earlier one, so it stops at the first that
+// can't stay.
+fn keep_first_steps(
+  edit agendas: List<Agenda>,
+  chain: Chain,
+  under_way: UnderWay,
+  now: Moment,
+) -> Int {
+  for kept, job in chain.steps {
+    slot_id = under_way.booked.get(job.key()) else return kept
+    at = agendas.find_where(agenda => {
+      agenda.opening.id == slot_id and agenda.opening.starts <= now < agenda.opening.ends
+    }) else return kept
+
+    can_stay = agendas[at].can_hold(job)
+      and agendas[at].minutes_behind(now, with_more: job.minutes) <= under_way.minutes_behind
+      and Window(agendas, job).allows(agendas[at].opening)
+    if not can_stay { return kept }
+    agendas[at].add_under_way(job)
+  }
+
+  chain.steps.size
+}
+
+// Returns the requests that don't fit.
+fn place_in_turn(
+  edit agendas: List<Agenda>,
+  chains: [Chain],
+  tries: Int,
+  now: Moment,
+) -> List<Chain> {
+  proved require is_in_turn(chains)
   proved require every agenda in agendas { agenda.under_way == agenda.jobs }
   claim builds_on(agendas, old agendas, now)
   claim every job: Job {
-    times_placed(agendas, job) + times_in(result, job)
-      == times_placed(old agendas, job) + times_in(jobs, job)
+    times_placed(agendas, job) + times_among(result, job)
+      == times_placed(old agendas, job) + times_among(chains, job)
   }
 
-  claim every job in result { has_had_its_chance(agendas, job, now) }
+  claim every chain in result {
+    chains.has(chain) and has_had_its_chance(agendas, chain, now)
+  }
+
   claim is_as_late_as_can_be(agendas, now)
 
-  var left_out = List<Job>()
-  for done, job in jobs {
-    invariant every one: Job {
-      times_placed(agendas, one) + times_in(left_out, one)
-        == times_placed(old agendas, one) + times_in(jobs[..done], one)
-    }
-
-    invariant every i in done..jobs.size {
-      are_all_ahead_of(agendas, jobs[i]) and every one in left_out { is_ahead_of(one, jobs[i]) }
-    }
-
-    if last_with_room(agendas, job, now) is some(at) {
-      agendas[at].add(job)
-    } else if not squeeze_in(edit agendas, edit left_out, job, tries, now) {
-      left_out.push(job)
+  var left_out = List<Chain>()
+  for chain in chains {
+    if not place_whole(edit agendas, chain, now)
+        and not squeeze_in(edit agendas, edit left_out, chain, tries, now) {
+      left_out.push(chain)
     }
   }
 
   left_out
 }
 
-// Places a job by moving others, and returns whether it did. If the search gave up on an earlier
-// job, the moves could hand later ones a slot that would have held it. Then none of them is made.
+// Places all of a request's steps, or none, without moving anything. Returns whether it did.
+fn place_whole(edit agendas: List<Agenda>, chain: Chain, now: Moment) -> Bool {
+  claim if result {
+    holds_also(agendas, old agendas, chain.steps, now)
+  } else {
+    identical(agendas, old agendas) and fits_nowhere(agendas, chain, now)
+  }
+
+  claim moves_nothing(agendas, old agendas)
+  claim if is_as_late_as_can_be(old agendas, now) { is_as_late_as_can_be(agendas, now) }
+
+  trail = working_back.trail(chain, agendas, agenda => agenda.minutes_used(), now)
+  if trail.stuck_at is not none { return false }
+  for job in reverse chain.steps {
+    at = last_with_room(agendas, job, now) else panic("working back found each a slot")
+    agendas[at].add(job)
+  }
+
+  true
+}
+
+// Places a request by moving others, and returns whether it did. If the search gave up on an
+// earlier one, the moves could hand later ones the slots that would have held it. Then none of them
+// is made.
 fn squeeze_in(
   edit agendas: List<Agenda>,
-  edit left_out: List<Job>,
-  job: Job,
+  edit left_out: List<Chain>,
+  chain: Chain,
   tries: Int,
   now: Moment,
 ) -> Bool {
-  proved require are_all_ahead_of(agendas, job)
-    and every other in left_out { is_ahead_of(other, job) }
+  proved require are_all_ahead_of(agendas, chain.first())
+    and every other in left_out { is_ahead_of(other.first(), chain.first()) }
   claim builds_on(agendas, old agendas, now)
   claim every one: Job {
-    times_placed(agendas, one) + times_in(left_out, one)
+    times_placed(agendas, one) + times_among(left_out, one)
       == times_placed(old agendas, one)
-        + times_in(old left_out, one)
-        + if result and one == job { 1 } else { 0 }
+        + times_among(old left_out, one)
+        + if result { times_in(chain.steps, one) } else { 0 }
   }
 
   claim result or (identical(agendas, old agendas) and identical(left_out, old left_out))
-  claim are_all_ahead_of(agendas, job) and every other in left_out { is_ahead_of(other, job) }
+  claim are_all_ahead_of(agendas, chain.first())
+    and every other in left_out { (old left_out).has(other) }
   claim if result {
     is_as_late_as_can_be(agendas, now)
       and every other in left_out { has_had_its_chance(agendas, other, now) }
   }
 
-  (cleared, at) =
-    make_room(agendas, job, now) else repack(agendas, job, tries, now) else return false
-  var trial = cleared
-  trial[at].add(job)
+  var trial =
+    make_way(agendas, chain, now) else search(agendas, chain, tries, now) else return false
   still_out = use_gaps(edit trial, left_out, now)
-  if still_out.any(other => trial.any(agenda => passes_over(agenda, other, now))) { return false }
+  if still_out.any(other => passes_over(trial, other, now)) { return false }
   agendas = trial
   left_out = still_out
   true
 }
 
-// Whether the slot would have room for this job, were it not for those whose turns come later.
-fn passes_over(agenda: Agenda, job: Job, now: Moment) -> Bool {
-  claim result == has_time_for(agenda.opening, job, minutes_ahead_of(job, agenda), now)
+// Whether the slots would have room for this request, were it not for those whose turns come later.
+fn passes_over(agendas: [Agenda], chain: Chain, now: Moment) -> Bool {
+  claim result or has_had_its_chance(agendas, chain, now)
 
-  minutes_ahead = agenda.jobs.sum(other => {
+  trail_in_turn(chain, agendas, now).stuck_at is none
+}
+
+// Works back as if the requests whose turns come later had no slots, unless they're under way.
+pub fn trail_in_turn(chain: Chain, agendas: [Agenda], now: Moment) -> working_back.Trail {
+  working_back.trail(chain, agendas, agenda => minutes_before(chain.first(), agenda), now)
+}
+
+fn minutes_before(job: Job, agenda: Agenda) -> Int {
+  claim result == minutes_ahead_of(job, agenda)
+
+  agenda.jobs.sum(other => {
     is_later = (other.deadline, other.asked_at) > (job.deadline, job.asked_at)
     if is_later and not agenda.under_way.has(other) { 0 } else { other.minutes }
   })
-
-  agenda.opening.suits(job) and minutes_ahead + job.minutes <= agenda.opening.minutes_left(now)
 }
 
-// Making room for one job can leave gaps. They go first to the jobs that were turned away, and then
-// to any job that's earlier than it need be. Returns those that still don't fit.
-fn use_gaps(edit agendas: List<Agenda>, turned_away: [Job], now: Moment) -> List<Job> {
+// Making room for one request can leave gaps. They go first to the requests that were turned away,
+// and then to any step that's earlier than it need be. Returns those that still don't fit.
+fn use_gaps(edit agendas: List<Agenda>, turned_away: [Chain], now: Moment) -> List<Chain> {
   claim builds_on(agendas, old agendas, now)
   claim every job: Job {
-    times_placed(agendas, job) + times_in(result, job)
-      == times_placed(old agendas, job) + times_in(turned_away, job)
+    times_placed(agendas, job) + times_among(result, job)
+      == times_placed(old agendas, job) + times_among(turned_away, job)
   }
 
-  claim every job in result { fits_nowhere(agendas, job, now) }
+  claim every chain in result { turned_away.has(chain) and fits_nowhere(agendas, chain, now) }
   claim every last: Job {
-    if are_all_ahead_of(old agendas, last) and every job in turned_away { is_ahead_of(job, last) } {
-      are_all_ahead_of(agendas, last) and every job in result { is_ahead_of(job, last) }
+    if are_all_ahead_of(old agendas, last)
+        and every chain in turned_away { is_ahead_of(chain.first(), last) } {
+      are_all_ahead_of(agendas, last)
     }
   }
 
@@ -231,28 +276,25 @@ fn use_gaps(edit agendas: List<Agenda>, turned_away: [Job], now: Moment) -> List
   left_out
 }
 
-// Returns the jobs that still don't fit.
-fn fill_gaps(edit agendas: List<Agenda>, jobs: [Job], now: Moment) -> List<Job> {
+// Returns the requests that still don't fit.
+fn fill_gaps(edit agendas: List<Agenda>, chains: [Chain], now: Moment) -> List<Chain> {
   claim builds_on(agendas, old agendas, now)
   claim every job: Job {
-    times_placed(agendas, job) + times_in(result, job)
-      == times_placed(old agendas, job) + times_in(jobs, job)
+    times_placed(agendas, job) + times_among(result, job)
+      == times_placed(old agendas, job) + times_among(chains, job)
   }
 
-  claim every job in result { fits_nowhere(agendas, job, now) }
+  claim every chain in result { chains.has(chain) and fits_nowhere(agendas, chain, now) }
   claim every last: Job {
-    if are_all_ahead_of(old agendas, last) and every job in jobs { is_ahead_of(job, last) } {
-      are_all_ahead_of(agendas, last) and every job in result { is_ahead_of(job, last) }
+    if are_all_ahead_of(old agendas, last)
+        and every chain in chains { is_ahead_of(chain.first(), last) } {
+      are_all_ahead_of(agendas, last)
     }
   }
 
-  var left_out = List<Job>()
-  for job in jobs {
-    if last_with_room(agendas, job, now) is some(at) {
-      agendas[at].add(job)
-    } else {
-      left_out.push(job)
-    }
+  var left_out = List<Chain>()
+  for chain in chains {
+    if not place_whole(edit agendas, chain, now) { left_out.push(chain) }
   }
 
   left_out
@@ -277,21 +319,23 @@ fn move_one_later(edit agendas: List<Agenda>, now: Moment) -> Bool {
   false
 }
 
-// This passes over the slot at `except`.
+// This passes over the slot at `except`, and any that would put the request's steps out of order.
 fn last_with_room(agendas: [Agenda], job: Job, now: Moment, except: Int? = none) -> Int? {
   claim if result is some(at) {
-    0 <= at < agendas.size and at != except and agendas[at].has_room_for(job, now)
+    0 <= at < agendas.size and at != except and can_take(agendas, agendas[at], job, now)
   }
 
   claim every i in 0..agendas.size {
-    if i != except and agendas[i].has_room_for(job, now) {
+    if i != except and can_take(agendas, agendas[i], job, now) {
       result is some(at) and agendas[i].opening.ends <= agendas[at].opening.ends
     }
   }
 
+  window = Window(agendas, job)
   var last: Int? = none
   for i, agenda in agendas {
-    if i == except or not agenda.has_room_for(job, now) { continue }
+    if i == except or not window.allows(agenda.opening) { continue }
+    if not agenda.has_room_for(job, now) { continue }
     if last is some(at) and agenda.opening.ends < agendas[at].opening.ends { continue }
     last = i
   }
@@ -299,68 +343,128 @@ fn last_with_room(agendas: [Agenda], job: Job, now: Moment, except: Int? = none)
   last
 }
 
-// A short job may have taken the only slot that a long one fits in. So before giving up, this tries
-// to clear a slot by moving its jobs to others. It returns them all, and which it cleared.
-fn make_room(agendas: List<Agenda>, job: Job, now: Moment) -> (List<Agenda>, Int)? {
-  claim if result is some((cleared, at)) {
-    is_rearranged(cleared, agendas, now)
-      and 0 <= at < cleared.size
-      and cleared[at].has_room_for(job, now)
+// Works back through a request's steps, clearing a slot for any that needs one. Returns the agendas
+// with the request in them.
+fn make_way(agendas: List<Agenda>, chain: Chain, now: Moment) -> List<Agenda>? {
+  claim if result is some(after) { holds_also(after, agendas, chain.steps, now) }
+
+  var trial = copy agendas
+  for job in reverse chain.steps {
+    if last_with_room(trial, job, now) is some(at) {
+      trial[at].add(job)
+    } else {
+      trial = try make_room(trial, job, now)
+    }
   }
 
+  trial
+}
+
+// A short job may have taken the only slot that a long one fits in. So before giving up, this tries
+// to clear a slot by moving its jobs to others. It returns them all, with the job in that slot.
+fn make_room(agendas: List<Agenda>, job: Job, now: Moment) -> List<Agenda>? {
+  claim if result is some(after) { holds_also(after, agendas, [job], now) }
+
+  window = Window(agendas, job)
+  spare = agendas.filter_map(it => if it.opening.place == job.place {
+    it.minutes_spare(now)
+  } else {
+    none
+  })
+
+  most_spare = spare.max() else return none
   for at in reverse 0..agendas.size {
     opening = agendas[at].opening
     if not opening.suits(job) or opening.has_begun(now) or opening.minutes < job.minutes {
       continue
     }
 
+    // The copy is slow, so it's only made if one of the slot's jobs might move.
+    if not window.allows(opening) or agendas[at].jobs.all(it => it.minutes > most_spare) {
+      continue
+    }
+
     var trial = copy agendas
     move_jobs_out(edit trial, at, job, now)
-    if trial[at].has_room_for(job, now) { return (trial, at) }
+    if try_adding(edit trial, at, job, now) { return trial }
   }
 
   none
 }
 
-// Like `make_room`, but it takes out every job of that kind that may move, and searches for a way
-// to put them back that leaves room for this one.
-fn repack(agendas: List<Agenda>, job: Job, tries: Int, now: Moment) -> (List<Agenda>, Int)? {
-  claim if result is some((cleared, at)) {
-    is_rearranged(cleared, agendas, now)
-      and 0 <= at < cleared.size
-      and cleared[at].has_room_for(job, now)
-  }
+// Like `make_way`, but it searches for a new arrangement of the slots of the request's own kinds.
+// If there's none, and steps in those depend on steps of the other kind, it searches them all.
+fn search(agendas: List<Agenda>, chain: Chain, tries: Int, now: Moment) -> List<Agenda>? {
+  claim if result is some(after) { holds_also(after, agendas, chain.steps, now) }
 
-  // No job that could move is due later than this one, so none could go in any other slot.
-  spare =
-    agendas.sum(agenda => if agenda.opening.suits(job) { agenda.minutes_spare(now) } else { 0 })
-  if spare < job.minutes { return none }
-
-  var trial = copy agendas
-  loose = take_out(edit trial, job.place)
-  places = packing.find(loose + [job], trial, tries, now) else return none
-  for i, other in loose {
-    invariant builds_on(trial, agendas, now)
-    invariant every one: Job {
-      times_placed(trial, one) + times_in(loose, one)
-        == times_placed(agendas, one) + times_in(loose[..i], one)
-    }
-
-    invariant every last: Job {
-      if are_all_ahead_of(agendas, last) { are_all_ahead_of(trial, last) }
-    }
-
-    if not trial[places[i]].has_room_for(other, now) { panic("the search leaves room for each") }
-    trial[places[i]].add(other)
-  }
-
-  at = places[loose.size]
-  if not trial[at].has_room_for(job, now) { panic("the search leaves room for each") }
-  (trial, at)
+  places = Place.all.filter(place => chain.steps.any(job => job.place == place))
+  if not places.all(place => has_minutes_for(agendas, chain, place, now)) { return none }
+  if repack(agendas, chain, places, tries, now) is some(trial) { return trial }
+  if not are_tied_to_others(agendas, places) { return none }
+  repack(agendas, chain, Place.all, tries, now)
 }
 
-// Empties the slots of one kind, apart from work that's under way, and returns what was in them.
-fn take_out(edit agendas: List<Agenda>, place: Place) -> List<Job> {
+// No job that could move is due later than this request, so none could go in any other slot.
+fn has_minutes_for(agendas: [Agenda], chain: Chain, place: Place, now: Moment) -> Bool {
+  spare = agendas.sum(agenda => {
+    is_in_time = agenda.opening.place == place and agenda.opening.ends < chain.first().deadline
+    if is_in_time { agenda.minutes_spare(now) } else { 0 }
+  })
+
+  chain.steps.sum(job => if job.place == place { job.minutes } else { 0 }) <= spare
+}
+
+// Whether any request has a step in a slot of these kinds, and one in a slot of another.
+fn are_tied_to_others(agendas: [Agenda], places: [Place]) -> Bool {
+  var is_inside = Map<Text, Bool>()
+  for agenda in agendas {
+    is_one_of_them = places.has(agenda.opening.place)
+    for job in agenda.jobs {
+      if job.is_alone() { continue }
+      if is_inside.get_or_insert(job.request_id, is_one_of_them) != is_one_of_them { return true }
+    }
+  }
+
+  false
+}
+
+// Takes out every job of these kinds that may move, and searches for a way to put them back along
+// with this request.
+fn repack(
+  agendas: List<Agenda>,
+  chain: Chain,
+  places: [Place],
+  tries: Int,
+  now: Moment,
+) -> List<Agenda>? {
+  claim if result is some(after) { holds_also(after, agendas, chain.steps, now) }
+
+  var trial = copy agendas
+  loose = take_out(edit trial, places) + chain.steps
+  found = packing.find(loose, trial, tries, now) else return none
+  for i, job in loose {
+    if not try_adding(edit trial, found[i], job, now) { panic("the search has room for each") }
+  }
+
+  trial
+}
+
+// Returns false if the slot has no room for the job, or would put its request's steps out of order.
+fn try_adding(edit agendas: List<Agenda>, at: Int, job: Job, now: Moment) -> Bool {
+  require 0 <= at < agendas.size
+  claim if result {
+    holds_also(agendas, old agendas, [job], now)
+  } else {
+    identical(agendas, old agendas)
+  }
+
+  can_go = agendas[at].has_room_for(job, now) and Window(agendas, job).allows(agendas[at].opening)
+  if can_go { agendas[at].add(job) }
+  can_go
+}
+
+// Empties the slots of these kinds, apart from work that's under way, and returns what was in them.
+fn take_out(edit agendas: List<Agenda>, places: [Place]) -> List<Job> {
   claim every now: Moment { builds_on(agendas, old agendas, now) }
   claim every job: Job {
     times_placed(agendas, job) + times_in(result, job) == times_placed(old agendas, job)
@@ -374,7 +478,7 @@ fn take_out(edit agendas: List<Agenda>, place: Place) -> List<Job> {
 
   var loose = List<Job>()
   for from in 0..agendas.size {
-    if agendas[from].opening.place != place { continue }
+    if not places.has(agendas[from].opening.place) { continue }
     for i in reverse 0..agendas[from].jobs.size {
       if agendas[from].under_way.has(agendas[from].jobs[i]) { continue }
       loose.push(agendas[from].remove(i))
@@ -399,7 +503,7 @@ fn move_jobs_out(edit agendas: List<Agenda>, from: Int, newcomer: Job, now: Mome
 
 fn move(edit agendas: List<Agenda>, from: Int, i: Int, to: Int, now: Moment) {
   require 0 <= from < agendas.size and 0 <= to < agendas.size and 0 <= i < agendas[from].jobs.size
-  proved require from != to and agendas[to].has_room_for(agendas[from].jobs[i], now)
+  proved require from != to and can_take(agendas, agendas[to], agendas[from].jobs[i], now)
   proved require not agendas[from].under_way.has(agendas[from].jobs[i])
   claim is_rearranged(agendas, old agendas, now)
 

@@ -1,4 +1,4 @@
-import ../share/effort { Minutes, Place }
+import ../share/effort { Hours, Minutes, Place }
 
 fn hour(n: Int) -> Moment { Moment.epoch() + 1h * n }
 
@@ -7,8 +7,15 @@ fn opening(id: Str, starts: Int, minutes: Minutes, place: Place = :home) -> Open
 }
 
 fn job(id: Str, due: Int, minutes: Minutes, place: Place = :home, asked: Int = 0) -> Job {
-  Job { id, place, minutes, deadline: hour(due), asked_at: hour(asked) }
+  Job { request_id: id, place, minutes, deadline: hour(due), asked_at: hour(asked) }
 }
+
+// Plans requests that have one step each.
+fn plan_each(jobs: [Job], openings: [Opening], under_way: UnderWay, now: Moment) -> Schedule {
+  plan(jobs.map(it => Chain { steps: [it] }), openings, under_way, now)
+}
+
+fn Schedule.steps_left_out(self) -> List<Job> { @left_out.flat_map(rest => rest.steps) }
 
 // Gives a plan as "mon: a b | tue: | out: c".
 fn outline(
@@ -18,16 +25,22 @@ fn outline(
   now: Moment = Moment.epoch(),
   tries: Int = packing.max_tries,
 ) -> Text {
-  schedule = plan(jobs, openings, under_way, now, tries)
-  lines = schedule.agendas.map(agenda => "{agenda.opening.id}:{ids(agenda.jobs)}")
-  (lines + ["out:{ids(schedule.left_out)}"]).join(" | ")
+  plan(jobs.map(it => Chain { steps: [it] }), openings, under_way, now, tries).outline()
+}
+
+fn Schedule.outline(self) -> Text {
+  lines = @agendas.map(agenda => "{agenda.opening.id}:{ids(agenda.jobs)}")
+  (lines + ["out:{ids(@steps_left_out())}"]).join(" | ")
 }
 
 fn a_on_monday(minutes_behind: Size = 0) -> UnderWay {
-  UnderWay { booked: Map.of(["a"], id => (Text(id), "mon")), minutes_behind }
+  UnderWay { booked: Map.of(["a"], id => ((Text(id), 0), "mon")), minutes_behind }
 }
 
-fn ids(jobs: [Job]) -> Text { jobs.map(each_job => " {each_job.id}").join("") }
+// A step of a longer request has its number too, as in "a1".
+fn ids(jobs: [Job]) -> Text {
+  jobs.map(it => " {it.request_id}{if it.is_alone() { "" } else { "{it.position + 1}" }}").join("")
+}
 
 test "a request goes in the last slot of its kind before its deadline" {
   week = [
@@ -168,13 +181,13 @@ type Week { jobs: List<Job>, openings: List<Opening>, under_way: UnderWay, now: 
 
 fn week_under_way(requests: [Drawn], slots: [Drawn], which_slot: u8, minutes_in: Small) -> Week {
   (jobs, openings) = (drawn_jobs(requests), drawn_openings(slots))
-  first = plan(jobs[..jobs.size * 2 / 3], openings, UnderWay {}, hour(0))
+  first = plan_each(jobs[..jobs.size * 2 / 3], openings, UnderWay {}, hour(0))
   starts = openings.get(which_slot % max(openings.size, 1))?.starts else hour(0)
   now = starts + 14m * (minutes_in - 1)
   var under_way = UnderWay {}
   for agenda in first.agendas {
     if now < agenda.opening.starts or agenda.opening.ends <= now { continue }
-    for placed in agenda.jobs { under_way.booked[placed.id] = agenda.opening.id }
+    for placed in agenda.jobs { under_way.booked[placed.key()] = agenda.opening.id }
     under_way.minutes_behind = agenda.minutes_behind(now)
   }
 
@@ -182,7 +195,7 @@ fn week_under_way(requests: [Drawn], slots: [Drawn], which_slot: u8, minutes_in:
 }
 
 fn Week.was_begun(self, one: Job, slot: Opening) -> Bool {
-  @under_way.booked.get(one.id) == slot.id and slot.starts <= @now < slot.ends
+  @under_way.booked.get(one.key()) == slot.id and slot.starts <= @now < slot.ends
 }
 
 test "a request never loses its place to those that are due later" (
@@ -192,8 +205,9 @@ test "a request never loses its place to those that are due later" (
 ) {
   (jobs, openings) = (drawn_jobs(requests), drawn_openings(slots))
   early = jobs.filter(it => it.deadline <= hour(day * 24))
-  with_all = plan(jobs, openings, UnderWay {}, hour(0)).left_out.filter(it => early.has(it))
-  alone = plan(early, openings, UnderWay {}, hour(0)).left_out
+  with_all =
+    plan_each(jobs, openings, UnderWay {}, hour(0)).steps_left_out().filter(it => early.has(it))
+  alone = plan_each(early, openings, UnderWay {}, hour(0)).steps_left_out()
   expect with_all.all(it => alone.has(it))
 }
 
@@ -203,13 +217,13 @@ test "no request is in a slot that's over, or left out while a slot has the time
   day: Small,
 ) {
   now = hour(day * 12)
-  schedule = plan(drawn_jobs(requests), drawn_openings(slots), UnderWay {}, now)
+  schedule = plan_each(drawn_jobs(requests), drawn_openings(slots), UnderWay {}, now)
   for agenda in schedule.agendas {
     slot = agenda.opening
     if slot.ends <= now { expect agenda.jobs.is_empty() }
     if slot.starts <= now { continue }
     free = slot.minutes - agenda.jobs.sum(it => it.minutes)
-    for left in schedule.left_out {
+    for left in schedule.steps_left_out() {
       expect left.place != slot.place or left.deadline <= slot.ends or left.minutes > free
     }
   }
@@ -222,7 +236,7 @@ test "planning again moves no work that's under way, and fills only the time tha
   minutes_in: Small,
 ) {
   week = week_under_way(requests, slots, which_slot, minutes_in)
-  schedule = plan(week.jobs, week.openings, week.under_way, week.now)
+  schedule = plan_each(week.jobs, week.openings, week.under_way, week.now)
   for agenda in schedule.agendas {
     slot = agenda.opening
     begun = week.jobs.filter(it => week.was_begun(it, slot))
@@ -230,7 +244,7 @@ test "planning again moves no work that's under way, and fills only the time tha
 
     finished = max(week.now, slot.starts) + 1m * agenda.jobs.sum(it => it.minutes)
     if agenda.jobs.size > begun.size { expect finished <= slot.ends }
-    for left in schedule.left_out {
+    for left in schedule.steps_left_out() {
       expect left.place != slot.place
         or left.deadline <= slot.ends
         or finished + 1m * left.minutes > slot.ends
@@ -250,8 +264,8 @@ test "when a week is planned again, only work under way can take an earlier requ
     it.deadline <= hour(day * 24) or week.openings.any(slot => week.was_begun(it, slot))
   })
 
-  with_all = plan(week.jobs, week.openings, week.under_way, week.now).left_out
-  alone = plan(early, week.openings, week.under_way, week.now).left_out
+  with_all = plan_each(week.jobs, week.openings, week.under_way, week.now).steps_left_out()
+  alone = plan_each(early, week.openings, week.under_way, week.now).steps_left_out()
   expect with_all.all(it => not early.has(it) or alone.has(it))
 }
 
@@ -279,7 +293,7 @@ test "a request is left out only if no arrangement holds it with those that are 
     if can_all_be_placed(kept + [next], slots, now) { kept.push(next) } else { left_out.push(next) }
   }
 
-  expect ids(plan(jobs, slots, UnderWay {}, now).left_out) == ids(left_out)
+  expect ids(plan_each(jobs, slots, UnderWay {}, now).steps_left_out()) == ids(left_out)
 }
 
 // A slow model, which tries the first job in every slot. The slot is then that much shorter.
@@ -294,4 +308,174 @@ fn can_all_be_placed(jobs: [Job], slots: [Opening], now: Moment) -> Bool {
   }
 
   false
+}
+
+// ## Requests with steps
+
+data Part { minutes: Minutes, place: Place = :home, wait: Hours = 0 }
+
+fn in_steps(id: Str, due: Int, parts: [Part], asked: Int = 0, not_before: Moment? = none) -> Chain {
+  steps = List.filled_by(parts.size, i => Job {
+    ..job(id, due, parts[i].minutes, parts[i].place, asked),
+    step_id: i,
+    position: i,
+    is_last: i == parts.size - 1,
+    wait_hours: parts[i].wait,
+    not_before,
+  })
+
+  Chain { steps }
+}
+
+fn outline_of(
+  chains: [Chain],
+  openings: [Opening],
+  under_way: UnderWay = UnderWay {},
+  now: Moment = hour(0),
+) -> Text {
+  plan(chains, openings, under_way, now).outline()
+}
+
+const buy = Part { minutes: 20, place: :shops }
+const half_hour = Part { minutes: 30 }
+
+test "a step goes no later than the one after it, and a request is placed whole or not at all" {
+  slots = [opening("tue", 25, 30, :shops), opening("wed", 49, 60), opening("thu", 73, 30, :shops)]
+  cake = in_steps("a", 96, [buy, half_hour])
+  expect outline_of([cake], slots) == "tue: a1 | wed: a2 | thu: | out:"
+  expect outline_of([cake], slots[1..]) == "wed: | thu: | out: a1 a2"
+}
+
+test "steps share a slot unless there's a wait, which may end just as the next slot starts" {
+  slots = [opening("mon", 1, 60), opening("wed", 49, 60)]
+  (wait, expected) = each(
+    (0, "mon: | wed: a2 a1 | out:"),
+    (1, "mon: a1 | wed: a2 | out:"),
+    (47, "mon: a1 | wed: a2 | out:"),
+    (48, "mon: | wed: | out: a1 a2"),
+  )
+
+  expect outline_of([in_steps("a", 96, [Part { minutes: 30, wait }, half_hour])], slots) == expected
+}
+
+test "the last wait ends before the deadline, and a tick's ends by the time the slot starts" {
+  slots = [opening("mon", 1, 60), opening("wed", 49, 60)]
+  expect outline_of([in_steps("a", 62, [Part { minutes: 30, wait: 11 }])], slots)
+    == "mon: | wed: a | out:"
+  expect outline_of([in_steps("a", 62, [Part { minutes: 30, wait: 12 }])], slots)
+    == "mon: a | wed: | out:"
+  expect outline_of([in_steps("a", 62, [half_hour], not_before: hour(49))], slots)
+    == "mon: | wed: a | out:"
+  expect outline_of([in_steps("a", 62, [half_hour], not_before: hour(49) + 1ms)], slots)
+    == "mon: | wed: | out: a"
+}
+
+test "a step is moved to make room, and takes the one before it along, whatever its kind" {
+  slots = [
+    opening("mon", 1, 30, :shops), opening("tue", 25, 30), opening("wed", 49, 30, :shops),
+    opening("thu", 73, 60),
+  ]
+  chains = [in_steps("a", 96, [buy, half_hour]), in_steps("b", 97, [Part { minutes: 60 }])]
+  expect outline_of(chains[..1], slots) == "mon: | tue: | wed: a1 | thu: a2 | out:"
+  expect outline_of(chains, slots) == "mon: a1 | tue: a2 | wed: | thu: b | out:"
+  expect outline_of(chains, slots[1..]) == "tue: | wed: a1 | thu: a2 | out: b"
+}
+
+test "a step that's under way stays without those after it, but not ahead of one before it" {
+  (slots, now) = ([opening("mon", 1, 60), opening("tue", 25, 60)], hour(1))
+  both = UnderWay { booked: Map.of([0, 1], step => (("a", step), "mon")) }
+  expect outline_of([in_steps("a", 96, [half_hour, half_hour, buy])], slots, both, now)
+    == "mon: a1 a2 | tue: | out: a3"
+  expect outline_of([in_steps("a", 96, [buy, half_hour])], slots, both, now)
+    == "mon: | tue: | out: a1 a2"
+
+  (wait, expected) = each((23, "mon: a1 | tue: a2 | out:"), (24, "mon: a1 | tue: | out: a2"))
+  expect outline_of([in_steps("a", 96, [Part { minutes: 30, wait }, half_hour])], slots, both, now)
+    == expected
+}
+
+// Four slots, a day apart, are made long enough for the steps that are planted in them.
+data PlantedStep { planted: Planted, starts_request: Bool, wait: Few }
+type PlantedSteps = List<PlantedStep> where it.size <= 7
+
+const waits: List<Hours> = [0, 0, 1, 24]
+
+fn planted_chains(drawn: [PlantedStep], places: [Place]) -> List<Chain> {
+  var groups = List<List<PlantedStep>>()
+  for step in drawn {
+    if step.starts_request or (groups.last()?.size else 4) == 4 { groups.push([]) }
+    groups[groups.size - 1].push(step)
+  }
+
+  List.filled_by(groups.size, i => {
+    group = groups[i].sorted_by(it => it.planted.slot)
+    last = group[group.size - 1].planted
+    parts = group.map(it => Part {
+      minutes: it.planted.size * 10,
+      place: places[it.planted.slot],
+      wait: waits[it.wait],
+    })
+
+    in_steps("{i}", (last.slot + last.days_later + 1) * 24, parts, asked: i)
+  })
+}
+
+test "steps are placed just when some arrangement holds them, in order and as late as can be" (
+  drawn: PlantedSteps,
+  places: [Place; 4],
+) {
+  slots = List.filled_by(4, day => {
+    sizes = drawn.map(it => it.planted).filter(it => it.slot == day and not it.is_extra)
+    opening("{day}", day * 24, 5 + sizes.sum(it => it.size) * 10, places[day])
+  })
+
+  chains = planted_chains(drawn, places)
+  var kept = List<Job>(), left_out = List<Job>()
+  for next in chains.sorted_by(it => it.first().deadline) {
+    if can_be_arranged(kept + next.steps, [], slots) {
+      kept.extend(next.steps)
+    } else {
+      left_out.extend(next.steps)
+    }
+  }
+
+  schedule = plan(chains, slots, UnderWay {}, hour(0))
+  expect ids(schedule.steps_left_out()) == ids(left_out)
+  way = kept.map(step => schedule.agendas.find_where(it => it.jobs.has(step)) else never)
+  expect is_arrangement(kept, way, slots)
+  for i in 0..kept.size {
+    for later in way[i] + 1..slots.size {
+      var moved = copy way
+      moved[i] = later
+      expect not is_arrangement(kept, moved, slots)
+    }
+  }
+}
+
+// A slow model, which tries the next step in every slot. `way` has the slots of those so far.
+fn can_be_arranged(steps: [Job], way: [Int], slots: [Opening]) -> Bool {
+  if not is_arrangement(steps, way, slots) { return false }
+  if way.size == steps.size { return true }
+  for at in 0..slots.size {
+    if can_be_arranged(steps, way + [at], slots) { return true }
+  }
+
+  false
+}
+
+fn is_arrangement(steps: [Job], way: [Int], slots: [Opening]) -> Bool {
+  var used = List.filled(slots.size, 0)
+  for i, at in way {
+    (step, slot) = (steps[i], slots[at])
+    used[at] += step.minutes
+    if step.place != slot.place or used[at] > slot.minutes { return false }
+    if step.is_last and slot.ends + 1h * step.wait_hours >= step.deadline { return false }
+    if step.position == 0 { continue }
+    wait = 1h * steps[i - 1].wait_hours
+    if at < way[i - 1] or (wait > 0s and slot.starts < slots[way[i - 1]].ends + wait) {
+      return false
+    }
+  }
+
+  true
 }

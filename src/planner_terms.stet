@@ -14,6 +14,10 @@ spec fn times_placed(agendas: [Agenda], job: Job) -> Int {
   agendas.sum(agenda => times_in(agenda.jobs, job))
 }
 
+spec fn times_among(chains: [Chain], job: Job) -> Int {
+  chains.sum(chain => times_in(chain.steps, job))
+}
+
 spec fn have_own_ids(openings: [Opening]) -> Bool {
   every j in 0..openings.size {
     every i in 0..j { openings[i].id != openings[j].id }
@@ -27,61 +31,120 @@ spec fn is_ahead_of(job: Job, other: Job) -> Bool {
 }
 
 // The job was under way in this slot before the change, and the slot is still going on.
-spec fn is_under_way(job: Job, opening: Opening, booked: Map<Text, Text>, now: Moment) -> Bool {
-  booked.get(job.id) == opening.id and opening.starts <= now < opening.ends
+spec fn is_under_way(job: Job, opening: Opening, booked: Map<StepKey, Text>, now: Moment) -> Bool {
+  booked.get((job.request_id, job.step_id)) == opening.id and opening.starts <= now < opening.ends
 }
 
-spec fn fits_nowhere(agendas: [Agenda], job: Job, now: Moment) -> Bool {
-  every agenda in agendas { not agenda.has_room_for(job, now) }
+spec fn is_in_order(agendas: [Agenda]) -> Bool {
+  every agenda in agendas {
+    every job in agenda.jobs { keeps_order(agendas, job, agenda.opening) }
+  }
+}
+
+// These are the request's last steps, and any that come before them are under way.
+spec fn is_rest_of(
+  rest: Chain,
+  chain: Chain,
+  openings: [Opening],
+  booked: Map<StepKey, Text>,
+  now: Moment,
+) -> Bool {
+  kept = chain.steps.size - rest.steps.size
+  kept >= 0 and rest.steps == chain.steps[kept..] and every i in 0..kept {
+    any opening in openings { is_under_way(chain.steps[i], opening, booked, now) }
+  }
+}
+
+spec fn fits_nowhere(agendas: [Agenda], chain: Chain, now: Moment) -> Bool {
+  has_no_way(chain, agendas, agenda => agenda.minutes_used(), now)
 }
 
 spec fn fits_no_later(agendas: [Agenda], job: Job, opening: Opening, now: Moment) -> Bool {
   every other in agendas {
-    other.opening.ends <= opening.ends or not other.has_room_for(job, now)
+    other.opening.ends <= opening.ends or not can_take(agendas, other, job, now)
   }
 }
 
-spec fn has_time_for(opening: Opening, job: Job, minutes_taken: Int, now: Moment) -> Bool {
-  job.place == opening.place
-    and opening.ends < job.deadline
-    and minutes_taken + job.minutes <= opening.minutes_left(now)
+// This one of the agendas has room for the job, and it would be in order there.
+spec fn can_take(agendas: [Agenda], agenda: Agenda, job: Job, now: Moment) -> Bool {
+  agenda.has_room_for(job, now) and keeps_order(agendas, job, agenda.opening)
 }
 
-// The slot would have time for this job, if it kept only its work under way and the jobs that are
-// ahead of this one.
-spec fn is_passed_over(job: Job, agenda: Agenda, booked: Map<Text, Text>, now: Moment) -> Bool {
-  minutes_ahead = agenda.jobs.sum(other => {
+// The slots would have time for these steps, if they kept only their work under way and the jobs
+// that are ahead of these.
+spec fn is_passed_over(
+  chain: Chain,
+  agendas: [Agenda],
+  booked: Map<StepKey, Text>,
+  now: Moment,
+) -> Bool {
+  not has_no_way(chain, agendas, agenda => minutes_first(chain.first(), agenda, booked, now), now)
+}
+
+spec fn minutes_first(job: Job, agenda: Agenda, booked: Map<StepKey, Text>, now: Moment) -> Int {
+  agenda.jobs.sum(other => {
     comes_first = is_ahead_of(other, job) or is_under_way(other, agenda.opening, booked, now)
     if comes_first { other.minutes } else { 0 }
   })
-
-  has_time_for(agenda.opening, job, minutes_ahead, now)
 }
 
 spec fn minutes_under_way(
   jobs: [Job],
   opening: Opening,
-  booked: Map<Text, Text>,
+  booked: Map<StepKey, Text>,
   now: Moment,
 ) -> Int {
   jobs.sum(job => if is_under_way(job, opening, booked, now) { job.minutes } else { 0 })
 }
 
+spec fn all_minutes_under_way(
+  chains: [Chain],
+  opening: Opening,
+  booked: Map<StepKey, Text>,
+  now: Moment,
+) -> Int {
+  chains.sum(chain => minutes_under_way(chain.steps, opening, booked, now))
+}
+
 // If the slot is long enough for the work that's under way in it, and that leaves it no further
-// behind, it has all of that which suits it.
-spec fn has_its_work(agenda: Agenda, jobs: [Job], under_way: UnderWay, now: Moment) -> Bool {
+// behind, it has all of that which may stay.
+spec fn has_its_work(agenda: Agenda, chains: [Chain], under_way: UnderWay, now: Moment) -> Bool {
   (opening, booked) = (agenda.opening, under_way.booked)
-  most = min(opening.minutes, opening.minutes_left(now) + under_way.minutes_behind)
-  minutes_under_way(jobs, opening, booked, now) > most or every job in jobs {
-    if is_under_way(job, opening, booked, now)
-        and job.place == opening.place
-        and opening.ends < job.deadline {
-      agenda.jobs.has(job)
+  all_minutes_under_way(chains, opening, booked, now) > most_kept(opening, under_way, now)
+    or every chain in chains {
+      every i in 0..chain.steps.size {
+        if may_stay(chain, i, opening, booked, now)
+            and (chain.steps[i].is_alone() or has_own_id(chain, chains)) {
+          agenda.jobs.has(chain.steps[i])
+        }
+      }
     }
+}
+
+spec fn most_kept(opening: Opening, under_way: UnderWay, now: Moment) -> Int {
+  min(opening.minutes, opening.minutes_left(now) + under_way.minutes_behind)
+}
+
+// This step is under way in a slot that suits it, and so is each one before it, with no wait.
+spec fn may_stay(
+  chain: Chain,
+  step: Int,
+  opening: Opening,
+  booked: Map<StepKey, Text>,
+  now: Moment,
+) -> Bool {
+  every i in 0..=step {
+    is_under_way(chain.steps[i], opening, booked, now)
+      and is_suitable(opening, chain.steps[i])
+      and (i == step or chain.steps[i].wait_hours == 0)
   }
 }
 
-spec fn keeps_to_time_left(agenda: Agenda, booked: Map<Text, Text>, now: Moment) -> Bool {
+spec fn has_own_id(chain: Chain, chains: [Chain]) -> Bool {
+  chains.count(other => other.id() == chain.id()) <= 1
+}
+
+spec fn keeps_to_time_left(agenda: Agenda, booked: Map<StepKey, Text>, now: Moment) -> Bool {
   agenda.minutes_used() <= agenda.opening.minutes_left(now)
     or every job in agenda.jobs { is_under_way(job, agenda.opening, booked, now) }
 }
@@ -92,17 +155,16 @@ spec fn is_no_further_behind(agenda: Agenda, under_way: UnderWay, now: Moment) -
 
 // ## For the claims of its helpers
 
-spec fn is_in_turn(jobs: [Job]) -> Bool {
-  every j in 0..jobs.size {
-    every i in 0..j { is_ahead_of(jobs[i], jobs[j]) }
+spec fn is_in_turn(chains: [Chain]) -> Bool {
+  every j in 0..chains.size {
+    every i in 0..j { is_ahead_of(chains[i].first(), chains[j].first()) }
   }
 }
 
-// No slot passes this job over. Here and below, an agenda's own `under_way` stands in for `booked`.
-spec fn has_had_its_chance(agendas: [Agenda], job: Job, now: Moment) -> Bool {
-  every agenda in agendas {
-    not has_time_for(agenda.opening, job, minutes_ahead_of(job, agenda), now)
-  }
+// The slots don't pass this request over. Here and below, an agenda's own `under_way` stands in for
+// `booked`.
+spec fn has_had_its_chance(agendas: [Agenda], chain: Chain, now: Moment) -> Bool {
+  has_no_way(chain, agendas, agenda => minutes_ahead_of(chain.first(), agenda), now)
 }
 
 spec fn minutes_ahead_of(job: Job, agenda: Agenda) -> Int {
@@ -132,16 +194,18 @@ spec fn is_overbooked(agenda: Agenda, now: Moment) -> Bool {
     and any job in agenda.jobs { not agenda.under_way.has(job) }
 }
 
-// These are the same slots, with the same work under way, and none has been given more than there's
-// time for.
+// These are the same slots, with the same work under way. None has been given more than there's
+// time for, and no steps have been put out of order.
 spec fn builds_on(after: [Agenda], before: [Agenda], now: Moment) -> Bool {
-  after.size == before.size and every i in 0..after.size {
-    after[i].opening == before[i].opening
-      and after[i].under_way == before[i].under_way
-      and (is_overbooked(before[i], now) or not is_overbooked(after[i], now))
-      and after[i].minutes_used()
-        <= max(before[i].minutes_used(), after[i].opening.minutes_left(now))
-  }
+  after.size == before.size
+    and (is_in_order(after) or not is_in_order(before))
+    and every i in 0..after.size {
+      after[i].opening == before[i].opening
+        and after[i].under_way == before[i].under_way
+        and (is_overbooked(before[i], now) or not is_overbooked(after[i], now))
+        and after[i].minutes_used()
+          <= max(before[i].minutes_used(), after[i].opening.minutes_left(now))
+    }
 }
 
 // The same slots hold the same jobs between them.
@@ -151,4 +215,26 @@ spec fn is_rearranged(after: [Agenda], before: [Agenda], now: Moment) -> Bool {
     and every last: Job {
       if are_all_ahead_of(before, last) { are_all_ahead_of(after, last) }
     }
+}
+
+// They hold these others too.
+spec fn holds_also(after: [Agenda], before: [Agenda], more: [Job], now: Moment) -> Bool {
+  builds_on(after, before, now)
+    and every job: Job {
+      times_placed(after, job) == times_placed(before, job) + times_in(more, job)
+    }
+    and every last: Job {
+      if are_all_ahead_of(before, last) and every job in more { is_ahead_of(job, last) } {
+        are_all_ahead_of(after, last)
+      }
+    }
+}
+
+// Jobs may have been added, but no slot has more room than it had.
+spec fn moves_nothing(after: [Agenda], before: [Agenda]) -> Bool {
+  after.size == before.size and every i in 0..after.size {
+    after[i].minutes_used() >= before[i].minutes_used() and every job: Job {
+      minutes_ahead_of(job, after[i]) >= minutes_ahead_of(job, before[i])
+    }
+  }
 }

@@ -2,7 +2,8 @@
 import server/backend { Tx }
 import server/jobs
 import ./access
-import ./agenda { Agenda, Job }
+import ./agenda { Agenda }
+import ./job { Chain, Job }
 import ./plan { Booking, Plan, Tick }
 import ./planner { Schedule, UnderWay }
 import ./state { database, State }
@@ -16,13 +17,14 @@ pub fn saved_schedule(db: State, family_id: Str, now: Moment) -> Schedule {
 
 fn schedule_of(plan: Plan, db: State, family_id: Str, now: Moment) -> Schedule {
   var agendas = access.openings(db, family_id, now).map(opening => Agenda(opening))
-  var left_out = List<Job>()
+  var left_out = List<Chain>()
   for job in access.jobs(db, family_id) {
-    found = agendas.find_where(agenda => plan.bookings.get(job.id)?.slot_id == agenda.opening.id)
+    found =
+      agendas.find_where(agenda => plan.bookings.get(job.request_id)?.slot_id == agenda.opening.id)
     if found is some(at) and agendas[at].can_hold(job) {
       agendas[at].add(job)
     } else {
-      left_out.push(job)
+      left_out.push(Chain { steps: [job] })
     }
   }
 
@@ -40,7 +42,7 @@ pub fn under_way_in(plan: Plan, db: State, family_id: Str, now: Moment) -> Under
   var under_way = UnderWay {}
   for agenda in schedule_of(plan, db, family_id, now).agendas {
     if not agenda.opening.has_begun(now) { continue }
-    for job in agenda.jobs { under_way.booked[job.id] = agenda.opening.id }
+    for job in agenda.jobs { under_way.booked[job.key()] = agenda.opening.id }
     under_way.minutes_behind = max(under_way.minutes_behind, agenda.minutes_behind(now))
   }
 
@@ -49,7 +51,7 @@ pub fn under_way_in(plan: Plan, db: State, family_id: Str, now: Moment) -> Under
 
 // Call this before a request is ticked off. It's none unless the request is under way.
 pub fn tick_for(db: State, family_id: Str, request_id: Str, now: Moment) -> Tick? {
-  if not work_under_way(db, family_id, now).booked.has(request_id) { return none }
+  if not work_under_way(db, family_id, now).booked.has((request_id, 0)) { return none }
   Tick { request_id, plan: saved_plan(db, family_id) }
 }
 
@@ -61,7 +63,8 @@ pub fn schedule(
   under_way: UnderWay,
   now: Moment,
 ) -> Schedule {
-  planner.plan(to_plan, access.openings(db, family_id, now), under_way, now)
+  chains = to_plan.map(job => Chain { steps: [job] })
+  planner.plan(chains, access.openings(db, family_id, now), under_way, now)
 }
 
 // Call this after any change to a family's slots or accepted requests.
@@ -75,12 +78,13 @@ pub fn new_plan(db: State, family_id: Str, under_way: UnderWay, now: Moment) -> 
   var bookings = Map<Text, Booking>()
   for agenda in agendas {
     for job in agenda.jobs {
-      bookings[job.id] = Booking { slot_id: agenda.opening.id, ends: agenda.opening.ends }
+      bookings[job.request_id] = Booking { slot_id: agenda.opening.id, ends: agenda.opening.ends }
     }
   }
 
   last_plan = saved_plan(db, family_id)
-  missed = left_out.map(job => copy job.id).filter(id => last_plan.standing(id, now) is :missed)
+  missed =
+    left_out.map(rest => Text(rest.id())).filter(id => last_plan.standing(id, now) is :missed)
   Plan { bookings, missed }
 }
 

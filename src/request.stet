@@ -3,7 +3,7 @@ import calls
 import server/private_rows { Private }
 import server/store
 import ../share/effort { Effort }
-import ./agenda { Job }
+import ./job { Job }
 
 pub type Title = Text
   where not it.is_blank() and it.char_count() <= 80, "Say what you need, in up to 80 characters."
@@ -67,7 +67,7 @@ pub fn Request.asked_at(self) -> Moment { @revised_at else @posted_at }
 // Only an accepted request is planned.
 pub fn Request.as_job(self, id: Str) -> Job? {
   Effort { place, minutes } = try @effort()
-  Job { id, place, minutes, deadline: @need.deadline, asked_at: @asked_at() }
+  Job { request_id: id, place, minutes, deadline: @need.deadline, asked_at: @asked_at() }
 }
 
 // ## What the child does

@@ -4,7 +4,8 @@ import server/private_rows { Private, read_as }
 import server/saved_state
 import server/store
 import ./access
-import ./agenda { Job, Opening }
+import ./agenda { Opening }
+import ./job { Job }
 import ./person { Person, PersonIndexes }
 import ./plan { Plan, PlanIndexes, Tick }
 import ./planning

@@ -1,0 +1,57 @@
+// All that the planner knows of an accepted request. It has nobody's words.
+import ../share/effort { Hours, Minutes, Place }
+
+// One unticked step. `position` counts from its request's first unticked one, and `not_before` is
+// when the waits after the ticked ones are over.
+pub data Job {
+  request_id: Text,
+  place: Place,
+  minutes: Minutes,
+  deadline: Moment,
+  asked_at: Moment,
+  step_id: Int = 0,
+  position: Size = 0,
+  is_last: Bool = true,
+  wait_hours: Hours = 0,
+  not_before: Moment? = none,
+}
+
+// A request's id, and a step's.
+pub type StepKey = (Text, Int)
+
+pub fn Job.key(self) -> StepKey { (@request_id, @step_id) }
+
+pub fn Job.wait(self) -> Duration { 1h * @wait_hours }
+
+// Whether this is an earlier step of the same request.
+pub fn Job.comes_before(self, other: Job) -> Bool {
+  @position < other.position and not @is_last and @request_id == other.request_id
+}
+
+// Whether it's its request's only unticked step.
+pub fn Job.is_alone(self) -> Bool { @position == 0 and @is_last }
+
+// A request's steps, from some step to its last.
+pub data Chain { steps: List<Job> } where are_linked(steps)
+
+fn are_linked(steps: [Job]) -> Bool {
+  claim result
+    == (steps.size > 0 and steps[steps.size - 1].is_last and every j in 0..steps.size {
+      steps[j].deadline == steps[0].deadline
+        and steps[j].asked_at == steps[0].asked_at
+        and every i in 0..j { steps[i].comes_before(steps[j]) }
+    })
+
+  if steps.last()?.is_last != true { return false }
+  for j, step in steps {
+    if step.deadline != steps[0].deadline or step.asked_at != steps[0].asked_at { return false }
+    if not steps[..j].all(earlier => earlier.comes_before(step)) { return false }
+  }
+
+  true
+}
+
+// The steps all have their request's id, deadline and turn, so this stands for it.
+pub fn Chain.first(self) -> read Job { @steps[0] }
+
+pub fn Chain.id(self) -> Str { @steps[0].request_id }
