@@ -6,7 +6,7 @@ import server/backend { User }
 import server/private_rows { Private }
 import ./agenda { Opening }
 import ./family_clock { FamilyClock }
-import ./job { Job }
+import ./job { Chain }
 import ./person { Child, Name }
 import ./private { inside }
 import ./request { Key, Note, Request }
@@ -210,10 +210,10 @@ fn no_such_slot() -> calls.CallError { calls.not_found("That slot has been remov
 // A child's change can move a sibling's request, so these read a whole family's rows whoever is
 // asking. They return only places, lengths and times.
 
-pub fn jobs(db: State, family_id: Str) -> List<Job> {
+pub fn chains(db: State, family_id: Str) -> List<Chain> {
   db.requests.all_by(it => it.open).under(family_id).keys().filter_map(key => {
     stored = db.requests.get(key) else never
-    (stored.read(private_rows.read_as(stored.owner)) else never).as_job(key.1)
+    (stored.read(private_rows.read_as(stored.owner)) else never).as_chain(key.1)
   })
 }
 

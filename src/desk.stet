@@ -52,11 +52,11 @@ export query outlook(user: User, db: State, now: Now, id: Text, effort: Effort) 
   parent = access.parent(db, user)
   var request = parent.request(db, id).request
   request.status = :accepted(effort)
-  job = request.as_job(id) else never
+  chain = request.as_chain(id) else never
 
-  jobs = access.jobs(db, parent.id).filter(other => other.request_id != id) + [job]
+  chains = access.chains(db, parent.id).filter(other => other.id() != id) + [chain]
   under_way = planning.work_under_way(db, parent.id, now)
-  trial = planning.schedule(db, parent.id, jobs, under_way, now)
+  trial = planning.schedule(db, parent.id, chains, under_way, now)
   plan = planning.saved_plan(db, parent.id)
   pushed_out = trial.left_out.filter(
     other => other.id() != id and plan.standing(other.id(), now) is :booked(_)
@@ -64,7 +64,7 @@ export query outlook(user: User, db: State, now: Now, id: Text, effort: Effort) 
   Outlook {
     verdict: match trial.agendas.first_where(agenda => agenda.has(id)) {
       some(agenda) => :fits(access.clock(db, parent.id, now).local(agenda.opening.starts))
-      none => :left_out(obstacle.find(job, trial.agendas, false, now))
+      none => :left_out(obstacle.find(chain.first(), trial.agendas, false, now))
     },
     pushed_out: pushed_out.map(other => Text(parent.request(db, other.id()).request.need.title)),
   }

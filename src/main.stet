@@ -27,7 +27,7 @@ claim never uses private_rows.read_as except [
   access.Parent.request,
   access.Parent.note,
   access.Parent.slot,
-  access.jobs,
+  access.chains,
   access.openings,
   state.State.rules,
   state.State.has_sound_plan,

@@ -10,7 +10,7 @@ import ./planning
 import ./request { Request }
 import ./state { State }
 
-// A request is `expected` by the end of its slot. That's all that a child is told about the slot.
+// A request is `expected` when it will be ready. That's all that a child is told about its slots.
 pub type Progress =
   | waiting
   | sent_back
@@ -53,7 +53,7 @@ pub fn with_timings(own: [Filed], plan: Plan, now: Moment) -> List<Own> {
 
 pub fn timing(plan: Plan, id: Str, now: Moment) -> Timing {
   match plan.standing(id, now) {
-    :booked(booking) => :by(booking.ends)
+    :booked(ready) => :by(ready)
     :missed => :missed
     :left_out => :left_out
   }

@@ -1,33 +1,70 @@
-// A family's saved plan: which slot each accepted request is in. It has no words of anyone's.
+// A family's saved plan: which slot each unticked step is in. It has no words of anyone's.
 import server/store
 import ./agenda { Opening }
-import ./job { Job }
+import ./job { Chain, Job, StepKey }
+import ./old_rows { PlanV1 }
 import ./request { Request }
 import ./slot { Slot }
 
-// A child is told when the slot ends, so that's copied here, and the slot stays private.
-pub data Booking { slot_id: Text, ends: Moment }
+// The slot's end is copied here, so that the slot can stay private.
+pub data Placement { step_id: Int, slot_id: Text, ends: Moment }
 
-// Both go by a request's id. One is `missed` if its slot went by and no other has room for it.
-pub data Plan { bookings: Map<Text, Booking> = Map(), missed: List<Text> = [] }
+// A request's steps that have slots, in order. It's only `ready` at some time if they all do.
+pub data Booking { steps: List<Placement>, ready: Moment? }
+
+// A step's slot has ended, so that step and those after it have to be planned again.
+fn Booking.has_slipped(self, now: Moment) -> Bool { @steps.any(step => step.ends <= now) }
+
+// Both go by a request's id. A step is `missed` if its slot went by and its request no longer fits.
+pub data Plan { bookings: Map<Text, Booking> = Map(), missed: Map<Text, List<Int>> = Map() }
+
+pub Plan is store.Row {
+  version = 2
+
+  // Each request has become one step, whose id is 0.
+  fn upgrade(take old: PlanV1) -> Plan {
+    var bookings = Map<Text, Booking>()
+    for id, was in old.bookings {
+      step = Placement { step_id: 0, slot_id: was.slot_id, ends: was.ends }
+      bookings[id] = Booking { steps: [step], ready: was.ends }
+    }
+
+    Plan { bookings, missed: Map.of(old.missed, id => (id, [0])) }
+  }
+}
 
 // A plan is made again as soon as a slot with work in it ends.
 pub data PlanIndexes { expires: store.Due }
 
 pub PlanIndexes is store.Indexes<Text, Plan> {
   fn add_keys(edit self, _family_id: Text, plan: Plan) {
-    @expires.add(plan.bookings.values().map(booking => booking.ends).min())
+    @expires.add(plan.bookings.values().flat_map(it => it.steps).map(step => step.ends).min())
   }
 }
 
-pub type Standing = booked(Booking) | missed | left_out
+pub type Standing = booked(ready: Moment) | missed | left_out
 
 // This doesn't rely on the plan's being made again on time.
 pub fn Plan.standing(self, request_id: Str, now: Moment) -> Standing {
   match @bookings.get(request_id) {
-    some(booking) => if now < booking.ends { :booked(booking) } else { :missed }
+    some(booking) => if booking.has_slipped(now) {
+      :missed
+    } else if booking.ready is some(ready) {
+      :booked(ready)
+    } else {
+      :left_out
+    }
     none => if @missed.has(request_id) { :missed } else { :left_out }
   }
+}
+
+pub fn Plan.placement(self, job: Job) -> read Placement? {
+  (try @bookings.get(job.request_id)).steps.first_where(step => step.step_id == job.step_id)
+}
+
+pub fn Plan.has_missed(self, job: Job, now: Moment) -> Bool {
+  if @placement(job) is some(step) { return step.ends <= now }
+  @missed.get(job.request_id)?.has(job.step_id) == true
 }
 
 // A request that was ticked off in a slot that had begun, and the plan as it was just before.
@@ -35,7 +72,7 @@ pub fn Plan.standing(self, request_id: Str, now: Moment) -> Standing {
 pub data Tick { request_id: Text, plan: Plan }
 
 pub fn Tick.is_slot_over(self, now: Moment) -> Bool {
-  @plan.standing(@request_id, now) is not :booked(_)
+  @plan.bookings.get(@request_id)?.has_slipped(now) != false
 }
 
 // Tests the plan against the saved rows themselves, and shares no code with the planner.
@@ -43,25 +80,29 @@ pub fn Plan.is_sound(self, request_of: fn(Str) -> Request?, slot_of: fn(Str) -> 
   var minutes_used = Map<Text, Int>()
   for id, booking in @bookings {
     request = request_of(id) else return false
-    slot = slot_of(booking.slot_id) else return false
+    [step] = booking.steps else return false
+    slot = slot_of(step.slot_id) else return false
     :accepted(effort) = request.status else return false
     ends = slot.starts + 1m * slot.minutes
-    used = (minutes_used.get(booking.slot_id) else 0) + effort.minutes
-    minutes_used[booking.slot_id] = used
+    used = (minutes_used.get(step.slot_id) else 0) + effort.minutes
+    minutes_used[step.slot_id] = used
     if effort.place != slot.place or ends >= request.need.deadline { return false }
-    if used > slot.minutes or booking.ends != ends { return false }
+    if used > slot.minutes or step.ends != ends or booking.ready != ends { return false }
   }
 
   true
 }
 
-// The requests that are booked into a slot that has begun, each with that slot's id.
-pub fn Plan.work_begun(self, coming: [Opening], now: Moment) -> Set<(Text, Text)> {
-  var begun = Set<(Text, Text)>()
+// The steps that are under way in a slot that has begun, each with that slot's id.
+pub fn Plan.work_begun(self, coming: [Opening], now: Moment) -> Set<(StepKey, Text)> {
+  var begun = Set<(StepKey, Text)>()
   for slot in coming {
     if not slot.has_begun(now) { continue }
     for id, booking in @bookings {
-      if booking.slot_id == slot.id { begun.add((id, slot.id)) }
+      if booking.has_slipped(now) { continue }
+      for step in booking.steps {
+        if step.slot_id == slot.id { begun.add(((id, step.step_id), slot.id)) }
+      }
     }
   }
 
@@ -69,7 +110,7 @@ pub fn Plan.work_begun(self, coming: [Opening], now: Moment) -> Set<(Text, Text)
 }
 
 // The most by which a slot's work exceeds the time that's left of it.
-pub fn Plan.minutes_behind(self, accepted: [Job], coming: [Opening], now: Moment) -> Int {
+pub fn Plan.minutes_behind(self, accepted: [Chain], coming: [Opening], now: Moment) -> Int {
   work_in = @work_by_slot(accepted)
   var most = 0
   for slot in coming {
@@ -84,50 +125,84 @@ pub fn Plan.minutes_behind(self, accepted: [Job], coming: [Opening], now: Moment
 // that aren't over. It doesn't call the planner either. `begun` is the last plan's `work_begun`.
 pub fn Plan.is_up_to_date(
   self,
-  accepted: [Job],
+  accepted: [Chain],
   coming: [Opening],
-  begun: Set<(Text, Text)>,
+  begun: Set<(StepKey, Text)>,
   now: Moment,
 ) -> Bool {
   var slot_of = Map<Text, Opening>()
   for slot in coming { slot_of[slot.id] = slot }
   work_in = @work_by_slot(accepted)
-  own_slots = accepted.map(job => slot_of.get(try @bookings.get(job.request_id)?.slot_id))
-  var staying = Set<Text>()
-  for i, job in accepted {
-    if own_slots[i] is some(own) and own.has_begun(now) and begun.has((job.request_id, own.id)) {
-      staying.add(job.request_id)
-    }
-  }
+  rooms = coming.map(slot => Room(slot, work_in.get(slot.id) else [], begun, now))
+  for chain in accepted {
+    own_slots = chain.steps.filter_map(job => slot_of.get(try @placement(job)?.slot_id))
+    is_whole = own_slots.size == chain.steps.size
+    for i, own in own_slots {
+      job = chain.steps[i]
+      if is_staying(job, own, begun, now) { continue }
+      could_wait = rooms.any(room => {
+        own.ends < room.slot.ends
+          and job.minutes <= room.spare
+          and room.slot.suits(job)
+          and own_slots.get(i + 1)?.may_follow(job, room.slot) != false
+      })
 
-  for slot in coming {
-    work = work_in.get(slot.id) else []
-    minutes_left = slot.minutes_left(now)
-    minutes_used = work.sum(other => other.minutes)
-    for i, job in accepted {
-      if not slot.suits(job) { continue }
-      if own_slots[i] is some(own) {
-        could_wait = own.ends < slot.ends and not staying.has(job.request_id)
-        if could_wait and minutes_used + job.minutes <= minutes_left { return false }
-      } else {
-        minutes_ahead = work.sum(other => {
-          is_later = (other.deadline, other.asked_at) > (job.deadline, job.asked_at)
-          if is_later and not staying.has(other.request_id) { 0 } else { other.minutes }
-        })
-
-        if minutes_ahead + job.minutes <= minutes_left { return false }
-      }
+      if could_wait or not is_whole { return false }
     }
+
+    if not is_whole and would_fit(chain, own_slots, rooms) { return false }
   }
 
   true
 }
 
-fn Plan.work_by_slot(self, accepted: [Job]) -> Map<Text, List<Job>> {
+fn is_staying(job: Job, slot: Opening, begun: Set<(StepKey, Text)>, now: Moment) -> Bool {
+  slot.has_begun(now) and begun.has((job.key(), slot.id))
+}
+
+// A slot, with the minutes that it has to spare and the work that isn't bound to stay in it.
+type Room { slot: Opening, spare: Int, movable: List<Job> }
+
+fn Room.new(take slot: Opening, work: [Job], begun: Set<(StepKey, Text)>, now: Moment) -> Room {
+  spare = slot.minutes_left(now) - work.sum(job => job.minutes)
+  movable = work.filter(job => not is_staying(job, slot, begun, now))
+  Room { slot, spare, movable }
+}
+
+// Whether the steps after those in `own_slots` would fit, but for requests that are due later.
+fn would_fit(chain: Chain, own_slots: [Opening], rooms: [Room]) -> Bool {
+  turn = (chain.first().deadline, chain.first().asked_at)
+  var spare = rooms.map(room => {
+    room.spare
+      + room.movable.sum(it => if (it.deadline, it.asked_at) > turn { it.minutes } else { 0 })
+  })
+
+  var next: Int? = none
+  for job in reverse chain.steps[own_slots.size..] {
+    var found: Int? = none
+    for at, room in rooms {
+      if spare[at] < job.minutes or not room.slot.suits(job) { continue }
+      if next is some(later) and not rooms[later].slot.may_follow(job, room.slot) { continue }
+      if own_slots.last() is some(own)
+          and not room.slot.may_follow(chain.steps[own_slots.size - 1], own) {
+        continue
+      }
+
+      found = at
+    }
+
+    spare[found else return false] -= job.minutes
+    next = found
+  }
+
+  true
+}
+
+fn Plan.work_by_slot(self, accepted: [Chain]) -> Map<Text, List<Job>> {
   var work_in = Map<Text, List<Job>>()
-  for job in accepted {
-    if @bookings.get(job.request_id) is some(booking) {
-      work_in.get_or_insert(booking.slot_id, []).push(job)
+  for chain in accepted {
+    for job in chain.steps {
+      if @placement(job) is some(step) { work_in.get_or_insert(step.slot_id, []).push(job) }
     }
   }
 

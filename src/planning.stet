@@ -3,14 +3,14 @@ import server/backend { Tx }
 import server/jobs
 import ./access
 import ./agenda { Agenda }
-import ./job { Chain, Job }
-import ./plan { Booking, Plan, Tick }
+import ./job { Chain, StepKey }
+import ./plan { Booking, Placement, Plan, Tick }
 import ./planner { Schedule, UnderWay }
 import ./state { database, State }
 
 pub fn saved_plan(db: State, family_id: Str) -> Plan { db.plans.get(family_id) else Plan {} }
 
-// The saved plan, in the slots that aren't over. Any other accepted request is left out.
+// The saved plan, in the slots that aren't over. Any other unticked step is left out.
 pub fn saved_schedule(db: State, family_id: Str, now: Moment) -> Schedule {
   schedule_of(saved_plan(db, family_id), db, family_id, now)
 }
@@ -18,14 +18,22 @@ pub fn saved_schedule(db: State, family_id: Str, now: Moment) -> Schedule {
 fn schedule_of(plan: Plan, db: State, family_id: Str, now: Moment) -> Schedule {
   var agendas = access.openings(db, family_id, now).map(opening => Agenda(opening))
   var left_out = List<Chain>()
-  for job in access.jobs(db, family_id) {
-    found =
-      agendas.find_where(agenda => plan.bookings.get(job.request_id)?.slot_id == agenda.opening.id)
-    if found is some(at) and agendas[at].can_hold(job) {
-      agendas[at].add(job)
-    } else {
-      left_out.push(Chain { steps: [job] })
+  for chain in access.chains(db, family_id) {
+    var placed = 0
+    for job in chain.steps {
+      slot_id = plan.placement(job)?.slot_id else break
+      at = agendas.find_where(agenda => agenda.opening.id == slot_id) else break
+      if not agendas[at].can_hold(job) { break }
+      if agendas[at].opening.has_begun(now) {
+        agendas[at].add_under_way(job)
+      } else {
+        agendas[at].add(job)
+      }
+
+      placed += 1
     }
+
+    if placed < chain.steps.size { left_out.push(Chain { steps: chain.steps[placed..] }) }
   }
 
   Schedule { agendas, left_out }
@@ -51,20 +59,20 @@ pub fn under_way_in(plan: Plan, db: State, family_id: Str, now: Moment) -> Under
 
 // Call this before a request is ticked off. It's none unless the request is under way.
 pub fn tick_for(db: State, family_id: Str, request_id: Str, now: Moment) -> Tick? {
-  if not work_under_way(db, family_id, now).booked.has((request_id, 0)) { return none }
+  booked = work_under_way(db, family_id, now).booked
+  if not booked.any(((id, _), _) => id == request_id) { return none }
   Tick { request_id, plan: saved_plan(db, family_id) }
 }
 
-// What the planner makes of these jobs, in the family's slots.
+// What the planner makes of these requests, in the family's slots.
 pub fn schedule(
   db: State,
   family_id: Str,
-  to_plan: [Job],
+  to_plan: [Chain],
   under_way: UnderWay,
   now: Moment,
 ) -> Schedule {
-  chains = to_plan.map(job => Chain { steps: [job] })
-  planner.plan(chains, access.openings(db, family_id, now), under_way, now)
+  planner.plan(to_plan, access.openings(db, family_id, now), under_way, now)
 }
 
 // Call this after any change to a family's slots or accepted requests.
@@ -73,19 +81,32 @@ pub fn replan(edit db: State, family_id: Str, under_way: UnderWay, now: Moment) 
 }
 
 pub fn new_plan(db: State, family_id: Str, under_way: UnderWay, now: Moment) -> Plan {
-  accepted = access.jobs(db, family_id)
+  accepted = access.chains(db, family_id)
   Schedule { agendas, left_out } = schedule(db, family_id, accepted, under_way, now)
-  var bookings = Map<Text, Booking>()
-  for agenda in agendas {
-    for job in agenda.jobs {
-      bookings[job.request_id] = Booking { slot_id: agenda.opening.id, ends: agenda.opening.ends }
+  var slot_of = Map<StepKey, Int>()
+  for at, agenda in agendas {
+    for job in agenda.jobs { slot_of[job.key()] = at }
+  }
+
+  var plan = Plan {}
+  for chain in accepted {
+    var booking = Booking { steps: [], ready: none }
+    for job in chain.steps {
+      slot = agendas[slot_of.get(job.key()) else break].opening
+      booking.steps.push(Placement { step_id: job.step_id, slot_id: slot.id, ends: slot.ends })
+      if job.is_last { booking.ready = slot.ends + job.wait() }
     }
+
+    if not booking.steps.is_empty() { plan.bookings[chain.id()] = booking }
   }
 
   last_plan = saved_plan(db, family_id)
-  missed =
-    left_out.map(rest => Text(rest.id())).filter(id => last_plan.standing(id, now) is :missed)
-  Plan { bookings, missed }
+  for rest in left_out {
+    missed = rest.steps.filter(job => last_plan.has_missed(job, now)).map(job => job.step_id)
+    if not missed.is_empty() { plan.missed[rest.id()] = missed }
+  }
+
+  plan
 }
 
 // Runs until the server stops.

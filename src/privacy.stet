@@ -12,6 +12,7 @@ import ./desk
 import ./family
 import ./history
 import ./my_requests
+import ./plan { Plan }
 import ./planning
 import ./request { Key }
 import ./state { State }
@@ -20,7 +21,7 @@ import ./week
 // The user is a child, and the two agree on that child and their parent, on the child's own
 // requests, and on when to expect each of those. They may differ in any other way: in siblings'
 // requests, the notes, the slots, the rest of the plan, and other families.
-spec fn look_alike(user: User, db: State, other: State) -> Bool {
+spec fn look_alike(user: User, db: State, other: State, now: Moment) -> Bool {
   some(:child(child)) = db.people.row(user.id)?.role else return false
   child.parent_id != user.id
     and identical(db.people.row(user.id), other.people.row(user.id))
@@ -29,10 +30,19 @@ spec fn look_alike(user: User, db: State, other: State) -> Bool {
     and every id: Text {
       if db.requests.row((child.parent_id, id))?.owner == user.id {
         (plan, other_plan) = (db.plans.row(child.parent_id), other.plans.row(child.parent_id))
-        plan?.bookings.get(id)?.ends == other_plan?.bookings.get(id)?.ends
-          and (plan?.missed.has(id) == true) == (other_plan?.missed.has(id) == true)
+        ready_at(plan, id) == ready_at(other_plan, id)
+          and has_gone_by(plan, id, now) == has_gone_by(other_plan, id, now)
       }
     }
+}
+
+spec fn ready_at(plan: Plan?, id: Text) -> Moment? { plan?.bookings.get(id)?.ready }
+
+spec fn has_gone_by(plan: Plan?, id: Text, now: Moment) -> Bool {
+  match plan?.bookings.get(id) {
+    some(booking) => booking.steps.any(step => step.ends <= now)
+    none => plan?.missed.has(id) == true
+  }
 }
 
 spec fn have_same_own_requests(user: User, db: State, other: State) -> Bool {
@@ -55,7 +65,7 @@ fn is_same_in<T, E>(db: State, other: State, call: fn(State) -> T fails E) -> Pr
 
 pub fn own_list_hides_the_rest(user: User, db: State, other: State, now: Now) -> ProofOnly<Bool>
     fails nothing {
-  proved require look_alike(user, db, other)
+  proved require look_alike(user, db, other, now)
   claim result
 
   // The child has the same requests in both, in the same order, with the same timings.
@@ -93,7 +103,7 @@ pub fn other_queries_hide_the_rest(
   now: Now,
   query: Query,
 ) -> ProofOnly<Bool> fails nothing {
-  proved require look_alike(user, db, other)
+  proved require look_alike(user, db, other, now)
   claim result
 
   match query {
@@ -116,7 +126,7 @@ pub fn revising_hides_the_rest(
   id: Text,
   change: Edit<Wish>,
 ) -> ProofOnly<Bool> fails nothing {
-  proved require look_alike(user, db, other)
+  proved require look_alike(user, db, other, now)
   claim result
 
   first = outcome(() => asking.revise(user, edit db, now, id, change))
@@ -131,7 +141,7 @@ pub fn withdrawing_hides_the_rest(
   now: Now,
   seen: Seen<OwnWish>,
 ) -> ProofOnly<Bool> fails nothing {
-  proved require look_alike(user, db, other)
+  proved require look_alike(user, db, other, now)
   claim result
 
   first = outcome(() => asking.withdraw(user, edit db, now, seen))
@@ -147,7 +157,7 @@ pub fn posting_hides_the_rest(
   now: Now,
   wish: Wish,
 ) -> ProofOnly<Bool> fails nothing {
-  proved require look_alike(user, db, other)
+  proved require look_alike(user, db, other, now)
   claim result
 
   first = outcome(() => { _ = asking.post(user, edit db, now, wish) })

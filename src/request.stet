@@ -3,7 +3,7 @@ import calls
 import server/private_rows { Private }
 import server/store
 import ../share/effort { Effort }
-import ./job { Job }
+import ./job { Chain, Job }
 
 pub type Title = Text
   where not it.is_blank() and it.char_count() <= 80, "Say what you need, in up to 80 characters."
@@ -65,9 +65,10 @@ pub fn Request.effort(self) -> Effort? {
 pub fn Request.asked_at(self) -> Moment { @revised_at else @posted_at }
 
 // Only an accepted request is planned.
-pub fn Request.as_job(self, id: Str) -> Job? {
+pub fn Request.as_chain(self, id: Str) -> Chain? {
   Effort { place, minutes } = try @effort()
-  Job { request_id: id, place, minutes, deadline: @need.deadline, asked_at: @asked_at() }
+  job = Job { request_id: id, place, minutes, deadline: @need.deadline, asked_at: @asked_at() }
+  Chain { steps: [job] }
 }
 
 // ## What the child does

@@ -5,7 +5,7 @@ import server/saved_state
 import server/store
 import ./access
 import ./agenda { Opening }
-import ./job { Job }
+import ./job { Chain, StepKey }
 import ./person { Person, PersonIndexes }
 import ./plan { Plan, PlanIndexes, Tick }
 import ./planning
@@ -46,7 +46,7 @@ pub State is saved_state.Stored {
     key = (family_id, tick.request_id)
     still_stands = after.requests.get(key) == before.requests.get(key)
       and after.slots.all_changes(before.slots, (_, _, _) => false)
-      and access.jobs(after, family_id) == access.jobs(before, family_id)
+      and access.chains(after, family_id) == access.chains(before, family_id)
 
     if not still_stands { after.ticks.remove(family_id) }
   }
@@ -217,7 +217,8 @@ pub State is saved_state.Stored {
     is_true_record = ticks.all_changes(before.ticks, (family_id, _, now) => {
       tick = now else return true
       tick.plan == before.plan_of(family_id)
-        and before.work_begun(tick.plan, family_id, tx.now).any(((id, _)) => id == tick.request_id)
+        and before.work_begun(tick.plan, family_id, tx.now)
+          .any(((step, _)) => step.0 == tick.request_id)
     })
 
     tx.guard_rule("a tick is saved for work under way, with the plan as it was", is_true_record)
@@ -286,7 +287,7 @@ fn in_replanned_families(before: State, after: State, holds: fn(Str) -> Bool) ->
   after.plans.all_changes(before.plans, (family_id, _, _) => holds(family_id))
     and after.slots.all_changes(before.slots, ((family_id, _), _, _) => holds(family_id))
     and after.requests.all_changes(before.requests, ((family_id, id), was, now) => {
-      job_in(was, id) == job_in(now, id) or holds(family_id)
+      chain_in(was, id) == chain_in(now, id) or holds(family_id)
     })
 }
 
@@ -305,7 +306,7 @@ fn undone_tick(before: State, after: State, family_id: Str, now: Moment) -> Tick
   if is_reopened and not tick.is_slot_over(now) { tick } else { none }
 }
 
-fn State.work_begun(self, plan: Plan, family_id: Str, now: Moment) -> Set<(Text, Text)> {
+fn State.work_begun(self, plan: Plan, family_id: Str, now: Moment) -> Set<(StepKey, Text)> {
   plan.work_begun(@coming_slots(family_id, now), now)
 }
 
@@ -316,9 +317,9 @@ fn State.minutes_behind(self, family_id: Str, now: Moment) -> Int {
 // The rules read the rows for themselves, so they'd notice if the planner weren't given one.
 fn State.plan_of(self, family_id: Str) -> Plan { @plans.get(family_id) else Plan {} }
 
-fn State.accepted(self, family_id: Str) -> List<Job> {
+fn State.accepted(self, family_id: Str) -> List<Chain> {
   open = @requests.all_by(it => it.open).under(family_id).keys()
-  open.filter_map(key => job_in(@requests.get(key), key.1))
+  open.filter_map(key => chain_in(@requests.get(key), key.1))
 }
 
 fn State.coming_slots(self, family_id: Str, now: Moment) -> List<Opening> {
@@ -333,7 +334,7 @@ fn request_in(row: Private<Request>?) -> Request? {
   stored.read(read_as(stored.owner))
 }
 
-fn job_in(row: Private<Request>?, id: Str) -> Job? { (try request_in(row)).as_job(id) }
+fn chain_in(row: Private<Request>?, id: Str) -> Chain? { (try request_in(row)).as_chain(id) }
 
 // ## For the claims
 
@@ -341,7 +342,7 @@ spec fn has_same_work(before: State, after: State, family_id: Text) -> Bool {
   identical(after.plans.row(family_id), before.plans.row(family_id)) and every id: Text {
     key = (family_id, id)
     after.slots.row(key) == before.slots.row(key)
-      and job_in(after.requests.row(key), id) == job_in(before.requests.row(key), id)
+      and chain_in(after.requests.row(key), id) == chain_in(before.requests.row(key), id)
   }
 }
 

@@ -2,7 +2,7 @@
 // would notice if a rule were weakened or removed.
 import ../share/effort { Effort, Minutes, Place }
 import ./person { Child }
-import ./plan { Booking }
+import ./plan { Booking, Placement }
 import ./request { Need, Status }
 
 fn a_parent() -> Person { Person { name: "Parent", role: :parent("UTC") } }
@@ -199,13 +199,18 @@ test "a slot may touch another of its family's, but not overlap it" {
   expect is_allowed("dad", db => db.slots.put(("dad", "lunch"), Private("dad", same_time)))
 }
 
+// A request of one step is booked into lunch.
+fn in_lunch(ends: Moment) -> Booking {
+  Booking { steps: [Placement { step_id: 0, slot_id: "lunch", ends }], ready: ends }
+}
+
 // Returns whether the rules let these requests be booked into lunch, once the sample has been
 // edited.
 fn may_book(ids: [Str], ends: Moment = hour(12) + 30m, prepare: fn(edit State)) -> Bool {
   var before = sample_state()
   prepare(edit before)
   var after = copy before, tx = saved_state.fake_tx("mom", hour(0))
-  bookings = Map.of(ids, id => (Text(id), Booking { slot_id: "lunch", ends }))
+  bookings = Map.of(ids, id => (Text(id), in_lunch(ends)))
   after.plans.put("mom", Plan { bookings })
   saved_state.run_rules(before, after, edit tx)
   tx.broken_rule is none
@@ -237,7 +242,7 @@ test "no slot is overfilled" {
 
 test "a change that should have made the plan again is refused" {
   var before = sample_state()
-  booking = Booking { slot_id: "lunch", ends: hour(12) + 30m }
+  booking = in_lunch(hour(12) + 30m)
   before.plans.put("mom", Plan { bookings: Map.of(["glue"], id => (Text(id), booking)) })
   var after = copy before, tx = saved_state.fake_tx("mom", hour(0))
   if each(true, false) {
@@ -311,7 +316,7 @@ test "work isn't under way just because its slot has been moved to the present" 
   is_beside_tape = each(true, false)
   expect is_stale_after(hour(8), db => {
     put_slot(edit db, "lunch", 8, 30)
-    booking = Booking { slot_id: "lunch", ends: hour(8) + 30m }
+    booking = in_lunch(hour(8) + 30m)
     db.plans.put("mom", Plan { bookings: Map.of(["glue"], id => (Text(id), booking)) })
     if is_beside_tape { accept(edit db, "tape", 30) } else { put_slot(edit db, "evening", 19, 20) }
   })
@@ -343,7 +348,7 @@ test "a tick can't be saved with another plan, or for work that isn't under way"
   expect broken_rule(before, with_tick(before, tick), "mom", hour(12)) is none
 
   var padded = copy tick
-  padded.plan.bookings["tape"] = Booking { slot_id: "lunch", ends: hour(12) + 30m }
+  padded.plan.bookings["tape"] = in_lunch(hour(12) + 30m)
   (saved, now) =
     each((padded, hour(12)), (Tick { ..tick, request_id: "tape" }, hour(12)), (tick, hour(11)))
   expect broken_rule(before, with_tick(before, saved), "mom", now)
@@ -367,9 +372,7 @@ test "undoing a tick gives back the slot's work, and no more time than that" {
     after.ticks.remove("mom")
   } else {
     accept(edit after, "tape", 1)
-    _ = after.plans.update("mom", it => {
-      it.bookings["tape"] = Booking { slot_id: "lunch", ends: hour(12) + 30m }
-    })
+    _ = after.plans.update("mom", it => { it.bookings["tape"] = in_lunch(hour(12) + 30m) })
   }
 
   expect broken_rule(before, after, "mom", now) == "no change promises time that has already gone"
