@@ -99,13 +99,14 @@ pub fn Asker.request(self, db: State, id: Str) -> Request {
   copy (stored.read(private_rows.read_as(@id)) else fail no_such_request())
 }
 
+// These come without their steps.
 pub fn Asker.requests(self, db: State) -> List<Filed> {
   claim if succeeds {
     every filed in result { db.requests.row((@family_id, filed.id))?.owner == @id }
   }
 
   keys = db.requests.all_with_key(it => it.child, @id).keys()
-  keys.map(key => Filed { id: key.1, child_id: @id, request: @request(db, key.1) })
+  keys.map(key => Filed { id: key.1, child_id: @id, request: @request(db, key.1).without_steps() })
 }
 
 pub fn Asker.add(self, edit db: State, id: Str, take request: Request) {
@@ -208,7 +209,7 @@ fn no_such_slot() -> calls.CallError { calls.not_found("That slot has been remov
 
 // ## For the planner
 // A child's change can move a sibling's request, so these read a whole family's rows whoever is
-// asking. They return only places, lengths and times.
+// asking. They return only ids, places, lengths and times.
 
 pub fn chains(db: State, family_id: Str) -> List<Chain> {
   db.requests.all_by(it => it.open).under(family_id).keys().filter_map(key => {

@@ -3,10 +3,10 @@ import server/access_test { Customer }
 import server/request_search
 import server/scenarios { Reply, TestClient, anonymous }
 import server/two_worlds
-import ../share/effort { Effort, Minutes }
+import ../share/effort { Minutes }
 import ./account { joined }
 import ./asking { OwnWish, Wish, ask, wish }
-import ./deciding { agree, as_waiting }
+import ./deciding { agree, as_waiting, one_step }
 import ./desk
 import ./family { child_of, id_of }
 import ./main { play }
@@ -62,7 +62,7 @@ test "a child can't tell what it is that has taken their place" with scenarios {
 
 fn post_agreed(parent: TestClient, child: TestClient, secret: Wish, minutes: Minutes) -> Reply {
   seen = as_waiting(child.send(Server.asking.post(secret)), secret)
-  parent.post_call(Server.deciding.accept(seen, Effort { place: :home, minutes }))
+  parent.post_call(Server.deciding.accept(seen, one_step(minutes)))
 }
 
 test "a child can't tell that their parent has written a note, or named a slot" with scenarios {
@@ -133,7 +133,7 @@ fn decide_things(parent: TestClient, child: TestClient, name: Str) {
   (form, pony) = ("A form for {name}", "A pony for {name}")
   _ = (add_slot(parent, 1, "19:00", 20), agree(parent, child, "Socks for {name}", 5, 20))
   urgent = ask(child, "A hat for {name}", 2)
-  _ = parent.send(Server.desk.outlook(urgent, Effort { place: :home, minutes: 20 }))
+  _ = parent.send(Server.desk.outlook(urgent, one_step(20)))
   _ = parent.send(Server.notes.write(urgent, Edit.of("", "A note of {name}")))
   form_id = ask(child, form, 5)
   parent.send(Server.deciding.finish(as_waiting(form_id, wish(form, 5))))

@@ -57,8 +57,6 @@ pub fn Opening.minutes_left(self, now: Moment) -> Int {
   if @ends <= now { 0 } else { (@ends - now).ms().ceil_div(60_000).clamp(0, @minutes) }
 }
 
-pub fn Agenda.has(self, request_id: Str) -> Bool { @jobs.any(job => job.request_id == request_id) }
-
 pub fn Agenda.minutes_used(self) -> Int { @jobs.sum(job => job.minutes) }
 
 pub fn Agenda.minutes_spare(self, now: Moment) -> Int {

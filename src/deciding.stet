@@ -1,7 +1,7 @@
 // What the parent does with a request: accepting it, declining it, and ticking it off.
 import calls { Seen }
 import server/backend { Now, User }
-import ../share/effort { Effort }
+import ../share/step { Step, Steps }
 import ./access { Filed }
 import ./asking { Wish }
 import ./family_clock { FamilyClock }
@@ -13,19 +13,28 @@ pub type Reply = request.Reply
 
 // A request as the parent saw it. Their screen may be out of date, so the page passes this back in
 // place of an id. Nothing is decided if the child has moved the deadline since.
-pub data Asked { key id: Text, wish: Wish, status: Status }
+pub data Asked {
+  key id: Text,
+  wish: Wish,
+  status: Status,
+  ticked: List<Step> = [],
+  to_do: List<Step> = [],
+}
 
 pub fn asked(filed: Filed, clock: FamilyClock) -> Asked {
   Asked {
     id: filed.id,
     wish: asking.wish_of(filed.request.need, clock),
     status: filed.request.status,
+    ticked: filed.request.checklist?.ticked.map(it => it.step) else [],
+    to_do: filed.request.checklist?.to_do else [],
   }
 }
 
-// This also gives a new place or length to a request that has been accepted already.
-export mutation accept(user: User, edit db: State, now: Now, seen: Seen<Asked>, effort: Effort) {
-  decide(edit db, user, now, seen, saved => saved.accept(effort, now))
+// `to_do` comes after any steps that are ticked. This also changes the steps of a request that has
+// been accepted already.
+export mutation accept(user: User, edit db: State, now: Now, seen: Seen<Asked>, to_do: Steps) {
+  decide(edit db, user, now, seen, saved => saved.accept(to_do, now))
 }
 
 export mutation decline(user: User, edit db: State, now: Now, seen: Seen<Asked>, reply: Reply) {
@@ -50,7 +59,7 @@ export mutation reopen(user: User, edit db: State, now: Now, id: Text) {
   // The slot goes on as if there had been no tick, so whatever that let in is planned as new.
   if db.ticks.get(parent.id) is some(tick)
       and tick.request_id == id
-      and filed.request.status is :accepted(_)
+      and filed.request.status is :accepted
       and not tick.is_slot_over(now) {
     under_way = planning.under_way_in(tick.plan, db, parent.id, now)
   }

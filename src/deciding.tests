@@ -12,6 +12,14 @@ pub fn as_waiting(id: Str, asked_for: Wish) -> Seen<Asked> {
   Seen.of(Asked { id, wish: asked_for, status: :waiting })
 }
 
+pub fn as_accepted(id: Str, asked_for: Wish, to_do: Steps) -> Seen<Asked> {
+  Seen.of(Asked { id, wish: asked_for, status: :accepted, to_do })
+}
+
+pub fn one_step(minutes: Minutes, place: Place = :home) -> Steps {
+  [Step { id: 0, place, minutes }]
+}
+
 // Has a child ask for something by 08:00 on that day of March, and their parent accept it.
 pub fn agree(
   parent: TestClient,
@@ -22,7 +30,7 @@ pub fn agree(
   place: Place = :home,
 ) -> Text {
   id = ask(child, title, day)
-  parent.send(Server.deciding.accept(as_waiting(id, wish(title, day)), Effort { place, minutes }))
+  parent.send(Server.deciding.accept(as_waiting(id, wish(title, day)), one_step(minutes, place)))
   id
 }
 
@@ -31,7 +39,7 @@ pub fn progress(child: TestClient) -> Progress {
   copy child.send(Server.my_requests.list()).current[0].progress
 }
 
-const errand = Effort { place: :shops, minutes: 20 }
+const errand = one_step(20, :shops)
 
 test "moving a deadline either way sends a request back, and so does rewording it" with scenarios {
   play(() => {
@@ -90,7 +98,7 @@ test "a request that's done is closed to both of them, until the parent reopens 
     mom = joined("Mom")
     maya = child_of(mom, "Maya")
     id = agree(mom, maya, "Glue", 5, 20, :shops)
-    seen = Seen.of(Asked { id, wish: wish("Glue", 5), status: :accepted(errand) })
+    seen = as_accepted(id, wish("Glue", 5), errand)
     expect mom.send(Server.deciding.reopen(id)) fails e and e.message == "“Glue” is still open."
     mom.send(Server.deciding.finish(seen))
     expect progress(maya) == :done

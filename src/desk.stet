@@ -1,9 +1,10 @@
 // The parent's desk: what's waiting for an answer, what won't fit, and what's coming up.
 import time { Date }
 import server/backend { Now, User }
-import ../share/effort { Effort }
+import ../share/step { Steps }
 import ../share/when { When }
 import ./access
+import ./checklist
 import ./obstacle { Obstacle }
 import ./overview { Card, Overview, PlannedSlot }
 import ./planning
@@ -38,20 +39,22 @@ export query get(user: User, db: State, now: Now) -> Desk {
     has_slots: not slots.is_empty(),
     waiting: overview.cards.filter(card => card.asked.status is :waiting),
     misfits,
-    coming: slots.filter(slot => not slot.cards.is_empty()),
+    coming: slots.filter(slot => not slot.steps.is_empty()),
   }
 }
 
-pub type Verdict = fits(starts: When) | left_out(Obstacle)
+// `starts` has the start of each step's slot.
+pub type Verdict = fits(starts: List<When>) | left_out(Obstacle)
 
 // `pushed_out` has the titles of the requests that would no longer fit.
 pub data Outlook { verdict: Verdict, pushed_out: List<Text> }
 
-// What would happen if a request were accepted with this place and length. It saves nothing.
-export query outlook(user: User, db: State, now: Now, id: Text, effort: Effort) -> Outlook {
+// What would happen if a request were accepted with these steps to do. It saves nothing.
+export query outlook(user: User, db: State, now: Now, id: Text, to_do: Steps) -> Outlook {
   parent = access.parent(db, user)
   var request = parent.request(db, id).request
-  request.status = :accepted(effort)
+  request.status = :accepted
+  request.checklist = checklist.with_steps(request.checklist, to_do)
   chain = request.as_chain(id) else never
 
   chains = access.chains(db, parent.id).filter(other => other.id() != id) + [chain]
@@ -61,10 +64,11 @@ export query outlook(user: User, db: State, now: Now, id: Text, effort: Effort) 
   pushed_out = trial.left_out.filter(
     other => other.id() != id and plan.standing(other.id(), now) is :booked(_)
   )
+  clock = access.clock(db, parent.id, now)
   Outlook {
-    verdict: match trial.agendas.first_where(agenda => agenda.has(id)) {
-      some(agenda) => :fits(access.clock(db, parent.id, now).local(agenda.opening.starts))
-      none => :left_out(obstacle.find(chain.first(), trial.agendas, false, now))
+    verdict: match trial.left_out.first_where(rest => rest.id() == id) {
+      some(rest) => :left_out(obstacle.find(rest.first(), trial.agendas, false, now))
+      none => :fits(trial.slots_of(id).map(slot => clock.local(slot.starts)))
     },
     pushed_out: pushed_out.map(other => Text(parent.request(db, other.id()).request.need.title)),
   }

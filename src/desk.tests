@@ -4,7 +4,7 @@ import server/scenarios { TestClient, becomes_true, wait }
 import ../share/effort { Minutes, Place }
 import ./account { joined }
 import ./asking { ask, clock_time, march, wish }
-import ./deciding { agree, as_waiting }
+import ./deciding { agree, as_waiting, one_step }
 import ./family { child_of }
 import ./history
 import ./main { play }
@@ -46,7 +46,7 @@ test "the outlook says where a request would go and what it would push out, and 
       agree(mom, maya, "Cake", 6, 90),
     )
     id = ask(maya, "Form", 3)
-    tuesday: Verdict = :fits(When { day: march(2), time: clock_time("19:00") })
+    tuesday: Verdict = :fits([When { day: march(2), time: clock_time("19:00") }])
     expect outlook_for(mom, id, 10) == Outlook { verdict: tuesday, pushed_out: [] }
     expect outlook_for(mom, id, 11) == Outlook { verdict: tuesday, pushed_out: ["Uniform"] }
     expect outlook_for(mom, id, 41)
@@ -58,7 +58,7 @@ test "the outlook says where a request would go and what it would push out, and 
 }
 
 fn outlook_for(client: TestClient, id: Str, minutes: Minutes, place: Place = :home) -> Outlook {
-  client.send(Server.desk.outlook(id, Effort { place, minutes }))
+  client.send(Server.desk.outlook(id, one_step(minutes, place)))
 }
 
 // ## Through the page

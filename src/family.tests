@@ -2,10 +2,9 @@ import calls { Edit, Seen }
 import test_tabs { css, open_blank_tab, open_tab }
 import time { Date }
 import server/scenarios { TestClient, anonymous, as_user, stored_rows }
-import ../share/effort { Effort }
 import ./account { join_by_form, joined }
 import ./asking { OwnWish, Wish, ask, clock_time, wish }
-import ./deciding { Asked, as_waiting }
+import ./deciding { as_accepted, as_waiting, one_step }
 import ./desk
 import ./history
 import ./my_requests
@@ -77,13 +76,9 @@ fn give_history(parent: TestClient, child: TestClient, name: Str) {
   _ = parent.send(Server.notes.write(ids[2], Edit.of("", "In {name}'s bag.")))
 
   // It's ticked off while it's under way, so the tick is saved too.
-  effort = Effort { place: :home, minutes: 5 }
+  effort = one_step(5)
   parent.send(Server.deciding.accept(as_waiting(ids[2], form), effort))
-  parent.send(Server.deciding.finish(Seen.of(Asked {
-    id: ids[2],
-    wish: form,
-    status: :accepted(effort),
-  })))
+  parent.send(Server.deciding.finish(as_accepted(ids[2], form, effort)))
 }
 
 test "removing a child deletes all that's theirs, and nothing of a sibling's" with scenarios {

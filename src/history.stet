@@ -43,7 +43,7 @@ export query get(user: User, db: State, now: Now) -> History {
         :done(_) => :done
         :declined(_) => :declined
         :withdrawn => :withdrawn
-        :waiting | :accepted(_) => panic("it's closed")
+        :waiting | :accepted => panic("it's closed")
       },
       reply: if request.status is :declined(reply) { reply } else { "" },
       note: parent.note(db, filed.id),

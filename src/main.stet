@@ -30,6 +30,7 @@ claim never uses private_rows.read_as except [
   access.chains,
   access.openings,
   state.State.rules,
+  state.State.has_right_steps,
   state.State.has_sound_plan,
   slot.has_own_time,
 ]

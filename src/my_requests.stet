@@ -86,8 +86,8 @@ fn shown(own: Own, clock: FamilyClock) -> MyRequest {
     wish: asking.wish_of(request.need, clock),
     is_past_due: request.need.deadline <= clock.now,
     progress: match request.status {
-      :waiting => if request.earlier is none { :waiting } else { :sent_back }
-      :accepted(_) => match own.timing {
+      :waiting => if request.answered_for is none { :waiting } else { :sent_back }
+      :accepted => match own.timing {
         :by(moment) => :expected(clock.local(moment))
         :missed => :missed
         :left_out => :no_time_yet

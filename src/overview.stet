@@ -1,6 +1,5 @@
 // A family's open requests and its plan, as the parent's screens show them.
 import time { TimeOfDay }
-import ../share/effort { Effort }
 import ../share/when { When }
 import ./access { Filed, Parent, SavedSlot }
 import ./deciding { Asked }
@@ -11,25 +10,26 @@ import ./request { Note }
 import ./slots { OwnSlot }
 import ./state { State }
 
-// The parent's answer before the child changed the request. With no Effort, it was a no.
-pub data SentBack { deadline: When, effort: Effort? }
-
+// If the child has changed the request since it was answered, `answered_for` is its deadline then.
 pub data Card {
   asked: Asked,
   child: Text,
   color: Int,
   is_past_due: Bool,
-  sent_back: SentBack?,
+  answered_for: When?,
   note: Note,
 }
 
 pub type Phase = coming | under_way | over
 
+// `position` is the step's place in its card's `to_do`.
+pub data PlannedStep { card: Card, position: Int }
+
 pub data PlannedSlot {
   own: OwnSlot,
   ends: TimeOfDay,
   phase: Phase,
-  cards: List<Card>,
+  steps: List<PlannedStep>,
   minutes_spare: Int,
 }
 
@@ -58,10 +58,7 @@ fn card_of(db: State, parent: Parent, filed: Filed, clock: FamilyClock) -> Card 
     child: child.name,
     color: child.account.color,
     is_past_due: filed.request.need.deadline <= clock.now,
-    sent_back: filed.request.earlier.map(earlier => SentBack {
-      deadline: clock.local(earlier.deadline),
-      effort: earlier.effort,
-    }),
+    answered_for: filed.request.answered_for.map(deadline => clock.local(deadline)),
   }
 }
 
@@ -71,13 +68,18 @@ pub fn Overview.planned(self, saved: SavedSlot) -> PlannedSlot {
     own: OwnSlot { id: saved.id, free_time: slots.free_time_of(saved.slot, @clock) },
     ends: @clock.local(saved.slot.ends()).time,
     phase: :over,
-    cards: [],
+    steps: [],
     minutes_spare: 0,
   }
 
   if @schedule.agendas.first_where(it => it.opening.id == saved.id) is some(agenda) {
     planned.phase = if agenda.opening.has_begun(now) { :under_way } else { :coming }
-    planned.cards = @cards.filter(card => agenda.has(card.asked.id))
+    for card in @cards {
+      positions =
+        agenda.jobs.filter(job => job.request_id == card.asked.id).map(job => job.position)
+      for position in positions.sorted() { planned.steps.push(PlannedStep { card, position }) }
+    }
+
     planned.minutes_spare = agenda.minutes_spare(now)
   }
 

@@ -2,9 +2,10 @@
 import calls { Edit, Seen }
 import server/scenarios { TestClient, kill, start, wait }
 import ../share/effort { Place }
+import ../share/step { Step }
 import ./account { joined }
 import ./asking { Wish, clock_time, march, wish }
-import ./deciding { as_waiting }
+import ./deciding { as_accepted, as_waiting }
 import ./desk
 import ./family { child_of }
 import ./main { play }
@@ -34,7 +35,7 @@ const first_actions: List<Action> = [
   :set_slot(0, 2, :home), :accept(0, 1, :home), :set_slot(2, 3, :home), :accept(3, 2, :home),
 ]
 
-data Accepted { id: Text, child: Int, wish: Wish, effort: Effort }
+data Accepted { id: Text, child: Int, wish: Wish, effort: Step }
 
 test "each accepted request is in one slot or shown as not fitting, and its child is told the same" (
   actions: Actions,
@@ -48,9 +49,9 @@ test "each accepted request is in one slot or shown as not fitting, and its chil
       match action {
         :accept(due, size, place) => {
           (child, wanted) = (step % 2, wish("Thing {step}", 1, deadlines[due]))
-          effort = Effort { place, minutes: 10 + size * 10 }
+          effort = Step { id: 0, place, minutes: 10 + size * 10 }
           id = children[child].send(Server.asking.post(wanted))
-          mom.send(Server.deciding.accept(as_waiting(id, wanted), effort))
+          mom.send(Server.deciding.accept(as_waiting(id, wanted), [effort]))
           accepted.push(Accepted { id, child, wish: wanted, effort })
         }
         :set_slot(which, size, place) =>
@@ -60,11 +61,7 @@ test "each accepted request is in one slot or shown as not fitting, and its chil
         }
         :finish(which) => if which < accepted.size {
           it = accepted.remove(which)
-          mom.send(Server.deciding.finish(Seen.of(Asked {
-            id: it.id,
-            wish: it.wish,
-            status: :accepted(it.effort),
-          })))
+          mom.send(Server.deciding.finish(as_accepted(it.id, it.wish, [it.effort])))
         }
         :move_deadline(which) => if which < accepted.size {
           it = accepted.remove(which)
@@ -101,9 +98,10 @@ fn set_slot(parent: TestClient, wanted: FreeTime) {
 
 fn check_screens(parent: TestClient, children: [TestClient], accepted: [Accepted]) {
   (shown, days) = (parent.send(Server.desk.get()), parent.send(Server.week.get(none)))
-  listed = shown.coming.flat_map(slot => slot.cards) + shown.misfits.map(misfit => misfit.card)
+  listed = shown.coming.flat_map(slot => slot.steps.map(it => it.card))
+    + shown.misfits.map(misfit => misfit.card)
   expect listed.map(card => card.asked.id).sorted() == accepted.map(it => it.id).sorted()
-  expect days.slots.filter(slot => not slot.cards.is_empty()) == shown.coming
+  expect days.slots.filter(slot => not slot.steps.is_empty()) == shown.coming
 
   own = children.map(child => child.send(Server.my_requests.list()).current)
   for request in accepted {
@@ -127,7 +125,7 @@ fn check_screens(parent: TestClient, children: [TestClient], accepted: [Accepted
 }
 
 fn holds(slot: PlannedSlot, request: Accepted) -> Bool {
-  slot.cards.any(card => card.asked.id == request.id)
+  slot.steps.any(it => it.card.asked.id == request.id)
 }
 
 fn has_room(slot: PlannedSlot, request: Accepted) -> Bool {

@@ -80,14 +80,33 @@ pub fn Plan.is_sound(self, request_of: fn(Str) -> Request?, slot_of: fn(Str) -> 
   var minutes_used = Map<Text, Int>()
   for id, booking in @bookings {
     request = request_of(id) else return false
-    [step] = booking.steps else return false
-    slot = slot_of(step.slot_id) else return false
-    :accepted(effort) = request.status else return false
-    ends = slot.starts + 1m * slot.minutes
-    used = (minutes_used.get(step.slot_id) else 0) + effort.minutes
-    minutes_used[step.slot_id] = used
-    if effort.place != slot.place or ends >= request.need.deadline { return false }
-    if used > slot.minutes or step.ends != ends or booking.ready != ends { return false }
+    (:accepted, some(checklist)) = (request.status, request.checklist) else return false
+    if booking.steps.size > checklist.to_do.size { return false }
+    var waits_end = checklist.ticked
+      .filter(it => it.step.wait_hours > 0)
+      .map(it => it.at + 1h * it.step.wait_hours)
+    var last_start: Moment? = none, ready: Moment? = none
+    for i, placed in booking.steps {
+      step = checklist.to_do[i]
+      slot = slot_of(placed.slot_id) else return false
+      ends = slot.starts + 1m * slot.minutes
+      used = (minutes_used.get(placed.slot_id) else 0) + step.minutes
+      minutes_used[placed.slot_id] = used
+      if placed.step_id != step.id or placed.ends != ends { return false }
+      if step.place != slot.place or ends >= request.need.deadline or used > slot.minutes {
+        return false
+      }
+
+      if last_start is some(earlier) and slot.starts < earlier { return false }
+      if waits_end.any(moment => slot.starts < moment) { return false }
+
+      last_start = slot.starts
+      if step.wait_hours > 0 { waits_end.push(ends + 1h * step.wait_hours) }
+      if i == checklist.to_do.size - 1 { ready = ends + 1h * step.wait_hours }
+    }
+
+    if booking.ready != ready { return false }
+    if ready is some(moment) and moment >= request.need.deadline { return false }
   }
 
   true

@@ -13,6 +13,13 @@ import ./working_back { has_no_way }
 // has the steps of each request that won't fit, apart from any that are under way.
 pub data Schedule { agendas: List<Agenda>, left_out: List<Chain> }
 
+// The slots of a request's steps that have one, in order.
+pub fn Schedule.slots_of(self, request_id: Str) -> List<Opening> {
+  @agendas.flat_map(agenda => {
+    List.filled(agenda.jobs.count(job => job.request_id == request_id), agenda.opening)
+  })
+}
+
 // The work that was in a slot that had begun, just before the change that's being planned for.
 // `booked` gives each step's slot, by their ids. Some of that work may be half done, so there
 // can be more of it than there's time left, by `minutes_behind`.

@@ -2,11 +2,10 @@
 import calls { Edit, Seen }
 import tasks
 import server/scenarios { TestClient, kill, start, wait }
-import ../share/effort { Effort }
 import ../share/when { When }
 import ./account { joined }
 import ./asking { OwnWish, ask, clock_time, march, wish }
-import ./deciding { Asked, agree, as_waiting, progress }
+import ./deciding { agree, as_accepted, as_waiting, one_step, progress }
 import ./desk
 import ./family { child_of, id_of }
 import ./main { play }
@@ -47,8 +46,7 @@ test "a request gives its place up, however it stops being accepted" with scenar
     (id, costume) = (agree(mom, maya, "Costume", 4, 30), wish("Costume", 4))
     expect progress(maya) == expected(2, "19:30") and progress(leo) == :no_time_yet
 
-    seen =
-      Seen.of(Asked { id, wish: costume, status: :accepted(Effort { place: :home, minutes: 30 }) })
+    seen = as_accepted(id, costume, one_step(30))
     ending: Ending = each(:moved, :withdrawn, :declined, :done, :child_removed)
     match ending {
       :moved => _ = maya.send(Server.asking.revise(id, Edit.of(costume, wish("Costume", 3))))
@@ -74,7 +72,7 @@ test "a request that its child changes takes its turn in a tie from the change" 
     is_tie = each(true, false)
     cupcakes = wish("Cupcakes", 5, if is_tie { "08:00" } else { "07:30" })
     _ = maya.send(Server.asking.revise(id, Edit.of(wish("A puppy", 5), cupcakes)))
-    mom.send(Server.deciding.accept(as_waiting(id, cupcakes), Effort { place: :home, minutes: 30 }))
+    mom.send(Server.deciding.accept(as_waiting(id, cupcakes), one_step(30)))
 
     (first, second) = if is_tie { (leo, maya) } else { (maya, leo) }
     expect progress(first) == expected(3, "19:30") and progress(second) == :no_time_yet
@@ -144,20 +142,19 @@ test "work that's under way is only made longer where it is if there's time left
     maya = child_of(mom, "Maya")
     (_, id) = (add_slot(mom, 1, "08:10", 60), agree(mom, maya, "Costume", 5, 5))
     _ = add_slot(mom, 3, "19:00", 60)
-    (effort, was) =
-      (Effort { place: :home, minutes: each(10, 11, 60) }, Effort { place: :home, minutes: 5 })
+    (effort, was) = (one_step(each(10, 11, 60)), one_step(5))
     outlook = mom.send(Server.desk.outlook(id, effort))
-    seen = Seen.of(Asked { id, wish: wish("Costume", 5), status: :accepted(was) })
+    seen = as_accepted(id, wish("Costume", 5), was)
     mom.send(Server.deciding.accept(seen, effort))
 
-    (day, starts, ends) = if effort.minutes == 10 {
+    (day, starts, ends) = if effort[0].minutes == 10 {
       (1, "08:10", "09:10")
     } else {
       (3, "19:00", "20:00")
     }
 
     expect progress(maya) == expected(day, ends)
-    expect outlook.verdict == :fits(When { day: march(day), time: clock_time(starts) })
+    expect outlook.verdict == :fits([When { day: march(day), time: clock_time(starts) }])
   })
 }
 
@@ -180,7 +177,7 @@ test "five requests that are accepted at once don't overfill a slot" with scenar
       maya = child_of(mom, "Maya")
       _ = add_slot(mom, 2, "19:00", 60)
       seen = List.filled_by(5, i => as_waiting(ask(maya, "Job", 3 + i), wish("Job", 3 + i)))
-      effort = Effort { place: :home, minutes: 20 }
+      effort = one_step(20)
       _ = tasks.map_index(5, i => mom.post_call(Server.deciding.accept(seen[i], effort)))
       fits = expected(2, "20:00")
       expect maya.send(Server.my_requests.list()).current.map(mine => mine.progress)
@@ -195,7 +192,7 @@ test "an acceptance and its place are saved together, even if the server crashes
     maya = child_of(mom, "Maya")
     _ = add_slot(mom, 4, "19:00", 30)
     seen = as_waiting(ask(maya, "Cake", 5), wish("Cake", 5))
-    accepting = Server.deciding.accept(seen, Effort { place: :home, minutes: 30 })
+    accepting = Server.deciding.accept(seen, one_step(30))
     same_call = mom.with_header("idempotency-key", "first-try")
     _ = simulate(() => same_call.post_call(accepting))
     expect [:waiting, expected(4, "19:30")].has(progress(maya))

@@ -4,7 +4,7 @@
 import calls { CallError, Edit, Seen }
 import time { Date }
 import server/backend { Now, User }
-import ../share/effort { Effort }
+import ../share/step { Steps }
 import ./access { Filed }
 import ./account
 import ./asking { OwnWish, Wish }
@@ -94,7 +94,7 @@ pub fn own_list_hides_the_rest(user: User, db: State, other: State, now: Now) ->
   is_same_in(db, other, state => my_requests.list(user, state, now))
 }
 
-pub type Query = me | desk | outlook(Text, Effort) | week(Date?) | history | children | time_zone
+pub type Query = me | desk | outlook(Text, Steps) | week(Date?) | history | children | time_zone
 
 pub fn other_queries_hide_the_rest(
   user: User,
@@ -109,8 +109,7 @@ pub fn other_queries_hide_the_rest(
   match query {
     :me => is_same_in(db, other, state => account.me(user, state))
     :desk => is_same_in(db, other, state => desk.get(user, state, now))
-    :outlook(id, effort) =>
-      is_same_in(db, other, state => desk.outlook(user, state, now, id, effort))
+    :outlook(id, to_do) => is_same_in(db, other, state => desk.outlook(user, state, now, id, to_do))
     :week(day) => is_same_in(db, other, state => week.get(user, state, now, day))
     :history => is_same_in(db, other, state => history.get(user, state, now))
     :children => is_same_in(db, other, state => family.children(user, state))

@@ -6,7 +6,7 @@ import server/scenarios { TestClient, anonymous }
 import server/two_worlds
 import ./account { joined }
 import ./asking { ask, wish }
-import ./deciding { Asked, agree, as_waiting }
+import ./deciding { agree, as_accepted, as_waiting, one_step }
 import ./family { child_of }
 import ./main { play }
 import ./notes
@@ -34,8 +34,7 @@ test "a child can't tell what has become of a sibling's request" with scenarios 
     (maya, leo) = (child_of(mom, "Maya"), child_of(mom, "Leo"))
     _ = give_requests(mom, leo)
     (id, cake) = (agree(mom, maya, "Cake", 5, 20), wish("Cake", 5))
-    seen =
-      Seen.of(Asked { id, wish: cake, status: :accepted(Effort { place: :home, minutes: 20 }) })
+    seen = as_accepted(id, cake, one_step(20))
     if fate is :reopened { mom.send(Server.deciding.finish(seen)) }
 
     // Only the parent is shown a request's length.
@@ -51,8 +50,7 @@ test "a child can't tell what has become of a sibling's request" with scenarios 
       :withdrawn => maya.post_call(Server.asking.withdraw(Seen.of(OwnWish { id, wish: cake })))
       :done => mom.post_call(Server.deciding.finish(seen))
       :reopened => mom.post_call(Server.deciding.reopen(id))
-      :lengthened =>
-        mom.post_call(Server.deciding.accept(seen, Effort { place: :home, minutes: 40 }))
+      :lengthened => mom.post_call(Server.deciding.accept(seen, one_step(40)))
     })
 
     // These need an id and its wish to agree, so the test wouldn't make them up.
@@ -70,8 +68,7 @@ test "a child who gets a sibling's place can't tell why it came free" with scena
     _ = give_requests(mom, leo)
     (id, cake) = (agree(mom, maya, "Cake", 5, 40), wish("Cake", 5))
     _ = agree(mom, leo, "Hem", 6, 40)
-    seen =
-      Seen.of(Asked { id, wish: cake, status: :accepted(Effort { place: :home, minutes: 40 }) })
+    seen = as_accepted(id, cake, one_step(40))
     _ = worlds.secretly_either(
       owner: maya,
       outsiders: [leo],
@@ -97,10 +94,7 @@ test "a note doesn't reach a child when their request is answered or reopened" w
 
     _ = leo.post_call(Server.notes.write(ids[0], Edit.of("Ask Grandma.", "")))
     mom.send(Server.deciding.reopen(ids[0]))
-    mom.send(Server.deciding.accept(as_waiting(ids[0], wish("Form", 5)), Effort {
-      place: :home,
-      minutes: 5,
-    }))
+    mom.send(Server.deciding.accept(as_waiting(ids[0], wish("Form", 5)), one_step(5)))
 
     mom.send(Server.deciding.decline(as_waiting(ids[4], wish("Cleats", 5)), "They still fit."))
   })

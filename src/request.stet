@@ -2,8 +2,10 @@
 import calls
 import server/private_rows { Private }
 import server/store
-import ../share/effort { Effort }
+import ../share/step { Steps }
+import ./checklist { Checklist }
 import ./job { Chain, Job }
+import ./old_rows { RequestV1 }
 
 pub type Title = Text
   where not it.is_blank() and it.char_count() <= 80, "Say what you need, in up to 80 characters."
@@ -19,23 +21,26 @@ pub type Note = Text where it.char_count() <= 500, "Keep the note to 500 charact
 // The part of a request that the child writes.
 pub data Need { title: Title, details: Details, deadline: Moment }
 
-// A request can be done on the spot, with no Effort ever given.
-pub type Status = waiting | accepted(Effort) | declined(Reply) | done(Effort?) | withdrawn
+// A request can be done on the spot, without being accepted.
+pub type Status = waiting | accepted | declined(Reply) | done(was_accepted: Bool) | withdrawn
 
-// What the parent had answered before the child changed the request. With no Effort, it was a no.
-pub data EarlierAnswer { deadline: Moment, effort: Effort? }
-
-// `revised_at` is when its child last changed the Need, and `changed_at` is any change's time.
+// `revised_at` is when its child last changed the Need, and `changed_at` is when that or the status
+// last changed. It has a `checklist` from when it's accepted until it's declined. If its child has
+// changed it since the parent answered, `answered_for` is the deadline that it had then.
 pub data Request {
   need: Need,
   posted_at: Moment,
   changed_at: Moment,
   status: Status = :waiting,
-  earlier: EarlierAnswer? = none,
+  checklist: Checklist? = none,
+  answered_for: Moment? = none,
   revised_at: Moment? = none,
 }
 
-pub Request is store.Row { posted_at as "asked_at" }
+pub Request is store.Row {
+  version = 2
+  fn upgrade(take old: RequestV1) -> Request { old.upgraded() }
+}
 
 // A request is saved under its family's id and its own. Its owner is the child who asked.
 pub type Key = (Text, Text)
@@ -55,20 +60,33 @@ pub RequestIndexes is store.Indexes<Key, Private<Request>> {
   }
 }
 
-pub fn Request.is_open(self) -> Bool { @status is :waiting | :accepted(_) }
+pub fn Request.is_open(self) -> Bool { @status is :waiting | :accepted }
 
-pub fn Request.effort(self) -> Effort? {
-  if @status is :accepted(effort) { effort } else { none }
-}
+// What its child may know of it.
+pub fn Request.without_steps(self) -> Request { Request { ..self, checklist: none } }
 
 // When its child asked for it as it now reads, which is its turn in a tie.
 pub fn Request.asked_at(self) -> Moment { @revised_at else @posted_at }
 
 // Only an accepted request is planned.
 pub fn Request.as_chain(self, id: Str) -> Chain? {
-  Effort { place, minutes } = try @effort()
-  job = Job { request_id: id, place, minutes, deadline: @need.deadline, asked_at: @asked_at() }
-  Chain { steps: [job] }
+  if @status is not :accepted { return none }
+  list = try @checklist
+  (to_do, not_before) = (list.to_do, list.waits_end())
+  steps = List.filled_by(to_do.size, position => Job {
+    request_id: id,
+    place: to_do[position].place,
+    minutes: to_do[position].minutes,
+    deadline: @need.deadline,
+    asked_at: @asked_at(),
+    step_id: to_do[position].id,
+    position,
+    is_last: position == to_do.size - 1,
+    wait_hours: to_do[position].wait_hours,
+    not_before,
+  })
+
+  Chain { steps }
 }
 
 // ## What the child does
@@ -82,10 +100,7 @@ pub fn Request.revise(edit self, need: Need, now: Moment) {
 
   if @status is :done(_) | :withdrawn { fail @refusal() }
   if need == @need { return }
-  if @status is not :waiting {
-    @earlier = EarlierAnswer { deadline: @need.deadline, effort: @effort() }
-  }
-
+  if @status is not :waiting { @answered_for = @need.deadline }
   @need = need
   @revised_at = now
   @set_status(:waiting, now)
@@ -98,34 +113,42 @@ pub fn Request.withdraw(edit self, now: Moment) {
 
 // ## What the parent does
 
-pub fn Request.accept(edit self, effort: Effort, now: Moment) {
-  claim succeeds == (old @is_open() and now < old @need.deadline)
-  claim if succeeds { @status == :accepted(effort) and @need == old @need }
+// `to_do` takes the place of its unticked steps.
+pub fn Request.accept(edit self, to_do: Steps, now: Moment) {
+  spec ticked = (old @checklist)?.ticked else []
+  claim succeeds
+    == (old @is_open() and now < old @need.deadline and checklist.can_follow(ticked, to_do))
+  claim if succeeds { @status is :accepted and @need == old @need }
+  claim if succeeds { @checklist?.to_do == to_do and @checklist?.ticked == ticked }
 
   if not @is_open() { fail @refusal() }
   if @need.deadline <= now {
     fail calls.invalid("Its deadline has passed, so it can only be marked as done or declined.")
   }
 
-  @answer(:accepted(effort), now)
+  changed = checklist.with_steps(@checklist, to_do)
+  if @status is :accepted and @checklist == changed { return }
+  @checklist = changed
+  @answer(:accepted, now)
 }
 
 pub fn Request.decline(edit self, reply: Reply, now: Moment) {
   if not @is_open() { fail @refusal() }
+  @checklist = none
   @answer(:declined(reply), now)
 }
 
 pub fn Request.finish(edit self, now: Moment) {
   if not @is_open() { fail @refusal() }
-  @answer(:done(@effort()), now)
+  @answer(:done(was_accepted: @status is :accepted), now)
 }
 
 // A child can't change a request that's done, so its old acceptance still stands.
 pub fn Request.reopen(edit self, now: Moment) {
   status: Status = match @status {
-    :done(some(effort)) => :accepted(effort)
-    :done(none) | :declined(_) => :waiting
-    :waiting | :accepted(_) | :withdrawn => fail @refusal()
+    :done(true) => :accepted
+    :done(false) | :declined(_) => :waiting
+    :waiting | :accepted | :withdrawn => fail @refusal()
   }
 
   @set_status(status, now)
@@ -134,7 +157,7 @@ pub fn Request.reopen(edit self, now: Moment) {
 // ## Helpers
 
 fn Request.answer(edit self, take status: Status, now: Moment) {
-  @earlier = none
+  @answered_for = none
   @set_status(status, now)
 }
 
@@ -146,7 +169,7 @@ fn Request.set_status(edit self, take status: Status, now: Moment) {
 // Tells someone whose screen was behind what has become of the request.
 fn Request.refusal(self) -> calls.CallError {
   calls.invalid(match @status {
-    :waiting | :accepted(_) => "“{@need.title}” is still open."
+    :waiting | :accepted => "“{@need.title}” is still open."
     :declined(_) => "“{@need.title}” has been declined."
     :done(_) => "“{@need.title}” has already been done."
     :withdrawn => "“{@need.title}” isn't needed any more."

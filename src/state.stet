@@ -43,10 +43,11 @@ pub State is saved_state.Stored {
     tick = before.ticks.get(family_id) else return
     if after.ticks.get(family_id) != tick { return }  // A newer one has taken its place.
 
-    key = (family_id, tick.request_id)
-    still_stands = after.requests.get(key) == before.requests.get(key)
+    accepted = access.chains(before, family_id)
+    still_stands = is_same_request(before, after, (family_id, tick.request_id))
       and after.slots.all_changes(before.slots, (_, _, _) => false)
-      and access.chains(after, family_id) == access.chains(before, family_id)
+      and access.chains(after, family_id) == accepted
+      and accepted.all(chain => is_same_request(before, after, (family_id, chain.id())))
 
     if not still_stands { after.ticks.remove(family_id) }
   }
@@ -117,6 +118,14 @@ pub State is saved_state.Stored {
       stays_closed,
     )
     proved require kept_closed
+
+    keeps_its_steps = requests.all_changes(before.requests, ((family_id, _), was, now) => {
+      request = request_in(now) else return true
+      tx.user_id == family_id or request.checklist == request_in(was)?.checklist
+    })
+
+    kept_steps = tx.keeps_rule("only the parent changes a request's steps", keeps_its_steps)
+    proved require kept_steps
 
     // Ties go to whoever asked first.
     has_its_turn = requests.all_changes(before.requests, (_, was, now) => {
@@ -254,6 +263,9 @@ pub State is saved_state.Stored {
 
     checks.guard_rule("a note goes when its request does", no_stray_notes)
 
+    have_steps = requests.all_changes(before.requests, (key, _, _) => after.has_right_steps(key))
+    checks.guard_rule("an accepted request has steps, and a declined one has none", have_steps)
+
     is_sound = plans.all_changes(before.plans, (family_id, _, _) => after.has_sound_plan(family_id))
       and slots.all_changes(before.slots, ((family_id, _), _, _) => after.has_sound_plan(family_id))
       and requests.all_changes(before.requests, ((family_id, id), _, _) => {
@@ -261,13 +273,22 @@ pub State is saved_state.Stored {
       })
 
     checks.guard_rule(
-      "each request's slot is of its kind, ends in time, and isn't overfilled",
+      "each step's slot is of its kind, in order and in time, and isn't overfilled",
       is_sound,
     )
   }
 }
 
-// This looks inside private rows, but says only yes or no.
+// These two look inside private rows, but say only yes or no.
+pub fn State.has_right_steps(self, key: Key) -> Bool {
+  request = request_in(@requests.get(key)) else return true
+  match request.status {
+    :accepted | :done(true) => request.checklist is not none
+    :declined(_) => request.checklist is none
+    :waiting | :done(false) | :withdrawn => true
+  }
+}
+
 pub fn State.has_sound_plan(self, family_id: Str) -> Bool {
   plan = @plans.get(family_id) else return true
   plan.is_sound(
@@ -280,6 +301,10 @@ pub fn State.has_sound_plan(self, family_id: Str) -> Bool {
       stored.read(read_as(stored.owner))
     },
   )
+}
+
+fn is_same_request(before: State, after: State, key: Key) -> Bool {
+  after.requests.get(key) == before.requests.get(key)
 }
 
 // Tests each family whose plan, slots or accepted requests have changed.
@@ -302,7 +327,7 @@ fn undone_tick(before: State, after: State, family_id: Str, now: Moment) -> Tick
   tick = try before.ticks.get(family_id)
   key = (family_id, tick.request_id)
   is_reopened = request_in(before.requests.get(key))?.status is some(:done(_))
-    and request_in(after.requests.get(key))?.status is some(:accepted(_))
+    and request_in(after.requests.get(key))?.status is some(:accepted)
   if is_reopened and not tick.is_slot_over(now) { tick } else { none }
 }
 

@@ -1,6 +1,8 @@
 // These tests break each rule in `State.rules` on purpose. The mutations never do, so nothing else
 // would notice if a rule were weakened or removed.
-import ../share/effort { Effort, Minutes, Place }
+import ../share/effort { Minutes, Place }
+import ../share/step { Step }
+import ./checklist { Checklist }
 import ./person { Child }
 import ./plan { Booking, Placement }
 import ./request { Need, Status }
@@ -13,11 +15,28 @@ fn child_of(parent_id: Str) -> Person {
 
 fn hour(n: Int) -> Moment { Moment.epoch() + 1h * n }
 
-const errand: Status = :accepted(Effort { place: :shops, minutes: 20 })
+fn errand(minutes: Minutes = 20, place: Place = :shops) -> Checklist {
+  Checklist { to_do: [Step { id: 0, place, minutes }] }
+}
 
-fn put_request(edit db: State, id: Str, owner: Str, status: Status, due: Int = 48) {
+// Unless it's given `steps`, it has those that the app would have left it with.
+fn put_request(
+  edit db: State,
+  id: Str,
+  owner: Str,
+  status: Status,
+  due: Int = 48,
+  steps: Checklist? = none,
+) {
+  kept = request_in(db.requests.get(("mom", id)))?.checklist
+  checklist: Checklist? = match status {
+    :accepted => steps else kept else errand()
+    :declined(_) => steps
+    else => if steps is none { kept } else { steps }
+  }
+
   need = Need { title: "Glue", details: "", deadline: hour(due) }
-  request = Request { need, posted_at: hour(0), changed_at: hour(0), status }
+  request = Request { need, posted_at: hour(0), changed_at: hour(0), status, checklist }
   db.requests.put(("mom", id), Private(owner, request))
 }
 
@@ -35,7 +54,7 @@ fn sample_state() -> State {
   var sample = State {}
   sample.people.insert("mom", a_parent())
   for id in ["maya", "leo"] { sample.people.insert(id, child_of("mom")) }
-  put_request(edit sample, "glue", "maya", errand)
+  put_request(edit sample, "glue", "maya", :accepted)
   put_slot(edit sample, "lunch", 12, 30)
   sample
 }
@@ -85,7 +104,7 @@ test "a request is deleted only when its own child is removed, whatever has beco
     edit before,
     "glue",
     "maya",
-    each(:waiting, errand, :declined("No."), :done(none), :withdrawn),
+    each(:waiting, :accepted, :declined("No."), :done(false), :withdrawn),
   )
   var after = copy before
   after.requests.remove(("mom", "glue"))
@@ -101,11 +120,14 @@ test "a request is deleted only when its own child is removed, whatever has beco
 }
 
 test "only the parent decides a request, and they don't rewrite it" {
-  decision: Status =
-    each(:declined("No."), :done(none), :accepted(Effort { place: :home, minutes: 5 }))
-  expect is_allowed("mom", db => put_request(edit db, "glue", "maya", decision))
-  expect not is_allowed(each("maya", "dad"), db => put_request(edit db, "glue", "maya", decision))
-  expect not is_allowed("mom", db => put_request(edit db, "glue", "leo", decision))
+  (decision, steps): (Status, Checklist?) =
+    each((:declined("No."), none), (:done(false), none), (:accepted, errand(5, :home)))
+  expect is_allowed("mom", db => put_request(edit db, "glue", "maya", decision, steps: steps))
+  expect not is_allowed(
+    each("maya", "dad"),
+    db => put_request(edit db, "glue", "maya", decision, steps: steps),
+  )
+  expect not is_allowed("mom", db => put_request(edit db, "glue", "leo", decision, steps: steps))
   expect not is_allowed("mom", db => put_request(edit db, "glue", "maya", :waiting, due: 72))
 }
 
@@ -114,8 +136,24 @@ test "moving a deadline sends the request back" {
   expect is_allowed("maya", db => put_request(edit db, "glue", "maya", :waiting, due))
   expect not is_allowed(
     "maya",
-    db => put_request(edit db, "glue", "maya", each(errand, :withdrawn), due),
+    db => put_request(edit db, "glue", "maya", each(Status.accepted, :withdrawn), due),
   )
+}
+
+test "only the parent changes a request's steps" {
+  (id, user_id) = each(("glue", "maya"), ("glue", "mom"), ("tape", "maya"))
+  expect is_allowed(user_id, db => put_request(edit db, id, "maya", :waiting, steps: errand(5)))
+    == (user_id == "mom")
+}
+
+test "an accepted request has steps, and a declined one has none" {
+  var after = sample_state()
+  request = request_in(after.requests.get(("mom", "glue"))) else never
+  (status, checklist): (Status, Checklist?) =
+    each((:accepted, none), (:done(true), none), (:declined("No."), errand()))
+  after.requests.put(("mom", "glue"), Private("maya", Request { ..request, status, checklist }))
+  expect broken_rule(sample_state(), after, "mom", hour(0))
+    == "an accepted request has steps, and a declined one has none"
 }
 
 // Returns whether the rules let `user_id` take Maya's request from one status to another.
@@ -130,19 +168,19 @@ fn may_change(user_id: Str, from: Status, to: Status) -> Bool {
 }
 
 test "only a child withdraws, which is final, and only the parent reopens what's done" {
-  expect may_change("maya", each(:waiting, errand), :withdrawn)
-  expect not may_change("mom", each(:waiting, errand, :done(none)), :withdrawn)
+  expect may_change("maya", each(:waiting, :accepted), :withdrawn)
+  expect not may_change("mom", each(:waiting, :accepted, :done(false)), :withdrawn)
   expect not may_change(each("maya", "mom"), :withdrawn, :waiting)
-  expect not may_change("maya", :done(none), each(:waiting, :withdrawn))
-  expect may_change("mom", :done(none), :waiting)
+  expect not may_change("maya", :done(false), each(:waiting, :withdrawn))
+  expect may_change("mom", :done(false), :waiting)
   expect may_change(each("maya", "mom"), :declined("No."), :waiting)
 }
 
 test "a request can't jump the line by saying that it was asked for sooner" {
   need = Need { title: "Glue", details: "", deadline: hour(48) }
   posted_at = each(hour(0), hour(-1))
-  request = Request { need, posted_at, changed_at: hour(0) }
-  id = each("glue", "tape")
+  (id, checklist) = each(("glue", some(errand())), ("tape", none))
+  request = Request { need, posted_at, changed_at: hour(0), checklist }
   expect is_allowed("maya", db => db.requests.put(("mom", id), Private("maya", request)))
     == (posted_at == hour(0))
 }
@@ -151,7 +189,14 @@ test "a request takes a new turn when its child changes it, and at no other time
   (user_id, due) = each(("maya", 47), ("maya", 48), ("mom", 48))
   revised_at: Moment? = each(none, hour(1), hour(2))
   need = Need { title: "Glue", details: "", deadline: hour(due) }
-  request = Request { need, posted_at: hour(0), changed_at: hour(2), revised_at }
+  request = Request {
+    need,
+    posted_at: hour(0),
+    changed_at: hour(2),
+    revised_at,
+    checklist: errand(),
+  }
+
   var after = sample_state()
   after.requests.put(("mom", "glue"), Private("maya", request))
   is_right = if due == 48 { revised_at is none } else { revised_at == hour(2) }
@@ -222,7 +267,7 @@ test "a request is placed only if it's accepted, and in a slot of its kind" {
   expect not may_book(["glue"], db => db.slots.remove(("mom", "lunch")))
   expect not may_book(
     ["glue"],
-    db => put_request(edit db, "glue", "maya", each(:waiting, :done(none))),
+    db => put_request(edit db, "glue", "maya", each(:waiting, :done(false))),
   )
   expect not may_book(["glue"], ends: hour(12), _ => {})
 }
@@ -235,9 +280,10 @@ test "a request's slot ends before its deadline" {
 
 test "no slot is overfilled" {
   minutes = each(10, 11)
-  status: Status = :accepted(Effort { place: :shops, minutes })
-  expect may_book(["glue", "tape"], db => put_request(edit db, "tape", "leo", status))
-    == (minutes == 10)
+  expect may_book(
+    ["glue", "tape"],
+    db => put_request(edit db, "tape", "leo", :accepted, steps: errand(minutes)),
+  ) == (minutes == 10)
 }
 
 test "a change that should have made the plan again is refused" {
@@ -248,7 +294,7 @@ test "a change that should have made the plan again is refused" {
   if each(true, false) {
     put_slot(edit after, "lunch", 12, 30, :home)
   } else {
-    put_request(edit after, "glue", "maya", :accepted(Effort { place: :shops, minutes: 31 }))
+    put_request(edit after, "glue", "maya", :accepted, steps: errand(31))
   }
 
   saved_state.run_rules(before, after, edit tx)
@@ -276,7 +322,7 @@ fn is_stale_after(now: Moment = hour(0), make_edit: fn(edit State)) -> Bool {
 
 fn accept(edit db: State, id: Str, minutes: Minutes, place: Place = :shops) {
   due = if id == "tape" { 47 } else { 49 }
-  put_request(edit db, id, "leo", :accepted(Effort { place, minutes }), due)
+  put_request(edit db, id, "leo", :accepted, due, errand(minutes, place))
 }
 
 test "a request isn't left out beside a slot that has room for it" {
@@ -326,8 +372,10 @@ test "no change leaves a slot further behind than the clock has" {
   // The glue takes 20 minutes, and lunch has 25 left or only 5.
   (minutes_in, most) = each((5m, 25), (25m, 20))
   minutes = most + each(0, 1)
-  longer: Status = :accepted(Effort { place: :shops, minutes })
-  broken = rule_broken_by(hour(12) + minutes_in, db => put_request(edit db, "glue", "maya", longer))
+  broken = rule_broken_by(
+    hour(12) + minutes_in,
+    db => put_request(edit db, "glue", "maya", :accepted, steps: errand(minutes)),
+  )
   expect (broken == "no change promises time that has already gone") == (minutes > most)
   expect (broken is none) == (minutes == most)
 }
@@ -335,7 +383,7 @@ test "no change leaves a slot further behind than the clock has" {
 // Ticks the glue off with 5 minutes of lunch left, and saves this record of it.
 fn with_tick(before: State, tick: Tick) -> State {
   var after = copy before
-  put_request(edit after, "glue", "maya", :done(Effort { place: :shops, minutes: 20 }))
+  put_request(edit after, "glue", "maya", :done(true))
   replan(before, edit after, hour(12) + 25m)
   after.ticks.put("mom", tick)
   after
@@ -362,7 +410,7 @@ test "undoing a tick gives back the slot's work, and no more time than that" {
   (plan, now) = (planned.plan_of("mom"), hour(12) + 26m)
   var before = with_tick(planned, Tick { request_id: "glue", plan })
   var after = copy before
-  put_request(edit after, "glue", "maya", errand)
+  put_request(edit after, "glue", "maya", :accepted)
   expect broken_rule(before, after, "mom", now) == "undoing a tick gives its slot back all its work"
   after.plans.put("mom", plan)
   expect broken_rule(before, after, "mom", now) is none
@@ -386,7 +434,7 @@ type Runs = List<Run> where it.size <= 5
 
 const run_sizes: List<Int> = [1, 49, 50, 99, 100, 101]
 const run_ages: List<Duration> = [0s, 10h, 23h, 24h - 1ms, 24h, 25h]
-const fates: List<Status> = [:withdrawn, :declined("No."), :done(none)]
+const fates: List<Status> = [:withdrawn, :declined("No."), :done(false)]
 
 test "a new request is refused just if its child has posted 100 in the last 24 hours" (runs: Runs) {
   (now, need) = (hour(30), Need { title: "Glue", details: "", deadline: hour(48) })
@@ -419,12 +467,19 @@ test "a new request is refused just if its child has posted 100 in the last 24 h
 
 test "a request can't get round that limit by saying that it was posted sooner" {
   need = Need { title: "Tape", details: "", deadline: hour(48) }
-  request = Request { need, posted_at: hour(-24), changed_at: hour(0), revised_at: hour(0) }
-  id = each("glue", "tape")
+  (id, checklist) = each(("glue", some(errand())), ("tape", none))
+  request = Request {
+    need,
+    posted_at: hour(-24),
+    changed_at: hour(0),
+    revised_at: hour(0),
+    checklist,
+  }
+
   expect not is_allowed("maya", db => db.requests.put(("mom", id), Private("maya", request)))
 }
 
-type Step =
+type Action =
   | accept(id: Few, size: Few, due: Few)
   | finish(id: Few)
   | set_slot(id: Few, starts: Few, size: Few)
@@ -433,17 +488,18 @@ type Step =
 
 // The rules don't call the planner, so this finds a mistake in either. A rule that asked for more
 // than the planner gives would refuse a family's honest changes.
-test "the rules accept whatever the planner makes of a week, as it changes" (steps: List<Step>) {
+test "the rules accept whatever the planner makes of a week, as it changes" (
+  actions: List<Action>,
+) {
   var db = State {}, now = hour(0)
-  for step in steps {
-    if step is :wait(size) { now += 457s * size }
+  for action in actions {
+    if action is :wait(size) { now += 457s * size }
     before = copy db
-    match step {
+    match action {
       :accept(id, size, due) => {
-        effort = Effort { place: :shops, minutes: 5 + size * 10 }
-        put_request(edit db, "{id}", "maya", :accepted(effort), due: 3 + due)
+        put_request(edit db, "{id}", "maya", :accepted, due: 3 + due, steps: errand(5 + size * 10))
       }
-      :finish(id) => put_request(edit db, "{id}", "maya", :done(none))
+      :finish(id) => put_request(edit db, "{id}", "maya", :done(false))
       :set_slot(id, starts, size) => {
         taken = db.coming_slots("mom", now).any(it => it.id != "{id}" and it.starts == hour(starts))
         if not taken { put_slot(edit db, "{id}", starts, 10 + size * 10) }

@@ -2,11 +2,10 @@
 import calls { Edit, Seen }
 import test_tabs { css }
 import server/scenarios { TestClient, kill, start, wait }
-import ../share/effort { Effort }
 import ../share/when { When }
 import ./account { joined }
 import ./asking { OwnWish, ask, clock_time, march, wish }
-import ./deciding { Asked, agree, progress }
+import ./deciding { Asked, agree, one_step, progress }
 import ./desk { coming }
 import ./family { child_of, id_of }
 import ./main { play }
@@ -15,9 +14,11 @@ import ./notes
 import ./slots { FreeTime, OwnSlot, add_slot, free_time }
 
 // An open request, as the parent's desk has it now.
-fn on_desk(parent: TestClient, id: Str) -> Seen<Asked> {
+pub fn on_desk(parent: TestClient, id: Str) -> Seen<Asked> {
   shown = parent.send(Server.desk.get())
-  all = shown.waiting + shown.misfits.map(it => it.card) + shown.coming.flat_map(it => it.cards)
+  all = shown.waiting
+    + shown.misfits.map(it => it.card)
+    + shown.coming.flat_map(it => it.steps.map(step => step.card))
   Seen.of((all.first_where(card => card.asked.id == id) else panic("it isn't open")).asked)
 }
 
@@ -199,7 +200,7 @@ fn tick_and_reopen(setting: Setting, asides: [Aside], change: Change?) {
 
 fn work_under_way(parent: TestClient) -> List<Text> {
   begun = parent.send(Server.desk.get()).coming.filter(slot => slot.phase is :under_way)
-  begun.flat_map(slot => slot.cards.map(card => card.asked.id))
+  begun.flat_map(slot => slot.steps.map(step => step.card.asked.id))
 }
 
 fn do_aside(morning: Morning, aside: Aside, step: Int) {
@@ -227,7 +228,7 @@ fn do_aside(morning: Morning, aside: Aside, step: Int) {
       expect reply.status() == 200 or reply.contains("is over")
     }
     :accept_again_unchanged =>
-      mom.send(Server.deciding.accept(on_desk(mom, glue), Effort { place: :shops, minutes: 10 }))
+      mom.send(Server.deciding.accept(on_desk(mom, glue), one_step(10, :shops)))
     :copy_an_empty_week => expect mom.send(Server.slots.copy_week_before(march(1))) == 0
     :remove_a_child => {
       _ = ask(child_of(mom, "Leo"), "Pen", 5)
@@ -250,8 +251,7 @@ fn make_change(morning: Morning, change: Change) {
       mom.send(Server.slots.remove(Seen.of(own)))
     }
     :accept_another => _ = agree(mom, maya, "Tape", 5, 10, :shops)
-    :lengthen_another =>
-      mom.send(Server.deciding.accept(on_desk(mom, glue), Effort { place: :shops, minutes: 11 }))
+    :lengthen_another => mom.send(Server.deciding.accept(on_desk(mom, glue), one_step(11, :shops)))
     :withdraw_another =>
       maya.send(Server.asking.withdraw(Seen.of(OwnWish { id: glue, wish: wish("Glue", 5) })))
     :tick_and_reopen_another => {

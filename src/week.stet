@@ -6,8 +6,8 @@ import ./access
 import ./overview { Card, Overview, PlannedSlot }
 import ./state { State }
 
-// An open request, and when its slot starts if it has one.
-pub data Deadline { card: Card, slot_starts: When? }
+// An open request, and when the slot starts for each of its steps that has one.
+pub data Deadline { card: Card, slot_starts: List<When> }
 
 // `deadlines` has each request that's due this week, or is planned for this week or before and due
 // after it.
@@ -38,11 +38,11 @@ export query get(user: User, db: State, now: Now, day: Date?) -> Week {
 }
 
 fn deadline_of(card: Card, overview: Overview) -> Deadline {
-  agenda = overview.schedule.agendas.first_where(it => it.has(card.asked.id))
-  Deadline { card, slot_starts: agenda.map(it => overview.clock.local(it.opening.starts)) }
+  slots = overview.schedule.slots_of(card.asked.id)
+  Deadline { card, slot_starts: slots.map(slot => overview.clock.local(slot.starts)) }
 }
 
 fn Deadline.touches(self, monday: Date) -> Bool {
   due = @card.asked.wish.day
-  (@slot_starts?.day else due).monday() <= monday <= due
+  (@slot_starts.first()?.day else due).monday() <= monday <= due
 }

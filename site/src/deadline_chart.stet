@@ -31,7 +31,7 @@ view Line(deadline: Deadline, week: Week) {
       {@card.asked.wish.title} " "
       <small>
         <span class="child-name">{@card.child}</span> " · "
-        if deadline.slot_starts is some(starts) {
+        if deadline.slot_starts.first() is some(starts) {
           {words.capitalized(words.when(starts, week.today))}
         } else if @card.asked.status is :waiting {
           "Waiting for you"
@@ -42,13 +42,13 @@ view Line(deadline: Deadline, week: Week) {
       </small>
     </p>
     <div class="track" aria-hidden="true">
-      if deadline.slot_starts is some(starts) {
+      if deadline.slot_starts.first() is some(starts) {
         from = position(starts, week.monday)
         <span class="line" style.left="{from}%" style.right="{100 - @to}%"></span>
         if starts.day.monday() == week.monday { <span class="dot" style.left="{from}%"></span> }
       }
       if @due.day.monday() == week.monday {
-        <span class="flag" class.unplanned={deadline.slot_starts is none} style.left="{@to}%">
+        <span class="flag" class.unplanned={deadline.slot_starts.is_empty()} style.left="{@to}%">
           <Icon name={icons.flag}/>
         </span>
       }

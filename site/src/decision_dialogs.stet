@@ -2,7 +2,7 @@
 import calls
 import editing { Draft }
 import time { Date }
-import ../../share/effort { Effort }
+import ../../share/step { Step }
 import ../../src/deciding
 import ../../src/desk
 import ../../src/overview { Card }
@@ -13,16 +13,18 @@ import ./words
 
 pub view AcceptDialog(card: Card, today: Date, on.close) {
   live decision = calls.deciding_on(card.asked)
-  var draft = Draft<Effort>.blank().preset((edit effort) => {
-    if last_effort(card) is some(last) { effort.set(last) }
+  var draft = Draft<Step>.blank().preset((edit step) => {
+    if card.asked.to_do.first() is some(last) { step.set(last) } else { step.id.set(0) }
   })
+
+  fn accept(step: Step) { await Server.deciding.accept(@decision.seen, [step]) }
 
   <FormDialog title={card.asked.wish.title} on.close={on.close()}>
     <form
       edits={edit @draft}
       key={card.asked.id}
       on.submit={
-        await Server.deciding.accept(@decision.seen, form)
+        await accept(form)
         on.close()
       }
     >
@@ -31,8 +33,8 @@ pub view AcceptDialog(card: Card, today: Date, on.close) {
       <PlaceField legend="Where will you do it?" place={edit @draft.place}/>
       <MinutesField minutes={edit @draft.minutes} usual={[5, 10, 15, 30, 45, 60]}/>
       <div class="outlook" role="status">
-        if @draft.value() is some(effort) {
-          <Outlook id={card.asked.id} effort={effort} today={today}/>
+        if @draft.value() is some(step) {
+          <Outlook id={card.asked.id} step={step} today={today}/>
         } else {
           <p class="alert">"Choose a place and a length to see where it would go."</p>
         }
@@ -45,22 +47,17 @@ pub view AcceptDialog(card: Card, today: Date, on.close) {
   </FormDialog>
 }
 
-// A request that was sent back starts from the place and the length that it had.
-fn last_effort(card: Card) -> Effort? {
-  if card.asked.status is :accepted(effort) { effort } else { card.sent_back?.effort }
-}
-
-view Outlook(id: Text, effort: Effort, today: Date) {
-  live found = Server.desk.outlook(id, effort)
+view Outlook(id: Text, step: Step, today: Date) {
+  live found = Server.desk.outlook(id, [step])
 
   outlook = @found else return
 
   match outlook.verdict {
     :left_out(obstacle) => <p class="alert danger">
-      "It won't fit yet. {words.obstacle(obstacle, effort.place)}"
+      "It won't fit yet. {words.obstacle(obstacle, step.place)}"
     </p>
     :fits(starts) => {
-      slot = "It goes in your slot {words.on_when(starts, today)}"
+      slot = "It goes in your slot {words.on_when(starts[0], today)}"
       if outlook.pushed_out.is_empty() {
         <p class="alert success">"{slot}."</p>
       } else {

@@ -93,7 +93,8 @@ view DeskScreen() at "/desk" in Shell {
 
 fn find_card(desk: Desk, id: Str?) -> Card? {
   wanted = try id
-  accepted = desk.misfits.map(misfit => misfit.card) + desk.coming.flat_map(slot => slot.cards)
+  accepted = desk.misfits.map(misfit => misfit.card)
+    + desk.coming.flat_map(slot => slot.steps.map(it => it.card))
   (desk.waiting + accepted).first_where(card => card.asked.id == wanted)
 }
 
@@ -106,7 +107,7 @@ view CardDialog(purpose: Purpose, card: Card, today: Date, on.close) {
       due = card.asked.wish.day
       <NewSlotDialog
         day={if today < due { due.plus_days(-1) else today } else { today }}
-        to_fit={if card.asked.status is :accepted(effort) { effort } else { none }}
+        to_fit={card.asked.to_do.first()}
         on.close={on.close()}
       >
         <Byline card={card} today={today}/>
@@ -116,7 +117,7 @@ view CardDialog(purpose: Purpose, card: Card, today: Date, on.close) {
 }
 
 fn tally(desk: Desk) -> Text {
-  planned = desk.coming.sum(slot => slot.cards.size)
+  planned = desk.coming.sum(slot => slot.steps.size)
   if desk.waiting.size + planned + desk.misfits.size == 0 { return "Your desk is clear." }
   "{desk.waiting.size} waiting, {planned} planned, {desk.misfits.size} won't fit."
 }
@@ -124,14 +125,14 @@ fn tally(desk: Desk) -> Text {
 view WaitingCard(card: Card, today: Date, edit opened: Opened?) {
   <li class="sticky-note stack">
     <CardText card={card} today={today}/>
-    if card.sent_back is some(earlier) {
+    if card.answered_for is some(was_due) {
       <p class="remark">
         <Icon name={icons.history}/>
-        answer = if earlier.effort is none { "declined" } else { "accepted" }
-        if earlier.deadline == words.deadline(card.asked.wish) {
+        answer = if card.asked.to_do.is_empty() { "declined" } else { "accepted" }
+        if was_due == words.deadline(card.asked.wish) {
           "Changed since you {answer} it."
         } else {
-          "Moved since you {answer} it. It was due {words.on_when(earlier.deadline, today)}."
+          "Moved since you {answer} it. It was due {words.on_when(was_due, today)}."
         }
       </p>
     }
@@ -142,12 +143,12 @@ view WaitingCard(card: Card, today: Date, edit opened: Opened?) {
 view MisfitCard(misfit: Misfit, today: Date, edit opened: Opened?) {
   live card = misfit.card
 
-  :accepted(effort) = @card.asked.status else return
+  step = @card.asked.to_do.first() else return
 
   <li class="card stack misfit">
     <CardText card={@card} today={today}/>
     <p class="remark">
-      <Icon name={icons.triangle_alert}/>{words.obstacle(misfit.obstacle, effort.place)}
+      <Icon name={icons.triangle_alert}/>{words.obstacle(misfit.obstacle, step.place)}
     </p>
     <div class="row">
       if not @card.is_past_due {
@@ -183,7 +184,8 @@ view SlotChecklist(slot: PlannedSlot, today: Date, edit opened: Opened?) {
       if slot.phase is :under_way { <span class="badge primary">"Now"</span> }
     </div>
     <ul>
-      for card in slot.cards key card.asked.id {
+      for planned in slot.steps key (planned.card.asked.id, planned.position) {
+        card = planned.card
         <li>
           <DoneButton asked={card.asked} class="icon tick" data-tip="Mark as done">
             <Icon name={icons.check}/>

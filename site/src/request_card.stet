@@ -24,8 +24,8 @@ pub view CardText(card: Card, today: Date) {
   <div class="card-text">
     <h3>
       {@wish.title}
-      if card.asked.status is :accepted(effort) {
-        " " <small>{words.length(effort.minutes)}</small>
+      if card.asked.status is :accepted {
+        " " <small>{words.length(card.asked.to_do.sum(step => step.minutes))}</small>
       }
     </h3>
     <Byline card={card} today={today}/>

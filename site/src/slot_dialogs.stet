@@ -2,19 +2,19 @@
 import calls
 import editing { Draft }
 import time { Date }
-import ../../share/effort { Effort }
+import ../../share/step { Step }
 import ../../src/slots { FreeTime, OwnSlot }
 import ./effort_fields { MinutesField, PlaceField }
 import ./form_dialog { FormButtons, FormDialog }
 import ./layout { Field }
 
-// With `to_fit`, the slot starts out just right for a request that doesn't fit.
-pub view NewSlotDialog(day: Date, to_fit: Effort? = none, children: view(), on.close) {
+// With `to_fit`, the slot starts out just right for a step that doesn't fit.
+pub view NewSlotDialog(day: Date, to_fit: Step? = none, children: view(), on.close) {
   var draft = Draft<FreeTime>.blank().preset((edit slot) => {
     slot.day.set(day)
-    if to_fit is some(effort) {
-      slot.place.set(effort.place)
-      slot.minutes.set(effort.minutes)
+    if to_fit is some(step) {
+      slot.place.set(step.place)
+      slot.minutes.set(step.minutes)
     }
   })
 

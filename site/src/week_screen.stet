@@ -4,7 +4,7 @@ import locale
 import time { Date }
 import widgets/toasts
 import ../../share/effort { Place }
-import ../../src/overview { Card, PlannedSlot }
+import ../../src/overview { PlannedSlot, PlannedStep }
 import ../../src/slots
 import ../../src/week { Week }
 import ./deadline_chart { DeadlineChart }
@@ -75,7 +75,11 @@ view WeekScreen(day: Date? = none) at "/week" in Shell {
   }
   if @adding_on is some(date) { <NewSlotDialog day={date} on.close={@adding_on = none}/> }
   if @changing is some(slot) {
-    <SlotDialog own={slot.own} request_count={slot.cards.size} on.close={@changing_id = none}/>
+    <SlotDialog
+      own={slot.own}
+      request_count={Set.of(slot.steps.map(it => it.card.asked.id)).size}
+      on.close={@changing_id = none}
+    />
   }
 }
 
@@ -109,7 +113,7 @@ view WeekLink(monday: Date?, label: Str, children: view()) {
 
 view PlaceTotal(place: Place, slots: List<PlannedSlot>) {
   live ahead = slots.filter(slot => slot.own.free_time.place == place and slot.phase is not :over)
-  live planned = @ahead.flat_map(slot => copy slot.cards).sum(minutes_of)
+  live planned = @ahead.flat_map(slot => copy slot.steps).sum(minutes_of)
 
   <li class="place-{place.name}">
     <PlaceIcon place={place}/>
@@ -124,9 +128,7 @@ view PlaceTotal(place: Place, slots: List<PlannedSlot>) {
   </li>
 }
 
-fn minutes_of(card: Card) -> Int {
-  if card.asked.status is :accepted(effort) { effort.minutes } else { 0 }
-}
+fn minutes_of(planned: PlannedStep) -> Int { planned.card.asked.to_do[planned.position].minutes }
 
 view Day(date: Date, week: Week, on.add, on.open: Text) {
   live slots = week.slots.filter(slot => slot.own.free_time.day == date)
@@ -166,20 +168,22 @@ view SlotTile(slot: PlannedSlot, on.open) {
     if not @free_time.label.is_blank() { <small>{@free_time.label}</small> }
     if slot.phase is not :over {
       <div class="fill" aria-hidden="true">
-        for card in slot.cards key card.asked.id {
+        for planned in slot.steps key (planned.card.asked.id, planned.position) {
+          card = planned.card
           <span
             class="child-{card.color}"
-            style.width="{minutes_of(card) * 100 / @free_time.minutes}%"
+            style.width="{minutes_of(planned) * 100 / @free_time.minutes}%"
           ></span>
         }
       </div>
       <ul>
-        for card in slot.cards key card.asked.id {
+        for planned in slot.steps key (planned.card.asked.id, planned.position) {
+          card = planned.card
           <li>
             {card.asked.wish.title} " "
             <small>
               <span class="child-name child-{card.color}">{card.child}</span>
-              " · {words.length(minutes_of(card))}"
+              " · {words.length(minutes_of(planned))}"
             </small>
           </li>
         }

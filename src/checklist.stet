@@ -1,0 +1,44 @@
+// A request's steps, and how far the parent has got with them.
+import calls
+import ../share/step { Step, Steps, max_steps }
+
+pub data Ticked { step: Step, at: Moment }
+
+// The ticked steps come first, so they can only be ticked in order. A request that's done keeps the
+// steps that were still to do, which are what reopening it brings back.
+pub data Checklist { ticked: List<Ticked> = [], to_do: Steps }
+  where ticked.size + to_do.size <= max_steps
+
+// Keeps the ticked steps, and puts these after them.
+pub fn with_steps(checklist: Checklist?, to_do: Steps) -> Checklist {
+  claim succeeds == can_follow(checklist?.ticked else [], to_do)
+  claim if succeeds {
+    result.to_do == to_do and result.ticked == (checklist?.ticked else [])
+  }
+
+  ticked = checklist?.ticked else []
+  if ticked.size + to_do.size > max_steps {
+    fail calls.invalid("A request can have up to four steps, counting those that are ticked.")
+  }
+
+  if to_do.any(step => ticked.any(it => it.step.id == step.id)) {
+    fail calls.invalid("A step that's ticked can't be changed. Untick it first.")
+  }
+
+  Checklist { ticked, to_do }
+}
+
+// When the last of the waits after the ticked steps is over, if any has one.
+pub fn Checklist.waits_end(self) -> Moment? {
+  waiting = @ticked.filter(it => it.step.wait_hours > 0)
+  waiting.map(it => it.at + 1h * it.step.wait_hours).max()
+}
+
+// ## For the claims
+
+// There'd be at most four steps, and none would be both ticked and still to do.
+pub spec fn can_follow(ticked: [Ticked], to_do: [Step]) -> Bool {
+  ticked.size + to_do.size <= 4 and every step in to_do {
+    every done in ticked { done.step.id != step.id }
+  }
+}
