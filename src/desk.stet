@@ -5,12 +5,13 @@ import ../share/step { Steps }
 import ../share/when { When }
 import ./access
 import ./checklist
-import ./obstacle { Obstacle }
+import ./obstacle { Snag }
 import ./overview { Card, Overview, PlannedSlot }
 import ./planning
 import ./state { State }
 
-pub data Misfit { card: Card, obstacle: Obstacle }
+// It `is_missed` if one of its steps had a slot, which went by.
+pub data Misfit { card: Card, is_missed: Bool, snag: Snag? }
 
 // `coming` has only the slots that have work in them.
 pub data Desk {
@@ -27,9 +28,12 @@ export query get(user: User, db: State, now: Now) -> Desk {
   overview = Overview(db, parent, now)
   plan = planning.saved_plan(db, parent.id)
   misfits = overview.cards.filter_map(card => {
-    job = (try overview.schedule.left_out.first_where(it => it.id() == card.asked.id)).first()
-    is_missed = plan.standing(job.request_id, now) is :missed
-    some(Misfit { card, obstacle: obstacle.find(job, overview.schedule.agendas, is_missed, now) })
+    rest = try overview.schedule.left_out.first_where(it => it.id() == card.asked.id)
+    some(Misfit {
+      card,
+      is_missed: plan.standing(rest.id(), now) is :missed,
+      snag: obstacle.find(rest, overview.schedule.agendas, overview.clock),
+    })
   })
 
   slots = parent.slots_after(db, now).map(saved => overview.planned(saved))
@@ -44,7 +48,7 @@ export query get(user: User, db: State, now: Now) -> Desk {
 }
 
 // `starts` has the start of each step's slot.
-pub type Verdict = fits(starts: List<When>) | left_out(Obstacle)
+pub type Verdict = fits(starts: List<When>) | left_out(Snag)
 
 // `pushed_out` has the titles of the requests that would no longer fit.
 pub data Outlook { verdict: Verdict, pushed_out: List<Text> }
@@ -67,7 +71,8 @@ export query outlook(user: User, db: State, now: Now, id: Text, to_do: Steps) ->
   clock = access.clock(db, parent.id, now)
   Outlook {
     verdict: match trial.left_out.first_where(rest => rest.id() == id) {
-      some(rest) => :left_out(obstacle.find(rest.first(), trial.agendas, false, now))
+      some(rest) =>
+        :left_out(obstacle.find(rest, trial.agendas, clock) else panic("it was left out"))
       none => :fits(trial.slots_of(id).map(slot => clock.local(slot.starts)))
     },
     pushed_out: pushed_out.map(other => Text(parent.request(db, other.id()).request.need.title)),

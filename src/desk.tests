@@ -9,11 +9,15 @@ import ./family { child_of }
 import ./history
 import ./main { play }
 import ./my_requests { cards }
+import ./obstacle { Obstacle }
 import ./slots { add_slot }
 
-fn obstacles(parent: TestClient) -> List<(Text, Obstacle)> {
-  misfits = parent.send(Server.desk.get()).misfits
-  misfits.map(misfit => (Text(misfit.card.asked.wish.title), misfit.obstacle))
+// A request whose slot went by gives none.
+fn obstacles(parent: TestClient) -> List<(Text, Obstacle?)> {
+  parent.send(Server.desk.get()).misfits.map(misfit => {
+    snag = misfit.snag else panic("the plan is up to date")
+    (Text(misfit.card.asked.wish.title), if misfit.is_missed { none } else { some(snag.obstacle) })
+  })
 }
 
 test "the parent is told why each request won't fit" with scenarios {
@@ -31,7 +35,7 @@ test "the parent is told why each request won't fit" with scenarios {
 
     wait(24h * 3)
     expect obstacles(mom)
-      == [("Uniform", :missed), ("Cake", :past_due), ("Glue", :no_slot), ("Hem", :no_slot)]
+      == [("Uniform", none), ("Cake", :past_due), ("Glue", :no_slot), ("Hem", :no_slot)]
   })
 }
 
@@ -49,9 +53,13 @@ test "the outlook says where a request would go and what it would push out, and 
     tuesday: Verdict = :fits([When { day: march(2), time: clock_time("19:00") }])
     expect outlook_for(mom, id, 10) == Outlook { verdict: tuesday, pushed_out: [] }
     expect outlook_for(mom, id, 11) == Outlook { verdict: tuesday, pushed_out: ["Uniform"] }
-    expect outlook_for(mom, id, 41)
-      == Outlook { verdict: :left_out(:too_short(40)), pushed_out: [] }
-    expect outlook_for(mom, id, 5, :shops).verdict == :left_out(:no_slot)
+    expect outlook_for(mom, id, 41) == Outlook {
+      verdict: :left_out(Snag { position: 0, obstacle: :too_short(40) }),
+      pushed_out: [],
+    }
+
+    expect outlook_for(mom, id, 5, :shops).verdict
+      == :left_out(Snag { position: 0, obstacle: :no_slot })
     expect obstacles(mom) == [("Cake", :too_short(40))]
     expect outlook_for(maya, id, 5) fails e and e.kind is :forbidden
   })

@@ -110,7 +110,7 @@ fn check_screens(parent: TestClient, children: [TestClient], accepted: [Accepted
       expect told == Progress.expected(When { day: march(1), time: slot.ends })
       expect slot.own.free_time.place == request.effort.place and slot.ends < request.wish.time
     } else {
-      is_missed = shown.misfits.any(it => it.card.asked.id == request.id and it.obstacle is :missed)
+      is_missed = shown.misfits.any(it => it.card.asked.id == request.id and it.is_missed)
       expect told == if is_missed { Progress.missed } else { :no_time_yet }
       expect not days.slots.any(slot => has_room(slot, request))
     }

@@ -1,10 +1,12 @@
-// Requests in steps, as the server plans them. Each scene starts from the same week.
+// Requests in steps, and where they're planned. Each scene starts from the same week.
+import calls { Seen }
+import test_tabs { BrowserTab, css }
 import server/scenarios { TestClient, wait }
 import ../share/step { Step, Steps }
 import ../share/when { When }
 import ./account { joined }
-import ./asking { ask, clock_time, march, wish }
-import ./deciding { as_waiting, progress }
+import ./asking { OwnWish, ask, clock_time, march, wish }
+import ./deciding { as_waiting, one_step, progress }
 import ./desk
 import ./family { child_of }
 import ./main { play }
@@ -141,5 +143,119 @@ test "declining a request forgets its steps" with scenarios {
     mom.send(Server.deciding.decline(on_desk(mom, id), "No eggs."))
     mom.send(Server.deciding.reopen(id))
     expect on_desk(mom, id).value.to_do.is_empty() and placed(mom).is_empty()
+  })
+}
+
+// ## What won't fit
+
+// What the desk says of each request that won't fit.
+pub fn misfits(parent: TestClient) -> List<Text> {
+  tab = parent.open_tab("/")
+  said = tab.texts(css(".misfits .remark"))
+  tab.close()
+  said
+}
+
+test "steps share a slot, are a wait apart, or don't fit at all" with scenarios, test_tabs {
+  play(() => {
+    Household { mom, maya, .. } = household()
+    id = agree_on(mom, maya, "Volcano", 5, [glue, paint])
+    expect placed(mom) == ["3: Glue Paint"]
+    expect mom.send(Server.desk.get()).coming[0].minutes_spare == 0
+    mom.send(Server.deciding.accept(on_desk(mom, id), [Step { ..glue, wait_hours: 47 }, paint]))
+    expect placed(mom) == ["1: Glue", "3: Paint"]
+    mom.send(Server.deciding.accept(on_desk(mom, id), [Step { ..glue, wait_hours: 48 }, paint]))
+    expect placed(mom).is_empty() and progress(maya) == :no_time_yet
+    expect misfits(mom) == [
+      "Glue (1 of 2) has no slot. You have no slot at home that ends at least 48 h before the next step.",
+    ]
+  })
+}
+
+test "a request gives up all its slots to an earlier one, and takes them back from a later one"
+    with scenarios, test_tabs {
+  play(() => {
+    Household { mom, maya, leo } = household()
+    _ = agree_on(mom, maya, "Cupcakes", 5, [buy, bake])
+    shoes = ask(leo, "Shoes", 3)
+    expect mom.send(Server.desk.outlook(shoes, one_step(20, :shops))).pushed_out == ["Cupcakes"]
+    mom.send(Server.deciding.accept(on_desk(mom, shoes), one_step(20, :shops)))
+    no_eggs = "Buy (1 of 2) has no slot. Your slots near shops before the next step have at most 10 min spare."
+    expect placed(mom) == ["2: Shoes"] and progress(maya) == :no_time_yet
+    expect misfits(mom) == [no_eggs]
+
+    // The costume is due later, so it isn't what keeps the cupcakes out.
+    _ = agree_on(mom, leo, "Costume", 6, one_step(60))
+    expect placed(mom) == ["2: Shoes", "3: Costume"] and misfits(mom) == [no_eggs]
+    leo.send(Server.asking.withdraw(Seen.of(OwnWish { id: shoes, wish: wish("Shoes", 3) })))
+    expect placed(mom) == ["1: Costume", "2: Buy", "3: Bake"]
+  })
+}
+
+test "when a step's slot goes by, it and those after it are planned as new"
+    with scenarios, test_tabs {
+  play(() => {
+    Household { mom, maya, .. } = household()
+    _ = agree_on(mom, maya, "Cupcakes", 5, [buy, bake])
+    wait(27h + 29m)
+    expect placed(mom) == ["2: Buy", "3: Bake"]
+    wait(1m)
+    expect placed(mom).is_empty() and progress(maya) == :missed
+    expect misfits(mom) == [
+      "Its slot has gone by. Did you get to it? Buy (1 of 2) has no slot. You have no slot near shops that ends before the next step.",
+    ]
+
+    _ = add_slot(mom, 4, "19:00", 60)
+    expect placed(mom) == ["4: Buy", "4: Bake"] and progress(maya) == ready(4, "20:00")
+  })
+}
+
+test "a step isn't under way just because its slot begins as the one before it goes by"
+    with scenarios {
+  play(() => {
+    mom = joined("Mom")
+    maya = child_of(mom, "Maya")
+    _ = (add_slot(mom, 1, "10:00", 30, :shops), add_slot(mom, 1, "10:30", 60))
+    _ = agree_on(mom, maya, "Cupcakes", 5, [buy, bake])
+    wait(91m)
+    expect placed(mom).is_empty() and progress(maya) == :missed
+  })
+}
+
+test "each reason allows for the waits, and for the request's own later steps"
+    with scenarios, test_tabs {
+  (steps, why): (Steps, Text) = each(
+    (
+      [Step { ..glue, wait_hours: 60 }],
+      "You have no slot at home that ends more than 60 h before it's due.",
+    ),
+    (
+      [buy, Step { ..bake, name: " ", minutes: 61 }],
+      "Step 2 of 2 has no slot. Your longest slot at home before it's due has only 1 h.",
+    ),
+    (
+      [glue, bake, Step { ..bake, id: 2, minutes: 50 }],
+      "Glue (1 of 3) has no slot. Your slots at home before the next step have at most 15 min spare.",
+    ),
+  )
+
+  play(() => {
+    Household { mom, maya, .. } = household()
+    _ = agree_on(mom, maya, "Volcano", 4, steps)
+    expect misfits(mom) == [why]
+  })
+}
+
+test "a slot that's added for a request starts from the step that found none"
+    with scenarios, test_tabs {
+  play(() => {
+    Household { mom, maya, .. } = household()
+    _ = agree_on(mom, maya, "Cupcakes", 5, [glue, Step { ..buy, id: 2, minutes: 35 }, bake])
+    tab = mom.open_tab("/")
+    tab.click("Add a slot for Cupcakes")
+    expect tab.value("Minutes") == "35" and tab.is_checked("Near shops")
+    tab.type("From", "17:00")
+    tab.click("Add slot")
+    expect placed(mom) == ["1: Glue", "3: Buy", "3: Bake"]
   })
 }

@@ -53,8 +53,8 @@ view Outlook(id: Text, step: Step, today: Date) {
   outlook = @found else return
 
   match outlook.verdict {
-    :left_out(obstacle) => <p class="alert danger">
-      "It won't fit yet. {words.obstacle(obstacle, step.place)}"
+    :left_out(snag) => <p class="alert danger">
+      "It won't fit yet. {words.snag(snag, [], [step], today)}"
     </p>
     :fits(starts) => {
       slot = "It goes in your slot {words.on_when(starts[0], today)}"

@@ -4,6 +4,7 @@ import locale
 import time { Date }
 import ../../src/account
 import ../../src/desk { Desk, Misfit }
+import ../../src/obstacle { Snag }
 import ../../src/overview { Card, PlannedSlot }
 import ./decision_dialogs { AcceptDialog, DeclineDialog }
 import ./effort_fields { PlaceIcon }
@@ -87,7 +88,14 @@ view DeskScreen() at "/desk" in Shell {
     </div>
   </div>
   if @opened is some(opened) and @opened_card is some(card) {
-    <CardDialog purpose={opened.purpose} card={card} today={@today} on.close={@opened = none}/>
+    snag = @desk.misfits.first_where(misfit => misfit.card.asked.id == opened.id)?.snag
+    <CardDialog
+      purpose={opened.purpose}
+      card={card}
+      snag={snag}
+      today={@today}
+      on.close={@opened = none}
+    />
   }
 }
 
@@ -98,22 +106,29 @@ fn find_card(desk: Desk, id: Str?) -> Card? {
   (desk.waiting + accepted).first_where(card => card.asked.id == wanted)
 }
 
-view CardDialog(purpose: Purpose, card: Card, today: Date, on.close) {
+view CardDialog(purpose: Purpose, card: Card, snag: Snag?, today: Date, on.close) {
   match purpose {
     :noting => <NoteDialog card={card} on.close={on.close()}/>
     :accepting => <AcceptDialog card={card} today={today} on.close={on.close()}/>
     :declining => <DeclineDialog card={card} today={today} on.close={on.close()}/>
-    :adding_slot => {
-      due = card.asked.wish.day
-      <NewSlotDialog
-        day={if today < due { due.plus_days(-1) else today } else { today }}
-        to_fit={card.asked.to_do.first()}
-        on.close={on.close()}
-      >
-        <Byline card={card} today={today}/>
-      </NewSlotDialog>
-    }
+    :adding_slot => <SlotForStep card={card} snag={snag} today={today} on.close={on.close()}/>
   }
+}
+
+// The slot starts out right for the step that found none. That's settled as the dialog opens, since
+// the request may move meanwhile.
+view SlotForStep(card: Card, snag: Snag?, today: Date, on.close) {
+  var day = likely_day(card.asked.wish.day, snag, today)
+  var step = card.asked.to_do.get(snag?.position else 0)
+
+  <NewSlotDialog day={@day} to_fit={@step} on.close={on.close()}>
+    <Byline card={card} today={today}/>
+  </NewSlotDialog>
+}
+
+fn likely_day(due: Date, snag: Snag?, today: Date) -> Date {
+  last = snag?.ends_by?.day else due.plus_days(-1) else today
+  [last, today, snag?.wait_ends?.day else today].max() else never
 }
 
 fn tally(desk: Desk) -> Text {
@@ -143,13 +158,9 @@ view WaitingCard(card: Card, today: Date, edit opened: Opened?) {
 view MisfitCard(misfit: Misfit, today: Date, edit opened: Opened?) {
   live card = misfit.card
 
-  step = @card.asked.to_do.first() else return
-
   <li class="card stack misfit">
     <CardText card={@card} today={today}/>
-    <p class="remark">
-      <Icon name={icons.triangle_alert}/>{words.obstacle(misfit.obstacle, step.place)}
-    </p>
+    <p class="remark"><Icon name={icons.triangle_alert}/>{why_not(misfit, today)}</p>
     <div class="row">
       if not @card.is_past_due {
         <button
@@ -163,6 +174,15 @@ view MisfitCard(misfit: Misfit, today: Date, edit opened: Opened?) {
       <Answers card={@card} opened={edit @opened}/>
     </div>
   </li>
+}
+
+fn why_not(misfit: Misfit, today: Date) -> Text {
+  asked = misfit.card.asked
+  why = misfit.snag.map(snag => words.snag(snag, asked.ticked, asked.to_do, today))
+  gone_by = "Its slot has gone by. Did you get to it?"
+  if not misfit.is_missed { return why else "It's being planned again." }
+  has_steps = asked.ticked.size + asked.to_do.size > 1
+  if has_steps and why is some(reason) { "{gone_by} {reason}" } else { gone_by }
 }
 
 view SlotChecklist(slot: PlannedSlot, today: Date, edit opened: Opened?) {

@@ -1,10 +1,10 @@
-// How the screens word days, times, lengths and obstacles.
+// How the screens word days, times, lengths, steps and obstacles.
 import locale
 import time { Date, TimeOfDay }
-import ../../share/effort { Place }
+import ../../share/step { Step }
 import ../../share/when { When }
 import ../../src/asking { Wish }
-import ../../src/obstacle { Obstacle }
+import ../../src/obstacle { Snag }
 
 // A weekday alone only names one of the next six days, so it can't be taken for another week's.
 pub fn day(date: Date, today: Date) -> Text {
@@ -45,15 +45,47 @@ pub fn spare(minutes: Int) -> Text {
 
 pub fn titles(names: [Text]) -> Text { locale.list(names.map(name => "“{name}”")) }
 
-pub fn obstacle(reason: Obstacle, place: Place) -> Text {
-  match reason {
-    :past_due => "Its deadline has passed."
-    :missed => "Its slot has gone by. Did you get to it?"
-    :no_slot => "You have no slot {place.label} that ends before it's due."
-    :too_short(longest) =>
-      "Your longest slot {place.label} before it's due has only {length(longest)}."
-    :full(0) => "Your slots {place.label} before it's due are full."
-    :full(most) => "Your slots {place.label} before it's due have at most {length(most)} spare."
+// Here and below, `steps` has all of a request's, including those that are ticked.
+pub fn step_number(steps: [Step], at: Int) -> Text { "{at + 1} of {steps.size}" }
+
+// As in "Buy (1 of 2)", or "Step 1 of 2" if it has no name.
+pub fn step(steps: [Step], at: Int) -> Text {
+  (name, number) = (steps[at].name.trim(), step_number(steps, at))
+  if name.is_empty() { "Step {number}" } else { "{name} ({number})" }
+}
+
+// Says why a step won't fit, and which it is if there are several.
+pub fn snag(snag: Snag, ticked: [Step], to_do: [Step], today: Date) -> Text {
+  (steps, stuck) = (ticked + to_do, to_do[snag.position])
+  place = stuck.place.label
+  before = match (snag.position == to_do.size - 1, stuck.wait_hours) {
+    (true, 0) => "before it's due"
+    (true, hours) => "more than {hours} h before it's due"
+    (false, 0) => "before the next step"
+    (false, hours) => "at least {hours} h before the next step"
+  }
+
+  (after, starts_after, wait) = match snag.wait_ends {
+    some(ends) => (
+      "after the wait and ",
+      "starts after the wait and ",
+      " The wait is over {on_when(ends, today)}.",
+    )
+    none => ("", "", "")
+  }
+
+  why = match snag.obstacle {
+    :past_due => return "Its deadline has passed."
+    :no_slot => "You have no slot {place} that {starts_after}ends {before}."
+    :too_short(longest) => "Your longest slot {place} {after}{before} has only {length(longest)}."
+    :full(0) => "Your slots {place} {after}{before} are full."
+    :full(most) => "Your slots {place} {after}{before} have at most {length(most)} spare."
+  }
+
+  if steps.size == 1 {
+    why
+  } else {
+    "{step(steps, ticked.size + snag.position)} has no slot. {why}{wait}"
   }
 }
 
