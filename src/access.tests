@@ -4,6 +4,7 @@ import server/request_search
 import server/scenarios { Reply, TestClient, anonymous }
 import server/two_worlds
 import ../share/effort { Minutes }
+import ../share/step { Step }
 import ./account { joined }
 import ./asking { OwnWish, Wish, ask, wish }
 import ./deciding { agree, as_waiting, one_step }
@@ -13,6 +14,8 @@ import ./main { play }
 import ./notes
 import ./slots { FreeTime, OwnSlot, add_slot, free_time }
 import ./my_requests
+import ./steps { agree_on, bake, buy }
+import ./ticking { tick_step }
 
 // This fails if someone can see or change what's another family's. It finds each export by itself.
 test "each route keeps families apart" with scenarios {
@@ -138,6 +141,9 @@ fn decide_things(parent: TestClient, child: TestClient, name: Str) {
   form_id = ask(child, form, 5)
   parent.send(Server.deciding.finish(as_waiting(form_id, wish(form, 5))))
   parent.send(Server.deciding.reopen(form_id))
+  cake = agree_on(parent, child, "A cake for {name}", 5, [buy, bake, Step { ..bake, id: 2 }])
+  for step in [buy, bake] { tick_step(parent, cake, step) }
+  parent.send(Server.deciding.untick(cake, bake.id))
   parent.send(
     Server.deciding.decline(as_waiting(ask(child, pony, 5), wish(pony, 5)), "No, {name}.")
   )

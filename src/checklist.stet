@@ -28,6 +28,21 @@ pub fn with_steps(checklist: Checklist?, to_do: Steps) -> Checklist {
   Checklist { ticked, to_do }
 }
 
+// Ticks its next step. If that's the last it gives none, since the request is then done.
+pub fn Checklist.with_tick(self, now: Moment) -> Checklist? {
+  if @to_do.size == 1 { return none }
+  Checklist { ticked: @ticked + [Ticked { step: @to_do[0], at: now }], to_do: @to_do[1..] }
+}
+
+pub fn Checklist.without_tick(self, step_id: Int) -> Checklist {
+  latest = @ticked.last() else fail calls.invalid("None of its steps is ticked.")
+  if latest.step.id != step_id {
+    fail calls.invalid("Only the latest ticked step can be unticked.")
+  }
+
+  Checklist { ticked: @ticked[..@ticked.size - 1], to_do: [latest.step] + @to_do }
+}
+
 // When the last of the waits after the ticked steps is over, if any has one.
 pub fn Checklist.waits_end(self) -> Moment? {
   waiting = @ticked.filter(it => it.step.wait_hours > 0)

@@ -41,27 +41,57 @@ export mutation decline(user: User, edit db: State, now: Now, seen: Seen<Asked>,
   decide(edit db, user, now, seen, saved => saved.decline(reply, now))
 }
 
+// Marks the whole request as done, whatever steps it has left.
 export mutation finish(user: User, edit db: State, now: Now, seen: Seen<Asked>) {
-  parent = access.parent(db, user)
-  to_undo = planning.tick_for(db, parent.id, seen.value.id, now)
-  decide(edit db, user, now, seen, saved => saved.finish(now))
-  if to_undo is some(tick) { db.ticks.put(parent.id, tick) }
+  tick_off(edit db, user, now, seen, saved => saved.finish(now))
+}
+
+// Ticking the last step is the same as `finish`.
+export mutation tick(user: User, edit db: State, now: Now, seen: Seen<Asked>, step_id: Int) {
+  tick_off(edit db, user, now, seen, saved => saved.tick(step_id, now))
 }
 
 // Undoes `decline` or `finish`.
 export mutation reopen(user: User, edit db: State, now: Now, id: Text) {
+  take_back(edit db, user, now, id, saved => saved.reopen(now))
+}
+
+export mutation untick(user: User, edit db: State, now: Now, id: Text, step_id: Int) {
+  take_back(edit db, user, now, id, saved => saved.untick(step_id))
+}
+
+fn tick_off(
+  edit db: State,
+  user: User,
+  now: Moment,
+  seen: Seen<Asked>,
+  change: fn(edit Request) fails calls.CallError,
+) {
+  parent = access.parent(db, user)
+  to_undo = planning.tick_for(db, parent.id, seen.value.id, now)
+  decide(edit db, user, now, seen, change)
+  if to_undo is some(record) { db.ticks.put(parent.id, record) }
+}
+
+fn take_back(
+  edit db: State,
+  user: User,
+  now: Moment,
+  id: Text,
+  change: fn(edit Request) fails calls.CallError,
+) {
   parent = access.parent(db, user)
   var filed = parent.request(db, id)
-  filed.request.reopen(now)
+  change(edit filed.request)
   var under_way = planning.work_under_way(db, parent.id, now)
   parent.save(edit db, filed)
 
   // The slot goes on as if there had been no tick, so whatever that let in is planned as new.
-  if db.ticks.get(parent.id) is some(tick)
-      and tick.request_id == id
+  if db.ticks.get(parent.id) is some(record)
+      and record.request_id == id
       and filed.request.status is :accepted
-      and not tick.is_slot_over(now) {
-    under_way = planning.under_way_in(tick.plan, db, parent.id, now)
+      and not record.is_slot_over(now) {
+    under_way = planning.under_way_in(record.plan, db, parent.id, now)
   }
 
   planning.replan(edit db, parent.id, under_way, now)

@@ -133,6 +133,8 @@ test "only a child's own parent decides" with scenarios {
       Server.deciding.decline(seen, "No."),
       Server.deciding.finish(seen),
       Server.deciding.reopen(id),
+      Server.deciding.tick(seen, 0),
+      Server.deciding.untick(id, 0),
     ] {
       expect maya.send(call) fails e and e.kind is :forbidden
       expect stranger.send(call) fails e and e.kind is :not_found

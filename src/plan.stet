@@ -67,8 +67,8 @@ pub fn Plan.has_missed(self, job: Job, now: Moment) -> Bool {
   @missed.get(job.request_id)?.has(job.step_id) == true
 }
 
-// A request that was ticked off in a slot that had begun, and the plan as it was just before.
-// Reopening the request goes back to that slot's work in that plan.
+// A request that was ticked off, or had a step ticked, in a slot that had begun, and the plan as it
+// was just before. Undoing that goes back to that slot's work in that plan.
 pub data Tick { request_id: Text, plan: Plan }
 
 pub fn Tick.is_slot_over(self, now: Moment) -> Bool {

@@ -57,7 +57,7 @@ pub fn under_way_in(plan: Plan, db: State, family_id: Str, now: Moment) -> Under
   under_way
 }
 
-// Call this before a request is ticked off. It's none unless the request is under way.
+// Call this before a request or its next step is ticked off. It's none unless that's under way.
 pub fn tick_for(db: State, family_id: Str, request_id: Str, now: Moment) -> Tick? {
   booked = work_under_way(db, family_id, now).booked
   if not booked.any(((id, _), _) => id == request_id) { return none }

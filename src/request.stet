@@ -143,6 +143,20 @@ pub fn Request.finish(edit self, now: Moment) {
   @answer(:done(was_accepted: @status is :accepted), now)
 }
 
+pub fn Request.tick(edit self, step_id: Int, now: Moment) {
+  if not @is_open() { fail @refusal() }
+  (:accepted, some(list)) = (@status, @checklist)
+    else fail calls.invalid("Accept “{@need.title}” before ticking its steps.")
+  if list.to_do[0].id != step_id { fail calls.invalid("Steps are ticked in order.") }
+  if list.with_tick(now) is some(ticked) { @checklist = ticked } else { @finish(now) }
+}
+
+pub fn Request.untick(edit self, step_id: Int) {
+  if not @is_open() { fail @refusal() }
+  list = @checklist else fail calls.invalid("None of its steps is ticked.")
+  @checklist = list.without_tick(step_id)
+}
+
 // A child can't change a request that's done, so its old acceptance still stands.
 pub fn Request.reopen(edit self, now: Moment) {
   status: Status = match @status {

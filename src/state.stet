@@ -5,6 +5,7 @@ import server/saved_state
 import server/store
 import ./access
 import ./agenda { Opening }
+import ./checklist { Checklist }
 import ./job { Chain, StepKey }
 import ./person { Person, PersonIndexes }
 import ./plan { Plan, PlanIndexes, Tick }
@@ -126,6 +127,24 @@ pub State is saved_state.Stored {
 
     kept_steps = tx.keeps_rule("only the parent changes a request's steps", keeps_its_steps)
     proved require kept_steps
+
+    keeps_its_ticks = requests.all_changes(before.requests, (_, was, now) => {
+      request = request_in(now) else return true
+      match (request_in(was)?.checklist, request.checklist) {
+        (some(earlier), some(list)) => list.ticked == earlier.ticked
+          or (is_one_tick_on(list, earlier) and list.ticked.last()?.at == tx.now)
+          or is_one_tick_on(earlier, list)
+        (some(_), none) => request.status is :declined(_)
+        (none, some(list)) => list.ticked.is_empty()
+        (none, none) => true
+      }
+    })
+
+    kept_ticks = tx.keeps_rule(
+      "steps are ticked in order, and a ticked step stays until it's unticked or declined",
+      keeps_its_ticks,
+    )
+    proved require kept_ticks
 
     // Ties go to whoever asked first.
     has_its_turn = requests.all_changes(before.requests, (_, was, now) => {
@@ -303,6 +322,14 @@ pub fn State.has_sound_plan(self, family_id: Str) -> Bool {
   )
 }
 
+// Whether they're the same, apart from the first's having one more step ticked.
+fn is_one_tick_on(list: Checklist, other: Checklist) -> Bool {
+  latest = list.ticked.last() else return false
+  other.ticked == list.ticked[..list.ticked.size - 1]
+    and other.to_do[0] == latest.step
+    and other.to_do[1..] == list.to_do
+}
+
 fn is_same_request(before: State, after: State, key: Key) -> Bool {
   after.requests.get(key) == before.requests.get(key)
 }
@@ -326,9 +353,11 @@ fn State.has_fresh_plan(self, before: State, family_id: Str, now: Moment) -> Boo
 fn undone_tick(before: State, after: State, family_id: Str, now: Moment) -> Tick? {
   tick = try before.ticks.get(family_id)
   key = (family_id, tick.request_id)
-  is_reopened = request_in(before.requests.get(key))?.status is some(:done(_))
-    and request_in(after.requests.get(key))?.status is some(:accepted)
-  if is_reopened and not tick.is_slot_over(now) { tick } else { none }
+  was = try request_in(before.requests.get(key))
+  request = try request_in(after.requests.get(key))
+  is_unticked = (request.checklist?.ticked.size else 0) < (was.checklist?.ticked.size else 0)
+  is_undone = request.status is :accepted and (was.status is :done(_) or is_unticked)
+  if is_undone and not tick.is_slot_over(now) { tick } else { none }
 }
 
 fn State.work_begun(self, plan: Plan, family_id: Str, now: Moment) -> Set<(StepKey, Text)> {

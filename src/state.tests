@@ -2,7 +2,7 @@
 // would notice if a rule were weakened or removed.
 import ../share/effort { Minutes, Place }
 import ../share/step { Step }
-import ./checklist { Checklist }
+import ./checklist { Checklist, Ticked }
 import ./person { Child }
 import ./plan { Booking, Placement }
 import ./request { Need, Status }
@@ -146,13 +146,43 @@ test "only the parent changes a request's steps" {
     == (user_id == "mom")
 }
 
+test "steps are ticked one at a time, in order and at the true time, and then stay as they are" {
+  [a, b, c] = [0, 1, 2].map(id => Step { id, place: :home, minutes: 5 }) else never
+  (first, second) = (Ticked { step: a, at: hour(-1) }, Ticked { step: b, at: hour(0) })
+  var before = sample_state()
+  put_request(edit before, "glue", "maya", :accepted, steps: Checklist {
+    ticked: [first],
+    to_do: [b, c],
+  })
+
+  (steps, is_right) = each(
+    (Checklist { ticked: [first, second], to_do: [c] }, true),
+    (Checklist { to_do: [a, b, c] }, true),
+    (Checklist { ticked: [first], to_do: [c] }, true),
+    (Checklist { ticked: [first, Ticked { ..second, step: c }], to_do: [b] }, false),
+    (Checklist { ticked: [first, Ticked { ..second, at: hour(-1) }], to_do: [c] }, false),
+    (Checklist { ticked: [Ticked { ..first, at: hour(0) }], to_do: [b, c] }, false),
+    (
+      Checklist { ticked: [Ticked { ..first, step: Step { ..a, wait_hours: 1 } }], to_do: [b, c] },
+      false,
+    ),
+    (Checklist { to_do: [b, c] }, false),
+  )
+
+  var after = copy before
+  put_request(edit after, "glue", "maya", :accepted, steps: steps)
+  expect (broken_rule(before, after, "mom", hour(0)) is none) == is_right
+}
+
 test "an accepted request has steps, and a declined one has none" {
   var after = sample_state()
   request = request_in(after.requests.get(("mom", "glue"))) else never
   (status, checklist): (Status, Checklist?) =
     each((:accepted, none), (:done(true), none), (:declined("No."), errand()))
   after.requests.put(("mom", "glue"), Private("maya", Request { ..request, status, checklist }))
-  expect broken_rule(sample_state(), after, "mom", hour(0))
+  var before = sample_state()
+  put_request(edit before, "glue", "maya", :declined("No."))
+  expect broken_rule(before, after, "mom", hour(0))
     == "an accepted request has steps, and a declined one has none"
 }
 
