@@ -21,7 +21,8 @@
 .form-dialog > h2 { margin-block-end: 1rem; overflow-wrap: anywhere }
 .form-dialog > h2:has(+ form > .byline) { margin-block-end: .15rem }
 .pair { --column-width: 9rem; --gap: .75rem }
-.outlook { min-height: 2.9rem }
+.outlook { min-height: 2.9rem; overflow-wrap: anywhere }
+.outlook div > p { margin: 0 }
 
 /* What people write may be one long word. */
 .cards { display: grid; gap: .75rem; margin: 0; padding: 0; list-style: none; overflow-wrap: anywhere }

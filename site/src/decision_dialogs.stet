@@ -2,27 +2,34 @@
 import calls
 import editing { Draft }
 import time { Date }
-import ../../share/step { Step }
-import ../../src/deciding
+import ../../share/step { Step, Steps }
+import ../../src/deciding { Asked }
 import ../../src/desk
 import ../../src/overview { Card }
-import ./effort_fields { MinutesField, PlaceField }
 import ./form_dialog { FormButtons, FormDialog }
 import ./request_card { Byline }
+import ./step_fields { StepFields }
 import ./words
 
 pub view AcceptDialog(card: Card, today: Date, on.close) {
   live decision = calls.deciding_on(card.asked)
-  var draft = Draft<Step>.blank().preset((edit step) => {
-    if card.asked.to_do.first() is some(last) { step.set(last) } else { step.id.set(0) }
+
+  // allow(unchecked-edit): the decision has the saved steps, so a change to them stops the save.
+  var draft = Draft.of(card.asked.to_do).preset((edit steps) => {
+    if steps.is_empty() { steps.add().id.set(0) }
   })
 
-  fn accept(step: Step) { await Server.deciding.accept(@decision.seen, [step]) }
+  fn accept(take entered: List<Step>) {
+    to_do = Steps.of(entered) else fail calls.invalid("Give it one to four steps.")
+    await Server.deciding.accept(@decision.seen, to_do)
+  }
 
   <FormDialog title={card.asked.wish.title} on.close={on.close()}>
+    // Families share devices, so what's typed here isn't stored on this one.
     <form
       edits={edit @draft}
       key={card.asked.id}
+      data-never-store=""
       on.submit={
         await accept(form)
         on.close()
@@ -30,11 +37,14 @@ pub view AcceptDialog(card: Card, today: Date, on.close) {
     >
       <Byline card={card} today={today}/>
       if not card.asked.wish.details.is_blank() { <p class="details">{card.asked.wish.details}</p> }
-      <PlaceField legend="Where will you do it?" place={edit @draft.place}/>
-      <MinutesField minutes={edit @draft.minutes} usual={[5, 10, 15, 30, 45, 60]}/>
+      <StepFields ticked={card.asked.ticked} to_do={edit @draft}/>
       <div class="outlook" role="status">
-        if @draft.value() is some(step) {
-          <Outlook id={card.asked.id} step={step} today={today}/>
+        if @draft.value() is some(entered) and Steps.of(entered) is some(to_do) {
+          <Outlook asked={card.asked} to_do={to_do} today={today}/>
+        } else if @draft.all(
+          step => step.place.value() is not none and step.minutes.value() is not none
+        ) {
+          <p class="alert">"A wait can be 0 to 72 whole hours, and a name up to 40 characters."</p>
         } else {
           <p class="alert">"Choose a place and a length to see where it would go."</p>
         }
@@ -47,25 +57,39 @@ pub view AcceptDialog(card: Card, today: Date, on.close) {
   </FormDialog>
 }
 
-view Outlook(id: Text, step: Step, today: Date) {
-  live found = Server.desk.outlook(id, [step])
+view Outlook(asked: Asked, to_do: Steps, today: Date) {
+  // Names make no difference to the plan, so typing one doesn't ask again.
+  live unnamed = Steps.of(to_do.map(step => Step { ..step, name: "" })) else never
+  live found = Server.desk.outlook(asked.id, @unnamed)
 
   outlook = @found else return
+  steps = asked.ticked + to_do
+  losers = words.titles(outlook.pushed_out)
+  pushes_out = not outlook.pushed_out.is_empty()
 
   match outlook.verdict {
     :left_out(snag) => <p class="alert danger">
-      "It won't fit yet. {words.snag(snag, [], [step], today)}"
+      "It won't fit yet. {words.snag(snag, asked.ticked, to_do, today)}"
+      if pushes_out { " Nor would {losers}." }
     </p>
-    :fits(starts) => {
-      slot = "It goes in your slot {words.on_when(starts[0], today)}"
-      if outlook.pushed_out.is_empty() {
-        <p class="alert success">"{slot}."</p>
-      } else {
-        <p class="alert warning">
-          "{slot}, but then {words.titles(outlook.pushed_out)} won't fit."
-        </p>
-      }
-    }
+    :fits(starts) if steps.size == 1 => <p
+      class="alert"
+      class.success={not pushes_out}
+      class.warning={pushes_out}
+    >
+      "It goes in your slot {words.on_when(starts[0], today)}"
+      if pushes_out { ", but then {losers} won't fit." } else { "." }
+    </p>
+    :fits(starts) => <div class="alert" class.success={not pushes_out} class.warning={pushes_out}>
+      <div>
+        for i, start in starts key i {
+          <p>
+            "{words.step(steps, asked.ticked.size + i)} goes in your slot {words.on_when(start, today)}."
+          </p>
+        }
+        if pushes_out { <p>"But then {losers} won't fit."</p> }
+      </div>
+    </div>
   }
 }
 

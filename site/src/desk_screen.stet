@@ -10,7 +10,7 @@ import ./decision_dialogs { AcceptDialog, DeclineDialog }
 import ./effort_fields { PlaceIcon }
 import ./layout { Shell }
 import ./note_dialog { NoteDialog }
-import ./request_card { Answers, Byline, CardText, DoneButton, Opened, Purpose }
+import ./request_card { Answers, Byline, CardText, DoneButton, Opened, Purpose, has_steps }
 import ./slot_dialogs { NewSlotDialog }
 import ./words
 
@@ -181,8 +181,7 @@ fn why_not(misfit: Misfit, today: Date) -> Text {
   why = misfit.snag.map(snag => words.snag(snag, asked.ticked, asked.to_do, today))
   gone_by = "Its slot has gone by. Did you get to it?"
   if not misfit.is_missed { return why else "It's being planned again." }
-  has_steps = asked.ticked.size + asked.to_do.size > 1
-  if has_steps and why is some(reason) { "{gone_by} {reason}" } else { gone_by }
+  if has_steps(asked) and why is some(reason) { "{gone_by} {reason}" } else { gone_by }
 }
 
 view SlotChecklist(slot: PlannedSlot, today: Date, edit opened: Opened?) {

@@ -1,4 +1,4 @@
-// The fields for a place and a length, which a request and a slot both have.
+// The fields for a place and a length, which a step and a slot both have.
 import editing { Draft }
 import icons { Icon }
 import ../../share/effort { Minutes, Place }
@@ -10,12 +10,13 @@ pub view PlaceIcon(place: Place) {
   <Icon name={if place is :home { icons.house } else { icons.shopping_bag }}/>
 }
 
-pub view PlaceField(legend: Str, edit place: Draft<Place>) {
+// In a form that has several of these, each needs its own `group`.
+pub view PlaceField(legend: Str, edit place: Draft<Place>, group: Str = "only") {
   <fieldset class="places">
     <legend>{legend}</legend>
     for choice in Place.all {
       <label class="place-{choice.name}">
-        <input type="radio" name="place" value={choice} checked={edit @place} required/>
+        <input type="radio" name="place-{group}" value={choice} checked={edit @place} required/>
         <PlaceIcon place={choice}/>
         {words.capitalized(choice.label)}
       </label>

@@ -8,6 +8,8 @@ import ../../src/deciding { Asked }
 import ../../src/overview { Card }
 import ./words
 
+pub fn has_steps(asked: Asked) -> Bool { asked.ticked.size + asked.to_do.size > 1 }
+
 pub view Byline(card: Card, today: Date) {
   <p class="byline">
     <span class="child-name child-{card.color}">{card.child}</span>
@@ -84,7 +86,9 @@ pub view Answers(card: Card, edit opened: Opened?) {
     <menus.MenuItem on.click={open(:noting)}>"Private note"</menus.MenuItem>
     if card.asked.status is not :waiting {
       if not card.is_past_due {
-        <menus.MenuItem on.click={open(:accepting)}>"Change the place or length"</menus.MenuItem>
+        <menus.MenuItem on.click={open(:accepting)}>
+          if has_steps(card.asked) { "Change the steps" } else { "Change the place or length" }
+        </menus.MenuItem>
       }
       <menus.MenuItem on.click={open(:declining)}>"Decline after all"</menus.MenuItem>
     }

@@ -54,6 +54,13 @@ pub fn step(steps: [Step], at: Int) -> Text {
   if name.is_empty() { "Step {number}" } else { "{name} ({number})" }
 }
 
+// As in "Glue · 30 min at home, then wait 12 h".
+pub fn step_details(step: Step) -> Text {
+  name = if step.name.is_blank() { "" } else { "{step.name.trim()} · " }
+  wait = if step.wait_hours == 0 { "" } else { ", then wait {step.wait_hours} h" }
+  "{name}{length(step.minutes)} {step.place.label}{wait}"
+}
+
 // Says why a step won't fit, and which it is if there are several.
 pub fn snag(snag: Snag, ticked: [Step], to_do: [Step], today: Date) -> Text {
   (steps, stuck) = (ticked + to_do, to_do[snag.position])

@@ -1,0 +1,77 @@
+// The fields in which the parent gives a request its steps.
+import editing { Draft }
+import icons { Icon }
+import ../../share/step { Step, max_steps }
+import ./effort_fields { MinutesField, PlaceField }
+import ./layout { Field }
+import ./words
+
+// `ticked` are only shown, since they can't be changed.
+pub view StepFields(ticked: List<Step>, edit to_do: Draft<List<Step>>) {
+  live count = ticked.size + @to_do.size
+
+  for at, step in ticked key step.id {
+    <p class="ticked-step">
+      <Icon name={icons.check}/>
+      <span>
+        <span class="sr-only">"Ticked: "</span>
+        <strong>"Step {at + 1}"</strong> " {words.step_details(step)}"
+      </span>
+    </p>
+  }
+  for i, step in @to_do {
+    number = ticked.size + i + 1
+    <div class="step" class.one-of-several={@count > 1} role="group" aria-label="Step {number}">
+      if @count > 1 {
+        <div class="row step-heading">
+          <strong>"Step {number}"</strong>
+          if i > 0 {
+            <button
+              type="button"
+              class="ghost icon small"
+              aria-label="Do step {number} sooner"
+              data-tip="Do sooner"
+              on.click={@to_do.swap(i - 1, i)}
+            >
+              <Icon name={icons.arrow_up}/>
+            </button>
+          }
+          if @to_do.size > 1 {
+            <button
+              type="button"
+              class="ghost icon small"
+              aria-label="Remove step {number}"
+              data-tip="Remove"
+              on.click={_ = @to_do.remove(i)}
+            >
+              <Icon name={icons.x}/>
+            </button>
+          }
+        </div>
+      }
+      <PlaceField
+        legend="Where will you do it?"
+        group={step.id.text()}
+        place={edit @to_do[i].place}
+      />
+      <MinutesField minutes={edit @to_do[i].minutes} usual={[5, 10, 15, 30, 45, 60]}/>
+      <div class="columns pair">
+        <Field label="Name (optional)" value={edit @to_do[i].name} autocomplete="off"/>
+        <Field
+          label="Hours to wait after"
+          inputmode="numeric"
+          value={edit @to_do[i].wait_hours}
+          on.change={if @to_do[i].wait_hours.text().is_blank() { @to_do[i].wait_hours.set(0) }}
+          autocomplete="off"
+        />
+      </div>
+    </div>
+  }
+  if @count < max_steps {
+    <div>
+      <button type="button" on.click={@to_do.add().id.set(1 + Random.below(1 << 50))}>
+        <Icon name={icons.plus}/>"Add a step"
+      </button>
+    </div>
+  }
+}
