@@ -59,7 +59,7 @@ test "the dialog says what won't fit, and refuses a wait of 73 hours and a fifth
     Household { mom, maya, .. } = household()
     _ = agree_on(mom, maya, "Volcano", 5, [glue, paint])
     tab = mom.open_tab("/")
-    tab.click(css("li:first-child > [aria-label^='More for Volcano']"))
+    tab.click("More for Volcano, Glue (1 of 2)")
     tab.click("Change the steps")
     type_wait(tab, 1, "48")
     expect outlook(tab) == [
@@ -100,7 +100,8 @@ test "a child is told nothing of a tick, and their change keeps the steps for th
     expect outlook(tab) == ["Bake (2 of 2) goes in your slot on Wednesday at 7:00 PM."]
     tab.click("Accept")
     expect placed(mom) == ["3: Bake"]
-    mom.send(Server.deciding.untick(id, buy.id))
+    tab.click("More for Cupcakes, Bake (2 of 2)")
+    tab.click("Untick Buy (1 of 2)")
     expect placed(mom) == ["2: Buy", "3: Bake"]
   })
 }
@@ -113,7 +114,7 @@ test "the dialog follows a tick that's made or undone elsewhere, and keeps what'
     is_undone = each(false, true)
     if is_undone { tick_step(mom, id, buy) }
     tab = mom.open_tab("/")
-    tab.click(css(".place-home [aria-label^='More for Cupcakes']"))
+    tab.click("More for Cupcakes, Bake (2 of 2)")
     tab.click("Change the steps")
     tab.type(css(in_step(2, ".with-picks input")), "50")
     if is_undone { mom.send(Server.deciding.untick(id, buy.id)) } else { tick_step(mom, id, buy) }
@@ -124,5 +125,108 @@ test "the dialog follows a tick that's made or undone elsewhere, and keeps what'
     asked = on_desk(mom, id).value
     expect asked.ticked + asked.to_do == [buy, Step { ..bake, minutes: 50 }]
     expect asked.ticked.is_empty() == is_undone
+  })
+}
+
+// ## The desk and the week
+
+fn coming(tab: BrowserTab) -> List<Text> {
+  tab.texts(css(".coming :is(.slot-heading, h3, .step-caption)"))
+}
+
+test "the desk and the week show each step in its slot, and count each" with scenarios, test_tabs {
+  play(() => {
+    Household { mom, maya, leo } = household()
+    ice = Step { id: 2, place: :home, minutes: 10, wait_hours: 2 }
+    _ = agree_on(mom, maya, "Cupcakes", 5, [buy, bake, ice])
+    _ = agree_on(mom, leo, "Uniform", 6, [Step { ..glue, name: "Wash", wait_hours: 12 }])
+    tab = mom.open_tab("/")
+    expect tab.is_visible("Monday, March 1, 2027. 0 waiting, 4 planned, 0 won't fit.")
+    expect coming(tab) == [
+      "Today, 7:00 PM – 8:00 PM At home · 30 min spare",
+      "Uniform 30 min, then wait 12 h",
+      "Wash",
+      "Tomorrow, 12:00 PM – 12:30 PM Near shops · 10 min spare",
+      "Cupcakes 20 min",
+      "Buy · 1 of 3",
+      "Wednesday, 7:00 PM – 8:00 PM At home · 5 min spare",
+      "Cupcakes 45 min",
+      "Bake · 2 of 3",
+      "Cupcakes 10 min, then wait 2 h",
+      "3 of 3",
+    ]
+
+    tab.visit("/week")
+    expect tab.texts(css(".day"))[..3] == [
+      "Mon 1 7:00 PM 1 h at home Uniform Wash Leo · 30 min 30 min spare",
+      "Tue 2 12:00 PM 30 min near shops Cupcakes Buy · 1 of 3 Maya · 20 min 10 min spare",
+      "Wed 3 7:00 PM 1 h at home Cupcakes Bake · 2 of 3 Maya · 45 min Cupcakes 3 of 3 Maya · 10 min 5 min spare",
+    ]
+
+    expect tab.texts(css(".totals li"))
+      == ["At home: 1 h 25 min planned, 35 min spare", "Near shops: 20 min planned, 40 min spare"]
+    expect tab.texts(css(".chart li"))[0]
+      == "Cupcakes Maya · Tomorrow at 12:00 PM, then Wednesday at 7:00 PM, then Wednesday at 7:00 PM, due Friday at 8:00 AM"
+
+    // A week has 168 hours, and these slots are 36 and 67 hours into it.
+    styles =
+      [2, 3, 4].map(n => tab.attribute(css(".chart li:first-child .dot:nth-child({n})"), "style"))
+    expect styles == [some("left: 21.4%;"), "left: 39.8%;", "left: 39.8%;"]
+    expect tab.count(css(".chart .dot")) == 4 and tab.count(css("[data-beside='1']")) == 1
+    tab.click("Change the slot on Wednesday at 7:00 PM")
+    expect tab.is_visible("It has 1 request in it, which will be planned again.")
+  })
+}
+
+test "steps are ticked in order from their slot, and each tick has its Undo"
+    with scenarios, test_tabs {
+  play(() => {
+    Household { mom, maya, .. } = household()
+    _ = agree_on(mom, maya, "Volcano", 5, [glue, paint])
+    wait(58h + 20m)
+    tab = mom.open_tab("/")
+    expect tab.is_disabled("Tick Paint (2 of 2) of Volcano")
+    tab.click("Tick Glue (1 of 2) of Volcano")
+    expect coming(tab)[1..] == ["Volcano 30 min", "Paint · 2 of 2"]
+    tab.click("Undo")
+    expect placed(mom) == ["3: Glue Paint"]
+
+    if each(true, false) {
+      tab.click("More for Volcano, Paint (2 of 2)")
+      tab.click("Mark it all as done")
+      expect progress(maya) == :done
+      tab.click("Undo")
+      expect placed(mom) == ["3: Glue Paint"]
+    } else {
+      tab.click("Tick Glue (1 of 2) of Volcano")
+      tab.click("Tick Paint (2 of 2) of Volcano")
+      expect progress(maya) == :done and tab.is_visible("“Volcano” is done.")
+      tab.click(css(".toast:first-child button", text: "Undo"))
+      expect placed(mom) == ["3: Paint"]
+    }
+  })
+}
+
+test "steps are ticked from Won't fit too, and one that's under way is in both places"
+    with scenarios, test_tabs {
+  play(() => {
+    Household { mom, maya, .. } = household()
+    id = agree_on(mom, maya, "Volcano", 5, [Step { ..glue, wait_hours: 47 }, paint])
+    wait(10h + 10m)
+    mom.send(Server.deciding.accept(on_desk(mom, id), [Step { ..glue, wait_hours: 48 }, paint]))
+    tab = mom.open_tab("/week")
+    expect tab.texts(css(".chart li"))
+      == ["Volcano Maya · Today at 7:00 PM, then won't fit, due Friday at 8:00 AM"]
+    expect tab.count(css(".dot")) == 1 and tab.count(css(".unplanned")) == 1
+
+    tab.visit("/")
+    expect tab.is_visible("Monday, March 1, 2027. 0 waiting, 1 planned, 1 won't fit.")
+    tab.click(css(".misfits .tick:not([disabled])"))
+    expect coming(tab).is_empty()
+      and tab.texts(css(".step-list li"))
+        == ["Ticked: 1. Glue · 30 min at home, then wait 48 h", "2. Paint · 30 min at home"]
+
+    tab.click("Tick Paint (2 of 2) of Volcano")
+    expect progress(maya) == :done
   })
 }

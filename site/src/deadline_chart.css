@@ -16,7 +16,10 @@ small { display: block; color: var(--muted-foreground); font-size: .82rem; font-
 .track { position: relative; min-height: 1.9rem; background: linear-gradient(to right, var(--border) 1px, transparent 0) 0 0 / calc(100% / 7) 100% }
 .track > * { position: absolute; top: 50%; translate: 0 -50% }
 .line { height: 3px; background: var(--child); opacity: .55 }
-.dot { width: .8rem; height: .8rem; margin-left: -.4rem; border-radius: 50%; background: var(--child) }
+.dot { width: .8rem; height: .8rem; margin-left: -.4rem; border-radius: 50%; background: var(--child); box-shadow: 0 0 0 1px var(--card) }
+.dot[data-beside="1"] { margin-left: .2rem }
+.dot[data-beside="2"] { margin-left: .8rem }
+.dot[data-beside="3"] { margin-left: 1.4rem }
 .flag { display: flex; margin: -.4rem 0 0 -.2rem; color: var(--child) }
 .flag :global(svg) { width: 1.15rem; height: 1.15rem; fill: currentColor }
 .unplanned :global(svg) { fill: none }

@@ -1,4 +1,4 @@
-// Draws each open request as a line, from its slot to a flag at its deadline.
+// Draws each open request as a line, with a dot at each step's slot and a flag at its deadline.
 import icons { Icon }
 import locale
 import time { Date }
@@ -25,14 +25,18 @@ view Line(deadline: Deadline, week: Week) {
   live card = deadline.card
   live due = words.deadline(@card.asked.wish)
   live to = position(@due, week.monday)
+  live starts = deadline.slot_starts
+  live fits = @card.asked.status is :accepted and @starts.size == @card.asked.to_do.size
 
   <li class="child-{@card.color}">
     <p>
       {@card.asked.wish.title} " "
       <small>
         <span class="child-name">{@card.child}</span> " · "
-        if deadline.slot_starts.first() is some(starts) {
-          {words.capitalized(words.when(starts, week.today))}
+        if not @starts.is_empty() {
+          times = @starts.map(start => words.when(start, week.today))
+          {words.capitalized(times.join(", then "))}
+          if not @fits { ", then " <span class="danger">"won't fit"</span> }
         } else if @card.asked.status is :waiting {
           "Waiting for you"
         } else {
@@ -42,13 +46,22 @@ view Line(deadline: Deadline, week: Week) {
       </small>
     </p>
     <div class="track" aria-hidden="true">
-      if deadline.slot_starts.first() is some(starts) {
-        from = position(starts, week.monday)
-        <span class="line" style.left="{from}%" style.right="{100 - @to}%"></span>
-        if starts.day.monday() == week.monday { <span class="dot" style.left="{from}%"></span> }
+      if @fits and @starts.first() is some(first) {
+        <span
+          class="line"
+          style.left="{position(first, week.monday)}%"
+          style.right="{100 - @to}%"
+        ></span>
+      }
+      for i, start in @starts key i {
+        if start.day.monday() != week.monday { continue }
+
+        // Steps that share a slot have their dots side by side.
+        beside = @starts[..i].count(other => other == start)
+        <span class="dot" style.left="{position(start, week.monday)}%" data-beside={beside}></span>
       }
       if @due.day.monday() == week.monday {
-        <span class="flag" class.unplanned={deadline.slot_starts.is_empty()} style.left="{@to}%">
+        <span class="flag" class.unplanned={not @fits} style.left="{@to}%">
           <Icon name={icons.flag}/>
         </span>
       }

@@ -20,6 +20,3 @@
 .checklist ul { margin: 0; padding: 0; list-style: none }
 .checklist li { display: flex; gap: .75rem; align-items: start; margin: 0; padding: .8rem .6rem .8rem 1rem }
 .checklist li + li { border-block-start: 1px solid var(--border) }
-
-.tick { flex: none; border: 1.5px solid var(--input); border-radius: 50%; background: none; color: transparent }
-.tick:hover, .tick:focus-visible { border-color: var(--good); background: var(--good); color: var(--background) }

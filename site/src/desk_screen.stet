@@ -10,7 +10,9 @@ import ./decision_dialogs { AcceptDialog, DeclineDialog }
 import ./effort_fields { PlaceIcon }
 import ./layout { Shell }
 import ./note_dialog { NoteDialog }
-import ./request_card { Answers, Byline, CardText, DoneButton, Opened, Purpose, has_steps }
+import ./request_card {
+  Answers, Byline, CardText, DoneButton, Opened, Purpose, StepList, TickButton, has_steps, step_key,
+}
 import ./slot_dialogs { NewSlotDialog }
 import ./words
 
@@ -159,7 +161,8 @@ view MisfitCard(misfit: Misfit, today: Date, edit opened: Opened?) {
   live card = misfit.card
 
   <li class="card stack misfit">
-    <CardText card={@card} today={today}/>
+    <CardText card={@card} today={today} position={if has_steps(@card.asked) { none } else { 0 }}/>
+    if has_steps(@card.asked) { <StepList asked={@card.asked}/> }
     <p class="remark"><Icon name={icons.triangle_alert}/>{why_not(misfit, today)}</p>
     <div class="row">
       if not @card.is_past_due {
@@ -170,7 +173,9 @@ view MisfitCard(misfit: Misfit, today: Date, edit opened: Opened?) {
           "Add a slot…"
         </button>
       }
-      <DoneButton asked={@card.asked} class="ghost">"Done"</DoneButton>
+      <DoneButton asked={@card.asked} class="ghost">
+        if has_steps(@card.asked) { "All done" } else { "Done" }
+      </DoneButton>
       <Answers card={@card} opened={edit @opened}/>
     </div>
   </li>
@@ -203,14 +208,12 @@ view SlotChecklist(slot: PlannedSlot, today: Date, edit opened: Opened?) {
       if slot.phase is :under_way { <span class="badge primary">"Now"</span> }
     </div>
     <ul>
-      for planned in slot.steps key (planned.card.asked.id, planned.position) {
+      for planned in slot.steps key step_key(planned) {
         card = planned.card
         <li>
-          <DoneButton asked={card.asked} class="icon tick" data-tip="Mark as done">
-            <Icon name={icons.check}/>
-          </DoneButton>
-          <CardText card={card} today={today}/>
-          <Answers card={card} opened={edit @opened}/>
+          <TickButton asked={card.asked} position={planned.position}/>
+          <CardText card={card} today={today} position={planned.position}/>
+          <Answers card={card} opened={edit @opened} position={planned.position}/>
         </li>
       }
     </ul>

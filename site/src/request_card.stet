@@ -5,10 +5,14 @@ import time { Date }
 import widgets/menus
 import widgets/toasts
 import ../../src/deciding { Asked }
-import ../../src/overview { Card }
+import ../../src/overview { Card, PlannedStep }
 import ./words
 
 pub fn has_steps(asked: Asked) -> Bool { asked.ticked.size + asked.to_do.size > 1 }
+
+pub fn step_key(planned: PlannedStep) -> (Text, Int) {
+  (planned.card.asked.id, planned.card.asked.to_do[planned.position].id)
+}
 
 pub view Byline(card: Card, today: Date) {
   <p class="byline">
@@ -20,16 +24,34 @@ pub view Byline(card: Card, today: Date) {
   </p>
 }
 
-pub view CardText(card: Card, today: Date) {
+// As in "Buy (1 of 2)". Here and below, a `position` counts from the first unticked step.
+fn step_label(asked: Asked, position: Int) -> Text {
+  words.step(asked.ticked + asked.to_do, asked.ticked.size + position)
+}
+
+// With a `position`, it's about that step, and otherwise about the whole request.
+pub view CardText(card: Card, today: Date, position: Int? = none) {
   live wish = card.asked.wish
+  live step = card.asked.to_do.get(position else -1)
 
   <div class="card-text">
     <h3>
       {@wish.title}
       if card.asked.status is :accepted {
-        " " <small>{words.length(card.asked.to_do.sum(step => step.minutes))}</small>
+        " "
+        <small>
+          match @step {
+            some(step) => "{words.length(step.minutes)}{words.then_wait(step)}"
+            none => "{words.length(card.asked.to_do.sum(it => it.minutes))}"
+          }
+        </small>
       }
     </h3>
+    if position is some(at) {
+      caption =
+        words.step_caption(card.asked.ticked + card.asked.to_do, card.asked.ticked.size + at)
+      if not caption.is_empty() { <p class="step-caption">{caption}</p> }
+    }
     <Byline card={card} today={today}/>
     if not @wish.details.is_blank() { <p class="details">{@wish.details}</p> }
     <PrivateNote note={card.note}/>
@@ -48,8 +70,12 @@ action finish(seen: Seen<Asked>) {
   overlap if running
 
   await Server.deciding.finish(seen)
-  if await toasts.show_with_button("“{seen.value.wish.title}” is done.", "Undo", kind: :success) {
-    await Server.deciding.reopen(seen.value.id)
+  await offer_to_reopen(seen.value)
+}
+
+fn offer_to_reopen(asked: Asked) {
+  if await toasts.show_with_button("“{asked.wish.title}” is done.", "Undo", kind: :success) {
+    await Server.deciding.reopen(asked.id)
   }
 }
 
@@ -61,14 +87,73 @@ pub view DoneButton(asked: Asked, children: view(), ...button) {
   </button>
 }
 
+action tick(seen: Seen<Asked>) {
+  overlap if running
+
+  asked = seen.value
+  step_id = asked.to_do[0].id
+  await Server.deciding.tick(seen, step_id)
+  if asked.to_do.size == 1 { return await offer_to_reopen(asked) }
+  said = "{step_label(asked, 0)} of “{asked.wish.title}” is ticked."
+  if await toasts.show_with_button(said, "Undo", kind: :success) {
+    await Server.deciding.untick(asked.id, step_id)
+  }
+}
+
+// Steps are ticked in order, so only the first one's button works.
+pub view TickButton(asked: Asked, position: Int) {
+  live decision = calls.deciding_on(asked)
+  live title = asked.wish.title
+
+  <button
+    class="icon tick"
+    aria-label={
+      if has_steps(asked) {
+        "Tick {step_label(asked, position)} of {@title}"
+      } else {
+        "Mark {@title} as done"
+      }
+    }
+    data-tip={if position == 0 { "Mark as done" }}
+    disabled={position > 0}
+    on.click={tick(@decision.seen)}
+  >
+    <Icon name={icons.check}/>
+  </button>
+}
+
+// All of a request's steps, for one that isn't in the slots.
+pub view StepList(asked: Asked) {
+  <ol class="step-list">
+    for at, step in asked.ticked + asked.to_do key step.id {
+      <li>
+        if at < asked.ticked.size {
+          <span class="ticked">
+            <Icon name={icons.check}/><span class="sr-only">"Ticked: "</span>
+          </span>
+        } else {
+          <TickButton asked={asked} position={at - asked.ticked.size}/>
+        }
+        <span>"{at + 1}. {words.step_details(step)}"</span>
+      </li>
+    }
+  </ol>
+}
+
 pub type Purpose = accepting | declining | noting | adding_slot
 
 // Which dialog is open, and for which request.
 pub data Opened { id: Text, purpose: Purpose }
 
 // A waiting request has its answers as buttons. Once it's accepted, they move into a menu.
-pub view Answers(card: Card, edit opened: Opened?) {
+pub view Answers(card: Card, edit opened: Opened?, position: Int? = none) {
   live title = card.asked.wish.title
+  live decision = calls.deciding_on(card.asked)
+  live which = if has_steps(card.asked) and position is some(at) {
+    ", {step_label(card.asked, at)}"
+  } else {
+    ""
+  }
 
   fn open(purpose: Purpose) { @opened = Opened { id: card.asked.id, purpose } }
 
@@ -81,9 +166,17 @@ pub view Answers(card: Card, edit opened: Opened?) {
     <button aria-label="Decline {@title}" on.click={open(:declining)}>"Decline…"</button>
     <DoneButton asked={card.asked} class="ghost">"Done"</DoneButton>
   }
-  <menus.Menu class="ghost icon end" aria-label="More for {@title}">
+  <menus.Menu class="ghost icon end" aria-label="More for {@title}{@which}">
     view label() { <Icon name={icons.ellipsis}/> }
     <menus.MenuItem on.click={open(:noting)}>"Private note"</menus.MenuItem>
+    if card.asked.ticked.last() is some(latest) {
+      <menus.MenuItem on.click={await Server.deciding.untick(card.asked.id, latest.id)}>
+        "Untick {step_label(card.asked, -1)}"
+      </menus.MenuItem>
+    }
+    if card.asked.to_do.size > 1 and position is not none {
+      <menus.MenuItem on.click={finish(@decision.seen)}>"Mark it all as done"</menus.MenuItem>
+    }
     if card.asked.status is not :waiting {
       if not card.is_past_due {
         <menus.MenuItem on.click={open(:accepting)}>

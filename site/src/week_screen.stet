@@ -10,6 +10,7 @@ import ../../src/week { Week }
 import ./deadline_chart { DeadlineChart }
 import ./effort_fields { PlaceIcon }
 import ./layout { Shell }
+import ./request_card { step_key }
 import ./slot_dialogs { NewSlotDialog, SlotDialog }
 import ./words
 
@@ -69,7 +70,7 @@ view WeekScreen(day: Date? = none) at "/week" in Shell {
   if not @week.deadlines.is_empty() {
     <hgroup>
       <h2>"Working back from each deadline"</h2>
-      <p>"The dot is when you'll do it, and the flag is when it's needed."</p>
+      <p>"Each dot is when you'll do a step, and the flag is when it's needed."</p>
     </hgroup>
     <DeadlineChart week={@week} days={@week.monday.through(@sunday)}/>
   }
@@ -168,7 +169,7 @@ view SlotTile(slot: PlannedSlot, on.open) {
     if not @free_time.label.is_blank() { <small>{@free_time.label}</small> }
     if slot.phase is not :over {
       <div class="fill" aria-hidden="true">
-        for planned in slot.steps key (planned.card.asked.id, planned.position) {
+        for planned in slot.steps key step_key(planned) {
           card = planned.card
           <span
             class="child-{card.color}"
@@ -177,10 +178,13 @@ view SlotTile(slot: PlannedSlot, on.open) {
         }
       </div>
       <ul>
-        for planned in slot.steps key (planned.card.asked.id, planned.position) {
+        for planned in slot.steps key step_key(planned) {
           card = planned.card
           <li>
             {card.asked.wish.title} " "
+            steps = card.asked.ticked + card.asked.to_do
+            caption = words.step_caption(steps, card.asked.ticked.size + planned.position)
+            if not caption.is_empty() { <small>{caption}</small> " " }
             <small>
               <span class="child-name child-{card.color}">{card.child}</span>
               " · {words.length(minutes_of(planned))}"

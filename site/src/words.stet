@@ -46,7 +46,7 @@ pub fn spare(minutes: Int) -> Text {
 pub fn titles(names: [Text]) -> Text { locale.list(names.map(name => "“{name}”")) }
 
 // Here and below, `steps` has all of a request's, including those that are ticked.
-pub fn step_number(steps: [Step], at: Int) -> Text { "{at + 1} of {steps.size}" }
+fn step_number(steps: [Step], at: Int) -> Text { "{at + 1} of {steps.size}" }
 
 // As in "Buy (1 of 2)", or "Step 1 of 2" if it has no name.
 pub fn step(steps: [Step], at: Int) -> Text {
@@ -57,8 +57,17 @@ pub fn step(steps: [Step], at: Int) -> Text {
 // As in "Glue · 30 min at home, then wait 12 h".
 pub fn step_details(step: Step) -> Text {
   name = if step.name.is_blank() { "" } else { "{step.name.trim()} · " }
-  wait = if step.wait_hours == 0 { "" } else { ", then wait {step.wait_hours} h" }
-  "{name}{length(step.minutes)} {step.place.label}{wait}"
+  "{name}{length(step.minutes)} {step.place.label}{then_wait(step)}"
+}
+
+pub fn then_wait(step: Step) -> Text {
+  if step.wait_hours == 0 { "" } else { ", then wait {step.wait_hours} h" }
+}
+
+// As in "Buy · 1 of 2". A request's only step has no number, so this may be empty.
+pub fn step_caption(steps: [Step], at: Int) -> Text {
+  number = if steps.size > 1 { step_number(steps, at) } else { "" }
+  [Text(steps[at].name.trim()), number].filter(part => not part.is_empty()).join(" · ")
 }
 
 // Says why a step won't fit, and which it is if there are several.
