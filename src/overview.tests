@@ -2,10 +2,10 @@
 import calls { Edit, Seen }
 import server/scenarios { TestClient, kill, start, wait }
 import ../share/effort { Place }
-import ../share/step { Step }
+import ../share/step { Step, Steps }
 import ./account { joined }
 import ./asking { Wish, clock_time, march, wish }
-import ./deciding { as_accepted, as_waiting }
+import ./deciding { as_waiting }
 import ./desk
 import ./family { child_of }
 import ./main { play }
@@ -15,11 +15,15 @@ import ./week
 
 type Few = Int where 0 <= it < 4
 
+data Drawn { size: Few, place: Place, has_wait: Bool = false }
+
 type Action =
-  | accept(due: Few, size: Few, place: Place)
+  | accept(due: Few, step: Drawn, next: Drawn?)
   | set_slot(which: Few, size: Few, place: Place)
   | remove_slot(which: Few)
   | finish(which: Few)
+  | tick(which: Few)
+  | untick(which: Few)
   | move_deadline(which: Few)
   | wait(size: Few)
   | restart
@@ -32,12 +36,29 @@ const deadlines: List<Text> = ["18:00", "19:20", "20:00", "23:00"]
 
 // Each day begins with work in a slot that has begun, and in one that hasn't.
 const first_actions: List<Action> = [
-  :set_slot(0, 2, :home), :accept(0, 1, :home), :set_slot(2, 3, :home), :accept(3, 2, :home),
+  :set_slot(0, 2, :home),
+  :accept(0, Drawn { size: 1, place: :home }, none),
+  :set_slot(2, 3, :home),
+  :accept(3, Drawn { size: 2, place: :home }, none),
+  :accept(3, Drawn { size: 0, place: :home, has_wait: true }, Drawn { size: 0, place: :home }),
 ]
 
-data Accepted { id: Text, child: Int, wish: Wish, effort: Step }
+data Accepted { id: Text, child: Int, wish: Wish, ticked: List<Step> = [], to_do: List<Step> }
 
-test "each accepted request is in one slot or shown as not fitting, and its child is told the same" (
+fn step_of(id: Int, drawn: Drawn) -> Step {
+  Step {
+    id,
+    place: drawn.place,
+    minutes: 10 + drawn.size * 10,
+    wait_hours: if drawn.has_wait { 1 } else { 0 },
+  }
+}
+
+fn Accepted.seen(self) -> Seen<Asked> {
+  Seen.of(Asked { id: @id, wish: @wish, status: :accepted, ticked: @ticked, to_do: @to_do })
+}
+
+test "each accepted request is in its slots or shown as not fitting, and its child is told the same" (
   actions: Actions,
 ) with scenarios {
   set_time_limit(2m)
@@ -47,12 +68,16 @@ test "each accepted request is in one slot or shown as not fitting, and its chil
     var accepted = List<Accepted>()
     for step, action in first_actions + actions {
       match action {
-        :accept(due, size, place) => {
+        :accept(due, first, next) => {
           (child, wanted) = (step % 2, wish("Thing {step}", 1, deadlines[due]))
-          effort = Step { id: 0, place, minutes: 10 + size * 10 }
+          to_do: Steps = match next {
+            some(second) => [step_of(0, first), step_of(1, second)]
+            none => [step_of(0, first)]
+          }
+
           id = children[child].send(Server.asking.post(wanted))
-          mom.send(Server.deciding.accept(as_waiting(id, wanted), [effort]))
-          accepted.push(Accepted { id, child, wish: wanted, effort })
+          mom.send(Server.deciding.accept(as_waiting(id, wanted), to_do))
+          accepted.push(Accepted { id, child, wish: wanted, to_do })
         }
         :set_slot(which, size, place) =>
           set_slot(mom, free_time(1, slot_times[which], 10 + size * 10, place))
@@ -61,7 +86,17 @@ test "each accepted request is in one slot or shown as not fitting, and its chil
         }
         :finish(which) => if which < accepted.size {
           it = accepted.remove(which)
-          mom.send(Server.deciding.finish(as_accepted(it.id, it.wish, [it.effort])))
+          mom.send(Server.deciding.finish(it.seen()))
+        }
+        :tick(which) => if edit accepted.get(which) is some(it) {
+          mom.send(Server.deciding.tick(it.seen(), it.to_do[0].id))
+          it.ticked.push(it.to_do.remove(0))
+          accepted.retain(request => not request.to_do.is_empty())
+        }
+        :untick(which) => if edit accepted.get(which) is some(it)
+            and it.ticked.pop() is some(latest) {
+          mom.send(Server.deciding.untick(it.id, latest.id))
+          it.to_do.insert(0, latest)
         }
         :move_deadline(which) => if which < accepted.size {
           it = accepted.remove(which)
@@ -98,38 +133,63 @@ fn set_slot(parent: TestClient, wanted: FreeTime) {
 
 fn check_screens(parent: TestClient, children: [TestClient], accepted: [Accepted]) {
   (shown, days) = (parent.send(Server.desk.get()), parent.send(Server.week.get(none)))
-  listed = shown.coming.flat_map(slot => slot.steps.map(it => it.card))
-    + shown.misfits.map(misfit => misfit.card)
-  expect listed.map(card => card.asked.id).sorted() == accepted.map(it => it.id).sorted()
+  listed =
+    shown.coming.flat_map(slot => slot.steps.map(it => it.card)) + shown.misfits.map(it => it.card)
+  expect listed.all(card => accepted.any(it => it.seen().value == card.asked))
   expect days.slots.filter(slot => not slot.steps.is_empty()) == shown.coming
 
   own = children.map(child => child.send(Server.my_requests.list()).current)
   for request in accepted {
     told = own[request.child].first_where(mine => mine.id == request.id)?.progress
-    if shown.coming.first_where(slot => holds(slot, request)) is some(slot) {
-      expect told == Progress.expected(When { day: march(1), time: slot.ends })
-      expect slot.own.free_time.place == request.effort.place and slot.ends < request.wish.time
+    slots = slots_of(request, shown.coming)
+    misfits = shown.misfits.filter(it => it.card.asked.id == request.id)
+    if slots.size == request.to_do.size {
+      ready = after_wait(slots[slots.size - 1].ends, request.to_do[slots.size - 1])
+      expect told == Progress.expected(When { day: march(1), time: ready })
+      expect ready < request.wish.time and misfits.is_empty()
     } else {
-      is_missed = shown.misfits.any(it => it.card.asked.id == request.id and it.is_missed)
-      expect told == if is_missed { Progress.missed } else { :no_time_yet }
-      expect not days.slots.any(slot => has_room(slot, request))
+      expect misfits.size == 1 and slots.all(slot => slot.phase is :under_way)
+      expect told == if misfits[0].is_missed { Progress.missed } else { :no_time_yet }
+      is_plain = request.to_do.size == 1 and request.ticked.all(it => it.wait_hours == 0)
+      if is_plain { expect not days.slots.any(slot => has_room(slot, request)) }
     }
   }
 
   for slot in days.slots {
-    spare = slot.own.free_time.minutes
-      - accepted.filter(it => holds(slot, it)).sum(it => it.effort.minutes)
+    spare =
+      slot.own.free_time.minutes - slot.steps.sum(it => it.card.asked.to_do[it.position].minutes)
     expect 0 <= slot.minutes_spare <= spare
     if slot.phase is :coming { expect slot.minutes_spare == spare }
   }
 }
 
-fn holds(slot: PlannedSlot, request: Accepted) -> Bool {
-  slot.steps.any(it => it.card.asked.id == request.id)
+// Checks that the steps which have slots are the first, once each, in order and of the right kinds.
+fn slots_of(request: Accepted, coming: [PlannedSlot]) -> List<PlannedSlot> {
+  var slots = List<PlannedSlot>()
+  for slot in coming {
+    for planned in slot.steps.filter(it => it.card.asked.id == request.id) {
+      expect planned.position == slots.size
+      expect slot.own.free_time.place == request.to_do[slots.size].place
+      expect slot.ends < request.wish.time
+      if slots.last() is some(earlier) and request.to_do[slots.size - 1].wait_hours > 0 {
+        expect after_wait(earlier.ends, request.to_do[slots.size - 1]) <= slot.own.free_time.time
+      }
+
+      slots.push(slot)
+    }
+  }
+
+  slots
+}
+
+fn after_wait(ends: TimeOfDay, step: Step) -> TimeOfDay {
+  TimeOfDay.parse("{(ends.hour + step.wait_hours).zero_pad(2)}:{ends.minute.zero_pad(2)}")
+    else never
 }
 
 fn has_room(slot: PlannedSlot, request: Accepted) -> Bool {
-  slot.own.free_time.place == request.effort.place
-    and slot.ends < request.wish.time
-    and slot.minutes_spare >= request.effort.minutes
+  step = request.to_do[0]
+  slot.own.free_time.place == step.place
+    and after_wait(slot.ends, step) < request.wish.time
+    and slot.minutes_spare >= step.minutes
 }

@@ -1,7 +1,8 @@
 // These tests break each rule in `State.rules` on purpose. The mutations never do, so nothing else
 // would notice if a rule were weakened or removed.
-import ../share/effort { Minutes, Place }
-import ../share/step { Step }
+import calls
+import ../share/effort { Hours, Minutes, Place }
+import ../share/step { Step, Steps }
 import ./checklist { Checklist, Ticked }
 import ./person { Child }
 import ./plan { Booking, Placement }
@@ -456,6 +457,71 @@ test "undoing a tick gives back the slot's work, and no more time than that" {
   expect broken_rule(before, after, "mom", now) == "no change promises time that has already gone"
 }
 
+// ## Steps
+
+// Gives the glue two steps of 10 minutes, after any that's ticked, and adds slots at 8:00 and 19:00
+// like the one at lunch. Returns the rule that's broken if its steps are booked in these slots.
+fn rule_broken_by_booking(
+  slot_ids: [Str],
+  waits: (Hours, Hours) = (0, 0),
+  ticked: [Ticked] = [],
+  ready_is_off_by: Duration = 0s,
+) -> Text? {
+  var before = sample_state()
+  for (id, starts) in [("morning", 8), ("evening", 19)] { put_slot(edit before, id, starts, 30) }
+  first = Step { id: 0, place: :shops, minutes: 10, wait_hours: waits.0 }
+  steps = Checklist { ticked, to_do: [first, Step { ..first, id: 1, wait_hours: waits.1 }] }
+  put_request(edit before, "glue", "maya", :accepted, steps: steps)
+
+  var booking = Booking { steps: [], ready: none }
+  for step_id, slot_id in slot_ids {
+    slot = before.coming_slots("mom", hour(0)).first_where(it => it.id == slot_id) else never
+    booking.steps.push(Placement { step_id, slot_id, ends: slot.ends })
+    if step_id == 1 { booking.ready = slot.ends + 1h * waits.1 + ready_is_off_by }
+  }
+
+  var after = copy before, plan = Plan {}
+  if not slot_ids.is_empty() { plan.bookings["glue"] = booking }
+  after.plans.put("mom", plan)
+  broken = broken_rule(before, after, "mom", hour(0))
+  if after.has_sound_plan("mom") { return broken }
+  expect broken is not none
+  "unsound"
+}
+
+const stale = "no request is left out or done early while a slot has room for it"
+
+test "no step is booked ahead of an earlier one, or before its wait is over" {
+  expect rule_broken_by_booking(["evening", "evening"]) is none
+  expect rule_broken_by_booking(["evening", "lunch"]) == "unsound"
+  expect rule_broken_by_booking(["evening", "evening"], waits: (1, 0)) == "unsound"
+  expect rule_broken_by_booking(["lunch", "evening"], waits: (6, 0)) is none
+  expect rule_broken_by_booking(["lunch", "evening"], waits: (7, 0)) == "unsound"
+
+  hours = each(19, 20)
+  ticked = Ticked { step: Step { id: 2, place: :home, minutes: 5, wait_hours: hours }, at: hour(0) }
+  expect (rule_broken_by_booking(["evening", "evening"], ticked: [ticked]) == "unsound")
+    == (hours == 20)
+}
+
+test "a request is booked as ready when its last wait ends, and that's before its deadline" {
+  expect rule_broken_by_booking(["evening", "evening"], waits: (0, 28)) is none
+  expect rule_broken_by_booking(["evening", "evening"], waits: (0, 29)) == "unsound"
+  expect rule_broken_by_booking(["evening", "evening"], ready_is_off_by: each(-1h, 1h)) == "unsound"
+}
+
+test "steps are booked together and as late as each can go, and left out only if they can't be" {
+  expect rule_broken_by_booking(["lunch", "evening"]) == stale
+  expect rule_broken_by_booking(["lunch", "lunch"]) == stale
+  expect rule_broken_by_booking(["morning", "evening"], waits: (6, 0)) == stale
+  expect rule_broken_by_booking(["morning", "evening"], waits: (7, 0)) is none
+  expect rule_broken_by_booking([], waits: (10, 0)) == stale
+  expect rule_broken_by_booking([], waits: (11, 0)) is none
+  expect rule_broken_by_booking(["evening"], waits: (11, 0)) == stale
+}
+
+// ## Generated histories
+
 type Few = Int where 0 <= it < 6
 
 // A run of closed requests, which were posted together and last changed just now.
@@ -541,5 +607,103 @@ test "the rules accept whatever the planner makes of a week, as it changes" (
     replan(before, edit db, now)
     expect db.has_sound_plan("mom") and db.has_fresh_plan(before, "mom", now)
     expect db.minutes_behind("mom", now) <= before.minutes_behind("mom", now)
+  }
+}
+
+data DrawnStep { id: Few, size: Few, wait: Few, is_at_home: Bool }
+type DrawnSteps = List<DrawnStep> where 1 <= it.size <= 4
+
+type StepAction =
+  | accept(id: Few, steps: DrawnSteps)
+  | tick(id: Few)
+  | tick_and_undo(id: Few)
+  | untick(id: Few)
+  | set_slot(starts: Few, size: Few, is_at_home: Bool)
+  | remove_slot(starts: Few)
+  | wait(size: Few)
+
+fn to_steps(drawn: DrawnSteps) -> List<Step> {
+  var steps = List<Step>()
+  for it in drawn {
+    if steps.any(step => step.id == it.id) { continue }
+    place: Place = if it.is_at_home { :home } else { :shops }
+    steps.push(Step { id: it.id, place, minutes: 5 + it.size * 5, wait_hours: max(0, it.wait - 3) })
+  }
+
+  steps
+}
+
+// Makes a change to one of Maya's requests. If that's refused, the request stays as it was.
+fn change_request(edit db: State, id: Few, change: fn(edit Request) fails calls.CallError) {
+  if not db.requests.has(("mom", "{id}")) {
+    put_request(edit db, "{id}", "maya", :waiting, due: 5 + id)
+  }
+
+  var request = request_in(db.requests.get(("mom", "{id}"))) else never
+  change(edit request) catch _ { return }
+  db.requests.put(("mom", "{id}"), Private("maya", request))
+}
+
+fn tick_next(edit db: State, id: Few, now: Moment) {
+  change_request(edit db, id, request => request.tick(request.checklist?.to_do[0].id else 0, now))
+}
+
+fn take_back(edit db: State, id: Few, now: Moment) {
+  change_request(edit db, id, request => match request.status {
+    :done(_) => request.reopen(now)
+    else => request.untick(request.checklist?.ticked.last()?.step.id else 0)
+  })
+}
+
+fn expect_good_plan(before: State, after: State, now: Moment) {
+  expect after.has_sound_plan("mom") and after.has_fresh_plan(before, "mom", now)
+}
+
+// The slots begin on the hour, and those of 60 minutes touch the next.
+test "the rules accept whatever the planner makes of steps, as they're changed and ticked" (
+  first_steps: [DrawnSteps; 3],
+  actions: List<StepAction>,
+) {
+  var db = State {}, now = hour(0)
+  for starts in 0..6 {
+    put_slot(edit db, "{starts}", starts, 60, Place.all[starts % 3 % 2])
+  }
+
+  opening_moves = List.filled_by(3, id => StepAction.accept(Few.of(id) else never, first_steps[id]))
+  for action in opening_moves + actions {
+    if action is :wait(size) { now += 613s * size }
+    before = copy db
+    match action {
+      :accept(id, drawn) => {
+        to_do = Steps.of(to_steps(drawn)) else never
+        change_request(edit db, id, request => request.accept(to_do, now))
+      }
+      :tick(id) | :tick_and_undo(id) => tick_next(edit db, id, now)
+      :untick(id) => take_back(edit db, id, now)
+      :set_slot(starts, size, is_at_home) => put_slot(
+        edit db,
+        "{starts}",
+        starts,
+        10 + size * 10,
+        if is_at_home { :home } else { :shops },
+      )
+      :remove_slot(starts) => db.slots.remove(("mom", "{starts}"))
+      :wait(_) => {}
+    }
+
+    replan(before, edit db, now)
+    expect_good_plan(before, db, now)
+    expect db.minutes_behind("mom", now) <= before.minutes_behind("mom", now)
+
+    if action is :tick_and_undo(id)
+        and planning.tick_for(before, "mom", "{id}", now) is some(tick) {
+      var ticked = copy db
+      ticked.ticks.put("mom", tick)
+      take_back(edit db, id, now)
+      planning.replan(edit db, "mom", planning.under_way_in(tick.plan, db, "mom", now), now)
+      expect_good_plan(ticked, db, now)
+      begun = db.work_begun(db.plan_of("mom"), "mom", now)
+      expect before.work_begun(tick.plan, "mom", now).all(work => begun.has(work))
+    }
   }
 }
