@@ -4,10 +4,9 @@ import server/request_search
 import server/scenarios { Reply, TestClient, anonymous }
 import server/two_worlds
 import ../share/effort { Minutes }
-import ../share/step { Step }
 import ./account { joined }
 import ./asking { OwnWish, Wish, ask, wish }
-import ./deciding { agree, as_waiting, one_step }
+import ./deciding { agree, as_accepted, as_waiting, one_step }
 import ./desk
 import ./family { child_of, id_of }
 import ./main { play }
@@ -15,7 +14,6 @@ import ./notes
 import ./slots { FreeTime, OwnSlot, add_slot, free_time }
 import ./my_requests
 import ./steps { agree_on, bake, buy }
-import ./ticking { tick_step }
 
 // This fails if someone can see or change what's another family's. It finds each export by itself.
 test "each route keeps families apart" with scenarios {
@@ -97,8 +95,10 @@ fn set_up_family(name: Str) -> Customer {
   _ = ask(leaver, "Tape for {name}", 5)
   parent.send(Server.family.remove_child(id_of(parent, "left-{name}")))
   decide_things(parent, child, name)
+  cake = agree_on(parent, child, "A cake for {name}", 5, [buy, bake])
   parent.send(Server.family.set_time_zone("Europe/London"))
   enter_slots(parent, name)
+  tick_steps(parent, cake, name)
   Customer {
     people: [parent, copy child],
     refused: [
@@ -141,10 +141,13 @@ fn decide_things(parent: TestClient, child: TestClient, name: Str) {
   form_id = ask(child, form, 5)
   parent.send(Server.deciding.finish(as_waiting(form_id, wish(form, 5))))
   parent.send(Server.deciding.reopen(form_id))
-  cake = agree_on(parent, child, "A cake for {name}", 5, [buy, bake, Step { ..bake, id: 2 }])
-  for step in [buy, bake] { tick_step(parent, cake, step) }
-  parent.send(Server.deciding.untick(cake, bake.id))
   parent.send(
     Server.deciding.decline(as_waiting(ask(child, pony, 5), wish(pony, 5)), "No, {name}.")
   )
+}
+
+fn tick_steps(parent: TestClient, id: Str, name: Str) {
+  seen = as_accepted(id, wish("A cake for {name}", 5), [buy, bake])
+  parent.send(Server.deciding.tick(seen, buy.id))
+  parent.send(Server.deciding.untick(id, buy.id))
 }

@@ -14,13 +14,15 @@ import ./history
 import ./my_requests
 import ./plan { Plan }
 import ./planning
-import ./request { Key }
+import ./private { inside }
+import ./request { Key, Request }
 import ./state { State }
 import ./week
 
 // The user is a child, and the two agree on that child and their parent, on the child's own
-// requests, and on when to expect each of those. They may differ in any other way: in siblings'
-// requests, the notes, the slots, the rest of the plan, and other families.
+// requests apart from their steps, and on when to expect each of those. They may differ in any
+// other way: in the steps, waits and ticks, siblings' requests, the notes, the slots, the rest of
+// the plan, and other families.
 spec fn look_alike(user: User, db: State, other: State, now: Moment) -> Bool {
   some(:child(child)) = db.people.row(user.id)?.role else return false
   child.parent_id != user.id
@@ -47,9 +49,16 @@ spec fn has_gone_by(plan: Plan?, id: Text, now: Moment) -> Bool {
 
 spec fn have_same_own_requests(user: User, db: State, other: State) -> Bool {
   every key: Key {
-    (row, other_row) = (db.requests.row(key), other.requests.row(key))
-    identical(row, other_row) or (row?.owner != user.id and other_row?.owner != user.id)
+    match (db.requests.row(key), other.requests.row(key)) {
+      (some(row), some(other_row)) if row.owner == user.id =>
+        other_row.owner == user.id and differ_only_in_steps(inside(row), inside(other_row))
+      (row, other_row) => row?.owner != user.id and other_row?.owner != user.id
+    }
   }
+}
+
+spec fn differ_only_in_steps(request: Request, other: Request) -> Bool {
+  identical(request, Request { ..other, checklist: request.checklist })
 }
 
 type Outcome<T, E> = replied(T) | refused(E)

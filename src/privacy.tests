@@ -4,6 +4,7 @@
 import calls { Edit, Seen }
 import server/scenarios { TestClient, anonymous }
 import server/two_worlds
+import ../share/step { Step }
 import ./account { joined }
 import ./asking { ask, wish }
 import ./deciding { agree, as_accepted, as_waiting, one_step }
@@ -11,6 +12,8 @@ import ./family { child_of }
 import ./main { play }
 import ./notes
 import ./slots { OwnSlot, add_slot, free_time }
+import ./steps { Household, agree_on, bake, buy, household }
+import ./undo { on_desk }
 
 // Gives the child a request in every state, so that every part of their screen is in use. Their
 // uniform is in Thursday's slot, which has 40 minutes to spare.
@@ -113,6 +116,32 @@ test "a child is told when their slot ends, and nothing else about their parent'
       _ = (add_slot(mom, 4, "18:00", 120), add_slot(mom, 2, "12:00", 10, :shops))
       mom.post_call(Server.slots.add(free_time(3, "19:00", 60)))
     })
+  })
+}
+
+type StepSecret = steps | tick | untick
+
+// Each way, the cupcakes are ready on Wednesday at 20:00.
+test "a child can't tell what steps their own request has, or which are ticked" with scenarios {
+  set_time_limit(5m)
+  secret = each(StepSecret.steps, :tick, :untick)
+  two_worlds.run(play, worlds => {
+    Household { mom, maya, leo } = household()
+    id = agree_on(mom, maya, "Cupcakes", 5, [buy, bake])
+    if secret is :untick { mom.send(Server.deciding.tick(on_desk(mom, id), buy.id)) }
+    seen = on_desk(mom, id)
+    _ = worlds.secretly(owner: mom, outsiders: [maya, leo], () => match secret {
+      :steps => {
+        soak = Step { id: 2, name: "Soak", place: :home, minutes: 5, wait_hours: 12 }
+        mom.post_call(Server.deciding.accept(seen, [soak, buy, Step { ..bake, name: "Burn" }]))
+      }
+      :tick => mom.post_call(Server.deciding.tick(seen, buy.id))
+      :untick => mom.post_call(Server.deciding.untick(id, buy.id))
+    })
+
+    _ = maya.post_call(Server.deciding.tick(seen, buy.id))
+    _ = maya.post_call(Server.deciding.untick(id, buy.id))
+    _ = maya.send(Server.asking.revise(id, Edit.of(wish("Cupcakes", 5), wish("Cupcakes", 6))))
   })
 }
 
