@@ -3,8 +3,8 @@
 
 The plan is made again inside each change, and other families wait for that. So this checks that the
 largest plan is both right and quick, with half of its requests left out, which is the slow case.
-It then gives them uneven lengths, so that the planner has to move many of them about, and last it
-times a tick and its Undo in the longest slot.
+It then gives them uneven lengths, so that the planner has to move many of them about, and it
+times a tick and its Undo in the longest slot. Last it gives every request four steps, with waits.
 """
 import datetime
 import http.cookiejar
@@ -64,11 +64,15 @@ def join(log_path):
     raise TimeoutError("No code was printed.")
 
 
-def accept_all(parent, cards, lengths):
+def one_step(minutes):
+    return [{"id": 0, "place": "home", "minutes": minutes}]
+
+
+def accept_all(parent, cards, steps):
     slowest = 0
-    for card, minutes in zip(cards, lengths):
+    for card, to_do in zip(cards, steps):
         began = time.monotonic()
-        parent.call("deciding/accept", seen=card["asked"], effort={"place": "home", "minutes": minutes})
+        parent.call("deciding/accept", seen=card["asked"], to_do=to_do)
         slowest = max(slowest, time.monotonic() - began)
 
     print(f"The slowest acceptance took {slowest * 1000:.0f} ms.")
@@ -79,28 +83,29 @@ def accept_all(parent, cards, lengths):
 def check_largest_family(parent):
     fill_family(parent)
 
-    desk = accept_all(parent, parent.call("desk/get")["waiting"], [20] * 200)
-    assert [len(slot["cards"]) for slot in desk["coming"]] == [2] * 60
+    desk = accept_all(parent, parent.call("desk/get")["waiting"], [one_step(20)] * 200)
+    assert [len(slot["steps"]) for slot in desk["coming"]] == [2] * 60
     assert len(desk["misfits"]) == 80
     check_uneven_lengths(parent, cards_on(desk))
     check_undo(parent)
+    check_steps(parent)
 
 
 def cards_on(desk):
-    return [card for slot in desk["coming"] for card in slot["cards"]] + [it["card"] for it in desk["misfits"]]
+    return [it["card"] for slot in desk["coming"] for it in slot["steps"]] + [it["card"] for it in desk["misfits"]]
 
 
 def check_uneven_lengths(parent, cards):
     lengths = random.Random(1).choices([3, 5, 8, 13, 21, 34, 47], k=200)
     length_of = {card["asked"]["id"]: minutes for card, minutes in zip(cards, lengths)}
-    desk = accept_all(parent, cards, lengths)
+    desk = accept_all(parent, cards, map(one_step, lengths))
     assert sorted(card["asked"]["id"] for card in cards_on(desk)) == sorted(length_of)
 
     # Every slot suits every request, so none may have time for one that's earlier or left out.
     shortest = min(length_of[misfit["card"]["asked"]["id"]] for misfit in desk["misfits"])
     assert len(desk["coming"]) == 60
     for slot in desk["coming"]:
-        held = [length_of[card["asked"]["id"]] for card in slot["cards"]]
+        held = [length_of[it["card"]["asked"]["id"]] for it in slot["steps"]]
         assert 0 <= 50 - sum(held) == slot["minutes_spare"] < shortest
         shortest = min(shortest, *held)
 
@@ -110,15 +115,77 @@ def check_undo(parent):
     now = datetime.datetime.now(datetime.timezone.utc)
     begun = {**own["free_time"], "day": str(now.date()), "time": now.strftime("%H:%M"), "minutes": 720}
     parent.call("slots/change", id=own["id"], typed={"was": own["free_time"], "now": begun})
-    held = parent.call("desk/get")["coming"][0]["cards"]
+    held = parent.call("desk/get")["coming"][0]["steps"]
 
     began = time.monotonic()
-    parent.call("deciding/finish", seen=held[0]["asked"])
-    parent.call("deciding/reopen", id=held[0]["asked"]["id"])
+    parent.call("deciding/finish", seen=held[0]["card"]["asked"])
+    parent.call("deciding/reopen", id=held[0]["card"]["asked"]["id"])
     took = time.monotonic() - began
     print(f"A tick and its Undo took {took * 1000:.0f} ms, in a slot of {len(held)}.")
     assert took < 6
-    assert parent.call("desk/get")["coming"][0]["cards"] == held
+    assert parent.call("desk/get")["coming"][0]["steps"] == held
+
+
+def check_steps(parent):
+    for slot in parent.call("desk/get")["coming"][1:]:
+        own = slot["own"]
+        place = "shops" if int(own["free_time"]["day"][-2:]) % 3 == 0 else "home"
+        longer = {**own["free_time"], "minutes": 100, "place": place}
+        parent.call("slots/change", id=own["id"], typed={"was": own["free_time"], "now": longer})
+
+    draw = random.Random(2)
+
+    def step(n):
+        return {
+            "id": n,
+            "name": "é" * 40,
+            "place": draw.choice(["home", "home", "shops"]),
+            "minutes": draw.choice([3, 5, 8, 13, 21, 34, 47]),
+            "wait_hours": draw.choice([0, 0, 1, 72]),
+        }
+
+    cards = cards_on(parent.call("desk/get"))
+    desk = accept_all(parent, cards, [[step(n) for n in range(4)] for _ in cards])
+    check_order(desk)
+
+    asked = desk["coming"][0]["steps"][0]["card"]["asked"]
+    for export, arguments in [
+        ("desk/get", {}),
+        ("week/get", {}),
+        ("desk/outlook", {"id": asked["id"], "to_do": [step(n) for n in range(4)]}),
+        ("deciding/tick", {"seen": asked, "step_id": 0}),
+        ("deciding/untick", {"id": asked["id"], "step_id": 0}),
+    ]:
+        began = time.monotonic()
+        parent.call(export, **arguments)
+        took = time.monotonic() - began
+        print(f"With 800 steps, {export} took {took * 1000:.0f} ms.")
+        assert took < 3
+
+    assert parent.call("desk/get")["coming"][0]["steps"] == desk["coming"][0]["steps"]
+
+
+def check_order(desk):
+    """Each request is placed whole or won't fit, and each step is after the wait before it."""
+    free_from, placed = {}, {}
+    for slot in desk["coming"]:
+        free_time = slot["own"]["free_time"]
+        starts = datetime.datetime.fromisoformat(f"{free_time['day']}T{free_time['time']}")
+        for it in slot["steps"]:
+            asked = it["card"]["asked"]
+            step = asked["to_do"][it["position"]]
+            assert it["position"] == placed.get(asked["id"], 0) and step["place"] == free_time["place"]
+            assert starts >= free_from.get(asked["id"], starts)
+            placed[asked["id"]] = it["position"] + 1
+            if step["wait_hours"]:
+                wait = datetime.timedelta(minutes=free_time["minutes"], hours=step["wait_hours"])
+                free_from[asked["id"]] = starts + wait
+
+    whole = [id for id, count in placed.items() if count == 4]
+    misfits = [it["card"]["asked"]["id"] for it in desk["misfits"]]
+    assert len(whole) > 50 and len(misfits) > 50 and len(set(whole + misfits)) == len(whole + misfits) == 200
+    under_way = {it["card"]["asked"]["id"] for it in desk["coming"][0]["steps"]}
+    assert set(placed) - set(whole) <= under_way
 
 
 def wait_for_server():
