@@ -92,7 +92,9 @@ pub data Filed { id: Text, child_id: Text, request: Request }
 // A sibling's request gets the same answer as one that doesn't exist.
 pub fn Asker.request(self, db: State, id: Str) -> Request {
   claim if succeeds {
-    db.requests.row((@family_id, id)) is some(stored) and stored.owner == @id
+    db.requests.row((@family_id, id)) is some(stored)
+      and stored.owner == @id
+      and identical(result, inside(stored))
   }
 
   stored = db.requests.get((@family_id, id)) else fail no_such_request()
@@ -120,7 +122,10 @@ pub fn Asker.save(self, edit db: State, id: Str, take request: Request) {
 // A parent may read whatever is filed under their own family.
 pub fn Parent.request(self, db: State, id: Str) -> Filed {
   claim if succeeds {
-    db.requests.row((@id, id)) is some(stored) and stored.owner == result.child_id
+    db.requests.row((@id, id)) is some(stored)
+      and stored.owner == result.child_id
+      and result.id == id
+      and identical(result.request, inside(stored))
   }
 
   stored = db.requests.get((@id, id)) else fail no_such_request()

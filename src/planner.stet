@@ -7,7 +7,7 @@ import ./agenda { Agenda, Opening, is_suitable }
 import ./job { Chain, Job, StepKey }
 import ./packing
 import ./window { Window, keeps_order }
-import ./working_back { has_no_way }
+import ./working_back { has_no_way, stays_stuck }
 
 // There's an agenda for each opening, in the same order, which should be that of time. `left_out`
 // has the steps of each request that won't fit, apart from any that are under way.
@@ -79,7 +79,33 @@ pub fn plan(
   var agendas = openings.map(opening => Agenda(opening))
   in_turn = chains.sorted_by(chain => (chain.first().deadline, chain.first().asked_at, chain.id()))
   to_place = keep_work_under_way(edit agendas, in_turn, under_way, now)
+  prove if have_own_ids(openings) {
+    every agenda in agendas { has_its_work(agenda, chains, under_way, now) }
+  }
+
   left_out = place_in_turn(edit agendas, to_place, tries, now)
+  prove every rest in left_out {
+    fits_nowhere(agendas, rest, now) and not is_passed_over(rest, agendas, booked, now)
+  } by {
+    spec first = rest.first()
+    stays_stuck(
+      rest,
+      agendas,
+      it => minutes_ahead_of(first, it),
+      agendas,
+      it => it.minutes_used(),
+      now,
+    )
+    stays_stuck(
+      rest,
+      agendas,
+      it => minutes_ahead_of(first, it),
+      agendas,
+      it => minutes_first(first, it, booked, now),
+      now,
+    )
+  }
+
   Schedule { agendas, left_out }
 }
 
@@ -108,17 +134,71 @@ fn keep_work_under_way(
   }
 
   claim if is_in_turn(chains) { is_in_turn(result) }
-  claim is_in_order(agendas)
-  claim every agenda in agendas { is_no_further_behind(agenda, under_way, now) }
-  claim every agenda in agendas {
-    agenda.under_way == agenda.jobs
-      and every job in agenda.jobs { is_under_way(job, agenda.opening, under_way.booked, now) }
-  }
+  claim has_only_work_under_way(agendas, under_way, now)
 
   var others = List<Chain>()
-  for chain in chains {
+  for done, chain in chains {
+    invariant is_for(agendas, openings) and has_only_work_under_way(agendas, under_way, now)
+    invariant every one: Job {
+      times_placed(agendas, one) + times_among(others, one)
+        == times_placed(old agendas, one) + times_among(chains[..done], one)
+    }
+
+    invariant every agenda in agendas {
+      agenda.minutes_used()
+        <= all_minutes_under_way(chains[..done], agenda.opening, under_way.booked, now)
+    }
+
+    invariant every i in done..chains.size {
+      if has_own_id(chains[i], chains) { is_new_to(agendas, chains[i]) }
+    }
+
+    invariant if have_own_ids(openings) {
+      every agenda in agendas {
+        if can_keep_all(agenda.opening, chains, under_way, now) {
+          every one in chains[..done] {
+            if one.first().is_alone() or has_own_id(one, chains) {
+              has_steps_that_stay(agenda, one, under_way.booked, now)
+            }
+          }
+        }
+      }
+    }
+
+    invariant every rest in others {
+      any one in chains { is_rest_of(rest, one, openings, under_way.booked, now) }
+    }
+
+    invariant if is_in_turn(chains) {
+      is_in_turn(others) and every i in done..chains.size {
+        every rest in others { is_ahead_of(rest.first(), chains[i].first()) }
+      }
+    }
+
+    prove every agenda in agendas {
+      agenda.minutes_used() + minutes_under_way(chain.steps, agenda.opening, under_way.booked, now)
+        <= all_minutes_under_way(chains, agenda.opening, under_way.booked, now)
+    }
+
+    prove every job in chain.steps { job.request_id == chain.id() }
+    prove every i in done + 1..chains.size {
+      if has_own_id(chains[i], chains) { chains[i].id() != chain.id() }
+    } by {
+      own_id_differs(chains, done, i)
+    }
+
+    prove every agenda in agendas {
+      all_minutes_under_way(chains[..done + 1], agenda.opening, under_way.booked, now)
+        == all_minutes_under_way(chains[..done], agenda.opening, under_way.booked, now)
+          + minutes_under_way(chain.steps, agenda.opening, under_way.booked, now)
+    }
+
     kept = keep_first_steps(edit agendas, chain, under_way, now)
-    if kept < chain.steps.size { others.push(Chain { steps: chain.steps[kept..] }) }
+    if kept < chain.steps.size {
+      rest = Chain { steps: chain.steps[kept..] }
+      prove is_rest_of(rest, chain, openings, under_way.booked, now)
+      others.push(rest)
+    }
   }
 
   others
@@ -132,20 +212,111 @@ fn keep_first_steps(
   under_way: UnderWay,
   now: Moment,
 ) -> Int {
-  for kept, job in chain.steps {
-    slot_id = under_way.booked.get(job.key()) else return kept
-    at = agendas.find_where(agenda => {
-      agenda.opening.id == slot_id and agenda.opening.starts <= now < agenda.opening.ends
-    }) else return kept
+  proved require has_only_work_under_way(agendas, under_way, now)
+  spec openings = (old agendas).map(agenda => agenda.opening)
+  spec booked = under_way.booked
+  claim 0 <= result <= chain.steps.size
+  claim has_only_work_under_way(agendas, under_way, now)
+  claim has_kept(agendas, old agendas, chain.steps, booked, now)
+  claim every job: Job {
+    times_placed(agendas, job)
+      == times_placed(old agendas, job) + times_in(chain.steps[..result], job)
+  }
 
-    can_stay = agendas[at].can_hold(job)
-      and agendas[at].minutes_behind(now, with_more: job.minutes) <= under_way.minutes_behind
-      and Window(agendas, job).allows(agendas[at].opening)
-    if not can_stay { return kept }
-    agendas[at].add_under_way(job)
+  claim every i in 0..result {
+    any opening in openings { is_under_way(chain.steps[i], opening, booked, now) }
+  }
+
+  claim if have_own_ids(openings) and (chain.first().is_alone() or is_new_to(old agendas, chain)) {
+    every at in 0..agendas.size {
+      minutes = minutes_under_way(chain.steps, openings[at], booked, now)
+      if (old agendas)[at].minutes_used() + minutes <= most_kept(openings[at], under_way, now) {
+        has_steps_that_stay(agendas[at], chain, booked, now)
+      }
+    }
+  }
+
+  for kept, job in chain.steps {
+    invariant has_only_work_under_way(agendas, under_way, now)
+    invariant has_kept(agendas, old agendas, chain.steps[..kept], booked, now)
+    invariant every one: Job {
+      times_placed(agendas, one)
+        == times_placed(old agendas, one) + times_in(chain.steps[..kept], one)
+    }
+
+    invariant every i in 0..kept {
+      any opening in openings { is_under_way(chain.steps[i], opening, booked, now) }
+    }
+
+    invariant if have_own_ids(openings) {
+      every at in 0..agendas.size {
+        every i in 0..kept {
+          if is_under_way(chain.steps[i], openings[at], booked, now) {
+            agendas[at].jobs.has(chain.steps[i])
+          }
+        }
+      }
+    }
+
+    prove every at in 0..agendas.size {
+      if have_own_ids(openings)
+          and (chain.first().is_alone() or is_new_to(old agendas, chain))
+          and may_stay(chain, kept, openings[at], booked, now) {
+        keeps_order(agendas, job, openings[at])
+      }
+    }
+
+    prove every at in 0..agendas.size {
+      if is_under_way(job, openings[at], booked, now) {
+        agendas[at].minutes_used() + job.minutes
+          <= (old agendas)[at].minutes_used()
+            + minutes_under_way(chain.steps, openings[at], booked, now)
+      }
+    }
+
+    if not keep_step(edit agendas, job, under_way, now) { return kept }
   }
 
   chain.steps.size
+}
+
+// Returns whether it kept it.
+fn keep_step(edit agendas: List<Agenda>, job: Job, under_way: UnderWay, now: Moment) -> Bool {
+  proved require has_only_work_under_way(agendas, under_way, now)
+  spec openings = (old agendas).map(agenda => agenda.opening)
+  claim has_only_work_under_way(agendas, under_way, now)
+  claim result or identical(agendas, old agendas)
+  claim if result {
+    has_kept(agendas, old agendas, [job], under_way.booked, now)
+      and any opening in openings { is_under_way(job, opening, under_way.booked, now) }
+      and every one: Job {
+        times_placed(agendas, one)
+          == times_placed(old agendas, one) + if one == job { 1 } else { 0 }
+      }
+  }
+
+  claim every at in 0..agendas.size {
+    if have_own_ids(openings) and is_under_way(job, openings[at], under_way.booked, now) {
+      if result {
+        agendas[at].jobs.has(job)
+      } else {
+        not is_suitable(openings[at], job)
+          or not keeps_order(agendas, job, openings[at])
+          or agendas[at].minutes_used() + job.minutes > most_kept(openings[at], under_way, now)
+      }
+    }
+  }
+
+  slot_id = under_way.booked.get(job.key()) else return false
+  at = agendas.find_where(agenda => {
+    agenda.opening.id == slot_id and agenda.opening.starts <= now < agenda.opening.ends
+  }) else return false
+
+  can_stay = agendas[at].can_hold(job)
+    and agendas[at].minutes_behind(now, with_more: job.minutes) <= under_way.minutes_behind
+    and Window(agendas, job).allows(agendas[at].opening)
+  if can_stay { agendas[at].add_under_way(job) }
+  can_stay
 }
 
 // Returns the requests that don't fit.
@@ -170,9 +341,40 @@ fn place_in_turn(
   claim is_as_late_as_can_be(agendas, now)
 
   var left_out = List<Chain>()
-  for chain in chains {
-    if not place_whole(edit agendas, chain, now)
-        and not squeeze_in(edit agendas, edit left_out, chain, tries, now) {
+  for done, chain in chains {
+    invariant builds_on(agendas, old agendas, now) and is_as_late_as_can_be(agendas, now)
+    invariant every one: Job {
+      times_placed(agendas, one) + times_among(left_out, one)
+        == times_placed(old agendas, one) + times_among(chains[..done], one)
+    }
+
+    invariant every one in left_out {
+      chains[..done].has(one) and has_had_its_chance(agendas, one, now)
+    }
+
+    invariant every i in done..chains.size { are_all_ahead_of(agendas, chains[i].first()) }
+
+    spec before = agendas
+    if place_whole(edit agendas, chain, now) {
+      prove every one in left_out { has_had_its_chance(agendas, one, now) } by {
+        stays_stuck(
+          one,
+          before,
+          it => minutes_ahead_of(one.first(), it),
+          agendas,
+          it => minutes_ahead_of(one.first(), it),
+          now,
+        )
+      }
+    } else if not squeeze_in(edit agendas, edit left_out, chain, tries, now) {
+      proof stays_stuck(
+        chain,
+        agendas,
+        it => it.minutes_used(),
+        agendas,
+        it => minutes_ahead_of(chain.first(), it),
+        now,
+      )
       left_out.push(chain)
     }
   }
@@ -450,6 +652,18 @@ fn repack(
   loose = take_out(edit trial, places) + chain.steps
   found = packing.find(loose, trial, tries, now) else return none
   for i, job in loose {
+    invariant builds_on(trial, agendas, now)
+    invariant every one: Job {
+      times_placed(trial, one) + times_in(loose, one)
+        == times_placed(agendas, one) + times_in(chain.steps, one) + times_in(loose[..i], one)
+    }
+
+    invariant every last: Job {
+      if are_all_ahead_of(agendas, last) and is_ahead_of(chain.first(), last) {
+        are_all_ahead_of(trial, last)
+      }
+    }
+
     if not try_adding(edit trial, found[i], job, now) { panic("the search has room for each") }
   }
 

@@ -109,16 +109,27 @@ spec fn all_minutes_under_way(
 // If the slot is long enough for the work that's under way in it, and that leaves it no further
 // behind, it has all of that which may stay.
 spec fn has_its_work(agenda: Agenda, chains: [Chain], under_way: UnderWay, now: Moment) -> Bool {
-  (opening, booked) = (agenda.opening, under_way.booked)
-  all_minutes_under_way(chains, opening, booked, now) > most_kept(opening, under_way, now)
-    or every chain in chains {
-      every i in 0..chain.steps.size {
-        if may_stay(chain, i, opening, booked, now)
-            and (chain.steps[i].is_alone() or has_own_id(chain, chains)) {
-          agenda.jobs.has(chain.steps[i])
-        }
-      }
+  not can_keep_all(agenda.opening, chains, under_way, now) or every chain in chains {
+    if chain.first().is_alone() or has_own_id(chain, chains) {
+      has_steps_that_stay(agenda, chain, under_way.booked, now)
     }
+  }
+}
+
+spec fn can_keep_all(opening: Opening, chains: [Chain], under_way: UnderWay, now: Moment) -> Bool {
+  all_minutes_under_way(chains, opening, under_way.booked, now)
+    <= most_kept(opening, under_way, now)
+}
+
+spec fn has_steps_that_stay(
+  agenda: Agenda,
+  chain: Chain,
+  booked: Map<StepKey, Text>,
+  now: Moment,
+) -> Bool {
+  every i in 0..chain.steps.size {
+    if may_stay(chain, i, agenda.opening, booked, now) { agenda.jobs.has(chain.steps[i]) }
+  }
 }
 
 spec fn most_kept(opening: Opening, under_way: UnderWay, now: Moment) -> Int {
@@ -154,6 +165,38 @@ spec fn is_no_further_behind(agenda: Agenda, under_way: UnderWay, now: Moment) -
 }
 
 // ## For the claims of its helpers
+
+spec fn has_only_work_under_way(agendas: [Agenda], under_way: UnderWay, now: Moment) -> Bool {
+  is_in_order(agendas) and every agenda in agendas {
+    is_no_further_behind(agenda, under_way, now)
+      and agenda.under_way == agenda.jobs
+      and every job in agenda.jobs { is_under_way(job, agenda.opening, under_way.booked, now) }
+  }
+}
+
+// The same slots have the same jobs, and no others but these steps, where they were under way.
+spec fn has_kept(
+  after: [Agenda],
+  before: [Agenda],
+  steps: [Job],
+  booked: Map<StepKey, Text>,
+  now: Moment,
+) -> Bool {
+  after.size == before.size and every i in 0..after.size {
+    after[i].opening == before[i].opening
+      and after[i].minutes_used()
+        <= before[i].minutes_used() + minutes_under_way(steps, after[i].opening, booked, now)
+      and every job in before[i].jobs { after[i].jobs.has(job) }
+      and every job in after[i].jobs { before[i].jobs.has(job) or steps.has(job) }
+  }
+}
+
+// None of the request's steps has been placed.
+spec fn is_new_to(agendas: [Agenda], chain: Chain) -> Bool {
+  every agenda in agendas {
+    every job in agenda.jobs { job.request_id != chain.id() }
+  }
+}
 
 spec fn is_in_turn(chains: [Chain]) -> Bool {
   every j in 0..chains.size {
@@ -237,4 +280,11 @@ spec fn moves_nothing(after: [Agenda], before: [Agenda]) -> Bool {
       minutes_ahead_of(job, after[i]) >= minutes_ahead_of(job, before[i])
     }
   }
+}
+
+proof fn own_id_differs(chains: [Chain], earlier: Int, i: Int) {
+  require 0 <= earlier < i < chains.size and has_own_id(chains[i], chains)
+  claim chains[earlier].id() != chains[i].id()
+
+  count_join(chains[..i], chains[i..], other => other.id() == chains[i].id())
 }

@@ -82,31 +82,57 @@ pub fn replan(edit db: State, family_id: Str, under_way: UnderWay, now: Moment) 
 
 pub fn new_plan(db: State, family_id: Str, under_way: UnderWay, now: Moment) -> Plan {
   accepted = access.chains(db, family_id)
-  Schedule { agendas, left_out } = schedule(db, family_id, accepted, under_way, now)
+  planned = schedule(db, family_id, accepted, under_way, now)
+  Plan {
+    bookings: bookings_in(planned.agendas, accepted),
+    missed: still_missed(planned.left_out, saved_plan(db, family_id), now),
+  }
+}
+
+fn bookings_in(agendas: [Agenda], accepted: [Chain]) -> Map<Text, Booking> {
+  // A request is only given a time if each of its unticked steps has a slot.
+  claim every id, booking in result {
+    booking.ready is none
+      or any chain in accepted { chain.id() == id and booking.steps.size == chain.steps.size }
+  }
+
   var slot_of = Map<StepKey, Int>()
   for at, agenda in agendas {
     for job in agenda.jobs { slot_of[job.key()] = at }
   }
 
-  var plan = Plan {}
+  var bookings = Map<Text, Booking>()
   for chain in accepted {
-    var booking = Booking { steps: [], ready: none }
-    for job in chain.steps {
-      slot = agendas[slot_of.get(job.key()) else break].opening
-      booking.steps.push(Placement { step_id: job.step_id, slot_id: slot.id, ends: slot.ends })
-      if job.is_last { booking.ready = slot.ends + job.wait() }
-    }
-
-    if not booking.steps.is_empty() { plan.bookings[chain.id()] = booking }
+    booking = booking_of(chain, agendas, slot_of)
+    if not booking.steps.is_empty() { bookings[chain.id()] = booking }
   }
 
-  last_plan = saved_plan(db, family_id)
+  bookings
+}
+
+fn booking_of(chain: Chain, agendas: [Agenda], slot_of: Map<StepKey, Int>) -> Booking {
+  claim (result.ready is none) == (result.steps.size != chain.steps.size)
+
+  var steps = List<Placement>()
+  for job in chain.steps {
+    at = slot_of.get(job.key()) else return Booking { steps, ready: none }
+    slot = agendas[at].opening
+    steps.push(Placement { step_id: job.step_id, slot_id: slot.id, ends: slot.ends })
+  }
+
+  last = chain.steps.size - 1
+  ready = steps[last].ends + chain.steps[last].wait()
+  Booking { steps, ready }
+}
+
+fn still_missed(left_out: [Chain], last_plan: Plan, now: Moment) -> Map<Text, List<Int>> {
+  var missed = Map<Text, List<Int>>()
   for rest in left_out {
-    missed = rest.steps.filter(job => last_plan.has_missed(job, now)).map(job => job.step_id)
-    if not missed.is_empty() { plan.missed[rest.id()] = missed }
+    steps = rest.steps.filter(job => last_plan.has_missed(job, now))
+    if not steps.is_empty() { missed[rest.id()] = steps.map(job => job.step_id) }
   }
 
-  plan
+  missed
 }
 
 // Runs until the server stops.
