@@ -89,8 +89,20 @@ pub fn Parent.children(self, db: State) -> List<FamilyChild> {
 
 pub data Filed { id: Text, child_id: Text, request: Request }
 
-// A sibling's request gets the same answer as one that doesn't exist.
+// A child's requests come without their steps, so nothing that a child calls can show or change
+// them.
 pub fn Asker.request(self, db: State, id: Str) -> Request {
+  claim succeeds == (db.requests.row((@family_id, id))?.owner == @id)
+  claim if succeeds {
+    db.requests.row((@family_id, id)) is some(stored)
+      and identical(result, Request { ..inside(stored), checklist: none })
+  }
+
+  @whole_request(db, id).without_steps()
+}
+
+// A sibling's request gets the same answer as one that doesn't exist.
+fn Asker.whole_request(self, db: State, id: Str) -> Request {
   claim if succeeds {
     db.requests.row((@family_id, id)) is some(stored)
       and stored.owner == @id
@@ -101,14 +113,13 @@ pub fn Asker.request(self, db: State, id: Str) -> Request {
   copy (stored.read(private_rows.read_as(@id)) else fail no_such_request())
 }
 
-// These come without their steps.
 pub fn Asker.requests(self, db: State) -> List<Filed> {
   claim if succeeds {
     every filed in result { db.requests.row((@family_id, filed.id))?.owner == @id }
   }
 
   keys = db.requests.all_with_key(it => it.child, @id).keys()
-  keys.map(key => Filed { id: key.1, child_id: @id, request: @request(db, key.1).without_steps() })
+  keys.map(key => Filed { id: key.1, child_id: @id, request: @request(db, key.1) })
 }
 
 pub fn Asker.add(self, edit db: State, id: Str, take request: Request) {
@@ -116,7 +127,19 @@ pub fn Asker.add(self, edit db: State, id: Str, take request: Request) {
 }
 
 pub fn Asker.save(self, edit db: State, id: Str, take request: Request) {
-  db.requests.put((@family_id, id), Private(@id, request))
+  spec key = (@family_id, Text(id))
+  claim identical(db, State { ..old db, requests: db.requests })
+  claim db.requests.differs_only_at((old db).requests, key)
+  claim succeeds == ((old db).requests.row(key)?.owner == @id)
+  claim if succeeds {
+    (old db).requests.row(key) is some(was)
+      and db.requests.row(key) is some(stored)
+      and stored.owner == @id
+      and identical(inside(stored), Request { ..old request, checklist: inside(was).checklist })
+  }
+
+  checklist = @whole_request(db, id).checklist
+  db.requests.put((@family_id, id), Private(@id, Request { ..request, checklist }))
 }
 
 // A parent may read whatever is filed under their own family.
@@ -143,6 +166,13 @@ pub fn Parent.closed_requests(self, db: State) -> List<Filed> {
 }
 
 pub fn Parent.save(self, edit db: State, take filed: Filed) {
+  spec key = (@id, (old filed).id)
+  claim identical(db, State { ..old db, requests: db.requests })
+  claim db.requests.differs_only_at((old db).requests, key)
+  claim db.requests.row(key) is some(stored)
+    and stored.owner == (old filed).child_id
+    and identical(inside(stored), (old filed).request)
+
   db.requests.put((@id, filed.id), Private(filed.child_id, filed.request))
 }
 

@@ -43,6 +43,15 @@ pub fn Checklist.without_tick(self, step_id: Int) -> Checklist {
   Checklist { ticked: @ticked[..@ticked.size - 1], to_do: [latest.step] + @to_do }
 }
 
+// Whether they're the same, apart from this one's having one more step ticked. It's for the store's
+// rules and the claims, so the two functions above don't use it.
+pub fn Checklist.is_one_tick_past(self, other: Checklist) -> Bool {
+  latest = @ticked.last() else return false
+  other.ticked == @ticked[..@ticked.size - 1]
+    and other.to_do[0] == latest.step
+    and other.to_do[1..] == @to_do
+}
+
 // When the last of the waits after the ticked steps is over, if any has one.
 pub fn Checklist.waits_end(self) -> Moment? {
   waiting = @ticked.filter(it => it.step.wait_hours > 0)

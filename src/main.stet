@@ -23,7 +23,7 @@ import ./state { database }
 
 // Only these functions can look inside a private row. This doesn't cover a copy of one.
 claim never uses private_rows.read_as except [
-  access.Asker.request,
+  access.Asker.whole_request,
   access.Parent.request,
   access.Parent.note,
   access.Parent.slot,

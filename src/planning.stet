@@ -77,6 +77,11 @@ pub fn schedule(
 
 // Call this after any change to a family's slots or accepted requests.
 pub fn replan(edit db: State, family_id: Str, under_way: UnderWay, now: Moment) {
+  claim identical(db, State { ..old db, plans: db.plans })
+  claim db.plans.differs_only_at((old db).plans, family_id)
+  claim db.plans.row(family_id) is some(plan)
+    and identical(plan, new_plan(old db, family_id, under_way, now))
+
   db.plans.put(family_id, new_plan(db, family_id, under_way, now))
 }
 

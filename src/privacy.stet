@@ -152,8 +152,17 @@ pub fn withdrawing_hides_the_rest(
   proved require look_alike(user, db, other, now)
   claim result
 
+  // The child is handed the same request in both, since it comes without its steps.
+  if outcome(() => access.asker(db, user)) is :replied(asker) {
+    own = outcome<Request, CallError>(() => asker.request(db, seen.value.id))
+    other_own = outcome<Request, CallError>(() => asker.request(other, seen.value.id))
+    prove identical(own, other_own)
+  }
+
   first = outcome(() => asking.withdraw(user, edit db, now, seen))
   second = outcome(() => asking.withdraw(user, edit other, now, seen))
+  prove identical(first, second)
+  prove have_same_own_requests(user, db, other)
   proof_only(identical(first, second) and have_same_own_requests(user, db, other))
 }
 

@@ -97,6 +97,8 @@ pub fn Request.revise(edit self, need: Need, now: Moment) {
   claim if succeeds { @need == need }
   claim if @need != old @need { @status is :waiting }
   claim if need == old @need { identical(self, old self) }
+  claim identical(@checklist, old @checklist) and @posted_at == old @posted_at
+  claim if @need != old @need { @revised_at == now }
 
   if @status is :done(_) | :withdrawn { fail @refusal() }
   if need == @need { return }
@@ -107,6 +109,11 @@ pub fn Request.revise(edit self, need: Need, now: Moment) {
 }
 
 pub fn Request.withdraw(edit self, now: Moment) {
+  claim succeeds == old @is_open()
+  claim if succeeds {
+    identical(self, Request { ..old self, status: :withdrawn, changed_at: now })
+  }
+
   if not @is_open() { fail @refusal() }
   @set_status(:withdrawn, now)
 }
@@ -118,7 +125,7 @@ pub fn Request.accept(edit self, to_do: Steps, now: Moment) {
   spec ticked = (old @checklist)?.ticked else []
   claim succeeds
     == (old @is_open() and now < old @need.deadline and checklist.can_follow(ticked, to_do))
-  claim if succeeds { @status is :accepted and @need == old @need }
+  claim if succeeds { @status is :accepted and is_same_ask(self, old self) }
   claim if succeeds { @checklist?.to_do == to_do and @checklist?.ticked == ticked }
 
   if not @is_open() { fail @refusal() }
@@ -133,17 +140,42 @@ pub fn Request.accept(edit self, to_do: Steps, now: Moment) {
 }
 
 pub fn Request.decline(edit self, reply: Reply, now: Moment) {
+  claim succeeds == old @is_open()
+  claim if succeeds {
+    @status == :declined(reply) and @checklist is none and is_same_ask(self, old self)
+  }
+
   if not @is_open() { fail @refusal() }
   @checklist = none
   @answer(:declined(reply), now)
 }
 
 pub fn Request.finish(edit self, now: Moment) {
+  claim succeeds == old @is_open()
+  claim if succeeds { @status == :done(old @status is :accepted) }
+  claim identical(@checklist, old @checklist) and is_same_ask(self, old self)
+
   if not @is_open() { fail @refusal() }
   @answer(:done(was_accepted: @status is :accepted), now)
 }
 
 pub fn Request.tick(edit self, step_id: Int, now: Moment) {
+  claim is_same_ask(self, old self)
+  claim if succeeds {
+    old @status is :accepted and (old @checklist)?.to_do[0].id == step_id
+  }
+
+  claim if succeeds and old @checklist is some(was) {
+    if was.to_do.size == 1 {
+      @status == :done(true) and identical(@checklist, old @checklist)
+    } else {
+      @status is :accepted
+        and @checklist is some(list)
+        and list.is_one_tick_past(was)
+        and list.ticked.last()?.at == now
+    }
+  }
+
   if not @is_open() { fail @refusal() }
   (:accepted, some(list)) = (@status, @checklist)
     else fail calls.invalid("Accept “{@need.title}” before ticking its steps.")
@@ -152,6 +184,14 @@ pub fn Request.tick(edit self, step_id: Int, now: Moment) {
 }
 
 pub fn Request.untick(edit self, step_id: Int) {
+  claim identical(self, Request { ..old self, checklist: @checklist })
+  claim if succeeds {
+    @is_open()
+      and old @checklist is some(was)
+      and @checklist is some(list)
+      and was.is_one_tick_past(list)
+  }
+
   if not @is_open() { fail @refusal() }
   list = @checklist else fail calls.invalid("None of its steps is ticked.")
   @checklist = list.without_tick(step_id)
@@ -159,6 +199,13 @@ pub fn Request.untick(edit self, step_id: Int) {
 
 // A child can't change a request that's done, so its old acceptance still stands.
 pub fn Request.reopen(edit self, now: Moment) {
+  claim succeeds == (old @status is :done(_) | :declined(_))
+  claim if succeeds {
+    @status == if old @status is :done(true) { Status.accepted } else { :waiting }
+  }
+
+  claim identical(@checklist, old @checklist) and is_same_ask(self, old self)
+
   status: Status = match @status {
     :done(true) => :accepted
     :done(false) | :declined(_) => :waiting
@@ -188,4 +235,13 @@ fn Request.refusal(self) -> calls.CallError {
     :done(_) => "“{@need.title}” has already been done."
     :withdrawn => "“{@need.title}” isn't needed any more."
   })
+}
+
+// ## For the claims
+
+// What the child asked for, and when, is as it was.
+spec fn is_same_ask(request: Request, was: Request) -> Bool {
+  identical(request.need, was.need)
+    and request.posted_at == was.posted_at
+    and request.revised_at == was.revised_at
 }

@@ -5,11 +5,11 @@ import server/saved_state
 import server/store
 import ./access
 import ./agenda { Opening }
-import ./checklist { Checklist }
 import ./job { Chain, StepKey }
 import ./person { Person, PersonIndexes }
 import ./plan { Plan, PlanIndexes, Tick }
 import ./planning
+import ./private { inside }
 import ./request { Key, Note, Request, RequestIndexes }
 import ./slot { Slot, SlotIndexes }
 
@@ -132,8 +132,8 @@ pub State is saved_state.Stored {
       request = request_in(now) else return true
       match (request_in(was)?.checklist, request.checklist) {
         (some(earlier), some(list)) => list.ticked == earlier.ticked
-          or (is_one_tick_on(list, earlier) and list.ticked.last()?.at == tx.now)
-          or is_one_tick_on(earlier, list)
+          or (list.is_one_tick_past(earlier) and list.ticked.last()?.at == tx.now)
+          or earlier.is_one_tick_past(list)
         (some(_), none) => request.status is :declined(_)
         (none, some(list)) => list.ticked.is_empty()
         (none, none) => true
@@ -322,14 +322,6 @@ pub fn State.has_sound_plan(self, family_id: Str) -> Bool {
   )
 }
 
-// Whether they're the same, apart from the first's having one more step ticked.
-fn is_one_tick_on(list: Checklist, other: Checklist) -> Bool {
-  latest = list.ticked.last() else return false
-  other.ticked == list.ticked[..list.ticked.size - 1]
-    and other.to_do[0] == latest.step
-    and other.to_do[1..] == list.to_do
-}
-
 fn is_same_request(before: State, after: State, key: Key) -> Bool {
   after.requests.get(key) == before.requests.get(key)
 }
@@ -384,6 +376,11 @@ fn State.coming_slots(self, family_id: Str, now: Moment) -> List<Opening> {
 }
 
 fn request_in(row: Private<Request>?) -> Request? {
+  claim match row {
+    some(stored) => result is some(request) and identical(request, inside(stored))
+    none => result is none
+  }
+
   stored = try row
   stored.read(read_as(stored.owner))
 }
