@@ -128,6 +128,26 @@ test "the dialog follows a tick that's made or undone elsewhere, and keeps what'
   })
 }
 
+test "a step that's ticked elsewhere while it's being changed isn't saved again"
+    with scenarios, test_tabs {
+  play(() => {
+    Household { mom, maya, .. } = household()
+    id = agree_on(mom, maya, "Cupcakes", 5, [buy, bake])
+    tab = mom.open_tab("/")
+    tab.click("More for Cupcakes, Buy (1 of 2)")
+    tab.click("Change the steps")
+    tab.type(css(in_step(1, ".with-picks input")), "25")
+    tick_step(mom, id, buy)
+    wait(5s)
+    expect tab.value("Name (optional)") == "Bake"
+    expect outlook(tab) == ["Bake (2 of 2) goes in your slot on Wednesday at 7:00 PM."]
+    for _ in 0..2 { tab.click("Save") }
+    expect tab.count(css("dialog")) == 0
+    asked = on_desk(mom, id).value
+    expect asked.ticked == [buy] and asked.to_do == [bake]
+  })
+}
+
 // ## The desk and the week
 
 fn coming(tab: BrowserTab) -> List<Text> {

@@ -19,6 +19,13 @@ pub view AcceptDialog(card: Card, today: Date, on.close) {
     if steps.is_empty() { steps.add().id.set(0) }
   })
 
+  // The draft would keep a step that was being changed here when it was ticked elsewhere.
+  task drop_ticked_steps {
+    run while @draft.any(step => is_ticked(card.asked, step.id.value()))
+
+    @draft.retain(step => not is_ticked(card.asked, step.id.value()))
+  }
+
   fn accept(take entered: List<Step>) {
     to_do = Steps.of(entered) else fail calls.invalid("Give it one to four steps.")
     await Server.deciding.accept(@decision.seen, to_do)
@@ -56,6 +63,8 @@ pub view AcceptDialog(card: Card, today: Date, on.close) {
     </form>
   </FormDialog>
 }
+
+fn is_ticked(asked: Asked, step_id: Int?) -> Bool { asked.ticked.any(step => step.id == step_id) }
 
 view Outlook(asked: Asked, to_do: Steps, today: Date) {
   // Names make no difference to the plan, so typing one doesn't ask again.
