@@ -2,6 +2,7 @@
 
 ## Open questions
 - **Should a step that's under way keep its slot when another is put ahead of it,** by unticking that one or by changing the steps? No step may stay ahead of an earlier one, so we plan both as new, even if the slot has room for both. Undo is the exception, under its usual rules.
+- **Does a wait still count once the next step has been ticked early?** We take "before that one's wait is over" to cover every earlier step, so it still holds back the steps that are left.
 - **Do the desk's totals count steps too?** We take it that they do, so a request in two steps is "2 planned". "Waiting" and "won't fit" count requests.
 
 ## Rules that must always hold
@@ -57,6 +58,6 @@ The plan:
 - Everyone reads and types times in the family's time zone, which starts as that of the parent's device. Changing it moves no deadline or slot, so their clock times may read differently.
 - When the clocks change, a newly typed time that they repeat means the first of the two, and one that they skip moves forward.
 - A child sees a done or declined request until its deadline, and after that the latest 10 that are closed. The parent's history lists the latest 500.
-- A dialog stays open, with what's been entered, wherever its request or slot moves on the screen. It closes if that leaves the screen, as when a request on the desk is withdrawn.
+- A dialog stays open, with what's been entered, wherever its request or slot moves on the screen. Steps and notes that are being typed aren't stored on the device, since a child may use it. It closes if that leaves the screen, as when a request on the desk is withdrawn.
 - Usernames are shared by all the families on a server. A child who forgets their password gets a new one from their parent.
 - Removing a child deletes their account, their requests and the notes on them.
