@@ -7,7 +7,7 @@ import ./agenda { Agenda, Opening, is_suitable }
 import ./job { Chain, Job, StepKey }
 import ./packing
 import ./window { Window, keeps_order }
-import ./working_back { has_no_way, stays_stuck }
+import ./working_back { has_no_way, is_way, stays_stuck }
 
 // There's an agenda for each opening, in the same order, which should be that of time. `left_out`
 // has the steps of each request that won't fit, apart from any that are under way.
@@ -442,7 +442,13 @@ fn squeeze_in(
 
 // Whether the slots would have room for this request, were it not for those whose turns come later.
 fn passes_over(agendas: [Agenda], chain: Chain, now: Moment) -> Bool {
-  claim result or has_had_its_chance(agendas, chain, now)
+  claim if result {
+    any way: List<Int> {
+      is_way(way, chain, agendas, it => minutes_ahead_of(chain.first(), it), now)
+    }
+  } else {
+    has_had_its_chance(agendas, chain, now)
+  }
 
   trail_in_turn(chain, agendas, now).stuck_at is none
 }

@@ -9,13 +9,20 @@ pub data Trail { places: List<Int>, stuck_at: Int? }
 
 // `taken` says how many of a slot's minutes count as used.
 pub fn trail(chain: Chain, agendas: [Agenda], taken: fn(Agenda) -> Int, now: Moment) -> Trail {
-  claim if result.stuck_at is not none { has_no_way(chain, agendas, taken, now) }
+  claim if result.stuck_at is none {
+    is_way(result.places, chain, agendas, taken, now)
+  } else {
+    has_no_way(chain, agendas, taken, now)
+  }
 
   var places = List.filled(chain.steps.size, 0)
   for i in reverse 0..chain.steps.size {
     // No way puts a step later than working back does, so none leaves more room for those before.
     invariant places.size == chain.steps.size
-    invariant every j in i..places.size { 0 <= places[j] < agendas.size }
+    invariant every j in i..places.size {
+      0 <= places[j] < agendas.size and can_go(chain, j, places[j], places, agendas, taken, now)
+    }
+
     invariant if chain.steps.size == 1 or are_apart(agendas) {
       every way: List<Int> {
         if is_way(way, chain, agendas, taken, now) { is_no_later(way, places, i) }
@@ -30,8 +37,12 @@ pub fn trail(chain: Chain, agendas: [Agenda], taken: fn(Agenda) -> Int, now: Mom
       later_steps_leave_room(chain, i, way, places, agendas, taken, now)
     }
 
+    spec before = places
     places[i] = last_place(chain, i, places, agendas, taken, now)
       else return Trail { places, stuck_at: i }
+    prove every j in i..places.size {
+      own_minutes(chain, j + 1, places[j], places) == own_minutes(chain, j + 1, places[j], before)
+    }
   }
 
   Trail { places, stuck_at: none }
@@ -46,7 +57,10 @@ fn last_place(
   now: Moment,
 ) -> Int? {
   require 0 <= i < chain.steps.size and places.size == chain.steps.size
-  claim if result is some(at) { 0 <= at < agendas.size }
+  claim if result is some(at) {
+    0 <= at < agendas.size and can_go(chain, i, at, places, agendas, taken, now)
+  }
+
   claim every at in 0..agendas.size {
     if can_go(chain, i, at, places, agendas, taken, now) { result is some(last) and at <= last }
   }
@@ -106,7 +120,7 @@ pub spec fn are_apart(agendas: [Agenda]) -> Bool {
 }
 
 // `way` has each step's position in the agendas.
-spec fn is_way(
+pub spec fn is_way(
   way: [Int],
   chain: Chain,
   agendas: [Agenda],
