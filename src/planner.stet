@@ -395,9 +395,13 @@ fn place_whole(edit agendas: List<Agenda>, chain: Chain, now: Moment) -> Bool {
 
   trail = working_back.trail(chain, agendas, agenda => agenda.minutes_used(), now)
   if trail.stuck_at is not none { return false }
-  for job in reverse chain.steps {
+  for done, job in reverse chain.steps {
+    invariant holds_also(agendas, old agendas, chain.steps[done..], now)
+
     at = last_with_room(agendas, job, now) else panic("working back found each a slot")
+    spec before = agendas
     agendas[at].add(job)
+    prove holds_also(agendas, before, [job], now)
   }
 
   true
@@ -509,7 +513,16 @@ fn fill_gaps(edit agendas: List<Agenda>, chains: [Chain], now: Moment) -> List<C
 
   var left_out = List<Chain>()
   for chain in chains {
-    if not place_whole(edit agendas, chain, now) { left_out.push(chain) }
+    invariant every one in left_out { chains.has(one) and fits_nowhere(agendas, one, now) }
+
+    spec before = agendas
+    if place_whole(edit agendas, chain, now) {
+      prove every one in left_out { fits_nowhere(agendas, one, now) } by {
+        stays_stuck(one, before, it => it.minutes_used(), agendas, it => it.minutes_used(), now)
+      }
+    } else {
+      left_out.push(chain)
+    }
   }
 
   left_out
