@@ -1,9 +1,8 @@
 # Notes
 
 ## Open questions
-- **Should a step that's under way keep its slot when another is put ahead of it,** by unticking that one or by changing the steps? No step may stay ahead of an earlier one, so we plan both as new, even if the slot has room for both. Undo is the exception, under its usual rules.
-- **Does a wait still count once the next step has been ticked early?** We take "before that one's wait is over" to cover every earlier step, so it still holds back the steps that are left.
-- **Do the desk's totals count steps too?** We take it that they do, so a request in two steps is "2 planned". "Waiting" and "won't fit" count requests.
+- **Should a choice hold its slot against a request that's due earlier?** The ticket says that other steps are planned around a choice, but a request never loses its place to one that's due later, and the ticket doesn't lift that rule. So an earlier request is planned around a choice if it can be. If it would otherwise not fit, it gets the slot, and the step is marked "Moved from your choice". Ties go the same way, to whoever asked first.
+- **Should a choice hold when the rest of its request no longer fits around it?** A request is placed whole or not at all, so we drop the choice. If only some of a request's choices can be kept, those of its earlier steps come first.
 
 ## Rules that must always hold
 Who may do what:
@@ -11,7 +10,8 @@ Who may do what:
 - A child asks for things, and sees, changes and withdraws only their own requests.
 - Children can't see each other's requests.
 - Children can't see the parent's notes, or the parent's slots.
-- Children can't see steps, waits or ticks, even of their own requests, and can't change them.
+- Children can't see steps, waits, ticks or choices, even of their own requests, and can't change them.
+- Only the parent makes or clears a choice.
 - Nobody sees or changes anything in another family.
 - Only the parent accepts, declines or finishes a request, and the parent never rewrites what a child asked for.
 
@@ -28,7 +28,9 @@ The plan:
 - A request is ready when its last step's slot ends, plus that step's wait. A child is given a time only when every unticked step has a slot, and that time is before their deadline.
 - Either all of a request's unticked steps are placed, or none is, apart from those that are under way.
 - No slot is overfilled, and none overlaps another of its family's, even one that's over.
-- A step is never in one slot while it could move, alone, to a later one with room, unless its own has begun.
+- A step is never in one slot while it could move, alone, to a later one with room, unless its own has begun or the parent chose it.
+- A chosen step is in its slot, or the desk says that it was moved.
+- A family that makes no choices gets the same plans as it did before there were choices.
 - No change promises time that has already gone. Only the clock can leave a slot with more work than it has minutes left. The one exception is undoing a tick, which may leave its slot as far behind as it would have been without the tick, and no further.
 - Undoing a tick, with nothing changed in between, never costs a step its place in a slot that's still going, and never overfills the slot. Only the latest tick gets its place back, and only if its slot had begun.
 - A request never loses its place to one that's due later, except that what's in a slot stays there once the slot has begun, and comes back if its tick is undone.
@@ -39,13 +41,20 @@ The plan:
 - Requests take turns by deadline, each as a whole. Working back from its last step, each step takes the *last* slot that has room. The parent can always tick one off sooner, even during a wait.
 - "Won't fit" names the first step that finds no slot, working back from the last. Requests that are due later don't count against it, so it's the step that another slot would help.
 - A step that's under way stays even if those after it no longer fit, and its request is then under "Won't fit" too. It's still the same step when it's changed, or when others are added or removed.
+- If a step is put ahead of one that's under way, by unticking or by changing the steps, both are planned as new, even if the slot has room for both. Undo is the exception, under its usual rules.
+- A wait still holds back the steps that are left when the next one is ticked early.
+- The desk's "planned" counts steps, and its "waiting" and "won't fit" count requests.
+- "Do it sooner…" is for a planned step that isn't under way, even one that's been chosen for already. It lists the earlier slots of its kind that haven't begun, have enough spare minutes, and keep its request's steps and waits in order, all as the plan stands. Any other slot is refused.
+- A chosen step is marked "Your choice" on the desk and the week, and other steps are planned around it. A choice outlasts changes to its step or its slot, even to the slot's time, for as long as the step can go there.
+- A choice that can't be kept is dropped for good, and its step is planned as usual. The desk marks it "Moved from your choice", under "Won't fit" too, until the parent chooses again or picks "Leave it to the app". Under "Won't fit", that clears all of the request's choices and marks.
+- A choice or a mark is forgotten when its step is ticked or removed, or its request is sent back or closed. Undo doesn't bring it back.
 - A slot that has begun only offers the minutes that are left of it, counting the one that the clock shows. It keeps its work, unless a change to the slot or a request means that the work no longer fits there, or would run further past its end. A slot that's moved to the present is filled afresh.
 - A request that an earlier release saved, with no record of when its child changed it, takes its turn from when it was posted, until they next change it.
 - Steps are moved between the slots that suit them to make room for another request, but not if later requests would then hold slots that an earlier one was turned away from.
 - The plan is made again after every change, so a child's time can move either way, but never past their deadline.
 - A child is told when their request will be ready, and nothing else about its slots.
 - If a slot ends before its step is ticked, that step and those after it are planned as new. If they don't fit, both people are told that its time has gone by, until they do fit, or each step that was in that slot is ticked or removed.
-- For Undo, renaming a slot or a step counts as a change, and so does a change that's taken back. Saving something unchanged doesn't, and nor do notes, the time zone or requests that aren't accepted.
+- For Undo, renaming a slot or a step counts as a change, and so do making or clearing a choice, clearing a mark, and a change that's taken back. Saving something unchanged doesn't, and nor do notes, the time zone or requests that aren't accepted.
 - The parent may accept a request that won't fit yet, but not one whose deadline has passed.
 - The parent may tick off a request without accepting it, and may reopen one that's done or declined, unless its child has 25 open by then.
 - Ticking the last step makes a request done at once, whatever its wait. Reopening brings back just the steps that were unticked when it was marked as done.
