@@ -1,3 +1,6 @@
+import codec
+import random
+import sha256
 import ../share/effort { Hours, Minutes, Place }
 
 fn hour(n: Int) -> Moment { Moment.epoch() + 1h * n }
@@ -478,4 +481,37 @@ fn is_arrangement(steps: [Job], way: [Int], slots: [Opening]) -> Bool {
   }
 
   true
+}
+
+// ## Choices
+
+// Up to 12 slots, half a day apart, and up to 10 requests of up to four steps.
+fn sample_week(edit draw: random.Rng) -> (List<Chain>, List<Opening>) {
+  slots = List.filled_by(4 + draw.below(9), i => {
+    opening("{i}", 1 + i * 12, 15 * (1 + draw.below(8)), Place.all[draw.below(3) / 2])
+  })
+
+  chains = List.filled_by(1 + draw.below(10), i => {
+    parts = List.filled_by(1 + draw.below(2) * draw.below(4), _ => Part {
+      minutes: 5 * (1 + draw.below(9)),
+      place: Place.all[draw.below(3) / 2],
+      wait: waits[draw.below(4)],
+    })
+
+    in_steps("r{i}", 24 * (1 + draw.below(7)), parts, asked: i)
+  })
+
+  (chains, slots)
+}
+
+// The hash was taken with the planner as it was before choices.
+test "with no choices, 2,000 weeks get just the plans that they always have" {
+  var draw = random.new(1), plans = ""
+  for _ in 0..2_000 {
+    (chains, slots) = sample_week(edit draw)
+    plans.add("{outline_of(chains, slots)}\n")
+  }
+
+  expect codec.hex(sha256.sha256(plans))
+    == "e3eb648b1657fd18f7d1e5f13238743332edd469637d149a7acf5c322e727288"
 }
