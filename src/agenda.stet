@@ -22,6 +22,8 @@ pub type Agenda {
   claim every job in @jobs {
     if job.not_before is some(moment) { moment <= @opening.starts }
   }
+  // A chosen step is in no slot but its own.
+  claim every job in @jobs { job.chosen_slot is none or job.chosen_slot == @opening.id }
   // No slot is overfilled.
   claim @jobs.sum(job => job.minutes) <= @opening.minutes
   // Work that's under way is never taken out.
@@ -35,6 +37,7 @@ pub fn Opening.suits(self, job: Job) -> Bool {
   job.place == @place
     and job.deadline - @ends > (if job.is_last { job.wait() } else { 0s })
     and (job.not_before else @starts) <= @starts
+    and (job.chosen_slot is none or job.chosen_slot == @id)
 }
 
 // Whether a later step may be in this slot, if `step` is in `its_slot`.
@@ -72,8 +75,8 @@ pub fn Agenda.has_room_for(self, job: Job, now: Moment) -> Bool {
   // Nobody is promised a time that has already gone.
   claim if result { now < @opening.ends }
 
-  // Nothing is turned away unless the slot is of the wrong kind, at the wrong time or too short, or
-  // the last minute of its work would only start once it had ended.
+  // Nothing is turned away unless the slot is of the wrong kind, at the wrong time, too short or not
+  // the chosen one, or the last minute of its work would only start once it had ended.
   spec minutes = @jobs.sum(other => other.minutes) + job.minutes
   claim result
     == (is_suitable(@opening, job)
@@ -114,5 +117,6 @@ pub spec fn is_suitable(opening: Opening, job: Job) -> Bool {
   job.place == opening.place
     and opening.ends < job.deadline
     and (not job.is_last or job.deadline - opening.ends > 1h * job.wait_hours)
+    and (job.chosen_slot is none or job.chosen_slot == opening.id)
     and if job.not_before is some(moment) { moment <= opening.starts }
 }

@@ -2,7 +2,7 @@
 import ../share/effort { Hours, Minutes, Place }
 
 // One unticked step. `position` counts from its request's first unticked one, and `not_before` is
-// when the waits after the ticked ones are over.
+// when the waits after the ticked ones are over. With a `chosen_slot`, no other slot suits it.
 pub data Job {
   request_id: Text,
   place: Place,
@@ -14,6 +14,7 @@ pub data Job {
   is_last: Bool = true,
   wait_hours: Hours = 0,
   not_before: Moment? = none,
+  chosen_slot: Text? = none,
 }
 
 // A request's id, and a step's.
@@ -22,6 +23,8 @@ pub type StepKey = (Text, Int)
 pub fn Job.key(self) -> StepKey { (@request_id, @step_id) }
 
 pub fn Job.wait(self) -> Duration { 1h * @wait_hours }
+
+pub fn Job.without_choice(self) -> Job { Job { ..self, chosen_slot: none } }
 
 // Whether this is an earlier step of the same request.
 pub fn Job.comes_before(self, other: Job) -> Bool {
@@ -55,3 +58,23 @@ fn are_linked(steps: [Job]) -> Bool {
 pub fn Chain.first(self) -> read Job { @steps[0] }
 
 pub fn Chain.id(self) -> Str { @steps[0].request_id }
+
+pub fn Chain.without_choices(self) -> Chain { Chain { steps: @steps.map(it => it.without_choice()) } }
+
+// The request with each set of its choices, from all of them down to none. Those of its earlier
+// steps are given up last.
+pub fn Chain.fallbacks(self) -> List<Chain> {
+  var fallbacks: List<Chain> = [self]
+  for i in reverse 0..@steps.size {
+    if @steps[i].chosen_slot is none { continue }
+    fallbacks += fallbacks.map(chain => chain.without_choice_at(i))
+  }
+
+  fallbacks
+}
+
+fn Chain.without_choice_at(self, i: Int) -> Chain {
+  var steps = copy @steps
+  steps[i] = steps[i].without_choice()
+  Chain { steps }
+}

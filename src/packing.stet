@@ -20,8 +20,9 @@ pub fn find(jobs: [Job], agendas: [Agenda], tries: Int, now: Moment) -> List<Int
     Item { position: i, minutes: jobs[i].minutes, choices }
   })
 
-  // The longest have the fewest places to go, so starting with them meets dead ends sooner.
-  items.sort_by(item => -item.minutes)
+  // The chosen and the longest have the fewest places to go, so starting with them meets dead ends
+  // sooner.
+  items.sort_by(item => (jobs[item.position].chosen_slot is none, -item.minutes))
   var steps_so_far = Map<Text, List<Int>>()
   for edit item in items {
     if jobs[item.position].is_alone() { continue }

@@ -1,5 +1,7 @@
 // Fills the parent's slots. Requests take turns, earliest deadline first, and each works back from
-// its deadline, putting each step in the last slot that has room.
+// its deadline, putting each step in the last slot that has room, or in the one that was chosen for
+// it. A choice is only weighed in its request's turn, so it can't cost an earlier request its
+// place.
 part planner_terms
 
 import ../share/effort { Place }
@@ -354,32 +356,29 @@ fn place_in_turn(
 
     invariant every i in done..chains.size { are_all_ahead_of(agendas, chains[i].first()) }
 
-    spec before = agendas
-    if place_whole(edit agendas, chain, now) {
-      prove every one in left_out { has_had_its_chance(agendas, one, now) } by {
-        stays_stuck(
-          one,
-          before,
-          it => minutes_ahead_of(one.first(), it),
-          agendas,
-          it => minutes_ahead_of(one.first(), it),
-          now,
-        )
-      }
-    } else if not squeeze_in(edit agendas, edit left_out, chain, tries, now) {
-      proof stays_stuck(
-        chain,
-        agendas,
-        it => it.minutes_used(),
-        agendas,
-        it => minutes_ahead_of(chain.first(), it),
-        now,
-      )
-      left_out.push(chain)
+    if not place_with_choices(edit agendas, edit left_out, chain, tries, now) {
+      left_out.push(chain.without_choices())
     }
   }
 
   left_out
+}
+
+// Places a request with those of its choices that can be kept. Returns false if it doesn't fit even
+// with none.
+fn place_with_choices(
+  edit agendas: List<Agenda>,
+  edit left_out: List<Chain>,
+  chain: Chain,
+  tries: Int,
+  now: Moment,
+) -> Bool {
+  for fallback in chain.fallbacks() {
+    if place_whole(edit agendas, fallback, now) { return true }
+    if squeeze_in(edit agendas, edit left_out, fallback, tries, now) { return true }
+  }
+
+  false
 }
 
 // Places all of a request's steps, or none, without moving anything. Returns whether it did.

@@ -444,6 +444,10 @@ test "steps are placed just when some arrangement holds them, in order and as la
 
   schedule = plan(chains, slots, UnderWay {}, hour(0))
   expect ids(schedule.steps_left_out()) == ids(left_out)
+  expect_as_late_as_can_be(kept, schedule, slots)
+}
+
+fn expect_as_late_as_can_be(kept: [Job], schedule: Schedule, slots: [Opening]) {
   way = kept.map(step => schedule.agendas.find_where(it => it.jobs.has(step)) else never)
   expect is_arrangement(kept, way, slots)
   for i in 0..kept.size {
@@ -473,6 +477,7 @@ fn is_arrangement(steps: [Job], way: [Int], slots: [Opening]) -> Bool {
     used[at] += step.minutes
     if step.place != slot.place or used[at] > slot.minutes { return false }
     if step.is_last and slot.ends + 1h * step.wait_hours >= step.deadline { return false }
+    if step.chosen_slot is some(chosen) and chosen != slot.id { return false }
     if step.position == 0 { continue }
     wait = 1h * steps[i - 1].wait_hours
     if at < way[i - 1] or (wait > 0s and slot.starts < slots[way[i - 1]].ends + wait) {
@@ -484,6 +489,116 @@ fn is_arrangement(steps: [Job], way: [Int], slots: [Opening]) -> Bool {
 }
 
 // ## Choices
+
+fn chosen(id: Str, due: Int, minutes: Minutes, slot: Str, asked: Int = 0) -> Job {
+  Job { ..job(id, due, minutes, asked: asked), chosen_slot: Text(slot) }
+}
+
+fn with_choices(chain: Chain, slots: [Text?]) -> Chain {
+  Chain { steps: List.filled_by(slots.size, i => Job { ..chain.steps[i], chosen_slot: slots[i] }) }
+}
+
+fn three_evenings() -> List<Opening> {
+  [opening("mon", 1, 60), opening("tue", 25, 60), opening("wed", 49, 60)]
+}
+
+test "a chosen step stays in its slot, and others go around it, whenever they're due" {
+  expect outline([chosen("a", 72, 30, "mon")], three_evenings()) == "mon: a | tue: | wed: | out:"
+  expect outline([chosen("a", 72, 30, "tue"), job("b", each(48, 72), 60)], three_evenings()[..2])
+    == "mon: b | tue: a | out:"
+  expect outline(
+    [chosen("a", 72, 30, "mon"), job("b", 96, 60)],
+    [
+      opening("mon", 1, 60),
+      opening("tue", 25, 30),
+    ],
+  ) == "mon: a | tue: | out: b"
+}
+
+test "a choice gives way to a request that's ahead of it, if that would be left out" {
+  slots = [opening("mon", 1, 60), opening("tue", 25, 30)]
+  (due, asked, expected) = each(
+    (71, 2, "mon: b | tue: a | out:"),
+    (72, 0, "mon: b | tue: a | out:"),
+    (72, 2, "mon: a | tue: | out: b"),
+  )
+
+  expect outline([chosen("a", 72, 30, "mon", asked: 1), job("b", due, 60, asked: asked)], slots)
+    == expected
+}
+
+test "a step whose chosen slot is gone, over, too short, too late or of another kind goes as usual" {
+  slots = [
+    opening("over", -5, 60), opening("short", 1, 29), opening("shops", 3, 60, :shops),
+    opening("usual", 25, 60), opening("late", 73, 60),
+  ]
+  slot = each("gone", "over", "short", "shops", "late")
+  expect outline([chosen("a", 72, 30, slot)], slots)
+    == "over: | short: | shops: | usual: a | late: | out:"
+  expect outline([chosen("a", 72, 61, slot)], slots).ends_with("out: a")
+}
+
+test "a request keeps the choices that it can, and those of its earlier steps first" {
+  chain = in_steps("a", 72, [Part { minutes: 30, wait: 1 }, half_hour])
+  (slots, expected): (List<Text?>, Text) = each(
+    (["mon", "tue"], "mon: a1 | tue: a2 | wed: | out:"),
+    (["gone", "tue"], "mon: a1 | tue: a2 | wed: | out:"),
+    (["tue", "tue"], "mon: | tue: a1 | wed: a2 | out:"),
+    (["mon", "mon"], "mon: a1 | tue: | wed: a2 | out:"),
+    ([none, "mon"], "mon: | tue: a1 | wed: a2 | out:"),
+  )
+
+  expect outline_of([with_choices(chain, slots)], three_evenings()) == expected
+}
+
+test "a chosen step that's under way stays, even against a request that's due earlier" {
+  expect outline(
+    [chosen("a", 72, 30, "mon"), job("b", 5, 60)],
+    three_evenings(),
+    a_on_monday(),
+    hour(1),
+  ) == "mon: a | tue: | wed: | out: b"
+}
+
+// The model takes each request in turn, and then each of its choices, and keeps what can be kept.
+test "a choice is dropped just when no arrangement holds it with the requests that are ahead" (
+  drawn: PlantedSteps,
+  places: [Place; 4],
+  picks: [Few?; 7],
+) {
+  slots = List.filled_by(4, day => {
+    sizes = drawn.map(it => it.planted).filter(it => it.slot == day and not it.is_extra)
+    opening("{day}", day * 24, 35 + sizes.sum(it => it.size) * 10, places[day])
+  })
+
+  var chains = List<Chain>(), picked = 0
+  for chain in planted_chains(drawn, places) {
+    own = picks[picked..picked + chain.steps.size]
+    chains.push(with_choices(chain, own.map(pick => pick.map(day => Text("{day}")))))
+    picked += own.size
+  }
+
+  var kept = List<Job>(), left_out = List<Job>()
+  for next in chains.sorted_by(it => it.first().deadline) {
+    var steps = next.steps.map(it => Job { ..it, chosen_slot: none })
+    if not can_be_arranged(kept + steps, [], slots) {
+      left_out.extend(steps)
+      continue
+    }
+
+    for i, step in next.steps {
+      steps[i] = step
+      if not can_be_arranged(kept + steps, [], slots) { steps[i].chosen_slot = none }
+    }
+
+    kept.extend(steps)
+  }
+
+  schedule = plan(chains, slots, UnderWay {}, hour(0))
+  expect schedule.steps_left_out() == left_out
+  expect kept.all(step => schedule.agendas.any(it => it.jobs.has(step)))
+  expect_as_late_as_can_be(kept, schedule, slots)
+}
 
 // Up to 12 slots, half a day apart, and up to 10 requests of up to four steps.
 fn sample_week(edit draw: random.Rng) -> (List<Chain>, List<Opening>) {
