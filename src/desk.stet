@@ -63,8 +63,8 @@ export query outlook(user: User, db: State, now: Now, id: Text, to_do: Steps) ->
 
   chains = access.chains(db, parent.id).filter(other => other.id() != id) + [chain]
   under_way = planning.work_under_way(db, parent.id, now)
-  trial = planning.schedule(db, parent.id, chains, under_way, now)
   plan = planning.saved_plan(db, parent.id)
+  trial = planning.schedule(db, parent.id, chains, plan.choices, under_way, now)
   pushed_out = trial.left_out.filter(
     other => other.id() != id and plan.standing(other.id(), now) is :booked(_)
   )

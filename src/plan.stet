@@ -1,6 +1,7 @@
 // A family's saved plan: which slot each unticked step is in. It has no words of anyone's.
 import server/store
 import ./agenda { Opening }
+import ./choice { Choices }
 import ./job { Chain, Job, StepKey }
 import ./old_rows { PlanV1 }
 import ./request { Request }
@@ -15,8 +16,13 @@ pub data Booking { steps: List<Placement>, ready: Moment? }
 // A step's slot has ended, so that step and those after it have to be planned again.
 fn Booking.has_slipped(self, now: Moment) -> Bool { @steps.any(step => step.ends <= now) }
 
-// Both go by a request's id. A step is `missed` if its slot went by and its request no longer fits.
-pub data Plan { bookings: Map<Text, Booking> = Map(), missed: Map<Text, List<Int>> = Map() }
+// The first two go by a request's id. A step is `missed` if its slot went by and its request no
+// longer fits.
+pub data Plan {
+  bookings: Map<Text, Booking> = Map(),
+  missed: Map<Text, List<Int>> = Map(),
+  choices: Choices = Map(),
+}
 
 pub Plan is store.Row {
   version = 2
@@ -112,6 +118,30 @@ pub fn Plan.is_sound(self, request_of: fn(Str) -> Request?, slot_of: fn(Str) -> 
   true
 }
 
+// Each choice or mark is for an unticked step of an accepted request, and each chosen step is in its
+// slot.
+pub fn Plan.has_true_choices(self, accepted: [Chain]) -> Bool {
+  var found = 0
+  for chain in accepted {
+    for job in chain.steps {
+      choice = @choices.get(job.key()) else continue
+      if choice is :in_slot(id) and @placement(job)?.slot_id != id { return false }
+      found += 1
+    }
+  }
+
+  found == @choices.size
+}
+
+// Whether no choice or mark has been made or cleared for these requests since the `last` plan. A
+// choice may have turned into a mark.
+pub fn Plan.has_choices_of(self, last: Plan, accepted: [Chain]) -> Bool {
+  accepted.all(chain => chain.steps.all(job => {
+    (was, now) = (last.choices.get(job.key()), @choices.get(job.key()))
+    now == was or (was is some(:in_slot(_)) and now is some(:moved))
+  }))
+}
+
 // The steps that are under way in a slot that has begun, each with that slot's id.
 pub fn Plan.work_begun(self, coming: [Opening], now: Moment) -> Set<(StepKey, Text)> {
   var begun = Set<(StepKey, Text)>()
@@ -166,7 +196,8 @@ pub fn Plan.is_up_to_date(
           and own_slots.get(i + 1)?.may_follow(job, room.slot) != false
       })
 
-      if could_wait or not is_whole { return false }
+      is_chosen = @choices.get(job.key()) == :in_slot(own.id)
+      if (could_wait and not is_chosen) or not is_whole { return false }
     }
 
     if not is_whole and would_fit(chain, own_slots, rooms) { return false }

@@ -3,6 +3,7 @@ import server/backend { Tx }
 import server/jobs
 import ./access
 import ./agenda { Agenda }
+import ./choice { Choices }
 import ./job { Chain, StepKey }
 import ./plan { Booking, Placement, Plan, Tick }
 import ./planner { Schedule, UnderWay }
@@ -64,15 +65,16 @@ pub fn tick_for(db: State, family_id: Str, request_id: Str, now: Moment) -> Tick
   Tick { request_id, plan: saved_plan(db, family_id) }
 }
 
-// What the planner makes of these requests, in the family's slots.
+// What the planner makes of these requests and choices, in the family's slots.
 pub fn schedule(
   db: State,
   family_id: Str,
-  to_plan: [Chain],
+  to_plan: List<Chain>,
+  choices: Choices,
   under_way: UnderWay,
   now: Moment,
 ) -> Schedule {
-  planner.plan(to_plan, access.openings(db, family_id, now), under_way, now)
+  planner.plan(choice.applied(choices, to_plan), access.openings(db, family_id, now), under_way, now)
 }
 
 // Call this after any change to a family's slots or accepted requests.
@@ -80,17 +82,18 @@ pub fn replan(edit db: State, family_id: Str, under_way: UnderWay, now: Moment) 
   claim identical(db, State { ..old db, plans: db.plans })
   claim db.plans.differs_only_at((old db).plans, family_id)
   claim db.plans.row(family_id) is some(plan)
-    and identical(plan, new_plan(old db, family_id, under_way, now))
+    and identical(plan, new_plan(old db, family_id, saved_plan(old db, family_id).choices, under_way, now))
 
-  db.plans.put(family_id, new_plan(db, family_id, under_way, now))
+  db.plans.put(family_id, new_plan(db, family_id, saved_plan(db, family_id).choices, under_way, now))
 }
 
-pub fn new_plan(db: State, family_id: Str, under_way: UnderWay, now: Moment) -> Plan {
+pub fn new_plan(db: State, family_id: Str, choices: Choices, under_way: UnderWay, now: Moment) -> Plan {
   accepted = access.chains(db, family_id)
-  planned = schedule(db, family_id, accepted, under_way, now)
+  planned = schedule(db, family_id, accepted, choices, under_way, now)
   Plan {
     bookings: bookings_in(planned.agendas, accepted),
     missed: still_missed(planned.left_out, saved_plan(db, family_id), now),
+    choices: choice.settled(choices, accepted, planned.agendas),
   }
 }
 

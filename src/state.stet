@@ -225,6 +225,22 @@ pub State is saved_state.Stored {
       is_up_to_date,
     )
 
+    are_choices_true = in_replanned_families(before, after, family_id => {
+      plan = after.plan_of(family_id)
+      plan.choices.is_empty() or plan.has_true_choices(after.accepted(family_id))
+    })
+
+    tx.guard_rule(
+      "a chosen step is in its slot, and a choice goes when its step does",
+      are_choices_true,
+    )
+
+    only_parent_chooses = after.plans.all_changes(before.plans, (family_id, _, _) => {
+      tx.user_id == family_id or after.has_choices_of(before, family_id)
+    })
+
+    tx.guard_rule("only the parent makes or clears a choice", only_parent_chooses)
+
     // Only the clock can leave a slot with more work than it has time for. Undoing a tick may leave
     // it as far behind as the clock would have.
     is_no_further_behind = in_replanned_families(before, after, family_id => {
@@ -341,6 +357,11 @@ fn State.has_fresh_plan(self, before: State, family_id: Str, now: Moment) -> Boo
   @plan_of(family_id).is_up_to_date(@accepted(family_id), @coming_slots(family_id, now), begun, now)
 }
 
+fn State.has_choices_of(self, before: State, family_id: Str) -> Bool {
+  (plan, last) = (@plan_of(family_id), before.plan_of(family_id))
+  plan.choices == last.choices or plan.has_choices_of(last, @accepted(family_id))
+}
+
 // The tick that a change takes back, if its slot isn't over.
 fn undone_tick(before: State, after: State, family_id: Str, now: Moment) -> Tick? {
   tick = try before.ticks.get(family_id)
@@ -398,7 +419,7 @@ spec fn has_same_work(before: State, after: State, family_id: Text) -> Bool {
 }
 
 // The saved plan is what the planner makes of the rows as they are now, given the work that was
-// under way before, or before the tick that it undoes.
+// under way before, or before the tick that it undoes, and the choices that had been made.
 spec fn is_planned_again(before: State, after: State, family_id: Text, now: Moment) -> Bool {
   rows = State { ..after, plans: before.plans, ticks: before.ticks }
   under_way = match undone_tick(before, after, family_id, now) {
@@ -407,5 +428,8 @@ spec fn is_planned_again(before: State, after: State, family_id: Text, now: Mome
   }
 
   after.plans.row(family_id) is some(plan)
-    and identical(plan, planning.new_plan(rows, family_id, under_way, now))
+    and identical(
+      plan,
+      planning.new_plan(rows, family_id, before.plan_of(family_id).choices, under_way, now),
+    )
 }

@@ -4,6 +4,7 @@ import calls
 import ../share/effort { Hours, Minutes, Place }
 import ../share/step { Step, Steps }
 import ./checklist { Checklist, Ticked }
+import ./choice { Choice, Choices }
 import ./person { Child }
 import ./plan { Booking, Placement }
 import ./request { Need, Status }
@@ -520,6 +521,79 @@ test "steps are booked together and as late as each can go, and left out only if
   expect rule_broken_by_booking(["evening"], waits: (11, 0)) == stale
 }
 
+// ## Choices
+
+fn for_glue(choice: Choice?) -> Choices {
+  var choices = Choices()
+  if choice is some(made) { choices[("glue", 0)] = made }
+  choices
+}
+
+fn plan_with(edit db: State, choices: Choices, now: Moment = hour(0)) {
+  under_way = planning.work_under_way(db, "mom", now)
+  db.plans.put("mom", planning.new_plan(db, "mom", choices, under_way, now))
+}
+
+// The sample with a slot in the evening too, where the glue goes unless lunch is chosen.
+fn with_choice(choice: Choice?) -> State {
+  var db = sample_state()
+  put_slot(edit db, "evening", 19, 30)
+  plan_with(edit db, for_glue(choice))
+  db
+}
+
+test "only the parent makes or clears a choice, or clears a mark" {
+  (was, now): (Choice?, Choice?) = each(
+    (none, :in_slot("lunch")),
+    (none, :moved),
+    (:in_slot("evening"), :in_slot("lunch")),
+    (:in_slot("lunch"), none),
+    (:moved, :in_slot("lunch")),
+    (:moved, none),
+  )
+
+  expect broken_rule(with_choice(was), with_choice(now), "mom", hour(0)) is none
+  expect broken_rule(with_choice(was), with_choice(now), each("maya", "dad", ""), hour(0))
+    == "only the parent makes or clears a choice"
+}
+
+test "the clock can drop a choice, and a child's change to their request forgets it" {
+  before = with_choice(:in_slot("lunch"))
+  var after = copy before
+  (user_id, now, left): (Text, Moment, Choice?) =
+    each(("", hour(13), :moved), ("maya", hour(0), none))
+  if user_id == "maya" { put_request(edit after, "glue", "maya", :withdrawn) }
+  replan(before, edit after, now)
+  expect after.plan_of("mom").choices == for_glue(left)
+  expect broken_rule(before, after, user_id, now) is none
+}
+
+test "a step is early only while it's chosen, and chosen only while it's in that slot" {
+  untrue = "a chosen step is in its slot, and a choice goes when its step does"
+  (booked, step, choice, broken): (Choice?, StepKey, Choice, Text) = each(
+    (:in_slot("lunch"), ("glue", 0), :moved, stale),
+    (none, ("glue", 0), :in_slot("lunch"), untrue),
+    (none, ("glue", 1), :moved, untrue),
+    (none, ("tape", 0), :moved, untrue),
+  )
+
+  var after = with_choice(booked)
+  _ = after.plans.update("mom", plan => { plan.choices[step] = choice })
+  expect broken_rule(with_choice(none), after, "mom", hour(0)) == broken
+}
+
+test "a choice doesn't let a request keep one that's due earlier out" {
+  var before = sample_state()
+  plan_with(edit before, for_glue(:in_slot("lunch")))
+  put_request(edit before, "tape", "leo", :waiting, due: 47)
+  var after = copy before
+  accept(edit after, "tape", 30)
+  expect broken_rule(before, after, "mom", hour(0)) == stale
+  replan(before, edit after, hour(0))
+  expect broken_rule(before, after, "mom", hour(0)) is none
+  expect after.plan_of("mom").choices == for_glue(:moved)
+}
+
 // ## Generated histories
 
 type Few = Int where 0 <= it < 6
@@ -618,6 +692,7 @@ type StepAction =
   | tick(id: Few)
   | tick_and_undo(id: Few)
   | untick(id: Few)
+  | choose(id: Few, step: Few, starts: Few)
   | set_slot(starts: Few, size: Few, is_at_home: Bool)
   | remove_slot(starts: Few)
   | wait(size: Few)
@@ -657,10 +732,19 @@ fn take_back(edit db: State, id: Few, now: Moment) {
 
 fn expect_good_plan(before: State, after: State, now: Moment) {
   expect after.has_sound_plan("mom") and after.has_fresh_plan(before, "mom", now)
+  expect after.plan_of("mom").has_true_choices(after.accepted("mom"))
+}
+
+// Unlike the app, this chooses even a slot that can't hold the step.
+fn choose_any_slot(edit db: State, id: Few, step: Few, starts: Few) {
+  accepted = db.accepted("mom")
+  chain = accepted.get(id % max(accepted.size, 1)) else return
+  key = chain.steps[step % chain.steps.size].key()
+  _ = db.plans.update("mom", plan => { plan.choices[key] = :in_slot("{starts}") })
 }
 
 // The slots begin on the hour, and those of 60 minutes touch the next.
-test "the rules accept whatever the planner makes of steps, as they're changed and ticked" (
+test "the rules accept whatever the planner makes of steps, as they're changed, chosen and ticked" (
   first_steps: [DrawnSteps; 3],
   actions: List<StepAction>,
 ) {
@@ -680,6 +764,7 @@ test "the rules accept whatever the planner makes of steps, as they're changed a
       }
       :tick(id) | :tick_and_undo(id) => tick_next(edit db, id, now)
       :untick(id) => take_back(edit db, id, now)
+      :choose(id, step, starts) => choose_any_slot(edit db, id, step, starts)
       :set_slot(starts, size, is_at_home) => put_slot(
         edit db,
         "{starts}",
@@ -693,6 +778,7 @@ test "the rules accept whatever the planner makes of steps, as they're changed a
 
     replan(before, edit db, now)
     expect_good_plan(before, db, now)
+    expect action is :choose(_, _, _) or db.has_choices_of(before, "mom")
     expect db.minutes_behind("mom", now) <= before.minutes_behind("mom", now)
 
     if action is :tick_and_undo(id)
