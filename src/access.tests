@@ -6,6 +6,7 @@ import server/two_worlds
 import ../share/effort { Minutes }
 import ./account { joined }
 import ./asking { OwnWish, Wish, ask, wish }
+import ./choosing { choose_day }
 import ./deciding { agree, as_accepted, as_waiting, one_step }
 import ./desk
 import ./family { child_of, id_of }
@@ -99,6 +100,7 @@ fn set_up_family(name: Str) -> Customer {
   parent.send(Server.family.set_time_zone("Europe/London"))
   enter_slots(parent, name)
   tick_steps(parent, cake, name)
+  choose_slots(parent, child, name)
   Customer {
     people: [parent, copy child],
     refused: [
@@ -150,4 +152,13 @@ fn tick_steps(parent: TestClient, id: Str, name: Str) {
   seen = as_accepted(id, wish("A cake for {name}", 5), [buy, bake])
   parent.send(Server.deciding.tick(seen, buy.id))
   parent.send(Server.deciding.untick(id, buy.id))
+}
+
+fn choose_slots(parent: TestClient, child: TestClient, name: Str) {
+  _ = (add_slot(parent, 3, "07:00", 10), add_slot(parent, 4, "07:00", 10))
+  id = agree(parent, child, "A button for {name}", 5, 10)
+  _ = parent.send(Server.choosing.sooner_slots(id, 0))
+  choose_day(parent, id, 3)
+  parent.send(Server.choosing.leave_to_app(id, 0))
+  choose_day(parent, id, 3)
 }

@@ -84,7 +84,17 @@ pub fn replan(edit db: State, family_id: Str, under_way: UnderWay, now: Moment) 
   claim db.plans.row(family_id) is some(plan)
     and identical(plan, new_plan(old db, family_id, saved_plan(old db, family_id).choices, under_way, now))
 
-  db.plans.put(family_id, new_plan(db, family_id, saved_plan(db, family_id).choices, under_way, now))
+  replan_with(edit db, family_id, saved_plan(db, family_id).choices, under_way, now)
+}
+
+// Call this to make or clear a choice.
+pub fn replan_with(edit db: State, family_id: Str, choices: Choices, under_way: UnderWay, now: Moment) {
+  claim identical(db, State { ..old db, plans: db.plans })
+  claim db.plans.differs_only_at((old db).plans, family_id)
+  claim db.plans.row(family_id) is some(plan)
+    and identical(plan, new_plan(old db, family_id, choices, under_way, now))
+
+  db.plans.put(family_id, new_plan(db, family_id, choices, under_way, now))
 }
 
 pub fn new_plan(db: State, family_id: Str, choices: Choices, under_way: UnderWay, now: Moment) -> Plan {

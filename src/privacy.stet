@@ -8,6 +8,7 @@ import ../share/step { Steps }
 import ./access { Filed }
 import ./account
 import ./asking { OwnWish, Wish }
+import ./choosing
 import ./desk
 import ./family
 import ./history
@@ -21,8 +22,8 @@ import ./week
 
 // The user is a child, and the two agree on that child and their parent, on the child's own
 // requests apart from their steps, and on when to expect each of those. They may differ in any
-// other way: in the steps, waits and ticks, siblings' requests, the notes, the slots, the rest of
-// the plan, and other families.
+// other way: in the steps, waits and ticks, siblings' requests, the notes, the slots, the choices,
+// the rest of the plan, and other families.
 spec fn look_alike(user: User, db: State, other: State, now: Moment) -> Bool {
   some(:child(child)) = db.people.row(user.id)?.role else return false
   child.parent_id != user.id
@@ -103,7 +104,15 @@ pub fn own_list_hides_the_rest(user: User, db: State, other: State, now: Now) ->
   is_same_in(db, other, state => my_requests.list(user, state, now))
 }
 
-pub type Query = me | desk | outlook(Text, Steps) | week(Date?) | history | children | time_zone
+pub type Query =
+  | me
+  | desk
+  | outlook(Text, Steps)
+  | sooner_slots(Text, Int)
+  | week(Date?)
+  | history
+  | children
+  | time_zone
 
 pub fn other_queries_hide_the_rest(
   user: User,
@@ -119,6 +128,8 @@ pub fn other_queries_hide_the_rest(
     :me => is_same_in(db, other, state => account.me(user, state))
     :desk => is_same_in(db, other, state => desk.get(user, state, now))
     :outlook(id, to_do) => is_same_in(db, other, state => desk.outlook(user, state, now, id, to_do))
+    :sooner_slots(id, step_id) =>
+      is_same_in(db, other, state => choosing.sooner_slots(user, state, now, id, step_id))
     :week(day) => is_same_in(db, other, state => week.get(user, state, now, day))
     :history => is_same_in(db, other, state => history.get(user, state, now))
     :children => is_same_in(db, other, state => family.children(user, state))

@@ -7,6 +7,7 @@ import server/two_worlds
 import ../share/step { Step }
 import ./account { joined }
 import ./asking { ask, wish }
+import ./choosing { choose_day, slot_on }
 import ./deciding { agree, as_accepted, as_waiting, one_step }
 import ./family { child_of }
 import ./main { play }
@@ -141,6 +142,33 @@ test "a child can't tell what steps their own request has, or which are ticked" 
 
     _ = maya.post_call(Server.deciding.tick(seen, buy.id))
     _ = maya.post_call(Server.deciding.untick(id, buy.id))
+    _ = maya.send(Server.asking.revise(id, Edit.of(wish("Cupcakes", 5), wish("Cupcakes", 6))))
+  })
+}
+
+type ChoiceSecret = made | cleared | dropped
+
+// Each way, the cupcakes are ready on Thursday at 20:00.
+test "a child can't tell that a choice has been made, cleared or dropped" with scenarios {
+  set_time_limit(5m)
+  secret = each(ChoiceSecret.made, :cleared, :dropped)
+  two_worlds.run(play, worlds => {
+    Household { mom, maya, leo } = household()
+    _ = add_slot(mom, 4, "19:00", 60)
+    id = agree_on(mom, maya, "Cupcakes", 5, [buy, bake])
+    if secret is not :made { choose_day(mom, id, 2, buy.id) }
+    (seen, tuesday) = (on_desk(mom, id), Seen.of(slot_on(mom, 2)))
+    _ = worlds.secretly(owner: mom, outsiders: [maya, leo], () => match secret {
+      :made => mom.post_call(Server.choosing.choose(seen, buy.id, tuesday))
+      :cleared => mom.post_call(Server.choosing.leave_to_app(id, buy.id))
+      :dropped => mom.post_call(Server.slots.remove(tuesday))
+    })
+
+    _ = maya.post_call(Server.choosing.choose(seen, buy.id, tuesday))
+    _ = maya.post_call(Server.choosing.leave_to_app(id, buy.id))
+
+    // Sending it back forgets the secret, so its owner reads it first.
+    _ = mom.send(Server.desk.get())
     _ = maya.send(Server.asking.revise(id, Edit.of(wish("Cupcakes", 5), wish("Cupcakes", 6))))
   })
 }

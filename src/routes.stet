@@ -4,6 +4,7 @@ import server/http
 import ./account
 import ./account_mail
 import ./asking
+import ./choosing
 import ./deciding
 import ./desk
 import ./family
@@ -26,6 +27,7 @@ pub fn config() -> http.Config {
 pub fn add(edit router: backend.Router) {
   account.add_routes(edit router)
   asking.add_routes(edit router)
+  choosing.add_routes(edit router)
   deciding.add_routes(edit router)
   desk.add_routes(edit router)
   family.add_routes(edit router)

@@ -37,7 +37,7 @@ pub State is saved_state.Stored {
   keeps_members = true
   keeps_jobs = true
 
-  // A tick is forgotten when its own request changes, or any slot or accepted request of its
+  // A tick is forgotten when its own request changes, or any slot, accepted request or choice of its
   // family's. The rules only let a family's own members change those.
   fn add_to_change(before: State, edit after: State, edit tx: saved_state.Tx) {
     family_id = before.people.get(tx.user_id)?.family_id(tx.user_id) else return
@@ -49,6 +49,7 @@ pub State is saved_state.Stored {
       and after.slots.all_changes(before.slots, (_, _, _) => false)
       and access.chains(after, family_id) == accepted
       and accepted.all(chain => is_same_request(before, after, (family_id, chain.id())))
+      and after.plan_of(family_id).has_choices_of(before.plan_of(family_id), accepted)
 
     if not still_stands { after.ticks.remove(family_id) }
   }

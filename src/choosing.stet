@@ -1,0 +1,95 @@
+// The parent chooses an earlier slot for a step, or leaves it to the app again.
+import calls { Seen }
+import time { TimeOfDay }
+import server/backend { Now, User }
+import ./access
+import ./agenda { Agenda }
+import ./deciding { Asked }
+import ./job { StepKey }
+import ./planning
+import ./slots { OwnSlot }
+import ./state { State }
+import ./window { Window }
+
+pub data SoonerSlot { own: OwnSlot, ends: TimeOfDay, minutes_spare: Int }
+
+// The slots that may be chosen for a step, in order.
+export query sooner_slots(
+  user: User,
+  db: State,
+  now: Now,
+  id: Text,
+  step_id: Int,
+) -> List<SoonerSlot> {
+  parent = access.parent(db, user)
+  _ = parent.request(db, id)
+  clock = access.clock(db, parent.id, now)
+  sooner(planning.saved_schedule(db, parent.id, now).agendas, (id, step_id), now).map(agenda => {
+    slot = parent.slot(db, agenda.opening.id)
+    SoonerSlot {
+      own: OwnSlot { id: agenda.opening.id, free_time: slots.free_time_of(slot, clock) },
+      ends: clock.local(slot.ends()).time,
+      minutes_spare: agenda.minutes_spare(now),
+    }
+  })
+}
+
+// There are none for a step that has no slot, or whose slot has begun.
+fn sooner(agendas: [Agenda], step: StepKey, now: Moment) -> List<Agenda> {
+  for own in agendas {
+    job = own.jobs.first_where(it => it.key() == step) else continue
+    window = Window(agendas, job)
+    return agendas.filter(agenda => {
+      now < agenda.opening.starts < own.opening.starts
+        and agenda.has_room_for(job, now)
+        and window.allows(agenda.opening)
+    })
+  }
+
+  []
+}
+
+export mutation choose(
+  user: User,
+  edit db: State,
+  now: Now,
+  seen: Seen<Asked>,
+  step_id: Int,
+  slot: Seen<OwnSlot>,
+) {
+  (parent, id) = (access.parent(db, user), seen.value.id)
+  seen.check_unchanged(deciding.asked(parent.request(db, id), access.clock(db, parent.id, now)))
+  listed = sooner_slots(user, db, now, id, step_id).first_where(it => it.own.id == slot.value.id)
+    else fail calls.invalid("That slot can't take this step any more.")
+  slot.check_unchanged(listed.own)
+
+  var choices = planning.saved_plan(db, parent.id).choices
+  choices[(id, step_id)] = :in_slot(listed.own.id)
+  planning.replan_with(
+    edit db,
+    parent.id,
+    choices,
+    planning.work_under_way(db, parent.id, now),
+    now,
+  )
+
+  // The plan is made afresh, and in a very busy week the planner's search can give up.
+  if planning.saved_plan(db, parent.id).choices.get((id, step_id)) != :in_slot(listed.own.id) {
+    fail calls.invalid("We couldn't plan the other steps around that slot. Try another.")
+  }
+}
+
+// Clears a step's choice or its mark. With no `step_id`, it clears all of the request's.
+export mutation leave_to_app(user: User, edit db: State, now: Now, id: Text, step_id: Int?) {
+  parent = access.parent(db, user)
+  _ = parent.request(db, id)
+  var choices = planning.saved_plan(db, parent.id).choices
+  choices.retain((step, _) => step != (id, step_id else step.1))
+  planning.replan_with(
+    edit db,
+    parent.id,
+    choices,
+    planning.work_under_way(db, parent.id, now),
+    now,
+  )
+}
