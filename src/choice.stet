@@ -33,7 +33,14 @@ pub fn settled(choices: Choices, accepted: [Chain], agendas: [Agenda]) -> Choice
   left
 }
 
-pub fn Choice.is_kept(self, step: StepKey, agendas: [Agenda]) -> Bool {
+pub type Mark = chosen | moved
+
+// What the parent is shown. This doesn't rely on the plan's being made again on time.
+pub fn mark(choices: Choices, step: StepKey, agendas: [Agenda]) -> Mark? {
+  if (try choices.get(step)).is_kept(step, agendas) { :chosen } else { :moved }
+}
+
+fn Choice.is_kept(self, step: StepKey, agendas: [Agenda]) -> Bool {
   :in_slot(id) = self else return false
   agendas.any(agenda => agenda.opening.id == id and agenda.jobs.any(job => job.key() == step))
 }

@@ -2,6 +2,7 @@
 import time { TimeOfDay }
 import ../share/when { When }
 import ./access { Filed, Parent, SavedSlot }
+import ./choice { Mark }
 import ./deciding { Asked }
 import ./family_clock { FamilyClock }
 import ./planner { Schedule }
@@ -11,6 +12,7 @@ import ./slots { OwnSlot }
 import ./state { State }
 
 // If the child has changed the request since it was answered, `answered_for` is its deadline then.
+// `marks` has an item for each unticked step.
 pub data Card {
   asked: Asked,
   child: Text,
@@ -18,6 +20,7 @@ pub data Card {
   is_past_due: Bool,
   answered_for: When?,
   note: Note,
+  marks: List<Mark?>,
 }
 
 pub type Phase = coming | under_way | over
@@ -43,18 +46,23 @@ pub fn Overview.new(db: State, parent: Parent, now: Moment) -> Overview {
   clock = access.clock(db, parent.id, now)
   open = parent.open_requests(db)
     .sorted_by(filed => (filed.request.need.deadline, filed.request.asked_at()))
-  Overview {
-    clock,
-    cards: open.map(filed => card_of(db, parent, filed, clock)),
-    schedule: planning.saved_schedule(db, parent.id, now),
-  }
+  schedule = planning.saved_schedule(db, parent.id, now)
+  choices = planning.saved_plan(db, parent.id).choices
+  cards = open.map(filed => {
+    to_do = filed.request.checklist?.to_do else []
+    marks = to_do.map(step => choice.mark(choices, (filed.id, step.id), schedule.agendas))
+    card_of(db, parent, filed, marks, clock)
+  })
+
+  Overview { clock, cards, schedule }
 }
 
-fn card_of(db: State, parent: Parent, filed: Filed, clock: FamilyClock) -> Card {
+fn card_of(db: State, parent: Parent, filed: Filed, take marks: List<Mark?>, clock: FamilyClock) -> Card {
   child = parent.child(db, filed.child_id)
   Card {
     asked: deciding.asked(filed, clock),
     note: parent.note(db, filed.id),
+    marks,
     child: child.name,
     color: child.account.color,
     is_past_due: filed.request.need.deadline <= clock.now,

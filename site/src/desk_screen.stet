@@ -162,7 +162,7 @@ view MisfitCard(misfit: Misfit, today: Date, edit opened: Opened?) {
 
   <li class="card stack misfit">
     <CardText card={@card} today={today} position={if has_steps(@card.asked) { none } else { 0 }}/>
-    if has_steps(@card.asked) { <StepList asked={@card.asked}/> }
+    if has_steps(@card.asked) { <StepList asked={@card.asked} marks={@card.marks}/> }
     <p class="remark"><Icon name={icons.triangle_alert}/>{why_not(misfit, today)}</p>
     <div class="row">
       if not @card.is_past_due {

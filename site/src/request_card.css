@@ -5,6 +5,7 @@ h3 small { margin-inline-start: .25rem; color: var(--muted-foreground); font-siz
 .note { display: flex; gap: .4rem; color: var(--muted-foreground); font-style: italic }
 .note :global(svg) { flex: none; width: .9em; margin-block-start: .2em }
 .step-caption { font-weight: 500 }
+.mark { justify-self: start; max-width: 100%; white-space: normal }
 
 .tick { flex: none; border: 1.5px solid var(--input); border-radius: 50%; background: none; color: transparent }
 .tick:enabled:hover, .tick:focus-visible { border-color: var(--good); background: var(--good); color: var(--background) }

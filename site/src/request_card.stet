@@ -4,6 +4,8 @@ import icons { Icon }
 import time { Date }
 import widgets/menus
 import widgets/toasts
+import ../../src/choice { Mark }
+import ../../src/choosing
 import ../../src/deciding { Asked }
 import ../../src/overview { Card, PlannedStep }
 import ./words
@@ -55,7 +57,16 @@ pub view CardText(card: Card, today: Date, position: Int? = none) {
     <Byline card={card} today={today}/>
     if not @wish.details.is_blank() { <p class="details">{@wish.details}</p> }
     <PrivateNote note={card.note}/>
+    if position is some(at) { <MarkBadge mark={card.marks[at]}/> }
   </div>
+}
+
+pub view MarkBadge(mark: Mark?) {
+  match mark {
+    some(:chosen) => <span class="badge mark"><Icon name={icons.pin}/>"Your choice"</span>
+    some(:moved) => <span class="badge warning mark"><Icon name={icons.pin_off}/>"Moved from your choice"</span>
+    none => {}
+  }
 }
 
 pub view PrivateNote(note: Str) {
@@ -123,7 +134,7 @@ pub view TickButton(asked: Asked, position: Int) {
 }
 
 // All of a request's steps, for one that isn't in the slots.
-pub view StepList(asked: Asked) {
+pub view StepList(asked: Asked, marks: List<Mark?>) {
   <ol class="step-list">
     for at, step in asked.ticked + asked.to_do key step.id {
       <li>
@@ -134,7 +145,10 @@ pub view StepList(asked: Asked) {
         } else {
           <TickButton asked={asked} position={at - asked.ticked.size}/>
         }
-        <span>"{at + 1}. {words.step_details(step)}"</span>
+        <span>
+          "{at + 1}. {words.step_details(step)}"
+          if at >= asked.ticked.size { " " <MarkBadge mark={marks[at - asked.ticked.size]}/> }
+        </span>
       </li>
     }
   </ol>
@@ -155,6 +169,12 @@ pub view Answers(card: Card, edit opened: Opened?, position: Int? = none) {
     ""
   }
 
+  live step_id = position.map(at => card.asked.to_do[at].id)
+  live is_marked = match position {
+    some(at) => card.marks[at] is not none
+    none => card.marks.any(mark => mark is not none)
+  }
+
   fn open(purpose: Purpose) { @opened = Opened { id: card.asked.id, purpose } }
 
   if card.asked.status is :waiting {
@@ -168,6 +188,11 @@ pub view Answers(card: Card, edit opened: Opened?, position: Int? = none) {
   }
   <menus.Menu class="ghost icon end" aria-label="More for {@title}{@which}">
     view label() { <Icon name={icons.ellipsis}/> }
+    if @is_marked {
+      <menus.MenuItem on.click={await Server.choosing.leave_to_app(card.asked.id, @step_id)}>
+        "Leave it to the app"
+      </menus.MenuItem>
+    }
     <menus.MenuItem on.click={open(:noting)}>"Private note"</menus.MenuItem>
     if card.asked.ticked.last() is some(latest) {
       <menus.MenuItem on.click={await Server.deciding.untick(card.asked.id, latest.id)}>

@@ -10,7 +10,7 @@ import ../../src/week { Week }
 import ./deadline_chart { DeadlineChart }
 import ./effort_fields { PlaceIcon }
 import ./layout { Shell }
-import ./request_card { step_key }
+import ./request_card { MarkBadge, step_key }
 import ./slot_dialogs { NewSlotDialog, SlotDialog }
 import ./words
 
@@ -189,6 +189,7 @@ view SlotTile(slot: PlannedSlot, on.open) {
               <span class="child-name child-{card.color}">{card.child}</span>
               " · {words.length(minutes_of(planned))}"
             </small>
+            if card.marks[planned.position] is some(:chosen) { " " <MarkBadge mark={:chosen}/> }
           </li>
         }
       </ul>
