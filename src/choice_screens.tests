@@ -7,7 +7,7 @@ import ./asking { march, wish }
 import ./choosing { choose_day, resize, slot_on, uniform }
 import ./deciding { agree, one_step, progress }
 import ./main { play }
-import ./slots { FreeTime, add_slot }
+import ./slots { FreeTime, add_slot, free_time }
 import ./steps { Household, agree_on, bake, buy, glue, household, paint, placed, ready }
 import ./ticking { tick_step }
 import ./undo { on_desk }
@@ -184,5 +184,114 @@ test "a chosen step whose deadline is moved is waiting, and comes back with no m
     tab.click("Accept Uniform")
     tab.click("Accept")
     expect marked(tab) == unmarked and placed(mom) == ["3: Uniform"]
+  })
+}
+
+// ## The dialog
+
+fn open_list(tab: BrowserTab, step: Str) -> List<Text> {
+  tab.click("More for {step}")
+  tab.click("Do it sooner…")
+  dialog_text(tab)
+}
+
+fn dialog_text(tab: BrowserTab) -> List<Text> { tab.texts(css("dialog :is(p:not(.byline), li)")) }
+
+const monday_evening = "Today, 7:00 PM – 8:00 PM At home · 1 h spare"
+
+test "the dialog lists each earlier slot that has room, and the step goes in the one that's picked"
+    with scenarios, test_tabs {
+  play(() => {
+    home = household()
+    (mom, _) = (home.mom, uniform(home))
+    tab = mom.open_tab("/")
+    expect open_list(tab, "Uniform") == ["Choose an earlier slot for it.", monday_evening]
+    _ = mom.send(Server.slots.add(FreeTime { ..free_time(2, "07:00", 45), label: "Breakfast" }))
+    _ = agree(mom, home.maya, "Form", 3, 10)
+    wait(5s)
+    expect dialog_text(tab)[1..]
+      == [monday_evening, "Tomorrow, 7:00 AM – 7:45 AM Breakfast · At home · 35 min spare"]
+    tab.click(monday_evening)
+    expect tab.count(css("dialog")) == 0 and marked(tab) == chosen + ["Form 10 min"]
+    expect placed(mom) == ["1: Uniform", "2: Form"] and progress(home.leo) == ready(1, "20:00")
+  })
+}
+
+test "each step has its own list, which says so if it's empty" with scenarios, test_tabs {
+  play(() => {
+    Household { mom, maya, .. } = household()
+    _ = (add_slot(mom, 4, "19:00", 60), agree_on(mom, maya, "Cupcakes", 5, [buy, bake]))
+    tab = mom.open_tab("/")
+    expect open_list(tab, "Cupcakes, Bake (2 of 2)")
+      == ["There's no earlier slot that Bake (2 of 2) can go in."]
+    tab.click("Close")
+    tuesday = "Tomorrow, 12:00 PM – 12:30 PM Near shops · 30 min spare"
+    expect open_list(tab, "Cupcakes, Buy (1 of 2)")
+      == ["Choose an earlier slot for Buy (1 of 2).", tuesday]
+    tab.click(tuesday)
+    expect marked(tab)
+      == ["Cupcakes 20 min", "Buy · 1 of 2", "Your choice", "Cupcakes 45 min", "Bake · 2 of 2"]
+    wednesday = "Wednesday, 7:00 PM – 8:00 PM At home · 1 h spare"
+    expect open_list(tab, "Cupcakes, Bake (2 of 2)")[1..] == [wednesday]
+    tab.click(wednesday)
+    expect placed(mom) == ["2: Buy", "3: Bake"] and progress(maya) == ready(3, "20:00")
+
+    tab.click("More for Cupcakes, Bake (2 of 2)")
+    tab.click("Leave it to the app")
+    expect placed(mom) == ["2: Buy", "4: Bake"]
+  })
+}
+
+test "a step that's under way can't be done sooner, and is moved when its chosen slot goes by"
+    with scenarios, test_tabs {
+  play(() => {
+    home = household()
+    mom = home.mom
+    choose_day(mom, uniform(home), 1)
+    wait(10h + 10m)
+    tab = mom.open_tab("/")
+    expect marked(tab) == chosen and tab.is_visible("Now")
+    tab.click("More for Uniform")
+    expect tab.is_visible("Leave it to the app") and not tab.is_visible("Do it sooner…")
+    tab.press("escape")
+    wait(50m)
+    expect marked(tab) == moved and placed(mom) == ["3: Uniform"]
+    expect progress(home.leo) == ready(3, "20:00")
+    tab.click("More for Uniform")
+    tab.click("Leave it to the app")
+    expect marked(tab) == unmarked
+  })
+}
+
+test "a slot that fills while the choice is on its way is refused, and the dialog says so"
+    with scenarios, test_tabs {
+  play(() => {
+    home = household()
+    (mom, _) = (home.mom, uniform(home))
+    tab = mom.open_tab("/")
+    _ = open_list(tab, "Uniform")
+    tab.set_network(:late_request(5s))
+    tab.click(monday_evening)
+    _ = agree(mom, home.maya, "Costume", 6, 45)
+    tab.set_network(:ok)
+    wait(6s)
+    expect tab.screen().contains("That slot can't take this step any more.")
+    expect tab.is_visible("There's no earlier slot that it can go in.")
+    expect placed(mom) == ["1: Costume", "3: Uniform"] and tab.count(css(".mark")) == 0
+  })
+}
+
+test "the dialog stays open when its step moves to another slot, or is removed"
+    with scenarios, test_tabs {
+  play(() => {
+    Household { mom, maya, .. } = household()
+    id = agree_on(mom, maya, "Volcano", 5, [glue, paint])
+    tab = mom.open_tab("/")
+    _ = (open_list(tab, "Volcano, Glue (1 of 2)"), add_slot(mom, 4, "19:00", 60))
+    wait(5s)
+    expect dialog_text(tab).size == 3
+    mom.send(Server.deciding.accept(on_desk(mom, id), [paint]))
+    wait(5s)
+    expect dialog_text(tab) == ["There's no earlier slot that it can go in."]
   })
 }

@@ -15,8 +15,6 @@
 .checklist { padding: 0; overflow: clip }
 .slot-heading { display: flex; gap: .75rem; align-items: center; padding: .7rem 1rem; background: var(--place) }
 .slot-heading > :global(svg) { flex: none; width: 1.25rem; height: 1.25rem; margin-inline: .35rem }
-.slot-heading p { flex: 1 }
-.slot-heading small { display: block; color: inherit; opacity: .8 }
 .checklist ul { margin: 0; padding: 0; list-style: none }
 .checklist li { display: flex; gap: .75rem; align-items: start; margin: 0; padding: .8rem .6rem .8rem 1rem }
 .checklist li + li { border-block-start: 1px solid var(--border) }

@@ -14,6 +14,8 @@ import ./request_card {
   Answers, Byline, CardText, DoneButton, Opened, Purpose, StepList, TickButton, has_steps, step_key,
 }
 import ./slot_dialogs { NewSlotDialog }
+import ./slot_summary { SlotSummary }
+import ./sooner_dialog { SoonerDialog }
 import ./words
 
 view DeskScreen() at "/desk" in Shell {
@@ -113,6 +115,7 @@ view CardDialog(purpose: Purpose, card: Card, snag: Snag?, today: Date, on.close
     :noting => <NoteDialog card={card} on.close={on.close()}/>
     :accepting => <AcceptDialog card={card} today={today} on.close={on.close()}/>
     :declining => <DeclineDialog card={card} today={today} on.close={on.close()}/>
+    :choosing(step_id) => <SoonerDialog card={card} step_id={step_id} today={today} on.close={on.close()}/>
     :adding_slot => <SlotForStep card={card} snag={snag} today={today} on.close={on.close()}/>
   }
 }
@@ -195,16 +198,7 @@ view SlotChecklist(slot: PlannedSlot, today: Date, edit opened: Opened?) {
   <li class="card checklist place-{@free_time.place.name}">
     <div class="slot-heading">
       <PlaceIcon place={@free_time.place}/>
-      <p>
-        <strong>
-          "{words.capitalized(words.day(@free_time.day, today))}, {words.span(@free_time.time, slot.ends)}"
-        </strong>
-        " "
-        <small>
-          if not @free_time.label.is_blank() { "{@free_time.label} · " }
-          "{words.capitalized(@free_time.place.label)} · {words.spare(slot.minutes_spare)}"
-        </small>
-      </p>
+      <SlotSummary free_time={@free_time} ends={slot.ends} minutes_spare={slot.minutes_spare} today={today}/>
       if slot.phase is :under_way { <span class="badge primary">"Now"</span> }
     </div>
     <ul>
@@ -213,7 +207,7 @@ view SlotChecklist(slot: PlannedSlot, today: Date, edit opened: Opened?) {
         <li>
           <TickButton asked={card.asked} position={planned.position}/>
           <CardText card={card} today={today} position={planned.position}/>
-          <Answers card={card} opened={edit @opened} position={planned.position}/>
+          <Answers card={card} opened={edit @opened} position={planned.position} is_coming={slot.phase is :coming}/>
         </li>
       }
     </ul>

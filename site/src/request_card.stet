@@ -154,13 +154,14 @@ pub view StepList(asked: Asked, marks: List<Mark?>) {
   </ol>
 }
 
-pub type Purpose = accepting | declining | noting | adding_slot
+pub type Purpose = accepting | declining | noting | adding_slot | choosing(step_id: Int)
 
 // Which dialog is open, and for which request.
 pub data Opened { id: Text, purpose: Purpose }
 
-// A waiting request has its answers as buttons. Once it's accepted, they move into a menu.
-pub view Answers(card: Card, edit opened: Opened?, position: Int? = none) {
+// A waiting request has its answers as buttons. Once it's accepted, they move into a menu. A step
+// `is_coming` if it's in a slot that hasn't begun.
+pub view Answers(card: Card, edit opened: Opened?, position: Int? = none, is_coming: Bool = false) {
   live title = card.asked.wish.title
   live decision = calls.deciding_on(card.asked)
   live which = if has_steps(card.asked) and position is some(at) {
@@ -188,6 +189,9 @@ pub view Answers(card: Card, edit opened: Opened?, position: Int? = none) {
   }
   <menus.Menu class="ghost icon end" aria-label="More for {@title}{@which}">
     view label() { <Icon name={icons.ellipsis}/> }
+    if is_coming and @step_id is some(id) {
+      <menus.MenuItem on.click={open(:choosing(id))}>"Do it sooner…"</menus.MenuItem>
+    }
     if @is_marked {
       <menus.MenuItem on.click={await Server.choosing.leave_to_app(card.asked.id, @step_id)}>
         "Leave it to the app"

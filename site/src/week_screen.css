@@ -30,6 +30,7 @@ header .row { --gap: .4rem }
 .slot small { display: block; color: inherit; font-size: .82rem }
 .slot li { margin-block-end: .35rem; font-size: .9rem; font-weight: 500; line-height: 1.3 }
 .slot li small { font-weight: 400 }
+.slot :global(.mark) { padding: 0; background: none; font-size: .82rem }
 
 /* The button covers its whole tile. */
 .slot > button { display: flex; justify-content: space-between; align-items: center; opacity: 1 }

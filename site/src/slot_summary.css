@@ -1,0 +1,2 @@
+.slot-summary { flex: 1 }
+small { display: block; color: inherit; opacity: .8 }
