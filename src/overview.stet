@@ -57,7 +57,13 @@ pub fn Overview.new(db: State, parent: Parent, now: Moment) -> Overview {
   Overview { clock, cards, schedule }
 }
 
-fn card_of(db: State, parent: Parent, filed: Filed, take marks: List<Mark?>, clock: FamilyClock) -> Card {
+fn card_of(
+  db: State,
+  parent: Parent,
+  filed: Filed,
+  take marks: List<Mark?>,
+  clock: FamilyClock,
+) -> Card {
   child = parent.child(db, filed.child_id)
   Card {
     asked: deciding.asked(filed, clock),

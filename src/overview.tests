@@ -5,6 +5,7 @@ import ../share/effort { Place }
 import ../share/step { Step, Steps }
 import ./account { joined }
 import ./asking { Wish, clock_time, march, wish }
+import ./choosing
 import ./deciding { as_waiting }
 import ./desk
 import ./family { child_of }
@@ -24,6 +25,8 @@ type Action =
   | finish(which: Few)
   | tick(which: Few)
   | untick(which: Few)
+  | choose(which: Few, step: Few, slot: Few)
+  | leave_to_app(which: Few)
   | move_deadline(which: Few)
   | wait(size: Few)
   | restart
@@ -34,16 +37,27 @@ type Actions = List<Action> where it.size <= 12
 const slot_times: List<Text> = ["09:00", "09:45", "19:00", "21:00"]
 const deadlines: List<Text> = ["18:00", "19:20", "20:00", "23:00"]
 
-// Each day begins with work in a slot that has begun, and in one that hasn't.
+// Each day begins with work in a slot that has begun, and in one that hasn't, and with a choice.
 const first_actions: List<Action> = [
   :set_slot(0, 2, :home),
   :accept(0, Drawn { size: 1, place: :home }, none),
   :set_slot(2, 3, :home),
   :accept(3, Drawn { size: 2, place: :home }, none),
   :accept(3, Drawn { size: 0, place: :home, has_wait: true }, Drawn { size: 0, place: :home }),
+  :set_slot(1, 3, :home),
+  :choose(1, 0, 0),
 ]
 
-data Accepted { id: Text, child: Int, wish: Wish, ticked: List<Step> = [], to_do: List<Step> }
+// `choices` has the slot that was last chosen for a step, by their ids, or none once it has left
+// it.
+data Accepted {
+  id: Text,
+  child: Int,
+  wish: Wish,
+  ticked: List<Step> = [],
+  to_do: List<Step>,
+  choices: Map<Int, Text?> = Map(),
+}
 
 fn step_of(id: Int, drawn: Drawn) -> Step {
   Step {
@@ -90,6 +104,7 @@ test "each accepted request is in its slots or shown as not fitting, and its chi
         }
         :tick(which) => if edit accepted.get(which) is some(it) {
           mom.send(Server.deciding.tick(it.seen(), it.to_do[0].id))
+          _ = it.choices.swap_remove(it.to_do[0].id)
           it.ticked.push(it.to_do.remove(0))
           accepted.retain(request => not request.to_do.is_empty())
         }
@@ -97,6 +112,13 @@ test "each accepted request is in its slots or shown as not fitting, and its chi
             and it.ticked.pop() is some(latest) {
           mom.send(Server.deciding.untick(it.id, latest.id))
           it.to_do.insert(0, latest)
+        }
+        :choose(which, position, slot) => if edit accepted.get(which) is some(it) {
+          choose_if_listed(mom, edit it, position % it.to_do.size, slot)
+        }
+        :leave_to_app(which) => if edit accepted.get(which) is some(it) {
+          mom.send(Server.choosing.leave_to_app(it.id, none))
+          it.choices.clear()
         }
         :move_deadline(which) => if which < accepted.size {
           it = accepted.remove(which)
@@ -112,6 +134,7 @@ test "each accepted request is in its slots or shown as not fitting, and its chi
       }
 
       check_screens(mom, children, accepted)
+      check_marks(mom, edit accepted)
     }
   })
 }
@@ -129,6 +152,64 @@ fn set_slot(parent: TestClient, wanted: FreeTime) {
   }
 
   expect reply.status() == 200 or reply.contains("be over already") or reply.contains("is over")
+}
+
+// Works the step's list out from the week, and compares it with the server's before choosing.
+fn choose_if_listed(parent: TestClient, edit request: Accepted, position: Int, which: Few) {
+  step = request.to_do[position]
+  slots = parent.send(Server.week.get(none)).slots
+  own = slots_of(request, slots)
+  expected = slots
+    .filter(slot => {
+      starts = slot.own.free_time.time
+      own.get(position) is some(current)
+        and starts < current.own.free_time.time
+        and slot.phase is :coming
+        and slot.own.free_time.place == step.place
+        and slot.minutes_spare >= step.minutes
+        and (position == 0
+          or if request.to_do[position - 1].wait_hours == 0 {
+            own[position - 1].own.free_time.time <= starts
+          } else {
+            after_wait(own[position - 1].ends, request.to_do[position - 1]) <= starts
+          })
+    })
+    .map(slot => slot.own)
+
+  listed = parent.send(Server.choosing.sooner_slots(request.id, step.id)).map(slot => slot.own)
+  if request.ticked.all(it => it.wait_hours == 0) {
+    expect listed == expected
+  } else {
+    // This test doesn't know when a tick's wait ends.
+    expect listed.all(slot => expected.has(slot))
+  }
+
+  slot = listed.get(which % max(listed.size, 1)) else return
+  parent.send(Server.choosing.choose(request.seen(), step.id, Seen.of(slot)))
+  expect slots_of(request, parent.send(Server.desk.get()).coming)[position].own == slot
+  request.choices[step.id] = slot.id
+}
+
+// A step is marked as chosen until it's first seen outside its slot, and from then on as moved.
+fn check_marks(parent: TestClient, edit accepted: List<Accepted>) {
+  shown = parent.send(Server.desk.get())
+  listed =
+    shown.coming.flat_map(slot => slot.steps.map(it => it.card)) + shown.misfits.map(it => it.card)
+  for edit request in accepted {
+    slots = slots_of(request, shown.coming)
+    var marks = List<Mark?>()
+    for position, step in request.to_do {
+      if request.choices.get(step.id) is some(slot_id) {
+        is_there = slot_id is not none and slots.get(position)?.own.id == slot_id
+        if not is_there { request.choices[step.id] = none }
+        marks.push(if is_there { Mark.chosen } else { :moved })
+      } else {
+        marks.push(none)
+      }
+    }
+
+    expect listed.all(card => card.asked.id != request.id or card.marks == marks)
+  }
 }
 
 fn check_screens(parent: TestClient, children: [TestClient], accepted: [Accepted]) {
