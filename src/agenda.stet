@@ -75,8 +75,8 @@ pub fn Agenda.has_room_for(self, job: Job, now: Moment) -> Bool {
   // Nobody is promised a time that has already gone.
   claim if result { now < @opening.ends }
 
-  // Nothing is turned away unless the slot is of the wrong kind, at the wrong time, too short or not
-  // the chosen one, or the last minute of its work would only start once it had ended.
+  // Nothing is turned away unless the slot is of the wrong kind, at the wrong time, too short or
+  // not the chosen one, or the last minute of its work would only start once it had ended.
   spec minutes = @jobs.sum(other => other.minutes) + job.minutes
   claim result
     == (is_suitable(@opening, job)

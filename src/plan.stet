@@ -118,8 +118,8 @@ pub fn Plan.is_sound(self, request_of: fn(Str) -> Request?, slot_of: fn(Str) -> 
   true
 }
 
-// Each choice or mark is for an unticked step of an accepted request, and each chosen step is in its
-// slot.
+// Each choice or mark is for an unticked step of an accepted request, and each chosen step is in
+// its slot.
 pub fn Plan.has_true_choices(self, accepted: [Chain]) -> Bool {
   var found = 0
   for chain in accepted {

@@ -37,8 +37,8 @@ pub State is saved_state.Stored {
   keeps_members = true
   keeps_jobs = true
 
-  // A tick is forgotten when its own request changes, or any slot, accepted request or choice of its
-  // family's. The rules only let a family's own members change those.
+  // A tick is forgotten when its own request changes, or any slot, accepted request or choice of
+  // its family's. The rules only let a family's own members change those.
   fn add_to_change(before: State, edit after: State, edit tx: saved_state.Tx) {
     family_id = before.people.get(tx.user_id)?.family_id(tx.user_id) else return
     tick = before.ticks.get(family_id) else return

@@ -115,7 +115,12 @@ view CardDialog(purpose: Purpose, card: Card, snag: Snag?, today: Date, on.close
     :noting => <NoteDialog card={card} on.close={on.close()}/>
     :accepting => <AcceptDialog card={card} today={today} on.close={on.close()}/>
     :declining => <DeclineDialog card={card} today={today} on.close={on.close()}/>
-    :choosing(step_id) => <SoonerDialog card={card} step_id={step_id} today={today} on.close={on.close()}/>
+    :choosing(step_id) => <SoonerDialog
+      card={card}
+      step_id={step_id}
+      today={today}
+      on.close={on.close()}
+    />
     :adding_slot => <SlotForStep card={card} snag={snag} today={today} on.close={on.close()}/>
   }
 }
@@ -198,7 +203,12 @@ view SlotChecklist(slot: PlannedSlot, today: Date, edit opened: Opened?) {
   <li class="card checklist place-{@free_time.place.name}">
     <div class="slot-heading">
       <PlaceIcon place={@free_time.place}/>
-      <SlotSummary free_time={@free_time} ends={slot.ends} minutes_spare={slot.minutes_spare} today={today}/>
+      <SlotSummary
+        free_time={@free_time}
+        ends={slot.ends}
+        minutes_spare={slot.minutes_spare}
+        today={today}
+      />
       if slot.phase is :under_way { <span class="badge primary">"Now"</span> }
     </div>
     <ul>
@@ -207,7 +217,12 @@ view SlotChecklist(slot: PlannedSlot, today: Date, edit opened: Opened?) {
         <li>
           <TickButton asked={card.asked} position={planned.position}/>
           <CardText card={card} today={today} position={planned.position}/>
-          <Answers card={card} opened={edit @opened} position={planned.position} is_coming={slot.phase is :coming}/>
+          <Answers
+            card={card}
+            opened={edit @opened}
+            position={planned.position}
+            is_coming={slot.phase is :coming}
+          />
         </li>
       }
     </ul>

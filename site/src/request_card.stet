@@ -64,7 +64,9 @@ pub view CardText(card: Card, today: Date, position: Int? = none) {
 pub view MarkBadge(mark: Mark?) {
   match mark {
     some(:chosen) => <span class="badge mark"><Icon name={icons.pin}/>"Your choice"</span>
-    some(:moved) => <span class="badge warning mark"><Icon name={icons.pin_off}/>"Moved from your choice"</span>
+    some(:moved) => <span class="badge warning mark">
+      <Icon name={icons.pin_off}/>"Moved from your choice"
+    </span>
     none => {}
   }
 }

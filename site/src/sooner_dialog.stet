@@ -23,9 +23,7 @@ pub view SoonerDialog(card: Card, step_id: Int, today: Date, on.close) {
   }
 
   <FormDialog title={card.asked.wish.title} on.close={on.close()}>
-    <form
-      on.submit={on.close()}
-    >
+    <form on.submit={on.close()}>
       <Byline card={card} today={today}/>
       if @found is some(slots) {
         if slots.is_empty() {
@@ -58,7 +56,12 @@ view SlotButton(slot: SoonerSlot, today: Date, on.choose: Seen<OwnSlot>) {
   <li class="place-{@free_time.place.name}">
     <button type="button" class="plain" on.click={await on.choose(@decision.seen)}>
       <PlaceIcon place={@free_time.place}/>
-      <SlotSummary free_time={@free_time} ends={slot.ends} minutes_spare={slot.minutes_spare} today={today}/>
+      <SlotSummary
+        free_time={@free_time}
+        ends={slot.ends}
+        minutes_spare={slot.minutes_spare}
+        today={today}
+      />
     </button>
   </li>
 }
