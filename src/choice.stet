@@ -1,19 +1,22 @@
 // The slots that the parent has chosen for steps, in place of those that the app would give them.
 import ./agenda { Agenda }
 import ./job { Chain, Job, StepKey }
+import ./plan { Plan }
 
 // A choice that couldn't be kept leaves only the mark that its step was `moved`.
 pub type Choice = in_slot(Text) | moved
 
 pub type Choices = Map<StepKey, Choice>
 
-// The requests as the planner is given them.
-pub fn applied(choices: Choices, take chains: List<Chain>) -> List<Chain> {
-  if choices.is_empty() { return chains }
+// The requests as the planner is given them. With no chosen step it gets no hints either, so that
+// the plan doesn't depend on the last one.
+pub fn applied(choices: Choices, take chains: List<Chain>, last_plan: Plan) -> List<Chain> {
+  if choices.all((_, choice) => choice is :moved) { return chains }
   chains.map(chain => Chain {
-    steps: chain.steps.map(job => match choices.get(job.key()) {
-      some(:in_slot(id)) => Job { ..job, chosen_slot: id }
-      some(:moved) | none => copy job
+    steps: chain.steps.map(job => Job {
+      ..job,
+      chosen_slot: if choices.get(job.key()) is some(:in_slot(id)) { id } else { none },
+      last_slot: last_plan.placement(job)?.slot_id,
     }),
   })
 }

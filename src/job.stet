@@ -3,6 +3,7 @@ import ../share/effort { Hours, Minutes, Place }
 
 // One unticked step. `position` counts from its request's first unticked one, and `not_before` is
 // when the waits after the ticked ones are over. With a `chosen_slot`, no other slot suits it.
+// `last_slot` is where the last plan had it, which is only a hint for the search.
 pub data Job {
   request_id: Text,
   place: Place,
@@ -15,6 +16,7 @@ pub data Job {
   wait_hours: Hours = 0,
   not_before: Moment? = none,
   chosen_slot: Text? = none,
+  last_slot: Text? = none,
 }
 
 // A request's id, and a step's.
@@ -59,7 +61,9 @@ pub fn Chain.first(self) -> read Job { @steps[0] }
 
 pub fn Chain.id(self) -> Str { @steps[0].request_id }
 
-pub fn Chain.without_choices(self) -> Chain { Chain { steps: @steps.map(it => it.without_choice()) } }
+pub fn Chain.without_choices(self) -> Chain {
+  Chain { steps: @steps.map(it => it.without_choice()) }
+}
 
 // The request with each set of its choices, from all of them down to none. Those of its earlier
 // steps are given up last.

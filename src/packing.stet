@@ -23,6 +23,26 @@ pub fn find(jobs: [Job], agendas: [Agenda], tries: Int, now: Moment) -> List<Int
   // The chosen and the longest have the fewest places to go, so starting with them meets dead ends
   // sooner.
   items.sort_by(item => (jobs[item.position].chosen_slot is none, -item.minutes))
+  search = run(edit items, jobs, agendas, tries, now)
+  if search.is_done { return search.places }
+  if search.tries_left > 0 or jobs.all(job => job.last_slot is none) { return none }
+
+  // It gave up, but the last plan may still have room. So that one choice doesn't upset another,
+  // this leaves each job where it was if it may stay there, and searches for the rest.
+  for edit item in items {
+    last_slot = jobs[item.position].last_slot
+    if item.choices.first_where(at => agendas[at].opening.id == last_slot) is some(at) {
+      item.choices = [at]
+    }
+  }
+
+  items.sort_by(item => item.choices.size > 1)
+  retry = run(edit items, jobs, agendas, tries, now)
+  if retry.is_done { retry.places } else { none }
+}
+
+// Places the items in this order.
+fn run(edit items: List<Item>, jobs: [Job], agendas: [Agenda], tries: Int, now: Moment) -> Search {
   var steps_so_far = Map<Text, List<Int>>()
   for edit item in items {
     if jobs[item.position].is_alone() { continue }
@@ -33,7 +53,8 @@ pub fn find(jobs: [Job], agendas: [Agenda], tries: Int, now: Moment) -> List<Int
 
   spare = agendas.map(agenda => agenda.minutes_spare(now))
   var search = Search { spare, places: List.filled(jobs.size, 0), tries_left: tries }
-  if search.place(items, jobs, agendas) { search.places } else { none }
+  search.is_done = search.place(items, jobs, agendas)
+  search
 }
 
 // The job at `position`, with the slots that suit it. `linked` has the positions of its request's
@@ -41,7 +62,7 @@ pub fn find(jobs: [Job], agendas: [Agenda], tries: Int, now: Moment) -> List<Int
 type Item { position: Int, minutes: Int, choices: List<Int>, linked: List<Int> = [] }
 
 // `spare` has each slot's minutes, less those of the jobs that have been given `places` so far.
-type Search { spare: List<Int>, places: List<Int>, tries_left: Int }
+type Search { spare: List<Int>, places: List<Int>, tries_left: Int, is_done: Bool = false }
 
 // Returns whether it placed them all.
 // allow(deep-input): there's a level for each step, and a family has at most 800 open.

@@ -560,6 +560,25 @@ test "a chosen step that's under way stays, even against a request that's due ea
   ) == "mon: a | tue: | wed: | out: b"
 }
 
+test "if the search gives up, a choice is still kept where the last plan has room for it" {
+  slots = [
+    opening("mon", 1, 30), opening("tue", 25, 30), opening("wed", 49, 30), opening("thu", 73, 30),
+  ]
+  var early = in_steps("a", 72, [half_hour, half_hour])
+  has_hints = each(true, false)
+  if has_hints {
+    early = Chain { steps: early.steps.map(it => Job { ..it, last_slot: slots[it.position].id }) }
+  }
+
+  late = Chain { steps: [chosen("b", 96, 30, "wed")] }
+  expect plan([early, late], slots, UnderWay {}, hour(0), tries: 3).outline()
+    == if has_hints {
+      "mon: a1 | tue: a2 | wed: b | thu: | out:"
+    } else {
+      "mon: | tue: a1 | wed: a2 | thu: b | out:"
+    }
+}
+
 // The model takes each request in turn, and then each of its choices, and keeps what can be kept.
 test "a choice is dropped just when no arrangement holds it with the requests that are ahead" (
   drawn: PlantedSteps,

@@ -74,7 +74,8 @@ pub fn schedule(
   under_way: UnderWay,
   now: Moment,
 ) -> Schedule {
-  planner.plan(choice.applied(choices, to_plan), access.openings(db, family_id, now), under_way, now)
+  chains = choice.applied(choices, to_plan, saved_plan(db, family_id))
+  planner.plan(chains, access.openings(db, family_id, now), under_way, now)
 }
 
 // Call this after any change to a family's slots or accepted requests.
@@ -82,13 +83,22 @@ pub fn replan(edit db: State, family_id: Str, under_way: UnderWay, now: Moment) 
   claim identical(db, State { ..old db, plans: db.plans })
   claim db.plans.differs_only_at((old db).plans, family_id)
   claim db.plans.row(family_id) is some(plan)
-    and identical(plan, new_plan(old db, family_id, saved_plan(old db, family_id).choices, under_way, now))
+    and identical(
+      plan,
+      new_plan(old db, family_id, saved_plan(old db, family_id).choices, under_way, now),
+    )
 
   replan_with(edit db, family_id, saved_plan(db, family_id).choices, under_way, now)
 }
 
 // Call this to make or clear a choice.
-pub fn replan_with(edit db: State, family_id: Str, choices: Choices, under_way: UnderWay, now: Moment) {
+pub fn replan_with(
+  edit db: State,
+  family_id: Str,
+  choices: Choices,
+  under_way: UnderWay,
+  now: Moment,
+) {
   claim identical(db, State { ..old db, plans: db.plans })
   claim db.plans.differs_only_at((old db).plans, family_id)
   claim db.plans.row(family_id) is some(plan)
@@ -97,7 +107,13 @@ pub fn replan_with(edit db: State, family_id: Str, choices: Choices, under_way: 
   db.plans.put(family_id, new_plan(db, family_id, choices, under_way, now))
 }
 
-pub fn new_plan(db: State, family_id: Str, choices: Choices, under_way: UnderWay, now: Moment) -> Plan {
+pub fn new_plan(
+  db: State,
+  family_id: Str,
+  choices: Choices,
+  under_way: UnderWay,
+  now: Moment,
+) -> Plan {
   accepted = access.chains(db, family_id)
   planned = schedule(db, family_id, accepted, choices, under_way, now)
   Plan {

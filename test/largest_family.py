@@ -4,7 +4,8 @@
 The plan is made again inside each change, and other families wait for that. So this checks that the
 largest plan is both right and quick, with half of its requests left out, which is the slow case.
 It then gives them uneven lengths, so that the planner has to move many of them about, and it
-times a tick and its Undo in the longest slot. Last it gives every request four steps, with waits.
+times a tick and its Undo in the longest slot. Then it gives every request four steps, with waits.
+Last it brings as many of those forward as it can, and shortens their slots.
 """
 import datetime
 import http.cookiejar
@@ -89,6 +90,7 @@ def check_largest_family(parent):
     check_uneven_lengths(parent, cards_on(desk))
     check_undo(parent)
     check_steps(parent)
+    check_choices(parent)
 
 
 def cards_on(desk):
@@ -163,6 +165,62 @@ def check_steps(parent):
         assert took < 3
 
     assert parent.call("desk/get")["coming"][0]["steps"] == desk["coming"][0]["steps"]
+
+
+def planned_steps(desk):
+    """Gives each step's slot and mark, by its request's id and its own."""
+    return {
+        (it["card"]["asked"]["id"], it["position"]): (slot["own"]["id"], it["card"]["marks"][it["position"]])
+        for slot in desk["coming"]
+        for it in slot["steps"]
+    }
+
+
+def check_choices(parent):
+    slowest = {}
+
+    def timed(export, **arguments):
+        began = time.monotonic()
+        reply = parent.call(export, **arguments)
+        slowest[export] = max(slowest.get(export, 0), time.monotonic() - began)
+        return reply
+
+    def resize_slots(minutes):
+        for slot in parent.call("desk/get")["coming"][1:]:
+            was = slot["own"]["free_time"]
+            timed("slots/change", id=slot["own"]["id"], typed={"was": was, "now": {**was, "minutes": minutes}})
+
+    resize_slots(400)
+    desk = parent.call("desk/get")
+    asked_of = {card["asked"]["id"]: card["asked"] for card in cards_on(desk)}
+    chosen = {}
+    for id, step_id in planned_steps(desk):
+        if listed := timed("choosing/sooner_slots", id=id, step_id=step_id):
+            own = listed[-1]["own"]
+            timed("choosing/choose", seen=asked_of[id], step_id=step_id, slot=own)
+            chosen[id, step_id] = own["id"]
+
+    # No choice has upset another, or cost any step its place.
+    after = parent.call("desk/get")
+    assert count_kept(after, chosen) == len(chosen) > 400
+    assert set(planned_steps(desk)) <= set(planned_steps(after))
+
+    (id, step_id), _ = chosen.popitem()
+    timed("choosing/leave_to_app", id=id, step_id=step_id)
+    resize_slots(40)
+    assert count_kept(timed("desk/get"), chosen) < 100
+    for export, took in slowest.items():
+        print(f"With {len(chosen)} choices, {export} took up to {took * 1000:.0f} ms.")
+        assert took < 3
+
+
+def count_kept(desk, chosen):
+    """Counts the chosen steps that are in their slots, and checks that the rest are marked as moved."""
+    marks = {card["asked"]["id"]: card["marks"] for card in cards_on(desk)}
+    planned = planned_steps(desk)
+    kept = [step for step, slot_id in chosen.items() if planned.get(step) == (slot_id, "chosen")]
+    assert all(step in kept or marks[step[0]][step[1]] == "moved" for step in chosen)
+    return len(kept)
 
 
 def check_order(desk):
