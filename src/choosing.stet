@@ -3,13 +3,13 @@ import calls { Seen }
 import time { TimeOfDay }
 import server/backend { Now, User }
 import ./access
-import ./agenda { Agenda }
+import ./agenda { Agenda, Opening, is_suitable }
 import ./deciding { Asked }
-import ./job { StepKey }
+import ./job { Job, StepKey }
 import ./planning
 import ./slots { OwnSlot }
 import ./state { State }
-import ./window { Window }
+import ./window { Window, keeps_order }
 
 pub data SoonerSlot { own: OwnSlot, ends: TimeOfDay, minutes_spare: Int }
 
@@ -34,19 +34,37 @@ export query sooner_slots(
   })
 }
 
-// There are none for a step that has no slot, or whose slot has begun.
+// There are none for a step that has no slot.
 fn sooner(agendas: [Agenda], step: StepKey, now: Moment) -> List<Agenda> {
   for own in agendas {
-    job = own.jobs.first_where(it => it.key() == step) else continue
-    window = Window(agendas, job)
-    return agendas.filter(agenda => {
-      now < agenda.opening.starts < own.opening.starts
-        and agenda.has_room_for(job, now)
-        and window.allows(agenda.opening)
-    })
+    if own.jobs.first_where(job => job.key() == step) is some(job) {
+      return earlier_with_room(agendas, job, own.opening, now)
+    }
   }
 
   []
+}
+
+fn earlier_with_room(agendas: [Agenda], job: Job, own: Opening, now: Moment) -> List<Agenda> {
+  claim every agenda in result { agendas.has(agenda) }
+  claim every agenda in agendas {
+    slot = agenda.opening
+    result.has(agenda)
+      == (now < slot.starts < own.starts
+        and is_suitable(slot, job)
+        and agenda.jobs.sum(other => other.minutes) + job.minutes <= slot.minutes_left(now)
+        and keeps_order(agendas, job, slot))
+  }
+
+  // A step that's under way can't be moved.
+  claim if own.starts <= now { result.is_empty() }
+
+  window = Window(agendas, job)
+  agendas.filter(agenda => {
+    now < agenda.opening.starts < own.starts
+      and agenda.has_room_for(job, now)
+      and window.allows(agenda.opening)
+  })
 }
 
 export mutation choose(

@@ -65,20 +65,37 @@ pub fn Chain.without_choices(self) -> Chain {
   Chain { steps: @steps.map(it => it.without_choice()) }
 }
 
-// The request with each set of its choices, from all of them down to none. Those of its earlier
+// The request with each set of its choices, from all of them down to one. Those of its earlier
 // steps are given up last.
 pub fn Chain.fallbacks(self) -> List<Chain> {
+  claim every chain in result { is_fallback_for(chain, self) }
+
+  if not @has_choices() { return [] }
   var fallbacks: List<Chain> = [self]
   for i in reverse 0..@steps.size {
+    invariant every chain in fallbacks { is_fallback_for(chain, self) }
+
     if @steps[i].chosen_slot is none { continue }
     fallbacks += fallbacks.map(chain => chain.without_choice_at(i))
   }
 
-  fallbacks
+  fallbacks.filter(chain => chain.has_choices())
 }
+
+fn Chain.has_choices(self) -> Bool { @steps.any(job => job.chosen_slot is not none) }
 
 fn Chain.without_choice_at(self, i: Int) -> Chain {
   var steps = copy @steps
   steps[i] = steps[i].without_choice()
   Chain { steps }
+}
+
+// ## For the claims
+
+// They have the same steps, apart from choices that have been dropped.
+pub spec fn is_fallback_for(fallback: Chain, chain: Chain) -> Bool {
+  fallback.steps.size == chain.steps.size and every i in 0..chain.steps.size {
+    fallback.steps[i] == chain.steps[i]
+      or fallback.steps[i] == Job { ..chain.steps[i], chosen_slot: none }
+  }
 }

@@ -38,10 +38,15 @@ pub fn plan(
   spec booked = under_way.booked
   claim is_for(result.agendas, openings)
 
-  // No step is lost, made up or placed twice.
+  // No step is lost, made up or placed twice, and no choice is made up.
   claim every job: Job {
-    times_placed(result.agendas, job) + times_among(result.left_out, job)
-      == times_among(chains, job)
+    times = times_placed(result.agendas, job) + times_among(result.left_out, job)
+    is_accounted_for(job, times, times_among(chains, job))
+  }
+
+  // A request's own choices never keep it out, since the claims below hold with none of them.
+  claim every rest in result.left_out {
+    every job in rest.steps { job.chosen_slot is none }
   }
 
   // No step is planned ahead of an earlier one, or before that one's wait is over.
@@ -59,7 +64,8 @@ pub fn plan(
   // that's under way. In a tie, that's every request that was asked for later.
   claim every rest in result.left_out { not is_passed_over(rest, result.agendas, booked, now) }
 
-  // No step could move, alone, to a later slot with room, unless it's under way.
+  // No step could move, alone, to a later slot with room, unless it's under way or has kept its
+  // choice.
   claim every agenda in result.agendas {
     every job in agenda.jobs {
       is_under_way(job, agenda.opening, booked, now)
@@ -292,8 +298,7 @@ fn keep_step(edit agendas: List<Agenda>, job: Job, under_way: UnderWay, now: Mom
     has_kept(agendas, old agendas, [job], under_way.booked, now)
       and any opening in openings { is_under_way(job, opening, under_way.booked, now) }
       and every one: Job {
-        times_placed(agendas, one)
-          == times_placed(old agendas, one) + if one == job { 1 } else { 0 }
+        times_placed(agendas, one) == times_placed(old agendas, one) + times_in([job], one)
       }
   }
 
@@ -332,12 +337,13 @@ fn place_in_turn(
   proved require every agenda in agendas { agenda.under_way == agenda.jobs }
   claim builds_on(agendas, old agendas, now)
   claim every job: Job {
-    times_placed(agendas, job) + times_among(result, job)
-      == times_placed(old agendas, job) + times_among(chains, job)
+    times = times_placed(agendas, job) + times_among(result, job)
+    is_accounted_for(job, times, times_placed(old agendas, job) + times_among(chains, job))
   }
 
-  claim every chain in result {
-    chains.has(chain) and has_had_its_chance(agendas, chain, now)
+  claim every rest in result {
+    has_had_its_chance(agendas, rest, now)
+      and any chain in chains { is_without_choices(rest, chain) }
   }
 
   claim is_as_late_as_can_be(agendas, now)
@@ -346,38 +352,104 @@ fn place_in_turn(
   for done, chain in chains {
     invariant builds_on(agendas, old agendas, now) and is_as_late_as_can_be(agendas, now)
     invariant every one: Job {
-      times_placed(agendas, one) + times_among(left_out, one)
-        == times_placed(old agendas, one) + times_among(chains[..done], one)
+      times = times_placed(agendas, one) + times_among(left_out, one)
+      is_accounted_for(
+        one,
+        times,
+        times_placed(old agendas, one) + times_among(chains[..done], one),
+      )
     }
 
-    invariant every one in left_out {
-      chains[..done].has(one) and has_had_its_chance(agendas, one, now)
+    invariant every rest in left_out {
+      has_had_its_chance(agendas, rest, now)
+        and any one in chains[..done] { is_without_choices(rest, one) }
     }
 
     invariant every i in done..chains.size { are_all_ahead_of(agendas, chains[i].first()) }
 
-    if not place_with_choices(edit agendas, edit left_out, chain, tries, now) {
-      left_out.push(chain.without_choices())
-    }
+    if place_as_chosen(edit agendas, edit left_out, chain, tries, now) { continue }
+    plain = chain.without_choices()
+    if not place(edit agendas, edit left_out, plain, tries, now) { left_out.push(plain) }
   }
 
   left_out
 }
 
-// Places a request with those of its choices that can be kept. Returns false if it doesn't fit even
-// with none.
-fn place_with_choices(
+// Places a request with those of its choices that can be kept. Returns false if none can.
+fn place_as_chosen(
   edit agendas: List<Agenda>,
   edit left_out: List<Chain>,
   chain: Chain,
   tries: Int,
   now: Moment,
 ) -> Bool {
-  for fallback in chain.fallbacks() {
-    if place_whole(edit agendas, fallback, now) { return true }
-    if squeeze_in(edit agendas, edit left_out, fallback, tries, now) { return true }
+  proved require is_its_turn(chain, agendas, left_out, now)
+  claim result or (identical(agendas, old agendas) and identical(left_out, old left_out))
+  claim builds_on(agendas, old agendas, now) and is_its_turn(chain, agendas, left_out, now)
+  claim every other in left_out { (old left_out).has(other) }
+  claim if result {
+    every one: Job {
+      times = times_placed(agendas, one) + times_among(left_out, one)
+      before = times_placed(old agendas, one) + times_among(old left_out, one)
+      is_accounted_for(one, times, before + times_in(chain.steps, one))
+    }
   }
 
+  for fallback in chain.fallbacks() {
+    invariant identical(agendas, old agendas) and identical(left_out, old left_out)
+
+    if place(edit agendas, edit left_out, fallback, tries, now) { return true }
+  }
+
+  false
+}
+
+// Places a request in its turn, moving others if need be. Returns whether it did.
+fn place(
+  edit agendas: List<Agenda>,
+  edit left_out: List<Chain>,
+  chain: Chain,
+  tries: Int,
+  now: Moment,
+) -> Bool {
+  proved require is_its_turn(chain, agendas, left_out, now)
+  claim result or (identical(agendas, old agendas) and identical(left_out, old left_out))
+  claim result or has_had_its_chance(agendas, chain, now)
+  claim builds_on(agendas, old agendas, now) and is_its_turn(chain, agendas, left_out, now)
+  claim every other in left_out { (old left_out).has(other) }
+  claim if result {
+    every one: Job {
+      times_placed(agendas, one) + times_among(left_out, one)
+        == times_placed(old agendas, one)
+          + times_among(old left_out, one)
+          + times_in(chain.steps, one)
+    }
+  }
+
+  if place_whole(edit agendas, chain, now) {
+    prove every one in left_out { has_had_its_chance(agendas, one, now) } by {
+      stays_stuck(
+        one,
+        old agendas,
+        it => minutes_ahead_of(one.first(), it),
+        agendas,
+        it => minutes_ahead_of(one.first(), it),
+        now,
+      )
+    }
+
+    return true
+  }
+
+  if squeeze_in(edit agendas, edit left_out, chain, tries, now) { return true }
+  proof stays_stuck(
+    chain,
+    agendas,
+    it => it.minutes_used(),
+    agendas,
+    it => minutes_ahead_of(chain.first(), it),
+    now,
+  )
   false
 }
 

@@ -8,7 +8,17 @@ spec fn is_for(agendas: [Agenda], openings: [Opening]) -> Bool {
   agendas.size == openings.size and every i in 0..agendas.size { agendas[i].opening == openings[i] }
 }
 
-spec fn times_in(jobs: [Job], job: Job) -> Int { jobs.count(other => other == job) }
+// A job with no choice counts its step whether or not that has one. A job with one counts only
+// itself.
+spec fn times_in(jobs: [Job], job: Job) -> Int {
+  jobs.count(other => other == job or Job { ..other, chosen_slot: none } == job)
+}
+
+// Each step is there as often as it was. It may have lost its choice, but hasn't been given
+// another.
+spec fn is_accounted_for(job: Job, times: Int, times_before: Int) -> Bool {
+  times == times_before or (job.chosen_slot is not none and times < times_before)
+}
 
 spec fn times_placed(agendas: [Agenda], job: Job) -> Int {
   agendas.sum(agenda => times_in(agenda.jobs, job))
@@ -41,6 +51,13 @@ spec fn is_in_order(agendas: [Agenda]) -> Bool {
   }
 }
 
+// They're the same steps, with no choices.
+spec fn is_without_choices(rest: Chain, chain: Chain) -> Bool {
+  rest.steps.size == chain.steps.size and every i in 0..rest.steps.size {
+    rest.steps[i] == Job { ..chain.steps[i], chosen_slot: none }
+  }
+}
+
 // These are the request's last steps, and any that come before them are under way.
 spec fn is_rest_of(
   rest: Chain,
@@ -50,9 +67,14 @@ spec fn is_rest_of(
   now: Moment,
 ) -> Bool {
   kept = chain.steps.size - rest.steps.size
-  kept >= 0 and rest.steps == chain.steps[kept..] and every i in 0..kept {
-    any opening in openings { is_under_way(chain.steps[i], opening, booked, now) }
-  }
+  kept >= 0
+    and every i in 0..rest.steps.size {
+      Job { ..rest.steps[i], chosen_slot: none }
+        == Job { ..chain.steps[kept + i], chosen_slot: none }
+    }
+    and every i in 0..kept {
+      any opening in openings { is_under_way(chain.steps[i], opening, booked, now) }
+    }
 }
 
 spec fn fits_nowhere(agendas: [Agenda], chain: Chain, now: Moment) -> Bool {
@@ -222,6 +244,15 @@ spec fn are_all_ahead_of(agendas: [Agenda], last: Job) -> Bool {
   every agenda in agendas {
     every job in agenda.jobs { agenda.under_way.has(job) or is_ahead_of(job, last) }
   }
+}
+
+// Only requests that are ahead of this one have been placed or left out, and each by the rules.
+spec fn is_its_turn(chain: Chain, agendas: [Agenda], left_out: [Chain], now: Moment) -> Bool {
+  are_all_ahead_of(agendas, chain.first())
+    and is_as_late_as_can_be(agendas, now)
+    and every other in left_out {
+      is_ahead_of(other.first(), chain.first()) and has_had_its_chance(agendas, other, now)
+    }
 }
 
 spec fn is_as_late_as_can_be(agendas: [Agenda], now: Moment) -> Bool {

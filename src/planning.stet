@@ -114,6 +114,16 @@ pub fn new_plan(
   under_way: UnderWay,
   now: Moment,
 ) -> Plan {
+  // Planning makes no choice of its own, and leaves a mark for any that it drops. It only forgets
+  // those of steps that are no longer to be done.
+  claim every step: StepKey {
+    if choices.has(step) and choice.is_among(step, access.chains(db, family_id)) {
+      result.choices.get(step) == choices.get(step) or result.choices.get(step) is some(:moved)
+    } else {
+      not result.choices.has(step)
+    }
+  }
+
   accepted = access.chains(db, family_id)
   planned = schedule(db, family_id, accepted, choices, under_way, now)
   Plan {

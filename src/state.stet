@@ -276,10 +276,13 @@ pub State is saved_state.Stored {
 
     tx.guard_rule("undoing a tick gives its slot back all its work", has_work_back)
 
-    // No mutation or job forgets to plan again, or saves a plan that isn't the planner's.
+    // No mutation or job forgets to plan again, or saves a plan that isn't the planner's for the
+    // saved choices. The parent may save another if they change nothing else, as when they choose.
     if not tx.skips_proof {
       proved require every family_id: Text {
-        has_same_work(before, after, family_id)
+        (has_same_work(before, after, family_id)
+            and (tx.user_id == family_id
+              or identical(after.plans.row(family_id), before.plans.row(family_id))))
           or is_planned_again(before, after, family_id, tx.now)
       }
     }
@@ -412,7 +415,7 @@ fn chain_in(row: Private<Request>?, id: Str) -> Chain? { (try request_in(row)).a
 // ## For the claims
 
 spec fn has_same_work(before: State, after: State, family_id: Text) -> Bool {
-  identical(after.plans.row(family_id), before.plans.row(family_id)) and every id: Text {
+  every id: Text {
     key = (family_id, id)
     after.slots.row(key) == before.slots.row(key)
       and chain_in(after.requests.row(key), id) == chain_in(before.requests.row(key), id)
