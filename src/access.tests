@@ -97,10 +97,11 @@ fn set_up_family(name: Str) -> Customer {
   parent.send(Server.family.remove_child(id_of(parent, "left-{name}")))
   decide_things(parent, child, name)
   cake = agree_on(parent, child, "A cake for {name}", 5, [buy, bake])
+  button = agree(parent, child, "A button for {name}", 5, 10)
   parent.send(Server.family.set_time_zone("Europe/London"))
   enter_slots(parent, name)
+  choose_slots(parent, button, name)
   tick_steps(parent, cake, name)
-  choose_slots(parent, child, name)
   Customer {
     people: [parent, copy child],
     refused: [
@@ -154,9 +155,14 @@ fn tick_steps(parent: TestClient, id: Str, name: Str) {
   parent.send(Server.deciding.untick(id, buy.id))
 }
 
-fn choose_slots(parent: TestClient, child: TestClient, name: Str) {
-  _ = (add_slot(parent, 3, "07:00", 10), add_slot(parent, 4, "07:00", 10))
-  id = agree(parent, child, "A button for {name}", 5, 10)
+fn choose_slots(parent: TestClient, id: Str, name: Str) {
+  for day in [2, 3, 4] {
+    _ = parent.send(Server.slots.add(FreeTime {
+      ..free_time(day, "07:00", 10),
+      label: "Dawn of {name}",
+    }))
+  }
+
   _ = parent.send(Server.choosing.sooner_slots(id, 0))
   choose_day(parent, id, 3)
   parent.send(Server.choosing.leave_to_app(id, 0))

@@ -3,6 +3,7 @@ import calls { Edit }
 import tasks
 import server/scenarios { TestClient, kill, start, wait }
 import ../share/step { Step }
+import ./account { joined }
 import ./asking { ask, wish }
 import ./deciding { agree, one_step, progress }
 import ./desk
@@ -128,6 +129,21 @@ test "a child's choice is refused, and so is one from a screen that's out of dat
     expect mom.send(choosing_monday) fails e
       and e.message == "That slot can't take this step any more."
     expect mom.send(Server.desk.get()) == before and placed(mom) == ["1: Costume", "3: Uniform"]
+  })
+}
+
+test "another family's parent can't list, make or clear a choice, or tick its step" with scenarios {
+  play(() => {
+    home = household()
+    (mom, dad, id) = (home.mom, joined("Dad"), uniform(home))
+    _ = add_slot(mom, 2, "07:00", 60)
+    choose_day(mom, id, 2)
+    (seen, monday) = (on_desk(mom, id), Seen.of(slot_on(mom, 1)))
+    expect dad.send(Server.choosing.sooner_slots(id, 0)) fails e and e.kind is :not_found
+    expect dad.send(Server.choosing.choose(seen, 0, monday)) fails e and e.kind is :not_found
+    expect dad.send(Server.choosing.leave_to_app(id, 0)) fails e and e.kind is :not_found
+    expect dad.send(Server.deciding.tick(seen, 0)) fails e and e.kind is :not_found
+    expect placed(mom) == ["2: Uniform"]
   })
 }
 
