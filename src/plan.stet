@@ -142,6 +142,17 @@ pub fn Plan.has_choices_of(self, last: Plan, accepted: [Chain]) -> Bool {
   }))
 }
 
+// Whether each request that had a time in the `last` plan still has one, up to the turn of the first
+// that has gained one.
+pub fn Plan.keeps_places_of(self, last: Plan, accepted: [Chain], now: Moment) -> Bool {
+  for chain in accepted.sorted_by(it => (it.first().deadline, it.first().asked_at, it.id())) {
+    has_place = @standing(chain.id(), now) is :booked(_)
+    if has_place != (last.standing(chain.id(), now) is :booked(_)) { return has_place }
+  }
+
+  true
+}
+
 // The steps that are under way in a slot that has begun, each with that slot's id.
 pub fn Plan.work_begun(self, coming: [Opening], now: Moment) -> Set<(StepKey, Text)> {
   var begun = Set<(StepKey, Text)>()

@@ -649,3 +649,84 @@ test "with no choices, 2,000 weeks get just the plans that they always have" {
   expect codec.hex(sha256.sha256(plans))
     == "e3eb648b1657fd18f7d1e5f13238743332edd469637d149a7acf5c322e727288"
 }
+
+// ## Light weeks, and adding a slot
+
+// Up to 14 slots, half a day apart, and requests that are made to fit in them.
+fn week_that_fits(edit draw: random.Rng, requests: Int) -> (List<Chain>, List<Opening>) {
+  slots = List.filled_by(6 + draw.below(9), i => {
+    opening("{i}", 1 + i * 12, 15 * (1 + draw.below(6)), Place.all[draw.below(3) / 2])
+  })
+
+  var spare = slots.map(slot => Int(slot.minutes)), chains = List<Chain>()
+  for i in 0..requests {
+    way = List.filled_by(1 + draw.below(4), _ => draw.below(slots.size)).sorted()
+    var parts = List<Part>(), ready = 0
+    for step, at in way {
+      if spare[at] == 0 { continue }
+      minutes = min(spare[at], 5 * (1 + draw.below(12)))
+      spare[at] -= minutes
+      longest_wait = ((way.get(step + 1) else at + 2) - at) * 12 - 2
+      wait = if longest_wait < 0 or draw.below(3) > 0 { 0 } else { min(72, longest_wait) }
+      parts.push(Part { minutes, place: slots[at].place, wait })
+      ready = at * 12 + 3 + wait
+    }
+
+    if parts.is_empty() { continue }
+    chains.push(in_steps("r{i}", ready + 24 * draw.below(5), parts, asked: i))
+  }
+
+  (chains, slots)
+}
+
+test "a week of up to eight requests is planned in full when they fit" {
+  set_time_limit(2m)
+  var draw = random.new(2)
+  for week in 0..5_000 {
+    (chains, slots) = week_that_fits(edit draw, requests: 4 + week % 5)
+    expect ids(plan(chains, slots, UnderWay {}, hour(0)).steps_left_out()) == ""
+  }
+}
+
+// The requests as they're given to the next plan, once this one has been saved.
+fn after_plan(chains: [Chain], schedule: Schedule) -> List<Chain> {
+  chains.map(chain => Chain {
+    steps: chain.steps.map(step => {
+      own = schedule.agendas.first_where(it => it.jobs.any(job => job.key() == step.key()))
+      last_slot = own?.opening.id
+      chosen_slot = if step.chosen_slot == last_slot { copy last_slot } else { none }
+      Job { ..step, last_slot, chosen_slot }
+    }),
+  })
+}
+
+fn Schedule.has_place_for(self, chain: Chain) -> Bool {
+  @slots_of(chain.id()).size == chain.steps.size
+}
+
+// With few tries, the search gives up on these weeks as it does on crowded ones.
+test "adding a slot costs no request its place, unless one whose turn is earlier gets one" {
+  set_time_limit(2m)
+  tries = each(0, 30, 300)
+  var draw = random.new(3)
+  for _ in 0..600 {
+    (drawn, slots) = sample_week(edit draw)
+    var chains = drawn.map(chain => {
+      with_choices(chain, chain.steps.map(_ => slots.get(draw.below(slots.size * 8))?.id))
+    })
+
+    var to_add = copy slots, so_far = List<Opening>()
+    draw.shuffle(edit to_add)
+    var last = plan(chains, so_far, UnderWay {}, hour(0))
+    for slot in to_add {
+      so_far = (so_far + [slot]).sorted_by(it => it.starts)
+      next =
+        plan(chains, so_far, UnderWay {}, hour(0), if draw.below(2) == 0 { tries } else { 3_000 })
+      in_turn = chains.sorted_by(it => it.first().deadline)
+      changed = in_turn.first_where(it => next.has_place_for(it) != last.has_place_for(it))
+      expect changed is none or next.has_place_for(changed else never)
+      last = next
+      chains = after_plan(chains, last)
+    }
+  }
+}

@@ -226,6 +226,17 @@ pub State is saved_state.Stored {
       is_up_to_date,
     )
 
+    costs_no_place = slots.all_changes(before.slots, ((family_id, _), was, _) => {
+      was is not none
+        or after.plan_of(family_id)
+          .keeps_places_of(before.plan_of(family_id), after.accepted(family_id), tx.now)
+    })
+
+    tx.guard_rule(
+      "adding a slot costs no request its place, unless an earlier one gets one",
+      costs_no_place,
+    )
+
     are_choices_true = in_replanned_families(before, after, family_id => {
       plan = after.plan_of(family_id)
       plan.choices.is_empty() or plan.has_true_choices(after.accepted(family_id))

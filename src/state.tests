@@ -385,6 +385,26 @@ test "a request isn't kept in one slot when a later one has room, unless its own
   expect not is_stale_after(hour(12), db => put_slot(edit db, "evening", 19, 20))
 }
 
+test "adding a slot costs no request its place, unless one whose turn is earlier gets one" {
+  // Tape and glue only both fit with the tape in the morning, which is too short for the glue.
+  var before = sample_state()
+  put_slot(edit before, "morning", 8, 15)
+  accept(edit before, "tape", 15)
+  replan(State {}, edit before, hour(0))
+  var after = copy before
+  put_slot(edit after, "dawn", 5, 60, :home)
+  expect broken_rule(before, after, "mom", hour(0)) is none
+
+  tape = in_lunch(hour(12) + 30m)
+  after.plans.put("mom", Plan { bookings: Map.of(["tape"], id => (Text(id), tape)) })
+  expect broken_rule(before, after, "mom", hour(0))
+    == "adding a slot costs no request its place, unless an earlier one gets one"
+
+  // Now it's the tape that had no place.
+  before.plans.put("mom", Plan { bookings: Map.of(["glue"], id => (Text(id), tape)) })
+  expect broken_rule(before, after, "mom", hour(0)) is none
+}
+
 test "only the time that's left of a slot counts as room" {
   expect is_stale_after(hour(12) + 5m, db => accept(edit db, "string", 5))
   expect not is_stale_after(hour(12) + 5m, db => accept(edit db, "string", 6))
