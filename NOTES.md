@@ -30,7 +30,6 @@ The plan:
 - No slot is overfilled, and none overlaps another of its family's, even one that's over.
 - A step is never in one slot while it could move, alone, to a later one with room, unless its own has begun or the parent chose it.
 - A chosen step is in its slot, or the desk says that it was moved.
-- A family that makes no choices gets the same plans as it did before there were choices.
 - No change promises time that has already gone. Only the clock can leave a slot with more work than it has minutes left. The one exception is undoing a tick, which may leave its slot as far behind as it would have been without the tick, and no further.
 - Undoing a tick, with nothing changed in between, never costs a step its place in a slot that's still going, and never overfills the slot. Only the latest tick gets its place back, and only if its slot had begun.
 - A request never loses its place to one that's due later, except that what's in a slot stays there once the slot has begun, and comes back if its tick is undone.

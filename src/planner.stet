@@ -367,9 +367,10 @@ fn place_in_turn(
 
     invariant every i in done..chains.size { are_all_ahead_of(agendas, chains[i].first()) }
 
-    if place_as_chosen(edit agendas, edit left_out, chain, tries, now) { continue }
+    own_tries = packing.tries_in_turn(done, tries)
+    if place_as_chosen(edit agendas, edit left_out, chain, own_tries, now) { continue }
     plain = chain.without_choices()
-    if not place(edit agendas, edit left_out, plain, tries, now) { left_out.push(plain) }
+    if not place(edit agendas, edit left_out, plain, own_tries, now) { left_out.push(plain) }
   }
 
   left_out

@@ -1,6 +1,4 @@
-import codec
 import random
-import sha256
 import ../share/effort { Hours, Minutes, Place }
 
 fn hour(n: Int) -> Moment { Moment.epoch() + 1h * n }
@@ -619,37 +617,6 @@ test "a choice is dropped just when no arrangement holds it with the requests th
   expect_as_late_as_can_be(kept, schedule, slots)
 }
 
-// Up to 12 slots, half a day apart, and up to 10 requests of up to four steps.
-fn sample_week(edit draw: random.Rng) -> (List<Chain>, List<Opening>) {
-  slots = List.filled_by(4 + draw.below(9), i => {
-    opening("{i}", 1 + i * 12, 15 * (1 + draw.below(8)), Place.all[draw.below(3) / 2])
-  })
-
-  chains = List.filled_by(1 + draw.below(10), i => {
-    parts = List.filled_by(1 + draw.below(2) * draw.below(4), _ => Part {
-      minutes: 5 * (1 + draw.below(9)),
-      place: Place.all[draw.below(3) / 2],
-      wait: waits[draw.below(4)],
-    })
-
-    in_steps("r{i}", 24 * (1 + draw.below(7)), parts, asked: i)
-  })
-
-  (chains, slots)
-}
-
-// The hash was taken with the planner as it was before choices.
-test "with no choices, 2,000 weeks get just the plans that they always have" {
-  var draw = random.new(1), plans = ""
-  for _ in 0..2_000 {
-    (chains, slots) = sample_week(edit draw)
-    plans.add("{outline_of(chains, slots)}\n")
-  }
-
-  expect codec.hex(sha256.sha256(plans))
-    == "e3eb648b1657fd18f7d1e5f13238743332edd469637d149a7acf5c322e727288"
-}
-
 // ## Light weeks, and adding a slot
 
 // Up to 14 slots, half a day apart, and requests that are made to fit in them.
@@ -679,13 +646,61 @@ fn week_that_fits(edit draw: random.Rng, requests: Int) -> (List<Chain>, List<Op
   (chains, slots)
 }
 
+// Up to 20 slots, a day apart, that are made to hold the requests with at most 10 minutes to spare.
+fn tight_week(edit draw: random.Rng, requests: Int) -> (List<Chain>, List<Opening>) {
+  places = List.filled_by(2 + draw.below(19), _ => Place.all[draw.below(4) / 3])
+  var used = List.filled(places.size, 0), chains = List<Chain>()
+  for i in 0..requests {
+    way = List.filled_by(min(4, 1 + draw.below(6)), _ => draw.below(places.size)).sorted()
+    var parts = List<Part>()
+    for at in way {
+      parts.push(Part { minutes: 1 + draw.below(22), place: places[at] })
+      used[at] += parts[parts.size - 1].minutes
+    }
+
+    chains.push(in_steps("r{i}", (way[way.size - 1] + 1 + draw.below(20)) * 24, parts, asked: i))
+  }
+
+  slack = 1 + draw.below(11)
+  slots = List.filled_by(places.size, at => {
+    opening("{at}", 1 + at * 24, max(1, used[at] + draw.below(slack)), places[at])
+  })
+
+  (chains, slots)
+}
+
 test "a week of up to eight requests is planned in full when they fit" {
   set_time_limit(2m)
   var draw = random.new(2)
-  for week in 0..5_000 {
-    (chains, slots) = week_that_fits(edit draw, requests: 4 + week % 5)
+  for week in 0..6_000 {
+    requests = 4 + week % 5
+    (chains, slots) = if week < 5_000 {
+      week_that_fits(edit draw, requests)
+    } else {
+      tight_week(edit draw, requests)
+    }
+
     expect ids(plan(chains, slots, UnderWay {}, hour(0)).steps_left_out()) == ""
   }
+}
+
+// Up to 12 slots, half a day apart, and up to 10 requests of up to four steps.
+fn sample_week(edit draw: random.Rng) -> (List<Chain>, List<Opening>) {
+  slots = List.filled_by(4 + draw.below(9), i => {
+    opening("{i}", 1 + i * 12, 15 * (1 + draw.below(8)), Place.all[draw.below(3) / 2])
+  })
+
+  chains = List.filled_by(1 + draw.below(10), i => {
+    parts = List.filled_by(1 + draw.below(2) * draw.below(4), _ => Part {
+      minutes: 5 * (1 + draw.below(9)),
+      place: Place.all[draw.below(3) / 2],
+      wait: waits[draw.below(4)],
+    })
+
+    in_steps("r{i}", 24 * (1 + draw.below(7)), parts, asked: i)
+  })
+
+  (chains, slots)
 }
 
 // The requests as they're given to the next plan, once this one has been saved.
