@@ -30,6 +30,7 @@ The plan:
 - No slot is overfilled, and none overlaps another of its family's, even one that's over.
 - A step is never in one slot while it could move, alone, to a later one with room, unless its own has begun or the parent chose it.
 - A chosen step is in its slot, or the desk says that it was moved.
+- Adding a slot never costs a planned request its place, unless a request whose turn is earlier gets one.
 - No change promises time that has already gone. Only the clock can leave a slot with more work than it has minutes left. The one exception is undoing a tick, which may leave its slot as far behind as it would have been without the tick, and no further.
 - Undoing a tick, with nothing changed in between, never costs a step its place in a slot that's still going, and never overfills the slot. Only the latest tick gets its place back, and only if its slot had begun.
 - A request never loses its place to one that's due later, except that what's in a slot stays there once the slot has begun, and comes back if its tick is undone.
@@ -49,7 +50,7 @@ The plan:
 - A choice or a mark is forgotten when its step is ticked or removed, or its request is sent back or closed. Undo doesn't bring it back.
 - A slot that has begun only offers the minutes that are left of it, counting the one that the clock shows. It keeps its work, unless a change to the slot or a request means that the work no longer fits there, or would run further past its end. A slot that's moved to the present is filled afresh.
 - A request that an earlier release saved, with no record of when its child changed it, takes its turn from when it was posted, until they next change it.
-- Steps are moved between the slots that suit them to make room for another request, but not if later requests would then hold slots that an earlier one was turned away from.
+- Steps are moved between the slots that suit them to make room for another request, but not if later requests would then hold slots that an earlier one was turned away from. Making room starts from the last plan, so the same slots and requests may be arranged differently if they were entered in another order.
 - The plan is made again after every change, so a child's time can move either way, but never past their deadline.
 - A child is told when their request will be ready, and nothing else about its slots.
 - If a slot ends before its step is ticked, that step and those after it are planned as new. If they don't fit, both people are told that its time has gone by, until they do fit, or each step that was in that slot is ticked or removed.

@@ -8,10 +8,8 @@ pub type Choice = in_slot(Text) | moved
 
 pub type Choices = Map<StepKey, Choice>
 
-// The requests as the planner is given them. With no chosen step it gets no hints either, so that
-// the plan doesn't depend on the last one.
-pub fn applied(choices: Choices, take chains: List<Chain>, last_plan: Plan) -> List<Chain> {
-  if choices.all((_, choice) => choice is :moved) { return chains }
+// The requests as the planner is given them.
+pub fn applied(choices: Choices, chains: [Chain], last_plan: Plan) -> List<Chain> {
   chains.map(chain => Chain {
     steps: chain.steps.map(job => Job {
       ..job,

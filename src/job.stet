@@ -3,7 +3,7 @@ import ../share/effort { Hours, Minutes, Place }
 
 // One unticked step. `position` counts from its request's first unticked one, and `not_before` is
 // when the waits after the ticked ones are over. With a `chosen_slot`, no other slot suits it.
-// `last_slot` is where the last plan had it, which is only a hint for the search.
+// `last_slot` is where the last plan had it, which the planner falls back on.
 pub data Job {
   request_id: Text,
   place: Place,

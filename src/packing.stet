@@ -15,7 +15,7 @@ pub const max_tries = 400_000
 
 // Only the first eight turns get all the tries, which is enough for a light week. Going by the turn
 // means that no later request can cut an earlier one's search short.
-pub fn tries_in_turn(turn: Int, tries: Int) -> Int { if turn < 8 { tries } else { tries / 16 } }
+pub fn tries_in_turn(turn: Int, tries: Int) -> Int { if turn < 8 { tries } else { tries / 32 } }
 
 // Gives each job's position in `agendas`, or none if no way was found to add them all.
 pub fn find(jobs: [Job], agendas: [Agenda], tries: Int, now: Moment) -> List<Int>? {

@@ -2,6 +2,7 @@
 // its deadline, putting each step in the last slot that has room, or in the one that was chosen for
 // it. A choice is only weighed in its request's turn, so it can't cost an earlier request its
 // place.
+part planner_last_plan
 part planner_terms
 
 import ../share/effort { Place }
@@ -91,7 +92,7 @@ pub fn plan(
     every agenda in agendas { has_its_work(agenda, chains, under_way, now) }
   }
 
-  left_out = place_in_turn(edit agendas, to_place, tries, now)
+  left_out = place_all(edit agendas, to_place, tries, now)
   prove every rest in left_out {
     fits_nowhere(agendas, rest, now) and not is_passed_over(rest, agendas, booked, now)
   } by {
@@ -326,9 +327,10 @@ fn keep_step(edit agendas: List<Agenda>, job: Job, under_way: UnderWay, now: Mom
   can_stay
 }
 
-// Returns the requests that don't fit.
+// Returns the requests that don't fit, which may include those that were `turned_away` before.
 fn place_in_turn(
   edit agendas: List<Agenda>,
+  turned_away: List<Chain>,
   chains: [Chain],
   tries: Int,
   now: Moment,
@@ -348,7 +350,7 @@ fn place_in_turn(
 
   claim is_as_late_as_can_be(agendas, now)
 
-  var left_out = List<Chain>()
+  var left_out = copy turned_away
   for done, chain in chains {
     invariant builds_on(agendas, old agendas, now) and is_as_late_as_can_be(agendas, now)
     invariant every one: Job {
@@ -563,7 +565,7 @@ fn use_gaps(edit agendas: List<Agenda>, turned_away: [Chain], now: Moment) -> Li
   claim is_as_late_as_can_be(agendas, now)
 
   var left_out = fill_gaps(edit agendas, turned_away, now)
-  while move_one_later(edit agendas, now) { left_out = fill_gaps(edit agendas, left_out, now) }
+  while move_later(edit agendas, now) { left_out = fill_gaps(edit agendas, left_out, now) }
   left_out
 }
 
@@ -600,23 +602,24 @@ fn fill_gaps(edit agendas: List<Agenda>, chains: [Chain], now: Moment) -> List<C
   left_out
 }
 
-// Returns false if there's no job to move.
-fn move_one_later(edit agendas: List<Agenda>, now: Moment) -> Bool {
+// Gives each job the chance to move to a later slot. Returns whether any did.
+fn move_later(edit agendas: List<Agenda>, now: Moment) -> Bool {
   claim is_rearranged(agendas, old agendas, now)
   claim result or (identical(agendas, old agendas) and is_as_late_as_can_be(agendas, now))
 
+  var has_moved = false
   for from in reverse 0..agendas.size {
-    for i in 0..agendas[from].jobs.size {
+    for i in reverse 0..agendas[from].jobs.size {
       job = agendas[from].jobs[i]
       if agendas[from].under_way.has(job) { continue }
       to = last_with_room(agendas, job, now) else continue
       if agendas[to].opening.ends <= agendas[from].opening.ends { continue }
       move(edit agendas, from, i, to, now)
-      return true
+      has_moved = true
     }
   }
 
-  false
+  has_moved
 }
 
 // This passes over the slot at `except`, and any that would put the request's steps out of order.

@@ -722,10 +722,10 @@ fn Schedule.has_place_for(self, chain: Chain) -> Bool {
 // With few tries, the search gives up on these weeks as it does on crowded ones.
 test "adding a slot costs no request its place, unless one whose turn is earlier gets one" {
   set_time_limit(2m)
-  tries = each(0, 30, 300)
+  (tries, is_crowded) = (each(0, 30, 300), each(false, true))
   var draw = random.new(3)
   for _ in 0..600 {
-    (drawn, slots) = sample_week(edit draw)
+    (drawn, slots) = if is_crowded { week_that_fits(edit draw, 16) } else { sample_week(edit draw) }
     var chains = drawn.map(chain => {
       with_choices(chain, chain.steps.map(_ => slots.get(draw.below(slots.size * 8))?.id))
     })

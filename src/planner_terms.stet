@@ -304,6 +304,26 @@ spec fn holds_also(after: [Agenda], before: [Agenda], more: [Job], now: Moment) 
     }
 }
 
+// Each of these requests has been placed by the rules, or else is left out by them.
+spec fn has_placed(
+  after: [Agenda],
+  before: [Agenda],
+  left_out: [Chain],
+  chains: [Chain],
+  now: Moment,
+) -> Bool {
+  builds_on(after, before, now)
+    and is_as_late_as_can_be(after, now)
+    and every job: Job {
+      times = times_placed(after, job) + times_among(left_out, job)
+      is_accounted_for(job, times, times_placed(before, job) + times_among(chains, job))
+    }
+    and every rest in left_out {
+      has_had_its_chance(after, rest, now)
+        and any chain in chains { is_without_choices(rest, chain) }
+    }
+}
+
 // Jobs may have been added, but no slot has more room than it had.
 spec fn moves_nothing(after: [Agenda], before: [Agenda]) -> Bool {
   after.size == before.size and every i in 0..after.size {

@@ -4,8 +4,8 @@
 The plan is made again inside each change, and other families wait for that. So this checks that the
 largest plan is both right and quick, with half of its requests left out, which is the slow case.
 It then gives them uneven lengths, so that the planner has to move many of them about, and it
-times a tick and its Undo in the longest slot. Then it gives every request four steps, with waits.
-Last it brings as many of those forward as it can, and shortens their slots.
+times a tick and its Undo in the longest slot. Then it gives every request four steps, with waits,
+and adds slots. Last it brings as many of the steps forward as it can, and shortens their slots.
 """
 import datetime
 import http.cookiejar
@@ -21,6 +21,7 @@ import uuid
 
 URL = os.environ["URL"]
 PASSWORD = "a long enough password"
+POSTED = []  # The requests' ids, in turn.
 
 
 class Browser:
@@ -49,7 +50,7 @@ def fill_family(parent):
         child = Browser()
         child.call("account/sign_in", login=f"kid{n}", password=PASSWORD)
         for _ in range(25):
-            child.call("asking/post", wish={"title": "Glue", "day": day(70), "time": "08:00"})
+            POSTED.append(child.call("asking/post", wish={"title": "Glue", "day": day(70), "time": "08:00"}))
 
 
 def join(log_path):
@@ -149,6 +150,7 @@ def check_steps(parent):
     cards = cards_on(parent.call("desk/get"))
     desk = accept_all(parent, cards, [[step(n) for n in range(4)] for _ in cards])
     check_order(desk)
+    desk = check_adding_slots(parent, desk)
 
     asked = desk["coming"][0]["steps"][0]["card"]["asked"]
     for export, arguments in [
@@ -165,6 +167,28 @@ def check_steps(parent):
         assert took < 3
 
     assert parent.call("desk/get")["coming"][0]["steps"] == desk["coming"][0]["steps"]
+
+
+def check_adding_slots(parent, desk):
+    """Removes ten slots, and adds them again. The first request that each affects has to gain."""
+    removed = [slot["own"] for slot in desk["coming"][5::5][:10]]
+    for own in removed:
+        parent.call("slots/remove", seen=own)
+
+    def left_out():
+        return {it["card"]["asked"]["id"] for it in parent.call("desk/get")["misfits"]}
+
+    slowest = 0
+    for own in removed:
+        before, began = left_out(), time.monotonic()
+        parent.call("slots/add", free_time=own["free_time"])
+        slowest = max(slowest, time.monotonic() - began)
+        changed = before ^ left_out()
+        assert not changed or min(changed, key=POSTED.index) in before
+
+    print(f"With 800 steps, slots/add took up to {slowest * 1000:.0f} ms.")
+    assert slowest < 3
+    return parent.call("desk/get")
 
 
 def planned_steps(desk):

@@ -1,0 +1,114 @@
+// A search that gives up can leave out a request that the last plan had room for. The plan is then
+// built on the last one instead, so that no request loses a place that it could keep, unless one
+// whose turn is earlier gets one.
+part of planner
+
+// Like `place_in_turn`, but its plan is never worse than what's left of the last one.
+fn place_all(edit agendas: List<Agenda>, chains: [Chain], tries: Int, now: Moment) -> List<Chain> {
+  proved require is_in_turn(chains)
+  proved require every agenda in agendas { agenda.under_way == agenda.jobs }
+  claim has_placed(agendas, old agendas, result, chains, now)
+
+  var afresh = copy agendas
+  left_out = place_in_turn(edit afresh, [], chains, tries, now)
+  if loses_a_place(left_out, agendas, chains, now) {
+    return build_on_last_plan(edit agendas, chains, tries, now)
+  }
+
+  agendas = afresh
+  left_out
+}
+
+// Whether the first request to fare differently than in the last plan is one of those left out.
+fn loses_a_place(left_out: [Chain], agendas: List<Agenda>, chains: [Chain], now: Moment) -> Bool {
+  if left_out.all(chain => chain.first().last_slot is none) { return false }
+  var as_before = copy agendas
+  were_out = put_back(edit as_before, chains, last_slots(chains), now)
+  for chain in chains {
+    is_out = left_out.any(it => it.id() == chain.id())
+    if is_out != were_out.any(it => it.id() == chain.id()) { return is_out }
+  }
+
+  false
+}
+
+// Puts the requests back where they were, and uses the gaps. If later requests then hold slots that
+// would take one that's left out, it lets that one in, and only those after it are planned as new.
+fn build_on_last_plan(
+  edit agendas: List<Agenda>,
+  chains: [Chain],
+  tries: Int,
+  now: Moment,
+) -> List<Chain> {
+  proved require is_in_turn(chains)
+  proved require every agenda in agendas { agenda.under_way == agenda.jobs }
+  claim has_placed(agendas, old agendas, result, chains, now)
+
+  var slot_of = last_slots(chains), turns = chains.size
+  loop {
+    invariant 0 <= turns <= chains.size and identical(agendas, old agendas)
+
+    var trial = copy agendas
+    were_out = put_back(edit trial, chains[..turns], slot_of, now)
+    still_out = use_gaps(edit trial, were_out, now)
+    passed_over = still_out.first_where(it => passes_over(trial, it, now)) else {
+      agendas = trial
+      return place_in_turn(edit agendas, still_out, chains[turns..], tries, now)
+    }
+
+    // Only a later request can pass one over, so there are fewer turns each time.
+    turns = 1 + (chains.find_where(it => it.id() == passed_over.id()) else never)
+    for agenda in trial {
+      for job in agenda.jobs { slot_of[job.key()] = agenda.opening.id }
+    }
+  }
+}
+
+fn last_slots(chains: [Chain]) -> Map<StepKey, Text> {
+  var slot_of = Map<StepKey, Text>()
+  for chain in chains {
+    for job in chain.steps {
+      if job.last_slot is some(id) { slot_of[job.key()] = id }
+    }
+  }
+
+  slot_of
+}
+
+// Places each request whose steps can all go in these slots, or their chosen ones. Returns the
+// rest.
+fn put_back(
+  edit agendas: List<Agenda>,
+  chains: [Chain],
+  slot_of: Map<StepKey, Text>,
+  now: Moment,
+) -> List<Chain> {
+  var left_out = List<Chain>()
+  for chain in chains {
+    if way_back(chain, agendas, slot_of, now) is some(places) {
+      for i, job in chain.steps {
+        if not try_adding(edit agendas, places[i], job, now) { panic("each has room there") }
+      }
+    } else {
+      left_out.push(chain.without_choices())
+    }
+  }
+
+  left_out
+}
+
+// Gives each step's position in `agendas`.
+fn way_back(
+  chain: Chain,
+  agendas: [Agenda],
+  slot_of: Map<StepKey, Text>,
+  now: Moment,
+) -> List<Int>? {
+  var steps = copy chain.steps
+  for edit job in steps {
+    if job.chosen_slot is none { job.chosen_slot = try slot_of.get(job.key()) }
+  }
+
+  trail = working_back.trail(Chain { steps }, agendas, agenda => agenda.minutes_used(), now)
+  if trail.stuck_at is none { trail.places } else { none }
+}
