@@ -8,7 +8,9 @@ import ./working_back
 
 pub type Obstacle =
   | past_due
-  | no_slot  // None of the right kind is at the right time.
+  | no_time                   // No new slots could get the request ready before its deadline.
+  | too_soon(new_from: When)  // It has a slot, but the steps before it can't be done by then.
+  | no_slot                   // None of the right kind is at the right time.
   | too_short(longest: Int)
   | full(most_spare: Int)
 

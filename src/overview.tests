@@ -90,7 +90,11 @@ test "each accepted request is in its slots or shown as not fitting, and its chi
           }
 
           id = children[child].send(Server.asking.post(wanted))
+          foreseen = mom.send(Server.desk.outlook(id, to_do)).verdict
           mom.send(Server.deciding.accept(as_waiting(id, wanted), to_do))
+          misfits = mom.send(Server.desk.get()).misfits
+          expect misfits.first_where(it => it.card.asked.id == id)?.snag
+            == if foreseen is :left_out(snag) { some(snag) } else { none }
           accepted.push(Accepted { id, child, wish: wanted, to_do })
         }
         :set_slot(which, size, place) =>

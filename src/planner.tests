@@ -1,13 +1,13 @@
 import random
 import ../share/effort { Hours, Minutes, Place }
 
-fn hour(n: Int) -> Moment { Moment.epoch() + 1h * n }
+pub fn hour(n: Int) -> Moment { Moment.epoch() + 1h * n }
 
-fn opening(id: Str, starts: Int, minutes: Minutes, place: Place = :home) -> Opening {
+pub fn opening(id: Str, starts: Int, minutes: Minutes, place: Place = :home) -> Opening {
   Opening { id, place, minutes, starts: hour(starts), ends: hour(starts) + 1m * minutes }
 }
 
-fn job(id: Str, due: Int, minutes: Minutes, place: Place = :home, asked: Int = 0) -> Job {
+pub fn job(id: Str, due: Int, minutes: Minutes, place: Place = :home, asked: Int = 0) -> Job {
   Job { request_id: id, place, minutes, deadline: hour(due), asked_at: hour(asked) }
 }
 
@@ -313,9 +313,9 @@ fn can_all_be_placed(jobs: [Job], slots: [Opening], now: Moment) -> Bool {
 
 // ## Requests with steps
 
-data Part { minutes: Minutes, place: Place = :home, wait: Hours = 0 }
+pub data Part { minutes: Minutes, place: Place = :home, wait: Hours = 0 }
 
-fn in_steps(id: Str, due: Int, parts: [Part], asked: Int = 0, not_before: Moment? = none) -> Chain {
+pub fn in_steps(id: Str, due: Int, parts: [Part], asked: Int = 0, not_before: Moment? = none) -> Chain {
   steps = List.filled_by(parts.size, i => Job {
     ..job(id, due, parts[i].minutes, parts[i].place, asked),
     step_id: i,

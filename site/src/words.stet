@@ -90,19 +90,20 @@ pub fn snag(snag: Snag, ticked: [Step], to_do: [Step], today: Date) -> Text {
     none => ("", "", "")
   }
 
+  named = step(steps, ticked.size + snag.position)
+  earlier = if snag.position == 1 { "step" } else { "steps" }
   why = match snag.obstacle {
     :past_due => return "Its deadline has passed."
+    :no_time => return "There isn't enough time left before it's due."
+    :too_soon(_) =>
+      return "{named} needs a later slot {place} that ends {before}, to leave time for the {earlier} before it.{wait}"
     :no_slot => "You have no slot {place} that {starts_after}ends {before}."
     :too_short(longest) => "Your longest slot {place} {after}{before} has only {length(longest)}."
     :full(0) => "Your slots {place} {after}{before} are full."
     :full(most) => "Your slots {place} {after}{before} have at most {length(most)} spare."
   }
 
-  if steps.size == 1 {
-    why
-  } else {
-    "{step(steps, ticked.size + snag.position)} has no slot. {why}{wait}"
-  }
+  if steps.size == 1 { why } else { "{named} has no slot. {why}{wait}" }
 }
 
 pub fn capitalized(text: Str) -> Text {

@@ -1,0 +1,85 @@
+import random
+import ../share/effort { Place }
+import ./agenda { Opening }
+import ./planner { Part, UnderWay, hour, in_steps, opening }
+
+// Up to five slots of an hour or two, which may touch, and one request whose steps are as long.
+fn drawn_day(edit draw: random.Rng) -> (Chain, List<Opening>) {
+  var slots = List<Opening>(), free_from = 0
+  for i in 0..draw.below(6) {
+    (starts, hours) = (free_from + draw.below(3), 1 + draw.below(2))
+    slots.push(opening("{i}", starts, 60 * hours, Place.all[draw.below(2)]))
+    free_from = starts + hours
+  }
+
+  parts = List.filled_by(1 + draw.below(4), _ => Part {
+    minutes: 60 * (1 + draw.below(4) / 3),
+    place: Place.all[draw.below(2)],
+    wait: draw.below(2) * draw.below(4),
+  })
+
+  not_before = if draw.below(4) == 0 { some(hour(draw.below(6))) } else { none }
+  (in_steps("a", 3 + draw.below(15), parts, not_before: not_before), slots)
+}
+
+// A slow model, which tries the next step in every slot. The first `with_new` steps also try a new
+// one at every free hour from now on. `way` has the slots of the steps so far.
+fn can_be_ready(steps: [Job], way: [Opening], slots: [Opening], with_new: Int, now: Int) -> Bool {
+  step = steps.get(way.size) else return true
+  var options = slots.map(slot => copy slot)
+  for starts in now..if way.size < with_new { 18 } else { 0 } {
+    new = opening("new {starts}", starts, step.minutes, step.place)
+    if (slots + way).all(it => it.ends <= new.starts or new.ends <= it.starts) { options.push(new) }
+  }
+
+  for slot in options {
+    var done = max(slot.starts, hour(now)) + 1m * step.minutes
+    for i, earlier in way {
+      if earlier == slot { done += 1m * steps[i].minutes }
+    }
+
+    is_in_order = way.last() is not some(last)
+      or last.ends + 1h * steps[way.size - 1].wait_hours <= slot.starts
+      or (last == slot and steps[way.size - 1].wait_hours == 0)
+    if slot.place == step.place
+        and done <= slot.ends
+        and slot.ends + 1h * step.wait_hours < step.deadline
+        and (step.not_before else slot.starts) <= slot.starts
+        and is_in_order
+        and can_be_ready(steps, way + [slot], slots, with_new, now) {
+      return true
+    }
+  }
+
+  false
+}
+
+test "the step that's named is the first that new slots would help, and none is if they wouldn't" {
+  set_time_limit(2m)
+  var draw = random.new(1), kinds = Set<Text>()
+  for _ in 0..4_000 {
+    (chain, all_slots) = drawn_day(edit draw)
+    (this_hour, steps) = (draw.below(3), chain.steps)
+    now = hour(this_hour) + 59s * draw.below(2)
+    slots = all_slots.filter(slot => now < slot.ends)
+    schedule = planner.plan([chain], slots, UnderWay {}, now)
+    rest = schedule.left_out.first() else continue
+    snag = find(rest, schedule.agendas, FamilyClock("UTC", now)) else panic("it was left out")
+
+    positions = List.filled_by(steps.size, i => i)
+    match positions.first_where(i => can_be_ready(steps, [], slots, i + 1, this_hour)) {
+      some(helped) => {
+        has_one = can_be_ready(steps[helped..], [], slots, 0, this_hour)
+        expect snag.position == helped and snag.obstacle is not :no_time
+        expect (snag.obstacle is :too_soon(_)) == has_one
+        kinds.add(if has_one { "needs a later one" } else { "has none" })
+      }
+      none => {
+        expect snag.obstacle is :no_time
+        kinds.add("has no time")
+      }
+    }
+  }
+
+  expect kinds.size == 3
+}
