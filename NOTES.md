@@ -36,10 +36,13 @@ The plan:
 - A request never loses its place to one that's due later, except that what's in a slot stays there once the slot has begun, and comes back if its tick is undone.
 - In a tie, whoever asked first goes first. A request's turn dates from when its child posted it or last changed it, in its words or its deadline. Nothing else alters its turn.
 - Every accepted request either has each unticked step in one slot, or is shown to the parent as not fitting.
+- "Won't fit" never asks for a slot in time that has already gone.
 
 ## Other rules
 - Requests take turns by deadline, each as a whole. Working back from its last step, each step takes the *last* slot that has room. The parent can always tick one off sooner, even during a wait.
-- "Won't fit" names the first step that finds no slot, working back from the last. Requests that are due later don't count against it, so it's the step that another slot would help.
+- "Won't fit" and the accept dialog name the step that another slot would help, and "Add a slot…" starts from it. That's the first step that finds no slot, working back from the last. Requests that are due later don't count against it, unless their slot has begun.
+- A step that couldn't be done in time even in a new slot is passed over, and the next that a later slot would help is named. That allows for the steps and waits before it. A new slot can start in the minute that the clock shows, but can't overlap one that's there.
+- If no new slots could get a request ready, the parent is told that there isn't enough time left, and isn't offered "Add a slot…". That isn't said while a new slot might help by taking an earlier request's step out of the way.
 - A step that's under way stays even if those after it no longer fit, and its request is then under "Won't fit" too. It's still the same step when it's changed, or when others are added or removed.
 - If a step is put ahead of one that's under way, by unticking or by changing the steps, both are planned as new, even if the slot has room for both. Undo is the exception, under its usual rules.
 - A wait still holds back the steps that are left when the next one is ticked early.

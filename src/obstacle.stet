@@ -1,9 +1,8 @@
 // Why a request doesn't fit, so that the parent knows what would help.
 import ../share/when { When }
-import ./agenda { Agenda }
+import ./agenda { Agenda, Opening }
 import ./family_clock { FamilyClock }
 import ./job { Chain, Job }
-import ./planner
 import ./working_back
 
 pub type Obstacle =
@@ -14,18 +13,28 @@ pub type Obstacle =
   | too_short(longest: Int)
   | full(most_spare: Int)
 
-// The first step that finds no slot, working back from the last. `position` is its place among the
-// unticked steps. Its slot can't start before `wait_ends`, and if its own wait or the next step
-// means that it has to end sooner than the deadline, `ends_by` says when.
+// The step that a new slot would help. `position` is its place among the unticked steps. Its slot
+// can't start before `wait_ends`, and if its own wait or the next step means that it has to end
+// sooner than the deadline, `ends_by` says when.
 pub data Snag { position: Int, obstacle: Obstacle, wait_ends: When? = none, ends_by: When? = none }
 
 // `rest` has the steps that were left out of `agendas`, which are the slots that aren't over. It's
 // none if they'd fit, as they may between a slot's end and the plan's being made again.
 pub fn find(rest: Chain, agendas: [Agenda], clock: FamilyClock) -> Snag? {
-  trail = planner.trail_in_turn(rest, agendas, clock.now)
+  (first, now) = (rest.first(), clock.now)
+  trail = working_back.trail(rest, agendas, it => minutes_held(first, it, now, _ => true), now)
   stuck = try trail.stuck_at
-  step = rest.steps[stuck]
-  ends_by: Moment? = if trail.places.get(stuck + 1) is some(at) {
+  if first.deadline <= now {
+    return Snag { position: first.position, obstacle: :past_due }
+  }
+
+  // New slots may also help by taking an earlier request's steps out of the way.
+  (i, soonest) = first_helped(rest, stuck, trail.places, agendas, now, _ => true)
+    else first_helped(rest, stuck, trail.places, agendas, now, it => not can_move(it, agendas, now))
+    else return Snag { position: first.position, obstacle: :no_time }
+
+  step = rest.steps[i]
+  ends_by: Moment? = if trail.places.get(i + 1) is some(at) {
     next = agendas[at].opening
     if step.wait_hours == 0 { next.ends } else { next.starts - step.wait() }
   } else if step.wait_hours > 0 {
@@ -36,16 +45,99 @@ pub fn find(rest: Chain, agendas: [Agenda], clock: FamilyClock) -> Snag? {
 
   Snag {
     position: step.position,
-    obstacle: obstacle_to(rest, stuck, trail.places, agendas, clock.now),
-    wait_ends: wait_ends(step, agendas, clock.now).map(moment => clock.local(moment)),
+    obstacle: if i == stuck {
+      obstacle_to(rest, i, trail.places, agendas, now)
+    } else {
+      :too_soon(clock.local(soonest.starts))
+    },
+    wait_ends: wait_ends(step, agendas, now).map(moment => clock.local(moment)),
     ends_by: ends_by.map(moment => clock.local(moment)),
+  }
+}
+
+// What a request can't have of a slot: all the work in one that has begun, and otherwise that of
+// earlier requests, if it `stays`. The accept dialog's plan isn't saved, so in that, the work which
+// has only now been put in a slot that has begun isn't yet marked as under way.
+fn minutes_held(step: Job, agenda: Agenda, now: Moment, stays: fn(Job) -> Bool) -> Int {
+  agenda.jobs.sum(other => {
+    is_ahead = (other.deadline, other.asked_at) <= (step.deadline, step.asked_at)
+    if agenda.opening.has_begun(now) or (is_ahead and stays(other)) { other.minutes } else { 0 }
+  })
+}
+
+fn can_move(step: Job, agendas: [Agenda], now: Moment) -> Bool {
+  new_slot(step, step.not_before, agendas, now).suits(step.without_choice())
+}
+
+// Gives the first step, from the one that's `stuck`, that could still be done in time for the next
+// one's slot or the deadline, and the soonest slot that it could have.
+fn first_helped(
+  rest: Chain,
+  stuck: Int,
+  places: [Int],
+  agendas: [Agenda],
+  now: Moment,
+  stays: fn(Job) -> Bool,
+) -> (Int, Opening)? {
+  spare =
+    agendas.map(it => it.opening.minutes_left(now) - minutes_held(rest.first(), it, now, stays))
+  for i in stuck..rest.steps.size {
+    room =
+      List.filled_by(spare.size, at => spare[at] - working_back.minutes_after(rest, i, at, places))
+    (step, slot) = (rest.steps[i], soonest_slot(rest.steps[..=i], agendas, room, now))
+    if slot.suits(step)
+        and (step.is_last or agendas[places[i + 1]].opening.may_follow(step, slot)) {
+      return (i, slot)
+    }
+  }
+
+  none
+}
+
+// Where the last of these steps goes if each is done as soon as it can be, in a new slot or in one
+// that has the minutes to `spare`.
+fn soonest_slot(steps: [Job], agendas: [Agenda], take spare: List<Int>, now: Moment) -> Opening {
+  var from = wait_ends(steps[0], agendas, now), way = List<Opening>()
+  for i, step in steps {
+    var slot = new_slot(step, from, agendas, now)
+    for at, agenda in agendas {
+      own = agenda.opening
+      if own.ends > slot.ends { break }
+      is_shared = i > 0 and way[i - 1] == own and steps[i - 1].wait_hours == 0
+      is_in_order = is_shared or (from else own.starts) <= own.starts
+      if is_in_order and own.suits(step) and step.minutes <= spare[at] {
+        spare[at] -= step.minutes
+        slot = own
+      }
+    }
+
+    from = slot.ends + step.wait()
+    way.push(slot)
+  }
+
+  way.pop() else never
+}
+
+// The first slot that the parent could add for this step, starting no sooner than `from`.
+fn new_slot(step: Job, from: Moment?, agendas: [Agenda], now: Moment) -> Opening {
+  this_minute = now.round_down(1m)
+  var starts = max(this_minute, from else this_minute)
+  for agenda in agendas {
+    if starts + 1m * step.minutes <= agenda.opening.starts { break }
+    starts = max(starts, agenda.opening.ends)
+  }
+
+  Opening {
+    id: "",
+    place: step.place,
+    minutes: step.minutes,
+    starts,
+    ends: starts + 1m * step.minutes,
   }
 }
 
 fn obstacle_to(rest: Chain, i: Int, places: [Int], agendas: [Agenda], now: Moment) -> Obstacle {
   step = rest.steps[i]
-  if step.deadline <= now { return :past_due }
-
   suitable = List
     .filled_by(agendas.size, at => at)
     .filter(at => working_back.is_in_time(rest, i, at, places, agendas))

@@ -1,6 +1,5 @@
 import random
 import ../share/effort { Place }
-import ./agenda { Opening }
 import ./planner { Part, UnderWay, hour, in_steps, opening }
 
 // Up to five slots of an hour or two, which may touch, and one request whose steps are as long.

@@ -528,12 +528,8 @@ fn passes_over(agendas: [Agenda], chain: Chain, now: Moment) -> Bool {
     has_had_its_chance(agendas, chain, now)
   }
 
-  trail_in_turn(chain, agendas, now).stuck_at is none
-}
-
-// Works back as if the requests whose turns come later had no slots, unless they're under way.
-pub fn trail_in_turn(chain: Chain, agendas: [Agenda], now: Moment) -> working_back.Trail {
-  working_back.trail(chain, agendas, agenda => minutes_before(chain.first(), agenda), now)
+  trail = working_back.trail(chain, agendas, agenda => minutes_before(chain.first(), agenda), now)
+  trail.stuck_at is none
 }
 
 fn minutes_before(job: Job, agenda: Agenda) -> Int {

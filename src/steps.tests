@@ -259,3 +259,83 @@ test "a slot that's added for a request starts from the step that found none"
     expect placed(mom) == ["1: Glue", "3: Buy", "3: Bake"]
   })
 }
+
+const no_time = "There isn't enough time left before it's due."
+
+test "a request runs out of time by the minute, even one whose slot has gone by"
+    with scenarios, test_tabs {
+  play(() => {
+    Household { mom, maya, .. } = household()
+    _ = agree_on(mom, maya, "Form", 2, one_step(30))
+    wait(22h + 29m + 50s)
+    expect misfits(mom) == ["Its slot has gone by. Did you get to it?"]
+    wait(10s)
+    expect misfits(mom) == ["Its slot has gone by. Did you get to it? {no_time}"]
+  })
+}
+
+test "there's still time if a new slot would take an earlier request out of the way"
+    with scenarios, test_tabs {
+  play(() => {
+    Household { mom, maya, leo } = household()
+    (form, kite) = (ask(leo, "Form", 1, "20:05"), ask(maya, "Kite", 1, "20:10"))
+    mom.send(Server.deciding.accept(on_desk(mom, form), one_step(30)))
+
+    // The kite only fits in the evening slot, and the form may fit before that.
+    can_form_move = each(true, false)
+    wait(if can_form_move { 9h + 30m } else { 9h + 31m })
+    mom.send(Server.deciding.accept(on_desk(mom, kite), one_step(60)))
+    if can_form_move {
+      expect misfits(mom) == ["Your slots at home before it's due have at most 30 min spare."]
+      _ = add_slot(mom, 1, "18:30", 30)
+      expect placed(mom) == ["1: Form", "1: Kite"]
+    } else {
+      expect misfits(mom) == [no_time]
+    }
+  })
+}
+
+test "the wait after a step that's under way counts against the time that's left"
+    with scenarios, test_tabs {
+  play(() => {
+    Household { mom, maya, .. } = household()
+    id = agree_on(mom, maya, "Volcano", 3, [glue, paint])
+    wait(10h + 5m)
+    hours = each(35, 36)
+    mom.send(Server.deciding.accept(on_desk(mom, id), [Step { ..glue, wait_hours: hours }, paint]))
+    expect placed(mom) == ["1: Glue"] and (misfits(mom) == [no_time]) == (hours == 36)
+  })
+}
+
+test "a later slot starts from a day that leaves time for the steps before"
+    with scenarios, test_tabs {
+  play(() => {
+    Household { mom, maya, .. } = household()
+    _ = agree_on(mom, maya, "Cupcakes", 3, [
+      Step { ..buy, wait_hours: 40 },
+      Step { ..glue, id: 2 },
+      paint,
+    ])
+    expect misfits(mom) == [
+      "Paint (3 of 3) needs a later slot at home that ends before it's due, to leave time for the steps before it.",
+    ]
+
+    tab = mom.open_tab("/")
+    tab.click("Add a slot for Cupcakes")
+    expect tab.value("Day") == "2027-03-03"
+  })
+}
+
+test "the dialog agrees with the desk when a change lets other work into a slot that has begun"
+    with scenarios {
+  play(() => {
+    Household { mom, maya, leo } = household()
+    id = agree_on(mom, maya, "Cupcakes", 3, [bake])
+    _ = agree_on(mom, leo, "Uniform", 3, one_step(30))
+    wait(10h + 5m)
+    foreseen = mom.send(Server.desk.outlook(id, [buy, bake])).verdict
+    mom.send(Server.deciding.accept(on_desk(mom, id), [buy, bake]))
+    expect placed(mom) == ["1: Uniform"]
+    expect foreseen == :left_out(mom.send(Server.desk.get()).misfits[0].snag else never)
+  })
+}

@@ -78,7 +78,8 @@ view Outlook(asked: Asked, to_do: Steps, today: Date) {
 
   match outlook.verdict {
     :left_out(snag) => <p class="alert danger">
-      "It won't fit yet. {words.snag(snag, asked.ticked, to_do, today)}"
+      if snag.obstacle is :no_time { "It won't fit. " } else { "It won't fit yet. " }
+      {words.snag(snag, asked.ticked, to_do, today)}
       if pushes_out { " Nor would {losers}." }
     </p>
     :fits(starts) if steps.size == 1 => <p

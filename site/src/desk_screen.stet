@@ -125,7 +125,7 @@ view CardDialog(purpose: Purpose, card: Card, snag: Snag?, today: Date, on.close
   }
 }
 
-// The slot starts out right for the step that found none. That's settled as the dialog opens, since
+// The slot starts out right for the step that it would help. That's settled as the dialog opens, since
 // the request may move meanwhile.
 view SlotForStep(card: Card, snag: Snag?, today: Date, on.close) {
   var day = likely_day(card.asked.wish.day, snag, today)
@@ -138,7 +138,8 @@ view SlotForStep(card: Card, snag: Snag?, today: Date, on.close) {
 
 fn likely_day(due: Date, snag: Snag?, today: Date) -> Date {
   last = snag?.ends_by?.day else due.plus_days(-1) else today
-  [last, today, snag?.wait_ends?.day else today].max() else never
+  first = if snag?.obstacle is some(:too_soon(new_from)) { new_from.day } else { today }
+  [last, first, today, snag?.wait_ends?.day else today].max() else never
 }
 
 fn tally(desk: Desk) -> Text {
@@ -173,7 +174,7 @@ view MisfitCard(misfit: Misfit, today: Date, edit opened: Opened?) {
     if has_steps(@card.asked) { <StepList asked={@card.asked} marks={@card.marks}/> }
     <p class="remark"><Icon name={icons.triangle_alert}/>{why_not(misfit, today)}</p>
     <div class="row">
-      if not @card.is_past_due {
+      if not @card.is_past_due and not is_out_of_time(misfit) {
         <button
           aria-label="Add a slot for {@card.asked.wish.title}"
           on.click={@opened = Opened { id: @card.asked.id, purpose: :adding_slot }}
@@ -194,8 +195,11 @@ fn why_not(misfit: Misfit, today: Date) -> Text {
   why = misfit.snag.map(snag => words.snag(snag, asked.ticked, asked.to_do, today))
   gone_by = "Its slot has gone by. Did you get to it?"
   if not misfit.is_missed { return why else "It's being planned again." }
-  if has_steps(asked) and why is some(reason) { "{gone_by} {reason}" } else { gone_by }
+  says_why = has_steps(asked) or is_out_of_time(misfit)
+  if says_why and why is some(reason) { "{gone_by} {reason}" } else { gone_by }
 }
+
+fn is_out_of_time(misfit: Misfit) -> Bool { misfit.snag?.obstacle is some(:no_time) }
 
 view SlotChecklist(slot: PlannedSlot, today: Date, edit opened: Opened?) {
   live free_time = slot.own.free_time
