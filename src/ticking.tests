@@ -7,7 +7,7 @@ import ../share/step { Step }
 import ./asking { wish }
 import ./deciding { progress }
 import ./main { play }
-import ./slots { add_slot }
+import ./slots { add_slot, free_time }
 import ./steps { Household, agree_on, bake, buy, glue, household, misfits, paint, placed, ready }
 import ./undo { on_desk }
 import ./week
@@ -175,5 +175,23 @@ test "a step that's ticked from two devices at once is only ticked once" with sc
       replies = tasks.map_index(2, _ => mom.post_call(Server.deciding.tick(seen, buy.id)))
       expect replies.count(reply => reply.status() == 200) == 1 and placed(mom) == ["3: Bake"]
     })
+  })
+}
+
+test "a slot may start in the minute that the desk says the wait is over"
+    with scenarios, test_tabs {
+  play(() => {
+    Household { mom, maya, .. } = household()
+    id = agree_on(mom, maya, "Volcano", 5, [slow_glue, paint])
+    wait(10h + 30m + 20s)
+    tick_step(mom, id, glue)
+    expect misfits(mom)[0].ends_with("The wait is over on Wednesday at 7:30 PM.")
+
+    own = mom.send(Server.week.get(none)).slots[2].own
+    (too_soon, in_time) = (free_time(3, "19:29", 60), free_time(3, "19:30", 60))
+    _ = mom.send(Server.slots.change(own.id, Edit.of(own.free_time, too_soon)))
+    expect placed(mom).is_empty()
+    _ = mom.send(Server.slots.change(own.id, Edit.of(too_soon, in_time)))
+    expect placed(mom) == ["3: Paint"] and progress(maya) == ready(3, "20:30")
   })
 }
