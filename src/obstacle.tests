@@ -1,6 +1,12 @@
 import random
+import time
 import ../share/effort { Place }
+import ../share/step { Step }
+import ./checklist { Checklist, Ticked }
+import ./plan { Booking, Placement, Plan }
 import ./planner { Part, UnderWay, hour, in_steps, opening }
+import ./request { Need, Request }
+import ./slot { Slot }
 
 // Up to five slots of an hour or two, which may touch, and one request whose steps are as long.
 fn drawn_day(edit draw: random.Rng) -> (Chain, List<Opening>) {
@@ -81,4 +87,53 @@ test "the step that's named is the first that new slots would help, and none is 
   }
 
   expect kinds.size == 3
+}
+
+// Each zone's clocks change at this time, apart from Kathmandu's, which are 45 minutes off the
+// hour.
+const changes: List<(Text, Text)> = [
+  ("Asia/Kathmandu", "2027-03-03T12:00:00Z"),
+  ("America/New_York", "2027-03-14T07:00:00Z"),
+  ("America/New_York", "2027-11-07T06:00:00Z"),
+  ("Australia/Lord_Howe", "2027-04-03T15:00:00Z"),
+]
+
+test "the time that's given for a wait's end is the first at which a slot can be typed to start" {
+  (zone, change) = changes[each(0..changes.size)]
+  var draw = random.new(2)
+  for _ in 0..300 {
+    glue = Step { id: 0, place: :home, minutes: 30, wait_hours: 1 + draw.below(72) }
+    wait_end = (time.parse(change) else never) + 1ms * (draw.below(14_400_000) - 7_200_000)
+    now = wait_end - 1h * glue.wait_hours
+    request = Request {
+      need: Need { title: "Volcano", details: "", deadline: wait_end + 24h },
+      posted_at: now,
+      changed_at: now,
+      status: :accepted,
+      checklist: Checklist {
+        ticked: [Ticked { step: glue, at: now }],
+        to_do: [Step { id: 1, place: :home, minutes: 30 }],
+      },
+    }
+
+    (chain, clock) = (request.as_chain("a") else never, FamilyClock(zone, now))
+    said = find(chain, [], clock)?.wait_ends else panic("the wait isn't over")
+    starts = clock.moment(said.day, said.time, was: none)
+    expect starts > wait_end - 1m and can_start_at(starts, request, now)
+
+    // Of a time that the clocks repeat, only the first can be typed.
+    before = clock.local(starts - 1m)
+    expect not can_start_at(clock.moment(before.day, before.time, was: none), request, now)
+  }
+}
+
+// Whether the planner uses a slot that starts then. The store has to agree.
+fn can_start_at(starts: Moment, request: Request, now: Moment) -> Bool {
+  slot = Slot { place: :home, starts, minutes: 30, label: "" }
+  chain = request.as_chain("a") else never
+  is_used = planner.plan([chain], [slot.as_opening("s")], UnderWay {}, now).left_out.is_empty()
+  steps = [Placement { step_id: 1, slot_id: "s", ends: slot.ends() }]
+  plan = Plan { bookings: Map.of(["a"], id => (Text(id), Booking { steps, ready: slot.ends() })) }
+  expect plan.is_sound(_ => some(copy request), _ => some(copy slot)) == is_used
+  is_used
 }
