@@ -24,7 +24,8 @@ Requests:
 
 The plan:
 - A step is placed whole, and only in a slot of the right kind that ends before its request's deadline. One that ends exactly then is too late.
-- No step is planned ahead of an earlier one, or before that one's wait is over. With no wait, it's in the same slot or a later one. A wait runs from the end of its step's slot, or from its tick, and the next step's slot can't start until it's over.
+- No step is planned ahead of an earlier one, or before that one's wait is over. With no wait, it's in the same slot or a later one. A wait runs from the end of its step's slot, or from the minute that the clock showed at its tick, and the next step's slot can't start until it's over.
+- A slot that starts when the desk says a wait is over is never too early for that wait.
 - A request is ready when its last step's slot ends, plus that step's wait. A child is given a time only when every unticked step has a slot, and that time is before their deadline.
 - Either all of a request's unticked steps are placed, or none is, apart from those that are under way.
 - No slot is overfilled, and none overlaps another of its family's, even one that's over.
@@ -68,7 +69,7 @@ The plan:
 - A child can post 100 requests in any 24 hours. Only their own new requests count, whatever became of them, and each stops counting once it's 24 hours old. Changing and withdrawing aren't limited.
 - Weeks run from Monday to Sunday. Copying the week before keeps its clock times, and skips any slot that would clash or be over.
 - Everyone reads and types times in the family's time zone, which starts as that of the parent's device. Changing it moves no deadline or slot, so their clock times may read differently.
-- When the clocks change, a newly typed time that they repeat means the first of the two, and one that they skip moves forward.
+- When the clocks change, a newly typed time that they repeat means the first of the two, and one that they skip moves forward. So if a wait ends during the repeat, the desk gives the first time after that.
 - A child sees a done or declined request until its deadline, and after that the latest 10 that are closed. The parent's history lists the latest 500.
 - A dialog stays open, with what's been entered, wherever its request or slot moves on the screen. Steps and notes that are being typed aren't stored on the device, since a child may use it. It closes if that leaves the screen, as when a request on the desk is withdrawn.
 - Usernames are shared by all the families on a server. A child who forgets their password gets a new one from their parent.

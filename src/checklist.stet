@@ -52,13 +52,14 @@ pub fn Checklist.is_one_tick_past(self, other: Checklist) -> Bool {
     and other.to_do[1..] == @to_do
 }
 
-// When the last of the waits after the ticked steps is over, if any has one.
+// When the last of the waits after the ticked steps is over, if any has one. Each runs from the
+// minute that the clock showed at its tick.
 pub fn Checklist.waits_end(self) -> Moment? {
   // Nobody can see or type seconds.
   claim if result is some(ends) { ends.micros().floor_mod(60_000_000) == 0 }
 
   waiting = @ticked.filter(it => it.step.wait_hours > 0)
-  waiting.map(it => it.at + 1h * it.step.wait_hours).max()
+  waiting.map(it => (it.at + 1h * it.step.wait_hours).round_down(1m)).max()
 }
 
 // ## For the claims

@@ -34,5 +34,16 @@ pub fn FamilyClock.moment(self, day: Date, of_day: TimeOfDay, was: Moment?) -> M
   }
 }
 
+// The first time that, if it's typed, isn't before this moment. That's later than the clock shows
+// only while the clocks repeat themselves.
+pub fn FamilyClock.first_to_type(self, moment: Moment) -> When {
+  var next = moment.round_up(1m)
+  loop {
+    shown = @local(next)
+    if @moment(shown.day, shown.time, was: none) >= moment { return shown }
+    next += 1m
+  }
+}
+
 // A date that's further off than this is most likely a slip in the year.
 pub fn FamilyClock.is_within_a_year(self, moment: Moment) -> Bool { moment - @now <= 24h * 366 }

@@ -50,7 +50,7 @@ pub fn find(rest: Chain, agendas: [Agenda], clock: FamilyClock) -> Snag? {
     } else {
       :too_soon(clock.local(soonest.starts))
     },
-    wait_ends: wait_ends(step, agendas, now).map(moment => clock.local(moment)),
+    wait_ends: wait_ends(step, agendas, now).map(moment => clock.first_to_type(moment)),
     ends_by: ends_by.map(moment => clock.local(moment)),
   }
 }

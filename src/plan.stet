@@ -90,7 +90,7 @@ pub fn Plan.is_sound(self, request_of: fn(Str) -> Request?, slot_of: fn(Str) -> 
     if booking.steps.size > checklist.to_do.size { return false }
     var waits_end = checklist.ticked
       .filter(it => it.step.wait_hours > 0)
-      .map(it => it.at + 1h * it.step.wait_hours)
+      .map(it => it.at.round_down(1m) + 1h * it.step.wait_hours)
     var last_start: Moment? = none, ready: Moment? = none
     for i, placed in booking.steps {
       step = checklist.to_do[i]
