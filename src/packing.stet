@@ -15,7 +15,9 @@ pub const max_tries = 400_000
 
 // Only the first eight turns get all the tries, which is enough for a light week. Going by the turn
 // means that no later request can cut an earlier one's search short.
-pub fn tries_in_turn(turn: Int, tries: Int) -> Int { if turn < 8 { tries } else { tries / 32 } }
+pub fn tries_in_turn(turn: Int, tries: Int) -> Int {
+  if turn < 8 { tries } else { tries / 32 }
+}
 
 // Gives each job's position in `agendas`, or none if no way was found to add them all.
 pub fn find(jobs: [Job], agendas: [Agenda], tries: Int, now: Moment) -> List<Int>? {
@@ -118,7 +120,10 @@ fn Search.fill_last(edit self, take progress: List<Progress>, problem: Problem) 
 // Whether the slots up to `last` have enough minutes of each kind for the steps that are left.
 fn Search.has_minutes(self, last: Int, progress: [Progress], problem: Problem) -> Bool {
   var to_spare = List.filled(Place.all.size, 0)
-  for at in 0..=last { to_spare[Int(problem.agendas[at].opening.place)] += @spare[at] }
+  for at in 0..=last {
+    to_spare[Int(problem.agendas[at].opening.place)] += @spare[at]
+  }
+
   for it in progress {
     for step in problem.requests[it.request][..it.left] {
       to_spare[Int(problem.jobs[step.position].place)] -= step.minutes
@@ -170,7 +175,12 @@ fn Search.fill(
 
 // The request's next step may take any of its first `open` choices.
 fn Problem.progress(self, request: Int, left: Int, open: Int) -> Progress {
-  Progress { request, left, slot: @requests[request][left - 1].choices[open - 1], earlier: open - 1 }
+  Progress {
+    request,
+    left,
+    slot: @requests[request][left - 1].choices[open - 1],
+    earlier: open - 1,
+  }
 }
 
 // A request's progress once its next step is in that slot.

@@ -315,7 +315,13 @@ fn can_all_be_placed(jobs: [Job], slots: [Opening], now: Moment) -> Bool {
 
 pub data Part { minutes: Minutes, place: Place = :home, wait: Hours = 0 }
 
-pub fn in_steps(id: Str, due: Int, parts: [Part], asked: Int = 0, not_before: Moment? = none) -> Chain {
+pub fn in_steps(
+  id: Str,
+  due: Int,
+  parts: [Part],
+  asked: Int = 0,
+  not_before: Moment? = none,
+) -> Chain {
   steps = List.filled_by(parts.size, i => Job {
     ..job(id, due, parts[i].minutes, parts[i].place, asked),
     step_id: i,

@@ -125,8 +125,8 @@ view CardDialog(purpose: Purpose, card: Card, snag: Snag?, today: Date, on.close
   }
 }
 
-// The slot starts out right for the step that it would help. That's settled as the dialog opens, since
-// the request may move meanwhile.
+// The slot starts out right for the step that it would help. That's settled as the dialog opens,
+// since the request may move meanwhile.
 view SlotForStep(card: Card, snag: Snag?, today: Date, on.close) {
   var day = likely_day(card.asked.wish.day, snag, today)
   var step = card.asked.to_do.get(snag?.position else 0)
