@@ -16,12 +16,16 @@ pub data Booking { steps: List<Placement>, ready: Moment? }
 // A step's slot has ended, so that step and those after it have to be planned again.
 fn Booking.has_slipped(self, now: Moment) -> Bool { @steps.any(step => step.ends <= now) }
 
+// Raise this when a release would fit in a request that the one before it left out.
+pub const planner_version = 1
+
 // The first two go by a request's id. A step is `missed` if its slot went by and its request no
-// longer fits.
+// longer fits. It was `made_by` that version of the planner.
 pub data Plan {
   bookings: Map<Text, Booking> = Map(),
   missed: Map<Text, List<Int>> = Map(),
   choices: Choices = Map(),
+  made_by: Int = 0,
 }
 
 pub Plan is store.Row {
@@ -39,11 +43,13 @@ pub Plan is store.Row {
   }
 }
 
-// A plan is made again as soon as a slot with work in it ends.
+// A plan is made again as soon as a slot with work in it ends, or at once if an earlier planner
+// made it.
 pub data PlanIndexes { expires: store.Due }
 
 pub PlanIndexes is store.Indexes<Text, Plan> {
   fn add_keys(edit self, _family_id: Text, plan: Plan) {
+    if plan.made_by < planner_version { return @expires.add(Moment.epoch()) }
     @expires.add(plan.bookings.values().flat_map(it => it.steps).map(step => step.ends).min())
   }
 }
@@ -142,8 +148,8 @@ pub fn Plan.has_choices_of(self, last: Plan, accepted: [Chain]) -> Bool {
   }))
 }
 
-// Whether each request that had a time in the `last` plan still has one, up to the turn of the first
-// that has gained one.
+// Whether each request that had a time in the `last` plan still has one, up to the turn of the
+// first that has gained one.
 pub fn Plan.keeps_places_of(self, last: Plan, accepted: [Chain], now: Moment) -> Bool {
   for chain in accepted.sorted_by(it => (it.first().deadline, it.first().asked_at, it.id())) {
     has_place = @standing(chain.id(), now) is :booked(_)

@@ -5,7 +5,7 @@ import ./access
 import ./agenda { Agenda }
 import ./choice { Choices }
 import ./job { Chain, StepKey }
-import ./plan { Booking, Placement, Plan, Tick }
+import ./plan { Booking, Placement, Plan, Tick, planner_version }
 import ./planner { Schedule, UnderWay }
 import ./state { database, State }
 
@@ -130,6 +130,7 @@ pub fn new_plan(
     bookings: bookings_in(planned.agendas, accepted),
     missed: still_missed(planned.left_out, saved_plan(db, family_id), now),
     choices: choice.settled(choices, accepted, planned.agendas),
+    made_by: planner_version,
   }
 }
 

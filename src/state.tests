@@ -478,6 +478,16 @@ test "undoing a tick gives back the slot's work, and no more time than that" {
   expect broken_rule(before, after, "mom", now) == "no change promises time that has already gone"
 }
 
+test "a plan that an earlier release saved is due to be made again at once, and only once" {
+  var before = sample_state()
+  before.plans.put("mom", Plan {})
+  expect before.plans.all_by(it => it.expires.index).before(hour(1)).keys() == ["mom"]
+  var after = copy before
+  replan(before, edit after, hour(1))
+  expect broken_rule(before, after, "", hour(1)) is none
+  expect after.plans.all_by(it => it.expires.index).before(hour(12)).keys().is_empty()
+}
+
 // ## Steps
 
 // Gives the glue two steps of 10 minutes, after any that's ticked, and adds slots at 8:00 and 19:00
