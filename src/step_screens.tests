@@ -318,3 +318,41 @@ test "a wait can leave a step no time, or the whole request" with scenarios, tes
     }
   })
 }
+
+// ## An empty wait
+
+type Press = tap | click | enter
+
+test "an empty wait is no wait, and the first press saves it" with scenarios, test_tabs {
+  (press, is_a_change) = (Press.all[each(0..Press.all.size)], each(false, true))
+  play(() => {
+    Household { mom, maya, .. } = household()
+    sign = Step { id: 0, place: :home, minutes: 15 }
+    id = if is_a_change {
+      agree_on(mom, maya, "Form", 5, [Step { ..sign, wait_hours: 48 }])
+    } else {
+      ask(maya, "Form", 5)
+    }
+
+    tab = mom.open_tab("/")
+    if is_a_change {
+      tab.click("More for Form")
+      tab.click("Change the place or length")
+    } else {
+      for label in ["Accept Form", "At home", "15 min"] { tab.click(label) }
+    }
+
+    tab.click("Hours to wait after")
+    for key in ["end", "backspace", "backspace"] { tab.press(key) }
+    expect tab.value("Hours to wait after") == ""
+    button = if is_a_change { "Save" } else { "Accept" }
+    match press {
+      :tap => tab.tap(button)
+      :click => tab.click(button)
+      :enter => tab.press("enter")
+    }
+
+    expect tab.count(css("dialog")) == 0
+    expect on_desk(mom, id).value.to_do == [sign] and placed(mom) == ["3: Form"]
+  })
+}
