@@ -356,3 +356,29 @@ test "an empty wait is no wait, and the first press saves it" with scenarios, te
     expect on_desk(mom, id).value.to_do == [sign] and placed(mom) == ["3: Form"]
   })
 }
+
+// Otherwise Enter would send something else than a click does, and a tap could miss its button.
+test "what's typed in a step's field counts at once, and leaving the field changes nothing"
+    with scenarios, test_tabs {
+  set_time_limit(2m)
+  field = each("Minutes", "Name (optional)", "Hours to wait after")
+  play(() => {
+    Household { mom, maya, .. } = household()
+    _ = agree_on(mom, maya, "Form", 5, [Step { ..glue, wait_hours: 2 }])
+    tab = mom.open_tab("/")
+    for typed in ["", " ", "0", "07", " 7 ", "73", "-1", "1.5", "x"] {
+      tab.click("More for Form")
+      tab.click("Change the place or length")
+      tab.type(field, typed)
+      shown = (tab.value(field), outlook(tab))
+      tab.press("tab")
+      expect (tab.value(field), outlook(tab)) == shown
+
+      // It's saved just if the outlook could be given.
+      tab.press_in(field, "enter")
+      is_saved = tab.count(css("dialog")) == 0
+      expect is_saved == shown.1[0].starts_with("It ")
+      if not is_saved { tab.click("Cancel") }
+    }
+  })
+}
