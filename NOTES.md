@@ -65,7 +65,7 @@ The plan:
 - A request that's sent back keeps its steps and their ticks, even if it's then marked as done and reopened. The parent may untick a step meanwhile, but has to accept it again to tick one.
 - Only a child posts a request or moves its deadline. They can change a declined one to ask again. One that's done or withdrawn can't be changed.
 - A deadline has to be in the future. A new slot can't be over already, or overlap another. Both have to be within a year.
-- A length is 1 to 720 minutes, a wait 0 to 72 whole hours of elapsed time, and a step's name up to 40 characters. Ticked steps count toward the limit of four. A family has at most 8 children and 60 slots coming up, and a child at most 25 open requests.
+- A length is 1 to 720 minutes, a wait 0 to 72 whole hours of elapsed time, or 0 if it's left empty, and a step's name up to 40 characters. Ticked steps count toward the limit of four. A family has at most 8 children and 60 slots coming up, and a child at most 25 open requests.
 - A child can post 100 requests in any 24 hours. Only their own new requests count, whatever became of them, and each stops counting once it's 24 hours old. Changing and withdrawing aren't limited.
 - Weeks run from Monday to Sunday. Copying the week before keeps its clock times, and skips any slot that would clash or be over.
 - Everyone reads and types times in the family's time zone, which starts as that of the parent's device. Changing it moves no deadline or slot, so their clock times may read differently.

@@ -8,14 +8,14 @@ import ../../src/desk
 import ../../src/overview { Card }
 import ./form_dialog { FormButtons, FormDialog }
 import ./request_card { Byline }
-import ./step_fields { StepFields }
+import ./step_fields { StepFields, TypedStep, as_typed, steps_of }
 import ./words
 
 pub view AcceptDialog(card: Card, today: Date, on.close) {
   live decision = calls.deciding_on(card.asked)
 
   // allow(unchecked-edit): the decision has the saved steps, so a change to them stops the save.
-  var draft = Draft.of(card.asked.to_do).preset((edit steps) => {
+  var draft = Draft.of(card.asked.to_do.map(as_typed)).preset((edit steps) => {
     if steps.is_empty() { steps.add().id.set(0) }
   })
 
@@ -26,8 +26,8 @@ pub view AcceptDialog(card: Card, today: Date, on.close) {
     @draft.retain(step => not is_ticked(card.asked, step.id.value()))
   }
 
-  fn accept(take entered: List<Step>) {
-    to_do = Steps.of(entered) else fail calls.invalid("Give it one to four steps.")
+  fn accept(entered: List<TypedStep>) {
+    to_do = steps_of(entered) else fail calls.invalid("Give it one to four steps.")
     await Server.deciding.accept(@decision.seen, to_do)
   }
 
@@ -46,7 +46,7 @@ pub view AcceptDialog(card: Card, today: Date, on.close) {
       if not card.asked.wish.details.is_blank() { <p class="details">{card.asked.wish.details}</p> }
       <StepFields ticked={card.asked.ticked} to_do={edit @draft}/>
       <div class="outlook" role="status">
-        if @draft.value() is some(entered) and Steps.of(entered) is some(to_do) {
+        if @draft.value() is some(entered) and steps_of(entered) is some(to_do) {
           <Outlook asked={card.asked} to_do={to_do} today={today}/>
         } else if @draft.all(
           step => step.place.value() is not none and step.minutes.value() is not none

@@ -1,13 +1,36 @@
 // The fields in which the parent gives a request its steps.
 import editing { Draft }
 import icons { Icon }
-import ../../share/step { Step, max_steps }
+import ../../share/effort { Hours, Minutes, Place }
+import ../../share/step { Step, StepName, Steps, max_steps }
 import ./effort_fields { MinutesField, PlaceField }
 import ./layout { Field }
 import ./words
 
+// A step as it's typed, in which the wait may be left empty.
+pub data TypedStep {
+  key id: Int,
+  place: Place,
+  minutes: Minutes,
+  name: StepName = "",
+  wait_hours: Hours? = 0,
+}
+
+pub fn as_typed(step: Step) -> TypedStep {
+  Step { id, place, minutes, name, wait_hours } = step
+  TypedStep { id, place, minutes, name, wait_hours }
+}
+
+// An empty wait is no wait.
+pub fn steps_of(typed: [TypedStep]) -> Steps? {
+  Steps.of(typed.map(step => {
+    TypedStep { id, place, minutes, name, wait_hours } = step
+    Step { id, place, minutes, name, wait_hours: wait_hours else 0 }
+  }))
+}
+
 // `ticked` are only shown, since they can't be changed.
-pub view StepFields(ticked: List<Step>, edit to_do: Draft<List<Step>>) {
+pub view StepFields(ticked: List<Step>, edit to_do: Draft<List<TypedStep>>) {
   live count = ticked.size + @to_do.size
 
   for at, step in ticked key step.id {
@@ -61,7 +84,6 @@ pub view StepFields(ticked: List<Step>, edit to_do: Draft<List<Step>>) {
           label="Hours to wait after"
           inputmode="numeric"
           value={edit @to_do[i].wait_hours}
-          on.change={if @to_do[i].wait_hours.text().is_blank() { @to_do[i].wait_hours.set(0) }}
           autocomplete="off"
         />
       </div>
