@@ -72,5 +72,6 @@ The plan:
 - When the clocks change, a newly typed time that they repeat means the first of the two, and one that they skip moves forward. So if a wait ends during the repeat, the desk gives the first time after that.
 - A child sees a done or declined request until its deadline, and after that the latest 10 that are closed. The parent's history lists the latest 500.
 - A dialog stays open, with what's been entered, wherever its request or slot moves on the screen. Steps and notes that are being typed aren't stored on the device, since a child may use it. It closes if that leaves the screen, as when a request on the desk is withdrawn.
+- A click or a tap outside a dialog that has fields does nothing. Cancel and Escape close it, and save nothing.
 - Usernames are shared by all the families on a server. A child who forgets their password gets a new one from their parent.
 - Removing a child deletes their account, their requests and the notes on them.

@@ -1,5 +1,5 @@
 // How each dialog can be closed.
-import test_tabs { BrowserTab, css }
+import test_tabs { BrowserTab, css, role }
 import server/scenarios
 import ./asking { ask }
 import ./deciding { agree }
@@ -52,7 +52,7 @@ test "a click or a tap beside a dialog leaves what's been entered, and Cancel or
       for opener in openers { tab.click(opener) }
       tab.type(field, typed)
       press_beside_dialog(tab, with_finger)
-      expect tab.count(css("dialog")) == 1 and tab.value(field) == typed
+      expect tab.count(css("dialog:not([role=alertdialog])")) == 1 and tab.value(field) == typed
 
       if with_finger { tab.click("Cancel") } else { tab.press("escape") }
       expect tab.count(css("dialog")) == 0

@@ -5,7 +5,7 @@ import ../../src/choosing { SoonerSlot }
 import ../../src/overview { Card }
 import ../../src/slots { OwnSlot }
 import ./effort_fields { PlaceIcon }
-import ./form_dialog { FormDialog }
+import ./form_dialog { ListDialog }
 import ./request_card { Byline, has_steps }
 import ./slot_summary { SlotSummary }
 import ./words
@@ -22,7 +22,7 @@ pub view SoonerDialog(card: Card, step_id: Int, today: Date, on.close) {
     "it"
   }
 
-  <FormDialog title={card.asked.wish.title} on.close={on.close()}>
+  <ListDialog title={card.asked.wish.title} on.close={on.close()}>
     <form on.submit={on.close()}>
       <Byline card={card} today={today}/>
       if @found is some(slots) {
@@ -46,7 +46,7 @@ pub view SoonerDialog(card: Card, step_id: Int, today: Date, on.close) {
       }
       <footer><button class="ghost">"Close"</button></footer>
     </form>
-  </FormDialog>
+  </ListDialog>
 }
 
 view SlotButton(slot: SoonerSlot, today: Date, on.choose: Seen<OwnSlot>) {
