@@ -111,7 +111,12 @@ type Search {
 // placed them all.
 // allow(deep-input): there's a level for each step and slot, and a family has at most 800 and 60.
 fn Search.fill_last(edit self, take progress: List<Progress>, problem: Problem) -> Bool {
+  claim terminates
+  claim @tries_left <= old @tries_left
+  decreases (max(0, @tries_left), 0)
+
   at = progress.max_by(it => it.slot)?.slot else return true
+  if @tries_left <= 0 { return false }
   @tries_left -= progress.size
   if not @has_minutes(at, progress, problem) or not @seen.add(progress) { return false }
   @fill(at, edit progress, 0, Int.max_value(), problem)
@@ -143,6 +148,9 @@ fn Search.fill(
   passed: Int,
   problem: Problem,
 ) -> Bool {
+  claim @tries_left <= old @tries_left
+  decreases (max(0, @tries_left), 1)
+
   var shortest = passed
   for i in from..progress.size {
     was = progress[i]

@@ -335,17 +335,23 @@ fn place_in_turn(
   tries: Int,
   now: Moment,
 ) -> List<Chain> {
-  proved require is_in_turn(chains)
-  proved require every agenda in agendas { agenda.under_way == agenda.jobs }
+  proved require is_in_turn(chains) and is_as_late_as_can_be(agendas, now)
+  proved require every other in turned_away { has_had_its_chance(agendas, other, now) }
+  proved require every chain in chains {
+    are_all_ahead_of(agendas, chain.first())
+      and every other in turned_away { is_ahead_of(other.first(), chain.first()) }
+  }
+
   claim builds_on(agendas, old agendas, now)
   claim every job: Job {
     times = times_placed(agendas, job) + times_among(result, job)
-    is_accounted_for(job, times, times_placed(old agendas, job) + times_among(chains, job))
+    before = times_placed(old agendas, job) + times_among(turned_away, job)
+    is_accounted_for(job, times, before + times_among(chains, job))
   }
 
   claim every rest in result {
     has_had_its_chance(agendas, rest, now)
-      and any chain in chains { is_without_choices(rest, chain) }
+      and (turned_away.has(rest) or any chain in chains { is_without_choices(rest, chain) })
   }
 
   claim is_as_late_as_can_be(agendas, now)
@@ -355,16 +361,13 @@ fn place_in_turn(
     invariant builds_on(agendas, old agendas, now) and is_as_late_as_can_be(agendas, now)
     invariant every one: Job {
       times = times_placed(agendas, one) + times_among(left_out, one)
-      is_accounted_for(
-        one,
-        times,
-        times_placed(old agendas, one) + times_among(chains[..done], one),
-      )
+      before = times_placed(old agendas, one) + times_among(turned_away, one)
+      is_accounted_for(one, times, before + times_among(chains[..done], one))
     }
 
     invariant every rest in left_out {
       has_had_its_chance(agendas, rest, now)
-        and any one in chains[..done] { is_without_choices(rest, one) }
+        and (turned_away.has(rest) or any one in chains[..done] { is_without_choices(rest, one) })
     }
 
     invariant every i in done..chains.size { are_all_ahead_of(agendas, chains[i].first()) }

@@ -83,13 +83,26 @@ fn put_back(
   slot_of: Map<StepKey, Text>,
   now: Moment,
 ) -> List<Chain> {
+  claim builds_on(agendas, old agendas, now)
+  claim every job: Job {
+    times = times_placed(agendas, job) + times_among(result, job)
+    is_accounted_for(job, times, times_placed(old agendas, job) + times_among(chains, job))
+  }
+
+  claim every rest in result {
+    any chain in chains { is_without_choices(rest, chain) }
+  }
+
+  claim every last: Job {
+    if are_all_ahead_of(old agendas, last)
+        and every chain in chains { is_ahead_of(chain.first(), last) } {
+      are_all_ahead_of(agendas, last)
+    }
+  }
+
   var left_out = List<Chain>()
   for chain in chains {
-    if way_back(chain, agendas, slot_of, now) is some(places) {
-      for i, job in chain.steps {
-        if not try_adding(edit agendas, places[i], job, now) { panic("each has room there") }
-      }
-    } else {
+    if not put_whole_back(edit agendas, chain, slot_of, now) {
       left_out.push(chain.without_choices())
     }
   }
@@ -97,18 +110,31 @@ fn put_back(
   left_out
 }
 
-// Gives each step's position in `agendas`.
-fn way_back(
+// Returns whether it did.
+fn put_whole_back(
+  edit agendas: List<Agenda>,
   chain: Chain,
-  agendas: [Agenda],
   slot_of: Map<StepKey, Text>,
   now: Moment,
-) -> List<Int>? {
+) -> Bool {
+  claim if result {
+    holds_also(agendas, old agendas, chain.steps, now)
+  } else {
+    identical(agendas, old agendas)
+  }
+
   var steps = copy chain.steps
   for edit job in steps {
-    if job.chosen_slot is none { job.chosen_slot = try slot_of.get(job.key()) }
+    if job.chosen_slot is none { job.chosen_slot = slot_of.get(job.key()) else return false }
   }
 
   trail = working_back.trail(Chain { steps }, agendas, agenda => agenda.minutes_used(), now)
-  if trail.stuck_at is none { trail.places } else { none }
+  if trail.stuck_at is not none { return false }
+  for done, job in chain.steps {
+    invariant holds_also(agendas, old agendas, chain.steps[..done], now)
+
+    if not try_adding(edit agendas, trail.places[done], job, now) { panic("each has room there") }
+  }
+
+  true
 }
