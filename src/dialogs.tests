@@ -1,14 +1,10 @@
 // How each dialog can be closed.
-import test_tabs { BrowserTab, css, role }
+import test_tabs { BrowserTab, css }
 import server/scenarios
 import ./asking { ask }
 import ./deciding { agree }
-import ./desk
-import ./family
 import ./main { play }
-import ./notes
 import ./steps { Household, household }
-import ./week
 
 fn press_beside_dialog(tab: BrowserTab, with_finger: Bool) {
   if with_finger {
