@@ -82,6 +82,7 @@ export mutation choose(
   slot.check_unchanged(listed.own)
 
   var choices = planning.saved_plan(db, parent.id).choices
+  if choices.get((id, step_id)) == :in_slot(listed.own.id) { panic("its own slot isn't listed") }
   choices[(id, step_id)] = :in_slot(listed.own.id)
   planning.replan_with(
     edit db,
@@ -102,6 +103,7 @@ export mutation leave_to_app(user: User, edit db: State, now: Now, id: Text, ste
   parent = access.parent(db, user)
   _ = parent.request(db, id)
   var choices = planning.saved_plan(db, parent.id).choices
+  if not choices.any((step, _) => step == (id, step_id else step.1)) { return }
   choices.retain((step, _) => step != (id, step_id else step.1))
   planning.replan_with(
     edit db,

@@ -288,12 +288,12 @@ pub State is saved_state.Stored {
     tx.guard_rule("undoing a tick gives its slot back all its work", has_work_back)
 
     // No mutation or job forgets to plan again, or saves a plan that isn't the planner's for the
-    // saved choices. The parent may save another if they change nothing else, as when they choose.
+    // saved choices. The one change that's let off is making or clearing a choice or a mark.
     if not tx.skips_proof {
       proved require every family_id: Text {
+        (was, plan) = (before.plans.row(family_id), after.plans.row(family_id))
         (has_same_work(before, after, family_id)
-            and (tx.user_id == family_id
-              or identical(after.plans.row(family_id), before.plans.row(family_id))))
+            and (identical(plan, was) or (tx.user_id == family_id and is_choosing(was, plan))))
           or is_planned_again(before, after, family_id, tx.now)
       }
     }
@@ -430,6 +430,14 @@ spec fn has_same_work(before: State, after: State, family_id: Text) -> Bool {
     key = (family_id, id)
     after.slots.row(key) == before.slots.row(key)
       and chain_in(after.requests.row(key), id) == chain_in(before.requests.row(key), id)
+  }
+}
+
+// A choice has been made, or a choice or a mark cleared. Planning alone only turns one into a mark.
+spec fn is_choosing(before: Plan?, after: Plan?) -> Bool {
+  any step: StepKey {
+    after?.choices.get(step) != before?.choices.get(step)
+      and after?.choices.get(step) is not some(:moved)
   }
 }
 
