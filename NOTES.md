@@ -1,8 +1,7 @@
 # Notes
 
 ## Open questions
-- **Should a choice hold its slot against a request that's due earlier?** The ticket says that other steps are planned around a choice, but a request never loses its place to one that's due later, and the ticket doesn't lift that rule. So an earlier request is planned around a choice if it can be. If it would otherwise not fit, it gets the slot, and the step is marked "Moved from your choice". Ties go the same way, to whoever asked first.
-- **Should a choice hold when the rest of its request no longer fits around it?** A request is placed whole or not at all, so we drop the choice. If only some of a request's choices can be kept, those of its earlier steps come first.
+- **Is there "enough time left" if it would take changing a slot that's there?** The ticket speaks of new slots, and those can't overlap another. So during a long slot at home, a request that needs the shops before that slot is over is told that there isn't enough time left, though the parent could shorten the slot and go.
 
 ## Rules that must always hold
 Who may do what:
@@ -50,12 +49,13 @@ The plan:
 - The desk's "planned" counts steps, and its "waiting" and "won't fit" count requests.
 - "Do it sooner…" is for a planned step that isn't under way, even one that's been chosen for already. It lists the earlier slots of its kind that haven't begun, have enough spare minutes, and keep its request's steps and waits in order, all as the plan stands. Any other slot is refused.
 - A chosen step is marked "Your choice" on the desk and the week, and other steps are planned around it. A choice outlasts changes to its step or its slot, even to the slot's time, for as long as the step can go there.
+- A request whose turn is earlier is planned around a choice if it can be. If it would otherwise not fit, it gets the slot. A choice also gives way if the rest of its own request no longer fits around it, and if only some of a request's choices can be kept, those of its earlier steps come first.
 - A choice that can't be kept is dropped for good, and its step is planned as usual. The desk marks it "Moved from your choice", under "Won't fit" too, until the parent chooses again or picks "Leave it to the app". Under "Won't fit", that clears all of the request's choices and marks.
 - A choice or a mark is forgotten when its step is ticked or removed, or its request is sent back or closed. Undo doesn't bring it back.
 - A slot that has begun only offers the minutes that are left of it, counting the one that the clock shows. It keeps its work, unless a change to the slot or a request means that the work no longer fits there, or would run further past its end. A slot that's moved to the present is filled afresh.
 - A request that an earlier release saved, with no record of when its child changed it, takes its turn from when it was posted, until they next change it.
 - Steps are moved between the slots that suit them to make room for another request, but not if later requests would then hold slots that an earlier one was turned away from. Making room starts from the last plan, so the same slots and requests may be arranged differently if they were entered in another order.
-- The plan is made again after every change, so a child's time can move either way, but never past their deadline.
+- The plan is made again after every change, and on upgrading to a release that plans differently, so a child's time can move either way, but never past their deadline.
 - A child is told when their request will be ready, and nothing else about its slots.
 - If a slot ends before its step is ticked, that step and those after it are planned as new. If they don't fit, both people are told that its time has gone by, until they do fit, or each step that was in that slot is ticked or removed.
 - For Undo, renaming a slot or a step counts as a change, and so do making or clearing a choice, clearing a mark, and a change that's taken back. Saving something unchanged doesn't, and nor do notes, the time zone or requests that aren't accepted.
