@@ -80,7 +80,7 @@ test "the list keeps to the wait after a planned step or a ticked one" with scen
     _ = add_slot(mom, 4, "19:00", 60)
     is_ticked = each(false, true)
     is_in_time = each(false, true)
-    wait_hours = (if is_ticked { 57 } else { 47 }) + (if is_in_time { 0 } else { 1 })
+    wait_hours = (if is_ticked { 58 } else { 47 }) + (if is_in_time { 0 } else { 1 })
     id = agree_on(mom, maya, "Volcano", 5, [Step { ..glue, wait_hours }, paint])
     if is_ticked { tick_step(mom, id, glue) }
     expect listed(mom, id, paint.id) == if is_in_time { [3] } else { [] }
