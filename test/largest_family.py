@@ -5,7 +5,8 @@ The plan is made again inside each change, and other families wait for that. So 
 largest plan is both right and quick, with half of its requests left out, which is the slow case.
 It then gives them uneven lengths, so that the planner has to move many of them about, and it
 times a tick and its Undo in the longest slot. Then it gives every request four steps, with waits,
-and adds slots. Last it brings as many of the steps forward as it can, and shortens their slots.
+and adds slots. With --choices, as slow/largest_choices.sh runs it, it then brings as many of the
+steps forward as it can, and shortens their slots.
 """
 import datetime
 import http.cookiejar
@@ -14,6 +15,7 @@ import os
 import random
 import re
 import subprocess
+import sys
 import tempfile
 import time
 import urllib.request
@@ -91,7 +93,8 @@ def check_largest_family(parent):
     check_uneven_lengths(parent, cards_on(desk))
     check_undo(parent)
     check_steps(parent)
-    check_choices(parent)
+    if "--choices" in sys.argv:
+        check_choices(parent)
 
 
 def cards_on(desk):
