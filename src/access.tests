@@ -4,17 +4,19 @@ import server/request_search
 import server/scenarios { Reply, TestClient, anonymous }
 import server/two_worlds
 import ../share/effort { Minutes }
-import ./account { joined }
-import ./asking { OwnWish, Wish, ask, wish }
-import ./choosing { choose_day }
-import ./deciding { agree, as_accepted, as_waiting, one_step }
+import ./asking { OwnWish, Wish }
+import ./choosing
+import ./deciding
 import ./desk
-import ./family { child_of, id_of }
+import ./family
 import ./main { play }
-import ./notes
-import ./slots { FreeTime, OwnSlot, add_slot, free_time }
 import ./my_requests
-import ./steps { agree_on, bake, buy }
+import ./notes
+import ./scene_helpers {
+  add_slot, agree, agree_on, as_accepted, as_waiting, ask, bake, buy, child_of, choose_day,
+  free_time, id_of, joined, one_step, wish,
+}
+import ./slots { FreeTime, OwnSlot }
 
 // This fails if someone can see or change what's another family's. It finds each export by itself.
 test "each route keeps families apart" with scenarios {

@@ -2,24 +2,10 @@ import tasks
 import test_tabs
 import time
 import server/scenarios { TestClient, kill, start, wait }
-import ./account { joined }
-import ./family { child_of }
 import ./history
 import ./main { play }
 import ./my_requests
-
-// Scenes start on Monday, March 1, 2027, just after 09:00 UTC. So Friday is `march(5)`.
-pub fn march(day: Int) -> Date { Date.of(2027, 3, day) else panic("no such day") }
-
-pub fn clock_time(text: Str) -> TimeOfDay { TimeOfDay.parse(text) else panic("no such time") }
-
-pub fn wish(title: Str, day: Int, at: Str = "08:00") -> Wish {
-  Wish { title, day: march(day), time: clock_time(at) }
-}
-
-pub fn ask(child: TestClient, title: Str, day: Int, at: Str = "08:00") -> Text {
-  child.send(Server.asking.post(wish(title, day, at)))
-}
+import ./scene_helpers { ask, child_of, joined, wish }
 
 test "a deadline has to be ahead in the family's time zone, and within a year" with scenarios {
   play(() => {

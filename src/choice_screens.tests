@@ -3,14 +3,14 @@ import calls { Edit, Seen }
 import test_tabs { BrowserTab, css }
 import server/scenarios { TestClient, kill, start, wait }
 import ../share/step { Step, Steps }
-import ./asking { march, wish }
-import ./choosing { choose_day, resize, slot_on, uniform }
-import ./deciding { agree, one_step, progress }
+import ./asking
+import ./deciding
 import ./main { play }
-import ./slots { FreeTime, add_slot, free_time }
-import ./steps { Household, agree_on, bake, buy, glue, household, paint, placed, ready }
-import ./ticking { tick_step }
-import ./undo { on_desk }
+import ./scene_helpers {
+  Household, add_slot, agree, agree_on, bake, buy, choose_day, free_time, glue, household, march,
+  on_desk, one_step, paint, placed, progress, ready, resize, slot_on, tick_step, uniform, wish,
+}
+import ./slots { FreeTime }
 
 // Each request or step on the desk, followed by its mark if it has one.
 fn marked(tab: BrowserTab) -> List<Text> {

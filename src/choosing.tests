@@ -1,36 +1,15 @@
-// Choosing a sooner slot for a step. Each scene starts from the week in steps.tests.
+// Choosing a sooner slot for a step.
 import calls { Edit }
 import tasks
 import server/scenarios { TestClient, kill, start, wait }
 import ../share/step { Step }
-import ./account { joined }
-import ./asking { ask, wish }
-import ./deciding { agree, one_step, progress }
+import ./deciding
 import ./desk
 import ./main { play }
 import ./my_requests
-import ./slots { FreeTime, add_slot }
-import ./steps { Household, agree_on, bake, buy, glue, household, paint, placed, ready }
-import ./ticking { tick_step }
-import ./undo { on_desk }
-import ./week
-
-// Leo's is due on Thursday, so it's planned for Wednesday.
-pub fn uniform(home: Household) -> Text { agree(home.mom, home.leo, "Uniform", 4, 30) }
-
-// The first slot on a day of March.
-pub fn slot_on(parent: TestClient, day: Int) -> OwnSlot {
-  all = parent.send(Server.week.get(none)).slots
-  copy (all.first_where(slot => slot.own.free_time.day.day == day) else panic("there's none")).own
-}
-
-pub fn choose_day(parent: TestClient, id: Str, day: Int, step_id: Int = 0) {
-  parent.send(Server.choosing.choose(on_desk(parent, id), step_id, Seen.of(slot_on(parent, day))))
-}
-
-pub fn resize(parent: TestClient, day: Int, minutes: Int) {
-  OwnSlot { id, free_time } = slot_on(parent, day)
-  _ = parent.send(Server.slots.change(id, Edit.of(free_time, FreeTime { ..free_time, minutes })))
+import ./scene_helpers {
+  Household, add_slot, agree, agree_on, ask, bake, buy, choose_day, glue, household, joined,
+  on_desk, one_step, paint, placed, progress, ready, resize, slot_on, tick_step, uniform,
 }
 
 // The days of March that are on a step's list.

@@ -1,42 +1,10 @@
 import calls { Edit }
 import tasks
 import server/scenarios { TestClient, wait }
-import ../share/effort { Minutes, Place }
-import ./account { joined }
-import ./asking { ask, wish }
-import ./family { child_of }
+import ./asking
 import ./main { play }
-import ./my_requests { Progress }
-
-pub fn as_waiting(id: Str, asked_for: Wish) -> Seen<Asked> {
-  Seen.of(Asked { id, wish: asked_for, status: :waiting })
-}
-
-pub fn as_accepted(id: Str, asked_for: Wish, to_do: Steps) -> Seen<Asked> {
-  Seen.of(Asked { id, wish: asked_for, status: :accepted, to_do })
-}
-
-pub fn one_step(minutes: Minutes, place: Place = :home) -> Steps {
-  [Step { id: 0, place, minutes }]
-}
-
-// Has a child ask for something by 08:00 on that day of March, and their parent accept it.
-pub fn agree(
-  parent: TestClient,
-  child: TestClient,
-  title: Str,
-  day: Int,
-  minutes: Minutes,
-  place: Place = :home,
-) -> Text {
-  id = ask(child, title, day)
-  parent.send(Server.deciding.accept(as_waiting(id, wish(title, day)), one_step(minutes, place)))
-  id
-}
-
-// How a child's first request is getting on.
-pub fn progress(child: TestClient) -> Progress {
-  copy child.send(Server.my_requests.list()).current[0].progress
+import ./scene_helpers {
+  agree, as_accepted, as_waiting, ask, child_of, joined, one_step, progress, wish,
 }
 
 const errand = one_step(20, :shops)

@@ -2,15 +2,15 @@ import calls { Edit }
 import test_tabs { BrowserTab, css }
 import server/scenarios { TestClient, becomes_true, wait }
 import ../share/effort { Minutes, Place }
-import ./account { joined }
-import ./asking { ask, clock_time, march, wish }
-import ./deciding { agree, as_waiting, one_step }
-import ./family { child_of }
+import ./asking
+import ./deciding
 import ./history
 import ./main { play }
-import ./my_requests { cards }
 import ./obstacle { Obstacle }
-import ./slots { add_slot }
+import ./page_helpers { cards, coming }
+import ./scene_helpers {
+  add_slot, agree, as_waiting, ask, child_of, clock_time, joined, march, one_step, wish,
+}
 
 // A request whose slot went by gives none.
 fn obstacles(parent: TestClient) -> List<(Text, Obstacle?)> {
@@ -70,9 +70,6 @@ fn outlook_for(client: TestClient, id: Str, minutes: Minutes, place: Place = :ho
 }
 
 // ## Through the page
-
-// The slots that are coming up, each followed by its requests.
-pub fn coming(tab: BrowserTab) -> List<Text> { tab.texts(css(".coming :is(.slot-heading, h3)")) }
 
 test "the parent accepts a request, and its child is told when to expect it"
     with scenarios, test_tabs {

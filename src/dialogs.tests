@@ -1,10 +1,8 @@
 // How each dialog can be closed.
 import test_tabs { BrowserTab, css }
 import server/scenarios
-import ./asking { ask }
-import ./deciding { agree }
 import ./main { play }
-import ./steps { Household, household }
+import ./scene_helpers { Household, agree, ask, household }
 
 fn press_beside_dialog(tab: BrowserTab, with_finger: Bool) {
   if with_finger {

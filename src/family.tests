@@ -2,28 +2,22 @@ import calls { Edit, Seen }
 import test_tabs { css, open_blank_tab, open_tab }
 import time { Date }
 import server/scenarios { TestClient, anonymous, as_user, stored_rows }
-import ./account { join_by_form, joined }
-import ./asking { OwnWish, Wish, ask, clock_time, wish }
-import ./deciding { as_accepted, as_waiting, one_step }
+import ./account
+import ./asking { OwnWish, Wish }
+import ./deciding
 import ./desk
 import ./history
-import ./my_requests
 import ./main { play }
+import ./my_requests
 import ./notes
+import ./page_helpers { join_by_form }
 import ./reset
-import ./slots { FreeTime, add_slot, free_time }
+import ./scene_helpers {
+  add_slot, as_accepted, as_waiting, ask, child_of, clock_time, free_time, id_of, joined, one_step,
+  wish,
+}
+import ./slots { FreeTime }
 import ./week
-
-// Adds a child, whose username is their name, and signs them in.
-pub fn child_of(parent: TestClient, name: Str) -> TestClient {
-  _ = parent.send(Server.family.add_child(name, name, "a-password"))
-  as_user(name).with_login(anonymous().post_call(Server.account.sign_in(name, "a-password")))
-}
-
-pub fn id_of(parent: TestClient, name: Str) -> Text {
-  listed = parent.send(Server.family.children())
-  copy (listed.first_where(child => child.name == name) else panic("no such child")).id
-}
 
 test "a parent adds a child, who signs in with no email address" with scenarios, test_tabs {
   play(() => {

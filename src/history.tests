@@ -1,12 +1,11 @@
 import calls { Edit, Seen }
 import test_tabs { css }
 import server/scenarios { wait }
-import ./account { joined }
-import ./asking { OwnWish, ask, wish }
-import ./deciding { as_waiting, progress }
-import ./family { child_of }
+import ./asking { OwnWish }
+import ./deciding
 import ./main { play }
 import ./notes
+import ./scene_helpers { as_waiting, ask, child_of, joined, progress, wish }
 
 test "the history has what's closed, latest first, and the parent can reopen a request"
     with scenarios, test_tabs {

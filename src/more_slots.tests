@@ -1,16 +1,14 @@
 // What adding a slot does to the requests that are planned.
 import server/scenarios { TestClient }
 import ../share/step { Step }
-import ./account { joined }
-import ./asking { ask }
-import ./deciding { one_step, progress }
+import ./deciding
 import ./desk
-import ./family { child_of }
 import ./main { play }
 import ./my_requests
-import ./slots { add_slot }
-import ./steps { Household, agree_on, household, placed, ready }
-import ./undo { on_desk }
+import ./scene_helpers {
+  Household, add_slot, agree_on, ask, child_of, household, joined, on_desk, one_step, placed,
+  progress, ready,
+}
 
 fn has_times(child: TestClient) -> List<Bool> {
   child.send(Server.my_requests.list()).current.map(mine => mine.progress is :expected(_))

@@ -1,16 +1,10 @@
 // A child's screen.
 import test_tabs { BrowserTab, css }
 import server/scenarios { kill, start, wait }
-import ./account { joined }
-import ./asking { ask, wish }
-import ./deciding { as_waiting }
-import ./family { child_of }
+import ./deciding
 import ./main { play }
-
-// Each of a child's current requests, as its title, its deadline and how it's getting on.
-pub fn cards(tab: BrowserTab) -> List<Text> {
-  tab.texts(css(".current :is(h3, .deadline, .progress)")).chunks(3).map(parts => parts.join(" | "))
-}
+import ./page_helpers { cards }
+import ./scene_helpers { as_waiting, ask, child_of, joined, wish }
 
 test "a child asks with three taps, and their requests are listed by deadline"
     with scenarios, test_tabs {

@@ -1,12 +1,11 @@
 import test_tabs { css }
 import server/scenarios { wait }
-import ./account { joined }
-import ./asking { ask, wish }
-import ./deciding { agree }
-import ./family { child_of, id_of }
+import ./asking
+import ./desk
+import ./family
 import ./main { play }
-import ./slots { add_slot }
-import ./desk { coming }
+import ./page_helpers { coming }
+import ./scene_helpers { add_slot, agree, ask, child_of, id_of, joined, wish }
 
 test "a note stays with its request, and never reaches the child's browser"
     with scenarios, test_tabs {

@@ -4,7 +4,8 @@ import ../share/effort { Place }
 import ../share/step { Step }
 import ./checklist { Checklist, Ticked }
 import ./plan { Booking, Placement, Plan }
-import ./planner { Part, UnderWay, hour, in_steps, opening }
+import ./planner { UnderWay }
+import ./planner_helpers { Part, hour, in_steps, opening }
 import ./request { Need, Request }
 import ./slot { Slot }
 

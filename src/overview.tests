@@ -3,15 +3,14 @@ import calls { Edit, Seen }
 import server/scenarios { TestClient, kill, start, wait }
 import ../share/effort { Place }
 import ../share/step { Step, Steps }
-import ./account { joined }
-import ./asking { Wish, clock_time, march, wish }
+import ./asking { Wish }
 import ./choosing
-import ./deciding { as_waiting }
+import ./deciding
 import ./desk
-import ./family { child_of }
 import ./main { play }
 import ./my_requests { Progress }
-import ./slots { FreeTime, free_time }
+import ./scene_helpers { as_waiting, child_of, clock_time, free_time, joined, march, wish }
+import ./slots { FreeTime }
 import ./week
 
 type Few = Int where 0 <= it < 4

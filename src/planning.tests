@@ -3,14 +3,17 @@ import calls { Edit, Seen }
 import tasks
 import server/scenarios { TestClient, kill, start, wait }
 import ../share/when { When }
-import ./account { joined }
-import ./asking { OwnWish, ask, clock_time, march, wish }
-import ./deciding { agree, as_accepted, as_waiting, one_step, progress }
+import ./asking { OwnWish }
+import ./deciding
 import ./desk
-import ./family { child_of, id_of }
+import ./family
 import ./main { play }
 import ./my_requests { Progress }
-import ./slots { OwnSlot, add_slot, free_time }
+import ./scene_helpers {
+  add_slot, agree, as_accepted, as_waiting, ask, child_of, clock_time, free_time, id_of, joined,
+  march, one_step, progress, wish,
+}
+import ./slots { OwnSlot }
 
 fn expected(day: Int, at: Str) -> Progress {
   :expected(When { day: march(day), time: clock_time(at) })

@@ -5,16 +5,16 @@ import calls { Edit, Seen }
 import server/scenarios { TestClient, anonymous }
 import server/two_worlds
 import ../share/step { Step }
-import ./account { joined }
-import ./asking { ask, wish }
-import ./choosing { choose_day, slot_on }
-import ./deciding { agree, as_accepted, as_waiting, one_step }
-import ./family { child_of }
+import ./asking
+import ./choosing
+import ./deciding
 import ./main { play }
 import ./notes
-import ./slots { OwnSlot, add_slot, free_time }
-import ./steps { Household, agree_on, bake, buy, household }
-import ./undo { on_desk }
+import ./scene_helpers {
+  Household, add_slot, agree, agree_on, as_accepted, as_waiting, ask, bake, buy, child_of,
+  choose_day, free_time, household, joined, on_desk, one_step, slot_on, wish,
+}
+import ./slots { OwnSlot }
 
 // Gives the child a request in every state, so that every part of their screen is in use. Their
 // uniform is in Thursday's slot, which has 40 minutes to spare.

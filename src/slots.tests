@@ -1,23 +1,7 @@
 import server/scenarios { TestClient, wait }
-import ./account { joined }
-import ./asking { clock_time, march }
-import ./family { child_of }
 import ./main { play }
+import ./scene_helpers { add_slot, child_of, free_time, joined, march }
 import ./week
-
-pub fn free_time(day: Int, at: Str, minutes: Minutes, place: Place = :home) -> FreeTime {
-  FreeTime { day: march(day), time: clock_time(at), minutes, place }
-}
-
-pub fn add_slot(
-  parent: TestClient,
-  day: Int,
-  at: Str,
-  minutes: Minutes,
-  place: Place = :home,
-) -> Text {
-  parent.send(Server.slots.add(free_time(day, at, minutes, place)))
-}
 
 fn week_of(parent: TestClient, day: Int) -> List<FreeTime> {
   parent.send(Server.week.get(march(day))).slots.map(slot => slot.own.free_time)

@@ -7,15 +7,14 @@ import ./checklist { Checklist, Ticked }
 import ./choice { Choice, Choices }
 import ./person { Child }
 import ./plan { Booking, Placement }
+import ./planner_helpers { hour }
 import ./request { Need, Status }
 
 fn a_parent() -> Person { Person { name: "Parent", role: :parent("UTC") } }
 
-fn child_of(parent_id: Str) -> Person {
+fn a_child_of(parent_id: Str) -> Person {
   Person { name: "Child", role: :child(Child { parent_id, username: "child", color: 0 }) }
 }
-
-fn hour(n: Int) -> Moment { Moment.epoch() + 1h * n }
 
 fn errand(minutes: Minutes = 20, place: Place = :shops) -> Checklist {
   Checklist { to_do: [Step { id: 0, place, minutes }] }
@@ -55,7 +54,7 @@ fn put_slot(edit db: State, id: Str, starts: Int, minutes: Minutes, place: Place
 fn sample_state() -> State {
   var sample = State {}
   sample.people.insert("mom", a_parent())
-  for id in ["maya", "leo"] { sample.people.insert(id, child_of("mom")) }
+  for id in ["maya", "leo"] { sample.people.insert(id, a_child_of("mom")) }
   put_request(edit sample, "glue", "maya", :accepted)
   put_slot(edit sample, "lunch", 12, 30)
   sample
@@ -85,9 +84,9 @@ test "only the parent changes who is in a family" {
   expect is_allowed("dad", db => db.people.put("dad", a_parent()))
   expect not is_allowed("mom", db => db.people.put("dad", a_parent()))
   expect not is_allowed("dad", db => db.people.remove("mom"))
-  expect is_allowed("mom", db => db.people.put("sam", child_of("mom")))
-  expect not is_allowed(each("dad", "maya"), db => db.people.put("sam", child_of("mom")))
-  expect not is_allowed("dad", db => db.people.put("maya", child_of("dad")))
+  expect is_allowed("mom", db => db.people.put("sam", a_child_of("mom")))
+  expect not is_allowed(each("dad", "maya"), db => db.people.put("sam", a_child_of("mom")))
+  expect not is_allowed("dad", db => db.people.put("maya", a_child_of("dad")))
   expect not is_allowed("maya", db => db.people.put("maya", a_parent()))
 }
 

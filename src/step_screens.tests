@@ -3,14 +3,14 @@ import calls { Edit }
 import test_tabs { BrowserTab, css }
 import server/scenarios { wait }
 import ../share/step { Step }
-import ./asking { ask, wish }
-import ./deciding { progress }
+import ./asking
+import ./deciding
 import ./main { play }
 import ./my_requests
-import ./slots { add_slot }
-import ./steps { Household, agree_on, bake, buy, glue, household, paint, placed, ready }
-import ./ticking { tick_step }
-import ./undo { on_desk }
+import ./scene_helpers {
+  Household, add_slot, agree_on, ask, bake, buy, glue, household, on_desk, paint, placed, progress,
+  ready, tick_step, wish,
+}
 
 fn in_step(number: Int, part: Str) -> Text { "[aria-label='Step {number}'] {part}" }
 

@@ -1,56 +1,16 @@
-// Requests in steps, and where they're planned. Each scene starts from the same week.
+// Requests in steps, and where they're planned.
 import calls { Seen }
 import test_tabs { BrowserTab, css }
 import server/scenarios { TestClient, wait }
 import ../share/step { Step, Steps }
-import ../share/when { When }
-import ./account { joined }
-import ./asking { OwnWish, ask, clock_time, march, wish }
-import ./deciding { as_waiting, one_step, progress }
+import ./asking { OwnWish }
+import ./deciding
 import ./desk
-import ./family { child_of }
 import ./main { play }
-import ./my_requests { Progress }
-import ./slots { add_slot }
-import ./undo { on_desk }
-
-pub data Household { mom: TestClient, maya: TestClient, leo: TestClient }
-
-// Home on Monday and Wednesday evenings, and near shops at lunch on Tuesday and Thursday.
-pub fn household() -> Household {
-  mom = joined("Mom")
-  for day in [1, 3] {
-    _ = (add_slot(mom, day, "19:00", 60), add_slot(mom, day + 1, "12:00", 30, :shops))
-  }
-
-  Household { mom, maya: child_of(mom, "Maya"), leo: child_of(mom, "Leo") }
-}
-
-pub const buy = Step { id: 0, name: "Buy", place: :shops, minutes: 20 }
-pub const bake = Step { id: 1, name: "Bake", place: :home, minutes: 45 }
-pub const glue = Step { id: 0, name: "Glue", place: :home, minutes: 30 }
-pub const paint = Step { id: 1, name: "Paint", place: :home, minutes: 30 }
-
-pub fn agree_on(parent: TestClient, child: TestClient, title: Str, day: Int, steps: Steps) -> Text {
-  id = ask(child, title, day)
-  parent.send(Server.deciding.accept(as_waiting(id, wish(title, day)), steps))
-  id
-}
-
-pub fn at(day: Int, time: Str) -> When { When { day: march(day), time: clock_time(time) } }
-
-pub fn ready(day: Int, time: Str) -> Progress { :expected(at(day, time)) }
-
-// Each slot that has work, as its day of March and its steps. One with no name gives its title.
-pub fn placed(parent: TestClient) -> List<Text> {
-  parent.send(Server.desk.get()).coming.map(slot => {
-    names = slot.steps.map(it => {
-      name = it.card.asked.to_do[it.position].name
-      Text(if name == "" { it.card.asked.wish.title[..] } else { name[..] })
-    })
-
-    "{slot.own.free_time.day.day}: {names.join(" ")}"
-  })
+import ./page_helpers { misfits }
+import ./scene_helpers {
+  Household, add_slot, agree_on, ask, at, bake, buy, child_of, glue, household, joined, on_desk,
+  one_step, paint, placed, progress, ready, wish,
 }
 
 test "the shopping comes before the baking, and both move when there's a later slot"
@@ -147,14 +107,6 @@ test "declining a request forgets its steps" with scenarios {
 }
 
 // ## What won't fit
-
-// What the desk says of each request that won't fit.
-pub fn misfits(parent: TestClient) -> List<Text> {
-  tab = parent.open_tab("/")
-  said = tab.texts(css(".misfits .remark"))
-  tab.close()
-  said
-}
 
 test "steps share a slot, are a wait apart, or don't fit at all" with scenarios, test_tabs {
   play(() => {

@@ -4,17 +4,16 @@ import tasks
 import test_tabs
 import server/scenarios { TestClient, kill, start, wait }
 import ../share/step { Step }
-import ./asking { wish }
-import ./deciding { progress }
+import ./asking
+import ./deciding
 import ./main { play }
-import ./slots { add_slot, free_time }
-import ./steps { Household, agree_on, bake, buy, glue, household, misfits, paint, placed, ready }
-import ./undo { on_desk }
-import ./week
-
-pub fn tick_step(parent: TestClient, id: Str, step: Step) {
-  parent.send(Server.deciding.tick(on_desk(parent, id), step.id))
+import ./page_helpers { misfits }
+import ./scene_helpers {
+  Household, add_slot, agree_on, bake, buy, free_time, glue, household, on_desk, paint, placed,
+  progress, ready, tick_step, wish,
 }
+import ./slots
+import ./week
 
 const slow_glue = Step { ..glue, wait_hours: 48 }
 

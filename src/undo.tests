@@ -3,24 +3,18 @@ import calls { Edit, Seen }
 import test_tabs { css }
 import server/scenarios { TestClient, kill, start, wait }
 import ../share/when { When }
-import ./account { joined }
-import ./asking { OwnWish, ask, clock_time, march, wish }
-import ./deciding { Asked, agree, one_step, progress }
-import ./desk { coming }
-import ./family { child_of, id_of }
+import ./asking { OwnWish }
+import ./deciding { Asked }
+import ./desk
+import ./family
 import ./main { play }
-import ./my_requests { cards }
 import ./notes
-import ./slots { FreeTime, OwnSlot, add_slot, free_time }
-
-// An open request, as the parent's desk has it now.
-pub fn on_desk(parent: TestClient, id: Str) -> Seen<Asked> {
-  shown = parent.send(Server.desk.get())
-  all = shown.waiting
-    + shown.misfits.map(it => it.card)
-    + shown.coming.flat_map(it => it.steps.map(step => step.card))
-  Seen.of((all.first_where(card => card.asked.id == id) else panic("it isn't open")).asked)
+import ./page_helpers { cards, coming }
+import ./scene_helpers {
+  add_slot, agree, ask, child_of, clock_time, free_time, id_of, joined, march, on_desk, one_step,
+  progress, wish,
 }
+import ./slots { FreeTime, OwnSlot }
 
 fn tick(parent: TestClient, id: Str) { parent.send(Server.deciding.finish(on_desk(parent, id))) }
 

@@ -2,13 +2,10 @@
 import calls { Edit }
 import test_tabs { BrowserTab, css }
 import server/scenarios { wait }
-import ./account { joined }
-import ./asking { ask }
-import ./deciding { agree }
-import ./desk { coming }
-import ./family { child_of }
 import ./main { play }
-import ./slots { add_slot, free_time }
+import ./page_helpers { coming }
+import ./scene_helpers { add_slot, agree, ask, child_of, free_time, joined }
+import ./slots
 
 fn days(tab: BrowserTab) -> List<Text> { tab.texts(css(".day")) }
 
