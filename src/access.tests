@@ -13,8 +13,8 @@ import ./main { play }
 import ./my_requests
 import ./notes
 import ./scene_helpers {
-  add_slot, agree, agree_on, as_accepted, as_waiting, ask, bake, buy, child_of, choose_day,
-  free_time, id_of, joined, one_step, wish,
+  add_slot, agree, as_accepted, as_waiting, ask, bake, buy, child_of, choose_day, free_time, id_of,
+  joined, one_step, wish,
 }
 import ./slots { FreeTime, OwnSlot }
 
@@ -40,7 +40,7 @@ test "a child can't tell that a sibling has asked for something" with scenarios 
   two_worlds.run(play, worlds => {
     mom = joined("Mom")
     (maya, leo) = (child_of(mom, "Maya"), child_of(mom, "Leo"))
-    _ = (add_slot(mom, 2, "19:00", 30), agree(mom, leo, "Uniform", 5, 30))
+    _ = (add_slot(mom, 2, "19:00", 30), agree(mom, leo, "Uniform", 5, one_step(30)))
     _ = worlds.secretly(
       owner: maya,
       outsiders: [leo, anonymous()],
@@ -54,7 +54,7 @@ test "a child can't tell what it is that has taken their place" with scenarios {
   two_worlds.run(play, worlds => {
     mom = joined("Mom")
     (maya, leo) = (child_of(mom, "Maya"), child_of(mom, "Leo"))
-    _ = (add_slot(mom, 2, "19:00", 30), agree(mom, leo, "Uniform", 5, 30))
+    _ = (add_slot(mom, 2, "19:00", 30), agree(mom, leo, "Uniform", 5, one_step(30)))
     _ = worlds.secretly_either(
       owner: maya,
       outsiders: [leo],
@@ -74,7 +74,7 @@ test "a child can't tell that their parent has written a note, or named a slot" 
   two_worlds.run(play, worlds => {
     mom = joined("Mom")
     (maya, evening) = (child_of(mom, "Maya"), free_time(2, "19:00", 30))
-    (slot_id, id) = (mom.send(Server.slots.add(evening)), agree(mom, maya, "Cake", 5, 30))
+    (slot_id, id) = (mom.send(Server.slots.add(evening)), agree(mom, maya, "Cake", 5, one_step(30)))
     _ = worlds.secretly(owner: mom, outsiders: [maya, anonymous()], () => {
       named = FreeTime { ..evening, label: "After therapy" }
       _ = mom.send(Server.slots.change(slot_id, Edit.of(evening, named)))
@@ -98,8 +98,8 @@ fn set_up_family(name: Str) -> Customer {
   _ = ask(leaver, "Tape for {name}", 5)
   parent.send(Server.family.remove_child(id_of(parent, "left-{name}")))
   decide_things(parent, child, name)
-  cake = agree_on(parent, child, "A cake for {name}", 5, [buy, bake])
-  button = agree(parent, child, "A button for {name}", 5, 10)
+  cake = agree(parent, child, "A cake for {name}", 5, [buy, bake])
+  button = agree(parent, child, "A button for {name}", 5, one_step(10))
   parent.send(Server.family.set_time_zone("Europe/London"))
   enter_slots(parent, name)
   choose_slots(parent, button, name)
@@ -139,7 +139,7 @@ fn enter_slots(parent: TestClient, name: Str) {
 
 fn decide_things(parent: TestClient, child: TestClient, name: Str) {
   (form, pony) = ("A form for {name}", "A pony for {name}")
-  _ = (add_slot(parent, 1, "19:00", 20), agree(parent, child, "Socks for {name}", 5, 20))
+  _ = (add_slot(parent, 1, "19:00", 20), agree(parent, child, "Socks for {name}", 5, one_step(20)))
   urgent = ask(child, "A hat for {name}", 2)
   _ = parent.send(Server.desk.outlook(urgent, one_step(20)))
   _ = parent.send(Server.notes.write(urgent, Edit.of("", "A note of {name}")))

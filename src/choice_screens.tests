@@ -7,8 +7,9 @@ import ./asking
 import ./deciding
 import ./main { play }
 import ./scene_helpers {
-  Household, add_slot, agree, agree_on, bake, buy, choose_day, free_time, glue, household, march,
-  on_desk, one_step, paint, placed, progress, ready, resize, slot_on, tick_step, uniform, wish,
+  Household, add_slot, agree, bake, buy, choose_day, free_time, glue, household, march,
+  mark_as_done, on_desk, one_step, paint, placed, progress, ready, resize, slot_on, tick_step,
+  uniform, wish,
 }
 import ./slots { FreeTime }
 
@@ -86,7 +87,7 @@ test "a choice outlasts any change that leaves its step a place there, and no ot
       :slot_at_shops => _ =
         mom.send(Server.slots.change(monday.id, Edit.of(was, FreeTime { ..was, place: :shops })))
       :step_too_long => mom.send(Server.deciding.accept(on_desk(mom, id), one_step(31)))
-      :earlier_request => _ = agree(mom, home.maya, "Form", 2, 5)
+      :earlier_request => _ = agree(mom, home.maya, "Form", 2, one_step(5))
       :slot_moved => _ =
         mom.send(Server.slots.change(monday.id, Edit.of(was, FreeTime { ..was, day: march(2) })))
       :step_shortened => mom.send(Server.deciding.accept(on_desk(mom, id), one_step(5)))
@@ -108,7 +109,7 @@ test "a step that no longer fits has its mark under Won't fit" with scenarios, t
     Household { mom, maya, .. } = household()
     _ = add_slot(mom, 4, "19:00", 60)
     is_in_steps = each(true, false)
-    id = agree_on(mom, maya, "Cupcakes", 5, if is_in_steps { [buy, bake] } else { [buy] })
+    id = agree(mom, maya, "Cupcakes", 5, if is_in_steps { [buy, bake] } else { [buy] })
     choose_day(mom, id, 2, buy.id)
     too_long: Steps = if is_in_steps {
       [buy, Step { ..bake, minutes: 61 }]
@@ -137,7 +138,7 @@ test "a choice or a mark is forgotten with its step, or when its request is sent
   (ending, is_dropped) = (Ending.all[each(0..Ending.all.size)], each(false, true))
   play(() => {
     Household { mom, leo, .. } = household()
-    id = agree_on(mom, leo, "Volcano", 4, [glue, paint])
+    id = agree(mom, leo, "Volcano", 4, [glue, paint])
     choose_day(mom, id, 1)
     if is_dropped {
       for minutes in [20, 60] { resize(mom, 1, minutes) }
@@ -149,7 +150,7 @@ test "a choice or a mark is forgotten with its step, or when its request is sent
         expect progress(leo) == :sent_back and placed(mom).is_empty()
       }
       :declined => mom.send(Server.deciding.decline(on_desk(mom, id), "No."))
-      :done => mom.send(Server.deciding.finish(on_desk(mom, id)))
+      :done => mark_as_done(mom, id)
       :ticked => tick_step(mom, id, glue)
       :removed => mom.send(Server.deciding.accept(on_desk(mom, id), [paint]))
     }
@@ -164,7 +165,7 @@ test "a choice or a mark is forgotten with its step, or when its request is sent
 test "a step keeps its choice when the one before it is ticked" with scenarios, test_tabs {
   play(() => {
     Household { mom, leo, .. } = household()
-    id = agree_on(mom, leo, "Volcano", 4, [glue, paint])
+    id = agree(mom, leo, "Volcano", 4, [glue, paint])
     for step in [glue, paint] { choose_day(mom, id, 1, step.id) }
     tick_step(mom, id, glue)
     expect marked(mom.open_tab("/")) == ["Volcano 30 min", "Paint · 2 of 2", "Your choice"]
@@ -207,7 +208,7 @@ test "the dialog lists each earlier slot that has room, and the step goes in the
     tab = mom.open_tab("/")
     expect open_list(tab, "Uniform") == ["Choose an earlier slot for it.", monday_evening]
     _ = mom.send(Server.slots.add(FreeTime { ..free_time(2, "07:00", 45), label: "Breakfast" }))
-    _ = agree(mom, home.maya, "Form", 3, 10)
+    _ = agree(mom, home.maya, "Form", 3, one_step(10))
     wait(5s)
     expect dialog_text(tab)[1..]
       == [monday_evening, "Tomorrow, 7:00 AM – 7:45 AM Breakfast · At home · 35 min spare"]
@@ -220,7 +221,7 @@ test "the dialog lists each earlier slot that has room, and the step goes in the
 test "each step has its own list, which says so if it's empty" with scenarios, test_tabs {
   play(() => {
     Household { mom, maya, .. } = household()
-    _ = (add_slot(mom, 4, "19:00", 60), agree_on(mom, maya, "Cupcakes", 5, [buy, bake]))
+    _ = (add_slot(mom, 4, "19:00", 60), agree(mom, maya, "Cupcakes", 5, [buy, bake]))
     tab = mom.open_tab("/")
     expect open_list(tab, "Cupcakes, Bake (2 of 2)")
       == ["There's no earlier slot that Bake (2 of 2) can go in."]
@@ -272,7 +273,7 @@ test "a slot that fills while the choice is on its way is refused, and the dialo
     _ = open_list(tab, "Uniform")
     tab.set_network(:late_request(5s))
     tab.click(monday_evening)
-    _ = agree(mom, home.maya, "Costume", 6, 45)
+    _ = agree(mom, home.maya, "Costume", 6, one_step(45))
     tab.set_network(:ok)
     wait(6s)
     expect tab.screen().contains("That slot can't take this step any more.")
@@ -285,7 +286,7 @@ test "the dialog stays open when its step moves to another slot, or is removed"
     with scenarios, test_tabs {
   play(() => {
     Household { mom, maya, .. } = household()
-    id = agree_on(mom, maya, "Volcano", 5, [glue, paint])
+    id = agree(mom, maya, "Volcano", 5, [glue, paint])
     tab = mom.open_tab("/")
     _ = (open_list(tab, "Volcano, Glue (1 of 2)"), add_slot(mom, 4, "19:00", 60))
     wait(5s)

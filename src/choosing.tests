@@ -8,7 +8,7 @@ import ./desk
 import ./main { play }
 import ./my_requests
 import ./scene_helpers {
-  Household, add_slot, agree, agree_on, ask, bake, buy, choose_day, glue, household, joined,
+  Household, add_slot, agree, ask, bake, buy, choose_day, glue, household, joined, mark_as_done,
   on_desk, one_step, paint, placed, progress, ready, resize, slot_on, tick_step, uniform,
 }
 
@@ -37,7 +37,7 @@ test "a step can only be brought forward as far as the one before it" with scena
   play(() => {
     Household { mom, maya, .. } = household()
     _ = add_slot(mom, 4, "19:00", 60)
-    id = agree_on(mom, maya, "Cupcakes", 5, [buy, bake])
+    id = agree(mom, maya, "Cupcakes", 5, [buy, bake])
     expect listed(mom, id, bake.id).is_empty() and listed(mom, id, buy.id) == [2]
     sent = maya.post_call(Server.my_requests.list()).body
     choose_day(mom, id, 2, buy.id)
@@ -60,7 +60,7 @@ test "the list keeps to the wait after a planned step or a ticked one" with scen
     is_ticked = each(false, true)
     is_in_time = each(false, true)
     wait_hours = (if is_ticked { 58 } else { 47 }) + (if is_in_time { 0 } else { 1 })
-    id = agree_on(mom, maya, "Volcano", 5, [Step { ..glue, wait_hours }, paint])
+    id = agree(mom, maya, "Volcano", 5, [Step { ..glue, wait_hours }, paint])
     if is_ticked { tick_step(mom, id, glue) }
     expect listed(mom, id, paint.id) == if is_in_time { [3] } else { [] }
   })
@@ -103,7 +103,7 @@ test "a child's choice is refused, and so is one from a screen that's out of dat
     (mom, id) = (home.mom, uniform(home))
     choosing_monday = Server.choosing.choose(on_desk(mom, id), 0, Seen.of(slot_on(mom, 1)))
     expect home.leo.send(choosing_monday) fails e and e.kind is :forbidden
-    _ = agree(mom, home.maya, "Costume", 6, 45)
+    _ = agree(mom, home.maya, "Costume", 6, one_step(45))
     before = mom.send(Server.desk.get())
     expect mom.send(choosing_monday) fails e
       and e.message == "That slot can't take this step any more."
@@ -149,7 +149,8 @@ test "of two steps that are brought forward at once, only one gets the room" wit
       home = household()
       mom = home.mom
       resize(mom, 1, 30)
-      seen = [uniform(home), agree(mom, home.maya, "Hem", 5, 30)].map(id => on_desk(mom, id))
+      seen =
+        [uniform(home), agree(mom, home.maya, "Hem", 5, one_step(30))].map(id => on_desk(mom, id))
       monday = Seen.of(slot_on(mom, 1))
       replies = tasks.map_index(2, i => mom.post_call(Server.choosing.choose(seen[i], 0, monday)))
       expect replies.count(reply => reply.status() == 200) == 1
@@ -169,11 +170,12 @@ test "for Undo, making or clearing a choice is a change" with scenarios {
   meanwhile = Meanwhile.all[each(0..Meanwhile.all.size)]
   play(() => {
     Household { mom, maya, leo } = household()
-    (form, shoes) = (agree(mom, maya, "Form", 2, 60), agree(mom, leo, "Shoes", 5, 20, :shops))
+    (form, shoes) =
+      (agree(mom, maya, "Form", 2, one_step(60)), agree(mom, leo, "Shoes", 5, one_step(20, :shops)))
     if meanwhile is :cleared | :mark_cleared { choose_day(mom, shoes, 2) }
     if meanwhile is :mark_cleared { resize(mom, 2, 10) }
     wait(10h + 30m)
-    mom.send(Server.deciding.finish(on_desk(mom, form)))
+    mark_as_done(mom, form)
     match meanwhile {
       :chosen => choose_day(mom, shoes, 2)
       :cleared | :mark_cleared | :nothing_to_clear =>

@@ -13,7 +13,7 @@ test "moving a deadline either way sends a request back, and so does rewording i
   play(() => {
     mom = joined("Mom")
     maya = child_of(mom, "Maya")
-    (id, was) = (agree(mom, maya, "Glue", 5, 20), wish("Glue", 5))
+    (id, was) = (agree(mom, maya, "Glue", 5, one_step(20)), wish("Glue", 5))
     _ = maya.send(Server.asking.revise(id, Edit.of(was, was)))
     expect progress(maya) == :no_time_yet
 
@@ -65,7 +65,7 @@ test "a request that's done is closed to both of them, until the parent reopens 
   play(() => {
     mom = joined("Mom")
     maya = child_of(mom, "Maya")
-    id = agree(mom, maya, "Glue", 5, 20, :shops)
+    id = agree(mom, maya, "Glue", 5, one_step(20, :shops))
     seen = as_accepted(id, wish("Glue", 5), errand)
     expect mom.send(Server.deciding.reopen(id)) fails e and e.message == "“Glue” is still open."
     mom.send(Server.deciding.finish(seen))

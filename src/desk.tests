@@ -8,9 +8,7 @@ import ./history
 import ./main { play }
 import ./obstacle { Obstacle }
 import ./page_helpers { cards, coming }
-import ./scene_helpers {
-  add_slot, agree, as_waiting, ask, child_of, clock_time, joined, march, one_step, wish,
-}
+import ./scene_helpers { add_slot, agree, as_waiting, ask, at, child_of, joined, one_step, wish }
 
 // A request whose slot went by gives none.
 fn obstacles(parent: TestClient) -> List<(Text, Obstacle?)> {
@@ -29,8 +27,11 @@ test "the parent is told why each request won't fit" with scenarios {
       add_slot(mom, 3, "19:00", 15),
       add_slot(mom, 6, "10:00", 90, :shops),
     )
-    _ = (agree(mom, maya, "Uniform", 3, 30), agree(mom, maya, "Cake", 4, 45))
-    _ = (agree(mom, maya, "Glue", 5, 10, :shops), agree(mom, maya, "Hem", 6, 20))
+    _ = (agree(mom, maya, "Uniform", 3, one_step(30)), agree(mom, maya, "Cake", 4, one_step(45)))
+    _ = (
+      agree(mom, maya, "Glue", 5, one_step(10, :shops)),
+      agree(mom, maya, "Hem", 6, one_step(20)),
+    )
     expect obstacles(mom) == [("Cake", :too_short(40)), ("Glue", :no_slot), ("Hem", :full(15))]
 
     wait(24h * 3)
@@ -46,11 +47,11 @@ test "the outlook says where a request would go and what it would push out, and 
     maya = child_of(mom, "Maya")
     _ = (
       add_slot(mom, 2, "19:00", 40),
-      agree(mom, maya, "Uniform", 5, 30),
-      agree(mom, maya, "Cake", 6, 90),
+      agree(mom, maya, "Uniform", 5, one_step(30)),
+      agree(mom, maya, "Cake", 6, one_step(90)),
     )
     id = ask(maya, "Form", 3)
-    tuesday: Verdict = :fits([When { day: march(2), time: clock_time("19:00") }])
+    tuesday: Verdict = :fits([at(2, "19:00")])
     expect outlook_for(mom, id, 10) == Outlook { verdict: tuesday, pushed_out: [] }
     expect outlook_for(mom, id, 11) == Outlook { verdict: tuesday, pushed_out: ["Uniform"] }
     expect outlook_for(mom, id, 41) == Outlook {
@@ -115,11 +116,14 @@ test "the desk lists each request once, with the right figures" with scenarios, 
       add_slot(mom, 9, "19:00", 40),
     )
     _ = (
-      agree(mom, maya, "Hem", 6, 15),
-      agree(mom, leo, "Form", 3, 5),
-      agree(mom, leo, "Uniform", 4, 35),
+      agree(mom, maya, "Hem", 6, one_step(15)),
+      agree(mom, leo, "Form", 3, one_step(5)),
+      agree(mom, leo, "Uniform", 4, one_step(35)),
     )
-    _ = (agree(mom, maya, "Cake", 7, 30), agree(mom, leo, "Glue", 5, 10, :shops))
+    _ = (
+      agree(mom, maya, "Cake", 7, one_step(30)),
+      agree(mom, leo, "Glue", 5, one_step(10, :shops)),
+    )
     _ = (ask(leo, "Cleats", 9), ask(maya, "Money", 2))
 
     tab = mom.open_tab("/")
@@ -150,7 +154,11 @@ test "the parent is warned of what would be pushed out, and declines instead"
   play(() => {
     mom = joined("Mom")
     (maya, leo) = (child_of(mom, "Maya"), child_of(mom, "Leo"))
-    _ = (add_slot(mom, 2, "19:00", 40), agree(mom, leo, "Uniform", 5, 30), ask(maya, "Cake", 3))
+    _ = (
+      add_slot(mom, 2, "19:00", 40),
+      agree(mom, leo, "Uniform", 5, one_step(30)),
+      ask(maya, "Cake", 3),
+    )
     tab = mom.open_tab("/")
     tab.click("Accept Cake")
     tab.click("At home")
@@ -178,7 +186,7 @@ test "a moved deadline comes back to the desk, and isn't accepted unread"
   play(() => {
     mom = joined("Mom")
     maya = child_of(mom, "Maya")
-    (_, id) = (add_slot(mom, 2, "19:00", 40), agree(mom, maya, "Cake", 5, 25))
+    (_, id) = (add_slot(mom, 2, "19:00", 40), agree(mom, maya, "Cake", 5, one_step(25)))
     _ = maya.send(Server.asking.revise(id, Edit.of(wish("Cake", 5), wish("Cake", 4))))
     tab = mom.open_tab("/")
     expect tab.is_visible("Moved since you accepted it. It was due on Friday at 8:00 AM.")
@@ -213,7 +221,7 @@ test "each dialog keeps what's been entered wherever its request goes, and then 
     mom = joined("Mom")
     maya = child_of(mom, "Maya")
     if move is not :into_a_slot { _ = add_slot(mom, 2, "19:00", 30) }
-    (id, tab) = (agree(mom, maya, "Cake", 5, 30), mom.open_tab("/"))
+    (id, tab) = (agree(mom, maya, "Cake", 5, one_step(30)), mom.open_tab("/"))
     (opener, field, typed, button) = match form {
       :note => ("Private note", "A note that only you can see", "Buy eggs", "Save note")
       :reply => ("Decline after all", "Your reply to Maya", "No eggs", "Decline")
@@ -226,7 +234,7 @@ test "each dialog keeps what's been entered wherever its request goes, and then 
     tab.type(field, typed)
     match move {
       :to_another_slot | :into_a_slot => _ = add_slot(mom, 3, "19:00", 30)
-      :out_of_its_slot => _ = agree(mom, maya, "Form", 3, 30)
+      :out_of_its_slot => _ = agree(mom, maya, "Form", 3, one_step(30))
       :sent_back =>
         _ = maya.send(Server.asking.revise(id, Edit.of(wish("Cake", 5), wish("Cake", 4))))
     }
@@ -291,7 +299,11 @@ test "a request that's past due can be closed, but not accepted or given a slot"
   play(() => {
     mom = joined("Mom")
     maya = child_of(mom, "Maya")
-    _ = (ask(maya, "Money", 2), add_slot(mom, 1, "19:00", 30), agree(mom, maya, "Form", 2, 5))
+    _ = (
+      ask(maya, "Money", 2),
+      add_slot(mom, 1, "19:00", 30),
+      agree(mom, maya, "Form", 2, one_step(5)),
+    )
     wait(48h)
     tab = mom.open_tab("/")
     expect tab.texts(css(".waiting li"))

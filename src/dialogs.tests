@@ -2,7 +2,7 @@
 import test_tabs { BrowserTab, css }
 import server/scenarios
 import ./main { play }
-import ./scene_helpers { Household, agree, ask, household }
+import ./scene_helpers { Household, agree, ask, household, one_step }
 
 fn press_beside_dialog(tab: BrowserTab, with_finger: Bool) {
   if with_finger {
@@ -39,7 +39,7 @@ test "a click or a tap beside a dialog leaves what's been entered, and Cancel or
   field = if target.starts_with("[") or target.starts_with("dialog") { css(target) } else { target }
   play(() => {
     Household { mom, maya, .. } = household()
-    _ = (ask(maya, "Form", 5), agree(mom, maya, "Cake", 5, 90))
+    _ = (ask(maya, "Form", 5), agree(mom, maya, "Cake", 5, one_step(90)))
     tab = (if screen == "/" { maya } else { mom }).open_tab(screen)
     before = tab.screen()
     for with_finger in [false, true] {
@@ -59,7 +59,7 @@ test "a click or a tap beside a dialog leaves what's been entered, and Cancel or
 test "a click beside a dialog that has no fields still closes it" with scenarios, test_tabs {
   play(() => {
     Household { mom, leo, .. } = household()
-    _ = agree(mom, leo, "Uniform", 4, 30)
+    _ = agree(mom, leo, "Uniform", 4, one_step(30))
     tab = mom.open_tab("/")
     for label in ["More for Uniform", "Do it sooner…"] { tab.click(label) }
     expect tab.count(css("dialog")) == 1

@@ -6,8 +6,8 @@ import ./desk
 import ./main { play }
 import ./my_requests
 import ./scene_helpers {
-  Household, add_slot, agree_on, ask, child_of, household, joined, on_desk, one_step, placed,
-  progress, ready,
+  Household, add_slot, agree, ask, child_of, household, joined, on_desk, one_step, placed, progress,
+  ready,
 }
 
 fn has_times(child: TestClient) -> List<Bool> {
@@ -30,13 +30,13 @@ test "four requests stay planned when a ninth slot is added, and are if it's add
     is_added_first = each(false, true)
     if is_added_first { _ = add_slot(mom, 1, "19:00", 60) }
 
-    _ = agree_on(mom, maya, "Volcano", 8, [
+    _ = agree(mom, maya, "Volcano", 8, [
       Step { id: 0, place: :shops, minutes: 30 },
       Step { id: 1, place: :home, minutes: 45 },
       Step { id: 2, place: :home, minutes: 5, wait_hours: 12 },
     ])
     short = [Step { id: 0, place: :home, minutes: 15 }, Step { id: 1, place: :home, minutes: 20 }]
-    _ = (agree_on(mom, maya, "Card", 6, short), agree_on(mom, maya, "Form", 5, one_step(20)))
+    _ = (agree(mom, maya, "Card", 6, short), agree(mom, maya, "Form", 5, one_step(20)))
     kit = ask(maya, "Kit", 7)
     outlook = mom.send(Server.desk.outlook(kit, short))
     expect outlook.verdict is :fits(_) and outlook.pushed_out.is_empty()
@@ -51,12 +51,12 @@ test "four requests stay planned when a ninth slot is added, and are if it's add
 test "a new slot can let in a request whose turn is earlier, at a later one's cost" with scenarios {
   play(() => {
     Household { mom, maya, leo } = household()
-    _ = agree_on(mom, maya, "Hamper", 4, [
+    _ = agree(mom, maya, "Hamper", 4, [
       Step { id: 0, place: :shops, minutes: 45 },
       Step { id: 1, place: :home, minutes: 45 },
     ])
     sew = Step { id: 0, place: :home, minutes: 60 }
-    _ = agree_on(mom, leo, "Costume", 6, [sew, Step { ..sew, id: 1 }])
+    _ = agree(mom, leo, "Costume", 6, [sew, Step { ..sew, id: 1 }])
     expect placed(mom) == ["1: Costume", "3: Costume"] and progress(maya) == :no_time_yet
 
     _ = add_slot(mom, 2, "15:00", 45, :shops)

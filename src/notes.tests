@@ -5,14 +5,14 @@ import ./desk
 import ./family
 import ./main { play }
 import ./page_helpers { coming }
-import ./scene_helpers { add_slot, agree, ask, child_of, id_of, joined, wish }
+import ./scene_helpers { add_slot, agree, ask, child_of, id_of, joined, one_step, wish }
 
 test "a note stays with its request, and never reaches the child's browser"
     with scenarios, test_tabs {
   play(() => {
     mom = joined("Mom")
     maya = child_of(mom, "Maya")
-    (_, id) = (add_slot(mom, 2, "19:00", 30), agree(mom, maya, "Cake", 5, 30))
+    (_, id) = (add_slot(mom, 2, "19:00", 30), agree(mom, maya, "Cake", 5, one_step(30)))
     (desk, tablet) = (mom.open_tab("/"), maya.open_tab("/"))
     desk.click("More for Cake")
     desk.click("Private note")
@@ -37,7 +37,8 @@ test "a note that's being written stays open when its request moves" with scenar
     mom = joined("Mom")
     (maya, leo) = (child_of(mom, "Maya"), child_of(mom, "Leo"))
     _ = (add_slot(mom, 2, "19:00", 30), add_slot(mom, 3, "19:00", 30))
-    (form, _) = (agree(mom, leo, "Form", 4, 30), agree(mom, maya, "Cake", 5, 30))
+    (form, _) =
+      (agree(mom, leo, "Form", 4, one_step(30)), agree(mom, maya, "Cake", 5, one_step(30)))
     tab = mom.open_tab("/")
     expect coming(tab)[..2] == ["Tomorrow, 7:00 PM – 7:30 PM At home · Full", "Cake 30 min"]
     tab.click("More for Cake")

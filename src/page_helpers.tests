@@ -25,8 +25,10 @@ pub fn cards(tab: BrowserTab) -> List<Text> {
   tab.texts(css(".current :is(h3, .deadline, .progress)")).chunks(3).map(parts => parts.join(" | "))
 }
 
-// The slots that are coming up, each followed by its requests.
-pub fn coming(tab: BrowserTab) -> List<Text> { tab.texts(css(".coming :is(.slot-heading, h3)")) }
+// The slots that are coming up, each followed by its requests, with any step's name and number.
+pub fn coming(tab: BrowserTab) -> List<Text> {
+  tab.texts(css(".coming :is(.slot-heading, h3, .step-caption)"))
+}
 
 // What the desk says of each request that won't fit.
 pub fn misfits(parent: TestClient) -> List<Text> {

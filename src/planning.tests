@@ -2,7 +2,6 @@
 import calls { Edit, Seen }
 import tasks
 import server/scenarios { TestClient, kill, start, wait }
-import ../share/when { When }
 import ./asking { OwnWish }
 import ./deciding
 import ./desk
@@ -10,32 +9,28 @@ import ./family
 import ./main { play }
 import ./my_requests { Progress }
 import ./scene_helpers {
-  add_slot, agree, as_accepted, as_waiting, ask, child_of, clock_time, free_time, id_of, joined,
-  march, one_step, progress, wish,
+  add_slot, agree, as_accepted, as_waiting, ask, at, child_of, free_time, id_of, joined, march,
+  one_step, progress, ready, wish,
 }
 import ./slots { OwnSlot }
-
-fn expected(day: Int, at: Str) -> Progress {
-  :expected(When { day: march(day), time: clock_time(at) })
-}
 
 test "the plan follows the slots as they're added, changed and removed" with scenarios {
   play(() => {
     mom = joined("Mom", "America/Chicago")
     maya = child_of(mom, "Maya")
-    _ = (agree(mom, maya, "Poster board", 5, 20, :shops), add_slot(mom, 4, "19:00", 60))
+    _ = (agree(mom, maya, "Poster board", 5, one_step(20, :shops)), add_slot(mom, 4, "19:00", 60))
     expect progress(maya) == :no_time_yet
     _ = add_slot(mom, 2, "12:00", 30, :shops)
-    expect progress(maya) == expected(2, "12:30")
+    expect progress(maya) == ready(2, "12:30")
 
     (long, short) = (free_time(4, "12:00", 45, :shops), free_time(4, "12:00", 19, :shops))
     id = mom.send(Server.slots.add(long))
-    expect progress(maya) == expected(4, "12:45")
+    expect progress(maya) == ready(4, "12:45")
     _ = mom.send(Server.slots.change(id, Edit.of(long, short)))
-    expect progress(maya) == expected(2, "12:30")
+    expect progress(maya) == ready(2, "12:30")
     _ = mom.send(Server.slots.change(id, Edit.of(short, long)))
     mom.send(Server.slots.remove(Seen.of(OwnSlot { id, free_time: long })))
-    expect progress(maya) == expected(2, "12:30")
+    expect progress(maya) == ready(2, "12:30")
   })
 }
 
@@ -45,9 +40,9 @@ test "a request gives its place up, however it stops being accepted" with scenar
   play(() => {
     mom = joined("Mom")
     (maya, leo) = (child_of(mom, "Maya"), child_of(mom, "Leo"))
-    _ = (add_slot(mom, 2, "19:00", 30), agree(mom, leo, "Uniform", 5, 30))
-    (id, costume) = (agree(mom, maya, "Costume", 4, 30), wish("Costume", 4))
-    expect progress(maya) == expected(2, "19:30") and progress(leo) == :no_time_yet
+    _ = (add_slot(mom, 2, "19:00", 30), agree(mom, leo, "Uniform", 5, one_step(30)))
+    (id, costume) = (agree(mom, maya, "Costume", 4, one_step(30)), wish("Costume", 4))
+    expect progress(maya) == ready(2, "19:30") and progress(leo) == :no_time_yet
 
     seen = as_accepted(id, costume, one_step(30))
     ending: Ending = each(:moved, :withdrawn, :declined, :done, :child_removed)
@@ -59,7 +54,7 @@ test "a request gives its place up, however it stops being accepted" with scenar
       :child_removed => mom.send(Server.family.remove_child(id_of(mom, "Maya")))
     }
 
-    expect progress(leo) == expected(2, "19:30")
+    expect progress(leo) == ready(2, "19:30")
   })
 }
 
@@ -70,7 +65,7 @@ test "a request that its child changes takes its turn in a tie from the change" 
     (_, id) = (add_slot(mom, 3, "19:00", 30), ask(maya, "A puppy", 5))
     mom.send(Server.deciding.decline(as_waiting(id, wish("A puppy", 5)), "No."))
     wait(1h)
-    _ = agree(mom, leo, "Uniform", 5, 30)
+    _ = agree(mom, leo, "Uniform", 5, one_step(30))
     wait(1h)
     is_tie = each(true, false)
     cupcakes = wish("Cupcakes", 5, if is_tie { "08:00" } else { "07:30" })
@@ -78,7 +73,7 @@ test "a request that its child changes takes its turn in a tie from the change" 
     mom.send(Server.deciding.accept(as_waiting(id, cupcakes), one_step(30)))
 
     (first, second) = if is_tie { (leo, maya) } else { (maya, leo) }
-    expect progress(first) == expected(3, "19:30") and progress(second) == :no_time_yet
+    expect progress(first) == ready(3, "19:30") and progress(second) == :no_time_yet
   })
 }
 
@@ -86,9 +81,9 @@ test "a copied week's slots are filled at once" with scenarios {
   play(() => {
     mom = joined("Mom")
     maya = child_of(mom, "Maya")
-    _ = (add_slot(mom, 2, "19:00", 30), agree(mom, maya, "Costume", 12, 30))
+    _ = (add_slot(mom, 2, "19:00", 30), agree(mom, maya, "Costume", 12, one_step(30)))
     _ = mom.send(Server.slots.copy_week_before(march(8)))
-    expect progress(maya) == expected(9, "19:30")
+    expect progress(maya) == ready(9, "19:30")
   })
 }
 
@@ -96,10 +91,10 @@ test "work stays in a slot that has begun, and is missed if the slot ends first"
   play(() => {
     mom = joined("Mom")
     (maya, leo) = (child_of(mom, "Maya"), child_of(mom, "Leo"))
-    _ = (add_slot(mom, 1, "09:30", 30), agree(mom, maya, "Costume", 5, 30))
+    _ = (add_slot(mom, 1, "09:30", 30), agree(mom, maya, "Costume", 5, one_step(30)))
     wait(40m)
-    _ = agree(mom, leo, "Form", 2, 5)
-    expect progress(maya) == expected(1, "10:00") and progress(leo) == :no_time_yet
+    _ = agree(mom, leo, "Form", 2, one_step(5))
+    expect progress(maya) == ready(1, "10:00") and progress(leo) == :no_time_yet
 
     if each(true, false) {
       kill()
@@ -113,7 +108,7 @@ test "work stays in a slot that has begun, and is missed if the slot ends first"
     _ = add_slot(mom, 6, "09:30", 30)
     expect progress(maya) == :missed
     _ = add_slot(mom, 3, "09:30", 30)
-    expect progress(maya) == expected(3, "10:00")
+    expect progress(maya) == ready(3, "10:00")
   })
 }
 
@@ -122,9 +117,9 @@ test "a slot that's moved to a time that has begun only offers what's left of it
     mom = joined("Mom")
     (maya, thursday) = (child_of(mom, "Maya"), free_time(4, "19:00", 60))
     id = mom.send(Server.slots.add(thursday))
-    _ = (add_slot(mom, 3, "19:00", 60), agree(mom, maya, "Costume", 5, 60))
+    _ = (add_slot(mom, 3, "19:00", 60), agree(mom, maya, "Costume", 5, one_step(60)))
     _ = mom.send(Server.slots.change(id, Edit.of(thursday, free_time(1, "08:05", 60))))
-    expect progress(maya) == expected(3, "20:00")
+    expect progress(maya) == ready(3, "20:00")
   })
 }
 
@@ -133,9 +128,9 @@ test "a slot that's moved to start now goes to the earliest deadline" with scena
     mom = joined("Mom")
     (maya, leo, thursday) = (child_of(mom, "Maya"), child_of(mom, "Leo"), free_time(4, "19:00", 30))
     id = mom.send(Server.slots.add(thursday))
-    _ = (agree(mom, leo, "Form", 2, 20), agree(mom, maya, "Costume", 5, 20))
+    _ = (agree(mom, leo, "Form", 2, one_step(20)), agree(mom, maya, "Costume", 5, one_step(20)))
     _ = mom.send(Server.slots.change(id, Edit.of(thursday, free_time(1, "09:00", 30))))
-    expect progress(leo) == expected(1, "09:30") and progress(maya) == :no_time_yet
+    expect progress(leo) == ready(1, "09:30") and progress(maya) == :no_time_yet
   })
 }
 
@@ -143,7 +138,7 @@ test "work that's under way is only made longer where it is if there's time left
   play(() => {
     mom = joined("Mom")
     maya = child_of(mom, "Maya")
-    (_, id) = (add_slot(mom, 1, "08:10", 60), agree(mom, maya, "Costume", 5, 5))
+    (_, id) = (add_slot(mom, 1, "08:10", 60), agree(mom, maya, "Costume", 5, one_step(5)))
     _ = add_slot(mom, 3, "19:00", 60)
     (effort, was) = (one_step(each(10, 11, 60)), one_step(5))
     outlook = mom.send(Server.desk.outlook(id, effort))
@@ -156,8 +151,8 @@ test "work that's under way is only made longer where it is if there's time left
       (3, "19:00", "20:00")
     }
 
-    expect progress(maya) == expected(day, ends)
-    expect outlook.verdict == :fits([When { day: march(day), time: clock_time(starts) }])
+    expect progress(maya) == ready(day, ends)
+    expect outlook.verdict == :fits([at(day, starts)])
   })
 }
 
@@ -165,11 +160,11 @@ test "a request whose slot goes by moves to a later one, with nobody there to as
   play(() => {
     mom = joined("Mom")
     maya = child_of(mom, "Maya")
-    _ = (add_slot(mom, 1, "09:00", 30), agree(mom, maya, "Costume", 5, 20))
+    _ = (add_slot(mom, 1, "09:00", 30), agree(mom, maya, "Costume", 5, one_step(20)))
     _ = add_slot(mom, 3, "19:00", 30)
-    expect progress(maya) == expected(1, "09:30")
+    expect progress(maya) == ready(1, "09:30")
     wait(31m)
-    expect progress(maya) == expected(3, "19:30")
+    expect progress(maya) == ready(3, "19:30")
   })
 }
 
@@ -182,7 +177,7 @@ test "five requests that are accepted at once don't overfill a slot" with scenar
       seen = List.filled_by(5, i => as_waiting(ask(maya, "Job", 3 + i), wish("Job", 3 + i)))
       effort = one_step(20)
       _ = tasks.map_index(5, i => mom.post_call(Server.deciding.accept(seen[i], effort)))
-      fits = expected(2, "20:00")
+      fits = ready(2, "20:00")
       expect maya.send(Server.my_requests.list()).current.map(mine => mine.progress)
         == [fits, fits, fits, :no_time_yet, :no_time_yet]
     })
@@ -198,8 +193,8 @@ test "an acceptance and its place are saved together, even if the server crashes
     accepting = Server.deciding.accept(seen, one_step(30))
     same_call = mom.with_header("idempotency-key", "first-try")
     _ = simulate(() => same_call.post_call(accepting))
-    expect [:waiting, expected(4, "19:30")].has(progress(maya))
+    expect [:waiting, ready(4, "19:30")].has(progress(maya))
     same_call.send(accepting)
-    expect progress(maya) == expected(4, "19:30")
+    expect progress(maya) == ready(4, "19:30")
   })
 }

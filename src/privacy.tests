@@ -11,8 +11,8 @@ import ./deciding
 import ./main { play }
 import ./notes
 import ./scene_helpers {
-  Household, add_slot, agree, agree_on, as_accepted, as_waiting, ask, bake, buy, child_of,
-  choose_day, free_time, household, joined, on_desk, one_step, slot_on, wish,
+  Household, add_slot, agree, as_accepted, as_waiting, ask, bake, buy, child_of, choose_day,
+  free_time, household, joined, on_desk, one_step, slot_on, wish,
 }
 import ./slots { OwnSlot }
 
@@ -24,8 +24,15 @@ fn give_requests(parent: TestClient, child: TestClient) -> List<Text> {
   parent.send(Server.deciding.decline(as_waiting(pony, wish("Pony", 5)), "Not this year."))
   child.send(Server.asking.withdraw(Seen.of(OwnWish { id: pen, wish: wish("Pen", 5) })))
   _ = add_slot(parent, 4, "19:00", 60)
-  uniform = agree(parent, child, "Uniform", 5, 20)
-  [form, pony, pen, uniform, ask(child, "Cleats", 5), agree(parent, child, "Glue", 5, 15, :shops)]
+  uniform = agree(parent, child, "Uniform", 5, one_step(20))
+  [
+    form,
+    pony,
+    pen,
+    uniform,
+    ask(child, "Cleats", 5),
+    agree(parent, child, "Glue", 5, one_step(15, :shops)),
+  ]
 }
 
 type Fate = declined | moved | reworded | withdrawn | done | reopened | lengthened
@@ -37,7 +44,7 @@ test "a child can't tell what has become of a sibling's request" with scenarios 
     mom = joined("Mom")
     (maya, leo) = (child_of(mom, "Maya"), child_of(mom, "Leo"))
     _ = give_requests(mom, leo)
-    (id, cake) = (agree(mom, maya, "Cake", 5, 20), wish("Cake", 5))
+    (id, cake) = (agree(mom, maya, "Cake", 5, one_step(20)), wish("Cake", 5))
     seen = as_accepted(id, cake, one_step(20))
     if fate is :reopened { mom.send(Server.deciding.finish(seen)) }
 
@@ -70,8 +77,8 @@ test "a child who gets a sibling's place can't tell why it came free" with scena
     mom = joined("Mom")
     (maya, leo) = (child_of(mom, "Maya"), child_of(mom, "Leo"))
     _ = give_requests(mom, leo)
-    (id, cake) = (agree(mom, maya, "Cake", 5, 40), wish("Cake", 5))
-    _ = agree(mom, leo, "Hem", 6, 40)
+    (id, cake) = (agree(mom, maya, "Cake", 5, one_step(40)), wish("Cake", 5))
+    _ = agree(mom, leo, "Hem", 6, one_step(40))
     seen = as_accepted(id, cake, one_step(40))
     _ = worlds.secretly_either(
       owner: maya,
@@ -128,7 +135,7 @@ test "a child can't tell what steps their own request has, or which are ticked" 
   secret = each(StepSecret.steps, :tick, :untick)
   two_worlds.run(play, worlds => {
     Household { mom, maya, leo } = household()
-    id = agree_on(mom, maya, "Cupcakes", 5, [buy, bake])
+    id = agree(mom, maya, "Cupcakes", 5, [buy, bake])
     if secret is :untick { mom.send(Server.deciding.tick(on_desk(mom, id), buy.id)) }
     seen = on_desk(mom, id)
     _ = worlds.secretly(owner: mom, outsiders: [maya, leo], () => match secret {
@@ -155,7 +162,7 @@ test "a child can't tell that a choice has been made, cleared or dropped" with s
   two_worlds.run(play, worlds => {
     Household { mom, maya, leo } = household()
     _ = add_slot(mom, 4, "19:00", 60)
-    id = agree_on(mom, maya, "Cupcakes", 5, [buy, bake])
+    id = agree(mom, maya, "Cupcakes", 5, [buy, bake])
     if secret is not :made { choose_day(mom, id, 2, buy.id) }
     (seen, tuesday) = (on_desk(mom, id), Seen.of(slot_on(mom, 2)))
     _ = worlds.secretly(owner: mom, outsiders: [maya, leo], () => match secret {

@@ -130,21 +130,8 @@ pub fn one_step(minutes: Minutes, place: Place = :home) -> Steps {
   [Step { id: 0, place, minutes }]
 }
 
-// Has a child ask for something by 08:00 on that day of March, and their parent accept it.
-pub fn agree(
-  parent: TestClient,
-  child: TestClient,
-  title: Str,
-  day: Int,
-  minutes: Minutes,
-  place: Place = :home,
-) -> Text {
-  id = ask(child, title, day)
-  parent.send(Server.deciding.accept(as_waiting(id, wish(title, day)), one_step(minutes, place)))
-  id
-}
-
-pub fn agree_on(parent: TestClient, child: TestClient, title: Str, day: Int, steps: Steps) -> Text {
+// Has a child ask for something by 08:00 on that day, and their parent accept it.
+pub fn agree(parent: TestClient, child: TestClient, title: Str, day: Int, steps: Steps) -> Text {
   id = ask(child, title, day)
   parent.send(Server.deciding.accept(as_waiting(id, wish(title, day)), steps))
   id
@@ -152,6 +139,10 @@ pub fn agree_on(parent: TestClient, child: TestClient, title: Str, day: Int, ste
 
 pub fn tick_step(parent: TestClient, id: Str, step: Step) {
   parent.send(Server.deciding.tick(on_desk(parent, id), step.id))
+}
+
+pub fn mark_as_done(parent: TestClient, id: Str) {
+  parent.send(Server.deciding.finish(on_desk(parent, id)))
 }
 
 pub fn choose_day(parent: TestClient, id: Str, day: Int, step_id: Int = 0) {
@@ -190,4 +181,4 @@ pub const glue = Step { id: 0, name: "Glue", place: :home, minutes: 30 }
 pub const paint = Step { id: 1, name: "Paint", place: :home, minutes: 30 }
 
 // Leo's is due on Thursday, so it's planned for Wednesday.
-pub fn uniform(home: Household) -> Text { agree(home.mom, home.leo, "Uniform", 4, 30) }
+pub fn uniform(home: Household) -> Text { agree(home.mom, home.leo, "Uniform", 4, one_step(30)) }

@@ -7,8 +7,9 @@ import ./asking
 import ./deciding
 import ./main { play }
 import ./my_requests
+import ./page_helpers { coming }
 import ./scene_helpers {
-  Household, add_slot, agree_on, ask, bake, buy, glue, household, on_desk, paint, placed, progress,
+  Household, add_slot, agree, ask, bake, buy, glue, household, on_desk, paint, placed, progress,
   ready, tick_step, wish,
 }
 
@@ -31,7 +32,7 @@ test "the dialog says where each step would go, and they go there" with scenario
     Household { mom, maya, leo } = household()
     _ = (
       ask(maya, "Cupcakes", 5),
-      agree_on(mom, leo, "Kite", 6, [
+      agree(mom, leo, "Kite", 6, [
         Step { ..bake, minutes: 60 },
         Step { ..bake, id: 2, minutes: 60 },
       ]),
@@ -58,7 +59,7 @@ test "the dialog says what won't fit, and refuses a wait of 73 hours and a fifth
     with scenarios, test_tabs {
   play(() => {
     Household { mom, maya, .. } = household()
-    _ = agree_on(mom, maya, "Volcano", 5, [glue, paint])
+    _ = agree(mom, maya, "Volcano", 5, [glue, paint])
     tab = mom.open_tab("/")
     tab.click("More for Volcano, Glue (1 of 2)")
     tab.click("Change the steps")
@@ -84,7 +85,7 @@ test "a child is told nothing of a tick, and their change keeps the steps for th
     with scenarios, test_tabs {
   play(() => {
     Household { mom, maya, .. } = household()
-    id = agree_on(mom, maya, "Cupcakes", 5, [buy, bake])
+    id = agree(mom, maya, "Cupcakes", 5, [buy, bake])
     sent = maya.post_call(Server.my_requests.list())
     wait(1h)
     tick_step(mom, id, buy)
@@ -111,7 +112,7 @@ test "the dialog follows a tick that's made or undone elsewhere, and keeps what'
     with scenarios, test_tabs {
   play(() => {
     Household { mom, maya, .. } = household()
-    id = agree_on(mom, maya, "Cupcakes", 5, [buy, bake])
+    id = agree(mom, maya, "Cupcakes", 5, [buy, bake])
     is_undone = each(false, true)
     if is_undone { tick_step(mom, id, buy) }
     tab = mom.open_tab("/")
@@ -133,7 +134,7 @@ test "a step that's ticked elsewhere while it's being changed isn't saved again"
     with scenarios, test_tabs {
   play(() => {
     Household { mom, maya, .. } = household()
-    id = agree_on(mom, maya, "Cupcakes", 5, [buy, bake])
+    id = agree(mom, maya, "Cupcakes", 5, [buy, bake])
     tab = mom.open_tab("/")
     tab.click("More for Cupcakes, Buy (1 of 2)")
     tab.click("Change the steps")
@@ -151,16 +152,12 @@ test "a step that's ticked elsewhere while it's being changed isn't saved again"
 
 // ## The desk and the week
 
-fn coming(tab: BrowserTab) -> List<Text> {
-  tab.texts(css(".coming :is(.slot-heading, h3, .step-caption)"))
-}
-
 test "the desk and the week show each step in its slot, and count each" with scenarios, test_tabs {
   play(() => {
     Household { mom, maya, leo } = household()
     ice = Step { id: 2, place: :home, minutes: 10, wait_hours: 2 }
-    _ = agree_on(mom, maya, "Cupcakes", 5, [buy, bake, ice])
-    _ = agree_on(mom, leo, "Uniform", 6, [Step { ..glue, name: "Wash", wait_hours: 12 }])
+    _ = agree(mom, maya, "Cupcakes", 5, [buy, bake, ice])
+    _ = agree(mom, leo, "Uniform", 6, [Step { ..glue, name: "Wash", wait_hours: 12 }])
     tab = mom.open_tab("/")
     expect tab.is_visible("Monday, March 1, 2027. 0 waiting, 4 planned, 0 won't fit.")
     expect coming(tab) == [
@@ -203,7 +200,7 @@ test "steps are ticked in order from their slot, and each tick has its Undo"
     with scenarios, test_tabs {
   play(() => {
     Household { mom, maya, .. } = household()
-    _ = agree_on(mom, maya, "Volcano", 5, [glue, paint])
+    _ = agree(mom, maya, "Volcano", 5, [glue, paint])
     wait(58h + 20m)
     tab = mom.open_tab("/")
     expect tab.is_disabled("Tick Paint (2 of 2) of Volcano")
@@ -232,7 +229,7 @@ test "steps are ticked from Won't fit too, and one that's under way is in both p
     with scenarios, test_tabs {
   play(() => {
     Household { mom, maya, .. } = household()
-    id = agree_on(mom, maya, "Volcano", 5, [Step { ..glue, wait_hours: 47 }, paint])
+    id = agree(mom, maya, "Volcano", 5, [Step { ..glue, wait_hours: 47 }, paint])
     wait(10h + 10m)
     mom.send(Server.deciding.accept(on_desk(mom, id), [Step { ..glue, wait_hours: 48 }, paint]))
     tab = mom.open_tab("/week")
@@ -329,7 +326,7 @@ test "an empty wait is no wait, and the first press saves it" with scenarios, te
     Household { mom, maya, .. } = household()
     sign = Step { id: 0, place: :home, minutes: 15 }
     id = if is_a_change {
-      agree_on(mom, maya, "Form", 5, [Step { ..sign, wait_hours: 48 }])
+      agree(mom, maya, "Form", 5, [Step { ..sign, wait_hours: 48 }])
     } else {
       ask(maya, "Form", 5)
     }
@@ -364,7 +361,7 @@ test "what's typed in a step's field counts at once, and leaving the field chang
   field = each("Minutes", "Name (optional)", "Hours to wait after")
   play(() => {
     Household { mom, maya, .. } = household()
-    _ = agree_on(mom, maya, "Form", 5, [Step { ..glue, wait_hours: 2 }])
+    _ = agree(mom, maya, "Form", 5, [Step { ..glue, wait_hours: 2 }])
     tab = mom.open_tab("/")
     for typed in ["", " ", "0", "07", " 7 ", "73", "-1", "1.5", "x"] {
       tab.click("More for Form")

@@ -9,7 +9,7 @@ import ./desk
 import ./main { play }
 import ./page_helpers { misfits }
 import ./scene_helpers {
-  Household, add_slot, agree_on, ask, at, bake, buy, child_of, glue, household, joined, on_desk,
+  Household, add_slot, agree, ask, at, bake, buy, child_of, glue, household, joined, on_desk,
   one_step, paint, placed, progress, ready, wish,
 }
 
@@ -31,7 +31,7 @@ test "a request is ready when its last wait is over, which is before its deadlin
   play(() => {
     Household { mom, leo, .. } = household()
     wash = Step { id: 0, place: :home, minutes: 30, wait_hours: 11 }
-    id = agree_on(mom, leo, "Uniform", 4, [wash])
+    id = agree(mom, leo, "Uniform", 4, [wash])
     expect placed(mom) == ["3: Uniform"] and progress(leo) == ready(4, "07:00")
     mom.send(Server.deciding.accept(on_desk(mom, id), [Step { ..wash, wait_hours: 12 }]))
     expect placed(mom) == ["1: Uniform"] and progress(leo) == ready(2, "08:00")
@@ -43,7 +43,7 @@ test "a wait is in elapsed hours, even when the clocks change" with scenarios {
     mom = joined("Mom", "America/New_York")
     leo = child_of(mom, "Leo")
     _ = add_slot(mom, 13, "19:00", 60)
-    _ = agree_on(mom, leo, "Uniform", 15, [Step { ..glue, wait_hours: 12 }])
+    _ = agree(mom, leo, "Uniform", 15, [Step { ..glue, wait_hours: 12 }])
     expect progress(leo) == ready(14, "09:00")
   })
 }
@@ -82,7 +82,7 @@ test "a step that's under way keeps its slot as others are added and removed, an
   play(() => {
     Household { mom, maya, .. } = household()
     slow_glue = Step { ..glue, wait_hours: 47 }
-    id = agree_on(mom, maya, "Volcano", 5, [slow_glue, paint])
+    id = agree(mom, maya, "Volcano", 5, [slow_glue, paint])
     wait(10h + 10m)
     (to_do, expected): (Steps, List<Text>) = each(
       ([slow_glue], ["1: Glue"]),
@@ -99,7 +99,7 @@ test "a step that's under way keeps its slot as others are added and removed, an
 test "declining a request forgets its steps" with scenarios {
   play(() => {
     Household { mom, maya, .. } = household()
-    id = agree_on(mom, maya, "Cupcakes", 5, [buy, bake])
+    id = agree(mom, maya, "Cupcakes", 5, [buy, bake])
     mom.send(Server.deciding.decline(on_desk(mom, id), "No eggs."))
     mom.send(Server.deciding.reopen(id))
     expect on_desk(mom, id).value.to_do.is_empty() and placed(mom).is_empty()
@@ -111,7 +111,7 @@ test "declining a request forgets its steps" with scenarios {
 test "steps share a slot, are a wait apart, or don't fit at all" with scenarios, test_tabs {
   play(() => {
     Household { mom, maya, .. } = household()
-    id = agree_on(mom, maya, "Volcano", 5, [glue, paint])
+    id = agree(mom, maya, "Volcano", 5, [glue, paint])
     expect placed(mom) == ["3: Glue Paint"]
     expect mom.send(Server.desk.get()).coming[0].minutes_spare == 0
     mom.send(Server.deciding.accept(on_desk(mom, id), [Step { ..glue, wait_hours: 47 }, paint]))
@@ -128,7 +128,7 @@ test "a request gives up all its slots to an earlier one, and takes them back fr
     with scenarios, test_tabs {
   play(() => {
     Household { mom, maya, leo } = household()
-    _ = agree_on(mom, maya, "Cupcakes", 5, [buy, bake])
+    _ = agree(mom, maya, "Cupcakes", 5, [buy, bake])
     shoes = ask(leo, "Shoes", 3)
     expect mom.send(Server.desk.outlook(shoes, one_step(20, :shops))).pushed_out == ["Cupcakes"]
     mom.send(Server.deciding.accept(on_desk(mom, shoes), one_step(20, :shops)))
@@ -137,7 +137,7 @@ test "a request gives up all its slots to an earlier one, and takes them back fr
     expect misfits(mom) == [no_eggs]
 
     // The costume is due later, so it isn't what keeps the cupcakes out.
-    _ = agree_on(mom, leo, "Costume", 6, one_step(60))
+    _ = agree(mom, leo, "Costume", 6, one_step(60))
     expect placed(mom) == ["2: Shoes", "3: Costume"] and misfits(mom) == [no_eggs]
     leo.send(Server.asking.withdraw(Seen.of(OwnWish { id: shoes, wish: wish("Shoes", 3) })))
     expect placed(mom) == ["1: Costume", "2: Buy", "3: Bake"]
@@ -148,7 +148,7 @@ test "when a step's slot goes by, it and those after it are planned as new"
     with scenarios, test_tabs {
   play(() => {
     Household { mom, maya, .. } = household()
-    _ = agree_on(mom, maya, "Cupcakes", 5, [buy, bake])
+    _ = agree(mom, maya, "Cupcakes", 5, [buy, bake])
     wait(27h + 29m)
     expect placed(mom) == ["2: Buy", "3: Bake"]
     wait(1m)
@@ -168,7 +168,7 @@ test "a step isn't under way just because its slot begins as the one before it g
     mom = joined("Mom")
     maya = child_of(mom, "Maya")
     _ = (add_slot(mom, 1, "10:00", 30, :shops), add_slot(mom, 1, "10:30", 60))
-    _ = agree_on(mom, maya, "Cupcakes", 5, [buy, bake])
+    _ = agree(mom, maya, "Cupcakes", 5, [buy, bake])
     wait(91m)
     expect placed(mom).is_empty() and progress(maya) == :missed
   })
@@ -193,7 +193,7 @@ test "each reason allows for the waits, and for the request's own later steps"
 
   play(() => {
     Household { mom, maya, .. } = household()
-    _ = agree_on(mom, maya, "Volcano", 4, steps)
+    _ = agree(mom, maya, "Volcano", 4, steps)
     expect misfits(mom) == [why]
   })
 }
@@ -202,7 +202,7 @@ test "a slot that's added for a request starts from the step that found none"
     with scenarios, test_tabs {
   play(() => {
     Household { mom, maya, .. } = household()
-    _ = agree_on(mom, maya, "Cupcakes", 5, [glue, Step { ..buy, id: 2, minutes: 35 }, bake])
+    _ = agree(mom, maya, "Cupcakes", 5, [glue, Step { ..buy, id: 2, minutes: 35 }, bake])
     tab = mom.open_tab("/")
     tab.click("Add a slot for Cupcakes")
     expect tab.value("Minutes") == "35" and tab.is_checked("Near shops")
@@ -218,7 +218,7 @@ test "a request runs out of time by the minute, even one whose slot has gone by"
     with scenarios, test_tabs {
   play(() => {
     Household { mom, maya, .. } = household()
-    _ = agree_on(mom, maya, "Form", 2, one_step(30))
+    _ = agree(mom, maya, "Form", 2, one_step(30))
     wait(22h + 29m + 50s)
     expect misfits(mom) == ["Its slot has gone by. Did you get to it?"]
     wait(10s)
@@ -251,7 +251,7 @@ test "the wait after a step that's under way counts against the time that's left
     with scenarios, test_tabs {
   play(() => {
     Household { mom, maya, .. } = household()
-    id = agree_on(mom, maya, "Volcano", 3, [glue, paint])
+    id = agree(mom, maya, "Volcano", 3, [glue, paint])
     wait(10h + 5m)
     hours = each(35, 36)
     mom.send(Server.deciding.accept(on_desk(mom, id), [Step { ..glue, wait_hours: hours }, paint]))
@@ -263,7 +263,7 @@ test "a later slot starts from a day that leaves time for the steps before"
     with scenarios, test_tabs {
   play(() => {
     Household { mom, maya, .. } = household()
-    _ = agree_on(mom, maya, "Cupcakes", 3, [
+    _ = agree(mom, maya, "Cupcakes", 3, [
       Step { ..buy, wait_hours: 40 },
       Step { ..glue, id: 2 },
       paint,
@@ -282,8 +282,8 @@ test "the dialog agrees with the desk when a change lets other work into a slot 
     with scenarios {
   play(() => {
     Household { mom, maya, leo } = household()
-    id = agree_on(mom, maya, "Cupcakes", 3, [bake])
-    _ = agree_on(mom, leo, "Uniform", 3, one_step(30))
+    id = agree(mom, maya, "Cupcakes", 3, [bake])
+    _ = agree(mom, leo, "Uniform", 3, one_step(30))
     wait(10h + 5m)
     foreseen = mom.send(Server.desk.outlook(id, [buy, bake])).verdict
     mom.send(Server.deciding.accept(on_desk(mom, id), [buy, bake]))

@@ -9,7 +9,7 @@ import ./deciding
 import ./main { play }
 import ./page_helpers { misfits }
 import ./scene_helpers {
-  Household, add_slot, agree_on, bake, buy, free_time, glue, household, on_desk, paint, placed,
+  Household, add_slot, agree, bake, buy, free_time, glue, household, on_desk, paint, placed,
   progress, ready, tick_step, wish,
 }
 import ./slots
@@ -21,7 +21,7 @@ test "steps are ticked in order, a wait runs from its tick, and the last finishe
     with scenarios, test_tabs {
   play(() => {
     Household { mom, maya, .. } = household()
-    id = agree_on(mom, maya, "Volcano", 5, [slow_glue, paint])
+    id = agree(mom, maya, "Volcano", 5, [slow_glue, paint])
     expect tick_step(mom, id, paint) fails e and e.message == "Steps are ticked in order."
     is_in_time = each(true, false)
     wait(if is_in_time { 9h } else { 10h + 30m })
@@ -47,7 +47,7 @@ test "steps are ticked in order, a wait runs from its tick, and the last finishe
 test "a wait still holds for later steps when the next one is ticked early" with scenarios {
   play(() => {
     Household { mom, maya, .. } = household()
-    id = agree_on(mom, maya, "Volcano", 5, [
+    id = agree(mom, maya, "Volcano", 5, [
       Step { ..glue, wait_hours: 60 },
       paint,
       Step { ..paint, id: 2 },
@@ -64,7 +64,7 @@ test "reopening a request that was marked as done brings back just the steps tha
   play(() => {
     Household { mom, maya, .. } = household()
     ice = Step { id: 2, name: "Ice", place: :home, minutes: 15 }
-    id = agree_on(mom, maya, "Cupcakes", 5, [buy, bake, ice])
+    id = agree(mom, maya, "Cupcakes", 5, [buy, bake, ice])
     tick_step(mom, id, buy)
     is_sent_back = each(false, true)
     if is_sent_back {
@@ -86,7 +86,7 @@ test "only the latest tick is taken back, and a ticked step can't be changed" wi
   play(() => {
     Household { mom, maya, .. } = household()
     [c, d, extra] = [2, 3, 4].map(id => Step { id, place: :home, minutes: 5 }) else never
-    id = agree_on(mom, maya, "Cupcakes", 5, [buy, bake, c])
+    id = agree(mom, maya, "Cupcakes", 5, [buy, bake, c])
     expect mom.send(Server.deciding.untick(id, buy.id)) fails e and e.kind is :invalid
     for step in [buy, bake] { tick_step(mom, id, step) }
     expect mom.send(Server.deciding.untick(id, buy.id)) fails e and e.message.contains("latest")
@@ -104,7 +104,7 @@ test "a step that's under way gets its place back, and keeps it when the next on
     with scenarios, test_tabs {
   play(() => {
     Household { mom, maya, .. } = household()
-    id = agree_on(mom, maya, "Cupcakes", 5, [buy, bake])
+    id = agree(mom, maya, "Cupcakes", 5, [buy, bake])
     wait(27h + 15m)
     tick_step(mom, id, buy)
     expect placed(mom) == ["3: Bake"]
@@ -130,12 +130,12 @@ test "unticking follows Undo's rules" with scenarios {
   meanwhile = Meanwhile.all[each(0..Meanwhile.all.size)]
   play(() => {
     Household { mom, maya, leo } = household()
-    id = agree_on(mom, maya, "Cupcakes", 5, [
+    id = agree(mom, maya, "Cupcakes", 5, [
       buy,
       bake,
       Step { ..bake, id: 2, name: "Ice", minutes: 5 },
     ])
-    other = agree_on(mom, leo, "Shoes", 6, [Step { ..buy, name: "Shoes" }])
+    other = agree(mom, leo, "Shoes", 6, [Step { ..buy, name: "Shoes" }])
     wait(27h + 15m)
     tick_step(mom, id, buy)
     match meanwhile {
@@ -169,7 +169,7 @@ test "a step that's ticked from two devices at once is only ticked once" with sc
   play(() => {
     simulate(only: [], () => {
       Household { mom, maya, .. } = household()
-      id = agree_on(mom, maya, "Cupcakes", 5, [buy, bake])
+      id = agree(mom, maya, "Cupcakes", 5, [buy, bake])
       seen = on_desk(mom, id)
       replies = tasks.map_index(2, _ => mom.post_call(Server.deciding.tick(seen, buy.id)))
       expect replies.count(reply => reply.status() == 200) == 1 and placed(mom) == ["3: Bake"]
@@ -181,7 +181,7 @@ test "a slot may start in the minute that the desk says the wait is over"
     with scenarios, test_tabs {
   play(() => {
     Household { mom, maya, .. } = household()
-    id = agree_on(mom, maya, "Volcano", 5, [slow_glue, paint])
+    id = agree(mom, maya, "Volcano", 5, [slow_glue, paint])
     wait(10h + 30m + 20s)
     tick_step(mom, id, glue)
     expect misfits(mom)[0].ends_with("The wait is over on Wednesday at 7:30 PM.")

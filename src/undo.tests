@@ -1,8 +1,7 @@
-// Reopening a request that was ticked off in a slot that had begun.
+// Reopening a request that was marked as done in a slot that had begun.
 import calls { Edit, Seen }
 import test_tabs { css }
 import server/scenarios { TestClient, kill, start, wait }
-import ../share/when { When }
 import ./asking { OwnWish }
 import ./deciding { Asked }
 import ./desk
@@ -11,19 +10,17 @@ import ./main { play }
 import ./notes
 import ./page_helpers { cards, coming }
 import ./scene_helpers {
-  add_slot, agree, ask, child_of, clock_time, free_time, id_of, joined, march, on_desk, one_step,
-  progress, wish,
+  add_slot, agree, ask, child_of, free_time, id_of, joined, march, mark_as_done, on_desk, one_step,
+  progress, ready, wish,
 }
 import ./slots { FreeTime, OwnSlot }
-
-fn tick(parent: TestClient, id: Str) { parent.send(Server.deciding.finish(on_desk(parent, id))) }
 
 test "Undo puts a request back in a slot that has begun" with scenarios, test_tabs {
   play(() => {
     mom = joined("Mom")
     maya = child_of(mom, "Maya")
-    _ = (add_slot(mom, 1, "10:00", 60), agree(mom, maya, "Form", 2, 20))
-    _ = (agree(mom, maya, "Uniform", 3, 20), agree(mom, maya, "Cake", 4, 20))
+    _ = (add_slot(mom, 1, "10:00", 60), agree(mom, maya, "Form", 2, one_step(20)))
+    _ = (agree(mom, maya, "Uniform", 3, one_step(20)), agree(mom, maya, "Cake", 4, one_step(20)))
     wait(85m)
     tab = mom.open_tab("/")
     tab.click("Mark Uniform as done")
@@ -52,16 +49,16 @@ test "History gives the place back too, unless the slots have changed or that on
   play(() => {
     mom = joined("Mom")
     maya = child_of(mom, "Maya")
-    (_, cake) = (add_slot(mom, 1, "10:00", 60), agree(mom, maya, "Cake", 3, 50))
+    (_, cake) = (add_slot(mom, 1, "10:00", 60), agree(mom, maya, "Cake", 3, one_step(50)))
     wait(100m)
     if story is not :slot_is_added_later { _ = add_slot(mom, 2, "19:00", 60) }
-    tick(mom, cake)
+    mark_as_done(mom, cake)
     if story is :slot_is_added_later { _ = add_slot(mom, 2, "19:00", 60) }
     wait(if story is :slot_ends { 20m } else { 5m })
     mom.open_tab("/history").click("Reopen Cake")
 
     (day, ends) = if story is :nothing_changes { (1, "11:00") } else { (2, "20:00") }
-    expect progress(maya) == :expected(When { day: march(day), time: clock_time(ends) })
+    expect progress(maya) == ready(day, ends)
   })
 }
 
@@ -69,8 +66,8 @@ test "Undo takes out what the tick let into the slot" with scenarios, test_tabs 
   play(() => {
     mom = joined("Mom")
     (maya, leo) = (child_of(mom, "Maya"), child_of(mom, "Leo"))
-    _ = (add_slot(mom, 1, "10:00", 60), agree(mom, maya, "Cake", 2, 50))
-    _ = agree(mom, leo, "Form", 3, 15)
+    _ = (add_slot(mom, 1, "10:00", 60), agree(mom, maya, "Cake", 2, one_step(50)))
+    _ = agree(mom, leo, "Form", 3, one_step(15))
     wait(100m)
     tab = mom.open_tab("/")
     tab.click("Mark Cake as done")
@@ -91,7 +88,7 @@ type Aside =
   | wait(size: Few)
   | restart
   | decline_and_reopen
-  | tick_a_waiting_request
+  | finish_a_waiting_request
   | change_and_withdraw
   | write_a_note
   | save_the_slot_unchanged
@@ -110,7 +107,7 @@ type Change =
   | accept_another
   | lengthen_another
   | withdraw_another
-  | tick_and_reopen_another
+  | finish_and_reopen_another
 
 // Maya's glue is accepted, but there's no slot for it.
 data Morning { mom: TestClient, maya: TestClient, slot_id: Text, glue: Text }
@@ -118,7 +115,7 @@ data Morning { mom: TestClient, maya: TestClient, slot_id: Text, glue: Text }
 fn the_slot() -> FreeTime { free_time(1, "09:00", 60) }
 
 // Half an hour's work and then these `sizes` are accepted for the slot at 09:00. One of those that
-// fit is ticked off after so many `quarters` of an hour.
+// fit is marked as done after so many `quarters` of an hour.
 data Setting { sizes: Sizes = [], has_tomorrow: Bool = false, quarters: Few = 3, which: Few = 0 }
 
 test "a reopened request gets its place back if nothing has changed, and is otherwise new" (
@@ -127,7 +124,7 @@ test "a reopened request gets its place back if nothing has changed, and is othe
   change: Change?,
 ) with scenarios {
   set_time_limit(3m)
-  tick_and_reopen(setting, asides, change)
+  finish_and_reopen(setting, asides, change)
 }
 
 // In the next two there's no longer time for the work, so only its old place would hold it.
@@ -137,7 +134,7 @@ test "nothing else that happens meanwhile costs it the place" with scenarios {
     Aside.wait(2),
     :restart,
     :decline_and_reopen,
-    :tick_a_waiting_request,
+    :finish_a_waiting_request,
     :change_and_withdraw,
     :write_a_note,
     :save_the_slot_unchanged,
@@ -148,46 +145,52 @@ test "nothing else that happens meanwhile costs it the place" with scenarios {
     :change_another_family,
   )
 
-  tick_and_reopen(Setting { sizes: [1, 1, 0] }, [aside], none)
+  finish_and_reopen(Setting { sizes: [1, 1, 0] }, [aside], none)
 }
 
 test "any change to the slots or the accepted requests ends the exception" with scenarios {
   set_time_limit(3m)
-  tick_and_reopen(Setting {}, [], Change.all[each(0..Change.all.size)])
+  finish_and_reopen(Setting {}, [], Change.all[each(0..Change.all.size)])
 }
 
-fn tick_and_reopen(setting: Setting, asides: [Aside], change: Change?) {
+fn finish_and_reopen(setting: Setting, asides: [Aside], change: Change?) {
   Setting { sizes, has_tomorrow, quarters, which } = setting
   play(() => {
     mom = joined("Mom")
     maya = child_of(mom, "Maya")
     slot_id = mom.send(Server.slots.add(the_slot()))
-    morning = Morning { mom, maya, slot_id, glue: agree(mom, maya, "Glue", 5, 10, :shops) }
+    morning = Morning {
+      mom,
+      maya,
+      slot_id,
+      glue: agree(mom, maya, "Glue", 5, one_step(10, :shops)),
+    }
+
     var minutes_of = Map<Text, Int>()
     for minutes in [30] + sizes.map(size => 5 + size * 10) {
-      minutes_of[agree(mom, maya, "Job", 5, minutes)] = minutes
+      minutes_of[agree(mom, maya, "Job", 5, one_step(minutes))] = minutes
     }
 
     if has_tomorrow { _ = add_slot(mom, 2, "19:00", 30) }
     var minutes_left = 60 - 15 * quarters
     wait(15m * quarters)
     held = work_under_way(mom)
-    ticked = held[which % held.size]
-    tick(mom, ticked)
+    finished = held[which % held.size]
+    mark_as_done(mom, finished)
     for step, aside in asides {
       do_aside(morning, aside, step)
       if aside is :wait(size) { minutes_left -= 5 * size }
     }
 
     if change is some(it) and minutes_left > 0 { make_change(morning, it) }
-    mom.send(Server.deciding.reopen(ticked))
+    mom.send(Server.deciding.reopen(finished))
     holds = work_under_way(mom)
     has_time_for_all = holds.sum(id => minutes_of.get(id) else never) <= minutes_left
     if change is none and minutes_left > 0 {
       expect held.all(id => holds.has(id))
       expect holds == held or has_time_for_all
     } else {
-      expect not holds.has(ticked) or has_time_for_all
+      expect not holds.has(finished) or has_time_for_all
     }
   })
 }
@@ -210,7 +213,7 @@ fn do_aside(morning: Morning, aside: Aside, step: Int) {
       mom.send(Server.deciding.decline(on_desk(mom, id), "No."))
       mom.send(Server.deciding.reopen(id))
     }
-    :tick_a_waiting_request => tick(mom, ask(maya, "Pen", 5))
+    :finish_a_waiting_request => mark_as_done(mom, ask(maya, "Pen", 5))
     :change_and_withdraw => {
       (id, tape) = (ask(maya, "Pen", 5), wish("Tape", 5))
       _ = maya.send(Server.asking.revise(id, Edit.of(wish("Pen", 5), tape)))
@@ -244,12 +247,12 @@ fn make_change(morning: Morning, change: Change) {
       own = OwnSlot { id: add_slot(mom, 9, "19:00", 30), free_time: free_time(9, "19:00", 30) }
       mom.send(Server.slots.remove(Seen.of(own)))
     }
-    :accept_another => _ = agree(mom, maya, "Tape", 5, 10, :shops)
+    :accept_another => _ = agree(mom, maya, "Tape", 5, one_step(10, :shops))
     :lengthen_another => mom.send(Server.deciding.accept(on_desk(mom, glue), one_step(11, :shops)))
     :withdraw_another =>
       maya.send(Server.asking.withdraw(Seen.of(OwnWish { id: glue, wish: wish("Glue", 5) })))
-    :tick_and_reopen_another => {
-      tick(mom, glue)
+    :finish_and_reopen_another => {
+      mark_as_done(mom, glue)
       mom.send(Server.deciding.reopen(glue))
     }
   }

@@ -4,7 +4,7 @@ import test_tabs { BrowserTab, css }
 import server/scenarios { wait }
 import ./main { play }
 import ./page_helpers { coming }
-import ./scene_helpers { add_slot, agree, ask, child_of, free_time, joined }
+import ./scene_helpers { add_slot, agree, ask, child_of, free_time, joined, one_step }
 import ./slots
 
 fn days(tab: BrowserTab) -> List<Text> { tab.texts(css(".day")) }
@@ -21,9 +21,9 @@ test "the week shows each slot under its day, with what's in it" with scenarios,
     )
     _ = (add_slot(mom, 7, "23:00", 15), add_slot(mom, 8, "00:00", 25))
     _ = (
-      agree(mom, maya, "Hem", 6, 20),
-      agree(mom, leo, "Uniform", 5, 40),
-      agree(mom, leo, "Glue", 5, 30, :shops),
+      agree(mom, maya, "Hem", 6, one_step(20)),
+      agree(mom, leo, "Uniform", 5, one_step(40)),
+      agree(mom, leo, "Glue", 5, one_step(30, :shops)),
     )
     wait(6h)
 
@@ -96,7 +96,7 @@ test "the first and last weeks of the calendar can be opened" with scenarios, te
 test "a request that won't fit offers a slot that would suit it" with scenarios, test_tabs {
   play(() => {
     mom = joined("Mom")
-    _ = agree(mom, child_of(mom, "Maya"), "Glue", 5, 25, :shops)
+    _ = agree(mom, child_of(mom, "Maya"), "Glue", 5, one_step(25, :shops))
     tab = mom.open_tab("/")
     tab.click("Add a slot for Glue")
     tab.type("From", "17:00")
@@ -115,9 +115,9 @@ test "each line of the chart runs from a request's slot to its deadline" with sc
       ask(maya, "Ride", 6, "06:00"),
     )
     _ = (
-      agree(mom, maya, "Hem", 5, 20),
-      agree(mom, maya, "Cake", 3, 45),
-      agree(mom, maya, "Shoes", 9, 30, :shops),
+      agree(mom, maya, "Hem", 5, one_step(20)),
+      agree(mom, maya, "Cake", 3, one_step(45)),
+      agree(mom, maya, "Shoes", 9, one_step(30, :shops)),
     )
 
     tab = mom.open_tab("/week")
