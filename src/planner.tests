@@ -1,28 +1,20 @@
 import random
 import ../share/effort { Hours, Minutes, Place }
-import ./planner_helpers { Part, hour, in_steps, job, opening }
-
-// Plans requests that have one step each.
-fn plan_each(jobs: [Job], openings: [Opening], under_way: UnderWay, now: Moment) -> Schedule {
-  plan(jobs.map(it => Chain { steps: [it] }), openings, under_way, now)
-}
+import ./planner_helpers { Part, hour, in_steps, opening, single }
 
 fn Schedule.steps_left_out(self) -> List<Job> { @left_out.flat_map(rest => rest.steps) }
 
 // Gives a plan as "mon: a b | tue: | out: c".
 fn outline(
-  jobs: [Job],
+  chains: [Chain],
   openings: [Opening],
   under_way: UnderWay = UnderWay {},
-  now: Moment = Moment.epoch(),
+  now: Moment = hour(0),
   tries: Int = packing.max_tries,
 ) -> Text {
-  plan(jobs.map(it => Chain { steps: [it] }), openings, under_way, now, tries).outline()
-}
-
-fn Schedule.outline(self) -> Text {
-  lines = @agendas.map(agenda => "{agenda.opening.id}:{ids(agenda.jobs)}")
-  (lines + ["out:{ids(@steps_left_out())}"]).join(" | ")
+  schedule = plan(chains, openings, under_way, now, tries)
+  lines = schedule.agendas.map(agenda => "{agenda.opening.id}:{ids(agenda.jobs)}")
+  (lines + ["out:{ids(schedule.steps_left_out())}"]).join(" | ")
 }
 
 fn a_on_monday(minutes_behind: Size = 0) -> UnderWay {
@@ -39,47 +31,48 @@ test "a request goes in the last slot of its kind before its deadline" {
     opening("mon", 1, 30), opening("tue", 25, 30), opening("wed", 49, 30, :shops),
     opening("fri", 97, 30),
   ]
-  expect outline([job("a", 72, 10), job("b", 72, 10, :shops)], week)
+  expect outline([single("a", 72, 10), single("b", 72, 10, :shops)], week)
     == "mon: | tue: a | wed: b | fri: | out:"
 }
 
 test "a slot that ends at the deadline is too late" {
-  expect outline([job("a", 2, 10)], [opening("mon", 1, 60)]) == "mon: | out: a"
-  expect outline([job("a", 2, 10)], [opening("mon", 1, 59)]) == "mon: a | out:"
+  expect outline([single("a", 2, 10)], [opening("mon", 1, 60)]) == "mon: | out: a"
+  expect outline([single("a", 2, 10)], [opening("mon", 1, 59)]) == "mon: a | out:"
 }
 
 test "a slot can be filled to the minute, and then the one before it is used" {
-  jobs = [job("a", 72, 20), job("b", 73, 10), job("c", 74, 1)]
-  expect outline(jobs, [opening("mon", 1, 30), opening("tue", 25, 30)])
+  chains = [single("a", 72, 20), single("b", 73, 10), single("c", 74, 1)]
+  expect outline(chains, [opening("mon", 1, 30), opening("tue", 25, 30)])
     == "mon: c | tue: a b | out:"
 }
 
 test "the earliest deadline goes first, and in a tie, whoever asked first" {
-  expect outline([job("a", 73, 20), job("b", 72, 20)], [opening("mon", 1, 30)]) == "mon: b | out: a"
-  expect outline([job("a", 72, 20, asked: 1), job("b", 72, 20)], [opening("mon", 1, 30)])
+  expect outline([single("a", 73, 20), single("b", 72, 20)], [opening("mon", 1, 30)])
+    == "mon: b | out: a"
+  expect outline([single("a", 72, 20, asked: 1), single("b", 72, 20)], [opening("mon", 1, 30)])
     == "mon: b | out: a"
 }
 
 test "a short request moves to an earlier slot if a long one needs its place" {
   week = [opening("mon", 1, 30), opening("tue", 25, 60)]
-  expect outline([job("a", 72, 30), job("b", 96, 60)], week) == "mon: a | tue: b | out:"
+  expect outline([single("a", 72, 30), single("b", 96, 60)], week) == "mon: a | tue: b | out:"
 
   // The moving stops once there's room, and nothing moves if there wouldn't be.
-  expect outline([job("a", 72, 10), job("b", 73, 10), job("c", 96, 50)], week)
+  expect outline([single("a", 72, 10), single("b", 73, 10), single("c", 96, 50)], week)
     == "mon: b | tue: a c | out:"
-  expect outline([job("a", 72, 40), job("b", 73, 10), job("c", 96, 60)], week)
+  expect outline([single("a", 72, 40), single("b", 73, 10), single("c", 96, 60)], week)
     == "mon: | tue: a b | out: c"
 }
 
 test "a request isn't left out when moving the right one would make room" {
-  jobs = [job("a", 72, 45), job("b", 73, 15), job("c", 96, 60)]
-  expect outline(jobs, [opening("mon", 1, 45), opening("tue", 25, 90)])
+  chains = [single("a", 72, 45), single("b", 73, 15), single("c", 96, 60)]
+  expect outline(chains, [opening("mon", 1, 45), opening("tue", 25, 90)])
     == "mon: a | tue: b c | out:"
 }
 
 test "a request isn't left out when two others could change places" {
-  jobs = [job("a", 72, 15), job("b", 73, 10), job("c", 74, 15), job("d", 96, 20)]
-  expect outline(jobs, [opening("mon", 1, 30), opening("tue", 25, 30)]).ends_with("out:")
+  chains = [single("a", 72, 15), single("b", 73, 10), single("c", 74, 15), single("d", 96, 20)]
+  expect outline(chains, [opening("mon", 1, 30), opening("tue", 25, 30)]).ends_with("out:")
 }
 
 test "ticking one request off doesn't leave another out" {
@@ -87,17 +80,17 @@ test "ticking one request off doesn't leave another out" {
     opening("mon", 18, 15), opening("tue", 42, 30), opening("wed", 66, 60), opening("thu", 90, 60),
     opening("fri", 114, 15),
   ]
-  jobs = [
-    job("a", 80, 10), job("b", 104, 30), job("c", 104, 5), job("d", 152, 60), job("e", 152, 45),
-    job("f", 152, 15),
+  chains = [
+    single("a", 80, 10), single("b", 104, 30), single("c", 104, 5), single("d", 152, 60),
+    single("e", 152, 45), single("f", 152, 15),
   ]
-  expect outline(jobs, slots).ends_with("out:")
-  expect outline(jobs[1..], slots).ends_with("out:")
+  expect outline(chains, slots).ends_with("out:")
+  expect outline(chains[1..], slots).ends_with("out:")
 }
 
 test "a request that was moved to make room goes back, if it turns out to fit" {
-  jobs = [job("a", 72, 35), job("b", 73, 5), job("c", 96, 55)]
-  expect outline(jobs, [opening("mon", 1, 50), opening("tue", 25, 60)])
+  chains = [single("a", 72, 35), single("b", 73, 5), single("c", 96, 55)]
+  expect outline(chains, [opening("mon", 1, 50), opening("tue", 25, 60)])
     == "mon: a | tue: c b | out:"
 }
 
@@ -106,57 +99,63 @@ test "room isn't made for a request in a slot that an earlier one was turned awa
     opening("mon", 1, 20), opening("tue", 25, 15), opening("wed", 49, 50), opening("thu", 73, 70),
     opening("fri", 97, 20), opening("sat", 121, 20),
   ]
-  jobs = [
-    job("a", 96, 20), job("b", 96, 20), job("c", 96, 5), job("d", 118, 30), job("e", 118, 15),
-    job("f", 119, 60), job("g", 120, 45), job("h", 144, 10), job("i", 144, 25),
+  chains = [
+    single("a", 96, 20), single("b", 96, 20), single("c", 96, 5), single("d", 118, 30),
+    single("e", 118, 15), single("f", 119, 60), single("g", 120, 45), single("h", 144, 10),
+    single("i", 144, 25),
   ]
 
-  expect outline(jobs, slots) == "mon: a | tue: | wed: d b | thu: c f | fri: e | sat: h | out: g i"
+  expect outline(chains, slots)
+    == "mon: a | tue: | wed: d b | thu: c f | fri: e | sat: h | out: g i"
 
   // If the search gives up on f, moving more would give all of Thursday to g and i, which are due
   // after it.
-  expect outline(jobs, slots, tries: 0)
+  expect outline(chains, slots, tries: 0)
     == "mon: | tue: | wed: d b | thu: a g c | fri: e | sat: h | out: f i"
 }
 
 test "work that's under way isn't moved to make room" {
   slots = [opening("mon", 1, 60), opening("tue", 25, 30)]
-  expect outline([job("a", 72, 30), job("b", 96, 60)], slots, a_on_monday(), hour(1))
+  expect outline([single("a", 72, 30), single("b", 96, 60)], slots, a_on_monday(), hour(1))
     == "mon: a | tue: | out: b"
 }
 
 test "there may be no slots, or no requests" {
-  expect outline([job("a", 72, 20)], []) == "out: a"
+  expect outline([single("a", 72, 20)], []) == "out: a"
   expect outline([], [opening("mon", 1, 30)]) == "mon: | out:"
 }
 
 test "a slot that has begun keeps its work, and only offers the time that's left" {
   (slots, now) = ([opening("mon", 1, 60), opening("tue", 25, 60)], hour(1) + 30m)
-  expect outline([job("a", 72, 45), job("b", 5, 10)], slots, a_on_monday(minutes_behind: 15), now)
-    == "mon: a | tue: | out: b"
-  expect outline([job("a", 72, 20), job("b", 5, 10)], slots, a_on_monday(), now)
+  expect outline(
+    [single("a", 72, 45), single("b", 5, 10)],
+    slots,
+    a_on_monday(minutes_behind: 15),
+    now,
+  ) == "mon: a | tue: | out: b"
+  expect outline([single("a", 72, 20), single("b", 5, 10)], slots, a_on_monday(), now)
     == "mon: a b | tue: | out:"
-  expect outline([job("a", 72, 20), job("b", 5, 11)], slots, a_on_monday(), now)
+  expect outline([single("a", 72, 20), single("b", 5, 11)], slots, a_on_monday(), now)
     == "mon: a | tue: | out: b"
-  expect outline([job("a", 72, 20)], slots, a_on_monday(), hour(2)) == "mon: | tue: a | out:"
-  expect outline([job("a", 72, 20, :shops)], slots, a_on_monday(), now) == "mon: | tue: | out: a"
+  expect outline([single("a", 72, 20)], slots, a_on_monday(), hour(2)) == "mon: | tue: a | out:"
+  expect outline([single("a", 72, 20, :shops)], slots, a_on_monday(), now) == "mon: | tue: | out: a"
 }
 
 test "work that's under way is planned again if it would leave its slot further behind" {
   (slots, now) = ([opening("mon", 1, 60), opening("tue", 25, 60)], hour(1) + 30m)
   under_way = a_on_monday(minutes_behind: 15)
-  expect outline([job("a", 72, 45)], slots, under_way, now) == "mon: a | tue: | out:"
-  expect outline([job("a", 72, 46)], slots, under_way, now) == "mon: | tue: a | out:"
+  expect outline([single("a", 72, 45)], slots, under_way, now) == "mon: a | tue: | out:"
+  expect outline([single("a", 72, 46)], slots, under_way, now) == "mon: | tue: a | out:"
 }
 
 // Generated weeks have small numbers, so that requests compete and tie.
 type Small = Int where 1 <= it <= 6
 data Drawn { place: Place, size: Small, day: Small }
 
-fn drawn_jobs(drawn: [Drawn]) -> List<Job> {
+fn drawn_chains(drawn: [Drawn]) -> List<Chain> {
   List.filled_by(
     drawn.size,
-    i => job("{i}", drawn[i].day * 24, drawn[i].size * 10, drawn[i].place, i),
+    i => single("{i}", drawn[i].day * 24, drawn[i].size * 10, drawn[i].place, i),
   )
 }
 
@@ -169,11 +168,11 @@ fn drawn_openings(drawn: [Drawn]) -> List<Opening> {
 
 // A week that was planned once already, and is now planned again part of the way through a slot.
 // Only some of the requests had been accepted the first time.
-type Week { jobs: List<Job>, openings: List<Opening>, under_way: UnderWay, now: Moment }
+type Week { chains: List<Chain>, openings: List<Opening>, under_way: UnderWay, now: Moment }
 
 fn week_under_way(requests: [Drawn], slots: [Drawn], which_slot: u8, minutes_in: Small) -> Week {
-  (jobs, openings) = (drawn_jobs(requests), drawn_openings(slots))
-  first = plan_each(jobs[..jobs.size * 2 / 3], openings, UnderWay {}, hour(0))
+  (chains, openings) = (drawn_chains(requests), drawn_openings(slots))
+  first = plan(chains[..chains.size * 2 / 3], openings, UnderWay {}, hour(0))
   starts = openings.get(which_slot % max(openings.size, 1))?.starts else hour(0)
   now = starts + 14m * (minutes_in - 1)
   var under_way = UnderWay {}
@@ -183,11 +182,11 @@ fn week_under_way(requests: [Drawn], slots: [Drawn], which_slot: u8, minutes_in:
     under_way.minutes_behind = agenda.minutes_behind(now)
   }
 
-  Week { jobs, openings, under_way, now }
+  Week { chains, openings, under_way, now }
 }
 
-fn Week.was_begun(self, one: Job, slot: Opening) -> Bool {
-  @under_way.booked.get(one.key()) == slot.id and slot.starts <= @now < slot.ends
+fn Week.was_begun(self, one: Chain, slot: Opening) -> Bool {
+  @under_way.booked.get(one.first().key()) == slot.id and slot.starts <= @now < slot.ends
 }
 
 test "a request never loses its place to those that are due later" (
@@ -195,11 +194,10 @@ test "a request never loses its place to those that are due later" (
   slots: List<Drawn>,
   day: Small,
 ) {
-  (jobs, openings) = (drawn_jobs(requests), drawn_openings(slots))
-  early = jobs.filter(it => it.deadline <= hour(day * 24))
-  with_all =
-    plan_each(jobs, openings, UnderWay {}, hour(0)).steps_left_out().filter(it => early.has(it))
-  alone = plan_each(early, openings, UnderWay {}, hour(0)).steps_left_out()
+  (chains, openings) = (drawn_chains(requests), drawn_openings(slots))
+  early = chains.filter(it => it.first().deadline <= hour(day * 24))
+  with_all = plan(chains, openings, UnderWay {}, hour(0)).left_out.filter(it => early.has(it))
+  alone = plan(early, openings, UnderWay {}, hour(0)).left_out
   expect with_all.all(it => alone.has(it))
 }
 
@@ -209,7 +207,7 @@ test "no request is in a slot that's over, or left out while a slot has the time
   day: Small,
 ) {
   now = hour(day * 12)
-  schedule = plan_each(drawn_jobs(requests), drawn_openings(slots), UnderWay {}, now)
+  schedule = plan(drawn_chains(requests), drawn_openings(slots), UnderWay {}, now)
   for agenda in schedule.agendas {
     slot = agenda.opening
     if slot.ends <= now { expect agenda.jobs.is_empty() }
@@ -228,11 +226,11 @@ test "planning again moves no work that's under way, and fills only the time tha
   minutes_in: Small,
 ) {
   week = week_under_way(requests, slots, which_slot, minutes_in)
-  schedule = plan_each(week.jobs, week.openings, week.under_way, week.now)
+  schedule = plan(week.chains, week.openings, week.under_way, week.now)
   for agenda in schedule.agendas {
     slot = agenda.opening
-    begun = week.jobs.filter(it => week.was_begun(it, slot))
-    expect begun.all(it => agenda.jobs.has(it))
+    begun = week.chains.filter(it => week.was_begun(it, slot))
+    expect begun.all(it => agenda.jobs.has(it.first()))
 
     finished = max(week.now, slot.starts) + 1m * agenda.jobs.sum(it => it.minutes)
     if agenda.jobs.size > begun.size { expect finished <= slot.ends }
@@ -252,12 +250,12 @@ test "when a week is planned again, only work under way can take an earlier requ
   day: Small,
 ) {
   week = week_under_way(requests, slots, which_slot, minutes_in)
-  early = week.jobs.filter(it => {
-    it.deadline <= hour(day * 24) or week.openings.any(slot => week.was_begun(it, slot))
+  early = week.chains.filter(it => {
+    it.first().deadline <= hour(day * 24) or week.openings.any(slot => week.was_begun(it, slot))
   })
 
-  with_all = plan_each(week.jobs, week.openings, week.under_way, week.now).steps_left_out()
-  alone = plan_each(early, week.openings, week.under_way, week.now).steps_left_out()
+  with_all = plan(week.chains, week.openings, week.under_way, week.now).left_out
+  alone = plan(early, week.openings, week.under_way, week.now).left_out
   expect with_all.all(it => not early.has(it) or alone.has(it))
 }
 
@@ -275,17 +273,22 @@ test "a request is left out only if no arrangement holds it with those that are 
     opening("{day}", day * 24, 5 + sizes * 10)
   })
 
-  jobs = List.filled_by(planted.size, i => {
-    job("{i}", (planted[i].slot + planted[i].days_later + 1) * 24, planted[i].size * 10, asked: i)
+  chains = List.filled_by(planted.size, i => {
+    single(
+      "{i}",
+      (planted[i].slot + planted[i].days_later + 1) * 24,
+      planted[i].size * 10,
+      asked: i,
+    )
   })
 
   now = hour(0) + 4m * minutes_in
   var kept = List<Job>(), left_out = List<Job>()
-  for next in jobs.sorted_by(it => it.deadline) {
+  for next in chains.flat_map(it => it.steps).sorted_by(it => it.deadline) {
     if can_all_be_placed(kept + [next], slots, now) { kept.push(next) } else { left_out.push(next) }
   }
 
-  expect ids(plan_each(jobs, slots, UnderWay {}, now).steps_left_out()) == ids(left_out)
+  expect ids(plan(chains, slots, UnderWay {}, now).steps_left_out()) == ids(left_out)
 }
 
 // A slow model, which tries the first job in every slot. The slot is then that much shorter.
@@ -304,23 +307,14 @@ fn can_all_be_placed(jobs: [Job], slots: [Opening], now: Moment) -> Bool {
 
 // ## Requests with steps
 
-fn outline_of(
-  chains: [Chain],
-  openings: [Opening],
-  under_way: UnderWay = UnderWay {},
-  now: Moment = hour(0),
-) -> Text {
-  plan(chains, openings, under_way, now).outline()
-}
-
 const buy = Part { minutes: 20, place: :shops }
 const half_hour = Part { minutes: 30 }
 
 test "a step goes no later than the one after it, and a request is placed whole or not at all" {
   slots = [opening("tue", 25, 30, :shops), opening("wed", 49, 60), opening("thu", 73, 30, :shops)]
   cake = in_steps("a", 96, [buy, half_hour])
-  expect outline_of([cake], slots) == "tue: a1 | wed: a2 | thu: | out:"
-  expect outline_of([cake], slots[1..]) == "wed: | thu: | out: a1 a2"
+  expect outline([cake], slots) == "tue: a1 | wed: a2 | thu: | out:"
+  expect outline([cake], slots[1..]) == "wed: | thu: | out: a1 a2"
 }
 
 test "steps share a slot unless there's a wait, which may end just as the next slot starts" {
@@ -332,18 +326,18 @@ test "steps share a slot unless there's a wait, which may end just as the next s
     (48, "mon: | wed: | out: a1 a2"),
   )
 
-  expect outline_of([in_steps("a", 96, [Part { minutes: 30, wait }, half_hour])], slots) == expected
+  expect outline([in_steps("a", 96, [Part { minutes: 30, wait }, half_hour])], slots) == expected
 }
 
 test "the last wait ends before the deadline, and a tick's ends by the time the slot starts" {
   slots = [opening("mon", 1, 60), opening("wed", 49, 60)]
-  expect outline_of([in_steps("a", 62, [Part { minutes: 30, wait: 11 }])], slots)
+  expect outline([in_steps("a", 62, [Part { minutes: 30, wait: 11 }])], slots)
     == "mon: | wed: a | out:"
-  expect outline_of([in_steps("a", 62, [Part { minutes: 30, wait: 12 }])], slots)
+  expect outline([in_steps("a", 62, [Part { minutes: 30, wait: 12 }])], slots)
     == "mon: a | wed: | out:"
-  expect outline_of([in_steps("a", 62, [half_hour], not_before: hour(49))], slots)
+  expect outline([in_steps("a", 62, [half_hour], not_before: hour(49))], slots)
     == "mon: | wed: a | out:"
-  expect outline_of([in_steps("a", 62, [half_hour], not_before: hour(49) + 1ms)], slots)
+  expect outline([in_steps("a", 62, [half_hour], not_before: hour(49) + 1ms)], slots)
     == "mon: | wed: | out: a"
 }
 
@@ -352,22 +346,22 @@ test "a step is moved to make room, and takes the one before it along, whatever 
     opening("mon", 1, 30, :shops), opening("tue", 25, 30), opening("wed", 49, 30, :shops),
     opening("thu", 73, 60),
   ]
-  chains = [in_steps("a", 96, [buy, half_hour]), in_steps("b", 97, [Part { minutes: 60 }])]
-  expect outline_of(chains[..1], slots) == "mon: | tue: | wed: a1 | thu: a2 | out:"
-  expect outline_of(chains, slots) == "mon: a1 | tue: a2 | wed: | thu: b | out:"
-  expect outline_of(chains, slots[1..]) == "tue: | wed: a1 | thu: a2 | out: b"
+  chains = [in_steps("a", 96, [buy, half_hour]), single("b", 97, 60)]
+  expect outline(chains[..1], slots) == "mon: | tue: | wed: a1 | thu: a2 | out:"
+  expect outline(chains, slots) == "mon: a1 | tue: a2 | wed: | thu: b | out:"
+  expect outline(chains, slots[1..]) == "tue: | wed: a1 | thu: a2 | out: b"
 }
 
 test "a step that's under way stays without those after it, but not ahead of one before it" {
   (slots, now) = ([opening("mon", 1, 60), opening("tue", 25, 60)], hour(1))
   both = UnderWay { booked: Map.of([0, 1], step => (("a", step), "mon")) }
-  expect outline_of([in_steps("a", 96, [half_hour, half_hour, buy])], slots, both, now)
+  expect outline([in_steps("a", 96, [half_hour, half_hour, buy])], slots, both, now)
     == "mon: a1 a2 | tue: | out: a3"
-  expect outline_of([in_steps("a", 96, [buy, half_hour])], slots, both, now)
+  expect outline([in_steps("a", 96, [buy, half_hour])], slots, both, now)
     == "mon: | tue: | out: a1 a2"
 
   (wait, expected) = each((23, "mon: a1 | tue: a2 | out:"), (24, "mon: a1 | tue: | out: a2"))
-  expect outline_of([in_steps("a", 96, [Part { minutes: 30, wait }, half_hour])], slots, both, now)
+  expect outline([in_steps("a", 96, [Part { minutes: 30, wait }, half_hour])], slots, both, now)
     == expected
 }
 
@@ -464,8 +458,8 @@ fn is_arrangement(steps: [Job], way: [Int], slots: [Opening]) -> Bool {
 
 // ## Choices
 
-fn chosen(id: Str, due: Int, minutes: Minutes, slot: Str, asked: Int = 0) -> Job {
-  Job { ..job(id, due, minutes, asked: asked), chosen_slot: Text(slot) }
+fn chosen(id: Str, due: Int, minutes: Minutes, slot: Str, asked: Int = 0) -> Chain {
+  with_choices(single(id, due, minutes, asked: asked), [some(Text(slot))])
 }
 
 fn with_choices(chain: Chain, slots: [Text?]) -> Chain {
@@ -478,10 +472,10 @@ fn three_evenings() -> List<Opening> {
 
 test "a chosen step stays in its slot, and others go around it, whenever they're due" {
   expect outline([chosen("a", 72, 30, "mon")], three_evenings()) == "mon: a | tue: | wed: | out:"
-  expect outline([chosen("a", 72, 30, "tue"), job("b", each(48, 72), 60)], three_evenings()[..2])
+  expect outline([chosen("a", 72, 30, "tue"), single("b", each(48, 72), 60)], three_evenings()[..2])
     == "mon: b | tue: a | out:"
   expect outline(
-    [chosen("a", 72, 30, "mon"), job("b", 96, 60)],
+    [chosen("a", 72, 30, "mon"), single("b", 96, 60)],
     [
       opening("mon", 1, 60),
       opening("tue", 25, 30),
@@ -497,7 +491,7 @@ test "a choice gives way to a request that's ahead of it, if that would be left 
     (72, 2, "mon: a | tue: | out: b"),
   )
 
-  expect outline([chosen("a", 72, 30, "mon", asked: 1), job("b", due, 60, asked: asked)], slots)
+  expect outline([chosen("a", 72, 30, "mon", asked: 1), single("b", due, 60, asked: asked)], slots)
     == expected
 }
 
@@ -522,12 +516,12 @@ test "a request keeps the choices that it can, and those of its earlier steps fi
     ([none, "mon"], "mon: | tue: a1 | wed: a2 | out:"),
   )
 
-  expect outline_of([with_choices(chain, slots)], three_evenings()) == expected
+  expect outline([with_choices(chain, slots)], three_evenings()) == expected
 }
 
 test "a chosen step that's under way stays, even against a request that's due earlier" {
   expect outline(
-    [chosen("a", 72, 30, "mon"), job("b", 5, 60)],
+    [chosen("a", 72, 30, "mon"), single("b", 5, 60)],
     three_evenings(),
     a_on_monday(),
     hour(1),
@@ -544,8 +538,8 @@ test "if the search gives up, a choice is still kept where the last plan has roo
     early = Chain { steps: early.steps.map(it => Job { ..it, last_slot: slots[it.position].id }) }
   }
 
-  late = Chain { steps: [chosen("b", 96, 30, "wed")] }
-  expect plan([early, late], slots, UnderWay {}, hour(0), tries: 3).outline()
+  late = chosen("b", 96, 30, "wed")
+  expect outline([early, late], slots, tries: 3)
     == if has_hints {
       "mon: a1 | tue: a2 | wed: b | thu: | out:"
     } else {

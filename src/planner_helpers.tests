@@ -9,12 +9,9 @@ pub fn opening(id: Str, starts: Int, minutes: Minutes, place: Place = :home) -> 
   Opening { id, place, minutes, starts: hour(starts), ends: hour(starts) + 1m * minutes }
 }
 
-pub fn job(id: Str, due: Int, minutes: Minutes, place: Place = :home, asked: Int = 0) -> Job {
-  Job { request_id: id, place, minutes, deadline: hour(due), asked_at: hour(asked) }
-}
-
 pub data Part { minutes: Minutes, place: Place = :home, wait: Hours = 0 }
 
+// A request that's `due`, and was `asked` for, at those hours.
 pub fn in_steps(
   id: Str,
   due: Int,
@@ -23,7 +20,11 @@ pub fn in_steps(
   not_before: Moment? = none,
 ) -> Chain {
   steps = List.filled_by(parts.size, i => Job {
-    ..job(id, due, parts[i].minutes, parts[i].place, asked),
+    request_id: id,
+    place: parts[i].place,
+    minutes: parts[i].minutes,
+    deadline: hour(due),
+    asked_at: hour(asked),
     step_id: i,
     position: i,
     is_last: i == parts.size - 1,
@@ -32,4 +33,8 @@ pub fn in_steps(
   })
 
   Chain { steps }
+}
+
+pub fn single(id: Str, due: Int, minutes: Minutes, place: Place = :home, asked: Int = 0) -> Chain {
+  in_steps(id, due, [Part { minutes, place }], asked)
 }
