@@ -12,10 +12,7 @@ import ./family
 import ./main { play }
 import ./my_requests
 import ./notes
-import ./scene_helpers {
-  add_slot, agree, as_accepted, as_waiting, ask, bake, buy, child_of, choose_day, free_time, id_of,
-  joined, one_step, wish,
-}
+import ./scene_helpers { add_slot, agree, as_accepted, as_waiting, ask, bake, buy, child_of, choose_day, free_time, id_of, joined, one_step, wish }
 import ./slots { FreeTime, OwnSlot }
 
 // This fails if someone can see or change what's another family's. It finds each export by itself.

@@ -6,11 +6,7 @@ import ../share/step { Step, Steps }
 import ./asking
 import ./deciding
 import ./main { play }
-import ./scene_helpers {
-  Household, add_slot, agree, bake, buy, choose_day, free_time, glue, household, march,
-  mark_as_done, on_desk, one_step, paint, placed, progress, ready, resize, slot_on, tick_step,
-  uniform, wish,
-}
+import ./scene_helpers { Household, add_slot, agree, bake, buy, choose_day, free_time, glue, household, march, mark_as_done, on_desk, one_step, paint, placed, progress, ready, resize, slot_on, tick_step, uniform, wish }
 import ./slots { FreeTime }
 
 // Each request or step on the desk, followed by its mark if it has one.

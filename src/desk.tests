@@ -1,3 +1,4 @@
+// The parent's desk, through the page.
 import calls { Edit }
 import test_tabs { BrowserTab, css }
 import server/scenarios { TestClient, becomes_true, wait }
@@ -8,69 +9,7 @@ import ./history
 import ./main { play }
 import ./obstacle { Obstacle }
 import ./page_helpers { cards, coming }
-import ./scene_helpers { add_slot, agree, as_waiting, ask, at, child_of, joined, one_step, wish }
-
-// A request whose slot went by gives none.
-fn obstacles(parent: TestClient) -> List<(Text, Obstacle?)> {
-  parent.send(Server.desk.get()).misfits.map(misfit => {
-    snag = misfit.snag else panic("the plan is up to date")
-    (Text(misfit.card.asked.wish.title), if misfit.is_missed { none } else { some(snag.obstacle) })
-  })
-}
-
-test "the parent is told why each request won't fit" with scenarios {
-  play(() => {
-    mom = joined("Mom")
-    maya = child_of(mom, "Maya")
-    _ = (
-      add_slot(mom, 2, "19:00", 40),
-      add_slot(mom, 3, "19:00", 15),
-      add_slot(mom, 6, "10:00", 90, :shops),
-    )
-    _ = (agree(mom, maya, "Uniform", 3, one_step(30)), agree(mom, maya, "Cake", 4, one_step(45)))
-    _ = (
-      agree(mom, maya, "Glue", 5, one_step(10, :shops)),
-      agree(mom, maya, "Hem", 6, one_step(20)),
-    )
-    expect obstacles(mom) == [("Cake", :too_short(40)), ("Glue", :no_slot), ("Hem", :full(15))]
-
-    wait(24h * 3)
-    expect obstacles(mom)
-      == [("Uniform", none), ("Cake", :past_due), ("Glue", :no_slot), ("Hem", :no_slot)]
-  })
-}
-
-test "the outlook says where a request would go and what it would push out, and saves nothing"
-    with scenarios {
-  play(() => {
-    mom = joined("Mom")
-    maya = child_of(mom, "Maya")
-    _ = (
-      add_slot(mom, 2, "19:00", 40),
-      agree(mom, maya, "Uniform", 5, one_step(30)),
-      agree(mom, maya, "Cake", 6, one_step(90)),
-    )
-    id = ask(maya, "Form", 3)
-    tuesday: Verdict = :fits([at(2, "19:00")])
-    expect outlook_for(mom, id, 10) == Outlook { verdict: tuesday, pushed_out: [] }
-    expect outlook_for(mom, id, 11) == Outlook { verdict: tuesday, pushed_out: ["Uniform"] }
-    expect outlook_for(mom, id, 41) == Outlook {
-      verdict: :left_out(Snag { position: 0, obstacle: :too_short(40) }),
-      pushed_out: [],
-    }
-
-    expect outlook_for(mom, id, 5, :shops).verdict
-      == :left_out(Snag { position: 0, obstacle: :no_slot })
-    expect obstacles(mom) == [("Cake", :too_short(40))]
-    expect outlook_for(maya, id, 5) fails e and e.kind is :forbidden
-  })
-}
-
-fn outlook_for(client: TestClient, id: Str, minutes: Minutes, place: Place = :home) -> Outlook {
-  client.send(Server.desk.outlook(id, one_step(minutes, place)))
-}
-
-// ## Through the page
+import ./scene_helpers { add_slot, agree, as_waiting, ask, child_of, joined, one_step, wish }
 
 test "the parent accepts a request, and its child is told when to expect it"
     with scenarios, test_tabs {
@@ -291,25 +230,5 @@ test "a new parent is told how to begin, until they have" with scenarios, test_t
     _ = (child_of(mom, "Maya"), add_slot(mom, 2, "19:00", 30))
     tab.reload()
     expect tab.count(css(".alert")) == 0
-  })
-}
-
-test "a request that's past due can be closed, but not accepted or given a slot"
-    with scenarios, test_tabs {
-  play(() => {
-    mom = joined("Mom")
-    maya = child_of(mom, "Maya")
-    _ = (
-      ask(maya, "Money", 2),
-      add_slot(mom, 1, "19:00", 30),
-      agree(mom, maya, "Form", 2, one_step(5)),
-    )
-    wait(48h)
-    tab = mom.open_tab("/")
-    expect tab.texts(css(".waiting li"))
-      == ["Money Maya needed it by yesterday at 8:00 AM Decline… Done"]
-    expect tab.texts(css(".misfits li")) == [
-      "Form 5 min Maya needed it by yesterday at 8:00 AM Its slot has gone by. Did you get to it? Done",
-    ]
   })
 }

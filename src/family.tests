@@ -12,10 +12,7 @@ import ./my_requests
 import ./notes
 import ./page_helpers { join_by_form }
 import ./reset
-import ./scene_helpers {
-  add_slot, as_accepted, as_waiting, ask, child_of, clock_time, free_time, id_of, joined, one_step,
-  wish,
-}
+import ./scene_helpers { add_slot, as_accepted, as_waiting, ask, child_of, clock_time, free_time, id_of, joined, one_step, wish }
 import ./slots { FreeTime }
 import ./week
 

@@ -5,10 +5,7 @@ import ./deciding
 import ./desk
 import ./main { play }
 import ./my_requests
-import ./scene_helpers {
-  Household, add_slot, agree, ask, child_of, household, joined, on_desk, one_step, placed, progress,
-  ready,
-}
+import ./scene_helpers { Household, add_slot, agree, ask, child_of, household, joined, on_desk, one_step, placed, progress, ready }
 
 fn has_times(child: TestClient) -> List<Bool> {
   child.send(Server.my_requests.list()).current.map(mine => mine.progress is :expected(_))

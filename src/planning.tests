@@ -8,10 +8,7 @@ import ./desk
 import ./family
 import ./main { play }
 import ./my_requests { Progress }
-import ./scene_helpers {
-  add_slot, agree, as_accepted, as_waiting, ask, at, child_of, free_time, id_of, joined, march,
-  one_step, progress, ready, wish,
-}
+import ./scene_helpers { add_slot, agree, as_accepted, as_waiting, ask, at, child_of, free_time, id_of, joined, march, one_step, progress, ready, wish }
 import ./slots { OwnSlot }
 
 test "the plan follows the slots as they're added, changed and removed" with scenarios {

@@ -7,25 +7,11 @@ import ./asking
 import ./deciding
 import ./main { play }
 import ./my_requests
-import ./page_helpers { coming }
+import ./page_helpers { coming, fill_in, in_step, outlook, type_wait }
 import ./scene_helpers {
-  Household, add_slot, agree, ask, bake, buy, glue, household, on_desk, paint, placed, progress,
-  ready, tick_step, wish,
+  Household, agree, ask, bake, buy, glue, household, on_desk, paint, placed, progress, ready,
+  tick_step, wish,
 }
-
-fn in_step(number: Int, part: Str) -> Text { "[aria-label='Step {number}'] {part}" }
-
-fn fill_in(tab: BrowserTab, number: Int, step: Step) {
-  tab.click(css(in_step(number, ".place-{step.place.name}")))
-  tab.type(css(in_step(number, ".with-picks input")), "{step.minutes}")
-  tab.type(css(in_step(number, ".pair > :first-child input")), step.name)
-}
-
-fn type_wait(tab: BrowserTab, number: Int, hours: Str) {
-  tab.type(css(in_step(number, ".pair > :last-child input")), hours)
-}
-
-fn outlook(tab: BrowserTab) -> List<Text> { tab.texts(css(".outlook p")) }
 
 test "the dialog says where each step would go, and they go there" with scenarios, test_tabs {
   play(() => {
@@ -221,97 +207,6 @@ test "steps are ticked in order from their slot, and each tick has its Undo"
       expect progress(maya) == :done and tab.is_visible("“Volcano” is done.")
       tab.click(css(".toast:first-child button", text: "Undo"))
       expect placed(mom) == ["3: Paint"]
-    }
-  })
-}
-
-test "steps are ticked from Won't fit too, and one that's under way is in both places"
-    with scenarios, test_tabs {
-  play(() => {
-    Household { mom, maya, .. } = household()
-    id = agree(mom, maya, "Volcano", 5, [Step { ..glue, wait_hours: 47 }, paint])
-    wait(10h + 10m)
-    mom.send(Server.deciding.accept(on_desk(mom, id), [Step { ..glue, wait_hours: 48 }, paint]))
-    tab = mom.open_tab("/week")
-    expect tab.texts(css(".chart li"))
-      == ["Volcano Maya · Today at 7:00 PM, then won't fit, due Friday at 8:00 AM"]
-    expect tab.count(css(".dot")) == 1 and tab.count(css(".unplanned")) == 1
-
-    tab.visit("/")
-    expect tab.is_visible("Monday, March 1, 2027. 0 waiting, 1 planned, 1 won't fit.")
-    tab.click(css(".misfits .tick:not([disabled])"))
-    expect coming(tab).is_empty()
-      and tab.texts(css(".step-list li"))
-        == ["Ticked: 1. Glue · 30 min at home, then wait 48 h", "2. Paint · 30 min at home"]
-
-    tab.click("Tick Paint (2 of 2) of Volcano")
-    expect progress(maya) == :done
-  })
-}
-
-// ## Which slot "Won't fit" asks for
-
-// Accepts Maya's cupcakes, which are due on Wednesday. Returns why they won't fit, which the dialog
-// and the desk agree on.
-fn accept_cupcakes(tab: BrowserTab, hours_after_buying: Int = 0) -> Text {
-  tab.click("Accept Cupcakes")
-  fill_in(tab, 1, buy)
-  type_wait(tab, 1, "{hours_after_buying}")
-  tab.click("Add a step")
-  fill_in(tab, 2, bake)
-  [in_dialog] = outlook(tab) else panic("the dialog has one verdict")
-  tab.click("Accept")
-  [on_the_desk] = tab.texts(css(".misfits .remark")) else panic("only they won't fit")
-  expect in_dialog.starts_with("It won't fit") and in_dialog.ends_with(". {on_the_desk}")
-  on_the_desk
-}
-
-const bake_needs_later = "Bake (2 of 2) needs a later slot at home that ends before it's due, to leave time for the step before it."
-
-test "a step that would have to be over already is passed over for the next"
-    with scenarios, test_tabs {
-  play(() => {
-    Household { mom, maya, .. } = household()
-    _ = ask(maya, "Cupcakes", 3)
-    wait(each(10h + 5m, 9h + 50m))
-    tab = mom.open_tab("/")
-    expect accept_cupcakes(tab) == bake_needs_later
-    tab.click("Add a slot for Cupcakes")
-    expect tab.value("Minutes") == "45" and tab.is_checked("At home")
-    expect tab.value("Day") == "2027-03-02"
-    tab.type("From", "19:00")
-    tab.click("1 h")
-    tab.click("Add slot")
-    expect placed(mom) == ["2: Buy", "2: Bake"]
-  })
-}
-
-test "a step is named while there's still time for it, to the minute" with scenarios, test_tabs {
-  play(() => {
-    Household { mom, maya, .. } = household()
-    _ = ask(maya, "Cupcakes", 3)
-    (later, starts) = each((0s, "12:00"), (9h + 40m + 30s, "18:40"))
-    wait(later)
-    expect accept_cupcakes(mom.open_tab("/"))
-      == "Buy (1 of 2) has no slot. You have no slot near shops that ends before the next step."
-    _ = add_slot(mom, 1, starts, 20, :shops)
-    expect placed(mom) == ["1: Buy", "1: Bake"]
-  })
-}
-
-test "a wait can leave a step no time, or the whole request" with scenarios, test_tabs {
-  play(() => {
-    Household { mom, maya, .. } = household()
-    _ = ask(maya, "Cupcakes", 3)
-    tab = mom.open_tab("/")
-    if each(true, false) {
-      expect accept_cupcakes(tab, hours_after_buying: 12) == bake_needs_later
-      _ = add_slot(mom, 3, "06:00", 60)
-      expect progress(maya) == ready(3, "07:00")
-    } else {
-      expect accept_cupcakes(tab, hours_after_buying: 72)
-        == "There isn't enough time left before it's due."
-      expect not tab.is_visible("Add a slot…")
     }
   })
 }

@@ -9,10 +9,7 @@ import ./family
 import ./main { play }
 import ./notes
 import ./page_helpers { cards, coming }
-import ./scene_helpers {
-  add_slot, agree, ask, child_of, free_time, id_of, joined, march, mark_as_done, on_desk, one_step,
-  progress, ready, wish,
-}
+import ./scene_helpers { add_slot, agree, ask, child_of, free_time, id_of, joined, march, mark_as_done, on_desk, one_step, progress, ready, wish }
 import ./slots { FreeTime, OwnSlot }
 
 test "Undo puts a request back in a slot that has begun" with scenarios, test_tabs {

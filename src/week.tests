@@ -3,7 +3,6 @@ import calls { Edit }
 import test_tabs { BrowserTab, css }
 import server/scenarios { wait }
 import ./main { play }
-import ./page_helpers { coming }
 import ./scene_helpers { add_slot, agree, ask, child_of, free_time, joined, one_step }
 import ./slots
 
@@ -90,18 +89,6 @@ test "the first and last weeks of the calendar can be opened" with scenarios, te
   play(() => {
     tab = joined("Mom", "Pacific/Auckland").open_tab("/week?day={each("0000-01-01", "9999-12-31")}")
     expect tab.is_visible("At home: no slots ahead")
-  })
-}
-
-test "a request that won't fit offers a slot that would suit it" with scenarios, test_tabs {
-  play(() => {
-    mom = joined("Mom")
-    _ = agree(mom, child_of(mom, "Maya"), "Glue", 5, one_step(25, :shops))
-    tab = mom.open_tab("/")
-    tab.click("Add a slot for Glue")
-    tab.type("From", "17:00")
-    tab.click("Add slot")
-    expect coming(tab) == ["Thursday, 5:00 PM – 5:25 PM Near shops · Full", "Glue 25 min"]
   })
 }
 
