@@ -11,10 +11,7 @@ import ./desk { Outlook, Verdict }
 import ./main { play }
 import ./obstacle { Obstacle, Snag }
 import ./page_helpers { coming, fill_in, misfits, outlook, type_wait }
-import ./scene_helpers {
-  Household, add_slot, agree, ask, at, bake, buy, child_of, glue, household, joined, on_desk,
-  one_step, paint, placed, progress, ready, wish,
-}
+import ./scene_helpers { Household, add_slot, agree, ask, at, bake, buy, child_of, glue, household, joined, on_desk, one_step, paint, placed, progress, ready, wish }
 
 // ## The reasons
 
