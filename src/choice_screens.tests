@@ -5,8 +5,14 @@ import server/scenarios { TestClient, kill, start, wait }
 import ../share/step { Step, Steps }
 import ./asking
 import ./deciding
+import ./family
 import ./main { play }
-import ./scene_helpers { Household, add_slot, agree, bake, buy, choose_day, free_time, glue, household, march, mark_as_done, on_desk, one_step, paint, placed, progress, ready, resize, slot_on, tick_step, uniform, wish }
+import ./page_helpers { misfits }
+import ./scene_helpers {
+  Household, add_slot, agree, bake, buy, choose_day, free_time, glue, household, id_of, march,
+  mark_as_done, on_desk, one_step, paint, placed, progress, ready, resize, slot_on, tick_step,
+  uniform, wish,
+}
 import ./slots { FreeTime }
 
 // Each request or step on the desk, followed by its mark if it has one.
@@ -181,6 +187,36 @@ test "a chosen step whose deadline is moved is waiting, and comes back with no m
     tab.click("Accept Uniform")
     tab.click("Accept")
     expect marked(tab) == unmarked and placed(mom) == ["3: Uniform"]
+  })
+}
+
+test "a choice stays when a copied week moves the other steps later" with scenarios, test_tabs {
+  play(() => {
+    Household { mom, maya, leo } = household()
+    _ = agree(mom, maya, "Cupcakes", 12, [buy, bake])
+    id = agree(mom, leo, "Uniform", 12, one_step(15))
+    choose_day(mom, id, 1)
+    tab = mom.open_tab("/week?day=2027-03-08")
+    tab.click("Copy the week before")
+    expect tab.is_visible("Added 4 slots.") and placed(mom) == ["1: Uniform", "9: Buy", "10: Bake"]
+    tab.visit("/")
+    expect marked(tab)[..2] == ["Uniform 15 min", "Your choice"]
+    tab.click("More for Uniform")
+    tab.click("Leave it to the app")
+    expect progress(leo) == ready(10, "20:00")
+  })
+}
+
+test "a removed child's chosen slot goes to another request, with no mark"
+    with scenarios, test_tabs {
+  play(() => {
+    Household { mom, maya, leo } = household()
+    choose_day(mom, agree(mom, leo, "Costume", 4, one_step(60)), 1)
+    _ = (agree(mom, maya, "Poster", 5, one_step(60)), agree(mom, maya, "Form", 6, one_step(15)))
+    expect placed(mom) == ["1: Costume", "3: Poster"] and misfits(mom).size == 1
+    mom.send(Server.family.remove_child(id_of(mom, "Leo")))
+    expect placed(mom) == ["1: Form", "3: Poster"]
+    expect marked(mom.open_tab("/")) == ["Form 15 min", "Poster 1 h"]
   })
 }
 

@@ -2,6 +2,7 @@
 import calls { Edit, Seen }
 import test_tabs { css }
 import server/scenarios { TestClient, kill, start, wait }
+import ../share/step { Step }
 import ./asking { OwnWish }
 import ./deciding { Asked }
 import ./desk
@@ -9,7 +10,10 @@ import ./family
 import ./main { play }
 import ./notes
 import ./page_helpers { cards, coming }
-import ./scene_helpers { add_slot, agree, ask, child_of, free_time, id_of, joined, march, mark_as_done, on_desk, one_step, progress, ready, wish }
+import ./scene_helpers {
+  Household, add_slot, agree, ask, child_of, free_time, household, id_of, joined, march,
+  mark_as_done, on_desk, one_step, placed, progress, ready, tick_step, wish,
+}
 import ./slots { FreeTime, OwnSlot }
 
 test "Undo puts a request back in a slot that has begun" with scenarios, test_tabs {
@@ -72,6 +76,23 @@ test "Undo takes out what the tick let into the slot" with scenarios, test_tabs 
     tab.click("Undo")
     expect coming(tab) == ["Today, 10:00 AM – 11:00 AM At home · Full Now", "Cake 50 min"]
     expect tab.texts(css(".misfits h3")) == ["Form 15 min"] and progress(leo) == :no_time_yet
+  })
+}
+
+test "a request is done at its tick, and has its wait again when it's reopened" with scenarios {
+  play(() => {
+    Household { mom, leo, .. } = household()
+    wash = Step { id: 0, place: :home, minutes: 30, wait_hours: 11 }
+    id = agree(mom, leo, "Uniform", 4, [wash])
+    expect progress(leo) == ready(4, "07:00")
+    wait(58h + 30m)
+    tick_step(mom, id, wash)
+    expect progress(leo) == :done
+
+    // With 20 minutes left, only its old place would hold it.
+    wait(10m)
+    mom.send(Server.deciding.reopen(id))
+    expect placed(mom) == ["3: Uniform"] and progress(leo) == ready(4, "07:00")
   })
 }
 

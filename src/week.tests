@@ -1,9 +1,12 @@
 // The parent's week, through the page.
-import calls { Edit }
+import calls { Edit, Seen }
 import test_tabs { BrowserTab, css }
 import server/scenarios { wait }
 import ./main { play }
-import ./scene_helpers { add_slot, agree, ask, child_of, free_time, joined, one_step }
+import ./scene_helpers {
+  add_slot, agree, ask, child_of, free_time, household, joined, march, one_step,
+}
+import ./slots { OwnSlot }
 import ./slots
 
 fn days(tab: BrowserTab) -> List<Text> { tab.texts(css(".day")) }
@@ -68,6 +71,22 @@ test "the parent adds a slot, changes it, copies the week, and removes the copy"
     tab.click("Change the slot on Tuesday at 12:15 PM")
     tab.click("Remove slot")
     expect days(tab)[1] == "Tue 9"
+  })
+}
+
+test "a week isn't copied at all if that would pass the limit on slots" with scenarios, test_tabs {
+  play(() => {
+    mom = household().mom
+    ids = List.filled_by(53, i => add_slot(mom, 15 + i / 4, "1{i % 4}:00", 30))
+    tab = mom.open_tab("/week?day=2027-03-08")
+    tab.click("Copy the week before")
+    expect tab.screen().contains("You can have up to 60 slots coming up.")
+    expect mom.send(Server.week.get(march(8))).slots.is_empty()
+
+    own = OwnSlot { id: ids[0], free_time: free_time(15, "10:00", 30) }
+    mom.send(Server.slots.remove(Seen.of(own)))
+    tab.click("Copy the week before")
+    expect tab.is_visible("Added 4 slots.") and tab.count(css(".slot")) == 4
   })
 }
 

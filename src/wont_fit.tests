@@ -11,7 +11,10 @@ import ./desk { Outlook, Verdict }
 import ./main { play }
 import ./obstacle { Obstacle, Snag }
 import ./page_helpers { coming, fill_in, misfits, outlook, type_wait }
-import ./scene_helpers { Household, add_slot, agree, ask, at, bake, buy, child_of, glue, household, joined, on_desk, one_step, paint, placed, progress, ready, wish }
+import ./scene_helpers {
+  Household, add_slot, agree, ask, at, bake, buy, child_of, glue, household, joined, on_desk,
+  one_step, paint, placed, progress, ready, resize, tick_step, wish,
+}
 
 // ## The reasons
 
@@ -244,9 +247,62 @@ test "a later slot starts from a day that leaves time for the steps before"
   })
 }
 
+test "the step that's named changes as time passes, and so does the reason"
+    with scenarios, test_tabs {
+  play(() => {
+    Household { mom, maya, .. } = household()
+    soak = Step { id: 2, name: "Soak", place: :home, minutes: 30, wait_hours: 48 }
+    tick_step(mom, agree(mom, maya, "Cupcakes", 5, [soak, buy, bake]), soak)
+    expect misfits(mom) == [
+      "Buy (2 of 3) has no slot. You have no slot near shops that starts after the wait and ends before the next step. The wait is over on Wednesday at 9:00 AM.",
+    ]
+
+    wait(58h)
+    expect misfits(mom) == [
+      "Bake (3 of 3) needs a later slot at home that ends before it's due, to leave time for the step before it.",
+    ]
+
+    _ = add_slot(mom, 4, "19:00", 60)
+    expect placed(mom) == ["4: Buy", "4: Bake"] and progress(maya) == ready(4, "20:00")
+  })
+}
+
+test "a late tick starts its wait late, and the next step needs a slot after that"
+    with scenarios, test_tabs {
+  play(() => {
+    Household { mom, maya, .. } = household()
+    id = agree(mom, maya, "Volcano", 5, [Step { ..glue, wait_hours: 36 }, paint])
+    expect placed(mom) == ["1: Glue", "3: Paint"]
+    wait(23h)
+    tick_step(mom, id, glue)
+    expect placed(mom).is_empty() and progress(maya) == :no_time_yet
+    expect misfits(mom) == [
+      "Paint (2 of 2) has no slot. You have no slot at home that starts after the wait and ends before it's due. The wait is over tomorrow at 8:00 PM.",
+    ]
+
+    tab = mom.open_tab("/")
+    tab.click("Add a slot for Volcano")
+    expect tab.value("Minutes") == "30" and tab.value("Day") == "2027-03-04"
+    _ = add_slot(mom, 3, "20:00", 30)
+    expect progress(maya) == ready(3, "20:30")
+  })
+}
+
 // ## Running out of time
 
 const out_of_time = "There isn't enough time left before it's due."
+
+test "only new slots count toward the time that's left" with scenarios, test_tabs {
+  play(() => {
+    mom = joined("Mom")
+    (_, id) = (add_slot(mom, 1, "09:00", 720), ask(child_of(mom, "Maya"), "Glue", 1, "20:00"))
+    mom.send(Server.deciding.accept(on_desk(mom, id), one_step(20, :shops)))
+    expect misfits(mom) == [out_of_time] and not mom.open_tab("/").is_visible("Add a slot…")
+    resize(mom, 1, 60)
+    expect misfits(mom) == ["You have no slot near shops that ends before it's due."]
+    expect mom.open_tab("/").is_visible("Add a slot…")
+  })
+}
 
 test "a wait can leave a step no time, or the whole request" with scenarios, test_tabs {
   play(() => {
