@@ -3,22 +3,6 @@
 // whose turn is earlier gets one.
 part of planner
 
-// Like `place_in_turn`, but its plan is never worse than what's left of the last one.
-fn place_all(edit agendas: List<Agenda>, chains: [Chain], tries: Int, now: Moment) -> List<Chain> {
-  proved require is_in_turn(chains)
-  proved require every agenda in agendas { agenda.under_way == agenda.jobs }
-  claim has_placed(agendas, old agendas, result, chains, now)
-
-  var afresh = copy agendas
-  left_out = place_in_turn(edit afresh, [], chains, tries, now)
-  if loses_a_place(left_out, agendas, chains, now) {
-    return build_on_last_plan(edit agendas, chains, tries, now)
-  }
-
-  agendas = afresh
-  left_out
-}
-
 // Whether the first request to fare differently than in the last plan is one of those left out.
 fn loses_a_place(left_out: [Chain], agendas: List<Agenda>, chains: [Chain], now: Moment) -> Bool {
   if left_out.all(chain => chain.first().last_slot is none) { return false }
