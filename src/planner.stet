@@ -1,6 +1,19 @@
 // Fills the parent's slots. Requests take turns, earliest deadline first, and each works back from
 // its deadline, putting each step in the last slot that has room, or in the one that was chosen for
-// it.
+// it. This is the order in which things are tried:
+//
+// 1. `keep_work_under_way` leaves what's in a slot that has begun where it is.
+// 2. `take_turns` places the rest, a request at a time. It tries each with all of its choices, then
+//    with fewer, and then with none. Each of those tries stops at the first of these that works:
+//    a. `place_in_spare_room` moves nothing.
+//    b. `clear_slots_for_request` moves a few steps out of the way.
+//    c. `search_for_arrangement` takes out every step that may move, and has packing.stet search
+//       for a way to fit them all in.
+//    After b or c, `use_gaps` uses the room that the moves have left. If none of the three works,
+//    even with no choices, the request is left out.
+// 3. If that has cost a request the place that it had, `build_on_last_plan` is used instead.
+//
+// The claims are written in the terms of planner_terms.stet.
 part planner_under_way
 part planner_turns
 part planner_making_room
@@ -95,7 +108,7 @@ pub fn plan(
     every agenda in agendas { has_its_work(agenda, chains, under_way, now) }
   }
 
-  left_out = place_all(edit agendas, to_place, tries, now)
+  left_out = place_the_rest(edit agendas, to_place, tries, now)
   prove every rest in left_out {
     fits_nowhere(agendas, rest, now) and not is_passed_over(rest, agendas, booked, now)
   } by {
@@ -121,14 +134,20 @@ pub fn plan(
   Schedule { agendas, left_out }
 }
 
-// Like `place_in_turn`, but its plan is never worse than what's left of the last one.
-fn place_all(edit agendas: List<Agenda>, chains: [Chain], tries: Int, now: Moment) -> List<Chain> {
+// Places the steps that aren't under way, in a plan that's never worse than what's left of the last
+// one. Returns the requests that don't fit.
+fn place_the_rest(
+  edit agendas: List<Agenda>,
+  chains: [Chain],
+  tries: Int,
+  now: Moment,
+) -> List<Chain> {
   proved require is_in_turn(chains)
   proved require every agenda in agendas { agenda.under_way == agenda.jobs }
   claim has_placed(agendas, old agendas, result, chains, now)
 
   var afresh = copy agendas
-  left_out = place_in_turn(edit afresh, [], chains, tries, now)
+  left_out = take_turns(edit afresh, [], chains, tries, now)
   if loses_a_place(left_out, agendas, chains, now) {
     return build_on_last_plan(edit agendas, chains, tries, now)
   }

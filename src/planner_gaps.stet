@@ -47,7 +47,7 @@ fn fill_gaps(edit agendas: List<Agenda>, chains: [Chain], now: Moment) -> List<C
     invariant every one in left_out { chains.has(one) and fits_nowhere(agendas, one, now) }
 
     spec before = agendas
-    if place_whole(edit agendas, chain, now) {
+    if place_in_spare_room(edit agendas, chain, now) {
       prove every one in left_out { fits_nowhere(agendas, one, now) } by {
         stays_stuck(one, before, it => it.minutes_used(), agendas, it => it.minutes_used(), now)
       }

@@ -37,7 +37,7 @@ fn build_on_last_plan(
     still_out = use_gaps(edit trial, were_out, now)
     passed_over = still_out.first_where(it => passes_over(trial, it, now)) else {
       agendas = trial
-      return place_in_turn(edit agendas, still_out, chains[turns..], tries, now)
+      return take_turns(edit agendas, still_out, chains[turns..], tries, now)
     }
 
     // Only a later request can pass one over, so there are fewer turns each time.

@@ -4,7 +4,7 @@ part of planner
 // Places a request by moving others, and returns whether it did. If the search gave up on an
 // earlier one, the moves could hand later ones the slots that would have held it. Then none of them
 // is made.
-fn squeeze_in(
+fn place_by_moving_others(
   edit agendas: List<Agenda>,
   edit left_out: List<Chain>,
   chain: Chain,
@@ -29,8 +29,9 @@ fn squeeze_in(
       and every other in left_out { has_had_its_chance(agendas, other, now) }
   }
 
-  var trial =
-    make_way(agendas, chain, now) else search(agendas, chain, tries, now) else return false
+  var trial = clear_slots_for_request(agendas, chain, now)
+    else search_for_arrangement(agendas, chain, tries, now)
+    else return false
   still_out = use_gaps(edit trial, left_out, now)
   if still_out.any(other => passes_over(trial, other, now)) { return false }
   agendas = trial
@@ -42,7 +43,7 @@ fn squeeze_in(
 
 // Works back through a request's steps, clearing a slot for any that needs one. Returns the agendas
 // with the request in them.
-fn make_way(agendas: List<Agenda>, chain: Chain, now: Moment) -> List<Agenda>? {
+fn clear_slots_for_request(agendas: List<Agenda>, chain: Chain, now: Moment) -> List<Agenda>? {
   claim if result is some(after) { holds_also(after, agendas, chain.steps, now) }
 
   var trial = copy agendas
@@ -50,7 +51,7 @@ fn make_way(agendas: List<Agenda>, chain: Chain, now: Moment) -> List<Agenda>? {
     if last_with_room(trial, job, now) is some(at) {
       trial[at].add(job)
     } else {
-      trial = try make_room(trial, job, now)
+      trial = try clear_slot_for_step(trial, job, now)
     }
   }
 
@@ -59,7 +60,7 @@ fn make_way(agendas: List<Agenda>, chain: Chain, now: Moment) -> List<Agenda>? {
 
 // A short job may have taken the only slot that a long one fits in. So before giving up, this tries
 // to clear a slot by moving its jobs to others. It returns them all, with the job in that slot.
-fn make_room(agendas: List<Agenda>, job: Job, now: Moment) -> List<Agenda>? {
+fn clear_slot_for_step(agendas: List<Agenda>, job: Job, now: Moment) -> List<Agenda>? {
   claim if result is some(after) { holds_also(after, agendas, [job], now) }
 
   window = Window(agendas, job)
@@ -104,16 +105,21 @@ fn move_jobs_out(edit agendas: List<Agenda>, from: Int, newcomer: Job, now: Mome
 
 // ## Searching
 
-// Like `make_way`, but it searches for a new arrangement of the slots of the request's own kinds.
-// If there's none, and steps in those depend on steps of the other kind, it searches them all.
-fn search(agendas: List<Agenda>, chain: Chain, tries: Int, now: Moment) -> List<Agenda>? {
+// Returns the agendas with the request in them. It first searches the slots of the request's own
+// kinds. If that fails, and steps in those depend on steps of the other kind, it searches them all.
+fn search_for_arrangement(
+  agendas: List<Agenda>,
+  chain: Chain,
+  tries: Int,
+  now: Moment,
+) -> List<Agenda>? {
   claim if result is some(after) { holds_also(after, agendas, chain.steps, now) }
 
   places = Place.all.filter(place => chain.steps.any(job => job.place == place))
   if not places.all(place => has_minutes_for(agendas, chain, place, now)) { return none }
-  if repack(agendas, chain, places, tries, now) is some(trial) { return trial }
+  if search_among_kinds(agendas, chain, places, tries, now) is some(trial) { return trial }
   if not are_tied_to_others(agendas, places) { return none }
-  repack(agendas, chain, Place.all, tries, now)
+  search_among_kinds(agendas, chain, Place.all, tries, now)
 }
 
 // No job that could move is due later than this request, so none could go in any other slot.
@@ -142,7 +148,7 @@ fn are_tied_to_others(agendas: [Agenda], places: [Place]) -> Bool {
 
 // Takes out every job of these kinds that may move, and searches for a way to put them back along
 // with this request.
-fn repack(
+fn search_among_kinds(
   agendas: List<Agenda>,
   chain: Chain,
   places: [Place],

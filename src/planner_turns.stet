@@ -3,7 +3,7 @@
 part of planner
 
 // Returns the requests that don't fit, which may include those that were `turned_away` before.
-fn place_in_turn(
+fn take_turns(
   edit agendas: List<Agenda>,
   turned_away: List<Chain>,
   chains: [Chain],
@@ -48,16 +48,18 @@ fn place_in_turn(
     invariant every i in done..chains.size { are_all_ahead_of(agendas, chains[i].first()) }
 
     own_tries = packing.tries_in_turn(done, tries)
-    if place_as_chosen(edit agendas, edit left_out, chain, own_tries, now) { continue }
+    if place_with_choices(edit agendas, edit left_out, chain, own_tries, now) { continue }
     plain = chain.without_choices()
-    if not place(edit agendas, edit left_out, plain, own_tries, now) { left_out.push(plain) }
+    if not place_one_request(edit agendas, edit left_out, plain, own_tries, now) {
+      left_out.push(plain)
+    }
   }
 
   left_out
 }
 
 // Places a request with those of its choices that can be kept. Returns false if none can.
-fn place_as_chosen(
+fn place_with_choices(
   edit agendas: List<Agenda>,
   edit left_out: List<Chain>,
   chain: Chain,
@@ -79,14 +81,14 @@ fn place_as_chosen(
   for fallback in chain.fallbacks() {
     invariant identical(agendas, old agendas) and identical(left_out, old left_out)
 
-    if place(edit agendas, edit left_out, fallback, tries, now) { return true }
+    if place_one_request(edit agendas, edit left_out, fallback, tries, now) { return true }
   }
 
   false
 }
 
 // Places a request in its turn, moving others if need be. Returns whether it did.
-fn place(
+fn place_one_request(
   edit agendas: List<Agenda>,
   edit left_out: List<Chain>,
   chain: Chain,
@@ -107,7 +109,7 @@ fn place(
     }
   }
 
-  if place_whole(edit agendas, chain, now) {
+  if place_in_spare_room(edit agendas, chain, now) {
     prove every one in left_out { has_had_its_chance(agendas, one, now) } by {
       stays_stuck(
         one,
@@ -122,7 +124,7 @@ fn place(
     return true
   }
 
-  if squeeze_in(edit agendas, edit left_out, chain, tries, now) { return true }
+  if place_by_moving_others(edit agendas, edit left_out, chain, tries, now) { return true }
   proof stays_stuck(
     chain,
     agendas,
@@ -135,7 +137,7 @@ fn place(
 }
 
 // Places all of a request's steps, or none, without moving anything. Returns whether it did.
-fn place_whole(edit agendas: List<Agenda>, chain: Chain, now: Moment) -> Bool {
+fn place_in_spare_room(edit agendas: List<Agenda>, chain: Chain, now: Moment) -> Bool {
   claim if result {
     holds_also(agendas, old agendas, chain.steps, now)
   } else {
