@@ -1,22 +1,14 @@
 // The slots that the parent has chosen for steps, in place of those that the app would give them.
 import ./agenda { Agenda }
 import ./job { Chain, Job, StepKey }
-import ./plan { Plan }
 
 // A choice that couldn't be kept leaves only the mark that its step was `moved`.
 pub type Choice = in_slot(Text) | moved
 
 pub type Choices = Map<StepKey, Choice>
 
-// The requests as the planner is given them.
-pub fn applied(choices: Choices, chains: [Chain], last_plan: Plan) -> List<Chain> {
-  chains.map(chain => Chain {
-    steps: chain.steps.map(job => Job {
-      ..job,
-      chosen_slot: if choices.get(job.key()) is some(:in_slot(id)) { id } else { none },
-      last_slot: last_plan.placement(job)?.slot_id,
-    }),
-  })
+pub fn chosen_slot(choices: Choices, step: StepKey) -> Text? {
+  if choices.get(step) is some(:in_slot(id)) { id } else { none }
 }
 
 // What's left of the choices, now that the accepted requests are planned in these agendas. That's

@@ -7,7 +7,10 @@ import ./deciding
 import ./desk
 import ./main { play }
 import ./my_requests
-import ./scene_helpers { Household, add_slot, agree, ask, bake, buy, choose_day, glue, household, joined, mark_as_done, on_desk, one_step, paint, placed, progress, ready, resize, slot_on, tick_step, uniform }
+import ./scene_helpers {
+  Household, add_slot, agree, ask, bake, buy, choose_day, glue, household, joined, mark_as_done,
+  on_desk, one_step, paint, placed, progress, ready, resize, slot_on, tick_step, uniform,
+}
 
 // The days of March that are on a step's list.
 fn listed(parent: TestClient, id: Str, step_id: Int = 0) -> List<Int> {

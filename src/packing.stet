@@ -26,13 +26,13 @@ pub fn find(jobs: [Job], agendas: [Agenda], tries: Int, now: Moment) -> List<Int
   var by_request = Map<Text, List<Item>>()
   for position, job in jobs {
     window = Window(agendas, job)
-    choices = positions.filter(at => {
+    options = positions.filter(at => {
       opening = agendas[at].opening
       job.minutes <= spare[at] and opening.suits(job) and window.allows(opening)
     })
 
     by_request.get_or_insert(job.request_id, [])
-      .push(Item { position, minutes: job.minutes, choices })
+      .push(Item { position, minutes: job.minutes, options })
   }
 
   var requests = by_request.values().map(steps => steps.sorted_by(it => jobs[it.position].position))
@@ -49,13 +49,13 @@ pub fn find(jobs: [Job], agendas: [Agenda], tries: Int, now: Moment) -> List<Int
   run(requests, spare, jobs, agendas, tries)
 }
 
-// The job at `position`, with the slots that it may go in, in order.
-type Item { position: Int, minutes: Int, choices: List<Int> }
+// The job at `position`. Its `options` are the slots that it may go in, in order.
+type Item { position: Int, minutes: Int, options: List<Int> }
 
 // Leaves the job where the last plan had it, if it may stay there.
 fn Item.staying(self, job: Job, agendas: [Agenda]) -> Item {
-  at = @choices.first_where(it => agendas[it].opening.id == job.last_slot) else return self
-  Item { position: @position, minutes: @minutes, choices: [at] }
+  at = @options.first_where(it => agendas[it].opening.id == job.last_slot) else return self
+  Item { position: @position, minutes: @minutes, options: [at] }
 }
 
 // Each request is a list of its steps, in order.
@@ -69,25 +69,25 @@ fn run(
   var search = Search { spare, places: List.filled(jobs.size, 0), tries_left: tries }
   for edit steps in requests {
     for i in 0..steps.size {
-      earliest = try steps[i].choices.first()
+      earliest = try steps[i].options.first()
       (job, slot) = (jobs[steps[i].position], agendas[earliest].opening)
       if edit steps.get(i + 1) is some(next) {
-        next.choices.retain(at => agendas[at].opening.may_follow(job, slot))
+        next.options.retain(at => agendas[at].opening.may_follow(job, slot))
       }
 
       // A step that has only one slot is given its minutes now, so that no other takes them.
-      if steps[i].choices.size > 1 { continue }
+      if steps[i].options.size > 1 { continue }
       search.places[steps[i].position] = earliest
       search.spare[earliest] -= replace(edit steps[i].minutes, 0)
       if search.spare[earliest] < 0 { return none }
     }
   }
 
-  requests.retain(steps => steps.any(step => step.choices.size > 1))
+  requests.retain(steps => steps.any(step => step.options.size > 1))
   problem = Problem { requests, jobs, agendas }
   progress = List.filled_by(requests.size, request => {
     steps = requests[request]
-    problem.progress(request, steps.size, steps[steps.size - 1].choices.size)
+    problem.progress(request, steps.size, steps[steps.size - 1].options.size)
   })
 
   if search.fill_last(progress, problem) { search.places } else { none }
@@ -96,7 +96,7 @@ fn run(
 type Problem { requests: [List<Item>], jobs: [Job], agendas: [Agenda] }
 
 // A request that has `left` steps with no slot. `slot` is the latest that's still open to the last
-// of those, which has `earlier` choices before it.
+// of those, which has `earlier` options before it.
 type Progress { request: Int, left: Int, slot: Int, earlier: Int }
 
 // `spare` has each slot's minutes, less those of the jobs that have been given `places` so far.
@@ -181,12 +181,12 @@ fn Search.fill(
   @fill_last(rest, problem)
 }
 
-// The request's next step may take any of its first `open` choices.
+// The request's next step may take any of its first `open` options.
 fn Problem.progress(self, request: Int, left: Int, open: Int) -> Progress {
   Progress {
     request,
     left,
-    slot: @requests[request][left - 1].choices[open - 1],
+    slot: @requests[request][left - 1].options[open - 1],
     earlier: open - 1,
   }
 }
@@ -195,6 +195,6 @@ fn Problem.progress(self, request: Int, left: Int, open: Int) -> Progress {
 fn Problem.after_placing(self, was: Progress) -> Progress {
   before = @requests[was.request].get(was.left - 2) else return Progress { ..was, left: 0 }
   (job, slot) = (@jobs[before.position], @agendas[was.slot].opening)
-  open = before.choices.partition_point(at => slot.may_follow(job, @agendas[at].opening))
+  open = before.options.partition_point(at => slot.may_follow(job, @agendas[at].opening))
   @progress(was.request, was.left - 1, open)
 }

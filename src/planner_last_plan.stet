@@ -94,7 +94,7 @@ fn put_back(
   left_out
 }
 
-// Returns whether it did.
+// Places all of a request's steps in those slots, or none. Returns whether it did.
 fn put_whole_back(
   edit agendas: List<Agenda>,
   chain: Chain,
@@ -107,12 +107,8 @@ fn put_whole_back(
     identical(agendas, old agendas)
   }
 
-  var steps = copy chain.steps
-  for edit job in steps {
-    if job.chosen_slot is none { job.chosen_slot = slot_of.get(job.key()) else return false }
-  }
-
-  trail = working_back.trail(Chain { steps }, agendas, agenda => agenda.minutes_used(), now)
+  pinned = pinned_to(slot_of, chain) else return false
+  trail = working_back.trail(pinned, agendas, agenda => agenda.minutes_used(), now)
   if trail.stuck_at is not none { return false }
   for done, job in chain.steps {
     invariant holds_also(agendas, old agendas, chain.steps[..done], now)
@@ -121,4 +117,16 @@ fn put_whole_back(
   }
 
   true
+}
+
+// A copy of the request in which each step is held to one slot, or none if a step has no slot to be
+// held to. No slot but its chosen one suits a step, so setting `chosen_slot` has working back try
+// just that one. The copy is never placed, since these aren't the parent's choices.
+fn pinned_to(slot_of: Map<StepKey, Text>, chain: Chain) -> Chain? {
+  var steps = copy chain.steps
+  for edit job in steps {
+    if job.chosen_slot is none { job.chosen_slot = try slot_of.get(job.key()) }
+  }
+
+  Chain { steps }
 }

@@ -4,7 +4,7 @@ import server/jobs
 import ./access
 import ./agenda { Agenda }
 import ./choice { Choices }
-import ./job { Chain, StepKey }
+import ./job { Chain, Job, StepKey }
 import ./plan { Booking, Placement, Plan, Tick, planner_version }
 import ./planner { Schedule, UnderWay }
 import ./state { database, State }
@@ -74,8 +74,18 @@ pub fn schedule(
   under_way: UnderWay,
   now: Moment,
 ) -> Schedule {
-  chains = choice.applied(choices, to_plan, saved_plan(db, family_id))
+  chains = with_chosen_and_last_slots(to_plan, choices, saved_plan(db, family_id))
   planner.plan(chains, access.openings(db, family_id, now), under_way, now)
+}
+
+fn with_chosen_and_last_slots(chains: [Chain], choices: Choices, last_plan: Plan) -> List<Chain> {
+  chains.map(chain => Chain {
+    steps: chain.steps.map(job => Job {
+      ..job,
+      chosen_slot: choice.chosen_slot(choices, job.key()),
+      last_slot: last_plan.placement(job)?.slot_id,
+    }),
+  })
 }
 
 // Call this after any change to a family's slots or accepted requests.
