@@ -24,6 +24,10 @@ pub type StepKey = (Text, Int)
 
 pub fn Job.key(self) -> StepKey { (@request_id, @step_id) }
 
+// The lesser turn goes first: the earlier deadline, and in a tie, whoever asked first. The claims
+// and the store's checks spell this out for themselves, so that a slip here would be caught.
+pub fn Job.turn(self) -> (Moment, Moment) { (@deadline, @asked_at) }
+
 pub fn Job.wait(self) -> Duration { 1h * @wait_hours }
 
 pub fn Job.without_choice(self) -> Job { Job { ..self, chosen_slot: none } }

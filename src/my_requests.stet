@@ -5,7 +5,7 @@ import ../share/when { When }
 import ./access { Filed }
 import ./asking { Wish }
 import ./family_clock { FamilyClock }
-import ./plan { Plan }
+import ./plan { Plan, Standing }
 import ./planning
 import ./request { Request }
 import ./state { State }
@@ -35,28 +35,19 @@ const earlier_shown = 10
 
 export query list(user: User, db: State, now: Now) -> MyRequests {
   asker = access.asker(db, user)
-  own = with_timings(asker.requests(db), planning.saved_plan(db, asker.family_id), now)
+  own = with_standings(asker.requests(db), planning.saved_plan(db, asker.family_id), now)
   listed(own, asker.parent_name(db), access.clock(db, asker.family_id, now))
 }
 
 // One of the child's requests, with all that they may know of the plan.
-pub data Own { id: Text, request: Request, timing: Timing }
-pub type Timing = by(Moment) | missed | left_out
+pub data Own { id: Text, request: Request, standing: Standing }
 
-pub fn with_timings(own: [Filed], plan: Plan, now: Moment) -> List<Own> {
+pub fn with_standings(own: [Filed], plan: Plan, now: Moment) -> List<Own> {
   own.map(filed => Own {
     id: filed.id,
     request: filed.request,
-    timing: timing(plan, filed.id, now),
+    standing: plan.standing(filed.id, now),
   })
-}
-
-pub fn timing(plan: Plan, id: Str, now: Moment) -> Timing {
-  match plan.standing(id, now) {
-    :booked(ready) => :by(ready)
-    :missed => :missed
-    :left_out => :left_out
-  }
 }
 
 // This isn't given the saved data, so it has nothing else to sort, count or show.
@@ -87,8 +78,8 @@ fn shown(own: Own, clock: FamilyClock) -> MyRequest {
     is_past_due: request.need.deadline <= clock.now,
     progress: match request.status {
       :waiting => if request.answered_for is none { :waiting } else { :sent_back }
-      :accepted => match own.timing {
-        :by(moment) => :expected(clock.local(moment))
+      :accepted => match own.standing {
+        :booked(ready) => :expected(clock.local(ready))
         :missed => :missed
         :left_out => :no_time_yet
       }

@@ -60,7 +60,7 @@ pub fn find(rest: Chain, agendas: [Agenda], clock: FamilyClock) -> Snag? {
 // has only now been put in a slot that has begun isn't yet marked as under way.
 fn minutes_held(step: Job, agenda: Agenda, now: Moment, stays: fn(Job) -> Bool) -> Int {
   agenda.jobs.sum(other => {
-    is_ahead = (other.deadline, other.asked_at) <= (step.deadline, step.asked_at)
+    is_ahead = other.turn() <= step.turn()
     if agenda.opening.has_begun(now) or (is_ahead and stays(other)) { other.minutes } else { 0 }
   })
 }

@@ -54,6 +54,7 @@ pub PlanIndexes is store.Indexes<Text, Plan> {
   }
 }
 
+// An accepted request's child is told this, so it holds nothing more about the slots.
 pub type Standing = booked(ready: Moment) | missed | left_out
 
 // This doesn't rely on the plan's being made again on time.

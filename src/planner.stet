@@ -102,7 +102,7 @@ pub fn plan(
   claim every agenda in result.agendas { is_no_further_behind(agenda, under_way, now) }
 
   var agendas = openings.map(opening => Agenda(opening))
-  in_turn = chains.sorted_by(chain => (chain.first().deadline, chain.first().asked_at, chain.id()))
+  in_turn = chains.sorted_by(chain => (chain.first().turn(), chain.id()))
   to_place = keep_work_under_way(edit agendas, in_turn, under_way, now)
   prove if have_own_ids(openings) {
     every agenda in agendas { has_its_work(agenda, chains, under_way, now) }

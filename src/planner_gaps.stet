@@ -97,7 +97,7 @@ fn minutes_before(job: Job, agenda: Agenda) -> Int {
   claim result == minutes_ahead_of(job, agenda)
 
   agenda.jobs.sum(other => {
-    is_later = (other.deadline, other.asked_at) > (job.deadline, job.asked_at)
+    is_later = other.turn() > job.turn()
     if is_later and not agenda.under_way.has(other) { 0 } else { other.minutes }
   })
 }

@@ -9,7 +9,10 @@ import ./desk
 import ./family
 import ./main { play }
 import ./my_requests { Progress }
-import ./scene_helpers { Household, add_slot, agree, as_accepted, as_waiting, ask, at, child_of, free_time, household, id_of, joined, march, on_desk, one_step, placed, progress, ready, wish }
+import ./scene_helpers {
+  Household, add_slot, agree, as_accepted, as_waiting, ask, at, child_of, free_time, household,
+  id_of, joined, march, on_desk, one_step, placed, progress, ready, wish,
+}
 import ./slots { OwnSlot }
 
 test "the plan follows the slots as they're added, changed and removed" with scenarios {

@@ -78,7 +78,7 @@ pub fn own_list_hides_the_rest(user: User, db: State, other: State, now: Now) ->
   proved require look_alike(user, db, other, now)
   claim result
 
-  // The child has the same requests in both, in the same order, with the same timings.
+  // The child has the same requests in both, in the same order, with the same standings.
   keys = db.requests.all_with_key(it => it.child, user.id).keys()
   other_keys = other.requests.all_with_key(it => it.child, user.id).keys()
   proof same_members_sorted(keys, other_keys, (a, b) => a < b)
@@ -90,12 +90,12 @@ pub fn own_list_hides_the_rest(user: User, db: State, other: State, now: Now) ->
       (plan, other_plan) =
         (planning.saved_plan(db, asker.family_id), planning.saved_plan(other, asker.family_id))
       prove every one in filed {
-        my_requests.timing(plan, one.id, now) == my_requests.timing(other_plan, one.id, now)
+        plan.standing(one.id, now) == other_plan.standing(one.id, now)
       }
 
       (a, b) = (
-        my_requests.with_timings(filed, plan, now),
-        my_requests.with_timings(filed, other_plan, now),
+        my_requests.with_standings(filed, plan, now),
+        my_requests.with_standings(filed, other_plan, now),
       )
       prove identical(a, b)
     }
