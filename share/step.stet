@@ -1,5 +1,5 @@
 // The steps in which the parent will deal with a request. Its child never sees them.
-import ./effort { Hours, Minutes, Place }
+import ./place_and_length { Hours, Minutes, Place }
 
 pub const max_steps = 4
 

@@ -3,7 +3,7 @@ import server/access_test { Customer }
 import server/request_search
 import server/scenarios { Reply, TestClient, anonymous }
 import server/two_worlds
-import ../share/effort { Minutes }
+import ../share/place_and_length { Minutes }
 import ./asking { OwnWish, Wish }
 import ./choosing
 import ./deciding
@@ -12,7 +12,10 @@ import ./family
 import ./main { play }
 import ./my_requests
 import ./notes
-import ./scene_helpers { add_slot, agree, as_accepted, as_waiting, ask, bake, buy, child_of, choose_day, free_time, id_of, joined, one_step, wish }
+import ./scene_helpers {
+  add_slot, agree, as_accepted, as_waiting, ask, bake, buy, child_of, choose_day, free_time, id_of,
+  joined, one_step, wish,
+}
 import ./slots { FreeTime, OwnSlot }
 
 // This fails if someone can see or change what's another family's. It finds each export by itself.

@@ -1,6 +1,6 @@
 // One free slot, and the work that's been put in it. The planner can only reach a slot through this
 // type, so however it chooses, it can't break these claims.
-import ../share/effort { Minutes, Place }
+import ../share/place_and_length { Minutes, Place }
 import ./job { Job }
 
 // All that the planner knows of a slot. It has nobody's words.

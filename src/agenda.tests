@@ -1,4 +1,4 @@
-import ../share/effort { Minutes }
+import ../share/place_and_length { Minutes }
 
 const starts = Moment.epoch() + 1h
 

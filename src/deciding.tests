@@ -3,7 +3,9 @@ import tasks
 import server/scenarios { TestClient, wait }
 import ./asking
 import ./main { play }
-import ./scene_helpers { agree, as_accepted, as_waiting, ask, child_of, joined, one_step, progress, wish }
+import ./scene_helpers {
+  agree, as_accepted, as_waiting, ask, child_of, joined, one_step, progress, wish,
+}
 
 const errand = one_step(20, :shops)
 

@@ -2,12 +2,10 @@
 import calls { Edit }
 import test_tabs { BrowserTab, css }
 import server/scenarios { TestClient, becomes_true, wait }
-import ../share/effort { Minutes, Place }
 import ./asking
 import ./deciding
 import ./history
 import ./main { play }
-import ./obstacle { Obstacle }
 import ./page_helpers { cards, coming }
 import ./scene_helpers { add_slot, agree, as_waiting, ask, child_of, joined, one_step, wish }
 
@@ -149,7 +147,7 @@ test "a moved deadline comes back to the desk, and isn't accepted unread"
 }
 
 type Move = to_another_slot | out_of_its_slot | into_a_slot | sent_back
-type Form = note | reply | effort | new_slot
+type Form = note | reply | steps | new_slot
 
 test "each dialog keeps what's been entered wherever its request goes, and then saves it"
     with scenarios, test_tabs {
@@ -164,7 +162,7 @@ test "each dialog keeps what's been entered wherever its request goes, and then 
     (opener, field, typed, button) = match form {
       :note => ("Private note", "A note that only you can see", "Buy eggs", "Save note")
       :reply => ("Decline after all", "Your reply to Maya", "No eggs", "Decline")
-      :effort => ("Change the place or length", "Minutes", "25", "Save")
+      :steps => ("Change the place or length", "Minutes", "25", "Save")
       :new_slot => ("Add a slot for Cake", "From", "17:00", "Add slot")
     }
 
@@ -182,7 +180,7 @@ test "each dialog keeps what's been entered wherever its request goes, and then 
     expect tab.value(field) == typed
 
     // A change by its child isn't answered unread.
-    submit = if move is :sent_back and form is :effort { "Accept" } else { button }
+    submit = if move is :sent_back and form is :steps { "Accept" } else { button }
     if move is :sent_back and form is not :note {
       tab.click(submit)
       expect tab.has_text(css("dialog"), "has changed since")
@@ -193,7 +191,7 @@ test "each dialog keeps what's been entered wherever its request goes, and then 
     match form {
       :note => expect tab.texts(css(".note")) == ["Private note: Buy eggs"]
       :reply => expect mom.send(Server.history.get()).latest.map(it => it.reply) == ["No eggs"]
-      :effort => expect tab.texts(css("h3")).has("Cake 25 min")
+      :steps => expect tab.texts(css("h3")).has("Cake 25 min")
       :new_slot =>
         expect coming(tab) == ["Thursday, 5:00 PM – 5:30 PM At home · Full", "Cake 30 min"]
     }

@@ -12,7 +12,10 @@ import ./my_requests
 import ./notes
 import ./page_helpers { join_by_form }
 import ./reset
-import ./scene_helpers { add_slot, as_accepted, as_waiting, ask, child_of, clock_time, free_time, id_of, joined, one_step, wish }
+import ./scene_helpers {
+  add_slot, as_accepted, as_waiting, ask, child_of, clock_time, free_time, id_of, joined, one_step,
+  wish,
+}
 import ./slots { FreeTime }
 import ./week
 
@@ -67,9 +70,9 @@ fn give_history(parent: TestClient, child: TestClient, name: Str) {
   _ = parent.send(Server.notes.write(ids[2], Edit.of("", "In {name}'s bag.")))
 
   // It's ticked off while it's under way, so the tick is saved too.
-  effort = one_step(5)
-  parent.send(Server.deciding.accept(as_waiting(ids[2], form), effort))
-  parent.send(Server.deciding.finish(as_accepted(ids[2], form, effort)))
+  steps = one_step(5)
+  parent.send(Server.deciding.accept(as_waiting(ids[2], form), steps))
+  parent.send(Server.deciding.finish(as_accepted(ids[2], form, steps)))
 }
 
 test "removing a child deletes all that's theirs, and nothing of a sibling's" with scenarios {

@@ -1,5 +1,5 @@
 // All that the planner knows of an accepted request. It has nobody's words.
-import ../share/effort { Hours, Minutes, Place }
+import ../share/place_and_length { Hours, Minutes, Place }
 
 // One unticked step. `position` counts from its request's first unticked one, and `not_before` is
 // when the waits after the ticked ones are over. With a `chosen_slot`, no other slot suits it.

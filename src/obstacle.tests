@@ -1,6 +1,6 @@
 import random
 import time
-import ../share/effort { Place }
+import ../share/place_and_length { Place }
 import ../share/step { Step }
 import ./checklist { Checklist, Ticked }
 import ./plan { Booking, Placement, Plan }

@@ -1,6 +1,6 @@
 // Rows as releases saved them before requests had steps. Each is upgraded as it's read.
 import server/store
-import ../share/effort { Effort }
+import ../share/place_and_length { Minutes, Place }
 import ../share/step { Step }
 import ./checklist { Checklist }
 import ./request { Need, Reply, Request, Status }
@@ -8,6 +8,9 @@ import ./request { Need, Reply, Request, Status }
 pub data BookingV1 { slot_id: Text, ends: Moment }
 pub data PlanV1 { bookings: Map<Text, BookingV1> = Map(), missed: List<Text> = [] }
 pub PlanV1 is store.Row
+
+// What a request was accepted with before it could have steps.
+pub data Effort { place: Place, minutes: Minutes }
 
 pub type StatusV1 = waiting | accepted(Effort) | declined(Reply) | done(Effort?) | withdrawn
 

@@ -1,7 +1,7 @@
 // Plays generated days against the server, and compares everyone's screens with a plain list.
 import calls { Edit, Seen }
 import server/scenarios { TestClient, kill, start, wait }
-import ../share/effort { Place }
+import ../share/place_and_length { Place }
 import ../share/step { Step, Steps }
 import ./asking { Wish }
 import ./choosing

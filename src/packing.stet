@@ -5,7 +5,7 @@
 // It fills the slots one at a time, from the last, and works back through every request at once.
 // Doing a step later never hinders those before it, so it only leaves a slot once no more will fit.
 // What's then left to do doesn't depend on how it got there, so it meets no dead end twice.
-import ../share/effort { Place }
+import ../share/place_and_length { Place }
 import ./agenda { Agenda }
 import ./job { Job }
 import ./window { Window }

@@ -21,7 +21,7 @@ part planner_gaps
 part planner_last_plan
 part planner_terms
 
-import ../share/effort { Place }
+import ../share/place_and_length { Place }
 import ./agenda { Agenda, Opening, is_suitable }
 import ./job { Chain, Job, StepKey }
 import ./packing

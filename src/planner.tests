@@ -1,5 +1,5 @@
 import random
-import ../share/effort { Hours, Minutes, Place }
+import ../share/place_and_length { Hours, Minutes, Place }
 import ./planner_helpers { Part, hour, in_steps, opening, single }
 
 fn Schedule.steps_left_out(self) -> List<Job> { @left_out.flat_map(rest => rest.steps) }

@@ -1,5 +1,5 @@
 // Slots and requests as the planner is given them, for the tests that run no server.
-import ../share/effort { Hours, Minutes, Place }
+import ../share/place_and_length { Hours, Minutes, Place }
 import ./agenda { Opening }
 import ./job { Chain, Job }
 

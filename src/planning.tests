@@ -141,12 +141,12 @@ test "work that's under way is only made longer where it is if there's time left
     maya = child_of(mom, "Maya")
     (_, id) = (add_slot(mom, 1, "08:10", 60), agree(mom, maya, "Costume", 5, one_step(5)))
     _ = add_slot(mom, 3, "19:00", 60)
-    (effort, was) = (one_step(each(10, 11, 60)), one_step(5))
-    outlook = mom.send(Server.desk.outlook(id, effort))
+    (steps, was) = (one_step(each(10, 11, 60)), one_step(5))
+    outlook = mom.send(Server.desk.outlook(id, steps))
     seen = as_accepted(id, wish("Costume", 5), was)
-    mom.send(Server.deciding.accept(seen, effort))
+    mom.send(Server.deciding.accept(seen, steps))
 
-    (day, starts, ends) = if effort[0].minutes == 10 {
+    (day, starts, ends) = if steps[0].minutes == 10 {
       (1, "08:10", "09:10")
     } else {
       (3, "19:00", "20:00")
@@ -176,8 +176,8 @@ test "five requests that are accepted at once don't overfill a slot" with scenar
       maya = child_of(mom, "Maya")
       _ = add_slot(mom, 2, "19:00", 60)
       seen = List.filled_by(5, i => as_waiting(ask(maya, "Job", 3 + i), wish("Job", 3 + i)))
-      effort = one_step(20)
-      _ = tasks.map_index(5, i => mom.post_call(Server.deciding.accept(seen[i], effort)))
+      steps = one_step(20)
+      _ = tasks.map_index(5, i => mom.post_call(Server.deciding.accept(seen[i], steps)))
       fits = ready(2, "20:00")
       expect maya.send(Server.my_requests.list()).current.map(mine => mine.progress)
         == [fits, fits, fits, :no_time_yet, :no_time_yet]

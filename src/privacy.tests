@@ -10,7 +10,10 @@ import ./choosing
 import ./deciding
 import ./main { play }
 import ./notes
-import ./scene_helpers { Household, add_slot, agree, as_accepted, as_waiting, ask, bake, buy, child_of, choose_day, free_time, household, joined, on_desk, one_step, slot_on, wish }
+import ./scene_helpers {
+  Household, add_slot, agree, as_accepted, as_waiting, ask, bake, buy, child_of, choose_day,
+  free_time, household, joined, on_desk, one_step, slot_on, wish,
+}
 import ./slots { OwnSlot }
 
 // Gives the child a request in every state, so that every part of their screen is in use. Their

@@ -8,7 +8,7 @@ import time { Date, TimeOfDay }
 import server/scenarios {
   Checkpoint, Reply, TestClient, anonymous, as_user, becomes_true, checkpoint, last_as_reply,
 }
-import ../share/effort { Minutes, Place }
+import ../share/place_and_length { Minutes, Place }
 import ../share/step { Step, Steps }
 import ../share/when { When }
 import ./account

@@ -1,7 +1,7 @@
 // A stretch of the parent's free time.
 import server/private_rows { Private, read_as }
 import server/store
-import ../share/effort { Minutes, Place }
+import ../share/place_and_length { Minutes, Place }
 import ./agenda { Opening }
 import ./private { inside }
 import ./request { Key }

@@ -2,7 +2,7 @@
 import calls { Edit, Seen }
 import time { Date, TimeOfDay }
 import server/backend { Now, Tx, User }
-import ../share/effort { Minutes, Place }
+import ../share/place_and_length { Minutes, Place }
 import ./access { Parent }
 import ./family_clock { FamilyClock }
 import ./request { Key }

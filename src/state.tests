@@ -1,7 +1,7 @@
 // These tests break each rule in `State.rules` on purpose. The mutations never do, so nothing else
 // would notice if a rule were weakened or removed.
 import calls
-import ../share/effort { Hours, Minutes, Place }
+import ../share/place_and_length { Hours, Minutes, Place }
 import ../share/step { Step, Steps }
 import ./checklist { Checklist, Ticked }
 import ./choice { Choice, Choices }

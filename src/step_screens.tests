@@ -8,7 +8,10 @@ import ./deciding
 import ./main { play }
 import ./my_requests
 import ./page_helpers { coming, fill_in, in_step, outlook, type_wait }
-import ./scene_helpers { Household, agree, ask, bake, buy, glue, household, on_desk, paint, placed, progress, ready, tick_step, wish }
+import ./scene_helpers {
+  Household, agree, ask, bake, buy, glue, household, on_desk, paint, placed, progress, ready,
+  tick_step, wish,
+}
 
 test "the dialog says where each step would go, and they go there" with scenarios, test_tabs {
   play(() => {

@@ -1,13 +1,14 @@
 // Requests in steps, and where they're planned.
 import calls { Seen }
-import test_tabs { BrowserTab, css }
 import server/scenarios { TestClient, wait }
 import ../share/step { Step, Steps }
-import ./asking { OwnWish }
 import ./deciding
 import ./desk
 import ./main { play }
-import ./scene_helpers { Household, add_slot, agree, ask, at, bake, buy, child_of, glue, household, joined, on_desk, paint, placed, progress, ready }
+import ./scene_helpers {
+  Household, add_slot, agree, ask, at, bake, buy, child_of, glue, household, joined, on_desk, paint,
+  placed, progress, ready,
+}
 
 test "the shopping comes before the baking, and both move when there's a later slot"
     with scenarios {

@@ -8,7 +8,10 @@ import ./asking
 import ./deciding
 import ./main { play }
 import ./page_helpers { misfits }
-import ./scene_helpers { Household, add_slot, agree, bake, buy, free_time, glue, household, on_desk, paint, placed, progress, ready, tick_step, wish }
+import ./scene_helpers {
+  Household, add_slot, agree, bake, buy, free_time, glue, household, on_desk, paint, placed,
+  progress, ready, tick_step, wish,
+}
 import ./slots
 import ./week
 

@@ -3,7 +3,7 @@
 import calls { Seen }
 import test_tabs { BrowserTab, css }
 import server/scenarios { TestClient, wait }
-import ../share/effort { Minutes, Place }
+import ../share/place_and_length { Minutes, Place }
 import ../share/step { Step, Steps }
 import ./asking { OwnWish }
 import ./deciding

@@ -7,9 +7,9 @@ import ../../src/desk { Desk, Misfit }
 import ../../src/obstacle { Snag }
 import ../../src/overview { Card, PlannedSlot }
 import ./decision_dialogs { AcceptDialog, DeclineDialog }
-import ./effort_fields { PlaceIcon }
 import ./layout { Shell }
 import ./note_dialog { NoteDialog }
+import ./place_and_length_fields { PlaceIcon }
 import ./request_card {
   Answers, Byline, CardText, DoneButton, Opened, Purpose, StepList, TickButton, has_steps, step_key,
 }

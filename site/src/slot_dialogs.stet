@@ -4,9 +4,9 @@ import editing { Draft }
 import time { Date }
 import ../../share/step { Step }
 import ../../src/slots { FreeTime, OwnSlot }
-import ./effort_fields { MinutesField, PlaceField }
 import ./form_dialog { FormButtons, FormDialog }
 import ./layout { Field }
+import ./place_and_length_fields { MinutesField, PlaceField }
 
 // With `to_fit`, the slot starts out just right for a step that doesn't fit.
 pub view NewSlotDialog(day: Date, to_fit: Step? = none, children: view(), on.close) {

@@ -4,8 +4,8 @@ import time { Date }
 import ../../src/choosing { SoonerSlot }
 import ../../src/overview { Card }
 import ../../src/slots { OwnSlot }
-import ./effort_fields { PlaceIcon }
 import ./form_dialog { ListDialog }
+import ./place_and_length_fields { PlaceIcon }
 import ./request_card { Byline, has_steps }
 import ./slot_summary { SlotSummary }
 import ./words

@@ -1,10 +1,10 @@
 // The fields in which the parent gives a request its steps.
 import editing { Draft }
 import icons { Icon }
-import ../../share/effort { Hours, Minutes, Place }
+import ../../share/place_and_length { Hours, Minutes, Place }
 import ../../share/step { Step, StepName, Steps, max_steps }
-import ./effort_fields { MinutesField, PlaceField }
 import ./layout { Field }
+import ./place_and_length_fields { MinutesField, PlaceField }
 import ./words
 
 // A step as it's typed, in which the wait may be left empty.

@@ -3,13 +3,13 @@ import icons { Icon }
 import locale
 import time { Date }
 import widgets/toasts
-import ../../share/effort { Place }
+import ../../share/place_and_length { Place }
 import ../../src/overview { PlannedSlot, PlannedStep }
 import ../../src/slots
 import ../../src/week { Week }
 import ./deadline_chart { DeadlineChart }
-import ./effort_fields { PlaceIcon }
 import ./layout { Shell }
+import ./place_and_length_fields { PlaceIcon }
 import ./request_card { MarkBadge, step_key }
 import ./slot_dialogs { NewSlotDialog, SlotDialog }
 import ./words

@@ -1,7 +1,7 @@
 // The fields for a place and a length, which a step and a slot both have.
 import editing { Draft }
 import icons { Icon }
-import ../../share/effort { Minutes, Place }
+import ../../share/place_and_length { Minutes, Place }
 import ./chip { Chip }
 import ./layout { Field }
 import ./words

@@ -8,6 +8,3 @@ pub table Place | label: Str {
 pub type Minutes = Int where 1 <= it <= 720, "Enter from 1 to 720 minutes."
 
 pub type Hours = Int where 0 <= it <= 72, "Enter from 0 to 72 whole hours."
-
-// What a request was accepted with before it could have steps. Only old rows have one.
-pub data Effort { place: Place, minutes: Minutes }
