@@ -8,6 +8,7 @@ import ./family_clock { FamilyClock }
 import ./request { Request, Status }
 import ./planning
 import ./state { State }
+import ./undo
 
 pub type Reply = request.Reply
 
@@ -68,9 +69,9 @@ fn tick_off(
   change: fn(edit Request) fails calls.CallError,
 ) {
   parent = access.parent(db, user)
-  to_undo = planning.tick_for(db, parent.id, seen.value.id, now)
+  to_undo = undo.record_for(db, parent.id, seen.value.id, now)
   decide(edit db, user, now, seen, change)
-  if to_undo is some(record) { db.ticks.put(parent.id, record) }
+  if to_undo is some(record) { db.undo_records.put(parent.id, record) }
 }
 
 fn take_back(
@@ -83,18 +84,10 @@ fn take_back(
   parent = access.parent(db, user)
   var filed = parent.request(db, id)
   change(edit filed.request)
-  var under_way = planning.work_under_way(db, parent.id, now)
+  under_way = planning.work_under_way(db, parent.id, now)
   parent.save(edit db, filed)
-
-  // The slot goes on as if there had been no tick, so whatever that let in is planned as new.
-  if db.ticks.get(parent.id) is some(record)
-      and record.request_id == id
-      and filed.request.status is :accepted
-      and not record.is_slot_over(now) {
-    under_way = planning.under_way_in(record.plan, db, parent.id, now)
-  }
-
-  planning.replan(edit db, parent.id, under_way, now)
+  restored = undo.work_to_restore(db, parent.id, filed, now)
+  planning.replan(edit db, parent.id, restored else under_way, now)
 }
 
 fn decide(

@@ -16,7 +16,7 @@ pub data Placement { step_id: Int, slot_id: Text, ends: Moment }
 pub data Booking { steps: List<Placement>, ready: Moment? }
 
 // A step's slot has ended, so that step and those after it have to be planned again.
-fn Booking.has_slipped(self, now: Moment) -> Bool { @steps.any(step => step.ends <= now) }
+pub fn Booking.has_slipped(self, now: Moment) -> Bool { @steps.any(step => step.ends <= now) }
 
 // Raise this when a release would fit in a request that the one before it left out.
 pub const planner_version = 1
@@ -80,12 +80,4 @@ pub fn Plan.placement(self, job: Job) -> read Placement? {
 pub fn Plan.has_missed(self, job: Job, now: Moment) -> Bool {
   if @placement(job) is some(step) { return step.ends <= now }
   @missed.get(job.request_id)?.has(job.step_id) == true
-}
-
-// A request that was ticked off, or had a step ticked, in a slot that had begun, and the plan as it
-// was just before. Undoing that goes back to that slot's work in that plan.
-pub data Tick { request_id: Text, plan: Plan }
-
-pub fn Tick.is_slot_over(self, now: Moment) -> Bool {
-  @plan.bookings.get(@request_id)?.has_slipped(now) != false
 }

@@ -5,7 +5,7 @@ import ./access
 import ./agenda { Agenda }
 import ./choice { Choices }
 import ./job { Chain, Job, StepKey }
-import ./plan { Booking, Placement, Plan, Tick, planner_version }
+import ./plan { Booking, Placement, Plan, planner_version }
 import ./planner { Schedule, UnderWay }
 import ./state { database, State }
 
@@ -56,13 +56,6 @@ pub fn under_way_in(plan: Plan, db: State, family_id: Str, now: Moment) -> Under
   }
 
   under_way
-}
-
-// Call this before a request or its next step is ticked off. It's none unless that's under way.
-pub fn tick_for(db: State, family_id: Str, request_id: Str, now: Moment) -> Tick? {
-  booked = work_under_way(db, family_id, now).booked
-  if not booked.any(((id, _), _) => id == request_id) { return none }
-  Tick { request_id, plan: saved_plan(db, family_id) }
 }
 
 // What the planner makes of these requests and choices, in the family's slots.

@@ -7,24 +7,25 @@ import ./access
 import ./agenda { Opening }
 import ./job { Chain, StepKey }
 import ./person { Person, PersonIndexes }
-import ./plan { Plan, PlanIndexes, Tick }
+import ./plan { Plan, PlanIndexes }
 import ./planning
 import ./private { inside }
 import ./request { Key, Note, Request, RequestIndexes }
 import ./slot { Slot, SlotIndexes }
+import ./undo { UndoRecord }
 
-// `people` goes by account id, and `plans` and `ticks` by family. The private tables go by family
-// and then by a row's own id, which for a note is its request's.
+// `people` goes by account id, and `plans` and `undo_records` by family. The private tables go by
+// family and then by a row's own id, which for a note is its request's.
 pub type State {
   pub people: store.Table<Text, Person, store.InMemory, PersonIndexes> = store.Table(),
   pub requests: store.Table<Key, Private<Request>, store.InMemory, RequestIndexes> = store.Table(),
   pub notes: store.Table<Key, Private<Note>> = store.Table(),
   pub slots: store.Table<Key, Private<Slot>, store.InMemory, SlotIndexes> = store.Table(),
   pub plans: store.Table<Text, Plan, store.InMemory, PlanIndexes> = store.Table(),
-  pub ticks: store.Table<Text, Tick> = store.Table(),
+  pub undo_records: store.Table<Text, UndoRecord> = store.Table(),
 }
 
-pub State is store.Tables
+pub State is store.Tables { undo_records as "ticks" }
 
 pub const database = saved_state.Database<State>.new()
 
@@ -37,27 +38,14 @@ pub State is saved_state.Stored {
   keeps_members = true
   keeps_jobs = true
 
-  // A tick is forgotten when its own request changes, or any slot, accepted request or choice of
-  // its family's. The rules only let a family's own members change those.
   fn add_to_change(before: State, edit after: State, edit tx: saved_state.Tx) {
-    family_id = before.people.get(tx.user_id)?.family_id(tx.user_id) else return
-    tick = before.ticks.get(family_id) else return
-    if after.ticks.get(family_id) != tick { return }  // A newer one has taken its place.
-
-    accepted = access.chains(before, family_id)
-    still_stands = is_same_request(before, after, (family_id, tick.request_id))
-      and after.slots.all_changes(before.slots, (_, _, _) => false)
-      and access.chains(after, family_id) == accepted
-      and accepted.all(chain => is_same_request(before, after, (family_id, chain.id())))
-      and after.plan_of(family_id).has_choices_of(before.plan_of(family_id), accepted)
-
-    if not still_stands { after.ticks.remove(family_id) }
+    undo.forget_if_stale(before, edit after, tx.user_id)
   }
 
   // This runs after every change, whichever mutation, job or sign-up made it.
   fn rules(before: State, after: State, edit tx: saved_state.Tx) {
     // A new table won't compile until it's listed here.
-    State { people, requests, notes, slots, plans: _, ticks } = after
+    State { people, requests, notes, slots, plans: _, undo_records } = after
 
     only_own_family = people.all_changes(before.people, (id, was, now) => {
       (was?.family_id(id) else tx.user_id) == tx.user_id
@@ -257,8 +245,8 @@ pub State is saved_state.Stored {
     // it as far behind as the clock would have.
     is_no_further_behind = in_replanned_families(before, after, family_id => {
       after.minutes_behind(family_id, tx.now)
-        <= match undone_tick(before, after, family_id, tx.now) {
-          some(tick) => tick.plan.minutes_behind(
+        <= match record_undone(before, after, family_id, tx.now) {
+          some(record) => record.plan.minutes_behind(
             after.accepted(family_id),
             before.coming_slots(family_id, tx.now),
             tx.now,
@@ -270,19 +258,19 @@ pub State is saved_state.Stored {
     tx.guard_rule("no change promises time that has already gone", is_no_further_behind)
 
     // So that exception can't be made to cover any other work.
-    is_true_record = ticks.all_changes(before.ticks, (family_id, _, now) => {
-      tick = now else return true
-      tick.plan == before.plan_of(family_id)
-        and before.work_begun(tick.plan, family_id, tx.now)
-          .any(((step, _)) => step.0 == tick.request_id)
+    is_true_record = undo_records.all_changes(before.undo_records, (family_id, _, now) => {
+      record = now else return true
+      record.plan == before.plan_of(family_id)
+        and before.work_begun(record.plan, family_id, tx.now)
+          .any(((step, _)) => step.0 == record.request_id)
     })
 
     tx.guard_rule("a tick is saved for work under way, with the plan as it was", is_true_record)
 
     has_work_back = in_replanned_families(before, after, family_id => {
-      tick = undone_tick(before, after, family_id, tx.now) else return true
+      record = record_undone(before, after, family_id, tx.now) else return true
       begun = after.work_begun(after.plan_of(family_id), family_id, tx.now)
-      before.work_begun(tick.plan, family_id, tx.now).all(work => begun.has(work))
+      before.work_begun(record.plan, family_id, tx.now).all(work => begun.has(work))
     })
 
     tx.guard_rule("undoing a tick gives its slot back all its work", has_work_back)
@@ -353,10 +341,6 @@ pub fn State.has_sound_plan(self, family_id: Str) -> Bool {
   )
 }
 
-fn is_same_request(before: State, after: State, key: Key) -> Bool {
-  after.requests.get(key) == before.requests.get(key)
-}
-
 // Tests each family whose plan, slots or accepted requests have changed.
 fn in_replanned_families(before: State, after: State, holds: fn(Str) -> Bool) -> Bool {
   after.plans.all_changes(before.plans, (family_id, _, _) => holds(family_id))
@@ -367,7 +351,7 @@ fn in_replanned_families(before: State, after: State, holds: fn(Str) -> Bool) ->
 }
 
 fn State.has_fresh_plan(self, before: State, family_id: Str, now: Moment) -> Bool {
-  last_plan = undone_tick(before, self, family_id, now)?.plan else before.plan_of(family_id)
+  last_plan = record_undone(before, self, family_id, now)?.plan else before.plan_of(family_id)
   begun = before.work_begun(last_plan, family_id, now)
   @plan_of(family_id).is_up_to_date(@accepted(family_id), @coming_slots(family_id, now), begun, now)
 }
@@ -377,15 +361,16 @@ fn State.has_choices_of(self, before: State, family_id: Str) -> Bool {
   plan.choices == last.choices or plan.has_choices_of(last, @accepted(family_id))
 }
 
-// The tick that a change takes back, if its slot isn't over.
-fn undone_tick(before: State, after: State, family_id: Str, now: Moment) -> Tick? {
-  tick = try before.ticks.get(family_id)
-  key = (family_id, tick.request_id)
+// The record of the tick that a change takes back, if its slot isn't over. It's found from the rows
+// alone, and not by undo.stet, which these rules check.
+fn record_undone(before: State, after: State, family_id: Str, now: Moment) -> UndoRecord? {
+  record = try before.undo_records.get(family_id)
+  key = (family_id, record.request_id)
   was = try request_in(before.requests.get(key))
   request = try request_in(after.requests.get(key))
   is_unticked = (request.checklist?.ticked.size else 0) < (was.checklist?.ticked.size else 0)
   is_undone = request.status is :accepted and (was.status is :done(_) or is_unticked)
-  if is_undone and not tick.is_slot_over(now) { tick } else { none }
+  if is_undone and not record.is_slot_over(now) { record } else { none }
 }
 
 fn State.work_begun(self, plan: Plan, family_id: Str, now: Moment) -> Set<(StepKey, Text)> {
@@ -444,9 +429,9 @@ spec fn is_choosing(before: Plan?, after: Plan?) -> Bool {
 // The saved plan is what the planner makes of the rows as they are now, given the work that was
 // under way before, or before the tick that it undoes, and the choices that had been made.
 spec fn is_planned_again(before: State, after: State, family_id: Text, now: Moment) -> Bool {
-  rows = State { ..after, plans: before.plans, ticks: before.ticks }
-  under_way = match undone_tick(before, after, family_id, now) {
-    some(tick) => planning.under_way_in(tick.plan, rows, family_id, now)
+  rows = State { ..after, plans: before.plans, undo_records: before.undo_records }
+  under_way = match record_undone(before, after, family_id, now) {
+    some(record) => planning.under_way_in(record.plan, rows, family_id, now)
     none => planning.work_under_way(before, family_id, now)
   }
 

@@ -432,24 +432,27 @@ test "no change leaves a slot further behind than the clock has" {
 }
 
 // Ticks the glue off with 5 minutes of lunch left, and saves this record of it.
-fn with_tick(before: State, tick: Tick) -> State {
+fn with_tick(before: State, record: UndoRecord) -> State {
   var after = copy before
   put_request(edit after, "glue", "maya", :done(true))
   replan(before, edit after, hour(12) + 25m)
-  after.ticks.put("mom", tick)
+  after.undo_records.put("mom", record)
   after
 }
 
 test "a tick can't be saved with another plan, or for work that isn't under way" {
   var before = sample_state()
   replan(State {}, edit before, hour(0))
-  tick = Tick { request_id: "glue", plan: before.plan_of("mom") }
-  expect broken_rule(before, with_tick(before, tick), "mom", hour(12)) is none
+  record = UndoRecord { request_id: "glue", plan: before.plan_of("mom") }
+  expect broken_rule(before, with_tick(before, record), "mom", hour(12)) is none
 
-  var padded = copy tick
+  var padded = copy record
   padded.plan.bookings["tape"] = in_lunch(hour(12) + 30m)
-  (saved, now) =
-    each((padded, hour(12)), (Tick { ..tick, request_id: "tape" }, hour(12)), (tick, hour(11)))
+  (saved, now) = each(
+    (padded, hour(12)),
+    (UndoRecord { ..record, request_id: "tape" }, hour(12)),
+    (record, hour(11)),
+  )
   expect broken_rule(before, with_tick(before, saved), "mom", now)
     == "a tick is saved for work under way, with the plan as it was"
 }
@@ -459,7 +462,7 @@ test "undoing a tick gives back the slot's work, and no more time than that" {
   replan(State {}, edit planned, hour(0))
   put_request(edit planned, "tape", "leo", :waiting, due: 47)
   (plan, now) = (planned.plan_of("mom"), hour(12) + 26m)
-  var before = with_tick(planned, Tick { request_id: "glue", plan })
+  var before = with_tick(planned, UndoRecord { request_id: "glue", plan })
   var after = copy before
   put_request(edit after, "glue", "maya", :accepted)
   expect broken_rule(before, after, "mom", now) == "undoing a tick gives its slot back all its work"
@@ -467,8 +470,8 @@ test "undoing a tick gives back the slot's work, and no more time than that" {
   expect broken_rule(before, after, "mom", now) is none
 
   if each(true, false) {
-    before.ticks.remove("mom")
-    after.ticks.remove("mom")
+    before.undo_records.remove("mom")
+    after.undo_records.remove("mom")
   } else {
     accept(edit after, "tape", 1)
     _ = after.plans.update("mom", it => { it.bookings["tape"] = in_lunch(hour(12) + 30m) })
@@ -811,14 +814,14 @@ test "the rules accept whatever the planner makes of steps, as they're changed, 
     expect db.minutes_behind("mom", now) <= before.minutes_behind("mom", now)
 
     if action is :tick_and_undo(id)
-        and planning.tick_for(before, "mom", "{id}", now) is some(tick) {
+        and undo.record_for(before, "mom", "{id}", now) is some(record) {
       var ticked = copy db
-      ticked.ticks.put("mom", tick)
+      ticked.undo_records.put("mom", record)
       take_back(edit db, id, now)
-      planning.replan(edit db, "mom", planning.under_way_in(tick.plan, db, "mom", now), now)
+      planning.replan(edit db, "mom", planning.under_way_in(record.plan, db, "mom", now), now)
       expect_good_plan(ticked, db, now)
       begun = db.work_begun(db.plan_of("mom"), "mom", now)
-      expect before.work_begun(tick.plan, "mom", now).all(work => begun.has(work))
+      expect before.work_begun(record.plan, "mom", now).all(work => begun.has(work))
     }
   }
 }
