@@ -7,7 +7,7 @@
 // 3. When the step is unticked or the request reopened, `work_to_restore` gives the planner what
 //    would have been under way without the tick.
 //
-// The store checks the first and the last for itself, in `State.rules`.
+// The store checks the first and the last for itself, in state_plan_rules.stet.
 import ./access { Filed }
 import ./plan { Plan }
 import ./planner { UnderWay }
