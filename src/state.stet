@@ -121,14 +121,8 @@ pub fn State.has_right_steps(self, key: Key) -> Bool {
 pub fn State.has_sound_plan(self, family_id: Str) -> Bool {
   plan = @plans.get(family_id) else return true
   plan.is_sound(
-    id => {
-      stored = try @requests.get((family_id, id))
-      stored.read(read_as(stored.owner))
-    },
-    id => {
-      stored = try @slots.get((family_id, id))
-      stored.read(read_as(stored.owner))
-    },
+    id => request_in(@requests.get((family_id, id))),
+    id => slot_in(@slots.get((family_id, id))),
   )
 }
 
@@ -143,18 +137,22 @@ fn State.accepted(self, family_id: Str) -> List<Chain> {
 }
 
 fn State.coming_slots(self, family_id: Str, now: Moment) -> List<Opening> {
-  slot.ending_after(@slots, family_id, now).map(key => {
-    stored = @slots.get(key) else never
-    (stored.read(read_as(stored.owner)) else never).as_opening(key.1)
-  })
+  coming = slot.ending_after(@slots, family_id, now)
+  coming.map(key => (slot_in(@slots.get(key)) else never).as_opening(key.1))
 }
 
+// This module opens a private row only by this or `slot_in`.
 fn request_in(row: Private<Request>?) -> Request? {
   claim match row {
     some(stored) => result is some(request) and identical(request, inside(stored))
     none => result is none
   }
 
+  stored = try row
+  stored.read(read_as(stored.owner))
+}
+
+fn slot_in(row: Private<Slot>?) -> Slot? {
   stored = try row
   stored.read(read_as(stored.owner))
 }

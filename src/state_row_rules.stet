@@ -13,12 +13,9 @@ fn check_people(before: State, after: State, edit tx: saved_state.Tx) {
 
 fn check_requests(before: State, after: State, edit tx: saved_state.Tx) {
   in_own_role = after.requests.all_changes(before.requests, ((family_id, _), was, now) => {
-    stored = now else return tx.user_id == family_id
-    request = stored.read(read_as(stored.owner)) else return false
+    (some(stored), some(request)) = (now, request_in(now)) else return tx.user_id == family_id
     if tx.user_id == family_id {
-      was is some(earlier)
-        and earlier.owner == stored.owner
-        and earlier.read(read_as(earlier.owner))?.need == request.need
+      was?.owner == stored.owner and request_in(was)?.need == request.need
     } else {
       stored.owner == tx.user_id
         and (was?.owner else tx.user_id) == tx.user_id
@@ -41,9 +38,8 @@ fn check_requests(before: State, after: State, edit tx: saved_state.Tx) {
   proved require kept_requests
 
   is_sent_back = after.requests.all_changes(before.requests, (_, was, now) => {
-    (some(earlier), some(stored)) = (was, now) else return true
-    request = stored.read(read_as(stored.owner)) else return false
-    earlier.read(read_as(earlier.owner))?.need == request.need or request.status is :waiting
+    (some(earlier), some(request)) = (request_in(was), request_in(now)) else return true
+    earlier.need == request.need or request.status is :waiting
   })
 
   kept_sending_back =
