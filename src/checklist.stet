@@ -52,9 +52,9 @@ pub fn Checklist.is_one_tick_past(self, other: Checklist) -> Bool {
     and other.to_do[1..] == @to_do
 }
 
-// When the last of the waits after the ticked steps is over, if any has one. Each runs from the
-// minute that the clock showed at its tick.
-pub fn Checklist.waits_end(self) -> Moment? {
+// The steps that are left can't start before the waits after the ticked ones are over, if any has
+// one. Each runs from the minute that the clock showed at its tick.
+pub fn Checklist.not_before(self) -> Moment? {
   // Nobody can see or type seconds.
   claim if result is some(ends) { ends.micros().floor_mod(60_000_000) == 0 }
 

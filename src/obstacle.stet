@@ -7,9 +7,9 @@ import ./working_back
 
 pub type Obstacle =
   | past_due
-  | no_time                   // No new slots could get the request ready before its deadline.
-  | too_soon(new_from: When)  // It has a slot, but the steps before it can't be done by then.
-  | no_slot                   // None of the right kind is at the right time.
+  | out_of_time                       // No new slots could get the request ready by its deadline.
+  | needs_later_slot(new_from: When)  // It has one, but the steps before it can't be done by then.
+  | no_suitable_slot                  // None of the right kind is at the right time.
   | too_short(longest: Int)
   | full(most_spare: Int)
 
@@ -22,50 +22,56 @@ pub data Snag { position: Int, obstacle: Obstacle, wait_ends: When? = none, ends
 // none if they'd fit, as they may between a slot's end and the plan's being made again.
 pub fn find(rest: Chain, agendas: [Agenda], clock: FamilyClock) -> Snag? {
   (first, now) = (rest.first(), clock.now)
-  trail = working_back.trail(rest, agendas, it => minutes_held(first, it, now, _ => true), now)
-  stuck = try trail.stuck_at
+  trail =
+    working_back.trail(rest, agendas, it => minutes_held(first, it, agendas, :stays_put, now), now)
+  (stuck, places) = (try trail.stuck_at, trail.places)
   if first.deadline <= now {
     return Snag { position: first.position, obstacle: :past_due }
   }
 
-  // New slots may also help by taking an earlier request's steps out of the way.
-  (i, soonest) = first_helped(rest, stuck, trail.places, agendas, now, _ => true)
-    else first_helped(rest, stuck, trail.places, agendas, now, it => not can_move(it, agendas, now))
-    else return Snag { position: first.position, obstacle: :no_time }
+  // A step that needs only new slots of its own is named first. But time hasn't run out while new
+  // slots for the earlier requests might free the room that this one needs.
+  (i, soonest) = first_helped(rest, stuck, places, agendas, :stays_put, now)
+    else first_helped(rest, stuck, places, agendas, :moves_if_it_can, now)
+    else return Snag { position: first.position, obstacle: :out_of_time }
 
   step = rest.steps[i]
-  ends_by: Moment? = if trail.places.get(i + 1) is some(at) {
-    next = agendas[at].opening
-    if step.wait_hours == 0 { next.ends } else { next.starts - step.wait() }
-  } else if step.wait_hours > 0 {
-    step.deadline - step.wait()
-  } else {
-    none
-  }
-
+  next_slot = places.get(i + 1).map(at => agendas[at].opening)
   Snag {
     position: step.position,
     obstacle: if i == stuck {
-      obstacle_to(rest, i, trail.places, agendas, now)
+      obstacle_to(rest, i, places, agendas, now)
     } else {
-      :too_soon(clock.local(soonest.starts))
+      :needs_later_slot(clock.local(soonest.starts))
     },
     wait_ends: wait_ends(step, agendas, now).map(moment => clock.first_to_type(moment)),
-    ends_by: ends_by.map(moment => clock.local(moment)),
+    ends_by: ends_by(step, next_slot).map(moment => clock.local(moment)),
   }
 }
 
-// What a request can't have of a slot: all the work in one that has begun, and otherwise that of
-// earlier requests, if it `stays`. The accept dialog's plan isn't saved, so in that, the work which
-// has only now been put in a slot that has begun isn't yet marked as under way.
-fn minutes_held(step: Job, agenda: Agenda, now: Moment, stays: fn(Job) -> Bool) -> Int {
+// What's supposed of the steps of the requests whose turns are earlier: that each stays where it's
+// planned, or that it's out of the way if there's still time to give it a new slot.
+type EarlierWork = stays_put | moves_if_it_can
+
+// What a request can't have of a slot: all the work in one that has begun, and otherwise the
+// `earlier` work that stays. The accept dialog's plan isn't saved, so in that, the work which has
+// only now been put in a slot that has begun isn't yet marked as under way.
+fn minutes_held(
+  step: Job,
+  agenda: Agenda,
+  agendas: [Agenda],
+  earlier: EarlierWork,
+  now: Moment,
+) -> Int {
+  if agenda.opening.has_begun(now) { return agenda.minutes_used() }
   agenda.jobs.sum(other => {
-    is_ahead = other.turn() <= step.turn()
-    if agenda.opening.has_begun(now) or (is_ahead and stays(other)) { other.minutes } else { 0 }
+    is_in_the_way = other.turn() <= step.turn()
+      and (earlier is :stays_put or not could_have_new_slot(other, agendas, now))
+    if is_in_the_way { other.minutes } else { 0 }
   })
 }
 
-fn can_move(step: Job, agendas: [Agenda], now: Moment) -> Bool {
+fn could_have_new_slot(step: Job, agendas: [Agenda], now: Moment) -> Bool {
   new_slot(step, step.not_before, agendas, now).suits(step.without_choice())
 }
 
@@ -76,11 +82,12 @@ fn first_helped(
   stuck: Int,
   places: [Int],
   agendas: [Agenda],
+  earlier: EarlierWork,
   now: Moment,
-  stays: fn(Job) -> Bool,
 ) -> (Int, Opening)? {
-  spare =
-    agendas.map(it => it.opening.minutes_left(now) - minutes_held(rest.first(), it, now, stays))
+  spare = agendas.map(
+    it => it.opening.minutes_left(now) - minutes_held(rest.first(), it, agendas, earlier, now)
+  )
   for i in stuck..rest.steps.size {
     room =
       List.filled_by(spare.size, at => spare[at] - working_back.minutes_after(rest, i, at, places))
@@ -141,7 +148,8 @@ fn obstacle_to(rest: Chain, i: Int, places: [Int], agendas: [Agenda], now: Momen
   suitable = List
     .filled_by(agendas.size, at => at)
     .filter(at => working_back.is_in_time(rest, i, at, places, agendas))
-  longest = suitable.map(at => agendas[at].opening.minutes_left(now)).max() else return :no_slot
+  longest =
+    suitable.map(at => agendas[at].opening.minutes_left(now)).max() else return :no_suitable_slot
   if longest < step.minutes { return :too_short(longest) }
   spare = suitable.map(at => {
     max(0, agendas[at].minutes_spare(now) - working_back.minutes_after(rest, i, at, places))
@@ -164,4 +172,12 @@ fn wait_ends(step: Job, agendas: [Agenda], now: Moment) -> Moment? {
 
   last = try ends.max()
   if now < last or agendas.any(agenda => agenda.opening.starts < last) { last } else { none }
+}
+
+// When the step's slot has to end, if that's sooner than its deadline.
+fn ends_by(step: Job, next_slot: Opening?) -> Moment? {
+  match next_slot {
+    some(next) => if step.wait_hours == 0 { next.ends } else { next.starts - step.wait() }
+    none => if step.wait_hours == 0 { none } else { step.deadline - step.wait() }
+  }
 }

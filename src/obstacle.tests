@@ -76,12 +76,12 @@ test "the step that's named is the first that new slots would help, and none is 
     match positions.first_where(i => can_be_ready(steps, [], slots, i + 1, this_hour)) {
       some(helped) => {
         has_one = can_be_ready(steps[helped..], [], slots, 0, this_hour)
-        expect snag.position == helped and snag.obstacle is not :no_time
-        expect (snag.obstacle is :too_soon(_)) == has_one
+        expect snag.position == helped and snag.obstacle is not :out_of_time
+        expect (snag.obstacle is :needs_later_slot(_)) == has_one
         kinds.add(if has_one { "needs a later one" } else { "has none" })
       }
       none => {
-        expect snag.obstacle is :no_time
+        expect snag.obstacle is :out_of_time
         kinds.add("has no time")
       }
     }

@@ -10,7 +10,7 @@ pub fn Plan.is_sound(self, request_of: fn(Str) -> Request?, slot_of: fn(Str) -> 
     request = request_of(id) else return false
     (:accepted, some(checklist)) = (request.status, request.checklist) else return false
     if booking.steps.size > checklist.to_do.size { return false }
-    var waits_end = checklist.ticked
+    var not_before = checklist.ticked
       .filter(it => it.step.wait_hours > 0)
       .map(it => it.at.round_down(1m) + 1h * it.step.wait_hours)
     var last_start: Moment? = none, ready: Moment? = none
@@ -26,10 +26,10 @@ pub fn Plan.is_sound(self, request_of: fn(Str) -> Request?, slot_of: fn(Str) -> 
       }
 
       if last_start is some(earlier) and slot.starts < earlier { return false }
-      if waits_end.any(moment => slot.starts < moment) { return false }
+      if not_before.any(moment => slot.starts < moment) { return false }
 
       last_start = slot.starts
-      if step.wait_hours > 0 { waits_end.push(ends + 1h * step.wait_hours) }
+      if step.wait_hours > 0 { not_before.push(ends + 1h * step.wait_hours) }
       if i == checklist.to_do.size - 1 { ready = ends + 1h * step.wait_hours }
     }
 

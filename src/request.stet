@@ -72,7 +72,7 @@ pub fn Request.asked_at(self) -> Moment { @revised_at else @posted_at }
 pub fn Request.as_chain(self, id: Str) -> Chain? {
   if @status is not :accepted { return none }
   list = try @checklist
-  (to_do, not_before) = (list.to_do, list.waits_end())
+  (to_do, not_before) = (list.to_do, list.not_before())
   steps = List.filled_by(to_do.size, position => Job {
     request_id: id,
     place: to_do[position].place,

@@ -40,11 +40,14 @@ test "the parent is told why each request won't fit" with scenarios {
       agree(mom, maya, "Glue", 5, one_step(10, :shops)),
       agree(mom, maya, "Hem", 6, one_step(20)),
     )
-    expect obstacles(mom) == [("Cake", :too_short(40)), ("Glue", :no_slot), ("Hem", :full(15))]
+    expect obstacles(mom)
+      == [("Cake", :too_short(40)), ("Glue", :no_suitable_slot), ("Hem", :full(15))]
 
     wait(24h * 3)
-    expect obstacles(mom)
-      == [("Uniform", none), ("Cake", :past_due), ("Glue", :no_slot), ("Hem", :no_slot)]
+    expect obstacles(mom) == [
+      ("Uniform", none), ("Cake", :past_due), ("Glue", :no_suitable_slot),
+      ("Hem", :no_suitable_slot),
+    ]
   })
 }
 
@@ -128,7 +131,7 @@ test "the outlook says where a request would go and what it would push out, and 
     }
 
     expect outlook_for(mom, id, 5, :shops).verdict
-      == :left_out(Snag { position: 0, obstacle: :no_slot })
+      == :left_out(Snag { position: 0, obstacle: :no_suitable_slot })
     expect obstacles(mom) == [("Cake", :too_short(40))]
     expect outlook_for(maya, id, 5) fails e and e.kind is :forbidden
   })

@@ -78,7 +78,7 @@ view Outlook(asked: Asked, to_do: Steps, today: Date) {
 
   match outlook.verdict {
     :left_out(snag) => <p class="alert danger">
-      if snag.obstacle is :no_time { "It won't fit. " } else { "It won't fit yet. " }
+      if snag.obstacle is :out_of_time { "It won't fit. " } else { "It won't fit yet. " }
       {words.snag(snag, asked.ticked, to_do, today)}
       if pushes_out { " Nor would {losers}." }
     </p>

@@ -138,7 +138,7 @@ view SlotForStep(card: Card, snag: Snag?, today: Date, on.close) {
 
 fn likely_day(due: Date, snag: Snag?, today: Date) -> Date {
   last = snag?.ends_by?.day else due.plus_days(-1) else today
-  first = if snag?.obstacle is some(:too_soon(new_from)) { new_from.day } else { today }
+  first = if snag?.obstacle is some(:needs_later_slot(new_from)) { new_from.day } else { today }
   [last, first, today, snag?.wait_ends?.day else today].max() else never
 }
 
@@ -199,7 +199,7 @@ fn why_not(misfit: Misfit, today: Date) -> Text {
   if says_why and why is some(reason) { "{gone_by} {reason}" } else { gone_by }
 }
 
-fn is_out_of_time(misfit: Misfit) -> Bool { misfit.snag?.obstacle is some(:no_time) }
+fn is_out_of_time(misfit: Misfit) -> Bool { misfit.snag?.obstacle is some(:out_of_time) }
 
 view SlotChecklist(slot: PlannedSlot, today: Date, edit opened: Opened?) {
   live free_time = slot.own.free_time

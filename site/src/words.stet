@@ -94,9 +94,9 @@ pub fn snag(snag: Snag, ticked: [Step], to_do: [Step], today: Date) -> Text {
   earlier = if snag.position == 1 { "step" } else { "steps" }
   why = match snag.obstacle {
     :past_due => return "Its deadline has passed."
-    :no_time => return "There isn't enough time left before it's due."
-    :too_soon(_) => return "{named} needs a later slot {place} that ends {before}, to leave time for the {earlier} before it.{wait}"
-    :no_slot => "You have no slot {place} that {starts_after}ends {before}."
+    :out_of_time => return "There isn't enough time left before it's due."
+    :needs_later_slot(_) => return "{named} needs a later slot {place} that ends {before}, to leave time for the {earlier} before it.{wait}"
+    :no_suitable_slot => "You have no slot {place} that {starts_after}ends {before}."
     :too_short(longest) => "Your longest slot {place} {after}{before} has only {length(longest)}."
     :full(0) => "Your slots {place} {after}{before} are full."
     :full(most) => "Your slots {place} {after}{before} have at most {length(most)} spare."
