@@ -7,6 +7,7 @@ import ../../src/deciding { Asked }
 import ../../src/desk
 import ../../src/overview { Card }
 import ./form_dialog { FormButtons, FormDialog }
+import ./numbering { has_several_steps }
 import ./request_card { Byline }
 import ./step_fields { StepFields, TypedStep, as_typed, steps_of }
 import ./words
@@ -72,17 +73,17 @@ view Outlook(asked: Asked, to_do: Steps, today: Date) {
   live found = Server.desk.outlook(asked.id, @unnamed)
 
   outlook = @found else return
-  steps = asked.ticked + to_do
+  as_entered = Asked { ..asked, to_do }
   losers = words.titles(outlook.pushed_out)
   pushes_out = not outlook.pushed_out.is_empty()
 
   match outlook.verdict {
     :left_out(snag) => <p class="alert danger">
       if snag.obstacle is :out_of_time { "It won't fit. " } else { "It won't fit yet. " }
-      {words.snag(snag, asked.ticked, to_do, today)}
+      {words.snag(snag, as_entered, today)}
       if pushes_out { " Nor would {losers}." }
     </p>
-    :fits(starts) if steps.size == 1 => <p
+    :fits(starts) if not has_several_steps(as_entered) => <p
       class="alert"
       class.success={not pushes_out}
       class.warning={pushes_out}
@@ -92,10 +93,9 @@ view Outlook(asked: Asked, to_do: Steps, today: Date) {
     </p>
     :fits(starts) => <div class="alert" class.success={not pushes_out} class.warning={pushes_out}>
       <div>
-        for i, start in starts key i {
-          <p>
-            "{words.step(steps, asked.ticked.size + i)} goes in your slot {words.on_when(start, today)}."
-          </p>
+        for position, start in starts key position {
+          named = words.step(numbering.unticked_at(position, as_entered))
+          <p>"{named} goes in your slot {words.on_when(start, today)}."</p>
         }
         if pushes_out { <p>"But then {losers} won't fit."</p> }
       </div>

@@ -9,9 +9,10 @@ import ../../src/overview { Card, PlannedSlot }
 import ./decision_dialogs { AcceptDialog, DeclineDialog }
 import ./layout { Shell }
 import ./note_dialog { NoteDialog }
+import ./numbering { has_several_steps }
 import ./place_and_length_fields { PlaceIcon }
 import ./request_card {
-  Answers, Byline, CardText, DoneButton, Opened, Purpose, StepList, TickButton, has_steps, step_key,
+  Answers, Byline, CardText, DoneButton, Opened, Purpose, StepList, TickButton, step_key,
 }
 import ./slot_dialogs { NewSlotDialog }
 import ./slot_summary { SlotSummary }
@@ -170,8 +171,12 @@ view MisfitCard(misfit: Misfit, today: Date, edit opened: Opened?) {
   live card = misfit.card
 
   <li class="card stack misfit">
-    <CardText card={@card} today={today} position={if has_steps(@card.asked) { none } else { 0 }}/>
-    if has_steps(@card.asked) { <StepList asked={@card.asked} marks={@card.marks}/> }
+    <CardText
+      card={@card}
+      today={today}
+      position={if has_several_steps(@card.asked) { none } else { 0 }}
+    />
+    if has_several_steps(@card.asked) { <StepList asked={@card.asked} marks={@card.marks}/> }
     <p class="remark"><Icon name={icons.triangle_alert}/>{why_not(misfit, today)}</p>
     <div class="row">
       if not @card.is_past_due and not is_out_of_time(misfit) {
@@ -183,7 +188,7 @@ view MisfitCard(misfit: Misfit, today: Date, edit opened: Opened?) {
         </button>
       }
       <DoneButton asked={@card.asked} class="ghost">
-        if has_steps(@card.asked) { "All done" } else { "Done" }
+        if has_several_steps(@card.asked) { "All done" } else { "Done" }
       </DoneButton>
       <Answers card={@card} opened={edit @opened}/>
     </div>
@@ -192,10 +197,10 @@ view MisfitCard(misfit: Misfit, today: Date, edit opened: Opened?) {
 
 fn why_not(misfit: Misfit, today: Date) -> Text {
   asked = misfit.card.asked
-  why = misfit.snag.map(snag => words.snag(snag, asked.ticked, asked.to_do, today))
+  why = misfit.snag.map(snag => words.snag(snag, asked, today))
   gone_by = "Its slot has gone by. Did you get to it?"
   if not misfit.is_missed { return why else "It's being planned again." }
-  says_why = has_steps(asked) or is_out_of_time(misfit)
+  says_why = has_several_steps(asked) or is_out_of_time(misfit)
   if says_why and why is some(reason) { "{gone_by} {reason}" } else { gone_by }
 }
 

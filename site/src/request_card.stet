@@ -8,9 +8,8 @@ import ../../src/choice { Mark }
 import ../../src/choosing
 import ../../src/deciding { Asked }
 import ../../src/overview { Card, PlannedStep }
+import ./numbering { has_several_steps }
 import ./words
-
-pub fn has_steps(asked: Asked) -> Bool { asked.ticked.size + asked.to_do.size > 1 }
 
 pub fn step_key(planned: PlannedStep) -> (Text, Int) {
   (planned.card.asked.id, planned.card.asked.to_do[planned.position].id)
@@ -26,15 +25,10 @@ pub view Byline(card: Card, today: Date) {
   </p>
 }
 
-// As in "Buy (1 of 2)". Here and below, a `position` counts from the first unticked step.
-fn step_label(asked: Asked, position: Int) -> Text {
-  words.step(asked.ticked + asked.to_do, asked.ticked.size + position)
-}
-
 // With a `position`, it's about that step, and otherwise about the whole request.
 pub view CardText(card: Card, today: Date, position: Int? = none) {
   live wish = card.asked.wish
-  live step = card.asked.to_do.get(position else -1)
+  live numbered = position.map(at => numbering.unticked_at(at, card.asked))
 
   <div class="card-text">
     <h3>
@@ -42,16 +36,15 @@ pub view CardText(card: Card, today: Date, position: Int? = none) {
       if card.asked.status is :accepted {
         " "
         <small>
-          match @step {
+          match @numbered?.step {
             some(step) => "{words.length(step.minutes)}{words.then_wait(step)}"
             none => "{words.length(card.asked.to_do.sum(it => it.minutes))}"
           }
         </small>
       }
     </h3>
-    if position is some(at) {
-      caption =
-        words.step_caption(card.asked.ticked + card.asked.to_do, card.asked.ticked.size + at)
+    if @numbered is some(numbered) {
+      caption = words.step_caption(numbered)
       if not caption.is_empty() { <p class="step-caption">{caption}</p> }
     }
     <Byline card={card} today={today}/>
@@ -107,7 +100,7 @@ action tick(seen: Seen<Asked>) {
   step_id = asked.to_do[0].id
   await Server.deciding.tick(seen, step_id)
   if asked.to_do.size == 1 { return await offer_to_reopen(asked) }
-  said = "{step_label(asked, 0)} of “{asked.wish.title}” is ticked."
+  said = "{words.step(numbering.unticked_at(0, asked))} of “{asked.wish.title}” is ticked."
   if await toasts.show_with_button(said, "Undo", kind: :success) {
     await Server.deciding.untick(asked.id, step_id)
   }
@@ -121,8 +114,8 @@ pub view TickButton(asked: Asked, position: Int) {
   <button
     class="icon tick"
     aria-label={
-      if has_steps(asked) {
-        "Tick {step_label(asked, position)} of {@title}"
+      if has_several_steps(asked) {
+        "Tick {words.step(numbering.unticked_at(position, asked))} of {@title}"
       } else {
         "Mark {@title} as done"
       }
@@ -138,18 +131,20 @@ pub view TickButton(asked: Asked, position: Int) {
 // All of a request's steps, for one that isn't in the slots.
 pub view StepList(asked: Asked, marks: List<Mark?>) {
   <ol class="step-list">
-    for at, step in asked.ticked + asked.to_do key step.id {
+    for numbered in numbering.ticked(asked) key numbered.step.id {
       <li>
-        if at < asked.ticked.size {
-          <span class="ticked">
-            <Icon name={icons.check}/><span class="sr-only">"Ticked: "</span>
-          </span>
-        } else {
-          <TickButton asked={asked} position={at - asked.ticked.size}/>
-        }
+        <span class="ticked">
+          <Icon name={icons.check}/><span class="sr-only">"Ticked: "</span>
+        </span>
+        <span>{words.listed_step(numbered)}</span>
+      </li>
+    }
+    for position, step in asked.to_do key step.id {
+      <li>
+        <TickButton asked={asked} position={position}/>
         <span>
-          "{at + 1}. {words.step_details(step)}"
-          if at >= asked.ticked.size { " " <MarkBadge mark={marks[at - asked.ticked.size]}/> }
+          {words.listed_step(numbering.unticked_at(position, asked))} " "
+          <MarkBadge mark={marks[position]}/>
         </span>
       </li>
     }
@@ -166,8 +161,8 @@ pub data Opened { id: Text, purpose: Purpose }
 pub view Answers(card: Card, edit opened: Opened?, position: Int? = none, is_coming: Bool = false) {
   live title = card.asked.wish.title
   live decision = calls.deciding_on(card.asked)
-  live which = if has_steps(card.asked) and position is some(at) {
-    ", {step_label(card.asked, at)}"
+  live which = if has_several_steps(card.asked) and position is some(at) {
+    ", {words.step(numbering.unticked_at(at, card.asked))}"
   } else {
     ""
   }
@@ -200,9 +195,9 @@ pub view Answers(card: Card, edit opened: Opened?, position: Int? = none, is_com
       </menus.MenuItem>
     }
     <menus.MenuItem on.click={open(:noting)}>"Private note"</menus.MenuItem>
-    if card.asked.ticked.last() is some(latest) {
-      <menus.MenuItem on.click={await Server.deciding.untick(card.asked.id, latest.id)}>
-        "Untick {step_label(card.asked, -1)}"
+    if numbering.ticked(card.asked).last() is some(latest) {
+      <menus.MenuItem on.click={await Server.deciding.untick(card.asked.id, latest.step.id)}>
+        "Untick {words.step(latest)}"
       </menus.MenuItem>
     }
     if card.asked.to_do.size > 1 and position is not none {
@@ -211,7 +206,11 @@ pub view Answers(card: Card, edit opened: Opened?, position: Int? = none, is_com
     if card.asked.status is not :waiting {
       if not card.is_past_due {
         <menus.MenuItem on.click={open(:accepting)}>
-          if has_steps(card.asked) { "Change the steps" } else { "Change the place or length" }
+          if has_several_steps(card.asked) {
+            "Change the steps"
+          } else {
+            "Change the place or length"
+          }
         </menus.MenuItem>
       }
       <menus.MenuItem on.click={open(:declining)}>"Decline after all"</menus.MenuItem>

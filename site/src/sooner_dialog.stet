@@ -5,21 +5,20 @@ import ../../src/choosing { SoonerSlot }
 import ../../src/overview { Card }
 import ../../src/slots { OwnSlot }
 import ./form_dialog { ListDialog }
+import ./numbering
 import ./place_and_length_fields { PlaceIcon }
-import ./request_card { Byline, has_steps }
+import ./request_card { Byline }
 import ./slot_summary { SlotSummary }
 import ./words
 
 pub view SoonerDialog(card: Card, step_id: Int, today: Date, on.close) {
   live decision = calls.deciding_on(card.asked)
   live found = Server.choosing.sooner_slots(card.asked.id, step_id)
-  live steps = card.asked.ticked + card.asked.to_do
 
   // The step may be removed on another device.
-  live which = if has_steps(card.asked) and @steps.find_where(it => it.id == step_id) is some(at) {
-    words.step(@steps, at)
-  } else {
-    "it"
+  live which = match numbering.with_id(step_id, card.asked) {
+    some(numbered) if numbered.count > 1 => words.step(numbered)
+    else => "it"
   }
 
   <ListDialog title={card.asked.wish.title} on.close={on.close()}>

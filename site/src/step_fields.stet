@@ -4,6 +4,7 @@ import icons { Icon }
 import ../../share/place_and_length { Hours, Minutes, Place }
 import ../../share/step { Step, StepName, Steps, max_steps }
 import ./layout { Field }
+import ./numbering
 import ./place_and_length_fields { MinutesField, PlaceField }
 import ./words
 
@@ -43,7 +44,7 @@ pub view StepFields(ticked: List<Step>, edit to_do: Draft<List<TypedStep>>) {
     </p>
   }
   for i, step in @to_do {
-    number = ticked.size + i + 1
+    number = numbering.number_at(i, ticked)
     <div class="step" class.one-of-several={@count > 1} role="group" aria-label="Step {number}">
       if @count > 1 {
         <div class="row step-heading">

@@ -9,6 +9,7 @@ import ../../src/slots
 import ../../src/week { Week }
 import ./deadline_chart { DeadlineChart }
 import ./layout { Shell }
+import ./numbering
 import ./place_and_length_fields { PlaceIcon }
 import ./request_card { MarkBadge, step_key }
 import ./slot_dialogs { NewSlotDialog, SlotDialog }
@@ -182,8 +183,7 @@ view SlotTile(slot: PlannedSlot, on.open) {
           card = planned.card
           <li>
             {card.asked.wish.title} " "
-            steps = card.asked.ticked + card.asked.to_do
-            caption = words.step_caption(steps, card.asked.ticked.size + planned.position)
+            caption = words.step_caption(numbering.unticked_at(planned.position, card.asked))
             if not caption.is_empty() { <small>{caption}</small> " " }
             <small>
               <span class="child-name child-{card.color}">{card.child}</span>

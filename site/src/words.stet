@@ -4,7 +4,9 @@ import time { Date, TimeOfDay }
 import ../../share/step { Step }
 import ../../share/when { When }
 import ../../src/asking { Wish }
+import ../../src/deciding { Asked }
 import ../../src/obstacle { Snag }
+import ./numbering { NumberedStep }
 
 // A weekday alone only names one of the next six days, so it can't be taken for another week's.
 pub fn day(date: Date, today: Date) -> Text {
@@ -45,12 +47,11 @@ pub fn spare(minutes: Int) -> Text {
 
 pub fn titles(names: [Text]) -> Text { locale.list(names.map(name => "“{name}”")) }
 
-// Here and below, `steps` has all of a request's, including those that are ticked.
-fn step_number(steps: [Step], at: Int) -> Text { "{at + 1} of {steps.size}" }
+fn step_number(numbered: NumberedStep) -> Text { "{numbered.number} of {numbered.count}" }
 
 // As in "Buy (1 of 2)", or "Step 1 of 2" if it has no name.
-pub fn step(steps: [Step], at: Int) -> Text {
-  (name, number) = (steps[at].name.trim(), step_number(steps, at))
+pub fn step(numbered: NumberedStep) -> Text {
+  (name, number) = (numbered.step.name.trim(), step_number(numbered))
   if name.is_empty() { "Step {number}" } else { "{name} ({number})" }
 }
 
@@ -60,21 +61,26 @@ pub fn step_details(step: Step) -> Text {
   "{name}{length(step.minutes)} {step.place.label}{then_wait(step)}"
 }
 
+// As in "1. Buy · 20 min near shops".
+pub fn listed_step(numbered: NumberedStep) -> Text {
+  "{numbered.number}. {step_details(numbered.step)}"
+}
+
 pub fn then_wait(step: Step) -> Text {
   if step.wait_hours == 0 { "" } else { ", then wait {step.wait_hours} h" }
 }
 
 // As in "Buy · 1 of 2". A request's only step has no number, so this may be empty.
-pub fn step_caption(steps: [Step], at: Int) -> Text {
-  number = if steps.size > 1 { step_number(steps, at) } else { "" }
-  [Text(steps[at].name.trim()), number].filter(part => not part.is_empty()).join(" · ")
+pub fn step_caption(numbered: NumberedStep) -> Text {
+  number = if numbered.count > 1 { step_number(numbered) } else { "" }
+  [Text(numbered.step.name.trim()), number].filter(part => not part.is_empty()).join(" · ")
 }
 
 // Says why a step won't fit, and which it is if there are several.
-pub fn snag(snag: Snag, ticked: [Step], to_do: [Step], today: Date) -> Text {
-  (steps, stuck) = (ticked + to_do, to_do[snag.position])
-  place = stuck.place.label
-  before = match (snag.position == to_do.size - 1, stuck.wait_hours) {
+pub fn snag(snag: Snag, asked: Asked, today: Date) -> Text {
+  stuck = numbering.unticked_at(snag.position, asked)
+  place = stuck.step.place.label
+  before = match (stuck.is_last(), stuck.step.wait_hours) {
     (true, 0) => "before it's due"
     (true, hours) => "more than {hours} h before it's due"
     (false, 0) => "before the next step"
@@ -90,7 +96,7 @@ pub fn snag(snag: Snag, ticked: [Step], to_do: [Step], today: Date) -> Text {
     none => ("", "", "")
   }
 
-  named = step(steps, ticked.size + snag.position)
+  named = step(stuck)
   earlier = if snag.position == 1 { "step" } else { "steps" }
   why = match snag.obstacle {
     :past_due => return "Its deadline has passed."
@@ -102,7 +108,7 @@ pub fn snag(snag: Snag, ticked: [Step], to_do: [Step], today: Date) -> Text {
     :full(most) => "Your slots {place} {after}{before} have at most {length(most)} spare."
   }
 
-  if steps.size == 1 { why } else { "{named} has no slot. {why}{wait}" }
+  if stuck.count == 1 { why } else { "{named} has no slot. {why}{wait}" }
 }
 
 pub fn capitalized(text: Str) -> Text {
