@@ -2,12 +2,16 @@
 import calls { Edit }
 import test_tabs { BrowserTab, css }
 import server/scenarios { TestClient, becomes_true, wait }
+import ../share/step { Step }
 import ./asking
 import ./deciding
 import ./history
 import ./main { play }
 import ./page_helpers { cards, coming }
-import ./scene_helpers { add_slot, agree, as_waiting, ask, child_of, joined, one_step, wish }
+import ./scene_helpers {
+  Household, add_slot, agree, as_waiting, ask, bake, buy, child_of, choose_day, household, joined,
+  on_desk, one_step, tick_step, wish,
+}
 
 test "the parent accepts a request, and its child is told when to expect it"
     with scenarios, test_tabs {
@@ -228,5 +232,52 @@ test "a new parent is told how to begin, until they have" with scenarios, test_t
     _ = (child_of(mom, "Maya"), add_slot(mom, 2, "19:00", 30))
     tab.reload()
     expect tab.count(css(".alert")) == 0
+  })
+}
+
+fn menu_of(tab: BrowserTab, card: Str) -> List<Text> {
+  tab.click("More for {card}")
+  items = tab.texts(css("[role=menuitem]"))
+  tab.press("escape")
+  items
+}
+
+test "each kind of card has its own menu" with scenarios, test_tabs {
+  play(() => {
+    Household { mom, maya, .. } = household()
+    ice = Step { id: 2, name: "Ice", place: :home, minutes: 10 }
+    id = agree(mom, maya, "Cupcakes", 5, [buy, bake, ice])
+    tick_step(mom, id, buy)
+    choose_day(mom, id, 1, bake.id)
+    (note, untick, leave) = ("Private note", "Untick Buy (1 of 3)", "Leave it to the app")
+    (change, decline) = ("Change the steps", "Decline after all")
+    tab = mom.open_tab("/")
+    expect menu_of(tab, "Cupcakes, Bake (2 of 3)")
+      == ["Do it sooner…", leave, note, untick, "Mark it all as done", change, decline]
+
+    mom.send(Server.deciding.accept(on_desk(mom, id), [bake, Step { ..ice, minutes: 61 }]))
+    wait(5s)
+    expect menu_of(tab, "Cupcakes") == [leave, note, untick, change, decline]
+
+    _ = maya.send(Server.asking.revise(id, Edit.of(wish("Cupcakes", 5), wish("Cupcakes", 6))))
+    wait(5s)
+    expect menu_of(tab, "Cupcakes") == [note, untick]
+  })
+}
+
+test "a refusal is shown even though the menu that made the call has closed"
+    with scenarios, test_tabs {
+  play(() => {
+    Household { mom, maya, .. } = household()
+    id = agree(mom, maya, "Cupcakes", 5, [buy, bake])
+    tick_step(mom, id, buy)
+    tab = mom.open_tab("/")
+    tab.click("More for Cupcakes, Bake (2 of 2)")
+    tab.set_network(:late_request(5s))
+    tab.click("Untick Buy (1 of 2)")
+    mom.send(Server.deciding.untick(id, buy.id))
+    tab.set_network(:ok)
+    wait(6s)
+    expect tab.screen().contains("None of its steps is ticked.")
   })
 }

@@ -11,9 +11,8 @@ import ./layout { Shell }
 import ./note_dialog { NoteDialog }
 import ./numbering { has_several_steps }
 import ./place_and_length_fields { PlaceIcon }
-import ./request_card {
-  Answers, Byline, CardText, DoneButton, Opened, Purpose, StepList, TickButton, step_key,
-}
+import ./request_card { Byline, CardText, DoneButton, StepList, TickButton, step_key }
+import ./request_menus { AnswerButtons, MisfitMenu, Opened, Purpose, StepMenu, WaitingMenu }
 import ./slot_dialogs { NewSlotDialog }
 import ./slot_summary { SlotSummary }
 import ./sooner_dialog { SoonerDialog }
@@ -163,7 +162,10 @@ view WaitingCard(card: Card, today: Date, edit opened: Opened?) {
         }
       </p>
     }
-    <div class="row"><Answers card={card} opened={edit @opened}/></div>
+    <div class="row">
+      <AnswerButtons card={card} opened={edit @opened}/>
+      <WaitingMenu card={card} opened={edit @opened}/>
+    </div>
   </li>
 }
 
@@ -190,7 +192,7 @@ view MisfitCard(misfit: Misfit, today: Date, edit opened: Opened?) {
       <DoneButton asked={@card.asked} class="ghost">
         if has_several_steps(@card.asked) { "All done" } else { "Done" }
       </DoneButton>
-      <Answers card={@card} opened={edit @opened}/>
+      <MisfitMenu card={@card} opened={edit @opened}/>
     </div>
   </li>
 }
@@ -226,12 +228,7 @@ view SlotChecklist(slot: PlannedSlot, today: Date, edit opened: Opened?) {
         <li>
           <TickButton asked={card.asked} position={planned.position}/>
           <CardText card={card} today={today} position={planned.position}/>
-          <Answers
-            card={card}
-            opened={edit @opened}
-            position={planned.position}
-            is_coming={slot.phase is :coming}
-          />
+          <StepMenu planned={planned} is_coming={slot.phase is :coming} opened={edit @opened}/>
         </li>
       }
     </ul>

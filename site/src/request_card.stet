@@ -1,8 +1,7 @@
-// A request as the parent sees it, with what they can do about it.
+// A request as the parent sees it, with the buttons that tick it off.
 import calls { Seen }
 import icons { Icon }
 import time { Date }
-import widgets/menus
 import widgets/toasts
 import ../../src/choice { Mark }
 import ../../src/choosing
@@ -72,7 +71,7 @@ pub view PrivateNote(note: Str) {
 }
 
 // This is at the top of the file so that Undo outlasts the card, which goes as soon as it's done.
-action finish(seen: Seen<Asked>) {
+pub action finish(seen: Seen<Asked>) {
   overlap if running
 
   await Server.deciding.finish(seen)
@@ -149,71 +148,4 @@ pub view StepList(asked: Asked, marks: List<Mark?>) {
       </li>
     }
   </ol>
-}
-
-pub type Purpose = accepting | declining | noting | adding_slot | choosing(step_id: Int)
-
-// Which dialog is open, and for which request.
-pub data Opened { id: Text, purpose: Purpose }
-
-// A waiting request has its answers as buttons. Once it's accepted, they move into a menu. A step
-// `is_coming` if it's in a slot that hasn't begun.
-pub view Answers(card: Card, edit opened: Opened?, position: Int? = none, is_coming: Bool = false) {
-  live title = card.asked.wish.title
-  live decision = calls.deciding_on(card.asked)
-  live which = if has_several_steps(card.asked) and position is some(at) {
-    ", {words.step(numbering.unticked_at(at, card.asked))}"
-  } else {
-    ""
-  }
-
-  live step_id = position.map(at => card.asked.to_do[at].id)
-  live is_marked = match position {
-    some(at) => card.marks[at] is not none
-    none => card.marks.any(mark => mark is not none)
-  }
-
-  fn open(purpose: Purpose) { @opened = Opened { id: card.asked.id, purpose } }
-
-  if card.asked.status is :waiting {
-    if not card.is_past_due {
-      <button class="primary" aria-label="Accept {@title}" on.click={open(:accepting)}>
-        "Accept…"
-      </button>
-    }
-    <button aria-label="Decline {@title}" on.click={open(:declining)}>"Decline…"</button>
-    <DoneButton asked={card.asked} class="ghost">"Done"</DoneButton>
-  }
-  <menus.Menu class="ghost icon end" aria-label="More for {@title}{@which}">
-    view label() { <Icon name={icons.ellipsis}/> }
-    if is_coming and @step_id is some(id) {
-      <menus.MenuItem on.click={open(:choosing(id))}>"Do it sooner…"</menus.MenuItem>
-    }
-    if @is_marked {
-      <menus.MenuItem on.click={await Server.choosing.leave_to_app(card.asked.id, @step_id)}>
-        "Leave it to the app"
-      </menus.MenuItem>
-    }
-    <menus.MenuItem on.click={open(:noting)}>"Private note"</menus.MenuItem>
-    if numbering.ticked(card.asked).last() is some(latest) {
-      <menus.MenuItem on.click={await Server.deciding.untick(card.asked.id, latest.step.id)}>
-        "Untick {words.step(latest)}"
-      </menus.MenuItem>
-    }
-    if card.asked.to_do.size > 1 and position is not none {
-      <menus.MenuItem on.click={finish(@decision.seen)}>"Mark it all as done"</menus.MenuItem>
-    }
-    if card.asked.status is not :waiting {
-      if not card.is_past_due {
-        <menus.MenuItem on.click={open(:accepting)}>
-          if has_several_steps(card.asked) {
-            "Change the steps"
-          } else {
-            "Change the place or length"
-          }
-        </menus.MenuItem>
-      }
-      <menus.MenuItem on.click={open(:declining)}>"Decline after all"</menus.MenuItem>
-    }
-  </menus.Menu>
 }
