@@ -10,6 +10,7 @@ import ./form_dialog { FormButtons, FormDialog }
 import ./numbering { has_several_steps }
 import ./request_card { Byline }
 import ./step_fields { StepFields, TypedStep, as_typed, steps_of }
+import ./wont_fit
 import ./words
 
 pub view AcceptDialog(card: Card, today: Date, on.close) {
@@ -80,7 +81,7 @@ view Outlook(asked: Asked, to_do: Steps, today: Date) {
   match outlook.verdict {
     :left_out(snag) => <p class="alert danger">
       if snag.obstacle is :out_of_time { "It won't fit. " } else { "It won't fit yet. " }
-      {words.snag(snag, as_entered, today)}
+      {wont_fit.reason(snag, as_entered, today)}
       if pushes_out { " Nor would {losers}." }
     </p>
     :fits(starts) if not has_several_steps(as_entered) => <p

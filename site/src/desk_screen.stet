@@ -16,6 +16,7 @@ import ./request_menus { AnswerButtons, MisfitMenu, Opened, Purpose, StepMenu, W
 import ./slot_dialogs { NewSlotDialog }
 import ./slot_summary { SlotSummary }
 import ./sooner_dialog { SoonerDialog }
+import ./wont_fit
 import ./words
 
 view DeskScreen() at "/desk" in Shell {
@@ -179,9 +180,9 @@ view MisfitCard(misfit: Misfit, today: Date, edit opened: Opened?) {
       position={if has_several_steps(@card.asked) { none } else { 0 }}
     />
     if has_several_steps(@card.asked) { <StepList asked={@card.asked} marks={@card.marks}/> }
-    <p class="remark"><Icon name={icons.triangle_alert}/>{why_not(misfit, today)}</p>
+    <p class="remark"><Icon name={icons.triangle_alert}/>{wont_fit.remark(misfit, today)}</p>
     <div class="row">
-      if not @card.is_past_due and not is_out_of_time(misfit) {
+      if not @card.is_past_due and not wont_fit.is_out_of_time(misfit) {
         <button
           aria-label="Add a slot for {@card.asked.wish.title}"
           on.click={@opened = Opened { id: @card.asked.id, purpose: :adding_slot }}
@@ -196,17 +197,6 @@ view MisfitCard(misfit: Misfit, today: Date, edit opened: Opened?) {
     </div>
   </li>
 }
-
-fn why_not(misfit: Misfit, today: Date) -> Text {
-  asked = misfit.card.asked
-  why = misfit.snag.map(snag => words.snag(snag, asked, today))
-  gone_by = "Its slot has gone by. Did you get to it?"
-  if not misfit.is_missed { return why else "It's being planned again." }
-  says_why = has_several_steps(asked) or is_out_of_time(misfit)
-  if says_why and why is some(reason) { "{gone_by} {reason}" } else { gone_by }
-}
-
-fn is_out_of_time(misfit: Misfit) -> Bool { misfit.snag?.obstacle is some(:out_of_time) }
 
 view SlotChecklist(slot: PlannedSlot, today: Date, edit opened: Opened?) {
   live free_time = slot.own.free_time

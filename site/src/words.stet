@@ -1,11 +1,9 @@
-// How the screens word days, times, lengths, steps and obstacles.
+// How the screens word days, times, lengths and steps.
 import locale
 import time { Date, TimeOfDay }
 import ../../share/step { Step }
 import ../../share/when { When }
 import ../../src/asking { Wish }
-import ../../src/deciding { Asked }
-import ../../src/obstacle { Snag }
 import ./numbering { NumberedStep }
 
 // A weekday alone only names one of the next six days, so it can't be taken for another week's.
@@ -74,41 +72,6 @@ pub fn then_wait(step: Step) -> Text {
 pub fn step_caption(numbered: NumberedStep) -> Text {
   number = if numbered.count > 1 { step_number(numbered) } else { "" }
   [Text(numbered.step.name.trim()), number].filter(part => not part.is_empty()).join(" · ")
-}
-
-// Says why a step won't fit, and which it is if there are several.
-pub fn snag(snag: Snag, asked: Asked, today: Date) -> Text {
-  stuck = numbering.unticked_at(snag.position, asked)
-  place = stuck.step.place.label
-  before = match (stuck.is_last(), stuck.step.wait_hours) {
-    (true, 0) => "before it's due"
-    (true, hours) => "more than {hours} h before it's due"
-    (false, 0) => "before the next step"
-    (false, hours) => "at least {hours} h before the next step"
-  }
-
-  (after, starts_after, wait) = match snag.wait_ends {
-    some(ends) => (
-      "after the wait and ",
-      "starts after the wait and ",
-      " The wait is over {on_when(ends, today)}.",
-    )
-    none => ("", "", "")
-  }
-
-  named = step(stuck)
-  earlier = if snag.position == 1 { "step" } else { "steps" }
-  why = match snag.obstacle {
-    :past_due => return "Its deadline has passed."
-    :out_of_time => return "There isn't enough time left before it's due."
-    :needs_later_slot(_) => return "{named} needs a later slot {place} that ends {before}, to leave time for the {earlier} before it.{wait}"
-    :no_suitable_slot => "You have no slot {place} that {starts_after}ends {before}."
-    :too_short(longest) => "Your longest slot {place} {after}{before} has only {length(longest)}."
-    :full(0) => "Your slots {place} {after}{before} are full."
-    :full(most) => "Your slots {place} {after}{before} have at most {length(most)} spare."
-  }
-
-  if stuck.count == 1 { why } else { "{named} has no slot. {why}{wait}" }
 }
 
 pub fn capitalized(text: Str) -> Text {
