@@ -19,7 +19,7 @@ The plan:
 - No step is planned ahead of an earlier one, or before that one's wait is over. With no wait, it's in the same slot or a later one. A wait runs from the end of its step's slot, or from the minute that the clock showed at its tick, and the next step's slot can't start until it's over.
 - A request is ready when its last step's slot ends, plus that step's wait. A child is given a time only when every unticked step has a slot, and that time is before their deadline.
 - A step is never in one slot while it could move, alone, to a later one with room, unless its own has begun or the parent chose it.
-- Requests take turns by deadline, and in a tie, whoever asked first goes first. That dates from when the child posted it or last changed its words or its deadline, and nothing else alters it. A request never loses its place to one whose turn is later, unless that one is under way.
+- Requests take turns by deadline, and in a tie, whoever asked first goes first. That dates from when the child posted it or last changed its words or its deadline, and nothing else alters it. A request never loses its place to one that's due later, unless that one is under way.
 - Adding a slot never costs a planned request its place, unless a request whose turn is earlier gets one.
 - No change but Undo promises time that has already gone. Otherwise only the clock can leave a slot with more work than it has minutes left.
 - **Choices.** A chosen step is in its slot, or the desk says that it was moved.
