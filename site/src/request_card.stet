@@ -4,7 +4,6 @@ import icons { Icon }
 import time { Date }
 import widgets/toasts
 import ../../src/choice { Mark }
-import ../../src/choosing
 import ../../src/deciding { Asked }
 import ../../src/overview { Card, PlannedStep }
 import ./numbering { has_several_steps }
